@@ -1,0 +1,5 @@
+# jobguard
+
+Keeps a scheduled job from running over itself, on Linux.
+
+    jobguard run nightly -- ./report

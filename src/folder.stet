@@ -1,0 +1,27 @@
+// The folder that holds all that's known about one job, and the job's lock.
+import io
+
+pub type Name = Text where is_name(it), "may only have letters, digits, - and _"
+
+fn is_name(text: Str) -> Bool {
+  not text.is_empty() and text.bytes.all(b => b.is_letter() or b.is_digit() or b is '-' | '_')
+}
+
+pub type JobFolder { pub readonly top: Path, pub readonly name: Name }
+
+pub fn JobFolder.new(top: Path, name: Name) -> JobFolder { JobFolder { top, name } }
+
+pub fn JobFolder.path(self) -> Path { "{@top}/{@name}" }
+
+// The folder is private because anyone who can read a lock file can hold the lock.
+pub fn JobFolder.create(self) { io.make_private_folders(@path()) }
+
+// The job's lock. It lasts until every process that shares this open file has closed it.
+pub type JobLock { pub readonly file: io.File }
+
+// Returns none if the lock is busy.
+pub fn JobFolder.try_lock(self) -> JobLock? {
+  file = io.open_to_write("{@path()}/lock", durable: false)
+  file.lock(0s) catch io.Error { reason: :busy, .. } { return none }
+  JobLock { file }
+}

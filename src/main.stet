@@ -1,0 +1,41 @@
+// jobguard run NAME [OPTIONS] -- COMMAND...
+import cli
+import io
+import settings
+import ./folder { JobFolder, Name }
+import ./job
+import ./launch
+
+// Keeps a scheduled job from running over itself.
+data Options {
+  dir: cli.File?,  // where to keep locks and histories (default: ~/.local/state/jobguard)
+  action: Action,
+}
+
+type Action =
+  | run(name: Name, command: job.Words)  // launch a job, whose command follows --
+
+Options is cli.Cli { dir as "--dir DIR", action as "COMMAND" }
+
+// The guard itself failed. env and timeout use the same code.
+const failure_code: u8 = 125
+
+// XDG_STATE_HOME is ignored on purpose. A login shell may set it where cron doesn't, and their
+// launches would then take different locks.
+fn top_folder(dir: cli.File?) -> Path {
+  dir?.path()
+    else settings.path("HOME/.local/state/jobguard")
+    else fail settings.invalid("HOME", "it isn't set, so pass --dir")
+}
+
+fn perform(options: Options) -> u8 {
+  top = top_folder(options.dir)
+  match options.action {
+    :run(name, command) => launch.run(JobFolder(top, name), command)
+  }
+}
+
+fn main() -> u8 {
+  options = cli.read<Options>("jobguard") catch e { return cli.report(e) }
+  perform(options) catch e { io.report(failure_code, "jobguard: {e}") }
+}

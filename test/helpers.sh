@@ -1,0 +1,46 @@
+# Shared by the scripts here, each of which starts in an empty folder with the program in $PROGRAM.
+# Every job that they start ends by itself within a minute, or once that folder is gone.
+HOME=$PWD
+export HOME PROGRAM
+state=$HOME/.local/state/jobguard
+
+fail() { echo "FAILED: $*"; exit 1; }
+
+# Runs a command, saves what it prints in the files out and err, and checks its exit code.
+expect_exit() {
+  expected_code=$1
+  shift
+  code=0
+  "$@" > out 2> err || code=$?
+  [ "$code" = "$expected_code" ] || fail "$*: exited with $code, not $expected_code: $(cat err)"
+}
+
+expect_text() { grep -qF -- "$2" "$1" || fail "expected '$2' in $1, but got: $(cat "$1")"; }
+
+# Repeats a command until it succeeds.
+eventually() {
+  for _ in $(seq 600); do
+    if "$@" > /dev/null 2>&1; then return; fi
+    sleep 0.05
+  done
+  fail "never true: $*"
+}
+
+# A zombie counts as gone, since an orphan may never be reaped in a container.
+is_gone() { ! grep -qs '^State:.[^Z]' "/proc/$1/status"; }
+
+# ./hold NAME writes its process ID to NAME.pid, and runs until there's a file NAME.end.
+cat > hold <<'END'
+#!/bin/sh
+echo $$ > "$1.new" && mv "$1.new" "$1.pid"
+for _ in $(seq 1200); do
+  if [ -e "$1.end" ] || [ ! -e hold ]; then exit 0; fi
+  sleep 0.05
+done
+exit 1
+END
+chmod +x hold
+trap 'rm -f hold' EXIT
+
+started() { eventually test -e "$1.pid"; }
+release() { touch "$1.end"; eventually is_gone "$(cat "$1.pid")"; }

@@ -1,0 +1,25 @@
+#!/bin/sh
+# A job runs as it would without the guard, but holds the lock.
+set -eu
+. "$(dirname "$0")/helpers.sh"
+
+echo "streams, arguments and exit codes pass through"
+echo input > in
+expect_exit 3 "$PROGRAM" run plain -- sh -c 'cat; echo "$1" >&2; exit 3' sh '--a b' < in
+diff in out
+expect_text err '--a b'
+expect_exit 137 "$PROGRAM" run plain -- sh -c 'kill -9 $$'
+
+echo "the job holds the lock, even after its guard is killed"
+"$PROGRAM" run held -- ./hold first &
+guard=$!
+started first
+expect_exit 75 "$PROGRAM" run held -- touch overlapped
+expect_exit 0 "$PROGRAM" run other -- true
+kill -9 $guard
+wait $guard || true
+expect_exit 1 flock -n "$state/held/lock" true
+expect_exit 75 "$PROGRAM" run held -- touch overlapped
+release first
+expect_exit 0 "$PROGRAM" run held -- true
+test ! -e overlapped
