@@ -15,6 +15,15 @@ pub fn Exit.code(self) -> u8 {
   }
 }
 
+pub Exit is Shown {
+  fn text(self) -> Text {
+    match self {
+      :exited(code) => "exited with {code}"
+      :killed(signal) => "was killed by signal {signal}"
+    }
+  }
+}
+
 // Shell scripts tend to reuse 3 and 9, and a POSIX shell can't close a descriptor above 9.
 const lock_descriptor = 8
 

@@ -31,7 +31,7 @@ fn top_folder(dir: cli.File?) -> Path {
 fn perform(options: Options) -> u8 {
   top = top_folder(options.dir)
   match options.action {
-    :run(name, command) => launch.run(JobFolder(top, name), command)
+    :run(name, command) => launch.run(launch.Request { place: JobFolder(top, name), command })
   }
 }
 

@@ -1,0 +1,122 @@
+// Keeps a job's ledger and history on disk, for guards that run at once and may die at any point.
+//
+// state.json has the ledger, and says how many bytes of history.jsonl count. New entries are
+// written past that point first, so saving state.json is the one step that both takes a launch out
+// of the ledger and puts it in the history.
+import error
+import io
+import json { Json }
+import system
+import ./folder { JobFolder }
+import ./ledger { Entry, Ledger }
+
+data State { history_size: Size, ledger: Ledger }
+State is Json { is_saved = true }
+
+fn state_path(place: JobFolder) -> Path { "{place.path()}/state.json" }
+fn history_path(place: JobFolder) -> Path { "{place.path()}/history.jsonl" }
+
+fn open_guards(place: JobFolder) -> io.File {
+  io.open_to_write("{place.path()}/guards", durable: false)
+}
+
+// Sole use of a job's ledger, until it's dropped. Changes are lost unless they're committed.
+pub type Turn { place: JobFolder, lock: io.Lock, history_size: Size, pub ledger: Ledger }
+
+// Waits for a turn, and closes the launches whose guards have died.
+pub fn take_turn(place: JobFolder) -> Turn {
+  lock = io.lock("{place.path()}/")
+  State { history_size, ledger } = load(place)
+  var turn = Turn { place, lock, history_size, ledger }
+
+  guards = open_guards(place)
+  for number in turn.ledger.open.keys() {
+    if not is_present(guards, number) { turn.ledger.close_orphan(number) }
+  }
+
+  turn
+}
+
+fn load(place: JobFolder) -> State {
+  path = state_path(place)
+  size_on_disk = io.stat(history_path(place))?.size else 0
+  saved = io.read(path) catch io.Error { reason: :missing, .. } {
+    // Starting afresh would write over the history.
+    if size_on_disk > 0 {
+      fail error.other("{path.display()} is missing: restore it, or move history.jsonl away")
+    }
+
+    return State { history_size: 0, ledger: Ledger() }
+  }
+
+  var state = json.decode_saved<State>(saved) catch e {
+    fail error.other("{path.display()} is damaged: {e}")
+  }
+
+  // The history has been rotated. Unless that's saved before anything is added, an entry that a
+  // crash leaves uncommitted would seem to count.
+  if size_on_disk < state.history_size {
+    state.history_size = size_on_disk
+    io.save(path, json.encode(state))
+  }
+
+  state
+}
+
+// Saves all of this turn's changes so far, or none of them.
+pub fn Turn.commit(edit self) {
+  history_size = if @ledger.closed.is_empty() { @history_size } else { @write_entries() }
+  io.save(state_path(@place), json.encode(State { history_size, ledger: @ledger }))
+  @history_size = history_size
+  @ledger.forget_closed()
+}
+
+// Writes the closed entries over any uncommitted ones, and returns where they end.
+fn Turn.write_entries(self) -> Size {
+  lines = @ledger.closed.map(entry => json.encode(entry) + "\n").join("")
+  history = io.open_to_write(history_path(@place))
+  end = min(@history_size, history.size())
+  history.resize(end)
+  history.write_at(end, lines)
+  history.sync()
+  end + lines.size
+}
+
+// Shows that a launch's guard is alive, until it's dropped. It's a lock on the byte of the file
+// `guards` that has the launch's number. Unlike a process ID, that can't outlast the guard.
+pub type Presence { guards: io.File }
+
+pub fn Turn.show_presence(self, number: Int) -> Presence {
+  guards = open_guards(@place)
+  if Disk.lock(guards.handle, number, 1, :shared) is :failed(cause) { fail guards.error(cause) }
+  Presence { guards }
+}
+
+fn is_present(guards: io.File, number: Int) -> Bool {
+  match Disk.lock(guards.handle, number, 1, :exclusive) {
+    :done => false
+    :failed(:busy) => true
+    :failed(cause) => fail guards.error(cause)
+  }
+}
+
+// The committed part of the history, which no later turn changes.
+pub type Archive { file: io.File?, size: Size }
+
+pub fn Turn.archive(self) -> Archive {
+  if @history_size == 0 { return Archive { file: none, size: 0 } }
+  Archive { file: io.open(history_path(@place)), size: @history_size }
+}
+
+// Passes on each entry, and returns the numbers of the lines that are damaged.
+pub fn Archive.each_entry(self, visit: fn(Entry)) -> List<Int> {
+  some(file) = @file else return []
+  var damaged = List<Int>(), line_number = 0
+  file.reader(max_bytes: @size).each_line(line => {
+    line_number += 1
+    entry = json.decode<Entry>(line) catch _ { return damaged.push(line_number) }
+    visit(entry)
+  })
+
+  damaged
+}

@@ -1,0 +1,60 @@
+import system { FakeDisk }
+
+with Fs, Disk, FileInfo, FileControl = FakeDisk.new()
+
+fn nightly() -> JobFolder {
+  place = JobFolder("jobs", "nightly")
+  place.create()
+  place
+}
+
+fn skip_one() {
+  var turn = take_turn(nightly())
+  number = turn.ledger.arrive(Clock.now(), ["report"])
+  turn.ledger.close(number, :skipped, "busy")
+  turn.commit()
+}
+
+fn archived() -> List<Int> {
+  var numbers = List<Int>()
+  expect take_turn(nightly()).archive().each_entry(entry => numbers.push(entry.number)).is_empty()
+  numbers
+}
+
+test "a launch stays open for as long as its guard is present" {
+  var turn = take_turn(nightly())
+  presence = turn.show_presence(turn.ledger.arrive(Clock.now(), ["report"]))
+  turn.commit()
+  _ = take turn
+  expect take_turn(nightly()).ledger.open.has(1)
+
+  _ = take presence
+  expect take_turn(nightly()).ledger.closed.map(entry => entry.outcome) == [:abandoned]
+}
+
+test "what a crash left past the committed history doesn't count, and is written over" {
+  skip_one()
+  path: Path = "jobs/nightly/history.jsonl"
+  first_line = io.read(path)
+  io.save(path, concat([first_line, first_line, first_line, "\{\"numb"]))
+  expect archived() == [1]
+  skip_one()
+  expect archived() == [1, 2] and io.read_text(path).lines().size == 2
+}
+
+test "the history can be rotated" {
+  skip_one()
+  skip_one()
+  io.rename("jobs/nightly/history.jsonl", "old")
+  skip_one()
+  expect archived() == [3]
+}
+
+test "the history is kept if the state is lost or damaged" {
+  skip_one()
+  history = io.read("jobs/nightly/history.jsonl")
+  path: Path = "jobs/nightly/state.json"
+  if each(true, false) { io.remove(path) } else { io.save(path, "\{") }
+  expect skip_one() fails error.Error { .. }
+  expect io.read("jobs/nightly/history.jsonl") == history
+}
