@@ -27,7 +27,7 @@ pub Exit is Shown {
 // Shell scripts tend to reuse 3 and 9, and a POSIX shell can't close a descriptor above 9.
 const lock_descriptor = 8
 
-pub type Job { child: exec.ChildId }
+pub type Job { child: exec.ChildId, pub readonly began: MonotonicTime }
 
 // The job gets a session of its own and outlives the guard, so killing a guard loses no work.
 pub fn start(command: Words, take lock: JobLock) -> Job {
@@ -44,8 +44,9 @@ pub fn start(command: Words, take lock: JobLock) -> Job {
     settings: [exec.any_env("JOBGUARD_LOCK_FD", "{lock_descriptor}")],
   }
 
+  began = Clock.monotonic()
   match exec.start_detached(exec.any_program(command[0], command[1..]), options) {
-    :started(child) => Job { child }
+    :started(child) => Job { child, began }
     :not_runnable => fail error.other("the job isn't a program")
     :failed(cause) => fail error.other("the job didn't start: {cause}")
   }

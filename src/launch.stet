@@ -48,10 +48,10 @@ fn Guard.try_start(self) -> Job? {
 }
 
 fn Guard.supervise(self, running: Job) -> u8 {
-  began = Clock.monotonic()
   exit = running.wait()
-  ending = Ending { exit_code: exit.code(), run_time: (Clock.monotonic() - began).round_down(1ms) }
-  @close(:ended(ending), "{exit} after {wording.duration(ending.run_time)}")
+  run_time = (Clock.monotonic() - running.began).round_down(1ms)
+  ending = Ending { exit_code: exit.code(), run_time }
+  @close(:ended(ending), "{exit} after {wording.duration(run_time)}")
   ending.exit_code
 }
 

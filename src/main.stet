@@ -1,8 +1,11 @@
 // jobguard run NAME [OPTIONS] -- COMMAND...
+// jobguard history NAME [--last N] [--json]
 import cli
+import error
 import io
 import settings
 import ./folder { JobFolder, Name }
+import ./history
 import ./job
 import ./launch
 
@@ -14,6 +17,7 @@ data Options {
 
 type Action =
   | run(name: Name, command: job.Words)  // launch a job, whose command follows --
+  | history(name: Name, history.View)    // explain each launch of a job
 
 Options is cli.Cli { dir as "--dir DIR", action as "COMMAND" }
 
@@ -28,10 +32,20 @@ fn top_folder(dir: cli.File?) -> Path {
     else fail settings.invalid("HOME", "it isn't set, so pass --dir")
 }
 
+fn known_job(top: Path, name: Name) -> JobFolder {
+  place = JobFolder(top, name)
+  if not io.exists(place.path()) { fail error.other("no job named {name} has been launched") }
+  place
+}
+
 fn perform(options: Options) -> u8 {
   top = top_folder(options.dir)
   match options.action {
     :run(name, command) => launch.run(launch.Request { place: JobFolder(top, name), command })
+    :history(name, view) => {
+      history.print(known_job(top, name), view)
+      0
+    }
   }
 }
 

@@ -44,3 +44,10 @@ trap 'rm -f hold' EXIT
 
 started() { eventually test -e "$1.pid"; }
 release() { touch "$1.end"; eventually is_gone "$(cat "$1.pid")"; }
+
+# Checks a job's whole history, given as in "1:run 2:skipped".
+expect_outcomes() {
+  "$PROGRAM" history "$1" > history
+  found=$(awk '/^#/ { printf "%s%s:%s", gap, substr($1, 2), $3; gap = " " }' history)
+  [ "$found" = "$2" ] || fail "expected $2 in the history, but got: $(cat history)"
+}

@@ -23,3 +23,5 @@ expect_exit 75 "$PROGRAM" run held -- touch overlapped
 release first
 expect_exit 0 "$PROGRAM" run held -- true
 test ! -e overlapped
+expect_outcomes held "1:run 2:skipped 3:skipped 4:run"
+expect_text history "its guard died, so how the job ended is unknown"
