@@ -1,0 +1,133 @@
+// The machine's processes, as /proc shows them.
+import error
+import io
+import json { Json }
+import unix
+
+// Names one process, even after its pid has been reused. `start` is in clock ticks since boot.
+pub data ProcessId { pid: Int, start: Int }
+pub ProcessId is Json
+
+pub type State = active | paused | exited
+
+pub data Sighting {
+  id: ProcessId,
+  name: Text,
+  parent: Int,
+  session: Int,
+  state: State = :active,
+  holds_lock: Bool = false,
+}
+
+// Identifies one run's hold on a lock file. The guard leaves the open file at a random offset,
+// which every copy of the descriptor shares and /proc shows. The inode alone wouldn't tell the
+// run's hold from a later one, such as an administrator's flock(1).
+pub data LockMark { inode: Int, offset: Int }
+pub LockMark is Json
+
+// Differs after each reboot, when process IDs and start times begin again.
+pub fn boot_id() -> Text { io.read_text("/proc/sys/kernel/random/boot_id").trim() }
+
+// Lists the visible processes that started at `since` or later.
+pub fn list(since: Int, mark: LockMark) -> List<Sighting> {
+  match ProcessTable.read(since, mark) {
+    :listed(found) => found
+    :unreadable(why) => fail error.other("the processes can't be listed: {why}")
+    :timed_out | :canceled | :malformed => fail error.other("listing the processes was cut short")
+  }
+}
+
+pub port ProcessTable {
+  read(since: Int, mark: LockMark) readonly within forever
+    -> listed(List<Sighting>) | unreadable(Text)
+}
+
+type ProcFolder {}
+
+default ProcessTable = ProcFolder {}
+
+ProcFolder is ProcessTable {
+  fn read(self, since: Int, mark: LockMark) -> ProcessTable.read {
+    :listed(scan(since, mark) catch e { return :unreadable("{e}") })
+  }
+}
+
+// A process may fork and exit between the listing and our look at it, which would hide its child.
+// So this lists again until it has seen every new process alive.
+fn scan(since: Int, mark: LockMark) -> List<Sighting> {
+  var found = List<Sighting>(), seen = Set<Int>()
+  loop {
+    var is_complete = true
+    for pid in io.list_names("/proc").filter_map(name => name.to_int()) {
+      if not seen.add(pid) { continue }
+      sighting = look_at(pid, since, mark)
+      if sighting is none or sighting?.state == :exited { is_complete = false }
+      if sighting is some(process) and process.id.start >= since { found.push(process) }
+    }
+
+    if is_complete { return found }
+  }
+}
+
+// Only a process that's young enough to have inherited the lock has its descriptors searched.
+fn look_at(pid: Int, since: Int, mark: LockMark) -> Sighting? {
+  stat = try read_if_visible("/proc/{pid}/stat")
+  sighting = parse_stat(stat) else fail error.other("/proc/{pid}/stat isn't in the usual form")
+  if sighting.id.start < since { return sighting }
+
+  descriptors = io.list_names("/proc/{pid}/fdinfo") catch e {
+    if is_out_of_sight(e) { [] } else { fail e }
+  }
+
+  for descriptor in descriptors {
+    if read_if_visible("/proc/{pid}/fdinfo/{descriptor}") is some(info) and shows_lock(info, mark) {
+      return Sighting { ..sighting, holds_lock: true }
+    }
+  }
+
+  sighting
+}
+
+fn read_if_visible(path: Path) -> Text? {
+  contents = io.read(path) catch e {
+    if is_out_of_sight(e) { return none } else { fail e }
+  }
+
+  contents.utf8_lossy()
+}
+
+// The process has gone, or is another user's. One that goes during a read gives ESRCH.
+fn is_out_of_sight(failure: io.Error) -> Bool {
+  failure.reason is :missing | :denied or FileInfo.take_cause(failure.reason)?.name() == "ESRCH"
+}
+
+// Reads /proc/PID/stat. The name is in parentheses, and may itself have spaces and parentheses.
+fn parse_stat(stat: Str) -> Sighting? {
+  (pid, some(rest)) = stat.cut_text(" (") else return none
+  (name, some(tail)) = rest.cut_last(')') else return none
+  fields = tail.words().list()
+  if fields.size < 20 { return none }
+
+  // A process whose first thread has exited shows as a zombie while its other threads run on.
+  threads = try fields[17].to_int()
+  state: State = match fields[0] {
+    "Z" | "X" if threads <= 1 => :exited
+    "T" | "t" => :paused
+    else => :active
+  }
+
+  Sighting {
+    id: ProcessId { pid: try pid.to_int(), start: try fields[19].to_int() },
+    name,
+    parent: try fields[1].to_int(),
+    session: try fields[3].to_int(),
+    state,
+  }
+}
+
+// Reads /proc/PID/fdinfo/N, which lists a lock only for the open file that holds it.
+fn shows_lock(info: Str, mark: LockMark) -> Bool {
+  lines = info.lines()
+  lines.has("pos:\t{mark.offset}")
+    and lines.any(line => line.starts_with("lock:") and line.contains(":{mark.inode} "))
+}
