@@ -1,0 +1,97 @@
+// Works out which processes belong to a run. The lock alone can't say, since a process may close it
+// and work on, as the children of Python and sudo do.
+import json { Json }
+import ./processes { LockMark, ProcessId, Sighting }
+
+// What a later guard needs to find a run's processes.
+pub data Trail {
+  boot: Text,
+  // The job's first process, whose pid is also the ID of the run's session.
+  job: ProcessId,
+  mark: LockMark,
+  // The session's ID was still the run's at this start time. Once a session is empty, its ID may go
+  // to a stranger.
+  owns_session_until: Int,
+}
+
+pub Trail is Json
+
+// A run's living processes. The suspects have its session's ID, but nothing shows that they're the
+// run's. They keep the next run out, and are never signaled.
+pub data Family { members: List<Sighting> = [], suspects: List<Sighting> = [] }
+
+pub fn Family.is_empty(self) -> Bool { @members.is_empty() and @suspects.is_empty() }
+
+pub fn Trail.survey(self) -> Family {
+  if @boot != processes.boot_id() { return Family {} }
+  @pick(processes.list(@job.start, @mark))
+}
+
+fn Trail.pick(self, sightings: [Sighting]) -> Family {
+  // No process that's older than the job is ever taken for part of it.
+  claim every member in result.members { sightings.has(member) and member.id.start >= @job.start }
+
+  // Nothing is missed that's the job, holds its lock or is in its session.
+  claim every process in sightings {
+    if process.state is not :exited and process.id.start >= @job.start {
+      (if process.id == @job or process.holds_lock { result.members.has(process) })
+        and (if process.session == @job.pid and not @has_lost_session(sightings) {
+          result.members.has(process) or result.suspects.has(process)
+        })
+    }
+  }
+
+  // The dead never keep a job from running.
+  claim every process in result.members + result.suspects { process.state is not :exited }
+
+  living =
+    sightings.filter(process => process.state is not :exited and process.id.start >= @job.start)
+  may_own_session = not @has_lost_session(sightings)
+  owns_session = may_own_session and sightings.any(process => @vouches_for_session(process))
+  roots =
+    living.filter(process => @is_known(process) or (owns_session and process.session == @job.pid))
+  descendants = descendants_of(roots, living)
+  is_member = Set.of(roots.map(root => root.id.pid)).union(descendants)
+  Family {
+    members: living.filter(process => is_member.has(process.id.pid)),
+    suspects: living.filter(process => {
+      may_own_session and process.session == @job.pid and not is_member.has(process.id.pid)
+    }),
+  }
+}
+
+fn Trail.is_known(self, process: Sighting) -> Bool { process.id == @job or process.holds_lock }
+
+// Linux reuses a pid only once the session of that ID is empty.
+fn Trail.has_lost_session(self, sightings: [Sighting]) -> Bool {
+  sightings.any(process => process.id.pid == @job.pid and process.id != @job)
+}
+
+fn Trail.vouches_for_session(self, process: Sighting) -> Bool {
+  process.session == @job.pid and (@is_known(process) or process.id.start <= @owns_session_until)
+}
+
+// Records that these processes are the run's, so that those in its session later vouch for the
+// rest.
+pub fn Trail.claim_session(edit self, owned: [Sighting]) {
+  for process in owned {
+    if process.session == @job.pid {
+      @owns_session_until = max(@owns_session_until, process.id.start)
+    }
+  }
+}
+
+fn descendants_of(roots: [Sighting], living: [Sighting]) -> Set<Int> {
+  var children = Map<Int, List<ProcessId>>()
+  for process in living { children.get_or_insert(process.parent, []).push(process.id) }
+
+  var found = Set<Int>(), to_visit = roots.map(root => root.id)
+  while to_visit.pop() is some(parent) {
+    for child in children.get(parent.pid) else continue {
+      // A child that's older than its parent had another parent of that pid.
+      if child.start >= parent.start and found.add(child.pid) { to_visit.push(child) }
+    }
+  }
+
+  found
+}
