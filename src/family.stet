@@ -18,7 +18,11 @@ pub Trail is Json
 
 // A run's living processes. The suspects have its session's ID, but nothing shows that they're the
 // run's. They keep the next run out, and are never signaled.
-pub data Family { members: List<Sighting> = [], suspects: List<Sighting> = [] }
+pub data Family {
+  members: List<Sighting> = [],
+  suspects: List<Sighting> = [],
+  job_is_zombie: Bool = false,
+}
 
 pub fn Family.is_empty(self) -> Bool { @members.is_empty() and @suspects.is_empty() }
 
@@ -57,6 +61,7 @@ fn Trail.pick(self, sightings: [Sighting]) -> Family {
     suspects: living.filter(process => {
       may_own_session and process.session == @job.pid and not is_member.has(process.id.pid)
     }),
+    job_is_zombie: sightings.any(process => process.id == @job and process.state is :exited),
   }
 }
 

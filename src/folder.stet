@@ -19,9 +19,9 @@ pub fn JobFolder.create(self) { io.make_private_folders(@path()) }
 // The job's lock. It lasts until every process that shares this open file has closed it.
 pub type JobLock { pub readonly file: io.File }
 
-// Returns none if the lock is busy.
+// Returns none if the lock is busy. The short wait is for a holder that's in the middle of exiting.
 pub fn JobFolder.try_lock(self) -> JobLock? {
   file = io.open_to_write("{@path()}/lock", durable: false)
-  file.lock(0s) catch io.Error { reason: :busy, .. } { return none }
+  file.lock(100ms) catch io.Error { reason: :busy, .. } { return none }
   JobLock { file }
 }

@@ -1,7 +1,10 @@
 // Starts the job's process, hands it the lock and waits for it.
 import error
 import exec
-import ./folder { JobLock }
+import system
+import ./family { Trail }
+import ./folder { JobFolder, JobLock }
+import ./processes { LockMark }
 
 pub type Words = List<Text> where it.size > 0, "needs a command to run"
 
@@ -24,32 +27,61 @@ pub Exit is Shown {
   }
 }
 
-// Shell scripts tend to reuse 3 and 9, and a POSIX shell can't close a descriptor above 9.
-const lock_descriptor = 8
+pub fn command_of(words: Words) -> Command { exec.any_program(words[0], words[1..]) }
 
-pub type Job { child: exec.ChildId, pub readonly began: MonotonicTime }
+// The exit code that a shell gives for a command that it can't run.
+pub fn exit_code_for(cause: system.FsError) -> u8 {
+  if cause is :missing { 127 } else { 126 }
+}
 
-// The job gets a session of its own and outlives the guard, so killing a guard loses no work.
-pub fn start(command: Words, take lock: JobLock) -> Job {
-  :ok(shared_lock) =
-    Exec.from_file(lock.file.handle, 0) else fail error.other("the lock can't be passed down")
+// Returns why the command can't be run, if that can be told without trying.
+pub fn why_not_runnable(words: Words) -> system.FsError? {
+  exec.check_exists(command_of(words)) catch cause { return cause }
+  none
+}
+
+// Shell scripts tend to reuse 3 and 9, and a POSIX shell can't close a descriptor above 9. A child
+// only inherits the descriptors above its lock's, so a guard that's inside another job counts down.
+fn lock_descriptor() -> Int {
+  if Env.get("JOBGUARD_LOCK_FD")?.to_int() is some(outer) and 4 <= outer <= 8 {
+    outer - 1
+  } else {
+    8
+  }
+}
+
+pub type Job { child: exec.ChildId, pub readonly began: MonotonicTime, pub readonly trail: Trail }
+
+// Starts the job's process, which waits at the gate until its trail is on record. It gets a session
+// of its own and outlives the guard, so killing a guard loses no work. The guard keeps no copy of
+// the lock, so whoever holds it afterward is the job's.
+pub fn start(place: JobFolder, command: Words, take lock: JobLock) -> Job {
+  boot = processes.boot_id()
+  mark = LockMark { inode: lock.file.stat().inode, offset: 1 + Random.below(1 << 30) }
+  :ok(shared_lock) = Exec.from_file(lock.file.handle, mark.offset)
+    else fail error.other("the lock can't be passed down")
+  descriptor = lock_descriptor()
   options = exec.Start {
     input: :inherit,
     output: :inherit,
     error: :inherit,
     extra_fds: [shared_lock.id()],
-    first_extra_fd: lock_descriptor,
+    first_extra_fd: descriptor,
     passes_inherited_fds: true,
     group: :new_session,
-    settings: [exec.any_env("JOBGUARD_LOCK_FD", "{lock_descriptor}")],
+    settings: [exec.any_env("JOBGUARD_LOCK_FD", "{descriptor}")],
   }
 
+  gate: List<Text> = ["--dir={exec.path_argument(place.top)}", "gate", "--", place.name]
   began = Clock.monotonic()
-  match exec.start_detached(exec.any_program(command[0], command[1..]), options) {
-    :started(child) => Job { child, began }
-    :not_runnable => fail error.other("the job isn't a program")
-    :failed(cause) => fail error.other("the job didn't start: {cause}")
+  child = match exec.start_detached(exec.any_program("/proc/self/exe", gate + command), options) {
+    :started(started) => started
+    :not_runnable => fail error.other("this program can't start a copy of itself")
+    :failed(cause) => fail error.other("the job's process didn't start: {cause}")
   }
+
+  id = processes.identify(Exec.pid(child))
+  Job { child, began, trail: Trail { boot, job: id, mark, owns_session_until: id.start } }
 }
 
 pub fn Job.wait(self) -> Exit {

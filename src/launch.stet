@@ -1,9 +1,11 @@
 // One launch, from its arrival to its end.
+import error
 import io
-import ./folder { JobFolder }
+import ./folder { JobFolder, JobLock }
+import ./holder { Holder }
 import ./job { Job }
 import ./ledger { Closing, Ending }
-import ./store { Presence, Turn }
+import ./store { Presence, Run, Turn }
 import ./wording
 
 // EX_TEMPFAIL: the job didn't run, and a later launch may.
@@ -33,16 +35,36 @@ fn Guard.arrive(request: Request) -> Guard {
 }
 
 fn Guard.carry_out(self) -> u8 {
-  running = @try_start() else return @turn_away(:skipped, "skipped, as the lock is busy")
-  @supervise(running)
+  if job.why_not_runnable(@request.command) is some(cause) {
+    @give_up(:cut_short, "can't run {@request.command[0]}: {cause}")
+    return job.exit_code_for(cause)
+  }
+
+  match @try_start() {
+    :started(running) => @supervise(running)
+    :busy(found) => {
+      @give_up(:skipped, "skipped, as {found.describe()}")
+      not_run_code
+    }
+  }
 }
 
-fn Guard.try_start(self) -> Job? {
+type Attempt = started(Job) | busy(Holder)
+
+fn Guard.try_start(self) -> Attempt {
   var turn = store.take_turn(@request.place)
-  lock = try @request.place.try_lock()
-  running = job.start(@request.command, lock)
+  match take holder.examine(@request.place, turn) {
+    :free(lock) => :started(@start(edit turn, lock))
+    :busy(found) => :busy(found)
+  }
+}
+
+fn Guard.start(self, edit turn: Turn, take lock: JobLock) -> Job {
+  if not turn.ledger.open.has(@number) { fail error.other("the launch is no longer on record") }
+  running = job.start(@request.place, @request.command, lock)
   turn.ledger.start(@number, Clock.now())
   turn.ledger.note(@number, "started, as no other run was going")
+  turn.latest_run = Run { launch: @number, trail: running.trail }
   turn.commit()
   running
 }
@@ -50,15 +72,27 @@ fn Guard.try_start(self) -> Job? {
 fn Guard.supervise(self, running: Job) -> u8 {
   exit = running.wait()
   run_time = (Clock.monotonic() - running.began).round_down(1ms)
-  ending = Ending { exit_code: exit.code(), run_time }
-  @close(:ended(ending), "{exit} after {wording.duration(run_time)}")
-  ending.exit_code
+
+  // The session was the job's until a moment ago, so its suspects are no strangers.
+  family = running.trail.survey()
+  leftovers = family.members + family.suspects
+  var step = "{exit} after {wording.duration(run_time)}"
+  if not leftovers.is_empty() { step.add(", and left behind {holder.list(leftovers)}") }
+
+  var turn = store.take_turn(@request.place)
+  turn.ledger.close(@number, :ended(Ending { exit_code: exit.code(), run_time }), step)
+  if edit turn.latest_run is some(latest) and latest.launch == @number {
+    latest.trail.claim_session(leftovers)
+    if leftovers.is_empty() { turn.latest_run = none }
+  }
+
+  turn.commit()
+  exit.code()
 }
 
-fn Guard.turn_away(self, closing: Closing, step: Str) -> u8 {
+fn Guard.give_up(self, closing: Closing, step: Str) {
   @close(closing, step)
   @tell(step)
-  not_run_code
 }
 
 // If this can't be saved either, the next turn finds that the guard is gone, and closes the launch.

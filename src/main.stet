@@ -5,6 +5,7 @@ import error
 import io
 import settings
 import ./folder { JobFolder, Name }
+import ./gate
 import ./history
 import ./job
 import ./launch
@@ -16,8 +17,9 @@ data Options {
 }
 
 type Action =
-  | run(name: Name, command: job.Words)  // launch a job, whose command follows --
-  | history(name: Name, history.View)    // explain each launch of a job
+  | run(name: Name, command: job.Words)   // launch a job, whose command follows --
+  | history(name: Name, history.View)     // explain each launch of a job
+  | gate(name: Name, command: job.Words)  // only for jobguard's own use
 
 Options is cli.Cli { dir as "--dir DIR", action as "COMMAND" }
 
@@ -42,6 +44,7 @@ fn perform(options: Options) -> u8 {
   top = top_folder(options.dir)
   match options.action {
     :run(name, command) => launch.run(launch.Request { place: JobFolder(top, name), command })
+    :gate(name, command) => gate.pass(JobFolder(top, name), command)
     :history(name, view) => {
       history.print(known_job(top, name), view)
       0

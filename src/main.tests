@@ -1,17 +1,71 @@
 // These tests run the real main on a simulated machine. The scripts in test/ use real processes.
-import exec { Script }
+import tasks
+import unix
 import server/scenarios { CommandResult, read_file, run_command, start_command, wait, write_file }
+import ./processes { LockMark, ProcessTable, Sighting }
 
 const folder_path = "/home/ann/.local/state/jobguard/nightly"
 
+// The machine's jobs, each alone in its session. None shows that it holds the lock.
+shared type FakeTable {}
+
+FakeTable is ProcessTable {
+  fn read(self, since: Int, _mark: LockMark) -> ProcessTable.read {
+    var found = List<Sighting>()
+    for pid in Jobs.pids() {
+      id = processes.identify(pid) catch _ { continue }
+      if id.start >= since {
+        found.push(Sighting { id, name: "job", parent: 1, session: pid })
+      }
+    }
+
+    :listed(found)
+  }
+}
+
+shared port Jobs = JobLog { enter, pids, overlaps }
+type JobLog { begun: List<Int> = [], overlap_count: Int = 0 }
+
+fn JobLog.enter(edit self, pid: Int, is_alone: Bool) {
+  @begun.push(pid)
+  if not is_alone { @overlap_count += 1 }
+}
+
+fn JobLog.pids(self) -> List<Int> { @begun }
+fn JobLog.overlaps(self) -> Int { @overlap_count }
+
+with Jobs = JobLog {}, ProcessTable = FakeTable {}
+
+// Stands in for a job's process, since a simulated one can't become another program. After the real
+// gate, it plays the command `work SECONDS EXIT_CODE`.
+fn play_job() -> u8 {
+  options = cli.read<Options>("jobguard") catch _ { panic("the guard wrote these arguments") }
+  :gate(name, command) = options.action else panic("the guard starts only the gate")
+  place = JobFolder(top_folder(options.dir) catch _ { panic("the guard passes --dir") }, name)
+  if not (gate.is_admitted(place) catch _ { false }) { return 125 }
+
+  Jobs.enter(Process.pid(), not Jobs.pids().any(pid => Process.is_alive(pid)))
+  [seconds, exit_code] = command[1..].filter_map(word => word.to_int()) else panic("two numbers")
+  _ = tasks.sleep(1s * seconds)
+  u8(exit_code)
+}
+
 fn with_machine(scene: fn()) {
-  scenarios.run(main, autostart: false, settings: ["HOME=/home/ann"], scene)
+  scenarios.run(
+    main,
+    autostart: false,
+    settings: ["HOME=/home/ann"],
+    files: [("/proc/sys/kernel/random/boot_id", "first\n")],
+    other_programs: _ => play_job(),
+    scene,
+  )
+
+  expect Jobs.overlaps() == 0
 }
 
 test "the guard exits with the job's code" with scenarios {
   with_machine(() => {
-    Exec.register("report", Script { code: 3 })
-    expect run_command("run nightly -- report") == CommandResult { exit_code: 3 }
+    expect run_command("run nightly -- work 0 3") == CommandResult { exit_code: 3 }
   })
 }
 
@@ -42,8 +96,7 @@ fn story(number: Int) -> List<Text> {
 
 test "the history explains a run while it goes on, and afterward" with scenarios {
   with_machine(() => {
-    Exec.register("report", Script { steps: [:sleep(90s)], code: 3 })
-    guard = start_command("run nightly -- report")
+    guard = start_command("run nightly -- work 90 3")
     wait(1s)
     expect story(1) == ["started, as no other run was going", "is still running"]
     expect guard.wait_for_exit(2m) == 3
@@ -54,8 +107,7 @@ test "the history explains a run while it goes on, and afterward" with scenarios
 
 test "the history can be cut to the latest launches, or printed as JSON" with scenarios {
   with_machine(() => {
-    Exec.register("report", Script {})
-    for _ in 0..3 { expect run_command("run nightly -- report").exit_code == 0 }
+    for _ in 0..3 { expect run_command("run nightly -- work 0 0").exit_code == 0 }
     expect outcomes("--last 2") == "#2 run, #3 run"
     expect outcomes("--last 9") == "#1 run, #2 run, #3 run"
     expect run_command("history nightly --json").stdout == read_file("{folder_path}/history.jsonl")
@@ -64,8 +116,7 @@ test "the history can be cut to the latest launches, or printed as JSON" with sc
 
 test "a damaged line is reported, and the rest of the history is shown" with scenarios {
   with_machine(() => {
-    Exec.register("report", Script {})
-    for _ in 0..2 { expect run_command("run nightly -- report").exit_code == 0 }
+    for _ in 0..2 { expect run_command("run nightly -- work 0 0").exit_code == 0 }
     saved = read_file("{folder_path}/history.jsonl") else panic("two launches are over")
     write_file("{folder_path}/history.jsonl", "?{saved[1..]}")
     printed = run_command("history nightly")
@@ -78,5 +129,26 @@ test "a job that was never launched has no history" with scenarios {
   with_machine(() => {
     expect run_command("history typo")
       == CommandResult { exit_code: 125, stderr: "jobguard: no job named typo has been launched\n" }
+  })
+}
+
+test "a job that outlives its guard keeps the next launch out until it ends" with scenarios {
+  with_machine(() => {
+    guard = start_command("run nightly -- work 60 0")
+    wait(1s)
+    guard.signal(:kill)
+    expect run_command("run nightly -- work 0 0").exit_code == 75
+    wait(1m)
+    expect run_command("run nightly -- work 0 0").exit_code == 0
+    expect outcomes() == "#1 run, #2 skipped, #3 run"
+  })
+}
+
+test "the gate lets no process through that isn't on record" with scenarios {
+  with_machine(() => {
+    _ = start_command("run nightly -- work 60 0")
+    wait(1s)
+    expect run_command("gate nightly -- work 0 0")
+      == CommandResult { exit_code: 125, stderr: "jobguard: nightly: no run is on record\n" }
   })
 }

@@ -28,6 +28,11 @@ pub LockMark is Json
 // Differs after each reboot, when process IDs and start times begin again.
 pub fn boot_id() -> Text { io.read_text("/proc/sys/kernel/random/boot_id").trim() }
 
+pub fn identify(pid: Int) -> ProcessId {
+  :ok(info) = Machine.process(pid) else fail error.other("process {pid} can't be found")
+  ProcessId { pid, start: info.start_time else fail error.other("process {pid} has no start time") }
+}
+
 // Lists the visible processes that started at `since` or later.
 pub fn list(since: Int, mark: LockMark) -> List<Sighting> {
   match ProcessTable.read(since, mark) {

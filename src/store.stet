@@ -7,10 +7,14 @@ import error
 import io
 import json { Json }
 import system
+import ./family { Trail }
 import ./folder { JobFolder }
 import ./ledger { Entry, Ledger }
 
-data State { history_size: Size, ledger: Ledger }
+// A run that may still have processes.
+pub data Run { launch: Int, trail: Trail }
+
+data State { history_size: Size, ledger: Ledger, latest_run: Run? = none }
 State is Json { is_saved = true }
 
 fn state_path(place: JobFolder) -> Path { "{place.path()}/state.json" }
@@ -21,13 +25,19 @@ fn open_guards(place: JobFolder) -> io.File {
 }
 
 // Sole use of a job's ledger, until it's dropped. Changes are lost unless they're committed.
-pub type Turn { place: JobFolder, lock: io.Lock, history_size: Size, pub ledger: Ledger }
+pub type Turn {
+  place: JobFolder,
+  lock: io.Lock,
+  history_size: Size,
+  pub ledger: Ledger,
+  pub latest_run: Run?,
+}
 
 // Waits for a turn, and closes the launches whose guards have died.
 pub fn take_turn(place: JobFolder) -> Turn {
   lock = io.lock("{place.path()}/")
-  State { history_size, ledger } = load(place)
-  var turn = Turn { place, lock, history_size, ledger }
+  State { history_size, ledger, latest_run } = load(place)
+  var turn = Turn { place, lock, history_size, ledger, latest_run }
 
   guards = open_guards(place)
   for number in turn.ledger.open.keys() {
@@ -66,7 +76,8 @@ fn load(place: JobFolder) -> State {
 // Saves all of this turn's changes so far, or none of them.
 pub fn Turn.commit(edit self) {
   history_size = if @ledger.closed.is_empty() { @history_size } else { @write_entries() }
-  io.save(state_path(@place), json.encode(State { history_size, ledger: @ledger }))
+  state = State { history_size, ledger: @ledger, latest_run: @latest_run }
+  io.save(state_path(@place), json.encode(state))
   @history_size = history_size
   @ledger.forget_closed()
 }

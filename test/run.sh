@@ -25,3 +25,8 @@ expect_exit 0 "$PROGRAM" run held -- true
 test ! -e overlapped
 expect_outcomes held "1:run 2:skipped 3:skipped 4:run"
 expect_text history "its guard died, so how the job ended is unknown"
+
+echo "a command that can't be run is abandoned"
+expect_exit 127 "$PROGRAM" run broken -- ./missing
+expect_exit 126 "$PROGRAM" run broken -- ./in
+expect_outcomes broken "1:abandoned 2:abandoned"

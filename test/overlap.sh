@@ -1,0 +1,75 @@
+#!/bin/sh
+# Two runs never overlap, even where the lock alone wouldn't keep them apart.
+set -eu
+. "$(dirname "$0")/helpers.sh"
+
+# The job is refused while the process NAME lives, and runs once it has gone.
+expect_kept_out() {
+  expect_exit 75 "$PROGRAM" run "$1" -- touch overlapped
+  expect_text err "${2:-pid $(cat "$1.pid")}"
+  release "$1"
+  expect_exit 0 "$PROGRAM" run "$1" -- true
+  test ! -e overlapped
+}
+
+kill_guard() { kill -9 "$1"; wait "$1" 2> /dev/null || true; }
+
+echo "a job that closed its lock and lost its guard"
+"$PROGRAM" run closed -- sh -c 'exec ./hold closed 8>&-' &
+started closed
+kill_guard $!
+flock -n "$state/closed/lock" true
+expect_kept_out closed
+
+echo "a job whose lock file was removed"
+"$PROGRAM" run removed -- ./hold removed &
+started removed
+kill_guard $!
+rm "$state/removed/lock"
+expect_kept_out removed
+
+echo "a child that left the session, but inherited the lock"
+"$PROGRAM" run detached -- sh -c 'setsid ./hold detached &'
+started detached
+expect_kept_out detached
+expect_outcomes detached "1:run 2:skipped 3:run"
+expect_text history "and left behind"
+
+echo "a child with no lock, which outlived both the guard and the job"
+"$PROGRAM" run orphan -- sh -c './hold orphan 8>&- & exec ./hold parent' &
+started orphan
+started parent
+kill_guard $!
+release parent
+expect_kept_out orphan
+
+echo "someone else's hold on the lock"
+"$PROGRAM" run foreign -- true
+flock "$state/foreign/lock" ./hold foreign &
+started foreign
+expect_kept_out foreign "an unknown process holds the lock"
+
+echo "a job inside another holds both locks"
+"$PROGRAM" run nested -- "$PROGRAM" run inner -- sh -c 'echo $PPID > guard; exec ./hold nested' &
+started nested
+kill_guard $!
+kill -9 "$(cat guard)"
+expect_kept_out nested
+
+echo "a daemon that left the session and closed the lock keeps nothing out"
+"$PROGRAM" run daemon -- sh -c 'setsid ./hold daemon 8>&- &'
+started daemon
+expect_exit 0 "$PROGRAM" run daemon -- true
+release daemon
+
+echo "nor does a suspended guard whose job has ended"
+"$PROGRAM" run suspended -- ./hold suspended &
+started suspended
+kill -STOP $!
+release suspended
+code=0
+"$PROGRAM" run suspended -- true || code=$?
+kill -CONT $!
+wait $!
+test $code = 0
+expect_outcomes suspended "1:run 2:run"
