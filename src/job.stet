@@ -5,6 +5,7 @@ import system
 import ./family { Trail }
 import ./folder { JobFolder, JobLock }
 import ./processes { LockMark }
+import ./progress
 
 pub type Words = List<Text> where it.size > 0, "needs a command to run"
 
@@ -69,7 +70,10 @@ pub fn start(place: JobFolder, command: Words, take lock: JobLock) -> Job {
     first_extra_fd: descriptor,
     passes_inherited_fds: true,
     group: :new_session,
-    settings: [exec.any_env("JOBGUARD_LOCK_FD", "{descriptor}")],
+    settings: [
+      exec.any_env("JOBGUARD_LOCK_FD", "{descriptor}"),
+      exec.any_env("JOBGUARD_PROGRESS", progress.reset(place)),
+    ],
   }
 
   gate: List<Text> = ["--dir={exec.path_argument(place.top)}", "gate", "--", place.name]

@@ -1,17 +1,30 @@
 // One launch, from its arrival to its end.
+import cli
 import error
 import io
+import printf
 import ./folder { JobFolder, JobLock }
 import ./holder { Holder }
 import ./job { Job }
 import ./ledger { Closing, Ending }
 import ./store { Presence, Run, Turn }
+import ./timing
 import ./wording
 
 // EX_TEMPFAIL: the job didn't run, and a later launch may.
 const not_run_code: u8 = 75
 
-pub data Request { place: JobFolder, command: job.Words }
+pub type Silence = Duration
+  where it >= 1s and it == it.round_down(1ms), "has to be 1s or more, in whole milliseconds"
+
+pub data Options {
+  // how long this run may go without reporting progress (default: learned from past runs)
+  silence: Silence?,
+}
+
+pub Options is cli.Cli { silence as "--silence TIME" }
+
+pub data Request { place: JobFolder, command: job.Words, options: Options }
 
 type Guard { request: Request, number: Int, presence: Presence }
 
@@ -43,7 +56,7 @@ fn Guard.carry_out(self) -> u8 {
   match @try_start() {
     :started(running) => @supervise(running)
     :busy(found) => {
-      @give_up(:skipped, "skipped, as {found.describe()}")
+      @give_up(:skipped, "skipped, as {wording.describe(found)}")
       not_run_code
     }
   }
@@ -64,7 +77,13 @@ fn Guard.start(self, edit turn: Turn, take lock: JobLock) -> Job {
   running = job.start(@request.place, @request.command, lock)
   turn.ledger.start(@number, Clock.now())
   turn.ledger.note(@number, "started, as no other run was going")
-  turn.latest_run = Run { launch: @number, trail: running.trail }
+  turn.latest_run = Run {
+    launch: @number,
+    trail: running.trail,
+    started: timing.now(),
+    allowed_silence: @request.options.silence,
+  }
+
   turn.commit()
   running
 }
@@ -77,10 +96,11 @@ fn Guard.supervise(self, running: Job) -> u8 {
   family = running.trail.survey()
   leftovers = family.members + family.suspects
   var step = "{exit} after {wording.duration(run_time)}"
-  if not leftovers.is_empty() { step.add(", and left behind {holder.list(leftovers)}") }
+  if not leftovers.is_empty() { step.add(", and left behind {wording.names(leftovers)}") }
 
   var turn = store.take_turn(@request.place)
   turn.ledger.close(@number, :ended(Ending { exit_code: exit.code(), run_time }), step)
+  if exit is :exited(0) { turn.past_runs.add(run_time) }
   if edit turn.latest_run is some(latest) and latest.launch == @number {
     latest.trail.claim_session(leftovers)
     if leftovers.is_empty() { turn.latest_run = none }
@@ -107,5 +127,7 @@ fn Guard.close(self, closing: Closing, step: Str) {
 }
 
 fn Guard.tell(self, message: Str) {
-  io.print_error("jobguard: {@request.place.name} #{@number}: {message}")
+  io.print_error(
+    "jobguard: {@request.place.name} #{@number}: {printf.replace_control_chars(message)}"
+  )
 }

@@ -1,14 +1,19 @@
 // jobguard run NAME [OPTIONS] -- COMMAND...
+// jobguard status NAME
 // jobguard history NAME [--last N] [--json]
 import cli
 import error
 import io
+import printf
 import settings
 import ./folder { JobFolder, Name }
 import ./gate
 import ./history
+import ./holder
 import ./job
 import ./launch
+import ./store
+import ./wording
 
 // Keeps a scheduled job from running over itself.
 data Options {
@@ -17,9 +22,10 @@ data Options {
 }
 
 type Action =
-  | run(name: Name, command: job.Words)   // launch a job, whose command follows --
-  | history(name: Name, history.View)     // explain each launch of a job
-  | gate(name: Name, command: job.Words)  // only for jobguard's own use
+  | run(name: Name, command: job.Words, launch.Options)  // launch a job, whose command follows --
+  | status(name: Name)                                   // say what a launch would find now
+  | history(name: Name, history.View)                    // explain each launch of a job
+  | gate(name: Name, command: job.Words)                 // only for jobguard's own use
 
 Options is cli.Cli { dir as "--dir DIR", action as "COMMAND" }
 
@@ -40,11 +46,24 @@ fn known_job(top: Path, name: Name) -> JobFolder {
   place
 }
 
+fn describe_now(place: JobFolder) -> Text {
+  turn = store.take_turn(place)
+  match holder.examine(place, turn) {
+    :free(_) => "idle"
+    :busy(found) => wording.describe(found)
+  }
+}
+
 fn perform(options: Options) -> u8 {
   top = top_folder(options.dir)
   match options.action {
-    :run(name, command) => launch.run(launch.Request { place: JobFolder(top, name), command })
+    :run(name, command, rules) =>
+      launch.run(launch.Request { place: JobFolder(top, name), command, options: rules })
     :gate(name, command) => gate.pass(JobFolder(top, name), command)
+    :status(name) => {
+      Console.print(printf.replace_control_chars(describe_now(known_job(top, name))))
+      0
+    }
     :history(name, view) => {
       history.print(known_job(top, name), view)
       0

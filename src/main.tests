@@ -1,7 +1,9 @@
 // These tests run the real main on a simulated machine. The scripts in test/ use real processes.
 import tasks
 import unix
-import server/scenarios { CommandResult, read_file, run_command, start_command, wait, write_file }
+import server/scenarios {
+  CommandResult, move_clock, read_file, remove_file, run_command, start_command, wait, write_file,
+}
 import ./processes { LockMark, ProcessTable, Sighting }
 
 const folder_path = "/home/ann/.local/state/jobguard/nightly"
@@ -150,5 +152,56 @@ test "the gate lets no process through that isn't on record" with scenarios {
     wait(1s)
     expect run_command("gate nightly -- work 0 0")
       == CommandResult { exit_code: 125, stderr: "jobguard: nightly: no run is on record\n" }
+  })
+}
+
+fn status() -> Text { run_command("status nightly").stdout.trim() }
+fn report(message: Str) { write_file("{folder_path}/progress", message) }
+
+test "a run is going, then slow, then stuck, and then slow again when it reports" with scenarios {
+  with_machine(() => {
+    expect run_command("run nightly -- work 1200 0").exit_code == 0
+    expect run_command("run nightly -- work 9000 1").exit_code == 1  // A failure sets no pace.
+    expect status() == "idle"
+
+    _ = start_command("run nightly --silence 30m -- work 9000 0")
+    wait(10m + 500ms)
+    pid = Jobs.pids()[2]
+    usual = "(recent runs took up to 20m 0s)"
+    expect status()
+      == "#3 is going: pid {pid} has run for 10m 0s {usual}, silent for 10m 0s (30m 0s allowed)"
+    report("page 1\npage 2\n")
+    wait(29m + 200ms)
+    expect status()
+      == "#3 is slow: pid {pid} has run for 39m 0s {usual}, silent for 29m 0s (30m 0s allowed) after \"page 2\""
+    wait(2m)
+    expect status().starts_with("#3 is stuck: ")
+    report("page 3")
+    expect status().starts_with("#3 is slow: ")
+  })
+}
+
+test "without --silence, the limit comes from past runs" with scenarios {
+  with_machine(() => {
+    _ = start_command("run nightly -- work 3600 0")
+    wait(59m)
+    expect status().starts_with("#1 is going: ") and status().ends_with("(no limit yet)")
+    wait(2m)
+    _ = start_command("run nightly -- work 90000 0")
+    wait(179m)
+    expect status().starts_with("#2 is slow: ")
+    wait(2m)
+    expect status().starts_with("#2 is stuck: ")
+  })
+}
+
+test "neither a new date nor a missing progress file makes a run stuck" with scenarios {
+  with_machine(() => {
+    _ = start_command("run nightly --silence 30m -- work 9000 0")
+    wait(20m)
+    if each(true, false) { move_clock(24h) } else { remove_file("{folder_path}/progress") }
+    expect status().starts_with("#1 is going: ")
+    wait(31m)
+    expect status().starts_with("#1 is stuck: ")
   })
 }

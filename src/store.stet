@@ -6,15 +6,24 @@
 import error
 import io
 import json { Json }
-import system
+import json { Json }
+import time
 import ./family { Trail }
 import ./folder { JobFolder }
 import ./ledger { Entry, Ledger }
+import ./timing { PastRuns, Stamp }
 
 // A run that may still have processes.
-pub data Run { launch: Int, trail: Trail }
+pub data Run { launch: Int, trail: Trail, started: Stamp, allowed_silence: time.Milliseconds? }
+Run is Json { allowed_silence as "allowed_silence_ms" }
 
-data State { history_size: Size, ledger: Ledger, latest_run: Run? = none }
+data State {
+  history_size: Size,
+  ledger: Ledger,
+  latest_run: Run? = none,
+  past_runs: PastRuns = PastRuns {},
+}
+
 State is Json { is_saved = true }
 
 fn state_path(place: JobFolder) -> Path { "{place.path()}/state.json" }
@@ -31,13 +40,14 @@ pub type Turn {
   history_size: Size,
   pub ledger: Ledger,
   pub latest_run: Run?,
+  pub past_runs: PastRuns,
 }
 
 // Waits for a turn, and closes the launches whose guards have died.
 pub fn take_turn(place: JobFolder) -> Turn {
   lock = io.lock("{place.path()}/")
-  State { history_size, ledger, latest_run } = load(place)
-  var turn = Turn { place, lock, history_size, ledger, latest_run }
+  State { history_size, ledger, latest_run, past_runs } = load(place)
+  var turn = Turn { place, lock, history_size, ledger, latest_run, past_runs }
 
   guards = open_guards(place)
   for number in turn.ledger.open.keys() {
@@ -76,7 +86,7 @@ fn load(place: JobFolder) -> State {
 // Saves all of this turn's changes so far, or none of them.
 pub fn Turn.commit(edit self) {
   history_size = if @ledger.closed.is_empty() { @history_size } else { @write_entries() }
-  state = State { history_size, ledger: @ledger, latest_run: @latest_run }
+  state = State { history_size, ledger: @ledger, latest_run: @latest_run, past_runs: @past_runs }
   io.save(state_path(@place), json.encode(state))
   @history_size = history_size
   @ledger.forget_closed()

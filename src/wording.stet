@@ -1,4 +1,43 @@
-// Durations as people read them.
+// Puts a guard's findings into words, for the history and for messages.
+import ./holder { Evidence, Holder }
+import ./processes { Sighting }
+
+pub fn describe(found: Holder) -> Text {
+  :run(evidence) = found else return "an unknown process holds the lock"
+  Evidence { launch, family, facts, .. } = evidence
+  pace = "pid {evidence.job_pid} has run for {duration(facts.elapsed)}"
+    + match facts.longest_past_run {
+      some(longest) => " (recent runs took up to {duration(longest)})"
+      none => ""
+    }
+
+  match facts.diagnosis() {
+    :on_time => "#{launch} is going: {pace}, {silence(evidence)}"
+    :slow => "#{launch} is slow: {pace}, {silence(evidence)}"
+    :stuck => "#{launch} is stuck: {pace}, {silence(evidence)}"
+    :leftover => "#{launch} has ended but left {names(family.members)}, {silence(evidence)}"
+    :unknown if family.suspects.is_empty() =>
+      "#{launch} still has its guard, but no process in sight"
+    :unknown => "#{launch} may have left {names(family.suspects)}"
+  }
+}
+
+fn silence(evidence: Evidence) -> Text {
+  allowed = match evidence.facts.allowed_silence {
+    some(limit) => "{duration(limit)} allowed"
+    none => "no limit yet"
+  }
+
+  last_words = if evidence.message.is_empty() { "" } else { " after \"{evidence.message}\"" }
+  "silent for {duration(evidence.facts.silence)} ({allowed}){last_words}"
+}
+
+const most_named = 5
+
+pub fn names(sightings: [Sighting]) -> Text {
+  named = sightings.first_items(most_named).map(it => "{it.name} (pid {it.id.pid})").join(", ")
+  if sightings.size > most_named { "{named} and {sightings.size - most_named} more" } else { named }
+}
 
 // Gives the two largest units, as in "2h 5m".
 pub fn duration(length: Duration) -> Text {

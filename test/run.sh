@@ -30,3 +30,15 @@ echo "a command that can't be run is abandoned"
 expect_exit 127 "$PROGRAM" run broken -- ./missing
 expect_exit 126 "$PROGRAM" run broken -- ./in
 expect_outcomes broken "1:abandoned 2:abandoned"
+
+echo "status follows the job's reports, from whatever folder it makes them"
+"$PROGRAM" run --dir relative slow --silence 1s -- \
+  sh -c './hold quiet; (cd / && echo page 2 > "$JOBGUARD_PROGRESS"); ./hold reported' &
+status_has() { "$PROGRAM" status --dir relative slow | grep -F "$1"; }
+eventually status_has "#1 is stuck"
+release quiet
+eventually status_has 'after "page 2"'
+started reported
+release reported
+wait $!
+status_has idle

@@ -1,0 +1,25 @@
+// Tells a slow run from a stuck one, and from one that has only left children behind.
+
+// What's known about a run that's in the way.
+pub data Facts {
+  is_job_running: Bool,
+  has_members: Bool,
+  elapsed: Duration,
+  silence: Duration,
+  allowed_silence: Duration?,
+  longest_past_run: Duration?,
+}
+
+// A holder is unknown if none of its processes can be seen, or be shown to be the run's.
+pub type Diagnosis = on_time | slow | stuck | leftover | unknown
+
+pub fn Facts.is_too_silent(self) -> Bool {
+  @allowed_silence is some(allowed) and @silence > allowed
+}
+
+pub fn Facts.diagnosis(self) -> Diagnosis {
+  if not @has_members { return :unknown }
+  if not @is_job_running { return :leftover }
+  if @is_too_silent() { return :stuck }
+  if @longest_past_run is some(longest) and @elapsed > longest { :slow } else { :on_time }
+}

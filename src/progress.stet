@@ -1,0 +1,34 @@
+// The progress file. A job reports by changing it in any way, as with touch or echo.
+import file_details
+import io
+import ./folder { JobFolder }
+
+pub data Report { at: Moment, message: Text }
+
+const message_bytes = 200
+
+fn path(place: JobFolder) -> Path { "{place.path()}/progress" }
+
+// Empties the file for a new run, and returns a path that works from any folder.
+pub fn reset(place: JobFolder) -> Text {
+  io.save(path(place), "", durable: false)
+  io.real_path(path(place))
+}
+
+// The time is the file's ctime, which `cp -p` and `touch -d` can't put back. The message is its
+// last line.
+pub fn latest(place: JobFolder) -> Report {
+  // A job that removes the file may be about to write a new one, so that counts as a report.
+  file = file_details.open_regular_file(path(place)) catch io.Error { reason: :missing, .. } {
+    io.open_to_write(path(place), durable: false)
+  }
+
+  details = file_details.metadata_of(file)
+  var tail = List<u8>()
+  file.read_with(
+    at: max(details.size - message_bytes, 0),
+    max_bytes: message_bytes,
+    piece => tail.extend(piece),
+  )
+  Report { at: details.changed.moment(), message: tail.utf8_lossy().trim().lines().last() else "" }
+}
