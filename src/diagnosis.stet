@@ -4,6 +4,7 @@
 pub data Facts {
   is_job_running: Bool,
   has_members: Bool,
+  includes_this_guard: Bool = false,
   elapsed: Duration,
   silence: Duration,
   allowed_silence: Duration?,
@@ -11,13 +12,14 @@ pub data Facts {
 }
 
 // A holder is unknown if none of its processes can be seen, or be shown to be the run's.
-pub type Diagnosis = on_time | slow | stuck | leftover | unknown
+pub type Diagnosis = on_time | slow | stuck | leftover | own_run | unknown
 
 pub fn Facts.is_too_silent(self) -> Bool {
   @allowed_silence is some(allowed) and @silence > allowed
 }
 
 pub fn Facts.diagnosis(self) -> Diagnosis {
+  if @includes_this_guard { return :own_run }
   if not @has_members { return :unknown }
   if not @is_job_running { return :leftover }
   if @is_too_silent() { return :stuck }

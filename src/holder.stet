@@ -1,5 +1,6 @@
 // Examines whatever keeps a job from starting.
-import ./diagnosis { Facts }
+import unix
+import ./diagnosis { Diagnosis, Facts }
 import ./family { Family }
 import ./folder { JobFolder, JobLock }
 import ./progress
@@ -11,6 +12,15 @@ pub data Evidence { launch: Int, job_pid: Int, family: Family, facts: Facts, mes
 
 // A stranger holds the lock, but is no process of the latest run that this guard can see.
 pub type Holder = stranger | run(Evidence)
+
+pub fn Holder.facts(self) -> Facts? {
+  if self is :run(evidence) { evidence.facts } else { none }
+}
+
+// Stays the same for as long as the same run is in the way for the same reason.
+pub fn Holder.situation(self) -> (Int, Diagnosis)? {
+  if self is :run(evidence) { (evidence.launch, evidence.facts.diagnosis()) } else { none }
+}
 
 pub type Finding = free(JobLock) | busy(Holder)
 
@@ -32,9 +42,11 @@ fn look_at_latest_run(place: JobFolder, turn: Turn) -> Evidence? {
   // The clock is read first, so that a delay between the two can't add to the silence.
   now = timing.now()
   report = progress.latest(place)
+  own_pid = Process.pid()
   facts = Facts {
     is_job_running: family.members.any(member => member.id == run.trail.job),
     has_members: not family.members.is_empty(),
+    includes_this_guard: family.members.any(member => member.id.pid == own_pid),
     elapsed: now.steady - run.started.steady,
     silence: timing.silence(run.started, report.at, now),
     allowed_silence: run.allowed_silence else turn.past_runs.allowed_silence(),

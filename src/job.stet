@@ -1,7 +1,10 @@
 // Starts the job's process, hands it the lock and waits for it.
 import error
 import exec
+import io
+import sockets { SignalQueue }
 import system
+import tasks
 import ./family { Trail }
 import ./folder { JobFolder, JobLock }
 import ./processes { LockMark }
@@ -88,10 +91,19 @@ pub fn start(place: JobFolder, command: Words, take lock: JobLock) -> Job {
   Job { child, began, trail: Trail { boot, job: id, mark, owns_session_until: id.start } }
 }
 
-pub fn Job.wait(self) -> Exit {
-  match exec.wait_for_end(@child) {
-    :exited(code) => :exited(code)
-    :killed(signal) => :killed(signal)
-    :gone | :timed_out => panic("the job is waited for once, with no time limit")
+// Waits for the job, and meanwhile passes the guard's signals on to its process group.
+pub fn Job.wait(self, signals: SignalQueue) -> Exit {
+  loop {
+    (end, received) = tasks.race(() => exec.wait_for_end(@child), () => signals.next())
+    match end {
+      :exited(code) => return :exited(code)
+      :killed(signal) => return :killed(signal)
+      :gone => panic("the job is waited for only until it ends")
+      :timed_out => {}
+    }
+
+    if received is some(signal) and Exec.signal(@child, signal, true) is :failed(cause) {
+      io.print_error("jobguard: can't pass a signal on to the job: {cause}")
+    }
   }
 }

@@ -3,10 +3,13 @@ import cli
 import error
 import io
 import printf
+import sockets { SignalQueue }
+import ./diagnosis { Diagnosis }
 import ./folder { JobFolder, JobLock }
 import ./holder { Holder }
 import ./job { Job }
 import ./ledger { Closing, Ending }
+import ./policy { Policy }
 import ./store { Presence, Run, Turn }
 import ./timing
 import ./wording
@@ -17,24 +20,35 @@ const not_run_code: u8 = 75
 pub type Silence = Duration
   where it >= 1s and it == it.round_down(1ms), "has to be 1s or more, in whole milliseconds"
 
-pub data Options {
-  // how long this run may go without reporting progress (default: learned from past runs)
-  silence: Silence?,
+pub type Wait = Duration where it >= 0s, "can't be negative"
+
+pub data Limits {
+  silence: Silence?,  // how long this run may go without a report (default: from past runs)
+  max_wait: Wait?,    // how long to wait before abandoning this launch (default: no limit)
 }
 
-pub Options is cli.Cli { silence as "--silence TIME" }
+pub Limits is cli.Cli { silence as "--silence TIME", max_wait as "--max-wait TIME" }
 
-pub data Request { place: JobFolder, command: job.Words, options: Options }
+pub data Request { place: JobFolder, command: job.Words, policy: Policy, limits: Limits }
 
-type Guard { request: Request, number: Int, presence: Presence }
+type Guard {
+  request: Request,
+  number: Int,
+  presence: Presence,
+  arrived: MonotonicTime,
+  // What it has waited for so far. Each is in its story once.
+  waited_for: List<(Int, Diagnosis)?> = [],
+}
 
 // Returns the guard's exit code.
 pub fn run(request: Request) -> u8 {
-  guard = Guard.arrive(request)
-  guard.carry_out() catch e {
-    guard.record_failure("{e}")
-    fail e
-  }
+  sockets.receive_signals([:term, :int, :hup, :quit], signals => {
+    var guard = Guard.arrive(request)
+    guard.carry_out(signals) catch e {
+      guard.record_failure("{e}")
+      fail e
+    }
+  })
 }
 
 // The arrival is saved first, so that the launch is in the history whatever happens next.
@@ -44,52 +58,100 @@ fn Guard.arrive(request: Request) -> Guard {
   number = turn.ledger.arrive(Clock.now(), request.command)
   presence = turn.show_presence(number)
   turn.commit()
-  Guard { request, number, presence }
+  Guard { request, number, presence, arrived: Clock.monotonic() }
 }
 
-fn Guard.carry_out(self) -> u8 {
+// How one look at the job came out.
+type Attempt = started(Job) | must_wait | turned_away(Closing, why: Text)
+
+fn Guard.carry_out(edit self, signals: SignalQueue) -> u8 {
   if job.why_not_runnable(@request.command) is some(cause) {
     @give_up(:cut_short, "can't run {@request.command[0]}: {cause}")
     return job.exit_code_for(cause)
   }
 
-  match @try_start() {
-    :started(running) => @supervise(running)
-    :busy(found) => {
-      @give_up(:skipped, "skipped, as {wording.describe(found)}")
-      not_run_code
+  var pause = 0s
+  loop {
+    if signals.next(wait: pause) is some(signal) {
+      @give_up(:cut_short, "was interrupted by signal {signal.number} before starting the job")
+      Signals.exit_with_signal(signal)
+      return signal.exit_code()
+    }
+
+    match @attempt() {
+      :started(running) => return @supervise(running, signals)
+      :must_wait => pause = @next_pause()
+      :turned_away(closing, why) => {
+        @give_up(closing, why)
+        return not_run_code
+      }
     }
   }
 }
 
-type Attempt = started(Job) | busy(Holder)
+fn Guard.waited(self) -> Duration { Clock.monotonic() - @arrived }
 
-fn Guard.try_start(self) -> Attempt {
+// Each look reads all of /proc, so a long wait looks less often.
+fn Guard.next_pause(self) -> Duration {
+  waited = @waited()
+  time_left = (@request.limits.max_wait else forever) - waited
+  min((waited / 10).clamp(50ms, 5s), max(time_left, 0s))
+}
+
+fn Guard.attempt(edit self) -> Attempt {
   var turn = store.take_turn(@request.place)
-  match take holder.examine(@request.place, turn) {
-    :free(lock) => :started(@start(edit turn, lock))
-    :busy(found) => :busy(found)
+  if not turn.ledger.open.has(@number) { fail error.other("the launch is no longer on record") }
+  found = match take holder.examine(@request.place, turn) {
+    :free(lock) => return :started(@start(edit turn, lock))
+    :busy(busy) => busy
+  }
+
+  match @request.policy.decide(found.facts()) {
+    :skip => :turned_away(:skipped, "skipped, as {wording.describe(found)}")
+    :wait => @wait_for(edit turn, found)
   }
 }
 
+fn Guard.wait_for(edit self, edit turn: Turn, found: Holder) -> Attempt {
+  waited = @waited()
+  if @request.limits.max_wait is some(limit) and waited >= limit {
+    why = "gave up after waiting {wording.duration(waited)}, as {wording.describe(found)}"
+    return :turned_away(:cut_short, why)
+  }
+
+  if not @waited_for.has(found.situation()) {
+    @waited_for.push(found.situation())
+    turn.ledger.note(@number, "waited, as {wording.describe(found)}")
+    turn.commit()
+  }
+
+  :must_wait
+}
+
 fn Guard.start(self, edit turn: Turn, take lock: JobLock) -> Job {
-  if not turn.ledger.open.has(@number) { fail error.other("the launch is no longer on record") }
   running = job.start(@request.place, @request.command, lock)
   turn.ledger.start(@number, Clock.now())
-  turn.ledger.note(@number, "started, as no other run was going")
+  turn.ledger.note(
+    @number,
+    if @waited_for.is_empty() {
+      "started, as no other run was going"
+    } else {
+      "started after waiting {wording.duration(@waited())}"
+    },
+  )
   turn.latest_run = Run {
     launch: @number,
     trail: running.trail,
     started: timing.now(),
-    allowed_silence: @request.options.silence,
+    allowed_silence: @request.limits.silence,
   }
 
   turn.commit()
   running
 }
 
-fn Guard.supervise(self, running: Job) -> u8 {
-  exit = running.wait()
+fn Guard.supervise(self, running: Job, signals: SignalQueue) -> u8 {
+  exit = running.wait(signals)
   run_time = (Clock.monotonic() - running.began).round_down(1ms)
 
   // The session was the job's until a moment ago, so its suspects are no strangers.

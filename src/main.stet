@@ -12,6 +12,7 @@ import ./history
 import ./holder
 import ./job
 import ./launch
+import ./policy { Policy }
 import ./store
 import ./wording
 
@@ -22,10 +23,11 @@ data Options {
 }
 
 type Action =
-  | run(name: Name, command: job.Words, launch.Options)  // launch a job, whose command follows --
-  | status(name: Name)                                   // say what a launch would find now
-  | history(name: Name, history.View)                    // explain each launch of a job
-  | gate(name: Name, command: job.Words)                 // only for jobguard's own use
+  // launch a job, whose command follows --
+  | run(name: Name, command: job.Words, Policy, launch.Limits)
+  | status(name: Name)                    // say what a launch would find now
+  | history(name: Name, history.View)     // explain each launch of a job
+  | gate(name: Name, command: job.Words)  // only for jobguard's own use
 
 Options is cli.Cli { dir as "--dir DIR", action as "COMMAND" }
 
@@ -57,8 +59,8 @@ fn describe_now(place: JobFolder) -> Text {
 fn perform(options: Options) -> u8 {
   top = top_folder(options.dir)
   match options.action {
-    :run(name, command, rules) =>
-      launch.run(launch.Request { place: JobFolder(top, name), command, options: rules })
+    :run(name, command, policy, limits) =>
+      launch.run(launch.Request { place: JobFolder(top, name), command, policy, limits })
     :gate(name, command) => gate.pass(JobFolder(top, name), command)
     :status(name) => {
       Console.print(printf.replace_control_chars(describe_now(known_job(top, name))))

@@ -205,3 +205,43 @@ test "neither a new date nor a missing progress file makes a run stuck" with sce
     expect status().starts_with("#1 is stuck: ")
   })
 }
+
+test "waiting launches run one at a time" with scenarios {
+  with_machine(() => {
+    guards = List.filled_by(3, _ => start_command("run nightly --if-busy wait -- work 60 0"))
+    wait(30s)
+    expect run_command("history nightly").stdout.count(" waiting ") == 2
+    for guard in guards { expect guard.wait_for_exit(5m) == 0 }
+    expect outcomes() == "#1 run, #2 run, #3 run" and Jobs.pids().size == 3
+  })
+}
+
+test "a launch waits for a healthy run, and is skipped once that is stuck" with scenarios {
+  with_machine(() => {
+    _ = start_command("run nightly --silence 5m -- work 9000 0")
+    wait(1s)
+    expect run_command("run nightly --if-busy wait --if-stuck skip -- work 0 0").exit_code == 75
+    [first, second] = story(2) else panic("two steps")
+    expect first.starts_with("waited, as #1 is going")
+      and second.starts_with("skipped, as #1 is stuck")
+  })
+}
+
+test "a launch that waits too long, or is interrupted or killed, is abandoned" with scenarios {
+  with_machine(() => {
+    _ = start_command("run nightly -- work 9000 0")
+    wait(1s)
+    expect run_command("run nightly --if-busy wait --max-wait 2m -- work 0 0").exit_code == 75
+    for signal in [unix.SignalKind.term, unix.SignalKind.kill] {
+      waiter = start_command("run nightly --if-busy wait -- work 0 0")
+      wait(1s)
+      waiter.signal(signal)
+      expect waiter.wait_for_exit(1s) == Int(signal.exit_code())
+    }
+
+    expect outcomes() == "#1 run, #2 abandoned, #3 abandoned, #4 abandoned"
+    expect story(2)[1].starts_with("gave up after waiting 2m 0s, as #1 is going")
+    expect story(3)[1] == "was interrupted by signal 15 before starting the job"
+    expect story(4)[1] == "its guard died before starting the job"
+  })
+}

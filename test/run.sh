@@ -42,3 +42,14 @@ started reported
 release reported
 wait $!
 status_has idle
+
+echo "a signal to the guard goes to the job"
+"$PROGRAM" run signaled -- sh -c 'trap "exit 7" TERM; ./hold signaled & wait' &
+started signaled
+kill $!
+expect_exit 7 wait $!
+eventually is_gone "$(cat signaled.pid)"
+
+echo "a job that launches itself isn't left waiting"
+expect_exit 75 "$PROGRAM" run self -- "$PROGRAM" run self --if-busy wait -- true
+expect_text err "called from inside it"

@@ -1,0 +1,34 @@
+const on_time = Facts {
+  is_job_running: true,
+  has_members: true,
+  elapsed: 1h,
+  silence: 1m,
+  allowed_silence: 10m,
+  longest_past_run: 2h,
+}
+
+const slow = Facts { ..on_time, elapsed: 3h }
+const stuck = Facts { ..on_time, silence: 11m }
+const leftover = Facts { ..stuck, is_job_running: false }
+
+const by_default = Policy { if_slow: none, if_stuck: none, if_leftover: none }
+
+fn Policy.actions(self) -> List<Action> {
+  [@decide(none), @decide(on_time), @decide(slow), @decide(stuck), @decide(leftover)]
+}
+
+test "--if-busy covers whatever has no option of its own" {
+  expect by_default.actions() == [:skip, :skip, :skip, :skip, :skip]
+  expect Policy { ..by_default, if_busy: :wait }.actions() == [:wait, :wait, :wait, :wait, :wait]
+}
+
+test "each other option covers just its own case" {
+  expect Policy { ..by_default, if_slow: :wait }.actions() == [:skip, :skip, :wait, :skip, :skip]
+  expect Policy { ..by_default, if_stuck: :wait }.actions() == [:skip, :skip, :skip, :wait, :skip]
+  expect Policy { ..by_default, if_leftover: :wait }.actions()
+    == [:skip, :skip, :skip, :skip, :wait]
+}
+
+test "a launch from inside the run is skipped" (policy: Policy) {
+  expect policy.decide(Facts { ..stuck, includes_this_guard: true }) == :skip
+}
