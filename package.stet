@@ -5,3 +5,4 @@ limits src/main.stet
   may read /proc
   may edit $--dir, $HOME/.local/state/jobguard
   may run anything
+  only src/replace may use ProcessControl

@@ -5,6 +5,7 @@ pub data Facts {
   is_job_running: Bool,
   has_members: Bool,
   includes_this_guard: Bool = false,
+  is_being_replaced: Bool = false,
   elapsed: Duration,
   silence: Duration,
   allowed_silence: Duration?,
@@ -12,7 +13,7 @@ pub data Facts {
 }
 
 // A holder is unknown if none of its processes can be seen, or be shown to be the run's.
-pub type Diagnosis = on_time | slow | stuck | leftover | own_run | unknown
+pub type Diagnosis = on_time | slow | stuck | leftover | being_replaced | own_run | unknown
 
 pub fn Facts.is_too_silent(self) -> Bool {
   @allowed_silence is some(allowed) and @silence > allowed
@@ -20,6 +21,7 @@ pub fn Facts.is_too_silent(self) -> Bool {
 
 pub fn Facts.diagnosis(self) -> Diagnosis {
   if @includes_this_guard { return :own_run }
+  if @is_being_replaced { return :being_replaced }
   if not @has_members { return :unknown }
   if not @is_job_running { return :leftover }
   if @is_too_silent() { return :stuck }

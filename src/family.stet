@@ -12,6 +12,8 @@ pub data Trail {
   // The session's ID was still the run's at this start time. Once a session is empty, its ID may go
   // to a stranger.
   owns_session_until: Int,
+  // The members that were told to stop. They stay members when their parents have gone.
+  condemned: List<ProcessId> = [],
 }
 
 pub Trail is Json
@@ -65,7 +67,9 @@ fn Trail.pick(self, sightings: [Sighting]) -> Family {
   }
 }
 
-fn Trail.is_known(self, process: Sighting) -> Bool { process.id == @job or process.holds_lock }
+fn Trail.is_known(self, process: Sighting) -> Bool {
+  process.id == @job or process.holds_lock or @condemned.has(process.id)
+}
 
 // Linux reuses a pid only once the session of that ID is empty.
 fn Trail.has_lost_session(self, sightings: [Sighting]) -> Bool {
@@ -84,6 +88,11 @@ pub fn Trail.claim_session(edit self, owned: [Sighting]) {
       @owns_session_until = max(@owns_session_until, process.id.start)
     }
   }
+}
+
+pub fn Trail.condemn(edit self, members: [Sighting]) {
+  @claim_session(members)
+  for member in members { @condemned.push_unique(member.id) }
 }
 
 fn descendants_of(roots: [Sighting], living: [Sighting]) -> Set<Int> {

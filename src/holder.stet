@@ -24,20 +24,25 @@ pub fn Holder.situation(self) -> (Int, Diagnosis)? {
 
 pub type Finding = free(JobLock) | busy(Holder)
 
-// The job is free only if the latest run has gone, as well as its lock.
-pub fn examine(place: JobFolder, turn: Turn) -> Finding {
-  if look_at_latest_run(place, turn) is some(evidence) { return :busy(:run(evidence)) }
+// The job is free only if the latest run has gone, as well as its lock. `asker` is the launch that
+// wants to know, if any.
+pub fn examine(place: JobFolder, turn: Turn, asker: Int?) -> Finding {
+  if look_at_latest_run(place, turn, asker) is some(evidence) { return :busy(:run(evidence)) }
   if place.try_lock() is some(lock) { :free(take lock) } else { :busy(:stranger) }
 }
 
 // Returns none if nothing is left of it.
-fn look_at_latest_run(place: JobFolder, turn: Turn) -> Evidence? {
+pub fn look_at_latest_run(place: JobFolder, turn: Turn, asker: Int?) -> Evidence? {
   run = try turn.latest_run
   family = run.trail.survey()
 
   // A guard that's still waiting for its job shows that it's there, even in another container.
-  may_be_hidden = turn.ledger.open.has(run.launch) and not family.job_is_zombie
-  if family.is_empty() and not may_be_hidden { return none }
+  may_be_hidden = turn.ledger.open.has(run.launch)
+    and not family.job_is_zombie
+    and not run.trail.condemned.has(run.trail.job)
+  is_being_replaced =
+    run.replacer is some(replacer) and replacer != asker and turn.ledger.open.has(replacer)
+  if family.is_empty() and not may_be_hidden and not is_being_replaced { return none }
 
   // The clock is read first, so that a delay between the two can't add to the silence.
   now = timing.now()
@@ -47,6 +52,7 @@ fn look_at_latest_run(place: JobFolder, turn: Turn) -> Evidence? {
     is_job_running: family.members.any(member => member.id == run.trail.job),
     has_members: not family.members.is_empty(),
     includes_this_guard: family.members.any(member => member.id.pid == own_pid),
+    is_being_replaced,
     elapsed: now.steady - run.started.steady,
     silence: timing.silence(run.started, report.at, now),
     allowed_silence: run.allowed_silence else turn.past_runs.allowed_silence(),

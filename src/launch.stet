@@ -10,6 +10,7 @@ import ./holder { Holder }
 import ./job { Job }
 import ./ledger { Closing, Ending }
 import ./policy { Policy }
+import ./replace { Condemned }
 import ./store { Presence, Run, Turn }
 import ./timing
 import ./wording
@@ -25,9 +26,12 @@ pub type Wait = Duration where it >= 0s, "can't be negative"
 pub data Limits {
   silence: Silence?,  // how long this run may go without a report (default: from past runs)
   max_wait: Wait?,    // how long to wait before abandoning this launch (default: no limit)
+  grace: Wait = 10s,  // how long a replaced run has between SIGTERM and SIGKILL
 }
 
-pub Limits is cli.Cli { silence as "--silence TIME", max_wait as "--max-wait TIME" }
+pub Limits is cli.Cli {
+  silence as "--silence TIME", max_wait as "--max-wait TIME", grace as "--grace TIME"
+}
 
 pub data Request { place: JobFolder, command: job.Words, policy: Policy, limits: Limits }
 
@@ -62,7 +66,7 @@ fn Guard.arrive(request: Request) -> Guard {
 }
 
 // How one look at the job came out.
-type Attempt = started(Job) | must_wait | turned_away(Closing, why: Text)
+type Attempt = started(Job) | must_wait | replacing(Condemned) | turned_away(Closing, why: Text)
 
 fn Guard.carry_out(edit self, signals: SignalQueue) -> u8 {
   if job.why_not_runnable(@request.command) is some(cause) {
@@ -81,6 +85,10 @@ fn Guard.carry_out(edit self, signals: SignalQueue) -> u8 {
     match @attempt() {
       :started(running) => return @supervise(running, signals)
       :must_wait => pause = @next_pause()
+      :replacing(condemned) => {
+        if not @finish_replacing(condemned) { return not_run_code }
+        pause = 0s
+      }
       :turned_away(closing, why) => {
         @give_up(closing, why)
         return not_run_code
@@ -101,7 +109,7 @@ fn Guard.next_pause(self) -> Duration {
 fn Guard.attempt(edit self) -> Attempt {
   var turn = store.take_turn(@request.place)
   if not turn.ledger.open.has(@number) { fail error.other("the launch is no longer on record") }
-  found = match take holder.examine(@request.place, turn) {
+  found = match take holder.examine(@request.place, turn, @number) {
     :free(lock) => return :started(@start(edit turn, lock))
     :busy(busy) => busy
   }
@@ -109,7 +117,28 @@ fn Guard.attempt(edit self) -> Attempt {
   match @request.policy.decide(found.facts()) {
     :skip => :turned_away(:skipped, "skipped, as {wording.describe(found)}")
     :wait => @wait_for(edit turn, found)
+    :replace => match replace.begin(@request.place, edit turn, @number, @request.policy) {
+      some(condemned) => :replacing(condemned)
+      none => :must_wait
+    }
   }
+}
+
+// Returns whether the run has gone. This takes no turn while it waits, so others can still arrive.
+fn Guard.finish_replacing(self, condemned: Condemned) -> Bool {
+  old_run = "#{condemned.evidence.launch}"
+  step = match condemned.finish(@request.limits.grace) {
+    :stopped => "{old_run} stopped at SIGTERM"
+    :killed => "{old_run} had to be killed after {wording.duration(@request.limits.grace)}"
+    :survived(survivors) => {
+      @give_up(:cut_short, "gave up, as {wording.names(survivors)} of {old_run} can't be killed")
+      return false
+    }
+  }
+
+  @note(step)
+  @tell("replaced {old_run}, as {wording.describe(:run(condemned.evidence))}")
+  true
 }
 
 fn Guard.wait_for(edit self, edit turn: Turn, found: Holder) -> Attempt {
@@ -133,7 +162,7 @@ fn Guard.start(self, edit turn: Turn, take lock: JobLock) -> Job {
   turn.ledger.start(@number, Clock.now())
   turn.ledger.note(
     @number,
-    if @waited_for.is_empty() {
+    if turn.ledger.open.get(@number)?.story.is_empty() == true {
       "started, as no other run was going"
     } else {
       "started after waiting {wording.duration(@waited())}"
@@ -161,11 +190,12 @@ fn Guard.supervise(self, running: Job, signals: SignalQueue) -> u8 {
   if not leftovers.is_empty() { step.add(", and left behind {wording.names(leftovers)}") }
 
   var turn = store.take_turn(@request.place)
+  was_replaced = turn.ledger.open.get(@number)?.replaced_by is not none
   turn.ledger.close(@number, :ended(Ending { exit_code: exit.code(), run_time }), step)
-  if exit is :exited(0) { turn.past_runs.add(run_time) }
+  if exit is :exited(0) and not was_replaced { turn.past_runs.add(run_time) }
   if edit turn.latest_run is some(latest) and latest.launch == @number {
     latest.trail.claim_session(leftovers)
-    if leftovers.is_empty() { turn.latest_run = none }
+    if leftovers.is_empty() and not was_replaced { turn.latest_run = none }
   }
 
   turn.commit()
@@ -180,6 +210,12 @@ fn Guard.give_up(self, closing: Closing, step: Str) {
 // If this can't be saved either, the next turn finds that the guard is gone, and closes the launch.
 fn Guard.record_failure(self, problem: Str) {
   @close(:cut_short, "its guard failed: {problem}") catch _ {}
+}
+
+fn Guard.note(self, step: Str) {
+  var turn = store.take_turn(@request.place)
+  turn.ledger.note(@number, step)
+  turn.commit()
 }
 
 fn Guard.close(self, closing: Closing, step: Str) {

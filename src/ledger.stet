@@ -11,6 +11,7 @@ pub data Launch {
   arrived: Moment,
   command: List<Text>,
   started: Moment? = none,
+  replaced_by: Int? = none,
   story: List<Text> = [],
 }
 
@@ -26,6 +27,7 @@ pub data Entry {
   command: List<Text>,
   started: Moment? = none,
   ending: Ending? = none,
+  replaced_by: Int? = none,
   story: List<Text>,
 }
 
@@ -81,6 +83,13 @@ pub fn Ledger.start(edit self, number: Int, now: Moment) {
   launch.started = now
 }
 
+pub fn Ledger.mark_replaced(edit self, number: Int, newcomer: Int) {
+  claim every other: Int { @mentions(other) == (old self).mentions(other) }
+
+  if edit @open.get(number) is some(launch) { launch.replaced_by = newcomer }
+  @note(number, "was told to stop by #{newcomer}")
+}
+
 // Closes a launch with a last step. It does nothing if the launch is closed already.
 pub fn Ledger.close(edit self, number: Int, closing: Closing, step: Str) {
   claim not @open.has(number)
@@ -110,6 +119,7 @@ pub fn Ledger.close(edit self, number: Int, closing: Closing, step: Str) {
     command: launch.command,
     started: launch.started,
     ending,
+    replaced_by: launch.replaced_by,
     story: launch.story + [step],
   })
 }

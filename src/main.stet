@@ -50,7 +50,7 @@ fn known_job(top: Path, name: Name) -> JobFolder {
 
 fn describe_now(place: JobFolder) -> Text {
   turn = store.take_turn(place)
-  match holder.examine(place, turn) {
+  match holder.examine(place, turn, none) {
     :free(_) => "idle"
     :busy(found) => wording.describe(found)
   }

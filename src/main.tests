@@ -1,4 +1,5 @@
 // These tests run the real main on a simulated machine. The scripts in test/ use real processes.
+import exec
 import tasks
 import unix
 import server/scenarios {
@@ -243,5 +244,53 @@ test "a launch that waits too long, or is interrupted or killed, is abandoned" w
     expect story(2)[1].starts_with("gave up after waiting 2m 0s, as #1 is going")
     expect story(3)[1] == "was interrupted by signal 15 before starting the job"
     expect story(4)[1] == "its guard died before starting the job"
+  })
+}
+
+const replacing = "run nightly --if-stuck replace -- work 0 0"
+
+test "a stuck run is replaced, and both stories say so" with scenarios {
+  with_machine(() => {
+    first = start_command("run nightly --silence 5m -- work 9000 0")
+    wait(6m)
+    second = run_command(replacing)
+    expect second.exit_code == 0 and first.wait_for_exit(1s) == 143
+    expect second.stderr.starts_with("jobguard: nightly #2: replaced #1, as #1 is stuck")
+    expect outcomes() == "#1 run, #2 run"
+    expect story(1)[1] == "was told to stop by #2" and story(2)[1] == "#1 stopped at SIGTERM"
+  })
+}
+
+test "a run is judged by its own allowed silence, and not the newcomer's" with scenarios {
+  with_machine(() => {
+    first = start_command("run nightly --silence 5m -- work 3000 0")
+    for _ in 0..10 {
+      wait(299s)
+      expect run_command("run nightly --silence 1s --if-stuck replace -- work 0 0").exit_code == 75
+      report("")
+    }
+
+    expect first.wait_for_exit(1m) == 0
+  })
+}
+
+// A simulated job never shows as paused, so the newcomer spends a second trying.
+test "a run that reports while it's being paused is spared" with scenarios {
+  with_machine(() => {
+    first = start_command("run nightly --silence 5m -- work 400 0")
+    wait(6m)
+    second = start_command(replacing)
+    wait(500ms)
+    report("just in time")
+    expect second.wait_for_exit(1m) == 75 and first.wait_for_exit(1m) == 0
+  })
+}
+
+test "a command that can't be run replaces nothing" with scenarios {
+  with_machine(() => {
+    first = start_command("run nightly --silence 5m -- work 400 0")
+    wait(6m)
+    Exec.find.answer_next(:failed(:missing))
+    expect run_command(replacing).exit_code == 127 and first.wait_for_exit(1m) == 0
   })
 }

@@ -2,13 +2,21 @@
 import cli
 import ./diagnosis { Diagnosis, Facts }
 
-pub type Action = skip | wait
+pub type Action = skip | wait | replace
+
+// What may be done about a run that isn't known to be silent.
+pub type Patience = skip | wait
+
+table action_of(patience: Patience) -> Action {
+  :skip => :skip
+  :wait => :wait
+}
 
 pub data Policy {
-  if_busy: Action = :skip,  // what to do if the job isn't free, unless a later option says
-  if_slow: Action?,         // if the run has outlasted recent ones, but isn't too silent
-  if_stuck: Action?,        // if the run has been silent for longer than it's allowed
-  if_leftover: Action?,     // if the job has ended, but its children haven't
+  if_busy: Patience = :skip,  // what to do if the job isn't free, unless a later option says
+  if_slow: Patience?,         // if the run has outlasted recent ones, but isn't too silent
+  if_stuck: Action?,          // if the run has been silent for longer than it's allowed
+  if_leftover: Action?,       // if the job has ended, but its children haven't
 }
 
 pub Policy is cli.Cli {
@@ -20,12 +28,33 @@ pub Policy is cli.Cli {
 
 // `facts` is none if a stranger holds the lock.
 pub fn Policy.decide(self, facts: Facts?) -> Action {
-  some(run) = facts else return @if_busy
+  // A run that has reported within its allowed silence is never replaced, nor one with no limit.
+  claim if result is :replace {
+    facts is some(run) and run.allowed_silence is some(allowed) and run.silence > allowed
+  }
+
+  // Nothing is replaced unless the policy says so, and no guard replaces itself.
+  claim if result is :replace and facts is some(run) {
+    (if run.is_job_running { @if_stuck } else { @if_leftover }) == :replace
+      and not run.includes_this_guard
+  }
+
+  // A silent run is replaced if the policy says so, unless another launch is seeing to it.
+  claim if facts is some(run) and run.allowed_silence is some(allowed) and run.silence > allowed {
+    if run.has_members and not run.includes_this_guard and not run.is_being_replaced {
+      (result is :replace)
+        == ((if run.is_job_running { @if_stuck } else { @if_leftover }) == :replace)
+    }
+  }
+
+  usual = action_of(@if_busy)
+  some(run) = facts else return usual
   match run.diagnosis() {
-    :on_time | :unknown => @if_busy
-    :slow => @if_slow else @if_busy
-    :stuck => @if_stuck else @if_busy
-    :leftover => @if_leftover else @if_busy
+    :on_time | :being_replaced | :unknown => usual
+    :slow => action_of(@if_slow else @if_busy)
+    :stuck => @if_stuck else usual
+    :leftover if @if_leftover == :replace and not run.is_too_silent() => usual
+    :leftover => @if_leftover else usual
     :own_run => :skip  // It would be waiting for itself.
   }
 }

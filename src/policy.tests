@@ -32,3 +32,10 @@ test "each other option covers just its own case" {
 test "a launch from inside the run is skipped" (policy: Policy) {
   expect policy.decide(Facts { ..stuck, includes_this_guard: true }) == :skip
 }
+
+test "only what's too silent is replaced, and only by one launch" {
+  ruthless = Policy { ..by_default, if_stuck: :replace, if_leftover: :replace }
+  expect ruthless.actions() == [:skip, :skip, :skip, :replace, :replace]
+  expect ruthless.decide(Facts { ..leftover, silence: 10m }) == :skip
+  expect ruthless.decide(Facts { ..stuck, is_being_replaced: true }) == :skip
+}

@@ -13,8 +13,15 @@ import ./folder { JobFolder }
 import ./ledger { Entry, Ledger }
 import ./timing { PastRuns, Stamp }
 
-// A run that may still have processes.
-pub data Run { launch: Int, trail: Trail, started: Stamp, allowed_silence: time.Milliseconds? }
+// A run that may still have processes. While its replacer is open, no other launch may start.
+pub data Run {
+  launch: Int,
+  trail: Trail,
+  started: Stamp,
+  allowed_silence: time.Milliseconds?,
+  replacer: Int? = none,
+}
+
 Run is Json { allowed_silence as "allowed_silence_ms" }
 
 data State {

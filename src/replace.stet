@@ -1,0 +1,109 @@
+// Stops a run that has gone silent. This is the only module that signals another guard's job.
+import tasks
+import unix { SignalKind }
+import ./family { Trail }
+import ./folder { JobFolder }
+import ./holder { Evidence }
+import ./policy { Policy }
+import ./processes { ProcessId, Sighting }
+import ./store { Turn }
+import ./wording
+
+const poll_interval = 20ms
+
+// A process that's blocked in the kernel, as on a dead mount, only obeys a signal when it returns.
+const time_to_pause = 1s
+const time_to_die = 10s
+
+// A run that has been told to stop. Only `begin` makes one.
+pub type Condemned { pub readonly evidence: Evidence, trail: Trail }
+
+// Tells the latest run to stop, if the policy still says so once the run is paused. Without that
+// pause, it could report between the last look at its progress and the signal. Returns none if it
+// was spared.
+pub fn begin(place: JobFolder, edit turn: Turn, newcomer: Int, policy: Policy) -> Condemned? {
+  claim before send(_, signal) {
+    signal is :stop | :cont or (last Policy.decide returned :replace and Turn.commit returned _)
+  }
+
+  claim if succeeds and result is not none { last Policy.decide returned :replace }
+
+  trail = (try turn.latest_run).trail
+  var paused = Set<ProcessId>()
+  condemned = {
+    pause(trail, edit paused)
+    condemn(place, edit turn, newcomer, policy)
+  } catch e {
+    send(paused.keys(), :cont)
+    fail e
+  }
+
+  if condemned is some(run) {
+    send(run.trail.condemned, :term)
+    paused.extend(run.trail.condemned)  // Even one that someone else had paused has to clean up.
+  }
+
+  send(paused.keys(), :cont)
+  condemned
+}
+
+// A member may fork before it stops, so this goes on until it finds none active.
+fn pause(trail: Trail, edit paused: Set<ProcessId>) {
+  deadline = Clock.monotonic() + time_to_pause
+  loop {
+    active =
+      trail.survey().members.filter(member => member.state is :active).map(member => member.id)
+    send(active, :stop)
+    paused.extend(active)
+    if active.is_empty() or Clock.monotonic() >= deadline { return }
+    _ = tasks.sleep(poll_interval)
+  }
+}
+
+// Takes the last look, and puts the decision on record.
+fn condemn(place: JobFolder, edit turn: Turn, newcomer: Int, policy: Policy) -> Condemned? {
+  evidence = try holder.look_at_latest_run(place, turn, newcomer)
+  if policy.decide(evidence.facts) is not :replace { return none }
+
+  edit run = turn.latest_run else panic("the evidence is about the latest run")
+  run.replacer = newcomer
+  run.trail.condemn(evidence.family.members)
+  trail = copy run.trail
+  turn.ledger.mark_replaced(evidence.launch, newcomer)
+  turn.ledger.note(newcomer, "replaced #{evidence.launch}, as {wording.describe(:run(evidence))}")
+  turn.commit()
+  Condemned { evidence, trail }
+}
+
+pub type Result = stopped | killed | survived(List<Sighting>)
+
+// Waits for the run to go, and kills what's left of it after `grace`.
+pub fn Condemned.finish(self, grace: Duration) -> Result {
+  kill_time = Clock.monotonic() + grace
+  var trail = @trail, first_kill: MonotonicTime? = none
+  loop {
+    members = trail.survey().members
+    if members.is_empty() {
+      return if first_kill is none { :stopped } else { :killed }
+    }
+
+    trail.condemn(members)
+
+    now = Clock.monotonic()
+    if first_kill is some(then) and now - then >= time_to_die { return :survived(members) }
+    if now >= kill_time {
+      // The oldest go first, so that a script doesn't see its child die and start the next step.
+      send(members.sorted_by(member => member.id.start).map(member => member.id), :kill)
+      first_kill = first_kill else now
+    }
+
+    _ = tasks.sleep(poll_interval)
+  }
+}
+
+// A process that has gone needs no signal, and `finish` reports one that can't be signaled.
+fn send(targets: [ProcessId], signal: SignalKind) {
+  for target in targets {
+    _ = ProcessControl.signal_exact(target.pid, target.start, signal)
+  }
+}

@@ -1,0 +1,87 @@
+#!/bin/sh
+# Replacing stops all of a silent run, and nothing else.
+set -eu
+. "$(dirname "$0")/helpers.sh"
+
+status_has() { "$PROGRAM" status "$1" | grep -F "$2"; }
+expect_gone() { for name; do is_gone "$(cat "$name.pid")" || fail "$name is still there"; done; }
+expect_alive() { for name; do ! is_gone "$(cat "$name.pid")" || fail "$name has gone"; done; }
+
+# It outlasts SIGTERM, has left the session, and has no lock. Only its parent ties it to the run.
+cat > stubborn <<'END'
+#!/bin/sh
+trap '' TERM
+exec setsid ./hold "$1" 8>&-
+END
+chmod +x stubborn
+
+echo "a stuck run may clean up, what's left is killed, and a bystander is left alone"
+"$PROGRAM" run stuck --silence 1s -- sh -c '
+  trap "touch cleaned; exit 0" TERM
+  ./stubborn child &
+  ./hold sibling & wait' &
+guard=$!
+started child
+started sibling
+./hold bystander < "$state/stuck/lock" &
+started bystander
+eventually status_has stuck "#1 is stuck"
+expect_exit 0 "$PROGRAM" run stuck --if-stuck replace --grace 2s -- test -e cleaned
+expect_gone child sibling
+expect_alive bystander
+release bystander
+wait $guard
+expect_outcomes stuck "1:run 2:run"
+expect_text history "#1 had to be killed after 2s"
+"$PROGRAM" history stuck --json | grep -q '"number":1,.*"replaced_by":2'
+
+echo "a leftover is replaced under its own option, and only once its run is too silent"
+"$PROGRAM" run left --silence 1h -- sh -c './hold recent &'
+started recent
+expect_exit 75 "$PROGRAM" run left --if-leftover replace -- true
+release recent
+"$PROGRAM" run left --silence 1s -- sh -c './hold silent 8>&- &'
+started silent
+sleep 1.1
+expect_exit 75 "$PROGRAM" run left --if-stuck replace -- true
+expect_text err "#3 has ended but left"
+expect_exit 0 "$PROGRAM" run left --if-leftover replace -- true
+expect_gone silent
+
+echo "a slow run is left to finish"
+"$PROGRAM" run slow -- true
+"$PROGRAM" run slow --silence 4s -- sh -c '
+  ./hold slow & while kill -0 $! 2> /dev/null; do touch "$JOBGUARD_PROGRESS"; sleep 0.1; done' &
+started slow
+expect_exit 75 "$PROGRAM" run slow --if-busy wait --max-wait 6s --if-stuck replace -- true
+expect_text err "#2 is slow"
+expect_alive slow
+release slow
+wait $!
+
+echo "a replacer that's killed halfway leaves the rest to the next launch"
+"$PROGRAM" run halfway --silence 1s -- sh -c './stubborn survivor & wait' &
+guard=$!
+started survivor
+eventually status_has halfway "#1 is stuck"
+"$PROGRAM" run halfway --if-stuck replace --grace 1m -- touch overlapped &
+expect_exit 143 wait $guard
+expect_exit 75 "$PROGRAM" run halfway --if-leftover replace -- touch overlapped
+expect_text err "another launch is replacing #1"
+kill -9 $!
+expect_exit 137 wait $!
+expect_exit 75 "$PROGRAM" run halfway -- touch overlapped
+expect_alive survivor
+expect_exit 0 "$PROGRAM" run halfway --if-leftover replace --grace 0s -- true
+expect_gone survivor
+expect_outcomes halfway "1:run 2:abandoned 3:skipped 4:skipped 5:run"
+test ! -e overlapped
+
+echo "someone else's hold on the lock is never replaced"
+"$PROGRAM" run foreign --silence 1s -- sh -c 'kill -9 $PPID' 2> /dev/null || true
+flock "$state/foreign/lock" ./hold foreign &
+started foreign
+sleep 1.1
+expect_exit 75 "$PROGRAM" run foreign --if-stuck replace --if-leftover replace -- true
+expect_alive foreign
+release foreign
