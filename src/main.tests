@@ -1,10 +1,13 @@
 // These tests run the real main on a simulated machine. The scripts in test/ use real processes.
 import exec
+import json
+import sim
 import tasks
 import unix
 import server/scenarios {
   CommandResult, move_clock, read_file, remove_file, run_command, start_command, wait, write_file,
 }
+import ./ledger { Entry }
 import ./processes { LockMark, ProcessTable, Sighting }
 
 const folder_path = "/home/ann/.local/state/jobguard/nightly"
@@ -14,6 +17,7 @@ shared type FakeTable {}
 
 FakeTable is ProcessTable {
   fn read(self, since: Int, _mark: LockMark) -> ProcessTable.read {
+    if sim.should_fail("process table") { return :unreadable("too many open files") }
     var found = List<Sighting>()
     for pid in Jobs.pids() {
       id = processes.identify(pid) catch _ { continue }
@@ -292,5 +296,57 @@ test "a command that can't be run replaces nothing" with scenarios {
     wait(6m)
     Exec.find.answer_next(:failed(:missing))
     expect run_command(replacing).exit_code == 127 and first.wait_for_exit(1m) == 0
+  })
+}
+
+// Lets every job end, and checks that the job is free again and that the history adds up.
+fn expect_all_accounted_for(codes: [Int]) {
+  wait(3h)
+  expect run_command("run nightly -- work 0 0").exit_code == 0
+  lines = run_command("history nightly --json").stdout.lines().map(line => copy line)
+  entries = lines.map(line => json.decode<Entry>(line) catch e { panic("{e}") })
+  expect entries.map(entry => entry.number) == List.filled_by(entries.size, at => at + 1)
+
+  // Only a guard that failed or died may be missing, having never recorded its arrival.
+  expect codes.count(code => code is 0 | 75) + 1 <= entries.size <= codes.size + 1
+  expect entries.count(entry => entry.outcome is :skipped) >= codes.count(code => code == 75)
+  expect entries.count(entry => entry.outcome is :run) >= Jobs.pids().size
+  expect entries.count(entry => entry.ending?.exit_code == 0) <= Jobs.pids().size
+}
+
+test "whatever fails among three launches at once, none overlap and each is in the history once"
+    with scenarios {
+  set_time_limit(300s)
+  with_machine(() => {
+    policies = ["skip", "wait", "wait"]
+    codes = simulate(() => tasks.map(policies, policy => {
+      run_command("run nightly --if-busy {policy} -- work 1 0").exit_code
+    }))
+
+    expect_all_accounted_for(codes)
+  })
+}
+
+test "whatever fails while two launches replace a run, none overlap and each is in the history once"
+    with scenarios {
+  set_time_limit(300s)
+  with_machine(() => {
+    _ = start_command("run nightly --silence 5m -- work 9000 0")
+    wait(6m)
+    codes = simulate(() => tasks.map_index(2, _ => run_command(replacing).exit_code))
+    expect_all_accounted_for(codes + [0])
+  })
+}
+
+test "whatever fails, a run that has reported is left alone" with scenarios {
+  set_time_limit(300s)
+  with_machine(() => {
+    _ = start_command("run nightly --silence 5h -- work 90000 0")
+    wait(6h)
+    report("alive")
+
+    // A crash or a power cut would end the run by itself.
+    simulate(except: [:crash, :power_loss], () => { _ = run_command(replacing) })
+    expect Jobs.pids().size == 1 and Process.is_alive(Jobs.pids()[0])
   })
 }
