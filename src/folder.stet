@@ -1,5 +1,6 @@
 // The folder that holds all that's known about one job, and the job's lock.
 import io
+import unix
 
 pub type Name = Text where is_name(it), "may only have letters, digits, - and _"
 
@@ -15,6 +16,14 @@ pub fn JobFolder.path(self) -> Path { "{@top}/{@name}" }
 
 // The folder is private because anyone who can read a lock file can hold the lock.
 pub fn JobFolder.create(self) { io.make_private_folders(@path()) }
+
+// A guard that was killed as it made the folders above this one may have left them unsynced, and a
+// power cut would then take the history with them. They're outside this program's limits, so this
+// syncs their whole file system. On a disk that can't do that, it syncs as far up as it may.
+pub fn JobFolder.sync_folders_above(self) {
+  opened = io.Folder.open_to_edit(@path())
+  if FileControl.sync_filesystem(opened.handle) is not :done { io.make_folders(@top) }
+}
 
 // The job's lock. It lasts until every process that shares this open file has closed it.
 pub type JobLock { pub readonly file: io.File }

@@ -59,6 +59,7 @@ pub fn run(request: Request) -> u8 {
 fn Guard.arrive(request: Request) -> Guard {
   request.place.create()
   var turn = store.take_turn(request.place)
+  if turn.ledger.arrivals == 0 { request.place.sync_folders_above() }
   number = turn.ledger.arrive(Clock.now(), request.command)
   presence = turn.show_presence(number)
   turn.commit()

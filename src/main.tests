@@ -5,7 +5,8 @@ import sim
 import tasks
 import unix
 import server/scenarios {
-  CommandResult, move_clock, read_file, remove_file, run_command, start_command, wait, write_file,
+  CommandResult, main_host, move_clock, power_loss, read_file, remove_file, run_command,
+  start_command, wait, write_file,
 }
 import ./ledger { Entry }
 import ./processes { LockMark, ProcessTable, Sighting }
@@ -348,5 +349,19 @@ test "whatever fails, a run that has reported is left alone" with scenarios {
     // A crash or a power cut would end the run by itself.
     simulate(except: [:crash, :power_loss], () => { _ = run_command(replacing) })
     expect Jobs.pids().size == 1 and Process.is_alive(Jobs.pids()[0])
+  })
+}
+
+test "folders that a killed guard left unsynced don't cost a later one its history" with scenarios {
+  with_machine(() => {
+    main_host().run_function(() => {
+      io.make_private_folders("/home/ann/.local/state/jobguard/nightly", durable: false) catch e {
+        panic("{e}")
+      }
+    })
+
+    expect run_command("run nightly -- work 0 0").exit_code == 0
+    power_loss()
+    expect outcomes() == "#1 run"
   })
 }
