@@ -1,7 +1,7 @@
 // Examines whatever keeps a job from starting.
 import unix
 import ./diagnosis { Diagnosis, Facts }
-import ./family { Family }
+import ./family { Family, Trail }
 import ./folder { JobFolder, JobLock }
 import ./progress
 import ./store { Turn }
@@ -33,6 +33,10 @@ pub fn examine(place: JobFolder, turn: Turn, asker: Int?) -> Finding {
 
 // Returns none if nothing is left of it.
 pub fn look_at_latest_run(place: JobFolder, turn: Turn, asker: Int?) -> Evidence? {
+  claim if succeeds and result is none and turn.latest_run is not none {
+    last Trail.survey returned found and found.members.is_empty() and found.suspects.is_empty()
+  }
+
   run = try turn.latest_run
   family = run.trail.survey()
 

@@ -8,7 +8,7 @@ import ./diagnosis { Diagnosis }
 import ./folder { JobFolder, JobLock }
 import ./holder { Holder }
 import ./job { Job }
-import ./ledger { Closing, Ending }
+import ./ledger { Closing, Ending, Ledger }
 import ./policy { Policy }
 import ./replace { Condemned }
 import ./store { Presence, Run, Turn }
@@ -46,6 +46,12 @@ type Guard {
 
 // Returns the guard's exit code.
 pub fn run(request: Request) -> u8 {
+  // A launch starts its job only once it's on record, and has found nothing left of the latest run.
+  // `job.start` needs a JobLock too.
+  claim before job.start(_, _, _) {
+    Guard.arrive returned _ and last holder.look_at_latest_run returned none
+  }
+
   sockets.receive_signals([:term, :int, :hup, :quit], signals => {
     var guard = Guard.arrive(request)
     guard.carry_out(signals) catch e {
@@ -57,6 +63,8 @@ pub fn run(request: Request) -> u8 {
 
 // The arrival is saved first, so that the launch is in the history whatever happens next.
 fn Guard.arrive(request: Request) -> Guard {
+  claim if succeeds { Ledger.arrive.calls.size == 1 and Turn.commit returned _ }
+
   request.place.create()
   var turn = store.take_turn(request.place)
   if turn.ledger.arrivals == 0 { request.place.sync_folders_above() }

@@ -27,6 +27,7 @@ pub fn begin(place: JobFolder, edit turn: Turn, newcomer: Int, policy: Policy) -
   }
 
   claim if succeeds and result is not none { last Policy.decide returned :replace }
+  claim before holder.look_at_latest_run(_, _, _) { pause returned _ }
 
   trail = (try turn.latest_run).trail
   var paused = Set<ProcessId>()
