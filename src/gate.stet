@@ -18,7 +18,8 @@ pub fn pass(place: JobFolder, command: job.Words) -> u8 {
   }
 
   cause = exec.replace(job.command_of(command), exec.Start { passes_inherited_fds: true })
-  io.report(job.exit_code_for(cause), "jobguard: can't run {command[0]}: {cause}")
+  why: LogLine = if cause is :invalid { "it isn't a program, or has no #! line" } else { "{cause}" }
+  io.report(job.exit_code_for(cause), "jobguard: can't run {command[0]}: {why}")
 }
 
 // The guard starts this process during its turn, so this waits until it has committed or died.

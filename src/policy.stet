@@ -13,17 +13,17 @@ table action_of(patience: Patience) -> Action {
 }
 
 pub data Policy {
-  if_busy: Patience = :skip,  // what to do if the job isn't free, unless a later option says
+  if_busy: Patience = :skip,  // what to do if the job isn't free, unless an option below applies
   if_slow: Patience?,         // if the run has outlasted recent ones, but isn't too silent
   if_stuck: Action?,          // if the run has been silent for longer than it's allowed
   if_leftover: Action?,       // if the job has ended, but its children haven't
 }
 
 pub Policy is cli.Cli {
-  if_busy as "--if-busy"
-  if_slow as "--if-slow"
-  if_stuck as "--if-stuck"
-  if_leftover as "--if-leftover"
+  if_busy as "--if-busy ACTION"
+  if_slow as "--if-slow ACTION"
+  if_stuck as "--if-stuck ACTION"
+  if_leftover as "--if-leftover ACTION"
 }
 
 // `facts` is none if a stranger holds the lock.

@@ -30,6 +30,9 @@ echo "a command that can't be run is abandoned"
 expect_exit 127 "$PROGRAM" run broken -- ./missing
 expect_exit 126 "$PROGRAM" run broken -- ./in
 expect_outcomes broken "1:abandoned 2:abandoned"
+chmod +x in
+expect_exit 126 "$PROGRAM" run broken -- ./in
+expect_text err "has no #! line"
 
 echo "status follows the job's reports, from whatever folder it makes them"
 "$PROGRAM" run --dir relative slow --silence 1s -- \
