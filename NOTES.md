@@ -11,3 +11,22 @@
 3. Every launch appears once in the history, as run, skipped or abandoned.
 4. Replacing a run never signals a process that isn't part of it.
 5. A crash never leaves a job locked: once a run's processes are gone, the next launch starts.
+
+## Other rules
+- A run is judged by its own `--silence`, and never by the newcomer's. Until its first report, its silence counts from its start.
+- A run is replaced at the moment that it's sent SIGTERM. A report during the grace period doesn't save it.
+- Any change to the progress file is a report, and so is finding it removed.
+- After the date is set forward or the machine sleeps, a stuck run may be noticed late, by up to that long.
+- A run that was replaced or exited with an error doesn't count among the past run times.
+- Waiting launches start in no particular order, but a launch that has replaced a run goes first.
+- A waiting launch looks less often the longer it has waited, and at least every 5 seconds.
+- A launch that can't kill a run within 10 seconds of SIGKILL is abandoned.
+- An unknown holder of the lock is never signaled, and follows `--if-busy`. So does a process in the run's session that has no lock and that no guard saw in the run, since the session's ID may have been reused.
+- A launch from inside a run of the same job is always skipped.
+- A command that's missing or not executable is abandoned before anything is replaced. One that only fails as it's loaded, such as a script with no #! line, counts as run.
+- The job has a session of its own, with no controlling terminal. It goes on if its guard is killed, and its entry then has no exit code.
+- The guard passes SIGTERM, SIGINT, SIGHUP and SIGQUIT on to the job's process group. Before the job starts, they abandon the launch.
+- The job inherits the guard's streams, and its descriptors above the lock's. The lock is descriptor 8, or one lower for each guard that it's nested in, down to 3.
+- A job's name has only ASCII letters, digits, - and _. Its folder is private to its user.
+- The history shows a launch that's still undecided as "waiting". Its times are in UTC, and it has each command's arguments.
+- history.jsonl is never trimmed, but may be moved away or emptied. If state.json is damaged, or is missing beside a history, launches fail until that's mended.

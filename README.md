@@ -1,5 +1,52 @@
 # jobguard
 
-Keeps a scheduled job from running over itself, on Linux.
+Keeps a scheduled job from running over itself, on Linux. Each launch takes a file lock and passes it down to the job. If an earlier run is in the way, the newcomer tells a slow run from a stuck one and from a leftover child, and then skips, waits or replaces it, as you choose. A history explains every launch.
 
-    jobguard run nightly -- ./report
+Build it with `stet release -o out/jobguard`, and put out/jobguard on your PATH.
+
+## Try it
+    jobguard run demo --silence 2s -- sh -c 'echo page 1 > "$JOBGUARD_PROGRESS"; sleep 60' &
+    sleep 1; jobguard run demo --if-stuck replace -- echo hello    # skipped: #1 has just reported
+    sleep 2; jobguard status demo                                  # #1 is stuck
+    jobguard run demo --if-stuck replace -- echo hello             # replaces #1
+    jobguard history demo
+
+In a crontab:
+
+    0 2 * * * jobguard run nightly --silence 15m --if-busy wait --max-wait 1h --if-stuck replace -- ./report
+
+A job reports progress by touching or writing the file `$JOBGUARD_PROGRESS`. Its last line is quoted in explanations.
+
+## Policy
+| The earlier run | Means | Option |
+|-|-|-|
+| is going | none of those below | `--if-busy skip` (the default) or `wait` |
+| is slow | it has outlasted each of the last ten successful runs | `--if-slow skip` or `wait` |
+| is stuck | it has been silent for longer than it's allowed | `--if-stuck skip`, `wait` or `replace` |
+| has left children | the job has ended, but processes of its run haven't | `--if-leftover skip`, `wait` or `replace` |
+
+- A case with no option of its own follows `--if-busy`. So do leftovers that can't be replaced because their run isn't too silent yet.
+- `--silence TIME` is how long this run may go without a report. The default is three times the longest of the last ten successful runs, and at least 10 minutes. With no such run, there's no limit.
+- A waiting launch keeps looking, so it may later skip or replace. `--max-wait TIME` abandons it after that long.
+- Replacing sends SIGTERM to all of the run's processes, and SIGKILL after `--grace TIME` (10s). The new run starts once they've all gone.
+
+A run's processes are the job, whatever holds the lock that it was given, whatever is in its session, and their descendants. To leave a daemon behind on purpose, give it a new session and close the lock, as in `setsid daemon 8>&- &`. `$JOBGUARD_LOCK_FD` has that number.
+
+## History and exit codes
+`jobguard history NAME` lists each launch as run, skipped or abandoned, with its reasons. `--last N` shortens it, and `--json` prints a line for each launch that's over. All of a job's files are in ~/.local/state/jobguard/NAME, or under `--dir DIR`, which has to be on a local disk.
+
+`run` exits with the job's code, or 128 plus its signal. Otherwise 75 means that the launch was skipped or gave up, 127 or 126 that the command is missing or can't be run, 125 that the guard failed, and 2 a bad command line.
+
+## What's proved, and what's tested
+**No overlap.** It's proved that a job starts only after a survey of the latest run on record found none of its processes. Of the processes that were listed, that survey misses none that is the job, holds its lock or is in its session. The lock, reading /proc, finding descendants and keeping the run on record are only tested, with real processes whose guards are killed at random.
+
+**A run that reports is left alone.** It's proved that the policy chooses to replace only when the measured silence is over the allowance and you asked for it, and that SIGTERM is sent only after that choice. It's also proved that setting the date or suspending the machine can't lengthen the measured silence, unless the date goes back before a report and forward after it. Reading the progress file, and pausing the run so that no report slips past the last look, are only tested.
+
+**Each launch appears once.** It's proved that the ledger gives each launch a new number, that closing launches neither loses nor repeats one, and that a launch is closed as run just when it's marked as started. Saving and printing the history are only tested, under simulated crashes, power cuts and disk failures.
+
+**Bystanders are safe.** It's proved that no process older than the job is taken for part of its run. That newer strangers aren't either, even with a reused process ID, is only tested.
+
+## Limits
+- A guard that's killed before its first write, or can't write at all, leaves no entry. It runs nothing.
+- Guards take brief turns at a job's files. One that's suspended during its turn holds up the others until it resumes or dies.
+- If a guard is killed in the moment for which it has paused a silent run, that run stays paused until it's replaced or sent SIGCONT.
