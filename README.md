@@ -38,9 +38,9 @@ A run's processes are the job, whatever holds the lock that it was given, whatev
 `run` exits with the job's code, or 128 plus its signal. Otherwise 75 means that the launch was skipped or gave up, 127 or 126 that the command is missing or can't be run, 125 that the guard failed, and 2 a bad command line.
 
 ## What's proved, and what's tested
-**No overlap.** It's proved that a job starts only after a survey of the latest run on record found none of its processes. Of the processes that were listed, that survey misses none that is the job, holds its lock or is in its session. The lock, reading /proc, finding descendants and keeping the run on record are only tested, with real processes whose guards are killed at random.
+**No overlap.** It's proved that a job starts only after a survey of the latest run on record found none of its processes. Of the processes that were listed, that survey misses none that is the job, holds its lock or is in its session (unless that ID has been reused). The lock, reading /proc, finding descendants and keeping the run on record are only tested, with real processes whose guards are killed at random.
 
-**A run that reports is left alone.** It's proved that the policy chooses to replace only when the measured silence is over the allowance and you asked for it, and that SIGTERM is sent only after that choice. It's also proved that setting the date or suspending the machine can't lengthen the measured silence, unless the date goes back before a report and forward after it. Reading the progress file, and pausing the run so that no report slips past the last look, are only tested.
+**A run that reports is left alone.** It's proved that the policy chooses to replace only when the measured silence is over the allowance and you asked for it, and that a replacement's SIGTERM is sent only after that choice. It's also proved that setting the date or suspending the machine can't lengthen the measured silence, unless the date goes back before a report and forward after it. That assumes file times that are good to 10 ms. Reading the progress file, and pausing the run so that no report slips past the last look, are only tested.
 
 **Each launch appears once.** It's proved that the ledger gives each launch a new number, that closing launches neither loses nor repeats one, and that a launch is closed as run just when it's marked as started. Saving and printing the history are only tested, under simulated crashes, power cuts and disk failures.
 

@@ -29,6 +29,11 @@ pub data Family {
 pub fn Family.is_empty(self) -> Bool { @members.is_empty() and @suspects.is_empty() }
 
 pub fn Trail.survey(self) -> Family {
+  claim if succeeds {
+    (last processes.boot_id returned boot and boot != @boot)
+      or (last processes.list(@job.start, @mark) returned listed and result == @pick(listed))
+  }
+
   if @boot != processes.boot_id() { return Family {} }
   @pick(processes.list(@job.start, @mark))
 }
@@ -38,10 +43,14 @@ fn Trail.pick(self, sightings: [Sighting]) -> Family {
   claim every member in result.members { sightings.has(member) and member.id.start >= @job.start }
 
   // Nothing is missed that's the job, holds its lock or is in its session.
+  spec is_pid_reused = any other in sightings {
+    other.id.pid == @job.pid and other.id.start != @job.start
+  }
+
   claim every process in sightings {
     if process.state is not :exited and process.id.start >= @job.start {
       (if process.id == @job or process.holds_lock { result.members.has(process) })
-        and (if process.session == @job.pid and not @has_lost_session(sightings) {
+        and (if process.session == @job.pid and not is_pid_reused {
           result.members.has(process) or result.suspects.has(process)
         })
     }

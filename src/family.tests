@@ -1,3 +1,6 @@
+import system { FakeDisk }
+import ./processes { ProcessTable }
+
 const trail = Trail {
   boot: "a",
   job: ProcessId { pid: 100, start: 500 },
@@ -78,4 +81,13 @@ test "while the job lives, the members are those that a slow search finds" (draw
   }
 
   expect trail.pick(sightings).pids() == (expected.sorted(), [])
+}
+
+test "after a reboot, a process with the job's pid and start time is a stranger"
+    with Fs, Disk, FileInfo, FileControl = FakeDisk.new() {
+  boot = each("a", "b")
+  Fs.files["/proc/sys/kernel/random/boot_id"] = copy "{boot}\n".bytes
+  if boot == "a" { ProcessTable.read.answer_next(:listed([job()])) }
+  expect trail.survey().is_empty() == (boot == "b")
+  expect ProcessTable.read.calls.size == if boot == "a" { 1 } else { 0 }
 }

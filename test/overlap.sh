@@ -45,7 +45,7 @@ expect_kept_out orphan
 
 echo "someone else's hold on the lock"
 "$PROGRAM" run foreign -- true
-flock "$state/foreign/lock" ./hold foreign &
+flock --no-fork "$state/foreign/lock" ./hold foreign &
 started foreign
 expect_kept_out foreign "an unknown process holds the lock"
 
