@@ -9,8 +9,14 @@ const message_bytes = 200
 
 fn path(place: JobFolder) -> Path { "{place.path()}/progress" }
 
-// Empties the file for a new run, and returns a path that works from any folder.
+// Makes an empty file for a new run, and returns a path that works from any folder. The last run
+// may have left anything under that name, such as a link or a folder, and none of it may lock the
+// job.
 pub fn reset(place: JobFolder) -> Text {
+  io.remove_tree(path(place), durable: false) catch io.Error { reason: :denied | :busy, .. } {
+    io.rename(path(place), "{place.path()}/progress.{Random.below(1 << 30)}", durable: false)
+  }
+
   io.save(path(place), "", durable: false)
   io.real_path(path(place))
 }
