@@ -15,7 +15,7 @@
 ## Other rules
 - A run is judged by its own `--silence`, and never by the newcomer's. Until its first report, its silence counts from its start.
 - A run is replaced at the moment that it's sent SIGTERM. A report during the grace period doesn't save it.
-- Any change to the progress file is a report, and so is finding it removed.
+- Any change to the progress file is a report, and so is finding it removed. While it's a symbolic link, the run is never silent, since the guard doesn't follow it.
 - Each run gets a new, empty progress file. Whatever the last run left under that name is removed, without following links, or else renamed to progress.NUMBER.
 - After the date is set forward or the machine sleeps, a stuck run may be noticed late, by up to that long.
 - A run that was replaced or exited with an error doesn't count among the past run times.

@@ -21,20 +21,28 @@ pub fn reset(place: JobFolder) -> Text {
   io.real_path(path(place))
 }
 
-// The time is the file's ctime, which `cp -p` and `touch -d` can't put back. The message is its
-// last line.
+// The time is the file's ctime, which `cp -p` and `touch -d` can't put back.
 pub fn latest(place: JobFolder) -> Report {
   // A job that removes the file may be about to write a new one, so that counts as a report.
-  file = file_details.open_regular_file(path(place)) catch io.Error { reason: :missing, .. } {
-    io.open_to_write(path(place), durable: false)
+  details = file_details.metadata(path(place), follow: false)
+    else file_details.metadata_of(io.open_to_write(path(place), durable: false))
+
+  // A link may lead where the guard can't look, and the job may be writing there right now.
+  if details.kind is :link { return Report { at: Clock.now(), message: "" } }
+  Report { at: details.changed.moment(), message: last_line(place) }
+}
+
+// This is only quoted, so a run is judged without it if the job has made it unreadable.
+fn last_line(place: JobFolder) -> Text {
+  file = file_details.open_regular_file(path(place)) catch e {
+    if e.reason is :missing | :denied | :is_folder | :not_file { return "" } else { fail e }
   }
 
-  details = file_details.metadata_of(file)
   var tail = List<u8>()
   file.read_with(
-    at: max(details.size - message_bytes, 0),
+    at: max(file.size() - message_bytes, 0),
     max_bytes: message_bytes,
     piece => tail.extend(piece),
   )
-  Report { at: details.changed.moment(), message: tail.utf8_lossy().trim().lines().last() else "" }
+  tail.utf8_lossy().trim().lines().last() else ""
 }

@@ -1,4 +1,5 @@
-import system { FakeDisk }
+import system { FakeDisk, FileTime }
+import tasks
 
 with Fs, Disk, FileInfo, FileControl = FakeDisk.new()
 
@@ -54,4 +55,53 @@ test "a run gets a new, empty file, whatever the last ones left there" {
   }
 
   expect io.list_names(place.path()).size == if substitute is :sealed_folder { 3 } else { 1 }
+}
+
+fn pass_an_hour() -> Moment {
+  _ = tasks.sleep(1h)
+  Clock.now()
+}
+
+// A file's time lags the clock by up to a tick of 10 ms.
+fn is_at(report: Report, moment: Moment) -> Bool { moment - 10ms <= report.at < moment + 1s }
+
+type Change = write | backdate | postdate | move_old_file_in | remove
+
+test "any change is a report, whatever time the job puts on the file" {
+  place = nightly()
+  io.save("old", "page 1\n")
+  _ = reset(place)
+  changed = pass_an_hour()
+  match each(Change.all) {
+    :write => io.open_to_write(path(place)).add("page 1\n")
+    :backdate => set_time(path(place), changed - 24h)
+    :postdate => set_time(path(place), changed + 24h)
+    :move_old_file_in => io.rename("old", path(place))
+    :remove => io.remove(path(place))
+  }
+
+  expect is_at(latest(place), changed)
+  _ = pass_an_hour()
+  expect is_at(latest(place), changed)  // Looking is no report.
+}
+
+fn set_time(file: Path, to: Moment) {
+  file_details.set_times(file, FileTime.of(to), FileTime.of(to))
+}
+
+test "putting something else there is a report, and a link keeps the run from falling silent" {
+  place = nightly()
+  _ = reset(place)
+  changed = pass_an_hour()
+  substitute = each(Substitute.all)
+  substitute.put_at(path(place))
+  later = pass_an_hour()
+  is_link = substitute is :link | :broken_link | :looping_link
+  expect is_at(latest(place), if is_link { later } else { changed })
+}
+
+test "the message is the last line that has something on it" {
+  place = nightly()
+  io.save(path(place), "page 1\n".repeat(each(0, 1000)) + "page 2\n\n")
+  expect latest(place).message == "page 2"
 }

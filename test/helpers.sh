@@ -43,6 +43,7 @@ chmod +x hold
 trap 'rm -f hold' EXIT
 
 started() { eventually test -e "$1.pid"; }
+status_has() { "$PROGRAM" status "$1" | grep -F "$2"; }
 release() { touch "$1.end"; eventually is_gone "$(cat "$1.pid")"; }
 
 # Checks a job's whole history, given as in "1:run 2:skipped".

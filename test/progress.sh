@@ -29,4 +29,31 @@ ln -s /dev/null $P
 ln -s no/such/file $P
 ln -s progress $P
 LIST
+
+# Starts the job NAME, which runs a command once it has been silent for too long.
+report_late() {
+  "$PROGRAM" run "$1" --silence 4s -- \
+    sh -c "P=\$JOBGUARD_PROGRESS; ./hold $1-quiet; $2; exec ./hold $1" &
+}
+
+echo "a report counts, even if it carries an old time or goes through a link"
+touch -d 2001-01-01 old
+report_late touched 'touch -d 2001-01-01 $P'
+report_late copied 'cp -p old $P'
+report_late linked 'ln -sf $PWD/old $P'
+report_late piped 'rm $P; mkfifo $P'
+for job in touched copied linked piped; do
+  started $job-quiet
+  eventually status_has $job "#1 is stuck"
+  release $job-quiet
+  started $job
+  expect_exit 75 "$PROGRAM" run $job --if-stuck replace -- true
+  expect_text err "#1 is going"
+done
+
+echo "a run that has put a pipe there can still be replaced"
+expect_exit 0 "$PROGRAM" run piped --if-busy wait --max-wait 30s --if-stuck replace -- true
+status_has linked "#1 is going"
+for job in touched copied linked; do release $job; done
+wait
 chmod -R u+rwX "$state"

@@ -3,7 +3,6 @@
 set -eu
 . "$(dirname "$0")/helpers.sh"
 
-status_has() { "$PROGRAM" status "$1" | grep -F "$2"; }
 expect_gone() { for name; do is_gone "$(cat "$name.pid")" || fail "$name is still there"; done; }
 expect_alive() { for name; do ! is_gone "$(cat "$name.pid")" || fail "$name has gone"; done; }
 

@@ -37,14 +37,14 @@ expect_text err "has no #! line"
 echo "status follows the job's reports, from whatever folder it makes them"
 "$PROGRAM" run --dir relative slow --silence 1s -- \
   sh -c './hold quiet; (cd / && echo page 2 > "$JOBGUARD_PROGRESS"); ./hold reported' &
-status_has() { "$PROGRAM" status --dir relative slow | grep -F "$1"; }
-eventually status_has "#1 is stuck"
+slow_status_has() { "$PROGRAM" status --dir relative slow | grep -F "$1"; }
+eventually slow_status_has "#1 is stuck"
 release quiet
-eventually status_has 'after "page 2"'
+eventually slow_status_has 'after "page 2"'
 started reported
 release reported
 wait $!
-status_has idle
+slow_status_has idle
 
 echo "a signal to the guard goes to the job"
 "$PROGRAM" run signaled -- sh -c 'trap "exit 7" TERM; ./hold signaled & wait' &
