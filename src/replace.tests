@@ -1,0 +1,160 @@
+// These tests replace a run of fake processes, which can be paused, fork and resist signals.
+import io
+import system { FakeDisk }
+import unix { FakeProcess }
+import ./processes { LockMark, ProcessTable, State }
+import ./progress
+import ./store { Run }
+import ./timing
+
+// The strongest signal that a process outlives.
+type Toughness = none_at_all | term | kill
+
+data Actor {
+  pid: Int,
+  start: Int = 600,
+  parent: Int = 100,
+  session: Int = 100,
+  state: State = :active,
+  outlives: Toughness = :none_at_all,
+  // It forks just before this signal reaches it. The child has a session of its own.
+  forks_at: SignalKind? = none,
+  signals: List<SignalKind> = [],
+}
+
+shared type FakeProcesses {
+  actors: Map<Int, Actor> = Map(),
+  looks_until_failure: Int? = none,
+  // Whether a process that was told to stop could have been reporting just then.
+  was_any_active_at_term: Bool = false,
+}
+
+FakeProcesses is ProcessTable {
+  fn read(edit self, since: Int, _mark: LockMark) -> ProcessTable.read {
+    if @looks_until_failure is some(left) {
+      if left == 0 { return :unreadable("too many open files") }
+      @looks_until_failure = left - 1
+    }
+
+    :listed(@actors.values().filter(it => it.start >= since).map(it => Sighting {
+      id: ProcessId { pid: it.pid, start: it.start },
+      name: "sh",
+      parent: if @actors.get(it.parent)?.state is some(:active | :paused) { it.parent } else { 1 },
+      session: it.session,
+      state: it.state,
+    }))
+  }
+}
+
+FakeProcesses is ProcessControl {
+  fn signal_exact(
+    edit self,
+    pid: Int,
+    start: Int,
+    what: SignalKind,
+  ) -> ProcessControl.signal_exact {
+    if what is :term and @actors.any((_, it) => it.session == 100 and it.state is :active) {
+      @was_any_active_at_term = true
+    }
+
+    edit actor = @actors.get(pid) else return :failed(:missing)
+    if actor.start != start or actor.state is :exited { return :failed(:missing) }
+    forks = actor.forks_at == what
+    if forks { actor.forks_at = none }
+    actor.receive(what)
+    if forks {
+      @actors[pid + 1] = Actor { pid: pid + 1, start: 900, parent: pid, session: pid + 1 }
+    }
+
+    :done
+  }
+
+  fn wait_for_exit(self, _pid: Int, _start: Int) -> ProcessControl.wait_for_exit { :exited }
+  forward signal, signal_group, set_resource_limit, nice, set_affinity, lock_memory, umask
+}
+
+// A paused process acts on SIGTERM only once it goes on.
+fn Actor.receive(edit self, signal: SignalKind) {
+  @signals.push(signal)
+  if signal is :stop { @state = :paused }
+  if signal is :cont { @state = :active }
+  is_terminated = @state is :active and @signals.has(:term) and @outlives is :none_at_all
+  if is_terminated or (signal is :kill and @outlives is not :kill) { @state = :exited }
+}
+
+with Fs, Disk, FileInfo, FileControl = FakeDisk.new()
+with Process = FakeProcess.new()
+with ProcessTable, ProcessControl = FakeProcesses {}
+
+const job = Actor { pid: 100, start: 500, parent: 1 }
+const ruthless = Policy { if_slow: none, if_stuck: :replace, if_leftover: :replace }
+
+fn nightly() -> JobFolder { JobFolder("jobs", "nightly") }
+fn actor(pid: Int) -> Actor { ProcessTable.actors.get(pid) else panic("it was added") }
+fn add(added: Actor) { ProcessTable.actors[added.pid] = added }
+
+// Puts a run of these processes on record, and lets it be silent for too long.
+fn start_stuck_run(actors: [Actor]) {
+  Fs.files["/proc/sys/kernel/random/boot_id"] = copy "first\n".bytes
+  for it in actors { add(it) }
+  nightly().create()
+  _ = progress.reset(nightly())
+  var turn = store.take_turn(nightly())
+  turn.latest_run = Run {
+    launch: 1,
+    trail: Trail {
+      boot: "first",
+      job: ProcessId { pid: job.pid, start: job.start },
+      mark: LockMark { inode: 1, offset: 1 },
+      owns_session_until: job.start,
+    },
+    started: timing.now(),
+    allowed_silence: 5m,
+  }
+
+  turn.commit()
+  _ = tasks.sleep(6m)
+}
+
+fn try_replacing() -> Condemned? {
+  var turn = store.take_turn(nightly())
+  begin(nightly(), edit turn, 2, ruthless)
+}
+
+test "a run is paused for the last look, and goes on only after SIGTERM" {
+  start_stuck_run([job, Actor { pid: 110 }])
+  expect try_replacing()?.finish(10s) == :stopped
+  for pid in [100, 110] { expect actor(pid).signals == [:stop, :term, :cont] }
+  expect not ProcessTable.was_any_active_at_term
+}
+
+test "a child that's forked during the pause is paused too" {
+  start_stuck_run([Actor { ..job, forks_at: :stop }])
+  expect try_replacing()?.finish(10s) == :stopped
+  expect actor(101).signals == [:stop, :term, :cont]
+}
+
+test "a run that's spared goes on, apart from what someone else had paused" {
+  start_stuck_run([job, Actor { pid: 110, state: :paused }])
+  io.save("jobs/nightly/progress", "just in time")
+  expect try_replacing() is none
+  expect actor(100).signals == [:stop, :cont] and actor(110).signals.is_empty()
+  expect store.take_turn(nightly()).latest_run?.replacer is none
+}
+
+test "a run goes on if the guard fails while it's paused" {
+  start_stuck_run([job])
+  match each(1, 2, none) {
+    some(looks) => ProcessTable.looks_until_failure = looks
+    none => Fs.free_bytes = 0
+  }
+
+  expect try_replacing() fails _
+  expect actor(100).signals == [:stop, :cont]
+}
+
+test "a process that someone else had paused may clean up too" {
+  start_stuck_run([Actor { ..job, state: :paused }])
+  expect try_replacing()?.finish(10s) == :stopped
+  expect actor(100).signals == [:term, :cont]
+}
