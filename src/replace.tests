@@ -158,3 +158,67 @@ test "a process that someone else had paused may clean up too" {
   expect try_replacing()?.finish(10s) == :stopped
   expect actor(100).signals == [:term, :cont]
 }
+
+// The process exits by itself.
+fn end_after(time: Duration, pid: Int) {
+  _ = tasks.sleep(time)
+  add(Actor { ..actor(pid), state: :exited })
+}
+
+test "what outlives SIGTERM is killed when its grace is over, oldest first" {
+  start_stuck_run([Actor { pid: 90, outlives: :term }, Actor { ..job, outlives: :term }])
+  condemned = try_replacing() else panic("the run is stuck")
+  began = Clock.monotonic()
+  expect condemned.finish(30s) == :killed
+  expect 30s <= Clock.monotonic() - began < 31s
+  kills = ProcessControl.signal_exact.calls.filter(call => call.args.what is :kill)
+  expect kills.map(call => call.args.pid) == [100, 90]
+}
+
+test "a child that's forked during the grace period is killed, even once its parent has gone" {
+  start_stuck_run([Actor { ..job, outlives: :term, forks_at: :cont }])
+  condemned = try_replacing() else panic("the run is stuck")
+  (result, _) = tasks.all(() => condemned.finish(10s), () => end_after(1s, 100))
+  expect result == :killed and actor(101).state is :exited
+}
+
+test "a process that outlives SIGKILL is reported 10 seconds later" {
+  start_stuck_run([job, Actor { pid: 110, outlives: :kill }])
+  condemned = try_replacing() else panic("the run is stuck")
+  began = Clock.monotonic()
+  ((result, took), _) =
+    tasks.all(() => (condemned.finish(30s), Clock.monotonic() - began), () => end_after(1m, 110))
+  expect result is :survived([survivor]) and survivor.id.pid == 110
+  expect 40s <= took < 41s
+}
+
+type Tie = in_session | child_of_last | stranger | older_than_job
+data Drawn { tie: Tie, is_paused: Bool, outlives_term: Bool, forks_at_stop: Bool }
+
+test "all of a run goes, and no bystander is signaled" (drawn: [Drawn; 5]) {
+  var actors: List<Actor> = [job], bystanders = Set<Int>()
+  for at, it in drawn {
+    pid = 110 + 10 * at
+    last = actors[at].pid
+    actors.push(Actor {
+      pid,
+      start: if it.tie is :older_than_job { 400 } else { 600 },
+      parent: if it.tie is :child_of_last { last } else { 1 },
+      session: if it.tie is :in_session | :older_than_job { 100 } else { pid },
+      state: if it.is_paused { :paused } else { :active },
+      outlives: if it.outlives_term { :term } else { :none_at_all },
+      forks_at: if it.forks_at_stop { :stop } else { none },
+    })
+
+    if it.tie is :stranger | :older_than_job
+        or (it.tie is :child_of_last and bystanders.has(last)) {
+      bystanders.add(pid)
+    }
+  }
+
+  start_stuck_run(actors)
+  expect try_replacing()?.finish(1s) is some(:stopped | :killed)
+  for it in ProcessTable.actors.values() {
+    expect if bystanders.has(it.pid) { it.signals.is_empty() } else { it.state is :exited }
+  }
+}
