@@ -47,3 +47,30 @@ test "the list leaves out processes that are older, or have gone"
   found = scan(500, LockMark { inode: 77, offset: 123 })
   expect found.map(it => (it.id.pid, it.holds_lock)) == [(11, true), (12, false)]
 }
+
+test "a process that forks and exits as it's being listed can't hide its child"
+    with Fs, Disk, FileInfo, FileControl = FakeDisk.new() {
+  // Each listing shows a parent that has gone by the time that it's looked at.
+  for parent in 10..each(11, 14) { Fs.list.answer_next(:ok(["{parent}"])) }
+  Fs.files["/proc/20/stat"] = stat_line(20, "child", "S").into_bytes()
+  expect scan(500, LockMark { inode: 77, offset: 123 }).map(it => it.id.pid) == [20]
+}
+
+test "nor can one that's still there as a zombie"
+    with Fs, Disk, FileInfo, FileControl = FakeDisk.new() {
+  Fs.list.answer_next(:ok(["10"]))
+  Fs.files["/proc/10/stat"] = stat_line(10, "parent", "Z").into_bytes()
+  Fs.files["/proc/20/stat"] = stat_line(20, "child", "S").into_bytes()
+  expect scan(500, LockMark { inode: 77, offset: 123 }).map(it => (it.id.pid, it.state))
+    == [(10, :exited), (20, :active)]
+}
+
+test "a process that can't be read isn't taken for gone, unless it's another user's"
+    with Fs, Disk, FileInfo, FileControl = FakeDisk.new() {
+  Fs.files["/proc/10/stat"] = stat_line(10, "job", "S").into_bytes()
+  mark = LockMark { inode: 77, offset: 123 }
+  Fs.read.answer_next(:failed(:other))
+  expect scan(500, mark) fails io.Error { reason: :other, .. }
+  Fs.read.answer_next(:failed(:denied))
+  expect scan(500, mark).is_empty()
+}
