@@ -2,6 +2,7 @@
 import exec
 import json
 import sim
+import sockets
 import tasks
 import unix
 import server/scenarios {
@@ -9,7 +10,7 @@ import server/scenarios {
   start_command, wait, write_file,
 }
 import ./ledger { Entry }
-import ./processes { LockMark, ProcessTable, Sighting }
+import ./processes { LockMark, ProcessId, ProcessTable, Sighting }
 
 const folder_path = "/home/ann/.local/state/jobguard/nightly"
 
@@ -27,12 +28,19 @@ FakeTable is ProcessTable {
       }
     }
 
+    if Jobs.blocked() is some(process) { found.push(process) }
     :listed(found)
   }
 }
 
-shared port Jobs = JobLog { enter, pids, overlaps }
-type JobLog { begun: List<Int> = [], overlap_count: Int = 0 }
+shared port Jobs = JobLog { enter, pids, overlaps, blocked, set_blocked }
+
+type JobLog {
+  begun: List<Int> = [],
+  overlap_count: Int = 0,
+  // A process that's blocked in the kernel, where no signal reaches it.
+  blocked_process: Sighting? = none,
+}
 
 fn JobLog.enter(edit self, pid: Int, is_alone: Bool) {
   @begun.push(pid)
@@ -41,11 +49,14 @@ fn JobLog.enter(edit self, pid: Int, is_alone: Bool) {
 
 fn JobLog.pids(self) -> List<Int> { @begun }
 fn JobLog.overlaps(self) -> Int { @overlap_count }
+fn JobLog.blocked(self) -> Sighting? { @blocked_process }
+fn JobLog.set_blocked(edit self, process: Sighting?) { @blocked_process = process }
 
 with Jobs = JobLog {}, ProcessTable = FakeTable {}
 
 // Stands in for a job's process, since a simulated one can't become another program. After the real
-// gate, it plays the command `work SECONDS EXIT_CODE`.
+// gate, it plays the command `work SECONDS EXIT_CODE`, or `tidy SECONDS EXIT_CODE`, which also
+// exits with that code at SIGTERM.
 fn play_job() -> u8 {
   options = cli.read<Options>("jobguard") catch _ { panic("the guard wrote these arguments") }
   :gate(name, command) = options.action else panic("the guard starts only the gate")
@@ -54,7 +65,12 @@ fn play_job() -> u8 {
 
   Jobs.enter(Process.pid(), not Jobs.pids().any(pid => Process.is_alive(pid)))
   [seconds, exit_code] = command[1..].filter_map(word => word.to_int()) else panic("two numbers")
-  _ = tasks.sleep(1s * seconds)
+  if command[0] == "tidy" {
+    sockets.receive_signals([:term], signals => { _ = signals.next(wait: 1s * seconds) })
+  } else {
+    _ = tasks.sleep(1s * seconds)
+  }
+
   u8(exit_code)
 }
 
@@ -252,6 +268,27 @@ test "a launch that waits too long, or is interrupted or killed, is abandoned" w
   })
 }
 
+const passed_on: List<unix.SignalKind> = [:term, :int, :hup, :quit]
+
+test "each signal that stops a guard goes to its job, or abandons a launch that's waiting"
+    with scenarios {
+  with_machine(() => {
+    signal = each(passed_on)
+    running = start_command("run nightly -- work 9000 0")
+    wait(1s)
+    waiting = start_command("run nightly --if-busy wait -- work 0 0")
+    wait(1s)
+    for guard in [waiting, running] {
+      guard.signal(signal)
+      expect guard.wait_for_exit(1s) == 128 + signal.number
+    }
+
+    expect outcomes() == "#1 run, #2 abandoned" and status() == "idle"
+    expect story(1)[1].starts_with("was killed by signal {signal.number} after ")
+    expect story(2)[1] == "was interrupted by signal {signal.number} before starting the job"
+  })
+}
+
 const replacing = "run nightly --if-stuck replace -- work 0 0"
 
 test "a stuck run is replaced, and both stories say so" with scenarios {
@@ -263,6 +300,41 @@ test "a stuck run is replaced, and both stories say so" with scenarios {
     expect second.stderr.starts_with("jobguard: nightly #2: replaced #1, as #1 is stuck")
     expect outcomes() == "#1 run, #2 run"
     expect story(1)[1] == "was told to stop by #2" and story(2)[1] == "#1 stopped at SIGTERM"
+  })
+}
+
+test "a replaced run sets no pace, even if it exits with 0" with scenarios {
+  with_machine(() => {
+    first = start_command("run nightly --silence 5m -- tidy 9000 0")
+    wait(6m)
+    _ = start_command("run nightly --if-stuck replace -- work 9000 0")
+    expect first.wait_for_exit(1m) == 0
+    wait(1h)
+    expect status().starts_with("#2 is going: ") and status().ends_with("(no limit yet)")
+  })
+}
+
+test "a launch that can't kill all of a run is abandoned, and starts nothing" with scenarios {
+  with_machine(() => {
+    _ = start_command("run nightly --silence 5m -- work 9000 0")
+    wait(6m)
+    first =
+      main_host().run_function(() => processes.identify(Jobs.pids()[0]) catch e { panic("{e}") })
+    Jobs.set_blocked(Sighting {
+      id: ProcessId { pid: 77, start: first.start },
+      name: "cp",
+      parent: first.pid,
+      session: first.pid,
+    })
+
+    second = start_command("run nightly --if-stuck replace --grace 5s -- work 0 0")
+    expect second.wait_for_exit(15s) is none and second.wait_for_exit(2s) == 75
+    expect story(2)[1] == "gave up, as cp (pid 77) of #1 can't be killed"
+    expect run_command("run nightly -- work 0 0").exit_code == 75
+
+    Jobs.set_blocked(none)
+    expect run_command("run nightly -- work 0 0").exit_code == 0
+    expect outcomes() == "#1 run, #2 abandoned, #3 skipped, #4 run"
   })
 }
 

@@ -46,12 +46,19 @@ release reported
 wait $!
 slow_status_has idle
 
-echo "a signal to the guard goes to the job"
-"$PROGRAM" run signaled -- sh -c 'trap "exit 7" TERM; ./hold signaled & wait' &
-started signaled
-kill $!
-expect_exit 7 wait $!
-eventually is_gone "$(cat signaled.pid)"
+echo "a signal to the guard goes to the job's whole group"
+for signal in TERM INT HUP QUIT; do
+  # A shell ignores INT and QUIT in what it runs with &, so env puts their defaults back.
+  env --default-signal "$PROGRAM" run signaled -- sh -c "ulimit -c 0; trap 'exit 7' $signal; ./hold $signal" &
+  started $signal
+  kill -$signal $!
+  eventually is_gone "$(cat $signal.pid)"
+  expect_exit 7 wait $!
+done
+
+echo "a job's folder is private, whatever the umask"
+(umask 0; "$PROGRAM" run private -- true)
+test "$(stat -c %a "$state/private")" = 700
 
 echo "a job that launches itself isn't left waiting"
 expect_exit 75 "$PROGRAM" run self -- "$PROGRAM" run self --if-busy wait -- true
