@@ -34,8 +34,25 @@ pub fn examine(place: JobFolder, turn: Turn, asker: Int?) -> Finding {
 // Returns none if nothing is left of it.
 pub fn look_at_latest_run(place: JobFolder, turn: Turn, asker: Int?) -> Evidence? {
   claim if succeeds and result is none and turn.latest_run is not none {
-    last Trail.survey returned found and found.members.is_empty() and found.suspects.is_empty()
+    last Trail.survey(trail) returned found
+      and trail == turn.latest_run?.trail
+      and found.members.is_empty()
+      and found.suspects.is_empty()
   }
+
+  // The silence is this run's, from its start and the job's latest report. So is the allowance.
+  claim if succeeds and result is some(evidence) {
+    turn.latest_run is some(run)
+      and evidence.launch == run.launch
+      and last timing.now returned now
+      and last progress.latest(place) returned report
+      and evidence.facts.silence == timing.silence(run.started, report.at, now)
+      and evidence.facts.allowed_silence
+        == (run.allowed_silence else turn.past_runs.allowed_silence())
+  }
+
+  // The clock is read first, so that a delay between the two can't add to the silence.
+  claim before timing.now() { progress.latest never called }
 
   run = try turn.latest_run
   family = run.trail.survey()
@@ -48,7 +65,6 @@ pub fn look_at_latest_run(place: JobFolder, turn: Turn, asker: Int?) -> Evidence
     run.replacer is some(replacer) and replacer != asker and turn.ledger.open.has(replacer)
   if family.is_empty() and not may_be_hidden and not is_being_replaced { return none }
 
-  // The clock is read first, so that a delay between the two can't add to the silence.
   now = timing.now()
   report = progress.latest(place)
   own_pid = Process.pid()

@@ -52,6 +52,9 @@ pub fn run(request: Request) -> u8 {
     Guard.arrive returned _ and last holder.look_at_latest_run returned none
   }
 
+  // The policy that decides on a replacement is the one that this launch was given.
+  claim before replace.begin(_, _, _, policy) { policy == request.policy }
+
   sockets.receive_signals([:term, :int, :hup, :quit], signals => {
     var guard = Guard.arrive(request)
     guard.carry_out(signals) catch e {
@@ -167,6 +170,19 @@ fn Guard.wait_for(edit self, edit turn: Turn, found: Holder) -> Attempt {
 }
 
 fn Guard.start(self, edit turn: Turn, take lock: JobLock) -> Job {
+  // A run goes on record as started, with its own processes and its own allowance.
+  claim if succeeds { Turn.commit returned _ }
+  claim before Turn.commit(saved) {
+    saved.ledger.open.get(@number)?.started is not none
+      and saved.latest_run is some(run)
+      and run.launch == @number
+      and run.allowed_silence == @request.limits.silence
+      and last job.start returned started
+      and run.trail == started.trail
+      and last timing.now returned now
+      and run.started == now
+  }
+
   running = job.start(@request.place, @request.command, lock)
   turn.ledger.start(@number, Clock.now())
   turn.ledger.note(

@@ -23,6 +23,10 @@ pub fn reset(place: JobFolder) -> Text {
 
 // The time is the file's ctime, which `cp -p` and `touch -d` can't put back.
 pub fn latest(place: JobFolder) -> Report {
+  claim if succeeds and last file_details.metadata returned some(found) {
+    found.kind is :link or result.at == found.changed.moment()
+  }
+
   // A job that removes the file may be about to write a new one, so that counts as a report.
   details = file_details.metadata(path(place), follow: false)
     else file_details.metadata_of(io.open_to_write(path(place), durable: false))

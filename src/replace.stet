@@ -17,6 +17,11 @@ const time_to_die = 10s
 
 // A run that has been told to stop. Only `begin` makes one.
 pub type Condemned { pub readonly evidence: Evidence, trail: Trail }
+  claim was_too_silent(@evidence)
+
+spec fn was_too_silent(seen: Evidence) -> Bool {
+  seen.facts.allowed_silence is some(allowed) and seen.facts.silence > allowed
+}
 
 // Tells the latest run to stop, if the policy still says so once the run is paused. Without that
 // pause, it could report between the last look at its progress and the signal. Returns none if it
@@ -26,8 +31,21 @@ pub fn begin(place: JobFolder, edit turn: Turn, newcomer: Int, policy: Policy) -
     signal is :stop | :cont or (last Policy.decide returned :replace and Turn.commit returned _)
   }
 
+  // No run is told to stop unless the last look at it found it silent for longer than it's allowed.
+  claim before ProcessControl.signal_exact(_, _, signal) {
+    signal is :stop | :cont
+      or (last holder.look_at_latest_run returned some(seen) and was_too_silent(seen))
+  }
+
+  // It's this policy that's asked, and about what that look found.
+  claim before Policy.decide(asked, facts) {
+    asked == policy and last holder.look_at_latest_run returned some(seen) and facts == seen.facts
+  }
+
   claim if succeeds and result is not none { last Policy.decide returned :replace }
-  claim before holder.look_at_latest_run(_, _, _) { pause returned _ }
+  claim before holder.look_at_latest_run(looked_in, shown, _) {
+    pause returned _ and identical(shown, old turn) and identical(looked_in, place)
+  }
 
   trail = (try turn.latest_run).trail
   var paused = Set<ProcessId>()

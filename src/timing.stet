@@ -77,7 +77,7 @@ pub fn PastRuns.longest(self) -> Duration? { @times.max() }
 // not report at all. With no past runs to go by, there's no limit.
 pub fn PastRuns.allowed_silence(self) -> Duration? {
   claim (result is none) == @times.is_empty()
-  claim if result is some(allowed) { allowed >= 10m and @times.all(past => past <= allowed) }
+  claim if result is some(allowed) { allowed >= 10m and @times.all(past => past * 3 <= allowed) }
 
   max((try @longest()) * 3, 10m)
 }
