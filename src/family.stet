@@ -18,6 +18,10 @@ pub data Trail {
 
 pub Trail is Json
 
+pub spec fn Trail.is_same_run(self, other: Trail) -> Bool {
+  @boot == other.boot and @job == other.job and @mark == other.mark
+}
+
 // A run's living processes. The suspects have its session's ID, but nothing shows that they're the
 // run's. They keep the next run out, and are never signaled.
 pub data Family {
@@ -92,6 +96,10 @@ fn Trail.vouches_for_session(self, process: Sighting) -> Bool {
 // Records that these processes are the run's, so that those in its session later vouch for the
 // rest.
 pub fn Trail.claim_session(edit self, owned: [Sighting]) {
+  claim @is_same_run(old self) and @condemned == old @condemned
+  claim @owns_session_until == old @owns_session_until
+    or owned.any(process => process.session == @job.pid and process.id.start == @owns_session_until)
+
   for process in owned {
     if process.session == @job.pid {
       @owns_session_until = max(@owns_session_until, process.id.start)
@@ -100,6 +108,11 @@ pub fn Trail.claim_session(edit self, owned: [Sighting]) {
 }
 
 pub fn Trail.condemn(edit self, members: [Sighting]) {
+  claim @is_same_run(old self)
+  claim every id: ProcessId {
+    @condemned.has(id) == ((old @condemned).has(id) or members.any(member => member.id == id))
+  }
+
   @claim_session(members)
   for member in members { @condemned.push_unique(member.id) }
 }

@@ -33,11 +33,12 @@ pub fn examine(place: JobFolder, turn: Turn, asker: Int?) -> Finding {
 
 // Returns none if nothing is left of it.
 pub fn look_at_latest_run(place: JobFolder, turn: Turn, asker: Int?) -> Evidence? {
-  claim if succeeds and result is none and turn.latest_run is not none {
-    last Trail.survey(trail) returned found
-      and trail == turn.latest_run?.trail
-      and found.members.is_empty()
-      and found.suspects.is_empty()
+  // The answer rests on a survey of the run on record.
+  claim if succeeds and turn.latest_run is some(run) {
+    last Trail.survey(run.trail) returned found and match result {
+      some(evidence) => evidence.family == found
+      none => found.members.is_empty() and found.suspects.is_empty()
+    }
   }
 
   // The silence is this run's, from its start and the job's latest report. So is the allowance.

@@ -6,6 +6,7 @@ import error
 import io
 import printf
 import settings
+import unix
 import ./folder { JobFolder, Name }
 import ./gate
 import ./history
@@ -13,8 +14,13 @@ import ./holder
 import ./job
 import ./launch
 import ./policy { Policy }
+import ./replace
 import ./store
 import ./wording
+
+// Only a replacement signals another guard's job, and only by a process's ID and start time.
+claim never uses ProcessControl except [replace.begin, replace.Condemned.finish]
+claim never uses ProcessControl except [ProcessControl.signal_exact]
 
 // Keeps a scheduled job from running over itself.
 data Options {

@@ -23,6 +23,12 @@ spec fn was_too_silent(seen: Evidence) -> Bool {
   seen.facts.allowed_silence is some(allowed) and seen.facts.silence > allowed
 }
 
+spec fn was_found(trail: Trail, id: ProcessId) -> Bool {
+  any Trail.survey(surveyed) returned found {
+    surveyed == trail and found.members.any(member => member.id == id)
+  }
+}
+
 // Tells the latest run to stop, if the policy still says so once the run is paused. Without that
 // pause, it could report between the last look at its progress and the signal. Returns none if it
 // was spared.
@@ -42,12 +48,27 @@ pub fn begin(place: JobFolder, edit turn: Turn, newcomer: Int, policy: Policy) -
     asked == policy and last holder.look_at_latest_run returned some(seen) and facts == seen.facts
   }
 
+  // Every signal goes to a member that a survey of the run on record has found.
+  claim before ProcessControl.signal_exact(pid, start, _) {
+    (old turn).latest_run is some(run) and was_found(run.trail, ProcessId { pid, start })
+  }
+
+  // `finish` is left to follow the same run, and no stranger is marked as one of its members.
+  claim before Trail.condemn(_, marked) {
+    last Trail.survey returned found and marked == found.members
+  }
+
+  claim if succeeds and result is some(told) {
+    (old turn).latest_run is some(run) and told.trail.is_same_run(run.trail)
+  }
+
   claim if succeeds and result is not none { last Policy.decide returned :replace }
   claim before holder.look_at_latest_run(looked_in, shown, _) {
     pause returned _ and identical(shown, old turn) and identical(looked_in, place)
   }
 
   trail = (try turn.latest_run).trail
+  spec on_record = trail
   var paused = Set<ProcessId>()
   condemned = {
     pause(trail, edit paused)
@@ -58,18 +79,25 @@ pub fn begin(place: JobFolder, edit turn: Turn, newcomer: Int, policy: Policy) -
   }
 
   if condemned is some(run) {
-    send(run.trail.condemned, :term)
-    paused.extend(run.trail.condemned)  // Even one that someone else had paused has to clean up.
+    members = run.evidence.family.members.map(member => member.id)
+    prove every id in members { was_found(on_record, id) }
+    send(members, :term)
+    paused.extend(members)  // Even one that someone else had paused has to clean up.
   }
 
+  prove every id in paused { was_found(on_record, id) }
   send(paused.keys(), :cont)
   condemned
 }
 
 // A member may fork before it stops, so this goes on until it finds none active.
 fn pause(trail: Trail, edit paused: Set<ProcessId>) {
+  claim every id in paused { (old paused).has(id) or was_found(trail, id) }
+
   deadline = Clock.monotonic() + time_to_pause
   loop {
+    invariant every id in paused { (old paused).has(id) or was_found(trail, id) }
+
     active =
       trail.survey().members.filter(member => member.state is :active).map(member => member.id)
     send(active, :stop)
@@ -81,6 +109,11 @@ fn pause(trail: Trail, edit paused: Set<ProcessId>) {
 
 // Takes the last look, and puts the decision on record.
 fn condemn(place: JobFolder, edit turn: Turn, newcomer: Int, policy: Policy) -> Condemned? {
+  claim if succeeds and result is some(told) {
+    (old turn).latest_run is some(run)
+      and every member in told.evidence.family.members { was_found(run.trail, member.id) }
+  }
+
   evidence = try holder.look_at_latest_run(place, turn, newcomer)
   if policy.decide(evidence.facts) is not :replace { return none }
 
@@ -98,6 +131,22 @@ pub type Result = stopped | killed | survived(List<Sighting>)
 
 // Waits for the run to go, and kills what's left of it after `grace`.
 pub fn Condemned.finish(self, grace: Duration) -> Result {
+  // It only signals the members that its latest survey found, and only surveys this run.
+  claim before ProcessControl.signal_exact(pid, start, _) {
+    last Trail.survey returned found
+      and found.members.any(member => member.id == ProcessId { pid, start })
+  }
+
+  claim before Trail.survey(surveyed) { surveyed.is_same_run(@trail) }
+  claim before Trail.condemn(_, marked) {
+    last Trail.survey returned found and marked == found.members
+  }
+
+  // A run counts as gone only once a survey has found no member.
+  claim if succeeds and result is :stopped | :killed {
+    last Trail.survey returned found and found.members.is_empty()
+  }
+
   kill_time = Clock.monotonic() + grace
   var trail = @trail, first_kill: MonotonicTime? = none
   loop {
