@@ -53,6 +53,12 @@ pub fn begin(place: JobFolder, edit turn: Turn, newcomer: Int, policy: Policy) -
     (old turn).latest_run is some(run) and was_found(run.trail, ProcessId { pid, start })
   }
 
+  // Whatever is paused is sent SIGCONT afterward, whether it's spared or not, and even on a
+  // failure.
+  claim after ProcessControl.signal_exact(pid, start, signal) returned _ {
+    signal is :cont or ProcessControl.signal_exact(pid, start, :cont) called
+  }
+
   // `finish` is left to follow the same run, and no stranger is marked as one of its members.
   claim before Trail.condemn(_, marked) {
     last Trail.survey returned found and marked == found.members
@@ -93,10 +99,24 @@ pub fn begin(place: JobFolder, edit turn: Turn, newcomer: Int, policy: Policy) -
 // A member may fork before it stops, so this goes on until it finds none active.
 fn pause(trail: Trail, edit paused: Set<ProcessId>) {
   claim every id in paused { (old paused).has(id) or was_found(trail, id) }
+  claim every ProcessControl.signal_exact(pid, start, _) returned _ {
+    paused.has(ProcessId { pid, start })
+  }
+
+  // It goes on until a survey finds no member active, or else has sent SIGSTOP to all that are.
+  claim if succeeds {
+    last Trail.survey(trail) returned found and every member in found.members {
+      member.state is not :active
+        or ProcessControl.signal_exact(member.id.pid, member.id.start, :stop) called
+    }
+  }
 
   deadline = Clock.monotonic() + time_to_pause
   loop {
     invariant every id in paused { (old paused).has(id) or was_found(trail, id) }
+    invariant every ProcessControl.signal_exact(pid, start, _) returned _ {
+      paused.has(ProcessId { pid, start })
+    }
 
     active =
       trail.survey().members.filter(member => member.state is :active).map(member => member.id)
@@ -171,6 +191,14 @@ pub fn Condemned.finish(self, grace: Duration) -> Result {
 
 // A process that has gone needs no signal, and `finish` reports one that can't be signaled.
 fn send(targets: [ProcessId], signal: SignalKind) {
+  claim every target in targets {
+    ProcessControl.signal_exact(target.pid, target.start, signal) called
+  }
+
+  claim every ProcessControl.signal_exact(pid, start, sent) returned _ {
+    sent == signal and targets.has(ProcessId { pid, start })
+  }
+
   for target in targets {
     _ = ProcessControl.signal_exact(target.pid, target.start, signal)
   }
