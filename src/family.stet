@@ -60,6 +60,24 @@ fn Trail.pick(self, sightings: [Sighting]) -> Family {
     }
   }
 
+  // Nor is a member's child, or a process that was told to stop.
+  claim every process in sightings {
+    if process.state is not :exited and process.id.start >= @job.start {
+      if @condemned.has(process.id) or result.members.any(member => is_child(process, member.id)) {
+        result.members.has(process)
+      }
+    }
+  }
+
+  // No stranger is taken for a member: each is the run's in its own right, or is a member's child.
+  claim every member in result.members {
+    any process in sightings {
+      process.id == member.id
+        and (@is_tied(process, sightings)
+          or result.members.any(parent => is_child(process, parent.id)))
+    }
+  }
+
   // The dead never keep a job from running.
   claim every process in result.members + result.suspects { process.state is not :exited }
 
@@ -69,15 +87,50 @@ fn Trail.pick(self, sightings: [Sighting]) -> Family {
   owns_session = may_own_session and sightings.any(process => @vouches_for_session(process))
   roots =
     living.filter(process => @is_known(process) or (owns_session and process.session == @job.pid))
-  descendants = descendants_of(roots, living)
-  is_member = Set.of(roots.map(root => root.id.pid)).union(descendants)
+  is_member = with_descendants(roots.map(root => root.id), living)
+  members = living.filter(process => is_member.has(process.id))
+  prove every root in roots { sightings.has(root) and @is_tied(root, sightings) }
+  prove every id in is_member { living.any(process => process.id == id) }
+  prove every id in is_member { members.any(process => process.id == id) }
+  prove every id in is_member {
+    roots.any(root => root.id == id) or has_parent(is_member, id, living)
+  }
+
+  prove every process in living { sightings.has(process) }
+  prove every id in is_member {
+    if has_parent(is_member, id, living) {
+      any process in sightings {
+        process.id == id and members.any(parent => is_child(process, parent.id))
+      }
+    }
+  }
+
   Family {
-    members: living.filter(process => is_member.has(process.id.pid)),
+    members,
     suspects: living.filter(process => {
-      may_own_session and process.session == @job.pid and not is_member.has(process.id.pid)
+      may_own_session and process.session == @job.pid and not is_member.has(process.id)
     }),
     job_is_zombie: sightings.any(process => process.id == @job and process.state is :exited),
   }
+}
+
+// The claims' own version of `is_known`, so that one slip can't change both.
+spec fn Trail.is_marked(self, process: Sighting) -> Bool {
+  process.id == @job or process.holds_lock or @condemned.has(process.id)
+}
+
+// A session counts only while its ID hasn't been reused, and something in it is surely the run's.
+spec fn Trail.is_tied(self, process: Sighting, sightings: [Sighting]) -> Bool {
+  @is_marked(process)
+    or (process.session == @job.pid
+      and (every other in sightings { other.id.pid != @job.pid or other.id == @job })
+      and any other in sightings {
+        other.session == @job.pid and (@is_marked(other) or other.id.start <= @owns_session_until)
+      })
+}
+
+spec fn is_child(process: Sighting, parent: ProcessId) -> Bool {
+  process.parent == parent.pid and process.id.start >= parent.start
 }
 
 fn Trail.is_known(self, process: Sighting) -> Bool {
@@ -117,17 +170,55 @@ pub fn Trail.condemn(edit self, members: [Sighting]) {
   for member in members { @condemned.push_unique(member.id) }
 }
 
-fn descendants_of(roots: [Sighting], living: [Sighting]) -> Set<Int> {
-  var children = Map<Int, List<ProcessId>>()
-  for process in living { children.get_or_insert(process.parent, []).push(process.id) }
+fn with_descendants(roots: [ProcessId], living: [Sighting]) -> Set<ProcessId> {
+  claim every root in roots { result.has(root) }
+  claim every parent in result { has_children(result, parent, living) }
+  claim every id in result { roots.has(id) or has_parent(result, id, living) }
 
-  var found = Set<Int>(), to_visit = roots.map(root => root.id)
+  var children = Map<Int, List<ProcessId>>()
+  for at, process in living {
+    invariant every pid: Int, id: ProcessId {
+      (children.get(pid) is some(ids) and ids.has(id))
+        == living[..at].any(it => it.parent == pid and it.id == id)
+    }
+
+    children.get_or_insert(process.parent, []).push(process.id)
+  }
+
+  var found = Set.of(roots), to_visit = copy roots
   while to_visit.pop() is some(parent) {
-    for child in children.get(parent.pid) else continue {
+    invariant every root in roots { found.has(root) }
+    invariant every id in to_visit { found.has(id) }
+    invariant every id in found { to_visit.has(id) or has_children(found, id, living) }
+    invariant every id in found { roots.has(id) or has_parent(found, id, living) }
+
+    siblings = children.get(parent.pid) else continue
+    for at, child in siblings {
+      invariant found.has(parent) and every root in roots { found.has(root) }
+      invariant every id in to_visit { found.has(id) }
+      invariant every id in found {
+        id == parent or to_visit.has(id) or has_children(found, id, living)
+      }
+
+      invariant every id in found { roots.has(id) or has_parent(found, id, living) }
+      invariant every id in siblings[..at] { id.start < parent.start or found.has(id) }
+
       // A child that's older than its parent had another parent of that pid.
-      if child.start >= parent.start and found.add(child.pid) { to_visit.push(child) }
+      if child.start >= parent.start and found.add(child) { to_visit.push(child) }
     }
   }
 
   found
+}
+
+spec fn has_children(found: Set<ProcessId>, parent: ProcessId, living: [Sighting]) -> Bool {
+  every process in living {
+    if is_child(process, parent) { found.has(process.id) }
+  }
+}
+
+spec fn has_parent(found: Set<ProcessId>, id: ProcessId, living: [Sighting]) -> Bool {
+  any process in living {
+    process.id == id and any parent in found { is_child(process, parent) }
+  }
 }
