@@ -41,6 +41,13 @@ pub fn look_at_latest_run(place: JobFolder, turn: Turn, asker: Int?) -> Evidence
     }
   }
 
+  // A run with no process left is in the way only while its guard or its replacer is still there.
+  claim if succeeds and result is some(evidence) and evidence.family.is_empty() {
+    turn.latest_run is some(run)
+      and (turn.ledger.open.has(run.launch)
+        or (run.replacer is some(replacer) and turn.ledger.open.has(replacer)))
+  }
+
   // The silence is this run's, from its start and the job's latest report. So is the allowance.
   claim if succeeds and result is some(evidence) {
     turn.latest_run is some(run)

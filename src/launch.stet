@@ -5,6 +5,7 @@ import io
 import printf
 import sockets { SignalQueue }
 import ./diagnosis { Diagnosis }
+import ./family { Trail }
 import ./folder { JobFolder, JobLock }
 import ./holder { Holder }
 import ./job { Job }
@@ -12,7 +13,7 @@ import ./ledger { Closing, Ending, Ledger }
 import ./policy { Policy }
 import ./replace { Condemned }
 import ./store { Presence, Run, Turn }
-import ./timing
+import ./timing { PastRuns }
 import ./wording
 
 // EX_TEMPFAIL: the job didn't run, and a later launch may.
@@ -51,6 +52,9 @@ pub fn run(request: Request) -> u8 {
   claim before job.start(_, _, _) {
     Guard.arrive returned _ and last holder.look_at_latest_run returned none
   }
+
+  // It arrives once, and starts its job once at the most.
+  claim Ledger.arrive.calls.size <= 1 and job.start.calls.size <= 1
 
   // The policy that decides on a replacement is the one that this launch was given.
   claim before replace.begin(_, _, _, policy) { policy == request.policy }
@@ -205,6 +209,25 @@ fn Guard.start(self, edit turn: Turn, take lock: JobLock) -> Job {
 }
 
 fn Guard.supervise(self, running: Job, signals: SignalQueue) -> u8 {
+  // A run is taken off the record only by its own guard, which has found nothing left of it.
+  claim before Turn.commit(saved) {
+    every store.take_turn returned taken {
+      if taken.latest_run is some(run) {
+        (saved.latest_run is some(kept) and kept.trail.is_same_run(run.trail))
+          or (run.launch == @number
+            and last Trail.survey(running.trail) returned found
+            and found.members.is_empty()
+            and found.suspects.is_empty())
+      }
+    }
+  }
+
+  // Only a run that succeeded and wasn't replaced counts among the past run times.
+  claim before PastRuns.add(_, _) {
+    last Job.wait returned :exited(0)
+      and any store.take_turn returned taken { taken.ledger.open.get(@number)?.replaced_by is none }
+  }
+
   exit = running.wait(signals)
   run_time = (Clock.monotonic() - running.began).round_down(1ms)
 
