@@ -61,6 +61,13 @@ test "a process in the session is only a suspect until something vouches for it"
   expect claimed.pick([process(103, 100, start: 700)]).pids() == ([], [103])
 }
 
+test "a condemned process stays a member, and vouches for what's older in its session" {
+  var marked = trail
+  marked.condemn([process(102, 100, start: 700), process(103, 103)])
+  expect marked.pick([process(103, 103)]).pids() == ([103], [])
+  expect marked.pick([process(101, 100)]).pids() == ([101], [])
+}
+
 type Pid = Int where 100 <= it <= 106
 data Drawn { parent: Pid, session: Pid, holds_lock: Bool }
 

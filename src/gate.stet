@@ -24,6 +24,15 @@ pub fn pass(place: JobFolder, command: job.Words) -> u8 {
 
 // The guard starts this process during its turn, so this waits until it has committed or died.
 pub fn is_admitted(place: JobFolder) -> Bool {
+  // Only the very process that's on record is admitted, and only once that record is on the disk.
+  claim if succeeds and result {
+    io.sync returned _ and any store.take_turn returned taken {
+      taken.latest_run is some(run)
+        and processes.identify returned run.trail.job
+        and processes.boot_id returned run.trail.boot
+    }
+  }
+
   turn = store.take_turn(place)
 
   // A guard that died in its commit may have left a record that a power cut would undo.

@@ -70,6 +70,7 @@ pub fn run(request: Request) -> u8 {
 
 // The arrival is saved first, so that the launch is in the history whatever happens next.
 fn Guard.arrive(request: Request) -> Guard {
+  claim Ledger.arrive.calls.size <= 1
   claim if succeeds { Ledger.arrive.calls.size == 1 and Turn.commit returned _ }
 
   request.place.create()

@@ -238,6 +238,26 @@ test "waiting launches run one at a time" with scenarios {
   })
 }
 
+test "a launch that has waited for hours still starts within 5 seconds" with scenarios {
+  with_machine(() => {
+    first = start_command("run nightly -- work 7200 0")
+    wait(1s * each(1, 2, 4))
+    second = start_command("run nightly --if-busy wait -- work 0 0")
+    expect first.wait_for_exit(3h) == 0 and second.wait_for_exit(5500ms) == 0
+  })
+}
+
+test "a guard that fails says why in the history" with scenarios {
+  with_machine(() => {
+    _ = start_command("run nightly -- work 60 0")
+    wait(1s)
+    ProcessTable.read.answer_next(:unreadable("no memory"))
+    expect run_command("run nightly -- work 0 0").exit_code == 125
+    expect outcomes() == "#1 run, #2 abandoned"
+    expect story(2)[0].starts_with("its guard failed: the processes can't be listed")
+  })
+}
+
 test "a launch waits for a healthy run, and is skipped once that is stuck" with scenarios {
   with_machine(() => {
     _ = start_command("run nightly --silence 5m -- work 9000 0")
@@ -327,8 +347,9 @@ test "a launch that can't kill all of a run is abandoned, and starts nothing" wi
       session: first.pid,
     })
 
-    second = start_command("run nightly --if-stuck replace --grace 5s -- work 0 0")
-    expect second.wait_for_exit(15s) is none and second.wait_for_exit(2s) == 75
+    // It spends 1s on the pause, 10s on the grace period and 10s on SIGKILL.
+    second = start_command(replacing)
+    expect second.wait_for_exit(20s) is none and second.wait_for_exit(2s) == 75
     expect story(2)[1] == "gave up, as cp (pid 77) of #1 can't be killed"
     expect run_command("run nightly -- work 0 0").exit_code == 75
 

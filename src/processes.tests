@@ -71,6 +71,9 @@ test "a process that can't be read isn't taken for gone, unless it's another use
   mark = LockMark { inode: 77, offset: 123 }
   Fs.read.answer_next(:failed(:other))
   expect scan(500, mark) fails io.Error { reason: :other, .. }
+  Fs.list.answer_next(:ok(["10"]))
+  Fs.list.answer_next(:failed(:other))  // This is the list of its descriptors.
+  expect scan(500, mark) fails io.Error { reason: :other, .. }
   Fs.read.answer_next(:failed(:denied))
   expect scan(500, mark).is_empty()
 }

@@ -50,6 +50,20 @@ test "the history can be rotated" {
   expect archived() == [3]
 }
 
+test "after a rotation, an entry that was never committed doesn't count" {
+  skip_one()
+  var turn = take_turn(nightly())
+  _ = turn.ledger.arrive(Clock.now(), ["report"])
+  turn.commit()
+  _ = take turn
+  io.rename("jobs/nightly/history.jsonl", "old")
+
+  // A guard closes #2, and dies halfway through its commit.
+  _ = take_turn(nightly()).write_entries()
+  skip_one()
+  expect archived() == [2, 3]
+}
+
 test "the history is kept if the state is lost or damaged" {
   skip_one()
   history = io.read("jobs/nightly/history.jsonl")

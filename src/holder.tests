@@ -1,0 +1,58 @@
+import system { FakeDisk }
+import unix { FakeProcess }
+import ./processes { LockMark, ProcessId, ProcessTable }
+import ./store { Run }
+
+with Fs, Disk, FileInfo, FileControl = FakeDisk.new(), Process = FakeProcess.new()
+
+const job = ProcessId { pid: 100, start: 500 }
+
+fn nightly() -> JobFolder { JobFolder("jobs", "nightly") }
+
+// Launches 1 to 3 are open, and the first has started its job.
+fn three_launches() -> Turn {
+  Fs.files["/proc/sys/kernel/random/boot_id"] = copy "first\n".bytes
+  nightly().create()
+  var turn = store.take_turn(nightly())
+  for _ in 0..3 { _ = turn.ledger.arrive(Clock.now(), ["report"]) }
+  turn.latest_run = Run {
+    launch: 1,
+    trail: Trail {
+      boot: "first",
+      job,
+      mark: LockMark { inode: 1, offset: 1 },
+      owns_session_until: job.start,
+    },
+    started: timing.now(),
+    allowed_silence: none,
+  }
+
+  turn
+}
+
+// What a launch finds when none of the run's processes are in sight. It's none if the job is free.
+fn finding(turn: Turn, asker: Int) -> Diagnosis? {
+  ProcessTable.read.answer_next(:listed([]))
+  look_at_latest_run(nightly(), turn, asker)?.facts.diagnosis()
+}
+
+test "a run that's out of sight is in the way for as long as its guard is there" {
+  var turn = three_launches()
+  expect finding(turn, 2) == :unknown
+  turn.ledger.close_orphan(1)
+  expect finding(turn, 2) is none
+}
+
+test "a launch that has replaced a run goes first, unless it has gone too" {
+  var turn = three_launches()
+  if edit turn.latest_run is some(run) {
+    run.replacer = 2
+    run.trail.condemned.push(job)
+  }
+
+  // It needn't wait for the old guard, which may be suspended.
+  if each(true, false) { turn.ledger.close_orphan(1) }
+  expect finding(turn, 2) is none and finding(turn, 3) == :being_replaced
+  turn.ledger.close_orphan(2)
+  expect finding(turn, 3) is none
+}
