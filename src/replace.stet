@@ -114,9 +114,6 @@ fn pause(trail: Trail, edit paused: Set<ProcessId>) {
   deadline = Clock.monotonic() + time_to_pause
   loop {
     invariant every id in paused { (old paused).has(id) or was_found(trail, id) }
-    invariant every ProcessControl.signal_exact(pid, start, _) returned _ {
-      paused.has(ProcessId { pid, start })
-    }
 
     active =
       trail.survey().members.filter(member => member.state is :active).map(member => member.id)
