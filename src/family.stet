@@ -89,14 +89,11 @@ fn Trail.pick(self, sightings: [Sighting]) -> Family {
     living.filter(process => @is_known(process) or (owns_session and process.session == @job.pid))
   is_member = with_descendants(roots.map(root => root.id), living)
   members = living.filter(process => is_member.has(process.id))
-  prove every root in roots { sightings.has(root) and @is_tied(root, sightings) }
-  prove every id in is_member { living.any(process => process.id == id) }
-  prove every id in is_member { members.any(process => process.id == id) }
-  prove every id in is_member {
-    roots.any(root => root.id == id) or has_parent(is_member, id, living)
-  }
 
-  prove every process in living { sightings.has(process) }
+  // These steps carry the claims of `with_descendants` from IDs back to sightings.
+  prove every root in roots { sightings.has(root) and @is_tied(root, sightings) }
+  prove every root in roots { members.has(root) }
+  prove every id in is_member { members.any(process => process.id == id) }
   prove every id in is_member {
     if has_parent(is_member, id, living) {
       any process in sightings {

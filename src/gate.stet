@@ -26,9 +26,10 @@ pub fn pass(place: JobFolder, command: job.Words) -> u8 {
 pub fn is_admitted(place: JobFolder) -> Bool {
   // Only the very process that's on record is admitted, and only once that record is on the disk.
   claim if succeeds and result {
-    io.sync returned _ and any store.take_turn returned taken {
+    io.sync(place.path()) returned _ and any store.take_turn returned taken {
       taken.latest_run is some(run)
-        and processes.identify returned run.trail.job
+        and last Process.pid returned own
+        and processes.identify(own) returned run.trail.job
         and processes.boot_id returned run.trail.boot
     }
   }
