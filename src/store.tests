@@ -72,3 +72,35 @@ test "the history is kept if the state is lost or damaged" {
   expect skip_one() fails error.Error { .. }
   expect io.read("jobs/nightly/history.jsonl") == history
 }
+
+const history_file: Path = "jobs/nightly/history.jsonl"
+const state_file: Path = "jobs/nightly/state.json"
+
+test "the history is kept if the state is restored from a backup" {
+  skip_one()
+  backup = io.read(state_file)
+  skip_one()
+  skip_one()
+  io.save(state_file, backup)
+  skip_one()
+  expect archived() == [1, 2, 3, 4]
+}
+
+test "a history that was moved away may be put back" {
+  skip_one()
+  skip_one()
+  io.rename(history_file, "old")
+  expect archived().is_empty()
+  io.rename("old", history_file)
+  skip_one()
+  expect archived() == [1, 2, 3]
+}
+
+test "an edit to the history costs no launch its entry" {
+  skip_one()
+  skip_one()
+  history = io.read_text(history_file)
+  io.save(history_file, each(history.replace("report", "[redacted]"), copy history.trim()))
+  skip_one()
+  expect archived() == [1, 2, 3]
+}
