@@ -104,3 +104,69 @@ test "an edit to the history costs no launch its entry" {
   skip_one()
   expect archived() == [1, 2, 3]
 }
+
+// What may happen to a job's files between launches.
+type Mishap =
+  | launch
+  | crash_in_commit
+  | back_up_state
+  | restore_state
+  | move_history_away
+  | put_history_back
+  | lengthen_lines
+  | drop_last_newline
+
+// A launch arrives, and its guard dies.
+fn arrive_and_die() {
+  var turn = take_turn(nightly())
+  _ = turn.ledger.arrive(Clock.now(), ["report"])
+  turn.commit()
+}
+
+fn text_of(path: Path) -> Text {
+  io.read_text(path) catch io.Error { reason: :missing, .. } { "" }
+}
+
+test "whatever is done to the files, each launch that was over stays in the history once" (
+  mishaps: [Mishap; 8],
+) {
+  // The history that's moved away is put back in front of what has been added since.
+  var launches = 0, backup = "", moved_away = ""
+  var steps: List<Mishap> = [:launch, :back_up_state]
+  steps.extend(mishaps)
+  steps.push(:put_history_back)
+  for mishap in steps {
+    match mishap {
+      :launch => {
+        skip_one()
+        launches += 1
+      }
+      :crash_in_commit => {
+        arrive_and_die()
+        launches += 1
+        _ = take_turn(nightly()).write_entries()
+        skip_one()
+        launches += 1
+      }
+      :back_up_state => {
+        arrive_and_die()
+        backup = io.read_text(state_file)
+        skip_one()
+        launches += 2
+      }
+      // Only the history can say which numbers have been used since the backup.
+      :restore_state => if moved_away.is_empty() { io.save(state_file, backup) }
+      :move_history_away => {
+        moved_away.add(text_of(history_file).lines().map(line => "{line}\n").join(""))
+        io.remove(history_file)
+      }
+      :put_history_back =>
+        io.save(history_file, replace(edit moved_away, "") + text_of(history_file))
+      :lengthen_lines => io.save(history_file, text_of(history_file).replace("report", "a report"))
+      :drop_last_newline => io.save(history_file, text_of(history_file).trim())
+    }
+  }
+
+  skip_one()
+  expect archived() == List.filled_by(launches + 1, at => at + 1)
+}
