@@ -30,4 +30,4 @@
 - The job inherits the guard's streams, and its descriptors above the lock's. The lock is descriptor 8, or one lower for each guard that it's nested in, down to 3.
 - A job's name has only ASCII letters, digits, - and _. Its folder is private to its user.
 - The history shows a launch that's still undecided as "waiting". Its times are in UTC, and it has each command's arguments.
-- history.jsonl is never trimmed, but may be moved away or emptied. If state.json is damaged, or is missing beside a history, launches fail until that's mended.
+- history.jsonl is never trimmed, but may be edited, emptied, moved away or put back. If state.json is damaged, or is missing beside a history, launches fail until that's mended. An older copy of it will do: the history keeps its newer entries, and numbering goes on from the highest that's in either file.

@@ -141,5 +141,20 @@ pub fn Ledger.close_orphan(edit self, number: Int) {
   )
 }
 
+// Tells launches apart even if a number was used twice, as it is once state.json has been removed.
+pub data LaunchId { number: Size, arrived: Moment }
+
+pub fn Ledger.is_open(self, id: LaunchId) -> Bool { @open.get(id.number)?.arrived == id.arrived }
+
+// Takes note of a launch that's in the history already, so that it isn't closed a second time, and
+// its number isn't used again.
+pub fn Ledger.mark_archived(edit self, id: LaunchId) {
+  claim not @is_open(id) and @arrivals == max(old @arrivals, id.number)
+  claim every other: LaunchId { other == id or @is_open(other) == (old self).is_open(other) }
+
+  @arrivals = max(@arrivals, id.number)
+  if @is_open(id) { _ = @open.swap_remove(id.number) }
+}
+
 // Call this once the closed entries are in the history.
 pub fn Ledger.forget_closed(edit self) { @closed.clear() }

@@ -6,11 +6,10 @@
 import error
 import io
 import json { Json }
-import json { Json }
 import time
 import ./family { Trail }
 import ./folder { JobFolder }
-import ./ledger { Entry, Ledger }
+import ./ledger { Entry, LaunchId, Ledger }
 import ./timing { PastRuns, Stamp }
 
 // A run that may still have processes. While its replacer is open, no other launch may start.
@@ -80,14 +79,36 @@ fn load(place: JobFolder) -> State {
     fail error.other("{path.display()} is damaged: {e}")
   }
 
-  // The history has been rotated. Unless that's saved before anything is added, an entry that a
-  // crash leaves uncommitted would seem to count.
-  if size_on_disk < state.history_size {
-    state.history_size = size_on_disk
-    io.save(path, json.encode(state))
+  // Unless this is saved before anything is added, an entry that a crash leaves uncommitted after a
+  // rotation would seem to count.
+  if size_on_disk != state.history_size {
+    saved_size = state.history_size
+    state.history_size = min(saved_size, size_on_disk)
+    if size_on_disk > 0 { state.catch_up(io.open(history_path(place))) }
+    if state.history_size != saved_size { io.save(path, json.encode(state)) }
   }
 
   state
+}
+
+// Makes the state agree with a history of another size. All that a crash can leave uncommitted is
+// entries of launches that are still open. An entry of any other launch means that one of the files
+// was restored or edited, so the history counts at least up to the last such entry.
+fn State.catch_up(edit self, history: io.File) {
+  var ends = Map<LaunchId, Size>(), reader = history.reader()
+  while reader.read_until('\n') is some(line) {
+    entry = json.decode<Entry>(line) catch _ { continue }
+    id = LaunchId { number: Size.of(entry.number) else continue, arrived: entry.arrived }
+    if not ends.has(id) { ends[id] = reader.position() }
+  }
+
+  for id, end in ends {
+    if not @ledger.is_open(id) { @history_size = max(@history_size, end) }
+  }
+
+  for id, end in ends {
+    if end <= @history_size { @ledger.mark_archived(id) }
+  }
 }
 
 // Saves all of this turn's changes so far, or none of them.
@@ -101,9 +122,12 @@ pub fn Turn.commit(edit self) {
 
 // Writes the closed entries over any uncommitted ones, and returns where they end.
 fn Turn.write_entries(self) -> Size {
-  lines = @ledger.closed.map(entry => json.encode(entry) + "\n").join("")
+  var lines = @ledger.closed.map(entry => json.encode(entry) + "\n").join("")
   history = io.open_to_write(history_path(@place))
   end = min(@history_size, history.size())
+
+  // An edit may have left the last line unfinished.
+  if end > 0 and history.read_exact(end - 1, 1) is not some(['\n']) { lines.insert(0, "\n") }
   history.resize(end)
   history.write_at(end, lines)
   history.sync()

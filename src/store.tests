@@ -1,4 +1,5 @@
 import system { FakeDisk }
+import tasks
 
 with Fs, Disk, FileInfo, FileControl = FakeDisk.new()
 
@@ -86,6 +87,29 @@ test "the history is kept if the state is restored from a backup" {
   expect archived() == [1, 2, 3, 4]
 }
 
+test "no number is used again if the backup is older than a rotation" {
+  for _ in 0..3 { skip_one() }
+  backup = io.read(state_file)
+  io.remove(history_file)
+  skip_one()
+  io.save(state_file, backup)
+  skip_one()
+  expect archived() == [4, 5]
+}
+
+test "numbers are used again if the history is away when the state goes back, but no entry is lost" {
+  skip_one()
+  backup = io.read(state_file)
+  for _ in 0..2 { skip_one() }
+  io.rename(history_file, "old")
+  io.save(state_file, backup)
+  _ = tasks.sleep(1h)
+  skip_one()
+  io.save(history_file, io.read("old") + io.read(history_file))
+  skip_one()
+  expect archived() == [1, 2, 3, 2, 4]
+}
+
 test "a history that was moved away may be put back" {
   skip_one()
   skip_one()
@@ -154,8 +178,12 @@ test "whatever is done to the files, each launch that was over stays in the hist
         skip_one()
         launches += 2
       }
-      // Only the history can say which numbers have been used since the backup.
-      :restore_state => if moved_away.is_empty() { io.save(state_file, backup) }
+      // Only the history can say which numbers have been used since the backup, so a guard has to
+      // see the two together.
+      :restore_state => if moved_away.is_empty() {
+        io.save(state_file, backup)
+        _ = take_turn(nightly())
+      }
       :move_history_away => {
         moved_away.add(text_of(history_file).lines().map(line => "{line}\n").join(""))
         io.remove(history_file)
