@@ -34,6 +34,23 @@ expect_outcomes stuck "1:run 2:run"
 expect_text history "#1 had to be killed after 2s"
 "$PROGRAM" history stuck --json | grep -q '"number":1,.*"replaced_by":2'
 
+echo "workers in process groups of their own may clean up too"
+cat > worker <<'END'
+#!/bin/sh
+trap 'trap "" TERM; echo "$1" >> tidied; exit 0' TERM
+sleep 60 &
+touch "$1.pid"
+wait
+END
+chmod +x worker
+"$PROGRAM" run groups --silence 1s -- \
+  sh -c 'for n in $(seq 40); do timeout 60 ./worker "worker$n" & done; wait' &
+for n in $(seq 40); do started "worker$n"; done
+eventually status_has groups "#1 is stuck"
+expect_exit 0 "$PROGRAM" run groups --if-stuck replace -- touch tidied
+expect_exit 143 wait $!
+[ "$(wc -l < tidied)" = 40 ] || fail "only $(wc -l < tidied) of 40 workers cleaned up"
+
 echo "a leftover is replaced under its own option, and only once its run is too silent"
 "$PROGRAM" run left --silence 1h -- sh -c './hold recent &'
 started recent
