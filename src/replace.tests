@@ -27,6 +27,9 @@ shared type FakeProcesses {
   looks_until_failure: Int? = none,
   // Whether a process that was told to stop could have been reporting just then.
   was_any_active_at_term: Bool = false,
+  // Whether a process has exited while a child in its session was paused. If that child has a group
+  // of its own, Linux sends it SIGHUP, and it can't clean up.
+  was_any_hung_up: Bool = false,
 }
 
 FakeProcesses is ProcessTable {
@@ -62,6 +65,14 @@ FakeProcesses is ProcessControl {
     forks = actor.forks_at == what
     if forks { actor.forks_at = none }
     actor.receive(what)
+    (has_exited, session) = (actor.state is :exited, actor.session)
+    if has_exited
+        and @actors.any(
+          (_, it) => it.parent == pid and it.session == session and it.state is :paused
+        ) {
+      @was_any_hung_up = true
+    }
+
     if forks {
       @actors[pid + 1] = Actor { pid: pid + 1, start: 900, parent: pid, session: pid + 1 }
     }
@@ -221,4 +232,22 @@ test "all of a run goes, and no bystander is signaled" (drawn: [Drawn; 5]) {
   for it in ProcessTable.actors.values() {
     expect if bystanders.has(it.pid) { it.signals.is_empty() } else { it.state is :exited }
   }
+}
+
+type Position = Int where 0 <= it <= 5
+data Descendant { parent: Position, starts_later: Bool }
+
+test "no process of a run is hung up on, however its pids fall" (drawn: [Descendant; 6]) {
+  // They're handed out in order, and may wrap around at any point.
+  first_pid = each(110, 997, 32_762, 32_765, 32_767)
+  var actors: List<Actor> = [job], start = 600
+  for at, it in drawn {
+    if it.starts_later { start += 1 }
+    pid = if first_pid + at < 32_768 { first_pid + at } else { first_pid + at - 32_768 + 300 }
+    actors.push(Actor { pid, start, parent: actors[min(it.parent, at)].pid })
+  }
+
+  start_stuck_run(if each(true, false) { actors } else { actors.reversed() })
+  expect try_replacing()?.finish(10s) == :stopped
+  expect not ProcessTable.was_any_hung_up
 }
