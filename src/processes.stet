@@ -8,6 +8,15 @@ import unix
 pub data ProcessId { pid: Int, start: Int }
 pub ProcessId is Json
 
+// Half of Linux's default range of pids. One tick is too short to use that many.
+const widest_pid_gap = 16_384
+
+// Within a tick, the pids give the order, though they may have wrapped around.
+pub fn ProcessId.is_older(self, other: ProcessId) -> Bool {
+  if @start != other.start { return @start < other.start }
+  if (@pid - other.pid).abs() < widest_pid_gap { @pid < other.pid } else { @pid > other.pid }
+}
+
 pub type State = active | paused | exited
 
 pub data Sighting {

@@ -177,8 +177,7 @@ pub fn Condemned.finish(self, grace: Duration) -> Result {
     now = Clock.monotonic()
     if first_kill is some(then) and now - then >= time_to_die { return :survived(members) }
     if now >= kill_time {
-      // The oldest go first, so that a script doesn't see its child die and start the next step.
-      send(members.sorted_by(member => member.id.start).map(member => member.id), :kill)
+      send(members.map(member => member.id), :kill)
       first_kill = first_kill else now
     }
 
@@ -196,7 +195,11 @@ fn send(targets: [ProcessId], signal: SignalKind) {
     sent == signal and targets.has(ProcessId { pid, start })
   }
 
-  for target in targets {
+  // Parents go first, so that a script doesn't see its child stop or die, and start the next step.
+  // But they go on last: if one exits while its child's group is paused, Linux sends that SIGHUP.
+  var in_order = copy targets
+  in_order.sort_with((a, b) => if signal is :cont { b.is_older(a) } else { a.is_older(b) })
+  for target in in_order {
     _ = ProcessControl.signal_exact(target.pid, target.start, signal)
   }
 }
