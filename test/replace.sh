@@ -51,6 +51,21 @@ expect_exit 0 "$PROGRAM" run groups --if-stuck replace -- touch tidied
 expect_exit 143 wait $!
 [ "$(wc -l < tidied)" = 40 ] || fail "only $(wc -l < tidied) of 40 workers cleaned up"
 
+echo "a child that the job starts on its way out is replaced with it"
+# Until then it has no child, since even a zombie would show that the session is still the run's.
+mkfifo input
+./hold feeder > input &
+"$PROGRAM" run parting --silence 1s -- sh -c '
+  exec 8>&-
+  trap "sleep 0.2; ./hold parting & exit 1" TERM
+  read -r _' < input &
+eventually status_has parting "#1 is stuck"
+expect_exit 0 "$PROGRAM" run parting --if-stuck replace --grace 2s -- true
+expect_exit 1 wait $!
+expect_gone parting
+release feeder
+expect_outcomes parting "1:run 2:run"
+
 echo "a leftover is replaced under its own option, and only once its run is too silent"
 "$PROGRAM" run left --silence 1h -- sh -c './hold recent &'
 started recent
