@@ -251,3 +251,49 @@ test "no process of a run is hung up on, however its pids fall" (drawn: [Descend
   expect try_replacing()?.finish(10s) == :stopped
   expect not ProcessTable.was_any_hung_up
 }
+
+// A process in the run's session forks and is reaped, too quickly for a survey to see them both.
+fn hand_over(pid: Int) {
+  parent = actor(pid)
+  add(Actor { pid: pid + 1, start: parent.start + 100, parent: pid })
+  _ = ProcessTable.actors.swap_remove(pid)
+}
+
+type Delay = Int where 0 <= it <= 3000
+
+test "a run that keeps handing over to a child is gone when it's said to be" (delays: [Delay; 3]) {
+  start_stuck_run([Actor { ..job, outlives: :term }])
+  condemned = try_replacing() else panic("the run is stuck")
+  (result, _) = tasks.all(
+    () => condemned.finish(10s),
+    () => for at, delay in delays {
+      _ = tasks.sleep(1ms * delay)
+      hand_over(job.pid + at)
+    },
+  )
+
+  expect result == :killed and ProcessTable.actors.all((_, it) => it.state is :exited)
+}
+
+// The job goes, and in time a daemon's first process gets its pid, forks and exits.
+fn lose_session_after(time: Duration) {
+  _ = ProcessTable.actors.swap_remove(job.pid)
+  _ = tasks.sleep(time)
+  add(Actor { pid: 200, start: 900, parent: 1 })
+}
+
+test "a stranger that gets the session's ID during a replacement isn't signaled" {
+  start_stuck_run([
+    Actor { ..job, outlives: :term },
+    Actor { pid: 110, session: 110, outlives: :term },
+  ])
+  condemned = try_replacing() else panic("the run is stuck")
+  result = if each(true, false) {
+    tasks.all(() => condemned.finish(10s), () => lose_session_after(100ms)).0
+  } else {
+    lose_session_after(1m)  // The guard is suspended meanwhile.
+    condemned.finish(10s)
+  }
+
+  expect result == :killed and actor(200).signals.is_empty()
+}
