@@ -21,6 +21,7 @@
 - A run that was replaced or exited with an error doesn't count among the past run times.
 - Waiting launches start in no particular order, but a launch that has replaced a run goes first.
 - A waiting launch looks less often the longer it has waited, and at least every 5 seconds.
+- A process that a run starts after its SIGTERM may use the rest of the grace period, and is then killed with the run.
 - A launch that can't kill a run within 10 seconds of SIGKILL is abandoned.
 - An unknown holder of the lock is never signaled, and follows `--if-busy`. So does a process in the run's session that has no lock and that no guard saw in the run, since the session's ID may have been reused.
 - A launch from inside a run of the same job is always skipped.

@@ -1,7 +1,7 @@
 // Stops a run that has gone silent. This is the only module that signals another guard's job.
 import tasks
 import unix { SignalKind }
-import ./family { Trail }
+import ./family { Family, Trail }
 import ./folder { JobFolder }
 import ./holder { Evidence }
 import ./policy { Policy }
@@ -15,8 +15,12 @@ const poll_interval = 20ms
 const time_to_pause = 1s
 const time_to_die = 10s
 
-// A run that has been told to stop. Only `begin` makes one.
-pub type Condemned { pub readonly evidence: Evidence, trail: Trail }
+// Surveys follow one another closely, unless the guard is suspended. A session that's in use at two
+// of them is taken to be the same one, if they're no further apart than this.
+const session_memory = 5s
+
+// A run that has been told to stop. Only `begin` makes one. The evidence is from `looked` or later.
+pub type Condemned { pub readonly evidence: Evidence, trail: Trail, looked: MonotonicTime }
   claim was_too_silent(@evidence)
 
 spec fn was_too_silent(seen: Evidence) -> Bool {
@@ -131,6 +135,7 @@ fn condemn(place: JobFolder, edit turn: Turn, newcomer: Int, policy: Policy) -> 
       and every member in told.evidence.family.members { was_found(run.trail, member.id) }
   }
 
+  looked = Clock.monotonic()
   evidence = try holder.look_at_latest_run(place, turn, newcomer)
   if policy.decide(evidence.facts) is not :replace { return none }
 
@@ -141,7 +146,7 @@ fn condemn(place: JobFolder, edit turn: Turn, newcomer: Int, policy: Policy) -> 
   turn.ledger.mark_replaced(evidence.launch, newcomer)
   turn.ledger.note(newcomer, "replaced #{evidence.launch}, as {wording.describe(:run(evidence))}")
   turn.commit()
-  Condemned { evidence, trail }
+  Condemned { evidence, trail, looked }
 }
 
 pub type Result = stopped | killed | survived(List<Sighting>)
@@ -159,6 +164,10 @@ pub fn Condemned.finish(self, grace: Duration) -> Result {
     last Trail.survey returned found and marked == found.members
   }
 
+  claim before Trail.claim_session(_, owned) {
+    last Trail.survey returned found and (owned == found.members or owned == found.suspects)
+  }
+
   // A run counts as gone only once a survey has found no member.
   claim if succeeds and result is :stopped | :killed {
     last Trail.survey returned found and found.members.is_empty()
@@ -166,8 +175,20 @@ pub fn Condemned.finish(self, grace: Duration) -> Result {
 
   kill_time = Clock.monotonic() + grace
   var trail = @trail, first_kill: MonotonicTime? = none
+  var session_seen = if_in_session(trail, @evidence.family.members, @looked)
   loop {
-    members = trail.survey().members
+    looked = Clock.monotonic()
+    Family { members, suspects, .. } = trail.survey()
+
+    // A member has forked and gone since the last survey, as a job may when it's told to stop.
+    if not suspects.is_empty()
+        and session_seen is some(then)
+        and Clock.monotonic() - then <= session_memory {
+      trail.claim_session(suspects)
+      continue
+    }
+
+    session_seen = if_in_session(trail, members, looked)
     if members.is_empty() {
       return if first_kill is none { :stopped } else { :killed }
     }
@@ -183,6 +204,11 @@ pub fn Condemned.finish(self, grace: Duration) -> Result {
 
     _ = tasks.sleep(poll_interval)
   }
+}
+
+// Returns the time of a survey, if it found a member in the run's session.
+fn if_in_session(trail: Trail, members: [Sighting], looked: MonotonicTime) -> MonotonicTime? {
+  if members.any(member => member.session == trail.job.pid) { looked } else { none }
 }
 
 // A process that has gone needs no signal, and `finish` reports one that can't be signaled.
