@@ -15,11 +15,12 @@ import ./processes { LockMark, ProcessId, ProcessTable, Sighting }
 const folder_path = "/home/ann/.local/state/jobguard/nightly"
 
 // The machine's jobs, each alone in its session. None shows that it holds the lock.
-shared type FakeTable {}
+type FakeTable {}
 
 FakeTable is ProcessTable {
   fn read(self, since: Int, _mark: LockMark) -> ProcessTable.read {
     if sim.should_fail("process table") { return :unreadable("too many open files") }
+    if Jobs.listing_time() > 0s { _ = tasks.sleep(Jobs.listing_time()) }
     var found = List<Sighting>()
     for pid in Jobs.pids() {
       id = processes.identify(pid) catch _ { continue }
@@ -33,13 +34,22 @@ FakeTable is ProcessTable {
   }
 }
 
-shared port Jobs = JobLog { enter, pids, overlaps, blocked, set_blocked }
+shared port Jobs = JobLog {
+  enter,
+  pids,
+  overlaps,
+  blocked,
+  set_blocked,
+  listing_time,
+  set_listing_time,
+}
 
 type JobLog {
   begun: List<Int> = [],
   overlap_count: Int = 0,
   // A process that's blocked in the kernel, where no signal reaches it.
   blocked_process: Sighting? = none,
+  time_to_list: Duration = 0s,
 }
 
 fn JobLog.enter(edit self, pid: Int, is_alone: Bool) {
@@ -51,6 +61,8 @@ fn JobLog.pids(self) -> List<Int> { @begun }
 fn JobLog.overlaps(self) -> Int { @overlap_count }
 fn JobLog.blocked(self) -> Sighting? { @blocked_process }
 fn JobLog.set_blocked(edit self, process: Sighting?) { @blocked_process = process }
+fn JobLog.listing_time(self) -> Duration { @time_to_list }
+fn JobLog.set_listing_time(edit self, time: Duration) { @time_to_list = time }
 
 with Jobs = JobLog {}, ProcessTable = FakeTable {}
 
@@ -244,6 +256,27 @@ test "a launch that has waited for hours still starts within 5 seconds" with sce
     wait(1s * each(1, 2, 4))
     second = start_command("run nightly --if-busy wait -- work 0 0")
     expect first.wait_for_exit(3h) == 0 and second.wait_for_exit(5500ms) == 0
+  })
+}
+
+// Starts a run of ten minutes, and launches that wait for it. Each look at the run takes a while.
+fn form_queue(size: Int, look: Duration) {
+  _ = start_command("run nightly -- work 600 0")
+  wait(1s)
+  Jobs.set_listing_time(look)
+  for _ in 0..size {
+    _ = start_command("run nightly --if-busy wait -- work 0 0")
+    wait(look * 2)
+  }
+}
+
+test "a crowd of waiting launches doesn't hold up a newcomer" with scenarios {
+  set_time_limit(120s)
+  with_machine(() => {
+    form_queue(20, 100ms)
+    for _ in 0..5 {
+      expect start_command("run nightly -- work 0 0").wait_for_exit(1s) == 75
+    }
   })
 }
 
