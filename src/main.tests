@@ -280,6 +280,22 @@ test "a crowd of waiting launches doesn't hold up a newcomer" with scenarios {
   })
 }
 
+test "waiting launches leave the job's files free for most of the time, and all get to run"
+    with scenarios {
+  set_time_limit(120s)
+  with_machine(() => {
+    (size, look) = (each(1, 4, 12), each(100ms, 1s))
+    form_queue(size, look)
+    looks_before = ProcessTable.read.calls.size
+    wait(look * 100)
+    expect ProcessTable.read.calls.size - looks_before < 50
+
+    Jobs.set_listing_time(0s)
+    wait(11m)
+    expect Jobs.pids().size == 1 + size
+  })
+}
+
 test "a guard that fails says why in the history" with scenarios {
   with_machine(() => {
     _ = start_command("run nightly -- work 60 0")
