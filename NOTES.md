@@ -20,7 +20,7 @@
 - After the date is set forward or the machine sleeps, a stuck run may be noticed late, by up to that long.
 - A run that was replaced or exited with an error doesn't count among the past run times.
 - Waiting launches start in no particular order, but a launch that has replaced a run goes first.
-- A waiting launch looks less often the longer it has waited, and at least every 5 seconds.
+- A waiting launch looks less often the longer it has waited, and at least every 5 seconds. In a crowd of waiters each may look less often than that, so that they don't hold up other launches.
 - A process that a run starts after its SIGTERM may use the rest of the grace period, and is then killed with the run.
 - A launch that can't kill a run within 10 seconds of SIGKILL is abandoned.
 - An unknown holder of the lock is never signaled, and follows `--if-busy`. So does a process in the run's session that has no lock and that no guard saw in the run, since the session's ID may have been reused.

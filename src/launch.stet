@@ -83,7 +83,11 @@ fn Guard.arrive(request: Request) -> Guard {
 }
 
 // How one look at the job came out.
-type Attempt = started(Job) | must_wait | replacing(Condemned) | turned_away(Closing, why: Text)
+type Attempt =
+  | started(Job)
+  | must_wait(at_least: Duration)
+  | replacing(Condemned)
+  | turned_away(Closing, why: Text)
 
 fn Guard.carry_out(edit self, signals: SignalQueue) -> u8 {
   if job.why_not_runnable(@request.command) is some(cause) {
@@ -101,7 +105,7 @@ fn Guard.carry_out(edit self, signals: SignalQueue) -> u8 {
 
     match @attempt() {
       :started(running) => return @supervise(running, signals)
-      :must_wait => pause = @next_pause()
+      :must_wait(at_least) => pause = @next_pause(at_least)
       :replacing(condemned) => {
         if not @finish_replacing(condemned) { return not_run_code }
         pause = 0s
@@ -116,27 +120,37 @@ fn Guard.carry_out(edit self, signals: SignalQueue) -> u8 {
 
 fn Guard.waited(self) -> Duration { Clock.monotonic() - @arrived }
 
+const longest_pause = 5s
+
 // Each look reads all of /proc, so a long wait looks less often.
-fn Guard.next_pause(self) -> Duration {
+fn Guard.next_pause(self, at_least: Duration) -> Duration {
   waited = @waited()
   time_left = (@request.limits.max_wait else forever) - waited
-  min((waited / 10).clamp(50ms, 5s), max(time_left, 0s))
+  min(max((waited / 10).clamp(50ms, longest_pause), at_least), max(time_left, 0s))
+}
+
+// A look takes a turn. If each waiting launch pauses for this long after one, they leave most of
+// the time for others, however many they are.
+fn fair_pause(ledger: Ledger, look: Duration) -> Duration {
+  min(look * 3, longest_pause) * ledger.open.count((_, launch) => launch.started is none)
 }
 
 fn Guard.attempt(edit self) -> Attempt {
   var turn = store.take_turn(@request.place)
   if not turn.ledger.open.has(@number) { fail error.other("the launch is no longer on record") }
+  began = Clock.monotonic()
   found = match take holder.examine(@request.place, turn, @number) {
     :free(lock) => return :started(@start(edit turn, lock))
     :busy(busy) => busy
   }
 
+  pause = fair_pause(turn.ledger, Clock.monotonic() - began)
   match @request.policy.decide(found.facts()) {
     :skip => :turned_away(:skipped, "skipped, as {wording.describe(found)}")
-    :wait => @wait_for(edit turn, found)
+    :wait => @wait_for(edit turn, found, pause)
     :replace => match replace.begin(@request.place, edit turn, @number, @request.policy) {
       some(condemned) => :replacing(condemned)
-      none => :must_wait
+      none => :must_wait(0s)
     }
   }
 }
@@ -158,7 +172,7 @@ fn Guard.finish_replacing(self, condemned: Condemned) -> Bool {
   true
 }
 
-fn Guard.wait_for(edit self, edit turn: Turn, found: Holder) -> Attempt {
+fn Guard.wait_for(edit self, edit turn: Turn, found: Holder, pause: Duration) -> Attempt {
   waited = @waited()
   if @request.limits.max_wait is some(limit) and waited >= limit {
     why = "gave up after waiting {wording.duration(waited)}, as {wording.describe(found)}"
@@ -171,7 +185,7 @@ fn Guard.wait_for(edit self, edit turn: Turn, found: Holder) -> Attempt {
     turn.commit()
   }
 
-  :must_wait
+  :must_wait(pause)
 }
 
 fn Guard.start(self, edit turn: Turn, take lock: JobLock) -> Job {
