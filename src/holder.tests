@@ -1,6 +1,6 @@
 import system { FakeDisk }
 import unix { FakeProcess }
-import ./processes { LockMark, ProcessId, ProcessTable }
+import ./processes { LockMark, ProcessId, ProcessTable, Sighting }
 import ./store { Run }
 
 with Fs, Disk, FileInfo, FileControl = FakeDisk.new(), Process = FakeProcess.new()
@@ -55,4 +55,25 @@ test "a launch that has replaced a run goes first, unless it has gone too" {
   expect finding(turn, 2) is none and finding(turn, 3) == :being_replaced
   turn.ledger.close_orphan(2)
   expect finding(turn, 3) is none
+}
+
+fn sighting(pid: Int, parent: Int, session: Int) -> Sighting {
+  Sighting { id: ProcessId { pid, start: 600 }, name: "sh", parent, session }
+}
+
+test "a launch doesn't wait for itself, even if nothing shows that its session is still the run's" {
+  var turn = three_launches()
+  turn.ledger.close_orphan(1)
+  own = Process.pid()
+  ProcessTable.read.answer_next(
+    :listed(
+      if each(true, false) {
+        [sighting(own, parent: 1, session: job.pid)]
+      } else {
+        [sighting(110, parent: 1, session: job.pid), sighting(own, parent: 110, session: own)]
+      }
+    )
+  )
+
+  expect look_at_latest_run(nightly(), turn, 2)?.facts.diagnosis() == :own_run
 }
