@@ -69,6 +69,15 @@ fn Trail.pick(self, sightings: [Sighting]) -> Family {
     }
   }
 
+  // Nor is a suspect's child, which that suspect may be waiting for.
+  claim every process in sightings {
+    if process.state is not :exited and process.id.start >= @job.start {
+      if result.suspects.any(suspect => is_child(process, suspect.id)) {
+        result.members.has(process) or result.suspects.has(process)
+      }
+    }
+  }
+
   // No stranger is taken for a member: each is the run's in its own right, or is a member's child.
   claim every member in result.members {
     any process in sightings {

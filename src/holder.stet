@@ -59,6 +59,13 @@ pub fn look_at_latest_run(place: JobFolder, turn: Turn, asker: Int?) -> Evidence
         == (run.allowed_silence else turn.past_runs.allowed_silence())
   }
 
+  // A guard knows when it's among the processes that are in its way.
+  claim if succeeds and result is some(evidence) {
+    last Process.pid returned own
+      and evidence.facts.includes_this_guard
+        == (evidence.family.members + evidence.family.suspects).any(it => it.id.pid == own)
+  }
+
   // The clock is read first, so that a delay between the two can't add to the silence.
   claim before timing.now() { progress.latest never called }
 

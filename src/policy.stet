@@ -39,6 +39,9 @@ pub fn Policy.decide(self, facts: Facts?) -> Action {
       and not run.includes_this_guard
   }
 
+  // Nor does it wait for itself.
+  claim if facts is some(run) and run.includes_this_guard { result is :skip }
+
   // A silent run is replaced if the policy says so, unless another launch is seeing to it.
   claim if facts is some(run) and run.allowed_silence is some(allowed) and run.silence > allowed {
     if run.has_members and not run.includes_this_guard and not run.is_being_replaced {
