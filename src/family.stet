@@ -22,8 +22,8 @@ pub spec fn Trail.is_same_run(self, other: Trail) -> Bool {
   @boot == other.boot and @job == other.job and @mark == other.mark
 }
 
-// A run's living processes. The suspects have its session's ID, but nothing shows that they're the
-// run's. They keep the next run out, and are never signaled.
+// A run's living processes. The suspects have its session's ID, or descend from one that has, but
+// nothing shows that they're the run's. They keep the next run out, and are never signaled.
 pub data Family {
   members: List<Sighting> = [],
   suspects: List<Sighting> = [],
@@ -31,6 +31,7 @@ pub data Family {
 }
 
 pub fn Family.is_empty(self) -> Bool { @members.is_empty() and @suspects.is_empty() }
+pub fn Family.all(self) -> List<Sighting> { @members + @suspects }
 
 pub fn Trail.survey(self) -> Family {
   claim if succeeds {
@@ -98,6 +99,8 @@ fn Trail.pick(self, sightings: [Sighting]) -> Family {
     living.filter(process => @is_known(process) or (owns_session and process.session == @job.pid))
   is_member = with_descendants(roots.map(root => root.id), living)
   members = living.filter(process => is_member.has(process.id))
+  in_session = living.filter(process => may_own_session and process.session == @job.pid)
+  may_be_member = with_descendants(in_session.map(process => process.id), living)
 
   // These steps carry the claims of `with_descendants` from IDs back to sightings.
   prove every root in roots { sightings.has(root) and @is_tied(root, sightings) }
@@ -113,9 +116,9 @@ fn Trail.pick(self, sightings: [Sighting]) -> Family {
 
   Family {
     members,
-    suspects: living.filter(process => {
-      may_own_session and process.session == @job.pid and not is_member.has(process.id)
-    }),
+    suspects: living.filter(
+      process => may_be_member.has(process.id) and not is_member.has(process.id)
+    ),
     job_is_zombie: sightings.any(process => process.id == @job and process.state is :exited),
   }
 }

@@ -86,7 +86,7 @@ pub fn look_at_latest_run(place: JobFolder, turn: Turn, asker: Int?) -> Evidence
   facts = Facts {
     is_job_running: family.members.any(member => member.id == run.trail.job),
     has_members: not family.members.is_empty(),
-    includes_this_guard: family.members.any(member => member.id.pid == own_pid),
+    includes_this_guard: family.all().any(process => process.id.pid == own_pid),
     is_being_replaced,
     elapsed: now.steady - run.started.steady,
     silence: timing.silence(run.started, report.at, now),

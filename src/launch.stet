@@ -247,8 +247,7 @@ fn Guard.supervise(self, running: Job, signals: SignalQueue) -> u8 {
   run_time = (Clock.monotonic() - running.began).round_down(1ms)
 
   // The session was the job's until a moment ago, so its suspects are no strangers.
-  family = running.trail.survey()
-  leftovers = family.members + family.suspects
+  leftovers = running.trail.survey().all()
   var step = "{exit} after {wording.duration(run_time)}"
   if not leftovers.is_empty() { step.add(", and left behind {wording.names(leftovers)}") }
 

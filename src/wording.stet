@@ -17,6 +17,8 @@ pub fn describe(found: Holder) -> Text {
     :stuck => "#{launch} is stuck: {pace}, {silence(evidence)}"
     :leftover => "#{launch} has ended but left {names(family.members)}, {silence(evidence)}"
     :being_replaced => "another launch is replacing #{launch}"
+    :own_run if family.members.is_empty() =>
+      "#{launch} may have left {names(family.suspects)}, and this was called from inside it"
     :own_run => "#{launch} is going, and this was called from inside it"
     :unknown if family.suspects.is_empty() =>
       "#{launch} still has its guard, but no process in sight"
