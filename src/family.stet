@@ -35,7 +35,7 @@ pub fn Family.all(self) -> List<Sighting> { @members + @suspects }
 
 pub fn Trail.survey(self) -> Family {
   claim if succeeds {
-    (last processes.boot_id returned boot and boot != @boot)
+    (last processes.boot_id returned boot and boot != @boot and result.is_empty())
       or (last processes.list(@job.start, @mark) returned listed and result == @pick(listed))
   }
 
@@ -88,6 +88,15 @@ fn Trail.pick(self, sightings: [Sighting]) -> Family {
     }
   }
 
+  // No other process keeps a job from running.
+  claim every suspect in result.suspects {
+    any process in sightings {
+      process.id == suspect.id
+        and (process.session == @job.pid
+          or result.suspects.any(parent => is_child(process, parent.id)))
+    }
+  }
+
   // The dead never keep a job from running.
   claim every process in result.members + result.suspects { process.state is not :exited }
 
@@ -101,6 +110,8 @@ fn Trail.pick(self, sightings: [Sighting]) -> Family {
   members = living.filter(process => is_member.has(process.id))
   in_session = living.filter(process => may_own_session and process.session == @job.pid)
   may_be_member = with_descendants(in_session.map(process => process.id), living)
+  suspects =
+    living.filter(process => may_be_member.has(process.id) and not is_member.has(process.id))
 
   // These steps carry the claims of `with_descendants` from IDs back to sightings.
   prove every root in roots { sightings.has(root) and @is_tied(root, sightings) }
@@ -114,11 +125,23 @@ fn Trail.pick(self, sightings: [Sighting]) -> Family {
     }
   }
 
+  prove every process in in_session { sightings.has(process) and process.session == @job.pid }
+  prove every id in may_be_member { living.any(process => process.id == id) }
+  prove every id in may_be_member {
+    is_member.has(id) or suspects.any(process => process.id == id)
+  }
+
+  prove every id in may_be_member {
+    if has_parent(may_be_member, id, living) and not is_member.has(id) {
+      any process in sightings {
+        process.id == id and suspects.any(parent => is_child(process, parent.id))
+      }
+    }
+  }
+
   Family {
     members,
-    suspects: living.filter(
-      process => may_be_member.has(process.id) and not is_member.has(process.id)
-    ),
+    suspects,
     job_is_zombie: sightings.any(process => process.id == @job and process.state is :exited),
   }
 }

@@ -59,6 +59,11 @@ pub fn look_at_latest_run(place: JobFolder, turn: Turn, asker: Int?) -> Evidence
         == (run.allowed_silence else turn.past_runs.allowed_silence())
   }
 
+  // This decides between --if-stuck and --if-leftover.
+  claim if succeeds and result is some(evidence) and turn.latest_run is some(run) {
+    evidence.facts.is_job_running == evidence.family.members.any(it => it.id == run.trail.job)
+  }
+
   // A guard knows when it's among the processes that are in its way.
   claim if succeeds and result is some(evidence) {
     last Process.pid returned own
