@@ -42,16 +42,17 @@ A *survey* lists the machine's processes and picks out a run's. The proofs take 
 
 **No overlap.** It's proved that a job starts only after a survey of the latest run on record found none of its processes. Of the processes that were listed, a survey misses none that is the job, holds its lock, is in its session (unless that ID has been reused), or descends from one that it knows to be the run's. It's also proved that a job's process is let through only once it's the one on record, and that when the job ends, its guard takes the run off the record only if a survey finds nothing left. The lock, listing /proc while processes fork and exit, and keeping the record on disk are only tested, with simulated faults and with real processes whose guards are killed at random.
 
-**A run that reports is left alone.** It's proved that a replacement sends SIGTERM only if you asked for it, and the last look found the run silent for longer than it's allowed. That silence is worked out from the run's own start and the progress file's ctime, with the clock read first. The allowance is the run's own `--silence`, or else at least 10 minutes and three times each past run on record. Setting the date or suspending the machine can't lengthen the measured silence, unless the date goes back before a report and forward after it. That assumes file times that are good to 10 ms. A run that a replacer pauses is proved to be sent SIGCONT, even if it's spared or the guard meets an error. That the pause stops every process before the last look is only tested, on fake processes. So are the grace period, giving up after SIGKILL, and what happens when the progress file is removed or is a link.
+**A run that reports is left alone.** It's proved that a replacement sends SIGTERM only if you asked for it, and the last look found the run silent for longer than it's allowed. That silence is worked out from the run's own start and the progress file's ctime, with the clock read first. The allowance is the run's own `--silence`, or else at least 10 minutes and three times each past run on record. Setting the date or suspending the machine can't lengthen the measured silence, unless the date goes back before a report and forward after it. That assumes file times that are good to 10 ms. A run that a replacer pauses is proved to be sent SIGCONT, even if it's spared or the guard meets an error. That the pause stops every process before the last look is only tested, on fake processes. So are the grace period, the order of signals that lets a run clean up, giving up after SIGKILL, and what happens when the progress file is removed or is a link.
 
-**Each launch appears once.** It's proved that a launch arrives in the ledger once at the most, and has been saved there before it starts its job. The ledger gives each launch a new number, closing launches neither loses nor repeats one, and a launch is closed as run just when it's marked as started. Saving and printing the history are only tested, under simulated crashes, power cuts and disk failures. The gate tries about 5% of those faults.
+**Each launch appears once.** It's proved that a launch arrives in the ledger once at the most, and has been saved there before it starts its job. The ledger gives each launch a new number, closing launches neither loses nor repeats one, and a launch is closed as run just when it's marked as started. Saving and printing the history are only tested, under simulated crashes, power cuts and disk failures, and with files that were restored or edited. The gate tries about 5% of those faults.
 
-**Bystanders are safe.** It's proved that every signal of a replacement goes, by process ID and start time, to a member that a survey of that run found. No member is older than the job. Each is the job, holds its lock, was marked by a replacer as a member, is a member's child, or is in the run's session while something there shows that the session is still the run's. That those signs can't fit a stranger rests on how Linux reuses IDs, and is only tested.
+**Bystanders are safe.** It's proved that every signal of a replacement goes, by process ID and start time, to a member that a survey of that run found. No member is older than the job. Each is the job, holds its lock, was marked by a replacer as a member, is a member's child, or is in the run's session while something there shows that the session is still the run's. That those signs can't fit a stranger rests on how Linux reuses IDs, and is only tested. So does taking a session to be still the run's if it was a moment ago, as a guard does when its job ends and while it replaces a run.
 
-**A crash leaves no job locked.** It's proved that a process that has exited is never counted as part of a run, and that a run with no process left is in the way only while the ledger has its launch or its replacer's open. That a dead guard's launch is closed, and that the next launch then starts, whatever was left as the progress file, are only tested.
+**A crash leaves no job locked.** It's proved that a process that has exited is never counted as part of a run. Apart from a run's members, only what has its session's ID, or descends from that, is counted. It's also proved that a launch which is among those processes is told to skip, and that a run with no process left is in the way only while the ledger has its launch or its replacer's open. That a dead guard's launch is closed, and that the next launch then starts, whatever was left as the progress file, are only tested.
 
 ## Limits
+- A worker that has its own session and no lock counts as a daemon once its parent has gone, so the next run may overlap it.
 - A guard that's killed before its first write, or can't write at all, leaves no entry. It runs nothing.
-- Guards take brief turns at a job's files. One that's suspended during its turn holds up the others until it resumes or dies.
+- Guards take brief turns at a job's files. One that's suspended during its turn holds up the others until it resumes or dies, whatever their `--max-wait`.
 - If a guard is killed in the moment for which it has paused a silent run, that run stays paused until it's replaced or sent SIGCONT.
 - If a run's session ID goes to a stranger whose first process then exits, the rest of that session keeps the job from starting until it has gone. It's never signaled.
