@@ -136,6 +136,9 @@ fn fair_pause(ledger: Ledger, look: Duration) -> Duration {
 }
 
 fn Guard.attempt(edit self) -> Attempt {
+  // A launch is skipped only if its policy has just said so.
+  claim if succeeds and result is :turned_away(:skipped, _) { last Policy.decide returned :skip }
+
   var turn = store.take_turn(@request.place)
   if not turn.ledger.open.has(@number) { fail error.other("the launch is no longer on record") }
   began = Clock.monotonic()

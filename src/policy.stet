@@ -50,6 +50,14 @@ pub fn Policy.decide(self, facts: Facts?) -> Action {
     }
   }
 
+  // A launch from outside the run waits just when it's told to.
+  claim if facts?.includes_this_guard != true { (result is :wait) == @says_to_wait(facts) }
+
+  // Whatever is in its way, such a launch isn't dropped unless one of its options says to skip.
+  claim if result is :skip and facts?.includes_this_guard != true {
+    @if_busy is :skip or @if_slow == :skip or @if_stuck == :skip or @if_leftover == :skip
+  }
+
   usual = action_of(@if_busy)
   some(run) = facts else return usual
   match run.diagnosis() {
@@ -60,4 +68,24 @@ pub fn Policy.decide(self, facts: Facts?) -> Action {
     :leftover => @if_leftover else usual
     :own_run => :skip  // It would be waiting for itself.
   }
+}
+
+// README's table of options. It goes by the facts, so that it checks the diagnosis too.
+spec fn Policy.says_to_wait(self, facts: Facts?) -> Bool {
+  waits_if_busy = @if_busy is :wait
+  some(run) = facts else return waits_if_busy
+  if run.is_being_replaced or not run.has_members { return waits_if_busy }
+
+  is_too_silent = run.allowed_silence is some(allowed) and run.silence > allowed
+  if not run.is_job_running {
+    has_own_option = @if_leftover is not none and (is_too_silent or @if_leftover != :replace)
+    return if has_own_option { @if_leftover == :wait } else { waits_if_busy }
+  }
+
+  if is_too_silent {
+    return @if_stuck == :wait or (@if_stuck is none and waits_if_busy)
+  }
+
+  is_slow = run.longest_past_run is some(longest) and run.elapsed > longest
+  if is_slow and @if_slow is some(option) { option is :wait } else { waits_if_busy }
 }

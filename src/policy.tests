@@ -39,3 +39,29 @@ test "only what's too silent is replaced, and only by one launch" {
   expect ruthless.decide(Facts { ..leftover, silence: 10m }) == :skip
   expect ruthless.decide(Facts { ..stuck, is_being_replaced: true }) == :skip
 }
+
+const patiences: List<Patience?> = [none, :skip, :wait]
+const choices: List<Action?> = [none, :skip, :wait, :replace]
+
+test "every policy does as it says about every kind of holder" {
+  policy = Policy {
+    if_busy: each(Patience.all),
+    if_slow: each(patiences),
+    if_stuck: each(choices),
+    if_leftover: each(choices),
+  }
+
+  if_busy = policy.if_busy.name
+  expect policy.decide(none).name == if_busy and policy.decide(on_time).name == if_busy
+  expect policy.decide(slow).name == (policy.if_slow?.name else if_busy)
+  expect policy.decide(stuck).name == (policy.if_stuck?.name else if_busy)
+  expect policy.decide(leftover).name == (policy.if_leftover?.name else if_busy)
+  expect policy.decide(Facts { ..on_time, is_job_running: false }).name
+    == if policy.if_leftover == :replace { if_busy } else { policy.if_leftover?.name else if_busy }
+
+  for run in [on_time, slow, stuck, leftover] {
+    expect policy.decide(Facts { ..run, is_being_replaced: true }).name == if_busy
+    expect policy.decide(Facts { ..run, is_job_running: false, has_members: false }).name == if_busy
+    expect policy.decide(Facts { ..run, includes_this_guard: true }) == :skip
+  }
+}

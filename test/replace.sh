@@ -79,6 +79,27 @@ expect_text err "#3 has ended but left"
 expect_exit 0 "$PROGRAM" run left --if-leftover replace -- true
 expect_gone silent
 
+has_waited() { "$PROGRAM" history "$1" | grep -F "waited, as $2"; }
+
+echo "a launch that's told to wait does so for a leftover that it may not replace yet"
+"$PROGRAM" run patient --silence 1h -- sh -c './hold reporting &'
+started reporting
+"$PROGRAM" run patient --if-busy wait --if-leftover replace -- test -e reporting.end &
+eventually has_waited patient "#1 has ended but left"
+release reporting
+expect_exit 0 wait $!
+
+echo "and for a replacement that's under way"
+"$PROGRAM" run queue --silence 1s -- sh -c 'trap "" TERM; exec ./hold first' &
+eventually status_has queue "#1 is stuck"
+"$PROGRAM" run queue --if-stuck replace --grace 1m -- echo second >> order &
+eventually status_has queue "another launch is replacing #1"
+"$PROGRAM" run queue --if-busy wait -- echo third >> order &
+eventually has_waited queue "another launch is replacing #1"
+release first
+expect_exit 0 wait $!
+printf 'second\nthird\n' | diff - order
+
 echo "a slow run is left to finish"
 "$PROGRAM" run slow -- true
 "$PROGRAM" run slow --silence 4s -- sh -c '
