@@ -53,7 +53,16 @@ done
 
 echo "a run that has put a pipe there can still be replaced"
 expect_exit 0 "$PROGRAM" run piped --if-busy wait --max-wait 30s --if-stuck replace -- true
-status_has linked "#1 is going"
+
+echo "a run that has put a link there isn't said to be silent"
+"$PROGRAM" status linked > said
+expect_text said "#1 is going"
+expect_exit 75 "$PROGRAM" run linked --if-stuck replace -- true
+"$PROGRAM" history linked > history
+for file in said err history; do
+  expect_text $file "its silence can't be measured, as the progress file of linked is a symbolic link"
+  ! grep "silent for" $file || fail "$file gives a silence"
+done
 for job in touched copied linked; do release $job; done
 wait
 chmod -R u+rwX "$state"
