@@ -1,5 +1,6 @@
 // These tests run the real main on a simulated machine. The scripts in test/ use real processes.
 import exec
+import file_details
 import json
 import sim
 import sockets
@@ -237,6 +238,52 @@ test "neither a new date nor a missing progress file makes a run stuck" with sce
     expect status().starts_with("#1 is going: ")
     wait(31m)
     expect status().starts_with("#1 is stuck: ")
+  })
+}
+
+fn link_progress(folder: Path) {
+  main_host().run_function(() => {
+    {
+      io.remove("{folder}/progress")
+      file_details.make_symlink("log", "{folder}/progress")
+    } catch e {
+      panic("{e}")
+    }
+  })
+}
+
+// What happens around a run's last report.
+table Upset                | hides_silence: Bool {
+  nothing                  | false
+  date_goes_back_before    | false
+  date_goes_forward_after  | false
+  date_goes_forward_before | true
+  date_goes_back_after     | true
+  file_becomes_link        | true
+}
+
+test "a hung run is given its true silence, or else is said to have none that can be measured"
+    with scenarios {
+  with_machine(() => {
+    (upset, minutes) = (each(Upset.all), each(1, 90))
+    _ = start_command("run nightly --silence 30m -- work 9000 0")
+    wait(10m)
+    if upset is :date_goes_back_before { move_clock(-24h) }
+    if upset is :date_goes_forward_before { move_clock(24h) }
+    report("page 1")
+    if upset is :date_goes_back_after { move_clock(-24h) }
+    if upset is :date_goes_forward_after { move_clock(24h) }
+    if upset is :file_becomes_link { link_progress(folder_path) }
+    wait(1m * minutes + 500ms)
+
+    for said in [status(), run_command("run nightly -- work 0 0").stderr, story(2)[0]] {
+      if upset.hides_silence {
+        expect said.contains("#1 is going") and said.contains("its silence can't be measured, as ")
+        expect not said.contains("silent for")
+      } else {
+        expect said.contains("silent for {wording.duration(1m * minutes)} (")
+      }
+    }
   })
 }
 
