@@ -1,5 +1,10 @@
 // Tells a slow run from a stuck one, and from one that has only left children behind.
 
+// Why a run's silence can't be measured.
+pub type Obstacle = link(job: Text) | dated_ahead
+
+pub type Silence = measured(Duration) | unmeasured(Obstacle)
+
 // What's known about a run that's in the way.
 pub data Facts {
   is_job_running: Bool,
@@ -7,7 +12,7 @@ pub data Facts {
   includes_this_guard: Bool = false,
   is_being_replaced: Bool = false,
   elapsed: Duration,
-  silence: Duration,
+  silence: Silence,
   allowed_silence: Duration?,
   longest_past_run: Duration?,
 }
@@ -16,7 +21,12 @@ pub data Facts {
 pub type Diagnosis = on_time | slow | stuck | leftover | being_replaced | own_run | unknown
 
 pub fn Facts.is_too_silent(self) -> Bool {
-  @allowed_silence is some(allowed) and @silence > allowed
+  @allowed_silence is some(allowed) and @silence is :measured(length) and length > allowed
+}
+
+// The claims' own version of `is_too_silent`, so that one slip can't change both.
+pub spec fn Facts.has_outlasted_allowance(self) -> Bool {
+  @silence is :measured(length) and @allowed_silence is some(allowed) and allowed < length
 }
 
 pub fn Facts.diagnosis(self) -> Diagnosis {

@@ -1,11 +1,11 @@
 // Examines whatever keeps a job from starting.
 import unix
-import ./diagnosis { Diagnosis, Facts }
+import ./diagnosis { Diagnosis, Facts, Silence }
 import ./family { Family, Trail }
 import ./folder { JobFolder, JobLock }
-import ./progress
+import ./progress { Report }
 import ./store { Turn }
-import ./timing
+import ./timing { Stamp }
 
 // What's left of the latest run. `message` is from its last report.
 pub data Evidence { launch: Int, job_pid: Int, family: Family, facts: Facts, message: Text }
@@ -54,7 +54,7 @@ pub fn look_at_latest_run(place: JobFolder, turn: Turn, asker: Int?) -> Evidence
       and evidence.launch == run.launch
       and last timing.now returned now
       and last progress.latest(place) returned report
-      and evidence.facts.silence == timing.silence(run.started, report.at, now)
+      and evidence.facts.silence == measure(run.started, report, now)
       and evidence.facts.allowed_silence
         == (run.allowed_silence else turn.past_runs.allowed_silence())
   }
@@ -94,7 +94,7 @@ pub fn look_at_latest_run(place: JobFolder, turn: Turn, asker: Int?) -> Evidence
     includes_this_guard: family.all().any(process => process.id.pid == own_pid),
     is_being_replaced,
     elapsed: now.steady - run.started.steady,
-    silence: timing.silence(run.started, report.at, now),
+    silence: measure(run.started, report, now),
     allowed_silence: run.allowed_silence else turn.past_runs.allowed_silence(),
     longest_past_run: turn.past_runs.longest(),
   }
@@ -104,6 +104,19 @@ pub fn look_at_latest_run(place: JobFolder, turn: Turn, asker: Int?) -> Evidence
     job_pid: run.trail.job.pid,
     family,
     facts,
-    message: report.message,
+    message: if report is :seen(_, message) { message } else { "" },
+  }
+}
+
+fn measure(started: Stamp, report: Report, now: Stamp) -> Silence {
+  // A silence is given only if it was worked out from a report that was seen.
+  claim if result is :measured(length) {
+    report is :seen(at, _) and timing.silence(started, at, now) == length
+  }
+
+  match report {
+    :seen(at, _) =>
+      :measured(timing.silence(started, at, now) else return :unmeasured(:dated_ahead))
+    :hidden(obstacle) => :unmeasured(obstacle)
   }
 }

@@ -28,10 +28,9 @@ pub Policy is cli.Cli {
 
 // `facts` is none if a stranger holds the lock.
 pub fn Policy.decide(self, facts: Facts?) -> Action {
-  // A run that has reported within its allowed silence is never replaced, nor one with no limit.
-  claim if result is :replace {
-    facts is some(run) and run.allowed_silence is some(allowed) and run.silence > allowed
-  }
+  // A run that has reported within its allowed silence is never replaced, nor one with no limit,
+  // nor one whose silence can't be measured.
+  claim if result is :replace { facts is some(run) and run.has_outlasted_allowance() }
 
   // Nothing is replaced unless the policy says so, and no guard replaces itself.
   claim if result is :replace and facts is some(run) {
@@ -43,7 +42,7 @@ pub fn Policy.decide(self, facts: Facts?) -> Action {
   claim if facts is some(run) and run.includes_this_guard { result is :skip }
 
   // A silent run is replaced if the policy says so, unless another launch is seeing to it.
-  claim if facts is some(run) and run.allowed_silence is some(allowed) and run.silence > allowed {
+  claim if facts is some(run) and run.has_outlasted_allowance() {
     if run.has_members and not run.includes_this_guard and not run.is_being_replaced {
       (result is :replace)
         == ((if run.is_job_running { @if_stuck } else { @if_leftover }) == :replace)
@@ -76,7 +75,7 @@ spec fn Policy.says_to_wait(self, facts: Facts?) -> Bool {
   some(run) = facts else return waits_if_busy
   if run.is_being_replaced or not run.has_members { return waits_if_busy }
 
-  is_too_silent = run.allowed_silence is some(allowed) and run.silence > allowed
+  is_too_silent = run.has_outlasted_allowance()
   if not run.is_job_running {
     has_own_option = @if_leftover is not none and (is_too_silent or @if_leftover != :replace)
     return if has_own_option { @if_leftover == :wait } else { waits_if_busy }

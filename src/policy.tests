@@ -2,13 +2,13 @@ const on_time = Facts {
   is_job_running: true,
   has_members: true,
   elapsed: 1h,
-  silence: 1m,
+  silence: :measured(1m),
   allowed_silence: 10m,
   longest_past_run: 2h,
 }
 
 const slow = Facts { ..on_time, elapsed: 3h }
-const stuck = Facts { ..on_time, silence: 11m }
+const stuck = Facts { ..on_time, silence: :measured(11m) }
 const leftover = Facts { ..stuck, is_job_running: false }
 
 const by_default = Policy { if_slow: none, if_stuck: none, if_leftover: none }
@@ -36,7 +36,7 @@ test "a launch from inside the run is skipped" (policy: Policy) {
 test "only what's too silent is replaced, and only by one launch" {
   ruthless = Policy { ..by_default, if_stuck: :replace, if_leftover: :replace }
   expect ruthless.actions() == [:skip, :skip, :skip, :replace, :replace]
-  expect ruthless.decide(Facts { ..leftover, silence: 10m }) == :skip
+  expect ruthless.decide(Facts { ..leftover, silence: :measured(10m) }) == :skip
   expect ruthless.decide(Facts { ..stuck, is_being_replaced: true }) == :skip
 }
 

@@ -1,9 +1,10 @@
 // The progress file. A job reports by changing it in any way, as with touch or echo.
 import file_details
 import io
+import ./diagnosis { Obstacle }
 import ./folder { JobFolder }
 
-pub data Report { at: Moment, message: Text }
+pub type Report = seen(at: Moment, message: Text) | hidden(Obstacle)
 
 const message_bytes = 200
 
@@ -24,7 +25,10 @@ pub fn reset(place: JobFolder) -> Text {
 // The time is the file's ctime, which `cp -p` and `touch -d` can't put back.
 pub fn latest(place: JobFolder) -> Report {
   claim if succeeds and last file_details.metadata returned some(found) {
-    found.kind is :link or result.at == found.changed.moment()
+    match result {
+      :seen(at, _) => found.kind is not :link and at == found.changed.moment()
+      :hidden(_) => found.kind is :link
+    }
   }
 
   // A job that removes the file may be about to write a new one, so that counts as a report.
@@ -32,8 +36,8 @@ pub fn latest(place: JobFolder) -> Report {
     else file_details.metadata_of(io.open_to_write(path(place), durable: false))
 
   // A link may lead where the guard can't look, and the job may be writing there right now.
-  if details.kind is :link { return Report { at: Clock.now(), message: "" } }
-  Report { at: details.changed.moment(), message: last_line(place) }
+  if details.kind is :link { return :hidden(:link(place.name)) }
+  :seen(details.changed.moment(), last_line(place))
 }
 
 // This is only quoted, so a run is judged without it if the job has made it unreadable.

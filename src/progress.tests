@@ -63,7 +63,9 @@ fn pass_an_hour() -> Moment {
 }
 
 // A file's time lags the clock by up to a tick of 10 ms.
-fn is_at(report: Report, moment: Moment) -> Bool { moment - 10ms <= report.at < moment + 1s }
+fn is_at(report: Report, moment: Moment) -> Bool {
+  report is :seen(at, _) and moment - 10ms <= at < moment + 1s
+}
 
 type Change = write | backdate | postdate | move_old_file_in | remove
 
@@ -95,13 +97,16 @@ test "putting something else there is a report, and a link keeps the run from fa
   changed = pass_an_hour()
   substitute = each(Substitute.all)
   substitute.put_at(path(place))
-  later = pass_an_hour()
-  is_link = substitute is :link | :broken_link | :looping_link
-  expect is_at(latest(place), if is_link { later } else { changed })
+  _ = pass_an_hour()
+  if substitute is :link | :broken_link | :looping_link {
+    expect latest(place) == :hidden(:link("nightly"))
+  } else {
+    expect is_at(latest(place), changed)
+  }
 }
 
 test "the message is the last line that has something on it" {
   place = nightly()
   io.save(path(place), "page 1\n".repeat(each(0, 1000)) + "page 2\n\n")
-  expect latest(place).message == "page 2"
+  expect latest(place) is :seen(_, "page 2")
 }

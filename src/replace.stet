@@ -21,11 +21,7 @@ const session_memory = 5s
 
 // A run that has been told to stop. Only `begin` makes one. The evidence is from `looked` or later.
 pub type Condemned { pub readonly evidence: Evidence, trail: Trail, looked: MonotonicTime }
-  claim was_too_silent(@evidence)
-
-spec fn was_too_silent(seen: Evidence) -> Bool {
-  seen.facts.allowed_silence is some(allowed) and seen.facts.silence > allowed
-}
+  claim @evidence.facts.has_outlasted_allowance()
 
 spec fn was_found(trail: Trail, id: ProcessId) -> Bool {
   any Trail.survey(surveyed) returned found {
@@ -44,7 +40,8 @@ pub fn begin(place: JobFolder, edit turn: Turn, newcomer: Int, policy: Policy) -
   // No run is told to stop unless the last look at it found it silent for longer than it's allowed.
   claim before ProcessControl.signal_exact(_, _, signal) {
     signal is :stop | :cont
-      or (last holder.look_at_latest_run returned some(seen) and was_too_silent(seen))
+      or (last holder.look_at_latest_run returned some(seen)
+        and seen.facts.has_outlasted_allowance())
   }
 
   // It's this policy that's asked, and about what that look found.

@@ -16,14 +16,19 @@ pub fn now() -> Stamp {
 // also covers the rounding of a Stamp.
 const slack = 20ms
 
+// The clock is read before the file, so a report may come a little after that reading.
+const longest_lead = 1s
+
 // How long a run has been silent, if its progress file last changed at `reported`. A file only has
 // a wall-clock time, and the date may have been set either before the report or after it. So this
-// works out the silence both ways, and takes the shorter.
-pub fn silence(started: Stamp, reported: Moment, at: Stamp) -> Duration {
+// works out the silence both ways, and takes the shorter. It returns none if, either way, the
+// report is still to come.
+pub fn silence(started: Stamp, reported: Moment, at: Stamp) -> Duration? {
   elapsed = at.steady - started.steady
   if_set_before = at.wall - reported
   if_set_after = elapsed - (reported - started.wall)
-  max(min(elapsed, min(if_set_before, if_set_after)) - slack, 0s)
+  shortest = min(elapsed, min(if_set_before, if_set_after))
+  if shortest < -longest_lead { none } else { max(shortest - slack, 0s) }
 }
 
 type Uptime = Duration where 0s <= it <= 1_000_000h
@@ -42,18 +47,21 @@ pub proof fn silence_is_never_overstated(
 ) {
   require start <= report <= look and 0s <= lag <= 10ms
   require boot_at_start <= boot_at_report or boot_at_look <= boot_at_report
-  claim silence(
+  claim if silence(
     stamp(boot_at_start, start),
     Moment.epoch() + boot_at_report + report - lag,
     stamp(boot_at_look, look),
-  ) <= look - report
+  ) is some(length) {
+    length <= look - report
+  }
 }
 
 // While the date is left alone, a silence is never missed either.
 pub proof fn silence_is_noticed(start: Uptime, report: Uptime, look: Uptime, boot: Uptime) {
   require start <= report <= look
   claim silence(stamp(boot, start), Moment.epoch() + boot + report, stamp(boot, look))
-    >= look - report - 25ms
+      is some(length)
+    and length >= look - report - 25ms
 }
 
 spec fn stamp(boot: Uptime, uptime: Uptime) -> Stamp {

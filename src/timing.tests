@@ -1,7 +1,7 @@
 fn at(wall: Duration, steady: Duration) -> Stamp { Stamp { wall: Moment.epoch() + wall, steady } }
 
 // The run started at 100h by the wall clock, and is looked at an hour later.
-fn silence_of(reported: Duration, looked: Duration) -> Duration {
+fn silence_of(reported: Duration, looked: Duration) -> Duration? {
   silence(at(100h, 5h), Moment.epoch() + reported, at(looked, 6h))
 }
 
@@ -13,8 +13,12 @@ test "silence counts from the last report, or else from the start" {
 test "a date that's set forward or back adds no silence" {
   expect silence_of(100h + 50m, 109h) == 10m - slack
   expect silence_of(90h + 50m, 91h) == 10m - slack
-  expect silence_of(100h + 50m, 91h) == 0s
-  expect silence_of(900_000h, 101h) == 0s
+  expect silence_of(100h + 50m, 91h) is none
+  expect silence_of(900_000h, 101h) is none
+}
+
+test "a report that comes just after the clock is read leaves no silence" {
+  expect silence_of(101h + 100ms, 101h) == 0s
 }
 
 test "the allowed silence follows the longest of the last ten runs" {

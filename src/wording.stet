@@ -1,4 +1,5 @@
 // Puts a guard's findings into words, for the history and for messages.
+import ./diagnosis { Obstacle }
 import ./holder { Evidence, Holder }
 import ./processes { Sighting }
 
@@ -27,13 +28,25 @@ pub fn describe(found: Holder) -> Text {
 }
 
 fn silence(evidence: Evidence) -> Text {
+  length = match evidence.facts.silence {
+    :measured(measured) => measured
+    :unmeasured(obstacle) => return "its silence can't be measured, as {reason(obstacle)}"
+  }
+
   allowed = match evidence.facts.allowed_silence {
     some(limit) => "{duration(limit)} allowed"
     none => "no limit yet"
   }
 
   last_words = if evidence.message.is_empty() { "" } else { " after \"{evidence.message}\"" }
-  "silent for {duration(evidence.facts.silence)} ({allowed}){last_words}"
+  "silent for {duration(length)} ({allowed}){last_words}"
+}
+
+fn reason(obstacle: Obstacle) -> Text {
+  match obstacle {
+    :link(job) => "the progress file of {job} is a symbolic link"
+    :dated_ahead => "the date has been set or the machine has slept"
+  }
 }
 
 const most_named = 5
