@@ -4,6 +4,7 @@
 import exec
 import io
 import unix
+import ./descriptors
 import ./folder { JobFolder }
 import ./job
 import ./processes
@@ -17,7 +18,8 @@ pub fn pass(place: JobFolder, command: job.Words) -> u8 {
     return io.report(125, "jobguard: {place.name}: no run is on record")
   }
 
-  cause = exec.replace(job.command_of(command), exec.Start { passes_inherited_fds: true })
+  options = exec.Start { passes_inherited_fds: true, settings: descriptors.job_settings() }
+  cause = exec.replace(job.command_of(command), options)
   why: LogLine = if cause is :invalid { "it isn't a program, or has no #! line" } else { "{cause}" }
   io.report(job.exit_code_for(cause), "jobguard: can't run {command[0]}: {why}")
 }

@@ -5,6 +5,7 @@ import io
 import sockets { SignalQueue }
 import system
 import tasks
+import ./descriptors
 import ./family { Trail }
 import ./folder { JobFolder, JobLock }
 import ./processes { LockMark }
@@ -44,16 +45,6 @@ pub fn why_not_runnable(words: Words) -> system.FsError? {
   none
 }
 
-// Shell scripts tend to reuse 3 and 9, and a POSIX shell can't close a descriptor above 9. A child
-// only inherits the descriptors above its lock's, so a guard that's inside another job counts down.
-fn lock_descriptor() -> Int {
-  if Env.get("JOBGUARD_LOCK_FD")?.to_int() is some(outer) and 4 <= outer <= 8 {
-    outer - 1
-  } else {
-    8
-  }
-}
-
 pub type Job { child: exec.ChildId, pub readonly began: MonotonicTime, pub readonly trail: Trail }
 
 // Starts the job's process, which waits at the gate until its trail is on record. It gets a session
@@ -64,28 +55,11 @@ pub fn start(place: JobFolder, command: Words, take lock: JobLock) -> Job {
   mark = LockMark { inode: lock.file.stat().inode, offset: 1 + Random.below(1 << 30) }
   :ok(shared_lock) = Exec.from_file(lock.file.handle, mark.offset)
     else fail error.other("the lock can't be passed down")
-  descriptor = lock_descriptor()
-  options = exec.Start {
-    input: :inherit,
-    output: :inherit,
-    error: :inherit,
-    extra_fds: [shared_lock.id()],
-    first_extra_fd: descriptor,
-    passes_inherited_fds: true,
-    group: :new_session,
-    settings: [
-      exec.any_env("JOBGUARD_LOCK_FD", "{descriptor}"),
-      exec.any_env("JOBGUARD_PROGRESS", progress.reset(place)),
-    ],
-  }
-
+  progress_file = exec.any_env("JOBGUARD_PROGRESS", progress.reset(place))
   gate: List<Text> = ["--dir={exec.path_argument(place.top)}", "gate", "--", place.name]
   began = Clock.monotonic()
-  child = match exec.start_detached(exec.any_program("/proc/self/exe", gate + command), options) {
-    :started(started) => started
-    :not_runnable => fail error.other("this program can't start a copy of itself")
-    :failed(cause) => fail error.other("the job's process didn't start: {cause}")
-  }
+  child = descriptors.start(gate + command, shared_lock, [progress_file])
+  descriptors.let_go()
 
   id = processes.identify(Exec.pid(child))
   Job { child, began, trail: Trail { boot, job: id, mark, owns_session_until: id.start } }

@@ -4,6 +4,7 @@ import error
 import io
 import printf
 import sockets { SignalQueue }
+import ./descriptors
 import ./diagnosis { Diagnosis }
 import ./family { Trail }
 import ./folder { JobFolder, JobLock }
@@ -58,6 +59,11 @@ pub fn run(request: Request) -> u8 {
 
   // The policy that decides on a replacement is the one that this launch was given.
   claim before replace.begin(_, _, _, policy) { policy == request.policy }
+
+  descriptors.make_room() catch e {
+    Guard.arrive(request).record_failure("{e}")
+    fail e
+  }
 
   sockets.receive_signals([:term, :int, :hup, :quit], signals => {
     var guard = Guard.arrive(request)

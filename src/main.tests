@@ -92,7 +92,7 @@ fn with_machine(scene: fn()) {
     main,
     autostart: false,
     settings: ["HOME=/home/ann"],
-    files: [("/proc/sys/kernel/random/boot_id", "first\n")],
+    files: [("/proc/sys/kernel/random/boot_id", "first\n"), ("/proc/self/fdinfo/0", "")],
     other_programs: _ => play_job(),
     scene,
   )

@@ -2,6 +2,7 @@
 import error
 import io
 import json { Json }
+import system
 import unix
 
 // Names one process, even after its pid has been reused. `start` is in clock ticks since boot.
@@ -40,6 +41,11 @@ pub fn boot_id() -> Text { io.read_text("/proc/sys/kernel/random/boot_id").trim(
 pub fn identify(pid: Int) -> ProcessId {
   :ok(info) = Machine.process(pid) else fail error.other("process {pid} can't be found")
   ProcessId { pid, start: info.start_time else fail error.other("process {pid} has no start time") }
+}
+
+// The variables that a process was started with, each as NAME=VALUE.
+pub fn environment(pid: Int) -> List<Text> {
+  io.read("/proc/{pid}/environ").split(0).map(entry => system.decode_file_name(entry))
 }
 
 // Lists the visible processes that started at `since` or later.

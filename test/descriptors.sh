@@ -90,7 +90,7 @@ for last in 3 9; do
   for command in "/usr/bin/env" "/bin/grep ^Sig[BI] /proc/self/status" "/bin/echo \$0 \" --dir"; do
     for path in PATH="$PATH" NO_PATH=1; do (
       launch() {
-        env -i --ignore-signal=USR1 HOME="$HOME" "$path" odd.name=a=b IFS=x OPTIND=x PWD=/nowhere \
+        env -i --ignore-signal=USR1 HOME="$HOME" "$path" odd/name=a=b IFS=x OPTIND=x PWD=/nowhere \
           EMPTY= BASH_ENV=rows SHELLOPTS=noexec $'BYTES=\xff\n' STET_OWN=1 \
           "$PROGRAM" run f -- $command > out
         grep -av ^JOBGUARD_LOCK_FD= out | sort
