@@ -15,7 +15,8 @@ import ./processes { LockMark, ProcessId, ProcessTable, Sighting }
 
 const folder_path = "/home/ann/.local/state/jobguard/nightly"
 
-// The machine's jobs, each alone in its session. None shows that it holds the lock.
+// The machine's jobs, each alone in its session. Only a nested one, or its guard, shows that it
+// holds a run's lock.
 type FakeTable {}
 
 FakeTable is ProcessTable {
@@ -30,6 +31,12 @@ FakeTable is ProcessTable {
       }
     }
 
+    for (pid, outer_job) in Jobs.nested() {
+      if outer_job.start != since { continue }
+      id = processes.identify(pid) catch _ { continue }
+      found.push(Sighting { id, name: "nested", parent: 1, session: pid, holds_lock: true })
+    }
+
     if Jobs.blocked() is some(process) { found.push(process) }
     :listed(found)
   }
@@ -38,32 +45,44 @@ FakeTable is ProcessTable {
 shared port Jobs = JobLog {
   enter,
   pids,
+  pids_of,
   overlaps,
   blocked,
   set_blocked,
   listing_time,
   set_listing_time,
+  nested,
+  nest,
 }
 
 type JobLog {
-  begun: List<Int> = [],
+  begun: List<(Text, Int)> = [],
   overlap_count: Int = 0,
   // A process that's blocked in the kernel, where no signal reaches it.
   blocked_process: Sighting? = none,
   time_to_list: Duration = 0s,
+  // Each process that's inside another job's run, with that job.
+  insiders: List<(Int, ProcessId)> = [],
 }
 
-fn JobLog.enter(edit self, pid: Int, is_alone: Bool) {
-  @begun.push(pid)
+fn JobLog.enter(edit self, name: Str, pid: Int, is_alone: Bool) {
+  @begun.push((name, pid))
   if not is_alone { @overlap_count += 1 }
 }
 
-fn JobLog.pids(self) -> List<Int> { @begun }
+fn JobLog.pids(self) -> List<Int> { @begun.map(it => it.1) }
+
+fn JobLog.pids_of(self, name: Str) -> List<Int> {
+  @begun.filter(it => it.0 == name).map(it => it.1)
+}
+
 fn JobLog.overlaps(self) -> Int { @overlap_count }
 fn JobLog.blocked(self) -> Sighting? { @blocked_process }
 fn JobLog.set_blocked(edit self, process: Sighting?) { @blocked_process = process }
 fn JobLog.listing_time(self) -> Duration { @time_to_list }
 fn JobLog.set_listing_time(edit self, time: Duration) { @time_to_list = time }
+fn JobLog.nested(self) -> List<(Int, ProcessId)> { @insiders }
+fn JobLog.nest(edit self, pid: Int, outer_job: ProcessId) { @insiders.push((pid, outer_job)) }
 
 with Jobs = JobLog {}, ProcessTable = FakeTable {}
 
@@ -76,7 +95,7 @@ fn play_job() -> u8 {
   place = JobFolder(top_folder(options.dir) catch _ { panic("the guard passes --dir") }, name)
   if not (gate.is_admitted(place) catch _ { false }) { return 125 }
 
-  Jobs.enter(Process.pid(), not Jobs.pids().any(pid => Process.is_alive(pid)))
+  Jobs.enter(name, Process.pid(), not Jobs.pids_of(name).any(pid => Process.is_alive(pid)))
   [seconds, exit_code] = command[1..].filter_map(word => word.to_int()) else panic("two numbers")
   if command[0] == "tidy" {
     sockets.receive_signals([:term], signals => { _ = signals.next(wait: 1s * seconds) })
@@ -552,5 +571,94 @@ test "folders that a killed guard left unsynced don't cost a later one its histo
     expect run_command("run nightly -- work 0 0").exit_code == 0
     power_loss()
     expect outcomes() == "#1 run"
+  })
+}
+
+type JobName = nightly | db | disk
+
+fn JobName.folder(self) -> Path { "/home/ann/.local/state/jobguard/{@name}" }
+
+// A run as the tests see it. `inside` has the jobs of the runs that it's inside, and its own.
+type Going {
+  guard: scenarios.HostProcess,
+  job: ProcessId,
+  inside: List<ProcessId>,
+  hours_silent: Int = 0,
+}
+
+// The simulated machine numbers its processes in order.
+fn pid_of(process: scenarios.HostProcess) -> Int {
+  pid = 4_000_000 + process.n
+  expect scenarios.process_with_pid(pid).n == process.n
+  pid
+}
+
+fn show_in_proc(pid: Int, parent: Int, environment: Str) {
+  write_file("/proc/{pid}/stat", "{pid} (sh) S {parent} {pid} {pid}{" 1".repeat(20)}\n")
+  write_file("/proc/{pid}/environ", environment)
+}
+
+fn start_guard(name: JobName, caller: Int, outer_jobs: [ProcessId]) -> scenarios.HostProcess {
+  guard = start_command("run {name.name} --silence 90m -- work 900000 0")
+  show_in_proc(pid_of(guard), caller, "")
+  for outer_job in outer_jobs { Jobs.nest(pid_of(guard), outer_job) }
+  guard
+}
+
+// Starts a long run, from the process `caller`, which is inside the runs of `outer_jobs`.
+fn start_run(name: JobName, caller: Int = 1, outer_jobs: List<ProcessId> = []) -> Going {
+  guard = start_guard(name, caller, outer_jobs)
+  wait(1s)
+  pid = Jobs.pids().last() else panic("the job has started")
+  show_in_proc(pid, pid_of(guard), "JOBGUARD_PROGRESS={name.folder().display()}/progress\0")
+  for outer_job in outer_jobs { Jobs.nest(pid, outer_job) }
+  id = main_host().run_function(() => processes.identify(pid) catch e { panic("{e}") })
+  Going { guard, job: id, inside: outer_jobs + [id] }
+}
+
+type Deed = report | lose_guard | end
+
+// A job that's idle is launched instead, from inside `caller` if that's going.
+data Event { job: JobName, deed: Deed, caller: JobName }
+
+test "a run's silence counts from the last sign of any job inside it, and of no other" (
+  events: [Event; 8],
+) with scenarios {
+  set_time_limit(300s)
+  with_machine(() => {
+    var runs = Map<JobName, Going>()
+    runs[:nightly] = start_run(:nightly)
+    for event in events {
+      var heard = List<ProcessId>()
+      if runs.get(event.job) is some(run) {
+        match event.deed {
+          :report => {
+            write_file("{event.job.folder()}/progress", "page")
+            heard = run.inside
+          }
+          :lose_guard => run.guard.signal(:kill)
+          :end => {
+            scenarios.process_with_pid(run.job.pid).signal(:kill)
+            _ = runs.swap_remove(event.job)
+          }
+        }
+      } else {
+        started = match runs.get(event.caller) {
+          some(caller) => start_run(event.job, caller.job.pid, caller.inside)
+          none => start_run(event.job)
+        }
+
+        heard = started.inside
+        runs[event.job] = started
+      }
+
+      wait(1h + 100ms)
+      for name in runs.keys() {
+        edit run = runs.get(name) else panic("it was just listed")
+        run.hours_silent = if heard.has(run.job) { 1 } else { run.hours_silent + 1 }
+        expect run_command("status {name.name}").stdout
+          .contains("silent for {run.hours_silent}h 0m")
+      }
+    }
   })
 }
