@@ -14,8 +14,9 @@ import tasks
 import unix
 import ./variables
 
-// A descriptor that this process inherited, besides its three streams.
-data Given { number: Int, holds_lock: Bool }
+// A descriptor that this process inherited, besides its three streams. If it holds a lock, it has
+// its offset too.
+data Given { number: Int, lock_offset: Int? }
 
 // O_CLOEXEC. All of this program's own descriptors have it, and one that has it isn't inherited.
 const close_on_exec = 0o2000000
@@ -30,14 +31,23 @@ fn list_given() -> List<Given> {
       return none
     }
 
-    flags = info.lines().filter_map(line => line.strip_prefix("flags:\t")?.parse_digits(8)).first()
-      else fail error.other("descriptor {number} has no flags")
-    if flags & close_on_exec != 0 { return none }
-    Given { number, holds_lock: info.contains("\nlock:") }
+    if field(info, "flags", 8) & close_on_exec != 0 { return none }
+    Given {
+      number,
+      lock_offset: if info.contains("\nlock:") { field(info, "pos", 10) } else { none },
+    }
   })
 }
 
 fn given_numbers() -> Set<Int> { Set.of(list_given().map(given => given.number)) }
+
+fn field(info: Str, label: Str, radix: Int) -> Int {
+  info.lines().filter_map(line => line.strip_prefix("{label}:\t")?.parse_digits(radix)).first()
+    else fail error.other("/proc doesn't give a descriptor's {label}")
+}
+
+// The offsets of the locked files that this process was given.
+pub fn lock_offsets() -> List<Int> { list_given().filter_map(given => given.lock_offset) }
 
 // Shell scripts tend to reuse 3 and 9, and a POSIX shell can't close a descriptor above 9.
 fn lock_number(taken: Set<Int>) -> Int {
@@ -144,6 +154,6 @@ pub fn job_settings() -> List<exec.EnvVar> {
 // which tie it to the runs that it's inside. A folder or a device is refused, and may stay open.
 pub fn let_go() {
   for given in list_given() {
-    if not given.holds_lock { _ = Exec.inherited(system.any_setting("{given.number}")) }
+    if given.lock_offset is none { _ = Exec.inherited(system.any_setting("{given.number}")) }
   }
 }

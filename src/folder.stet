@@ -1,6 +1,7 @@
 // The folder that holds all that's known about one job, and the job's lock.
 import io
 import unix
+import ./processes { LockMark }
 
 pub type Name = Text where is_name(it), "may only have letters, digits, - and _"
 
@@ -23,6 +24,29 @@ pub fn JobFolder.create(self) { io.make_private_folders(@path()) }
 pub fn JobFolder.sync_folders_above(self) {
   opened = io.Folder.open_to_edit(@path())
   if FileControl.sync_filesystem(opened.handle) is not :done { io.make_folders(@top) }
+}
+
+// Where the guards that are inside one run make themselves known.
+pub fn JobFolder.inner_folder(self, run: LockMark) -> Path { "{@path()}/inner.{run.offset}" }
+
+// The jobs whose latest runs have marks with these offsets.
+pub fn jobs_with_runs(top: Path, offsets: [Int]) -> List<Name> {
+  names = io.list_names(top) catch io.Error { reason: :denied, .. } { [] }
+  names.filter_map(name => Name.of(name)).filter(name => offsets.any(offset => {
+    io.exists("{top}/{name}/inner.{offset}") catch io.Error { reason: :denied, .. } { false }
+  }))
+}
+
+// An earlier run's folder is never read again, so one that resists removal may stay.
+pub fn JobFolder.renew_inner_folder(self, run: LockMark) {
+  for name in io.list_names(@path()).filter(entry => entry.starts_with("inner.")) {
+    io.remove_tree("{@path()}/{name}", durable: false) catch io.Error {
+      reason: :denied | :busy | :not_empty,
+      ..,
+    } {}
+  }
+
+  io.make_folders(@inner_folder(run), durable: false)
 }
 
 // The job's lock. It lasts until every process that shares this open file has closed it.

@@ -3,6 +3,7 @@ import unix
 import ./diagnosis { Diagnosis, Facts, Silence }
 import ./family { Family, Trail }
 import ./folder { JobFolder, JobLock }
+import ./nesting
 import ./progress { Report }
 import ./store { Turn }
 import ./timing { Stamp }
@@ -48,12 +49,13 @@ pub fn look_at_latest_run(place: JobFolder, turn: Turn, asker: Int?) -> Evidence
         or (run.replacer is some(replacer) and turn.ledger.open.has(replacer)))
   }
 
-  // The silence is this run's, from its start and the job's latest report. So is the allowance.
+  // The silence is this run's, from its start and the newest report inside it. So is the allowance.
   claim if succeeds and result is some(evidence) {
     turn.latest_run is some(run)
       and evidence.launch == run.launch
       and last timing.now returned now
-      and last progress.latest(place) returned report
+      and last nesting.reports(place, run.trail.mark) returned reports
+      and last progress.newest(reports) returned report
       and evidence.facts.silence == measure(run.started, report, now)
       and evidence.facts.allowed_silence
         == (run.allowed_silence else turn.past_runs.allowed_silence())
@@ -72,7 +74,9 @@ pub fn look_at_latest_run(place: JobFolder, turn: Turn, asker: Int?) -> Evidence
   }
 
   // The clock is read first, so that a delay between the two can't add to the silence.
-  claim before timing.now() { progress.latest never called }
+  claim before timing.now() {
+    nesting.reports never called and progress.latest never called
+  }
 
   run = try turn.latest_run
   family = run.trail.survey()
@@ -86,7 +90,7 @@ pub fn look_at_latest_run(place: JobFolder, turn: Turn, asker: Int?) -> Evidence
   if family.is_empty() and not may_be_hidden and not is_being_replaced { return none }
 
   now = timing.now()
-  report = progress.latest(place)
+  report = progress.newest(nesting.reports(place, run.trail.mark))
   own_pid = Process.pid()
   facts = Facts {
     is_job_running: family.members.any(member => member.id == run.trail.job),

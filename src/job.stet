@@ -55,6 +55,7 @@ pub fn start(place: JobFolder, command: Words, take lock: JobLock) -> Job {
   mark = LockMark { inode: lock.file.stat().inode, offset: 1 + Random.below(1 << 30) }
   :ok(shared_lock) = Exec.from_file(lock.file.handle, mark.offset)
     else fail error.other("the lock can't be passed down")
+  place.renew_inner_folder(mark)
   progress_file = exec.any_env("JOBGUARD_PROGRESS", progress.reset(place))
   gate: List<Text> = ["--dir={exec.path_argument(place.top)}", "gate", "--", place.name]
   began = Clock.monotonic()

@@ -11,6 +11,7 @@ import ./folder { JobFolder, JobLock }
 import ./holder { Holder }
 import ./job { Job }
 import ./ledger { Closing, Ending, Ledger }
+import ./nesting { OuterRun }
 import ./policy { Policy }
 import ./replace { Condemned }
 import ./store { Presence, Run, Turn }
@@ -211,7 +212,19 @@ fn Guard.start(self, edit turn: Turn, take lock: JobLock) -> Job {
       and run.started == now
   }
 
+  // Its reports go on record as counting for each run that the guard was found to be inside.
+  claim before Turn.commit(saved) {
+    last nesting.enter returned entered and every id in entered {
+      saved.outer_runs.any(outer => outer.id == id)
+        and every outer in saved.outer_runs { outer.id != id or outer.reports is :in_file(_) }
+    }
+  }
+
+  earlier = nesting.keep_last_report(@request.place, turn.outer_runs)
+  around = nesting.enter(@request.place)
   running = job.start(@request.place, @request.command, lock)
+  turn.outer_runs = around.map(id => OuterRun { id, reports: :in_file(running.trail.mark) })
+    + earlier.filter(outer => not around.has(outer.id))
   turn.ledger.start(@number, Clock.now())
   turn.ledger.note(
     @number,

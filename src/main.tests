@@ -10,6 +10,7 @@ import server/scenarios {
   CommandResult, main_host, move_clock, power_loss, read_file, remove_file, run_command,
   start_command, wait, write_file,
 }
+import ./family { Trail }
 import ./ledger { Entry }
 import ./processes { LockMark, ProcessId, ProcessTable, Sighting }
 
@@ -20,7 +21,7 @@ const folder_path = "/home/ann/.local/state/jobguard/nightly"
 type FakeTable {}
 
 FakeTable is ProcessTable {
-  fn read(self, since: Int, _mark: LockMark) -> ProcessTable.read {
+  fn read(self, since: Int, mark: LockMark) -> ProcessTable.read {
     if sim.should_fail("process table") { return :unreadable("too many open files") }
     if Jobs.listing_time() > 0s { _ = tasks.sleep(Jobs.listing_time()) }
     var found = List<Sighting>()
@@ -31,8 +32,8 @@ FakeTable is ProcessTable {
       }
     }
 
-    for (pid, outer_job) in Jobs.nested() {
-      if outer_job.start != since { continue }
+    for (pid, held) in Jobs.nested() {
+      if held != mark { continue }
       id = processes.identify(pid) catch _ { continue }
       found.push(Sighting { id, name: "nested", parent: 1, session: pid, holds_lock: true })
     }
@@ -61,8 +62,8 @@ type JobLog {
   // A process that's blocked in the kernel, where no signal reaches it.
   blocked_process: Sighting? = none,
   time_to_list: Duration = 0s,
-  // Each process that's inside another job's run, with that job.
-  insiders: List<(Int, ProcessId)> = [],
+  // Each process that's inside another job's run, with that run's lock.
+  insiders: List<(Int, LockMark)> = [],
 }
 
 fn JobLog.enter(edit self, name: Str, pid: Int, is_alone: Bool) {
@@ -81,8 +82,8 @@ fn JobLog.blocked(self) -> Sighting? { @blocked_process }
 fn JobLog.set_blocked(edit self, process: Sighting?) { @blocked_process = process }
 fn JobLog.listing_time(self) -> Duration { @time_to_list }
 fn JobLog.set_listing_time(edit self, time: Duration) { @time_to_list = time }
-fn JobLog.nested(self) -> List<(Int, ProcessId)> { @insiders }
-fn JobLog.nest(edit self, pid: Int, outer_job: ProcessId) { @insiders.push((pid, outer_job)) }
+fn JobLog.nested(self) -> List<(Int, LockMark)> { @insiders }
+fn JobLog.nest(edit self, pid: Int, held: LockMark) { @insiders.push((pid, held)) }
 
 with Jobs = JobLog {}, ProcessTable = FakeTable {}
 
@@ -578,11 +579,11 @@ type JobName = nightly | db | disk
 
 fn JobName.folder(self) -> Path { "/home/ann/.local/state/jobguard/{@name}" }
 
-// A run as the tests see it. `inside` has the jobs of the runs that it's inside, and its own.
+// A run as the tests see it. `inside` has the locks of the runs that it's inside, and its own.
 type Going {
   guard: scenarios.HostProcess,
-  job: ProcessId,
-  inside: List<ProcessId>,
+  trail: Trail,
+  inside: List<LockMark>,
   hours_silent: Int = 0,
 }
 
@@ -598,22 +599,25 @@ fn show_in_proc(pid: Int, parent: Int, environment: Str) {
   write_file("/proc/{pid}/environ", environment)
 }
 
-fn start_guard(name: JobName, caller: Int, outer_jobs: [ProcessId]) -> scenarios.HostProcess {
+fn start_guard(name: JobName, caller: Int, locks: [LockMark]) -> scenarios.HostProcess {
   guard = start_command("run {name.name} --silence 90m -- work 900000 0")
   show_in_proc(pid_of(guard), caller, "")
-  for outer_job in outer_jobs { Jobs.nest(pid_of(guard), outer_job) }
+  for held in locks { Jobs.nest(pid_of(guard), held) }
   guard
 }
 
-// Starts a long run, from the process `caller`, which is inside the runs of `outer_jobs`.
-fn start_run(name: JobName, caller: Int = 1, outer_jobs: List<ProcessId> = []) -> Going {
-  guard = start_guard(name, caller, outer_jobs)
+// Starts a long run, from the process `caller`, which holds these runs' locks.
+fn start_run(name: JobName, caller: Int = 1, locks: List<LockMark> = []) -> Going {
+  guard = start_guard(name, caller, locks)
   wait(1s)
   pid = Jobs.pids().last() else panic("the job has started")
   show_in_proc(pid, pid_of(guard), "JOBGUARD_PROGRESS={name.folder().display()}/progress\0")
-  for outer_job in outer_jobs { Jobs.nest(pid, outer_job) }
-  id = main_host().run_function(() => processes.identify(pid) catch e { panic("{e}") })
-  Going { guard, job: id, inside: outer_jobs + [id] }
+  for held in locks { Jobs.nest(pid, held) }
+  place = JobFolder("/home/ann/.local/state/jobguard", name.name)
+  run = main_host().run_function(() => store.take_turn(place).latest_run catch e { panic("{e}") })
+    else panic("the run is on record")
+  expect run.trail.job.pid == pid
+  Going { guard, trail: run.trail, inside: locks + [run.trail.mark] }
 }
 
 type Deed = report | lose_guard | end
@@ -626,10 +630,10 @@ test "a run's silence counts from the last sign of any job inside it, and of no 
 ) with scenarios {
   set_time_limit(300s)
   with_machine(() => {
-    var runs = Map<JobName, Going>()
+    var runs = Map<JobName, Going>(), ended = Set<Int>()
     runs[:nightly] = start_run(:nightly)
     for event in events {
-      var heard = List<ProcessId>()
+      var heard = List<LockMark>()
       if runs.get(event.job) is some(run) {
         match event.deed {
           :report => {
@@ -638,13 +642,13 @@ test "a run's silence counts from the last sign of any job inside it, and of no 
           }
           :lose_guard => run.guard.signal(:kill)
           :end => {
-            scenarios.process_with_pid(run.job.pid).signal(:kill)
-            _ = runs.swap_remove(event.job)
+            pid = run.trail.job.pid
+            if ended.add(pid) { scenarios.process_with_pid(pid).signal(:kill) }
           }
         }
       } else {
         started = match runs.get(event.caller) {
-          some(caller) => start_run(event.job, caller.job.pid, caller.inside)
+          some(caller) => start_run(event.job, caller.trail.job.pid, caller.inside)
           none => start_run(event.job)
         }
 
@@ -652,10 +656,14 @@ test "a run's silence counts from the last sign of any job inside it, and of no 
         runs[event.job] = started
       }
 
+      // A run lasts for as long as any job inside it does.
+      held = runs.values().filter(it => not ended.has(it.trail.job.pid)).flat_map(it => it.inside)
+      runs.retain((_, it) => held.has(it.trail.mark))
+
       wait(1h + 100ms)
       for name in runs.keys() {
         edit run = runs.get(name) else panic("it was just listed")
-        run.hours_silent = if heard.has(run.job) { 1 } else { run.hours_silent + 1 }
+        run.hours_silent = if heard.has(run.trail.mark) { 1 } else { run.hours_silent + 1 }
         expect run_command("status {name.name}").stdout
           .contains("silent for {run.hours_silent}h 0m")
       }

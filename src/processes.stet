@@ -48,6 +48,17 @@ pub fn environment(pid: Int) -> List<Text> {
   io.read("/proc/{pid}/environ").split(0).map(entry => system.decode_file_name(entry))
 }
 
+// This process, its visible ancestors, and the leaders of their sessions.
+pub fn lineage() -> Set<Int> {
+  var ancestors = Set<Int>(), leaders = Set<Int>(), pid = Process.pid()
+  while ancestors.add(pid) and read_stat(pid) is some(process) {
+    leaders.add(process.session)
+    pid = process.parent
+  }
+
+  ancestors.union(leaders)
+}
+
 // Lists the visible processes that started at `since` or later.
 pub fn list(since: Int, mark: LockMark) -> List<Sighting> {
   match ProcessTable.read(since, mark) {
@@ -91,8 +102,7 @@ fn scan(since: Int, mark: LockMark) -> List<Sighting> {
 
 // Only a process that's young enough to have inherited the lock has its descriptors searched.
 fn look_at(pid: Int, since: Int, mark: LockMark) -> Sighting? {
-  stat = try read_if_visible("/proc/{pid}/stat")
-  sighting = parse_stat(stat) else fail error.other("/proc/{pid}/stat isn't in the usual form")
+  sighting = try read_stat(pid)
   if sighting.id.start < since { return sighting }
 
   descriptors = io.list_names("/proc/{pid}/fdinfo") catch e {
@@ -108,6 +118,11 @@ fn look_at(pid: Int, since: Int, mark: LockMark) -> Sighting? {
   sighting
 }
 
+fn read_stat(pid: Int) -> Sighting? {
+  stat = try read_if_visible("/proc/{pid}/stat")
+  parse_stat(stat) else fail error.other("/proc/{pid}/stat isn't in the usual form")
+}
+
 fn read_if_visible(path: Path) -> Text? {
   contents = io.read(path) catch e {
     if is_out_of_sight(e) { return none } else { fail e }
@@ -117,7 +132,7 @@ fn read_if_visible(path: Path) -> Text? {
 }
 
 // The process has gone, or is another user's. One that goes during a read gives ESRCH.
-fn is_out_of_sight(failure: io.Error) -> Bool {
+pub fn is_out_of_sight(failure: io.Error) -> Bool {
   failure.reason is :missing | :denied or FileInfo.take_cause(failure.reason)?.name() == "ESRCH"
 }
 

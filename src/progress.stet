@@ -40,6 +40,28 @@ pub fn latest(place: JobFolder) -> Report {
   :seen(details.changed.moment(), last_line(place))
 }
 
+// One that's hidden may be the newest of all.
+pub fn newest(reports: [Report]) -> Report {
+  require not reports.is_empty()
+  claim reports.has(result)
+  claim if result is :seen(newest_time, _) {
+    every report in reports { report is :seen(at, _) and at <= newest_time }
+  }
+
+  var best = 0
+  for index, report in reports {
+    invariant 0 <= best < reports.size
+    invariant every earlier in reports[..index] {
+      earlier is :seen(at, _) and reports[best] is :seen(best_time, _) and at <= best_time
+    }
+
+    :seen(time, _) = report else return report
+    if not (reports[best] is :seen(best_time, _) and best_time >= time) { best = index }
+  }
+
+  reports[best]
+}
+
 // This is only quoted, so a run is judged without it if the job has made it unreadable.
 fn last_line(place: JobFolder) -> Text {
   file = file_details.open_regular_file(path(place)) catch e {

@@ -10,6 +10,7 @@ import time
 import ./family { Trail }
 import ./folder { JobFolder }
 import ./ledger { Entry, LaunchId, Ledger }
+import ./nesting { OuterRun }
 import ./timing { PastRuns, Stamp }
 
 // A run that may still have processes. While its replacer is open, no other launch may start.
@@ -28,6 +29,7 @@ data State {
   ledger: Ledger,
   latest_run: Run? = none,
   past_runs: PastRuns = PastRuns {},
+  outer_runs: List<OuterRun> = [],
 }
 
 State is Json { is_saved = true }
@@ -47,13 +49,14 @@ pub type Turn {
   pub ledger: Ledger,
   pub latest_run: Run?,
   pub past_runs: PastRuns,
+  pub outer_runs: List<OuterRun>,
 }
 
 // Waits for a turn, and closes the launches whose guards have died.
 pub fn take_turn(place: JobFolder) -> Turn {
   lock = io.lock("{place.path()}/")
-  State { history_size, ledger, latest_run, past_runs } = load(place)
-  var turn = Turn { place, lock, history_size, ledger, latest_run, past_runs }
+  State { history_size, ledger, latest_run, past_runs, outer_runs } = load(place)
+  var turn = Turn { place, lock, history_size, ledger, latest_run, past_runs, outer_runs }
 
   guards = open_guards(place)
   for number in turn.ledger.open.keys() {
@@ -91,6 +94,22 @@ fn load(place: JobFolder) -> State {
   state
 }
 
+pub data Glance { latest_run: Run?, outer_runs: List<OuterRun> }
+
+// Reads what a job last committed, with no turn. Returns none if that's missing, damaged or another
+// user's, which mustn't stop a launch of some other job.
+pub fn glance(place: JobFolder) -> Glance? {
+  saved = io.read(state_path(place)) catch io.Error {
+    reason: :missing | :not_folder | :denied,
+    ..,
+  } {
+    return none
+  }
+
+  state = json.decode_saved<State>(saved) catch _ { return none }
+  Glance { latest_run: state.latest_run, outer_runs: state.outer_runs }
+}
+
 // Makes the state agree with a history of another size. All that a crash can leave uncommitted is
 // entries of launches that are still open. An entry of any other launch means that one of the files
 // was restored or edited, so the history counts at least up to the last such entry.
@@ -114,7 +133,14 @@ fn State.catch_up(edit self, history: io.File) {
 // Saves all of this turn's changes so far, or none of them.
 pub fn Turn.commit(edit self) {
   history_size = if @ledger.closed.is_empty() { @history_size } else { @write_entries() }
-  state = State { history_size, ledger: @ledger, latest_run: @latest_run, past_runs: @past_runs }
+  state = State {
+    history_size,
+    ledger: @ledger,
+    latest_run: @latest_run,
+    past_runs: @past_runs,
+    outer_runs: @outer_runs,
+  }
+
   io.save(state_path(@place), json.encode(state))
   @history_size = history_size
   @ledger.forget_closed()

@@ -45,6 +45,7 @@ fn silence(evidence: Evidence) -> Text {
 fn reason(obstacle: Obstacle) -> Text {
   match obstacle {
     :link(job) => "the progress file of {job} is a symbolic link"
+    :unreadable(job) => "the state of {job}, which ran inside it, can't be read"
     :dated_ahead => "the date has been set or the machine has slept"
   }
 }

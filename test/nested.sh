@@ -36,3 +36,47 @@ started hung
 expect_replaced hung
 wait
 status_has db idle
+
+echo "reports count however a guard is tied to the run, and go on counting when its job has ended"
+cat > ties <<'END'
+bare() { env -i HOME="$HOME" PATH="$PATH" "$@"; }
+case $1 in
+  parent) bare setsid -w "$PROGRAM" run in-$1 -- ./report $1 8>&- & ;;
+  session) (env -i HOME="$HOME" "$PROGRAM" run in-$1 -- ./report $1 8>&- &) ;;
+  lock) bare setsid -f "$PROGRAM" run in-$1 -- ./report $1 3> /dev/null ;;
+  orphan) "$PROGRAM" run via-$1 -- sh -c \
+    'kill -9 $PPID; sleep 0.2; (exec "$PROGRAM" run in-$0 -- ./report $0 7>&- 8>&-); true' $1 & ;;
+esac
+exec ./hold around-$1
+END
+ties="parent session lock orphan"
+for tie in $ties; do "$PROGRAM" run $tie --silence 4s -- sh ties $tie & done
+for tie in $ties; do started $tie; done
+sleep 4.5
+for tie in $ties; do
+  expect_spared $tie "after \"page of $tie\""
+  release $tie
+  eventually status_has in-$tie idle
+  expect_spared $tie "after \"page of $tie\""
+done
+
+echo "reports from a later run of the inner job, outside the run, don't"
+"$PROGRAM" run in-parent -- ./report outside &
+started outside
+for tie in $ties; do expect_replaced $tie; done
+release outside
+wait
+
+echo "nor do those from a daemon's, though it has the run's variables"
+"$PROGRAM" run spawner --silence 1s -- sh -c '
+  setsid -f sh -c "./hold detached; exec \"\$PROGRAM\" run db -- ./report daemon" 8>&-
+  exec ./hold spawner' &
+started spawner
+started detached
+release detached
+started daemon
+sleep 1.1
+expect_replaced spawner
+status_has db "after \"page of daemon\""
+release daemon
+wait

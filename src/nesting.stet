@@ -1,0 +1,120 @@
+// Makes a job's reports count for every run that it's inside.
+//
+// Before it starts its job, a guard leaves the job's name in the inner folder of each such run, and
+// lists those runs in the job's own state. Whoever looks at one of them then reads this job's
+// progress file too. So no guard has to stay alive to pass a report on. None takes another job's
+// turn either, since a replacer may have paused the guard that has it.
+import io
+import json { Json }
+import unix
+import ./descriptors
+import ./folder { JobFolder, Name }
+import ./processes { LockMark }
+import ./progress { Report }
+import ./store
+
+pub data RunId { job: Name, mark: LockMark }
+
+// The progress file is still that of the run that was inside, or else its last report is kept here.
+pub type Reports = in_file(inner: LockMark) | ended(last: Moment)
+
+// A run that this job has run inside.
+pub data OuterRun { id: RunId, reports: Reports }
+pub OuterRun is Json
+
+// Makes the job known to each run that this guard is inside, and returns those.
+pub fn enter(place: JobFolder) -> List<RunId> {
+  outer = find_outer_runs(place)
+  for id in outer {
+    entry: Path = "{JobFolder(place.top, id.job).inner_folder(id.mark)}/{place.name}"
+
+    // A run that an earlier version started has no such folder.
+    _ = io.open_to_write(entry, durable: false) catch io.Error { reason: :missing, .. } { continue }
+  }
+
+  outer
+}
+
+// A job may close its lock or clear its variables, so either serves as a clue. The clues only save
+// reading every job's state.
+fn find_outer_runs(place: JobFolder) -> List<RunId> {
+  named = progress_files_of_lineage().filter_map(path => job_of(path))
+  found = runs_around_guard(place, named)
+  unexplained = descriptors.lock_offsets()
+    .filter(offset => offset > 0 and not found.any(id => id.mark.offset == offset))
+  if unexplained.is_empty() { return found }
+  runs_around_guard(place, named + folder.jobs_with_runs(place.top, unexplained))
+}
+
+// Surveys the runs of these jobs, and of those that they're inside, to see which have this guard.
+fn runs_around_guard(place: JobFolder, jobs: [Name]) -> List<RunId> {
+  var found = List<RunId>(), seen = Set.of([place.name]), to_visit = copy jobs
+  while to_visit.pop() is some(job) {
+    if not seen.add(job) { continue }
+    glance = store.glance(JobFolder(place.top, job)) else continue
+    to_visit.append(glance.outer_runs.map(outer => outer.id.job))
+    if glance.latest_run is some(run)
+        and run.trail.survey().all().any(process => process.id.pid == Process.pid()) {
+      found.push(RunId { job, mark: run.trail.mark })
+    }
+  }
+
+  found
+}
+
+// A variable that's packed has another's name in front.
+fn progress_files_of_lineage() -> List<Text> {
+  var paths = List<Text>()
+  for pid in processes.lineage() {
+    entries = processes.environment(pid) catch e {
+      if processes.is_out_of_sight(e) { continue } else { fail e }
+    }
+
+    for entry in entries {
+      if entry.cut_text("JOBGUARD_PROGRESS=") is (_, some(path)) { paths.push(path) }
+    }
+  }
+
+  paths
+}
+
+// The job whose folder a file would be in.
+fn job_of(path: Str) -> Name? { Name.of(try path.cut_last('/').0.cut_last('/').1) }
+
+// Keeps the last report for the runs that it counts for, before the next run gets a new progress
+// file. Runs that are over are dropped.
+pub fn keep_last_report(place: JobFolder, outer_runs: [OuterRun]) -> List<OuterRun> {
+  outer_runs.filter(outer => not is_over(place, outer.id)).map(outer => {
+    if outer.reports is :ended(_) { return outer }
+
+    // A report that was hidden can't have come later than now.
+    last = if progress.latest(place) is :seen(at, _) { at } else { Clock.now() }
+    OuterRun { id: outer.id, reports: :ended(last) }
+  })
+}
+
+fn is_over(place: JobFolder, id: RunId) -> Bool {
+  store.glance(JobFolder(place.top, id.job)) is some(glance)
+    and glance.latest_run?.trail.mark != id.mark
+}
+
+// The latest report of a run's own job, and of each that has run inside it.
+pub fn reports(place: JobFolder, mark: LockMark) -> List<Report> {
+  claim if succeeds {
+    last progress.latest(place) returned own and result.first() == own
+  }
+
+  names = io.list_names(place.inner_folder(mark)) catch io.Error { reason: :missing, .. } { [] }
+  id = RunId { job: place.name, mark }
+  inner = names.filter_map(name => inner_report(JobFolder(place.top, try Name.of(name)), id))
+  [progress.latest(place)] + inner
+}
+
+fn inner_report(inner: JobFolder, id: RunId) -> Report {
+  glance = store.glance(inner) else return :hidden(:unreadable(inner.name))
+  match glance.outer_runs.first_where(outer => outer.id == id)?.reports {
+    some(:ended(last)) => :seen(last, "")
+    // With no entry, its run is about to go on record, or its state has been restored.
+    some(:in_file(_)) | none => progress.latest(inner)
+  }
+}
