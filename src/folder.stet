@@ -29,6 +29,14 @@ pub fn JobFolder.sync_folders_above(self) {
 // Where the guards that are inside one run make themselves known.
 pub fn JobFolder.inner_folder(self, run: LockMark) -> Path { "{@path()}/inner.{run.offset}" }
 
+// This file shows that a job has run inside that run, and its reports can't be seen from here.
+pub fn JobFolder.hidden_flag(self, run: LockMark) -> Path { "{@inner_folder(run)}/.hidden" }
+
+// The same path, as it works from any folder.
+pub fn JobFolder.real_hidden_flag(self, run: LockMark) -> Text {
+  "{io.real_path(@inner_folder(run))}/.hidden"
+}
+
 // The jobs whose latest runs have marks with these offsets.
 pub fn jobs_with_runs(top: Path, offsets: [Int]) -> List<Name> {
   names = io.list_names(top) catch io.Error { reason: :denied, .. } { [] }

@@ -54,7 +54,7 @@ pub fn look_at_latest_run(place: JobFolder, turn: Turn, asker: Int?) -> Evidence
     turn.latest_run is some(run)
       and evidence.launch == run.launch
       and last timing.now returned now
-      and last nesting.reports(place, run.trail.mark) returned reports
+      and last nesting.reports(place, run.trail, evidence.family) returned reports
       and last progress.newest(reports) returned report
       and evidence.facts.silence == measure(run.started, report, now)
       and evidence.facts.allowed_silence
@@ -90,7 +90,7 @@ pub fn look_at_latest_run(place: JobFolder, turn: Turn, asker: Int?) -> Evidence
   if family.is_empty() and not may_be_hidden and not is_being_replaced { return none }
 
   now = timing.now()
-  report = progress.newest(nesting.reports(place, run.trail.mark))
+  report = progress.newest(nesting.reports(place, run.trail, family))
   own_pid = Process.pid()
   facts = Facts {
     is_job_running: family.members.any(member => member.id == run.trail.job),

@@ -56,10 +56,14 @@ pub fn start(place: JobFolder, command: Words, take lock: JobLock) -> Job {
   :ok(shared_lock) = Exec.from_file(lock.file.handle, mark.offset)
     else fail error.other("the lock can't be passed down")
   place.renew_inner_folder(mark)
-  progress_file = exec.any_env("JOBGUARD_PROGRESS", progress.reset(place))
+  settings = [
+    exec.any_env("JOBGUARD_PROGRESS", progress.reset(place)),
+    exec.any_env("JOBGUARD_HIDDEN", place.real_hidden_flag(mark)),
+  ]
+
   gate: List<Text> = ["--dir={exec.path_argument(place.top)}", "gate", "--", place.name]
   began = Clock.monotonic()
-  child = descriptors.start(gate + command, shared_lock, [progress_file])
+  child = descriptors.start(gate + command, shared_lock, settings)
   descriptors.let_go()
 
   id = processes.identify(Exec.pid(child))

@@ -4,12 +4,16 @@
 // lists those runs in the job's own state. Whoever looks at one of them then reads this job's
 // progress file too. So no guard has to stay alive to pass a report on. None takes another job's
 // turn either, since a replacer may have paused the guard that has it.
+//
+// A guard under another --dir can't do that, so it raises the run's hidden flag instead.
 import io
 import json { Json }
+import settings
 import unix
 import ./descriptors
+import ./family { Family, Trail }
 import ./folder { JobFolder, Name }
-import ./processes { LockMark }
+import ./processes { LockMark, Sighting }
 import ./progress { Report }
 import ./store
 
@@ -24,6 +28,7 @@ pub OuterRun is Json
 
 // Makes the job known to each run that this guard is inside, and returns those.
 pub fn enter(place: JobFolder) -> List<RunId> {
+  flag_run_elsewhere(place)
   outer = find_outer_runs(place)
   for id in outer {
     entry: Path = "{JobFolder(place.top, id.job).inner_folder(id.mark)}/{place.name}"
@@ -33,6 +38,20 @@ pub fn enter(place: JobFolder) -> List<RunId> {
   }
 
   outer
+}
+
+// Only the nearest run is flagged. Those around it read its flag, or have been flagged themselves.
+fn flag_run_elsewhere(place: JobFolder) {
+  flag = settings.path("JOBGUARD_HIDDEN") else return
+  if folder_of(folder_of(folder_of(flag.display()))) == io.real_path(place.top) { return }
+
+  // The run may be over, or out of this guard's reach. Then it's left to `has_unknown_job`.
+  _ = io.open_to_write(flag, durable: false) catch io.Error {
+    reason: :missing | :denied | :read_only,
+    ..,
+  } {
+    return
+  }
 }
 
 // A job may close its lock or clear its variables, so either serves as a clue. The clues only save
@@ -78,8 +97,10 @@ fn progress_files_of_lineage() -> List<Text> {
   paths
 }
 
+fn folder_of(path: Str) -> Str { path.cut_last('/').0 }
+
 // The job whose folder a file would be in.
-fn job_of(path: Str) -> Name? { Name.of(try path.cut_last('/').0.cut_last('/').1) }
+fn job_of(path: Str) -> Name? { Name.of(try folder_of(path).cut_last('/').1) }
 
 // Keeps the last report for the runs that it counts for, before the next run gets a new progress
 // file. Runs that are over are dropped.
@@ -99,14 +120,26 @@ fn is_over(place: JobFolder, id: RunId) -> Bool {
 }
 
 // The latest report of a run's own job, and of each that has run inside it.
-pub fn reports(place: JobFolder, mark: LockMark) -> List<Report> {
+pub fn reports(place: JobFolder, trail: Trail, family: Family) -> List<Report> {
   claim if succeeds {
     last progress.latest(place) returned own and result.first() == own
   }
 
-  names = io.list_names(place.inner_folder(mark)) catch io.Error { reason: :missing, .. } { [] }
-  id = RunId { job: place.name, mark }
-  inner = names.filter_map(name => inner_report(JobFolder(place.top, try Name.of(name)), id))
+  entries = io.list_names(place.inner_folder(trail.mark)) catch io.Error { reason: :missing, .. } {
+    []
+  }
+
+  jobs = entries.filter_map(entry => Name.of(entry))
+  id = RunId { job: place.name, mark: trail.mark }
+  var inner = jobs.map(job => inner_report(JobFolder(place.top, job), id))
+
+  // The flag outlasts the unknown job, which may report just before it ends.
+  if has_unknown_job(place, trail, family, jobs) {
+    io.make_folders(place.inner_folder(trail.mark), durable: false)
+    io.save(place.hidden_flag(trail.mark), "", durable: false)
+  }
+
+  if io.exists(place.hidden_flag(trail.mark)) { inner.push(:hidden(:out_of_sight)) }
   [progress.latest(place)] + inner
 }
 
@@ -114,7 +147,31 @@ fn inner_report(inner: JobFolder, id: RunId) -> Report {
   glance = store.glance(inner) else return :hidden(:unreadable(inner.name))
   match glance.outer_runs.first_where(outer => outer.id == id)?.reports {
     some(:ended(last)) => :seen(last, "")
+    some(:in_file(mark)) if io.exists(inner.hidden_flag(mark)) => :hidden(:out_of_sight)
     // With no entry, its run is about to go on record, or its state has been restored.
     some(:in_file(_)) | none => progress.latest(inner)
   }
+}
+
+// Looks for a job whose guard couldn't reach this run at all, as under sudo. Every job leads a
+// session, and was given a progress file. If its variables are private, its parent gives it away.
+fn has_unknown_job(place: JobFolder, trail: Trail, family: Family, inner_jobs: [Name]) -> Bool {
+  everyone = family.all()
+  everyone.filter(it => it.session == it.id.pid and it.id != trail.job).any(leader => {
+    entries = processes.environment(leader.id.pid) catch e {
+      if not processes.is_out_of_sight(e) { fail e }
+      return everyone.any(it => it.id.pid == leader.parent and is_private_guard(it))
+    }
+
+    entries.filter_map(entry => entry.strip_prefix("JOBGUARD_PROGRESS=")).any(file => {
+      is_known = job_of(file) is some(job) and (job == place.name or inner_jobs.has(job))
+      not is_known or folder_of(folder_of(file)) != io.real_path(place.top)
+    })
+  })
+}
+
+fn is_private_guard(process: Sighting) -> Bool {
+  if process.name != "jobguard" { return false }
+  _ = processes.environment(process.id.pid) catch e { return e.reason is :denied }
+  false
 }

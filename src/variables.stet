@@ -16,10 +16,10 @@ fn only(names: [Text]) -> List<EnvVar> {
 }
 
 // A guard reads these, so they also travel as they are.
-const for_guard: List<Text> = ["HOME", "PATH"]
+const for_guard: List<Text> = ["HOME", "PATH", "JOBGUARD_HIDDEN"]
 
 // A guard sets these after the rest were packed, and an outer guard's mustn't take their place.
-const from_guard: List<Text> = ["JOBGUARD_LOCK_FD", "JOBGUARD_PROGRESS"]
+const from_guard: List<Text> = ["JOBGUARD_LOCK_FD", "JOBGUARD_PROGRESS", "JOBGUARD_HIDDEN"]
 
 pub fn packed() -> List<EnvVar> {
   var settings = only(for_guard)

@@ -93,7 +93,7 @@ for last in 3 9; do
         env -i --ignore-signal=USR1 HOME="$HOME" "$path" odd/name=a=b IFS=x OPTIND=x PWD=/nowhere \
           EMPTY= BASH_ENV=rows SHELLOPTS=noexec $'BYTES=\xff\n' STET_OWN=1 \
           "$PROGRAM" run f -- $command > out
-        grep -av ^JOBGUARD_LOCK_FD= out | sort
+        sed -E '/^JOBGUARD_(LOCK_FD|HIDDEN)=/s/[0-9]+/N/g' out | sort
       }
       launch > expected
       for n in $(seq 3 $last); do give "$n" 1; done

@@ -80,3 +80,31 @@ expect_replaced spawner
 status_has db "after \"page of daemon\""
 release daemon
 wait
+
+echo "a run is never silent if the reports inside it can't be seen"
+cat > unseen <<'END'
+case $1 in
+  far) "$PROGRAM" --dir other run far -- true 3> /dev/null ;;
+  deep) "$PROGRAM" run between -- "$PROGRAM" --dir other run deep -- true ;;
+  bare) env -i PATH="$PATH" "$PROGRAM" --dir other run bare -- sh -c 'kill -9 $PPID; exec ./hold in-bare' ;;
+  link) "$PROGRAM" run linker -- sh -c 'ln -sf "$PWD/log" "$JOBGUARD_PROGRESS"' ;;
+esac
+exec ./hold $1
+END
+for way in far deep bare link; do "$PROGRAM" run $way --silence 1s -- sh unseen $way & done
+for way in far deep bare link in-bare; do started $way; done
+sleep 1.1
+for way in far deep bare; do
+  expect_spared $way "its silence can't be measured, as a job has run inside it under another --dir"
+done
+expect_spared link "its silence can't be measured, as the progress file of linker is a symbolic link"
+for way in in-bare far deep bare link; do release $way; done
+wait
+
+echo "the next run can be, whatever still has the last one's variables"
+stale=$("$PROGRAM" run far -- printenv JOBGUARD_HIDDEN)
+"$PROGRAM" run far --silence 1s -- ./hold next &
+started next
+for flag in "$stale" ""; do expect_exit 0 env JOBGUARD_HIDDEN="$flag" "$PROGRAM" --dir other run far -- true; done
+expect_replaced far
+wait

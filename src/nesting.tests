@@ -1,0 +1,59 @@
+import system { FakeDisk }
+import ./processes { ProcessId }
+
+with Fs, Disk, FileInfo, FileControl = FakeDisk.new()
+
+const trail = Trail {
+  boot: "first",
+  job: ProcessId { pid: 100, start: 500 },
+  mark: LockMark { inode: 1, offset: 1 },
+  owns_session_until: 500,
+}
+
+fn nightly() -> JobFolder {
+  place = JobFolder("jobs", "nightly")
+  place.create()
+  place.renew_inner_folder(trail.mark)
+  place
+}
+
+// A process of this name in the run's session, whose child leads another.
+fn with_leader_under(name: Str) -> Family {
+  parent = Sighting { id: ProcessId { pid: 110, start: 600 }, name, parent: 100, session: 100 }
+  leader = Sighting {
+    id: ProcessId { pid: 120, start: 600 },
+    name: "sh",
+    parent: 110,
+    session: 120,
+  }
+
+  Family { members: [parent, leader] }
+}
+
+fn is_hidden(place: JobFolder, family: Family) -> Bool {
+  progress.newest(reports(place, trail, family)) is :hidden(_)
+}
+
+test "a job that reports to an unknown file hides the run's silence, even once it has gone" {
+  place = nightly()
+  folder_path = each("/here/jobs/nightly", "/here/jobs/db", "/here/other/nightly")
+  Fs.files["/proc/120/environ"] = "A=1\0JOBGUARD_PROGRESS={folder_path}/progress\0".into_bytes()
+  for family in [with_leader_under("sh"), Family {}] {
+    expect is_hidden(place, family) == (folder_path != "/here/jobs/nightly")
+  }
+}
+
+test "so does the job of another user's guard, but not just any process of another user" {
+  place = nightly()
+  is_guard = each(true, false)
+  Fs.read.answer_next(:failed(:denied))
+  if is_guard { Fs.read.answer_next(:failed(:denied)) }
+  expect is_hidden(place, with_leader_under(if is_guard { "jobguard" } else { "sudo" })) == is_guard
+}
+
+test "and so does an inner job whose state is missing or damaged" {
+  place = nightly()
+  io.save("{place.inner_folder(trail.mark)}/db", "")
+  if each(true, false) { Fs.files["jobs/db/state.json"] = copy "?".bytes }
+  expect progress.newest(reports(place, trail, Family {})) == :hidden(:unreadable("db"))
+}
