@@ -15,7 +15,9 @@ In a crontab:
 
     0 2 * * * jobguard run nightly --silence 15m --if-busy wait --max-wait 1h --if-stuck replace -- ./report
 
-A job reports progress by touching or writing the file `$JOBGUARD_PROGRESS`. Its last line is quoted in explanations.
+A job reports progress by touching or writing the file `$JOBGUARD_PROGRESS`. Its last line is quoted in explanations. When one guard runs another, a report counts for every run that the job is inside, at any depth, even after a guard is killed.
+
+The job gets each of its caller's descriptors, at the same number. The lock takes the highest number from 8 down to 3 that the caller left closed, or else a higher one, and `$JOBGUARD_LOCK_FD` gives it.
 
 ## Policy
 | The earlier run | Means | Option |
@@ -27,10 +29,16 @@ A job reports progress by touching or writing the file `$JOBGUARD_PROGRESS`. Its
 
 - A case with no option of its own follows `--if-busy`. So do leftovers that can't be replaced because their run isn't too silent yet.
 - `--silence TIME` is how long this run may go without a report. The default is three times the longest of the last ten successful runs, and at least 10 minutes. With no such run, there's no limit.
+- Where a run's silence can't be known, as while its progress file is a symbolic link, it's never stuck. Explanations say "its silence can't be measured", and why.
 - A waiting launch keeps looking, so it may later skip or replace. `--max-wait TIME` abandons it after that long.
 - Replacing sends SIGTERM to all of the run's processes, and SIGKILL after `--grace TIME` (10s). The new run starts once they've all gone.
 
 A run's processes are the job, whatever holds the lock that it was given, whatever is in its session, and their descendants. To leave a daemon behind on purpose, give it a new session and close the lock, as in `setsid daemon 8>&- &`. `$JOBGUARD_LOCK_FD` has that number.
+
+A worker with its own session, no lock and no parent looks just like such a daemon. To keep it in the run, hand it the lock. A shell does that unasked, as in `setsid worker &`, but Python has to be told:
+
+    lock = int(os.environ["JOBGUARD_LOCK_FD"])
+    subprocess.Popen(["worker"], start_new_session=True, pass_fds=[lock])
 
 ## History and exit codes
 `jobguard history NAME` lists each launch as run, skipped or abandoned, with its reasons. `--last N` shortens it, and `--json` prints a line for each launch that's over. All of a job's files are in ~/.local/state/jobguard/NAME, or under `--dir DIR`, which has to be on a local disk.
@@ -42,7 +50,11 @@ A *survey* lists the machine's processes and picks out a run's. The proofs take 
 
 **No overlap.** It's proved that a job starts only after a survey of the latest run on record found none of its processes. Of the processes that were listed, a survey misses none that is the job, holds its lock, is in its session (unless that ID has been reused), or descends from one that it knows to be the run's. It's also proved that a job's process is let through only once it's the one on record, and that when the job ends, its guard takes the run off the record only if a survey finds nothing left. The lock, listing /proc while processes fork and exit, and keeping the record on disk are only tested, with simulated faults and with real processes whose guards are killed at random.
 
-**A run that reports is left alone.** It's proved that a replacement sends SIGTERM only if you asked for it, and the last look found the run silent for longer than it's allowed. That silence is worked out from the run's own start and the progress file's ctime, with the clock read first. The allowance is the run's own `--silence`, or else at least 10 minutes and three times each past run on record. Setting the date or suspending the machine can't lengthen the measured silence, unless the date goes back before a report and forward after it. That assumes file times that are good to 10 ms. A run that a replacer pauses is proved to be sent SIGCONT, even if it's spared or the guard meets an error. That the pause stops every process before the last look is only tested, on fake processes. So are the grace period, the order of signals that lets a run clean up, giving up after SIGKILL, and what happens when the progress file is removed or is a link.
+**A run that reports is left alone.** It's proved that a replacement sends SIGTERM only if you asked for it, and the last look found the run silent for longer than it's allowed. That silence is worked out from the run's own start and the newest of the reports that were found, with the clock read first, and there's none if any of them is hidden. A report's time is its progress file's ctime. Finding the runs that a guard is inside, and finding and keeping their inner jobs' reports, are only tested. The allowance is the run's own `--silence`, or else at least 10 minutes and three times each past run on record. Setting the date or suspending the machine can't lengthen the measured silence, unless the date goes back before a report and forward after it. That assumes file times that are good to 10 ms. A run that a replacer pauses is proved to be sent SIGCONT, even if it's spared or the guard meets an error. That the pause stops every process before the last look is only tested, on fake processes. So are the grace period, the order of signals that lets a run clean up, giving up after SIGKILL, and what happens when the progress file is removed.
+
+**A launch that's told to wait does.** It's proved, for every policy and whatever is in the way, that a launch from outside the run decides to wait just when the table above says so, and that a look ends in a skip only if the policy has decided on one. The waiting itself is only tested.
+
+**The job keeps its descriptors.** It's proved that the lock's number isn't among those that were found open, and is the highest free one from 8 down to 3 if there is one. Finding them, and passing them and the locks on, are only tested, with real processes.
 
 **Each launch appears once.** It's proved that a launch arrives in the ledger once at the most, and has been saved there before it starts its job. The ledger gives each launch a new number, closing launches neither loses nor repeats one, and a launch is closed as run just when it's marked as started. Saving and printing the history are only tested, under simulated crashes, power cuts and disk failures, and with files that were restored or edited. The gate tries about 5% of those faults.
 
@@ -51,6 +63,9 @@ A *survey* lists the machine's processes and picks out a run's. The proofs take 
 **A crash leaves no job locked.** It's proved that a process that has exited is never counted as part of a run. Apart from a run's members, only what has its session's ID, or descends from that, is counted. It's also proved that a launch which is among those processes is told to skip, and that a run with no process left is in the way only while the ledger has its launch or its replacer's open. That a dead guard's launch is closed, and that the next launch then starts, whatever was left as the progress file, are only tested.
 
 ## Limits
+- Reports under another `--dir`, or from another user's guard, can't be seen. Once such a job has run inside a run, that run is never silent. The inner guard says so by making the file `$JOBGUARD_HIDDEN`, as does one that a daemon of the run starts with that variable.
+- If such a guard has lost that variable or can't make that file, as under sudo or `env -i`, its job is noticed only if a launch or `status` looks while it's running. Otherwise its reports count for nothing, so have the outer job report when it returns.
+- If the caller has a descriptor open below the lock's, the guard needs /bin/sh. If at most one of 3 to 9 is free as well, it needs /bin/bash. Without that shell, the launch is abandoned.
 - A worker that has its own session and no lock counts as a daemon once its parent has gone, so the next run may overlap it.
 - A guard that's killed before its first write, or can't write at all, leaves no entry. It runs nothing.
 - Guards take brief turns at a job's files. One that's suspended during its turn holds up the others until it resumes or dies, whatever their `--max-wait`.
