@@ -71,3 +71,4 @@ A *survey* lists the machine's processes and picks out a run's. The proofs take 
 - Guards take brief turns at a job's files. One that's suspended during its turn holds up the others until it resumes or dies, whatever their `--max-wait`.
 - If a guard is killed in the moment for which it has paused a silent run, that run stays paused until it's replaced or sent SIGCONT.
 - If a run's session ID goes to a stranger whose first process then exits, the rest of that session keeps the job from starting until it has gone. It's never signaled.
+- Let running guards finish before you upgrade. One from before nested reports were counted can't read the state that this version saves, so it exits with 125, and its job's exit code is lost.
