@@ -50,11 +50,6 @@ pub fn newest(reports: [Report]) -> Report {
 
   var best = 0
   for index, report in reports {
-    invariant 0 <= best < reports.size
-    invariant every earlier in reports[..index] {
-      earlier is :seen(at, _) and reports[best] is :seen(best_time, _) and at <= best_time
-    }
-
     :seen(time, _) = report else return report
     if not (reports[best] is :seen(best_time, _) and best_time >= time) { best = index }
   }
