@@ -8,11 +8,14 @@
 5. A crash never leaves a job locked: once a run's processes are gone, the next launch starts.
 6. A job holds the lock of every run that it's inside, whatever descriptors its caller has open.
 7. A launch that's told to wait isn't skipped, unless it's inside the run that it would wait for.
+8. A launch never starts its job ahead of an earlier one that's waiting, unless it has replaced a run or that waiter is suspended.
+9. If every launch gives `--max-queue N`, no more than N are ever waiting, even when they arrive together.
+10. A waiter that's killed or displaced holds up nobody, takes up no place, never starts its job, and appears once in the history.
 
 README.md gives the limits on these.
 
 ## Other rules
-- A launch is "abandoned" if it never started its job and wasn't turned away by policy: it gave up waiting, was interrupted or killed, or met an error. One that started its job is "run", even if it was then replaced or lost its guard.
+- A launch is "abandoned" if it never started its job and wasn't turned away by policy: it gave up waiting, found the queue full, was displaced, interrupted or killed, or met an error. One that started its job is "run", even if it was then replaced or lost its guard.
 - A run is judged by its own `--silence`, and never by the newcomer's. Until its first report, its silence counts from its start.
 - A run is replaced at the moment that it's sent SIGTERM. A report during the grace period doesn't save it.
 - Any change to the progress file is a report, and so is finding it removed. The guard never follows it as a symbolic link.
@@ -21,8 +24,12 @@ README.md gives the limits on these.
 - If an inner run ends with a link as its progress file, the outer run's silence can't be measured until that job's next run. Nor can it while the inner job's state.json can't be read.
 - After the date is set, either way, or the machine sleeps, a run's silence may be given as too short, and a stuck run noticed late, by up to that long. While its last report seems still to come, its silence can't be measured.
 - A run that was replaced or exited with an error doesn't count among the past run times.
-- Waiting launches start in no particular order, but a launch that has replaced a run goes first.
-- A waiting launch looks less often the longer it has waited, and at least every 5 seconds. In a crowd of waiters each may look less often than that, so that they don't hold up other launches.
+- A launch gets its number and makes its first decision in one step, so launches that arrive together are treated just as if they had come one by one, in the order of their numbers.
+- "#3 is ahead of it in the queue" names the first waiter that isn't passed over. A launch that's already waiting follows `--if-busy` there too, even if it joined under another option.
+- A launch that has begun a replacement never joins the queue afterward, even if it then has to wait, as for an unknown holder of the lock. It still goes first, `status` doesn't list it, and no limit counts it. One whose run was spared at the last look hasn't begun one, and keeps any place that it had.
+- A launch whose `--max-wait` has run out by its first look never joins the queue, and displaces nobody.
+- A displaced launch is in the history as abandoned from that moment, even while its guard is suspended.
+- A waiter notices within about a second that it may start, or has been displaced. For a reason to skip or replace, it looks less often the longer it has waited, and at least every 5 seconds. In a crowd of waiters each may look less often than that, so that they don't hold up other launches.
 - A process that a run starts after its SIGTERM may use the rest of the grace period, and is then killed with the run.
 - A launch that can't kill a run within 10 seconds of SIGKILL is abandoned.
 - An unknown holder of the lock is never signaled, and follows `--if-busy`. So does a process in the run's session that has no lock and that no guard saw in the run, since the session's ID may have been reused. So do that process's descendants.
