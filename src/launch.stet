@@ -4,6 +4,7 @@ import error
 import io
 import printf
 import sockets { SignalQueue }
+import system { FsError }
 import ./descriptors
 import ./diagnosis { Diagnosis }
 import ./family { Trail }
@@ -43,6 +44,8 @@ type Guard {
   number: Int,
   presence: Presence,
   arrived: MonotonicTime,
+  // The turn in which it arrived, until its first decision. So no later launch decides before it.
+  first_turn: Turn?,
   // What it has waited for so far. Each is in its story once.
   waited_for: List<(Int, Diagnosis)?> = [],
 }
@@ -62,13 +65,16 @@ pub fn run(request: Request) -> u8 {
   claim before replace.begin(_, _, _, policy) { policy == request.policy }
 
   descriptors.make_room() catch e {
-    Guard.arrive(request).record_failure("{e}")
+    var guard = Guard.arrive(request)
+    guard.record_failure("{e}")
     fail e
   }
 
+  // A search of PATH may be slow, so it's made before the turn.
+  why_not_runnable = job.why_not_runnable(request.command)
   sockets.receive_signals([:term, :int, :hup, :quit], signals => {
     var guard = Guard.arrive(request)
-    guard.carry_out(signals) catch e {
+    guard.carry_out(why_not_runnable, signals) catch e {
       guard.record_failure("{e}")
       fail e
     }
@@ -86,8 +92,10 @@ fn Guard.arrive(request: Request) -> Guard {
   number = turn.ledger.arrive(Clock.now(), request.command)
   presence = turn.show_presence(number)
   turn.commit()
-  Guard { request, number, presence, arrived: Clock.monotonic() }
+  Guard { request, number, presence, arrived: Clock.monotonic(), first_turn: turn }
 }
+
+fn Guard.take_turn(edit self) -> Turn { @first_turn.take() else store.take_turn(@request.place) }
 
 // How one look at the job came out.
 type Attempt =
@@ -96,8 +104,8 @@ type Attempt =
   | replacing(Condemned)
   | turned_away(Closing, why: Text)
 
-fn Guard.carry_out(edit self, signals: SignalQueue) -> u8 {
-  if job.why_not_runnable(@request.command) is some(cause) {
+fn Guard.carry_out(edit self, why_not_runnable: FsError?, signals: SignalQueue) -> u8 {
+  if why_not_runnable is some(cause) {
     @give_up(:cut_short, "can't run {@request.command[0]}: {cause}")
     return job.exit_code_for(cause)
   }
@@ -117,8 +125,8 @@ fn Guard.carry_out(edit self, signals: SignalQueue) -> u8 {
         if not @finish_replacing(condemned) { return not_run_code }
         pause = 0s
       }
-      :turned_away(closing, why) => {
-        @give_up(closing, why)
+      :turned_away(_, why) => {
+        @tell(why)
         return not_run_code
       }
     }
@@ -146,27 +154,40 @@ fn Guard.attempt(edit self) -> Attempt {
   // A launch is skipped only if its policy has just said so.
   claim if succeeds and result is :turned_away(:skipped, _) { last Policy.decide returned :skip }
 
-  var turn = store.take_turn(@request.place)
+  var turn = @take_turn()
   if not turn.ledger.open.has(@number) { fail error.other("the launch is no longer on record") }
-  began = Clock.monotonic()
-  found = match take holder.examine(@request.place, turn, @number) {
-    :free(lock) => return :started(@start(edit turn, lock))
-    :busy(busy) => busy
+  attempt = @look(edit turn)
+  if attempt is :turned_away(closing, why) {
+    turn.ledger.close(@number, closing, why)
+    turn.commit()
   }
 
-  pause = fair_pause(turn.ledger, Clock.monotonic() - began)
-  match @request.policy.decide(found.facts()) {
-    :skip => :turned_away(:skipped, "skipped, as {wording.describe(found)}")
-    :wait => @wait_for(edit turn, found, pause)
-    :replace => match replace.begin(@request.place, edit turn, @number, @request.policy) {
-      some(condemned) => :replacing(condemned)
-      none => :must_wait(0s)
+  attempt
+}
+
+fn Guard.look(edit self, edit turn: Turn) -> Attempt {
+  loop {
+    began = Clock.monotonic()
+    found = match take holder.examine(@request.place, turn, @number) {
+      :free(lock) => return :started(@start(edit turn, lock))
+      :busy(busy) => busy
+    }
+
+    pause = fair_pause(turn.ledger, Clock.monotonic() - began)
+    match @request.policy.decide(found.facts()) {
+      :skip => return :turned_away(:skipped, "skipped, as {wording.describe(found)}")
+      :wait => return @wait_for(edit turn, found, pause)
+      // If the run is spared, the launch has yet to decide, and so looks again.
+      :replace => if replace.begin(@request.place, edit turn, @number, @request.policy)
+          is some(condemned) {
+        return :replacing(condemned)
+      }
     }
   }
 }
 
 // Returns whether the run has gone. This takes no turn while it waits, so others can still arrive.
-fn Guard.finish_replacing(self, condemned: Condemned) -> Bool {
+fn Guard.finish_replacing(edit self, condemned: Condemned) -> Bool {
   old_run = "#{condemned.evidence.launch}"
   step = match condemned.finish(@request.limits.grace) {
     :stopped => "{old_run} stopped at SIGTERM"
@@ -286,13 +307,13 @@ fn Guard.supervise(self, running: Job, signals: SignalQueue) -> u8 {
   exit.code()
 }
 
-fn Guard.give_up(self, closing: Closing, step: Str) {
+fn Guard.give_up(edit self, closing: Closing, step: Str) {
   @close(closing, step)
   @tell(step)
 }
 
 // If this can't be saved either, the next turn finds that the guard is gone, and closes the launch.
-fn Guard.record_failure(self, problem: Str) {
+fn Guard.record_failure(edit self, problem: Str) {
   @close(:cut_short, "its guard failed: {problem}") catch _ {}
 }
 
@@ -302,8 +323,8 @@ fn Guard.note(self, step: Str) {
   turn.commit()
 }
 
-fn Guard.close(self, closing: Closing, step: Str) {
-  var turn = store.take_turn(@request.place)
+fn Guard.close(edit self, closing: Closing, step: Str) {
+  var turn = @take_turn()
   turn.ledger.close(@number, closing, step)
   turn.commit()
 }

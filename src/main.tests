@@ -317,6 +317,17 @@ test "waiting launches run one at a time" with scenarios {
   })
 }
 
+test "of launches that arrive together, the one with the first number runs" with scenarios {
+  set_time_limit(300s)
+  with_machine(() => {
+    simulate(only: [], () => {
+      _ = tasks.map_index(3, _ => run_command("run nightly -- work 600 0"))
+    })
+
+    expect outcomes() == "#1 run, #2 skipped, #3 skipped"
+  })
+}
+
 test "a launch that has waited for hours still starts within 5 seconds" with scenarios {
   with_machine(() => {
     first = start_command("run nightly -- work 7200 0")
