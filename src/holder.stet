@@ -5,31 +5,46 @@ import ./family { Family, Trail }
 import ./folder { JobFolder, JobLock }
 import ./nesting
 import ./progress { Report }
+import ./queue
 import ./store { Turn }
 import ./timing { Stamp }
 
 // What's left of the latest run. `message` is from its last report.
 pub data Evidence { launch: Int, job_pid: Int, family: Family, facts: Facts, message: Text }
 
-// A stranger holds the lock, but is no process of the latest run that this guard can see.
-pub type Holder = stranger | run(Evidence)
+// A stranger holds the lock, but is no process of the latest run that this guard can see. A waiter
+// is in the way only if nothing else is.
+pub type Holder = stranger | run(Evidence) | waiter(launch: Int)
 
 pub fn Holder.facts(self) -> Facts? {
   if self is :run(evidence) { evidence.facts } else { none }
 }
 
-// Stays the same for as long as the same run is in the way for the same reason.
-pub fn Holder.situation(self) -> (Int, Diagnosis)? {
-  if self is :run(evidence) { (evidence.launch, evidence.facts.diagnosis()) } else { none }
+// Stays the same for as long as the same launch is in the way for the same reason.
+pub type Situation = stranger | run(launch: Int, Diagnosis) | waiter(launch: Int)
+
+pub fn Holder.situation(self) -> Situation {
+  match self {
+    :stranger => :stranger
+    :run(evidence) => :run(evidence.launch, evidence.facts.diagnosis())
+    :waiter(launch) => :waiter(launch)
+  }
 }
 
 pub type Finding = free(JobLock) | busy(Holder)
 
 // The job is free only if the latest run has gone, as well as its lock. `asker` is the launch that
-// wants to know, if any.
+// wants to know, if any. It also has to be that launch's turn.
 pub fn examine(place: JobFolder, turn: Turn, asker: Int?) -> Finding {
   if look_at_latest_run(place, turn, asker) is some(evidence) { return :busy(:run(evidence)) }
-  if place.try_lock() is some(lock) { :free(take lock) } else { :busy(:stranger) }
+  lock = place.try_lock() else return :busy(:stranger)
+  if asker is some(number)
+      and not turn.is_replacer(number)
+      and queue.first_ahead(turn.ledger, number) is some(first) {
+    return :busy(:waiter(first))
+  }
+
+  :free(lock)
 }
 
 // Returns none if nothing is left of it.

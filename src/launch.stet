@@ -6,14 +6,14 @@ import printf
 import sockets { SignalQueue }
 import system { FsError }
 import ./descriptors
-import ./diagnosis { Diagnosis }
 import ./family { Trail }
 import ./folder { JobFolder, JobLock }
-import ./holder { Holder }
+import ./holder { Holder, Situation }
 import ./job { Job }
 import ./ledger { Closing, Ending, Ledger }
 import ./nesting { OuterRun }
 import ./policy { Policy }
+import ./queue
 import ./replace { Condemned }
 import ./store { Presence, Run, Turn }
 import ./timing { PastRuns }
@@ -47,7 +47,7 @@ type Guard {
   // The turn in which it arrived, until its first decision. So no later launch decides before it.
   first_turn: Turn?,
   // What it has waited for so far. Each is in its story once.
-  waited_for: List<(Int, Diagnosis)?> = [],
+  waited_for: List<Situation> = [],
 }
 
 // Returns the guard's exit code.
@@ -210,7 +210,9 @@ fn Guard.wait_for(edit self, edit turn: Turn, found: Holder, pause: Duration) ->
     return :turned_away(:cut_short, why)
   }
 
-  if not @waited_for.has(found.situation()) {
+  is_joining = not turn.ledger.is_waiting(@number) and not turn.is_replacer(@number)
+  if is_joining { queue.join(edit turn.ledger, @number) }
+  if is_joining or not @waited_for.has(found.situation()) {
     @waited_for.push(found.situation())
     turn.ledger.note(@number, "waited, as {wording.describe(found)}")
     turn.commit()

@@ -2,14 +2,20 @@
 // the history.
 import json { Json }
 import time
+import ./processes { ProcessId }
 
 pub type Outcome = run | skipped | abandoned
+
+// A launch's place in the queue. `since` is when it joined, by the steady clock.
+pub data Waiter { guard: ProcessId, since: time.Milliseconds }
+pub Waiter is Json { since as "since_ms" }
 
 // `story` explains what happened to the launch, a step at a time.
 pub data Launch {
   number: Int,
   arrived: Moment,
   command: List<Text>,
+  waiter: Waiter? = none,
   started: Moment? = none,
   replaced_by: Int? = none,
   story: List<Text> = [],
@@ -74,6 +80,20 @@ pub fn Ledger.note(edit self, number: Int, step: Str) {
   if edit @open.get(number) is some(launch) { launch.story.push(step) }
 }
 
+// The launches that are waiting, in the order of their numbers.
+pub fn Ledger.queue(self) -> List<(Int, Waiter)> {
+  @open.filter_map((number, launch) => (number, try launch.waiter)).sorted_by(place => place.0)
+}
+
+pub fn Ledger.is_waiting(self, number: Int) -> Bool { @open.get(number)?.waiter is not none }
+
+pub fn Ledger.join_queue(edit self, number: Int, waiter: Waiter) {
+  claim every other: Int { @mentions(other) == (old self).mentions(other) }
+
+  edit launch = @open.get(number) else panic("the launch is open")
+  launch.waiter = waiter
+}
+
 pub fn Ledger.start(edit self, number: Int, now: Moment) {
   require @open.has(number)
   claim @open.get(number) is some(launch) and launch.started == now
@@ -81,12 +101,15 @@ pub fn Ledger.start(edit self, number: Int, now: Moment) {
 
   edit launch = @open.get(number) else panic("the launch is open")
   launch.started = now
+  launch.waiter = none
 }
 
+// The newcomer leaves the queue, since it goes first from now on.
 pub fn Ledger.mark_replaced(edit self, number: Int, newcomer: Int) {
   claim every other: Int { @mentions(other) == (old self).mentions(other) }
 
   if edit @open.get(number) is some(launch) { launch.replaced_by = newcomer }
+  if edit @open.get(newcomer) is some(launch) { launch.waiter = none }
   @note(number, "was told to stop by #{newcomer}")
 }
 

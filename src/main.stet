@@ -16,6 +16,7 @@ import ./launch
 import ./policy { Policy }
 import ./replace
 import ./store
+import ./timing
 import ./wording
 
 // Only a replacement signals another guard's job, and only by a process's ID and start time.
@@ -31,7 +32,7 @@ data Options {
 type Action =
   // launch a job, whose command follows --
   | run(name: Name, command: job.Words, Policy, launch.Limits)
-  | status(name: Name)                    // say what a launch would find now
+  | status(name: Name)                    // say what a launch would find now, and who is waiting
   | history(name: Name, history.View)     // explain each launch of a job
   | gate(name: Name, command: job.Words)  // only for jobguard's own use
 
@@ -54,12 +55,21 @@ fn known_job(top: Path, name: Name) -> JobFolder {
   place
 }
 
+// A line for what's in the way, and one for each waiter.
 fn describe_now(place: JobFolder) -> Text {
   turn = store.take_turn(place)
-  match holder.examine(place, turn, none) {
+  var text = match holder.examine(place, turn, none) {
     :free(_) => "idle"
-    :busy(found) => wording.describe(found)
+    :busy(found) => printf.replace_control_chars(wording.describe(found))
   }
+
+  now = timing.now().steady
+  for (number, waiter) in turn.ledger.queue() {
+    waited = wording.duration(now - waiter.since)
+    text.add("\n#{number} is waiting: pid {waiter.guard.pid} has waited for {waited}")
+  }
+
+  text
 }
 
 fn perform(options: Options) -> u8 {
@@ -69,7 +79,7 @@ fn perform(options: Options) -> u8 {
       launch.run(launch.Request { place: JobFolder(top, name), command, policy, limits })
     :gate(name, command) => gate.pass(JobFolder(top, name), command)
     :status(name) => {
-      Console.print(printf.replace_control_chars(describe_now(known_job(top, name))))
+      Console.print(describe_now(known_job(top, name)))
       0
     }
     :history(name, view) => {

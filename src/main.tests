@@ -328,6 +328,99 @@ test "of launches that arrive together, the one with the first number runs" with
   })
 }
 
+// Starts a launch, and lets it make its first decision.
+fn launch_with(options: Str, seconds: Int = 0) -> scenarios.HostProcess {
+  guard = start_command("run nightly {options} -- work {seconds} 0")
+  wait(1s)
+  guard
+}
+
+fn saved_entries() -> List<Entry> {
+  printed = run_command("history nightly --json").stdout
+  printed.lines().map(line => json.decode<Entry>(line) catch e { panic("{e}") })
+}
+
+// The numbers of the launches that have run, in the order that they started.
+fn run_order() -> List<Int> {
+  saved_entries().filter_map(entry => (try entry.started, entry.number)).sorted().map(it => it.1)
+}
+
+// The numbers of the waiters that `status` lists.
+fn queued() -> List<Int> {
+  status().lines()[1..].map(line => line[1..].cut(' ').0.to_int() else panic("it has a number"))
+}
+
+test "waiters start in the order of their numbers" with scenarios {
+  with_machine(() => {
+    _ = launch_with("", seconds: 60)
+    for _ in 0..6 { _ = launch_with("--if-busy wait", seconds: 1) }
+    expect queued() == [2, 3, 4, 5, 6, 7]
+    wait(2m)
+    expect run_order() == [1, 2, 3, 4, 5, 6, 7] and status() == "idle"
+  })
+}
+
+test "status says how long each waiter has waited, whatever the date does" with scenarios {
+  with_machine(() => {
+    _ = launch_with("", seconds: 600)
+    (second, third) = (launch_with("--if-busy wait"), launch_with("--if-busy wait"))
+    move_clock(24h)
+    wait(2m + 3500ms)
+    expect status().starts_with("#1 is going: ")
+      and status().lines()[1..] == [
+        "#2 is waiting: pid {pid_of(second)} has waited for 2m 5s",
+        "#3 is waiting: pid {pid_of(third)} has waited for 2m 4s",
+      ]
+  })
+}
+
+// Suspends a guard between its turns. README.md gives the limit on one that's suspended during one.
+fn stop_between_turns(guard: scenarios.HostProcess) {
+  loop {
+    guard.signal(:stop)
+    if start_command("history nightly").wait_for_exit(500ms) == 0 { return }
+    guard.signal(:cont)
+    wait(30ms)
+  }
+}
+
+test "a launch that finds the job free, but others waiting, follows --if-busy" with scenarios {
+  with_machine(() => {
+    first = launch_with("", seconds: 60)
+    waiters = List.filled_by(2, _ => launch_with("--if-busy wait"))
+
+    // This machine's /proc doesn't show that they're suspended.
+    for waiter in waiters { stop_between_turns(waiter) }
+    expect first.wait_for_exit(1m) == 0 and status().starts_with("idle\n#2 is waiting: ")
+    expect run_command("run nightly --if-slow wait --if-stuck replace -- work 0 0")
+      == CommandResult {
+        exit_code: 75,
+        stderr: "jobguard: nightly #4: skipped, as #2 is ahead of it in the queue\n",
+      }
+
+    _ = launch_with("--if-busy wait")
+    wait(1m)
+    expect story(5) == ["waited, as #2 is ahead of it in the queue"]
+    for waiter in waiters { waiter.signal(:cont) }
+    wait(1m)
+    expect run_order() == [1, 2, 3, 5]
+  })
+}
+
+test "a waiter may give up or replace from any place, and a replacer goes first" with scenarios {
+  with_machine(() => {
+    _ = launch_with("--silence 5m", seconds: 9000)
+    for options in ["", "--max-wait 1m", "--if-stuck replace", ""] {
+      _ = launch_with("--if-busy wait {options}")
+    }
+
+    wait(2m)
+    expect queued() == [2, 4, 5]
+    wait(4m)
+    expect run_order() == [1, 4, 2, 5]
+  })
+}
+
 test "a launch that has waited for hours still starts within 5 seconds" with scenarios {
   with_machine(() => {
     first = start_command("run nightly -- work 7200 0")
@@ -389,8 +482,10 @@ test "a launch waits for a healthy run, and is skipped once that is stuck" with 
   with_machine(() => {
     _ = start_command("run nightly --silence 5m -- work 9000 0")
     wait(1s)
+    waiters_ahead = each(0, 1)
+    for _ in 0..waiters_ahead { _ = launch_with("--if-busy wait") }
     expect run_command("run nightly --if-busy wait --if-stuck skip -- work 0 0").exit_code == 75
-    [first, second] = story(2) else panic("two steps")
+    [first, second] = story(2 + waiters_ahead) else panic("two steps")
     expect first.starts_with("waited, as #1 is going")
       and second.starts_with("skipped, as #1 is stuck")
   })
@@ -450,6 +545,34 @@ test "a stuck run is replaced, and both stories say so" with scenarios {
   })
 }
 
+// Gives the first job a child that no signal reaches.
+fn block_a_child() {
+  first =
+    main_host().run_function(() => processes.identify(Jobs.pids()[0]) catch e { panic("{e}") })
+  Jobs.set_blocked(Sighting {
+    id: ProcessId { pid: 77, start: first.start },
+    name: "cp",
+    parent: first.pid,
+    session: first.pid,
+  })
+}
+
+test "a waiter leaves the queue as it begins a replacement" with scenarios {
+  with_machine(() => {
+    _ = launch_with("--silence 5m", seconds: 9000)
+    _ = launch_with("--if-busy wait")
+    _ = launch_with("--if-busy wait --if-stuck replace")
+    expect queued() == [2, 3]
+
+    block_a_child()
+    wait(5m + 5s)
+    expect status().starts_with("another launch is replacing #1") and queued() == [2]
+    Jobs.set_blocked(none)
+    wait(1m)
+    expect run_order() == [1, 3, 2]
+  })
+}
+
 test "a replaced run sets no pace, even if it exits with 0" with scenarios {
   with_machine(() => {
     first = start_command("run nightly --silence 5m -- tidy 9000 0")
@@ -465,14 +588,7 @@ test "a launch that can't kill all of a run is abandoned, and starts nothing" wi
   with_machine(() => {
     _ = start_command("run nightly --silence 5m -- work 9000 0")
     wait(6m)
-    first =
-      main_host().run_function(() => processes.identify(Jobs.pids()[0]) catch e { panic("{e}") })
-    Jobs.set_blocked(Sighting {
-      id: ProcessId { pid: 77, start: first.start },
-      name: "cp",
-      parent: first.pid,
-      session: first.pid,
-    })
+    block_a_child()
 
     // It spends 1s on the pause, 10s on the grace period and 10s on SIGKILL.
     second = start_command(replacing)
@@ -524,8 +640,7 @@ test "a command that can't be run replaces nothing" with scenarios {
 fn expect_all_accounted_for(codes: [Int]) {
   wait(3h)
   expect run_command("run nightly -- work 0 0").exit_code == 0
-  lines = run_command("history nightly --json").stdout.lines().map(line => copy line)
-  entries = lines.map(line => json.decode<Entry>(line) catch e { panic("{e}") })
+  entries = saved_entries()
   expect entries.map(entry => entry.number) == List.filled_by(entries.size, at => at + 1)
 
   // Only a guard that failed or died may be missing, having never recorded its arrival.

@@ -26,7 +26,7 @@ pub Policy is cli.Cli {
   if_leftover as "--if-leftover ACTION"
 }
 
-// `facts` is none if a stranger holds the lock.
+// `facts` is none if a stranger holds the lock, or an earlier launch is waiting for a free job.
 pub fn Policy.decide(self, facts: Facts?) -> Action {
   // A run that has reported within its allowed silence is never replaced, nor one with no limit,
   // nor one whose silence can't be measured.

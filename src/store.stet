@@ -52,6 +52,8 @@ pub type Turn {
   pub outer_runs: List<OuterRun>,
 }
 
+pub fn Turn.is_replacer(self, number: Int) -> Bool { @latest_run?.replacer == number }
+
 // Waits for a turn, and closes the launches whose guards have died.
 pub fn take_turn(place: JobFolder) -> Turn {
   lock = io.lock("{place.path()}/")

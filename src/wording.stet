@@ -4,7 +4,14 @@ import ./holder { Evidence, Holder }
 import ./processes { Sighting }
 
 pub fn describe(found: Holder) -> Text {
-  :run(evidence) = found else return "an unknown process holds the lock"
+  match found {
+    :stranger => "an unknown process holds the lock"
+    :run(evidence) => describe_run(evidence)
+    :waiter(launch) => "#{launch} is ahead of it in the queue"
+  }
+}
+
+fn describe_run(evidence: Evidence) -> Text {
   Evidence { launch, family, facts, .. } = evidence
   pace = "pid {evidence.job_pid} has run for {duration(facts.elapsed)}"
     + match facts.longest_past_run {

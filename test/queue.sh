@@ -1,0 +1,50 @@
+#!/bin/sh
+# Waiting launches start in order.
+set -eu
+. "$(dirname "$0")/helpers.sh"
+
+# Launches #1 of a new job, which runs until `release $job`. Its guard is $first.
+begin() {
+  job=$1
+  shift
+  : > ran
+  "$PROGRAM" run "$job" "$@" -- ./hold "$job" &
+  first=$!
+  started "$job"
+}
+
+# Launches the given number, and returns once it's in the queue. Its guard is $!.
+join() {
+  number=$1
+  shift
+  "$PROGRAM" run "$job" --if-busy wait "$@" -- sh -c "echo $number >> ran" 2> "said$number" &
+  eventually status_has "$job" "#$number is waiting"
+}
+
+expect_ran() { [ "$(paste -sd" " ran)" = "$1" ] || fail "expected $1 to run, but got: $(cat ran)"; }
+
+# Checks the first word of each line of the status, as in "#1 #3 #4".
+expect_status() {
+  expect_exit 0 "$PROGRAM" status "$job"
+  [ "$(cut -d' ' -f1 out | paste -sd" ")" = "$1" ] || fail "expected $1 in the status, but got: $(cat out)"
+}
+
+echo "waiters are listed, and start, in the order of their numbers"
+begin order
+for n in 2 3 4 5 6 7; do join $n; done
+expect_status "#1 #2 #3 #4 #5 #6 #7"
+grep -q "^#7 is waiting: pid $! has waited for [0-9.]*m\?s$" out
+release order
+wait
+expect_ran "2 3 4 5 6 7"
+expect_status idle
+
+echo "a launch that comes just as the job is free goes to the back"
+begin late
+for n in 2 3 4; do join $n; done
+sleep 2
+touch late.end
+wait $first
+"$PROGRAM" run late --if-busy wait -- sh -c 'echo 5 >> ran'
+wait
+expect_ran "2 3 4 5"
