@@ -14,6 +14,7 @@ import ./holder
 import ./job
 import ./launch
 import ./policy { Policy }
+import ./queue
 import ./replace
 import ./store
 import ./timing
@@ -67,6 +68,7 @@ fn describe_now(place: JobFolder) -> Text {
   for (number, waiter) in turn.ledger.queue() {
     waited = wording.duration(now - waiter.since)
     text.add("\n#{number} is waiting: pid {waiter.guard.pid} has waited for {waited}")
+    if queue.is_suspended(waiter) { text.add(" (suspended)") }
   }
 
   text

@@ -407,6 +407,48 @@ test "a launch that finds the job free, but others waiting, follows --if-busy" w
   })
 }
 
+// Shows a process in /proc, in a state such as S or T.
+fn show_state(pid: Int, state: Str) {
+  id = main_host().run_function(() => processes.identify(pid) catch e { panic("{e}") })
+  write_file("/proc/{pid}/stat", "{pid} (sh) {state} 1 {pid} {pid}{" 1".repeat(15)} {id.start}\n")
+}
+
+fn suspend(guard: scenarios.HostProcess) {
+  stop_between_turns(guard)
+  show_state(pid_of(guard), "T")
+}
+
+fn resume(guard: scenarios.HostProcess) {
+  remove_file("/proc/{pid_of(guard)}/stat")
+  guard.signal(:cont)
+}
+
+test "a suspended waiter is passed over until it resumes, and keeps its place" with scenarios {
+  with_machine(() => {
+    _ = launch_with("", seconds: 60)
+    waiters = List.filled_by(3, _ => launch_with("--if-busy wait", seconds: 60))
+    suspend(waiters[0])
+    expect status().lines().map(line => line.ends_with("s (suspended)"))
+      == [false, true, false, false]
+    wait(90s)
+    expect status().starts_with("#3 is going") and queued() == [2, 4]
+    resume(waiters[0])
+    wait(5m)
+    expect run_order() == [1, 3, 2, 4]
+  })
+}
+
+test "the launch that's said to be ahead is the first that isn't passed over" with scenarios {
+  with_machine(() => {
+    first = launch_with("", seconds: 60)
+    waiters = List.filled_by(3, _ => launch_with("--if-busy wait"))
+    for waiter in waiters { stop_between_turns(waiter) }
+    show_state(pid_of(waiters[0]), "T")
+    expect first.wait_for_exit(1m) == 0
+    expect run_command("run nightly -- work 0 0").stderr.contains("#3 is ahead of it in the queue")
+  })
+}
+
 test "a waiter may give up or replace from any place, and a replacer goes first" with scenarios {
   with_machine(() => {
     _ = launch_with("--silence 5m", seconds: 9000)

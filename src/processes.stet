@@ -18,7 +18,8 @@ pub fn ProcessId.is_older(self, other: ProcessId) -> Bool {
   if (@pid - other.pid).abs() < widest_pid_gap { @pid < other.pid } else { @pid > other.pid }
 }
 
-pub type State = active | paused | exited
+// A process that's traced has been stopped by a debugger, or for a moment by strace.
+pub type State = active | paused | traced | exited
 
 pub data Sighting {
   id: ProcessId,
@@ -41,6 +42,12 @@ pub fn boot_id() -> Text { io.read_text("/proc/sys/kernel/random/boot_id").trim(
 pub fn identify(pid: Int) -> ProcessId {
   :ok(info) = Machine.process(pid) else fail error.other("process {pid} can't be found")
   ProcessId { pid, start: info.start_time else fail error.other("process {pid} has no start time") }
+}
+
+// Returns none if the process has gone or is out of sight, as it is in another container.
+pub fn state_of(id: ProcessId) -> State? {
+  sighting = try read_stat(id.pid)
+  if sighting.id == id { sighting.state } else { none }
 }
 
 // The variables that a process was started with, each as NAME=VALUE.
@@ -147,7 +154,8 @@ fn parse_stat(stat: Str) -> Sighting? {
   threads = try fields[17].to_int()
   state: State = match fields[0] {
     "Z" | "X" if threads <= 1 => :exited
-    "T" | "t" => :paused
+    "T" => :paused
+    "t" => :traced
     else => :active
   }
 

@@ -21,6 +21,16 @@ test "a zombie has exited only if all its threads have" {
   expect parse_stat(stat_line(42, "sh", "T"))?.state == :paused
 }
 
+test "a process's state isn't taken from another that has its pid"
+    with Fs, Disk, FileInfo, FileControl = FakeDisk.new() {
+  Fs.files["/proc/42/stat"] = stat_line(42, "jobguard", "T").into_bytes()
+  Fs.files["/proc/43/stat"] = stat_line(43, "jobguard", "t").into_bytes()
+  expect state_of(ProcessId { pid: 42, start: 500 }) == :paused
+  expect state_of(ProcessId { pid: 43, start: 500 }) == :traced
+  expect state_of(ProcessId { pid: 42, start: 499 }) is none
+  expect state_of(ProcessId { pid: 44, start: 500 }) is none
+}
+
 test "only the run's own hold on the lock counts" {
   mark = LockMark { inode: 77, offset: 123 }
   expect shows_lock(fd_info(123, 77), mark)

@@ -4,9 +4,15 @@ import ./ledger { Ledger, Waiter }
 import ./processes
 import ./timing
 
+pub fn is_suspended(waiter: Waiter) -> Bool { processes.state_of(waiter.guard) == :paused }
+
 // Returns the first launch that this one has to let go before it.
 pub fn first_ahead(ledger: Ledger, number: Int) -> Int? {
-  ledger.queue().map(place => place.0).first_where(other => other < number)
+  for (other, waiter) in ledger.queue() {
+    if other < number and not is_suspended(waiter) { return other }
+  }
+
+  none
 }
 
 // Puts this guard's launch in the queue.
