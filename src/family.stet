@@ -43,6 +43,14 @@ pub fn Trail.survey(self) -> Family {
   @pick(processes.list(@job.start, @mark))
 }
 
+// Says if a process that a survey found is plainly still the run's, with no look at any other.
+pub fn Trail.still_has(self, id: ProcessId) -> Bool {
+  processes.look_at(id.pid, @job.start, @mark) is some(process)
+    and process.id == id
+    and process.state is not :exited
+    and (@is_known(process) or process.session == @job.pid)
+}
+
 fn Trail.pick(self, sightings: [Sighting]) -> Family {
   // No process that's older than the job is ever taken for part of it.
   claim every member in result.members { sightings.has(member) and member.id.start >= @job.start }

@@ -98,3 +98,20 @@ test "after a reboot, a process with the job's pid and start time is a stranger"
   expect trail.survey().is_empty() == (boot == "b")
   expect ProcessTable.read.calls.size == if boot == "a" { 1 } else { 0 }
 }
+
+test "a process is no longer counted on once it has exited, left as a daemon or lost its pid"
+    with Fs, Disk, FileInfo, FileControl = FakeDisk.new() {
+  for (pid, state, session, start, is_still_there) in [
+    (100, "S", 100, 500, true),
+    (101, "T", 100, 600, true),
+    (102, "Z", 100, 600, false),
+    (103, "S", 103, 600, false),
+    (104, "S", 100, 700, false),
+  ] {
+    stat = "{pid} (sh) {state} 1 {pid} {session}{" 1".repeat(15)} {start}"
+    Fs.files["/proc/{pid}/stat"] = stat.into_bytes()
+    expect trail.still_has(ProcessId { pid, start: min(start, 600) }) == is_still_there
+  }
+
+  expect not trail.still_has(ProcessId { pid: 105, start: 600 })
+}

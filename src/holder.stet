@@ -4,6 +4,7 @@ import ./diagnosis { Diagnosis, Facts, Silence }
 import ./family { Family, Trail }
 import ./folder { JobFolder, JobLock }
 import ./nesting
+import ./processes { Sighting }
 import ./progress { Report }
 import ./queue
 import ./store { Turn }
@@ -18,6 +19,10 @@ pub type Holder = stranger | run(Evidence) | waiter(launch: Int)
 
 pub fn Holder.facts(self) -> Facts? {
   if self is :run(evidence) { evidence.facts } else { none }
+}
+
+pub fn Holder.processes(self) -> List<Sighting> {
+  if self is :run(evidence) { evidence.family.all() } else { [] }
 }
 
 // Stays the same for as long as the same launch is in the way for the same reason.

@@ -5,6 +5,7 @@ import io
 import printf
 import sockets { SignalQueue }
 import system { FsError }
+import unix { SignalKind }
 import ./descriptors
 import ./family { Trail }
 import ./folder { JobFolder, JobLock }
@@ -13,7 +14,7 @@ import ./job { Job }
 import ./ledger { Closing, Ending, Ledger }
 import ./nesting { OuterRun }
 import ./policy { Policy }
-import ./queue
+import ./queue { Blockers }
 import ./replace { Condemned }
 import ./store { Presence, Run, Turn }
 import ./timing { PastRuns }
@@ -100,7 +101,7 @@ fn Guard.take_turn(edit self) -> Turn { @first_turn.take() else store.take_turn(
 // How one look at the job came out.
 type Attempt =
   | started(Job)
-  | must_wait(at_least: Duration)
+  | must_wait(Pause)
   | replacing(Condemned)
   | turned_away(Closing, why: Text)
 
@@ -110,9 +111,9 @@ fn Guard.carry_out(edit self, why_not_runnable: FsError?, signals: SignalQueue) 
     return job.exit_code_for(cause)
   }
 
-  var pause = 0s
+  var received = signals.next(wait: 0s)
   loop {
-    if signals.next(wait: pause) is some(signal) {
+    if received is some(signal) {
       @give_up(:cut_short, "was interrupted by signal {signal.number} before starting the job")
       Signals.exit_with_signal(signal)
       return signal.exit_code()
@@ -120,10 +121,10 @@ fn Guard.carry_out(edit self, why_not_runnable: FsError?, signals: SignalQueue) 
 
     match @attempt() {
       :started(running) => return @supervise(running, signals)
-      :must_wait(at_least) => pause = @next_pause(at_least)
+      :must_wait(pause) => received = @rest(pause, signals)
       :replacing(condemned) => {
         if not @finish_replacing(condemned) { return not_run_code }
-        pause = 0s
+        received = signals.next(wait: 0s)
       }
       :turned_away(_, why) => {
         @tell(why)
@@ -135,7 +136,26 @@ fn Guard.carry_out(edit self, why_not_runnable: FsError?, signals: SignalQueue) 
 
 fn Guard.waited(self) -> Duration { Clock.monotonic() - @arrived }
 
+// The time until the next look. It's `length`, or as little as `shortest` if the way seems clear.
+data Pause { length: Duration, shortest: Duration, blockers: Blockers }
+
 const longest_pause = 5s
+const check_interval = 250ms
+
+// Returns a signal if one ends the pause.
+fn Guard.rest(self, pause: Pause, signals: SignalQueue) -> SignalKind? {
+  began = Clock.monotonic()
+  var rested = 0s
+  loop {
+    if signals.next(wait: min(pause.length - rested, check_interval)) is some(signal) {
+      return signal
+    }
+
+    rested = Clock.monotonic() - began
+    if rested >= pause.length { return none }
+    if rested >= pause.shortest and not pause.blockers.any_remains(@presence) { return none }
+  }
+}
 
 // Each look reads all of /proc, so a long wait looks less often.
 fn Guard.next_pause(self, at_least: Duration) -> Duration {
@@ -173,10 +193,9 @@ fn Guard.look(edit self, edit turn: Turn) -> Attempt {
       :busy(busy) => busy
     }
 
-    pause = fair_pause(turn.ledger, Clock.monotonic() - began)
     match @request.policy.decide(found.facts()) {
       :skip => return :turned_away(:skipped, "skipped, as {wording.describe(found)}")
-      :wait => return @wait_for(edit turn, found, pause)
+      :wait => return @wait_for(edit turn, found, began)
       // If the run is spared, the launch has yet to decide, and so looks again.
       :replace => if replace.begin(@request.place, edit turn, @number, @request.policy)
           is some(condemned) {
@@ -203,7 +222,7 @@ fn Guard.finish_replacing(edit self, condemned: Condemned) -> Bool {
   true
 }
 
-fn Guard.wait_for(edit self, edit turn: Turn, found: Holder, pause: Duration) -> Attempt {
+fn Guard.wait_for(edit self, edit turn: Turn, found: Holder, began: MonotonicTime) -> Attempt {
   waited = @waited()
   if @request.limits.max_wait is some(limit) and waited >= limit {
     why = "gave up after waiting {wording.duration(waited)}, as {wording.describe(found)}"
@@ -218,7 +237,14 @@ fn Guard.wait_for(edit self, edit turn: Turn, found: Holder, pause: Duration) ->
     turn.commit()
   }
 
-  :must_wait(pause)
+  // Some holders, such as a stranger, can only be checked on by looking. The first waiter then
+  // looks as often as it can without keeping others from their turns.
+  look = Clock.monotonic() - began
+  :must_wait(Pause {
+    length: @next_pause(fair_pause(turn.ledger, look)),
+    shortest: min(look * 5, check_interval * 2),
+    blockers: Blockers(turn, @number, found.processes()),
+  })
 }
 
 fn Guard.start(self, edit turn: Turn, take lock: JobLock) -> Job {

@@ -463,19 +463,51 @@ test "a waiter may give up or replace from any place, and a replacer goes first"
   })
 }
 
-test "a launch that has waited for hours still starts within 5 seconds" with scenarios {
+test "a launch that has waited for hours still starts within a second" with scenarios {
   with_machine(() => {
     first = start_command("run nightly -- work 7200 0")
     wait(1s * each(1, 2, 4))
+    show_state(Jobs.pids()[0], "S")
     second = start_command("run nightly --if-busy wait -- work 0 0")
-    expect first.wait_for_exit(3h) == 0 and second.wait_for_exit(5500ms) == 0
+    expect first.wait_for_exit(3h) == 0
+    remove_file("/proc/{Jobs.pids()[0]}/stat")
+    expect second.wait_for_exit(1s) == 0
   })
 }
+
+test "a waiter starts within a second, whatever becomes of those ahead of it" with scenarios {
+  with_machine(() => {
+    first = launch_with("", seconds: 120)
+    ahead = List.filled_by(3, _ => launch_with("--if-busy wait"))
+    last = launch_with("--if-busy wait")
+    for waiter in ahead { stop_between_turns(waiter) }
+    expect first.wait_for_exit(2m) == 0
+    wait(1s * each(1, 3))
+
+    fate = each(Fate.all)
+    for waiter in ahead {
+      match fate {
+        :runs => waiter.signal(:cont)
+        :is_killed => waiter.signal(:kill)
+        :is_seen_suspended => show_state(pid_of(waiter), "T")
+      }
+    }
+
+    if fate is :runs {
+      for waiter in ahead { expect waiter.wait_for_exit(1s) == 0 }
+    }
+
+    expect last.wait_for_exit(1s) == 0
+  })
+}
+
+type Fate = runs | is_killed | is_seen_suspended
 
 // Starts a run of ten minutes, and launches that wait for it. Each look at the run takes a while.
 fn form_queue(size: Int, look: Duration) {
   _ = start_command("run nightly -- work 600 0")
   wait(1s)
+  show_state(Jobs.pids()[0], "S")
   Jobs.set_listing_time(look)
   for _ in 0..size {
     _ = start_command("run nightly --if-busy wait -- work 0 0")

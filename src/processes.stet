@@ -108,7 +108,7 @@ fn scan(since: Int, mark: LockMark) -> List<Sighting> {
 }
 
 // Only a process that's young enough to have inherited the lock has its descriptors searched.
-fn look_at(pid: Int, since: Int, mark: LockMark) -> Sighting? {
+pub fn look_at(pid: Int, since: Int, mark: LockMark) -> Sighting? {
   sighting = try read_stat(pid)
   if sighting.id.start < since { return sighting }
 

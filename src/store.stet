@@ -172,6 +172,16 @@ pub fn Turn.show_presence(self, number: Int) -> Presence {
   Presence { guards }
 }
 
+// Says if another launch's guard is alive. Unlike `is_present`, it takes no lock, which a guard in
+// its turn could mistake for a presence.
+pub fn Presence.sees(self, number: Int) -> Bool {
+  match Disk.is_locked(@guards.handle, number, 1) {
+    :locked => true
+    :unlocked => false
+    :failed(cause) => fail @guards.error(cause)
+  }
+}
+
 fn is_present(guards: io.File, number: Int) -> Bool {
   match Disk.lock(guards.handle, number, 1, :exclusive) {
     :done => false

@@ -86,3 +86,25 @@ eventually status_has replaced "#1 is stuck"
 expect_exit 0 "$PROGRAM" run replaced --if-busy wait --if-stuck replace -- sh -c 'echo 4 >> ran'
 wait
 expect_ran "4 2 3"
+
+now_ms() { date +%s%3N; }
+
+# Checks that less than that many milliseconds have passed since $clock.
+expect_within() { [ $(($(now_ms) - clock)) -lt "$1" ] || fail "$2 took $(($(now_ms) - clock)) ms"; }
+
+echo "a hundred launches that come together start promptly and in order, and hold up no other"
+begin hundred
+for n in $(seq 100); do
+  "$PROGRAM" run hundred --if-busy wait -- sh -c 'echo "$0 $(date +%s%3N)" >> ran' "$n" &
+done
+eventually status_has hundred "#101 is waiting"
+clock=$(now_ms)
+expect_status "$(seq -f '#%g' 101 | paste -sd' ')"
+expect_exit 75 "$PROGRAM" run hundred -- true
+expect_within 2000 "a status and a launch"
+clock=$(now_ms)
+release hundred
+wait
+awk -v last="$clock" '$2 - last > 2000 { print "a wait of", $2 - last, "ms"; exit 1 } { last = $2 }' ran
+cut -d' ' -f1 ran > really_ran
+"$PROGRAM" history hundred | awk '/^#/ && $4 == "sh" { print $NF }' | diff - really_ran
