@@ -30,12 +30,16 @@ pub type Wait = Duration where it >= 0s, "can't be negative"
 
 pub data Limits {
   silence: Silence?,  // how long this run may go without a report (default: from past runs)
-  max_wait: Wait?,    // how long to wait before abandoning this launch (default: no limit)
+  max_wait: Wait?,  // how long to wait before abandoning this launch (default: no limit)
+  max_queue: queue.Capacity?,  // don't wait if N others are waiting (default: no limit)
   grace: Wait = 10s,  // how long a replaced run has between SIGTERM and SIGKILL
 }
 
 pub Limits is cli.Cli {
-  silence as "--silence TIME", max_wait as "--max-wait TIME", grace as "--grace TIME"
+  silence as "--silence TIME"
+  max_wait as "--max-wait TIME"
+  max_queue as "--max-queue N"
+  grace as "--grace TIME"
 }
 
 pub data Request { place: JobFolder, command: job.Words, policy: Policy, limits: Limits }
@@ -224,12 +228,15 @@ fn Guard.finish_replacing(edit self, condemned: Condemned) -> Bool {
 
 fn Guard.wait_for(edit self, edit turn: Turn, found: Holder, began: MonotonicTime) -> Attempt {
   waited = @waited()
-  if @request.limits.max_wait is some(limit) and waited >= limit {
-    why = "gave up after waiting {wording.duration(waited)}, as {wording.describe(found)}"
-    return :turned_away(:cut_short, why)
+  is_out_of_time = @request.limits.max_wait is some(limit) and waited >= limit
+  is_joining = not turn.ledger.is_waiting(@number) and not turn.is_replacer(@number)
+  is_full = is_joining and queue.is_full(turn.ledger, @request.limits.max_queue)
+  if is_out_of_time or is_full {
+    when = if is_out_of_time { " after waiting {wording.duration(waited)}" } else { "" }
+    no_room = if is_full { "the queue is full and " } else { "" }
+    return :turned_away(:cut_short, "gave up{when}, as {no_room}{wording.describe(found)}")
   }
 
-  is_joining = not turn.ledger.is_waiting(@number) and not turn.is_replacer(@number)
   if is_joining { queue.join(edit turn.ledger, @number) }
   if is_joining or not @waited_for.has(found.situation()) {
     @waited_for.push(found.situation())

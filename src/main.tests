@@ -463,6 +463,44 @@ test "a waiter may give up or replace from any place, and a replacer goes first"
   })
 }
 
+test "a launch gives up if the queue is full by its own limit, as it's about to join"
+    with scenarios {
+  with_machine(() => {
+    _ = launch_with("", seconds: 60)
+    suspend(launch_with("--if-busy wait --max-queue 1"))
+    _ = launch_with("--if-busy wait --max-queue 2")
+    refused = run_command("run nightly --if-busy wait --max-queue 2 -- work 0 0")
+    why = "gave up, as the queue is full and #1 is going: "
+    expect refused.exit_code == 75 and refused.stderr.starts_with("jobguard: nightly #4: {why}")
+    expect story(4) is [step] and step.starts_with(why)
+
+    expect run_command("run nightly --max-queue 2 -- work 0 0").exit_code == 75
+    _ = launch_with("--if-busy wait")
+    wait(2m)
+    expect outcomes() == "#1 run, #2 waiting, #3 run, #4 abandoned, #5 skipped, #6 run"
+  })
+}
+
+test "a full queue stops neither a replacement nor a launch that needn't wait" with scenarios {
+  with_machine(() => {
+    _ = launch_with("--silence 1m", seconds: 600)
+    suspend(launch_with("--if-busy wait --max-queue 1"))
+    wait(2m)
+    for _ in 0..2 {
+      expect launch_with("--if-busy wait --if-stuck replace --max-queue 1").wait_for_exit(5s) == 0
+    }
+
+    expect run_order() == [1, 3, 4] and queued() == [2]
+  })
+}
+
+test "a limit on the queue has to be a whole number, 1 or more" with scenarios {
+  with_machine(() => {
+    expect run_command("run nightly --max-queue={each("0", "-1", "1.5", "")} -- work 0 0").exit_code
+      == 2
+  })
+}
+
 test "a launch that has waited for hours still starts within a second" with scenarios {
   with_machine(() => {
     first = start_command("run nightly -- work 7200 0")

@@ -6,6 +6,8 @@ import ./processes { Sighting }
 import ./store { Presence, Turn }
 import ./timing
 
+pub type Capacity = Int where it >= 1, "has to be 1 or more"
+
 pub fn is_suspended(waiter: Waiter) -> Bool { processes.state_of(waiter.guard) == :paused }
 
 // Returns the first launch that this one has to let go before it.
@@ -15,6 +17,10 @@ pub fn first_ahead(ledger: Ledger, number: Int) -> Int? {
   }
 
   none
+}
+
+pub fn is_full(ledger: Ledger, capacity: Capacity?) -> Bool {
+  capacity is some(most) and ledger.queue().size >= most
 }
 
 // Puts this guard's launch in the queue.

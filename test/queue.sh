@@ -1,5 +1,5 @@
 #!/bin/sh
-# Waiting launches start in order.
+# Waiting launches start in order, and their queue keeps to its limit.
 set -eu
 . "$(dirname "$0")/helpers.sh"
 
@@ -86,6 +86,35 @@ eventually status_has replaced "#1 is stuck"
 expect_exit 0 "$PROGRAM" run replaced --if-busy wait --if-stuck replace -- sh -c 'echo 4 >> ran'
 wait
 expect_ran "4 2 3"
+
+echo "a waiter that's killed, or gives up, leaves its place"
+begin killed
+join 2
+second=$!
+join 3
+kill -9 $second
+expect_exit 137 wait $second
+join 4 --max-queue 2
+expect_exit 75 "$PROGRAM" run killed --if-busy wait --max-wait 300ms -- true
+expect_status "#1 #3 #4"
+release killed
+wait
+expect_ran "3 4"
+expect_outcomes killed "1:run 2:abandoned 3:run 4:run 5:abandoned"
+
+echo "a full queue turns away only a launch that would wait, and that has a limit"
+begin full
+join 2 --max-queue 2
+join 3 --max-queue 2
+expect_exit 75 "$PROGRAM" run full --if-busy wait --max-queue 2 -- true
+expect_text err "the queue is full"
+expect_exit 75 "$PROGRAM" run full --max-queue 2 -- true
+join 6
+release full
+wait
+expect_ran "2 3 6"
+expect_outcomes full "1:run 2:run 3:run 4:abandoned 5:skipped 6:run"
+[ "$(grep -c "the queue is full" history)" = 1 ]
 
 now_ms() { date +%s%3N; }
 
