@@ -14,7 +14,7 @@ import ./job { Job }
 import ./ledger { Closing, Ending, Ledger }
 import ./nesting { OuterRun }
 import ./policy { Policy }
-import ./queue { Blockers }
+import ./queue { Blockers, Capacity, IfFull }
 import ./replace { Condemned }
 import ./store { Presence, Run, Turn }
 import ./timing { PastRuns }
@@ -29,16 +29,18 @@ pub type Silence = Duration
 pub type Wait = Duration where it >= 0s, "can't be negative"
 
 pub data Limits {
-  silence: Silence?,  // how long this run may go without a report (default: from past runs)
-  max_wait: Wait?,  // how long to wait before abandoning this launch (default: no limit)
-  max_queue: queue.Capacity?,  // don't wait if N others are waiting (default: no limit)
-  grace: Wait = 10s,  // how long a replaced run has between SIGTERM and SIGKILL
-}
+  silence: Silence?,     // how long this run may go without a report (default: from past runs)
+  max_wait: Wait?,       // how long to wait before abandoning this launch (default: no limit)
+  max_queue: Capacity?,  // the queue is full if N others are waiting (default: no limit)
+  if_full: IfFull?,      // what to do if the queue is full (default: give-up)
+  grace: Wait = 10s,     // how long a replaced run has between SIGTERM and SIGKILL
+} where if_full is none or max_queue is not none, "--if-full needs --max-queue"
 
 pub Limits is cli.Cli {
   silence as "--silence TIME"
   max_wait as "--max-wait TIME"
   max_queue as "--max-queue N"
+  if_full as "--if-full ACTION"
   grace as "--grace TIME"
 }
 
@@ -156,7 +158,7 @@ fn Guard.rest(self, pause: Pause, signals: SignalQueue) -> SignalKind? {
     }
 
     rested = Clock.monotonic() - began
-    if rested >= pause.length { return none }
+    if rested >= pause.length or @presence.notice(@number) is not none { return none }
     if rested >= pause.shortest and not pause.blockers.any_remains(@presence) { return none }
   }
 }
@@ -179,7 +181,12 @@ fn Guard.attempt(edit self) -> Attempt {
   claim if succeeds and result is :turned_away(:skipped, _) { last Policy.decide returned :skip }
 
   var turn = @take_turn()
-  if not turn.ledger.open.has(@number) { fail error.other("the launch is no longer on record") }
+  if not turn.ledger.open.has(@number) {
+    displacer = @presence.notice(@number) else fail error.other("the launch is no longer on record")
+    return :turned_away(:cut_short, queue.gave_place_to(displacer))
+  }
+
+  @presence.clear_notice(@number)  // Whoever left one didn't get as far as a commit.
   attempt = @look(edit turn)
   if attempt is :turned_away(closing, why) {
     turn.ledger.close(@number, closing, why)
@@ -230,14 +237,28 @@ fn Guard.wait_for(edit self, edit turn: Turn, found: Holder, began: MonotonicTim
   waited = @waited()
   is_out_of_time = @request.limits.max_wait is some(limit) and waited >= limit
   is_joining = not turn.ledger.is_waiting(@number) and not turn.is_replacer(@number)
-  is_full = is_joining and queue.is_full(turn.ledger, @request.limits.max_queue)
-  if is_out_of_time or is_full {
+  displaces = @request.limits.if_full == :displace
+  room = if is_joining {
+    queue.find_room(
+      turn.ledger.queue(),
+      @request.limits.max_queue,
+      displaces and not is_out_of_time,
+    )
+  } else {
+    []
+  }
+
+  if is_out_of_time or room is none {
     when = if is_out_of_time { " after waiting {wording.duration(waited)}" } else { "" }
-    no_room = if is_full { "the queue is full and " } else { "" }
+    no_room = if room is none { "the queue is full and " } else { "" }
     return :turned_away(:cut_short, "gave up{when}, as {no_room}{wording.describe(found)}")
   }
 
-  if is_joining { queue.join(edit turn.ledger, @number) }
+  if is_joining and room is some(displaced) {
+    for other in displaced { @presence.post_notice(other, @number) }
+    queue.join(edit turn.ledger, @number, displaces, displaced)
+  }
+
   if is_joining or not @waited_for.has(found.situation()) {
     @waited_for.push(found.situation())
     turn.ledger.note(@number, "waited, as {wording.describe(found)}")

@@ -6,8 +6,9 @@ import ./processes { ProcessId }
 
 pub type Outcome = run | skipped | abandoned
 
-// A launch's place in the queue. `since` is when it joined, by the steady clock.
-pub data Waiter { guard: ProcessId, since: time.Milliseconds }
+// A launch's place in the queue. `since` is when it joined, by the steady clock. One that
+// gives way may be displaced.
+pub data Waiter { guard: ProcessId, since: time.Milliseconds, gives_way: Bool = false }
 pub Waiter is Json { since as "since_ms" }
 
 // `story` explains what happened to the launch, a step at a time.

@@ -8,6 +8,8 @@ import ./timing
 
 pub type Capacity = Int where it >= 1, "has to be 1 or more"
 
+pub type IfFull = give_up | displace
+
 pub fn is_suspended(waiter: Waiter) -> Bool { processes.state_of(waiter.guard) == :paused }
 
 // Returns the first launch that this one has to let go before it.
@@ -19,17 +21,28 @@ pub fn first_ahead(ledger: Ledger, number: Int) -> Int? {
   none
 }
 
-pub fn is_full(ledger: Ledger, capacity: Capacity?) -> Bool {
-  capacity is some(most) and ledger.queue().size >= most
+// Returns the waiters that have to go before another can join, or none if it can't.
+pub fn find_room(queue: [(Int, Waiter)], capacity: Capacity?, may_displace: Bool) -> List<Int>? {
+  some(most) = capacity else return []
+  if queue.size < most { return [] }
+
+  excess = queue.size - (most - 1)
+  willing = queue.filter(place => place.1.gives_way).map(place => place.0)
+  if may_displace and willing.size >= excess { willing[..excess] } else { none }
 }
 
-// Puts this guard's launch in the queue.
-pub fn join(edit ledger: Ledger, number: Int) {
-  ledger.join_queue(number, Waiter {
-    guard: processes.identify(Process.pid()),
-    since: timing.now().steady,
-  })
+// Puts this guard's launch in the queue, in place of those that it displaces.
+pub fn join(edit ledger: Ledger, number: Int, gives_way: Bool, displaced: [Int]) {
+  for other in displaced { ledger.close(other, :cut_short, gave_place_to(number)) }
+  if not displaced.is_empty() {
+    ledger.note(number, "displaced {displaced.map(other => "#{other}").join(", ")}")
+  }
+
+  guard = processes.identify(Process.pid())
+  ledger.join_queue(number, Waiter { guard, since: timing.now().steady, gives_way })
 }
+
+pub fn gave_place_to(displacer: Int) -> Text { "gave its place to #{displacer}" }
 
 // What a waiter found in its way. Checking on these takes no turn, and costs little however long
 // the queue is, so it can be done far more often than a look. It only says when to look.

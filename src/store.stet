@@ -182,6 +182,24 @@ pub fn Presence.sees(self, number: Int) -> Bool {
   }
 }
 
+// A guard that's displaced learns of it from a notice in the file `guards`, where each launch has 8
+// bytes for its displacer's number. A notice is written before the commit, so it's only true if the
+// launch is no longer open. It needs no sync, since it's no use once that guard has gone.
+const notice_bytes = 8
+
+pub fn Presence.post_notice(self, number: Int, displacer: Int) {
+  @guards.write_at(number * notice_bytes, u64(displacer).le_bytes())
+}
+
+pub fn Presence.notice(self, number: Int) -> Int? {
+  displacer = try @guards.read_exact(number * notice_bytes, notice_bytes)?.le64(0)
+  if displacer == 0 { none } else { Int.of(displacer) }
+}
+
+pub fn Presence.clear_notice(self, number: Int) {
+  if @notice(number) is not none { @post_notice(number, 0) }
+}
+
 fn is_present(guards: io.File, number: Int) -> Bool {
   match Disk.lock(guards.handle, number, 1, :exclusive) {
     :done => false

@@ -78,12 +78,12 @@ thaw
 wait
 expect_ran "3 4 2"
 
-echo "a replacement goes before those that are waiting"
+echo "a replacement goes before those that are waiting, and displaces none of them"
 begin replaced --silence 1s
-join 2
-join 3
+for n in 2 3; do join $n --max-queue 2 --if-full displace; done
 eventually status_has replaced "#1 is stuck"
-expect_exit 0 "$PROGRAM" run replaced --if-busy wait --if-stuck replace -- sh -c 'echo 4 >> ran'
+expect_exit 0 "$PROGRAM" run replaced --if-busy wait --if-stuck replace \
+  --max-queue 2 --if-full displace -- sh -c 'echo 4 >> ran'
 wait
 expect_ran "4 2 3"
 
@@ -115,6 +115,41 @@ wait
 expect_ran "2 3 6"
 expect_outcomes full "1:run 2:run 3:run 4:abandoned 5:skipped 6:run"
 [ "$(grep -c "the queue is full" history)" = 1 ]
+
+echo "a launch displaces just enough of the waiters that give way, or none"
+begin displaced
+join 2
+join 3 --max-queue 3 --if-full displace
+third=$!
+for n in 4 5; do join $n --max-queue 3 --if-full displace; done
+expect_exit 75 wait $third
+expect_text said3 "gave its place to #5"
+expect_exit 75 "$PROGRAM" run displaced --if-busy wait --max-queue 1 --if-full displace -- true
+expect_status "#1 #2 #4 #5"
+join 7 --max-queue 2 --if-full displace
+release displaced
+wait
+expect_ran "2 7"
+expect_outcomes displaced "1:run 2:run 3:abandoned 4:abandoned 5:abandoned 6:abandoned 7:run"
+[ "$(grep -c "gave its place to #7" history)" = 2 ]
+
+echo "of forty launches that come together, only the newest waits"
+begin sync
+for _ in $(seq 40); do
+  "$PROGRAM" run sync --if-busy wait --max-queue 1 --if-full displace -- \
+    sh -c 'echo it >> ran' 2>> said &
+done
+has_one_waiter() {
+  "$PROGRAM" status sync > now
+  [ "$(grep -c "is waiting" now)" -le 1 ] || cp now too_many
+  grep "#41 is waiting" now
+}
+eventually has_one_waiter
+test ! -e too_many || fail "more than one was waiting: $(cat too_many)"
+release sync
+wait
+expect_ran it
+for n in $(seq 2 40); do expect_text said "#$n: gave its place to #$((n + 1))"; done
 
 now_ms() { date +%s%3N; }
 
