@@ -858,6 +858,30 @@ test "whatever fails while two launches replace a run, none overlap and each is 
   })
 }
 
+test "whatever fails while two launches displace a waiter, the limit holds and none is lost"
+    with scenarios {
+  set_time_limit(300s)
+  with_machine(() => {
+    _ = launch_with("", seconds: 5)
+    second = launch_with(displacing(1))
+    simulate(() => {
+      for _ in 0..2 { _ = start_command("run nightly {displacing(1)} -- work 0 0") }
+      wait(1s)
+    })
+
+    expect queued().size <= 1
+    code = second.wait_for_exit(1h) else panic("nothing holds it up")
+    expect_all_accounted_for([0, 0, 125, 125])
+    displaced =
+      saved_entries().filter(entry => entry.story.any(step => step.starts_with("gave its")))
+    expect displaced.all(entry => entry.outcome is :abandoned)
+    expect Jobs.pids().size <= saved_entries().size - displaced.size
+    if code is 0 | 75 {
+      expect (code == 75) == displaced.any(entry => entry.number == 2)
+    }
+  })
+}
+
 test "whatever fails, a run that has reported is left alone" with scenarios {
   set_time_limit(300s)
   with_machine(() => {
@@ -882,6 +906,97 @@ test "folders that a killed guard left unsynced don't cost a later one its histo
     expect run_command("run nightly -- work 0 0").exit_code == 0
     power_loss()
     expect outcomes() == "#1 run"
+  })
+}
+
+type Three = Int where 1 <= it <= 3
+
+// `place` counts from the front of the queue.
+type QueueEvent =
+  | launch(max_queue: Three?)
+  | launch_displacing(max_queue: Three)
+  | end_run
+  | kill(place: Three)
+  | suspend_or_resume(place: Three)
+
+data Waiting { number: Int, gives_way: Bool, is_suspended: Bool = false }
+
+// The queue's rules, written as plainly as possible. `endings` has how each launch's story ends, if
+// it never ran.
+type QueueModel {
+  running: Int? = none,
+  waiting: List<Waiting> = [],
+  started: List<Int> = [],
+  endings: Map<Int, Text> = Map(),
+}
+
+fn QueueModel.launch(edit self, number: Int, max_queue: Int?, displaces: Bool) {
+  if @running is not none and max_queue is some(most) {
+    if @waiting.count(it => not (displaces and it.gives_way)) >= most {
+      @endings[number] = "gave up, as the queue is full"
+      return
+    }
+
+    while @waiting.size >= most {
+      gone = @waiting.remove(@waiting.find_where(it => it.gives_way) else panic("there are enough"))
+      @endings[gone.number] = "gave its place to #{number}"
+    }
+  }
+
+  @waiting.push(Waiting { number, gives_way: displaces })
+}
+
+fn QueueModel.start_next(edit self) {
+  if @running is none and @waiting.find_where(it => not it.is_suspended) is some(at) {
+    number = @waiting.remove(at).number
+    @running = number
+    @started.push(number)
+  }
+}
+
+test "the queue follows a plain model, whatever is launched, killed or suspended" (
+  events: [QueueEvent; 12],
+) with scenarios {
+  set_time_limit(300s)
+  with_machine(() => {
+    var model = QueueModel {}, guards = List<scenarios.HostProcess>()
+    opening: List<QueueEvent> = [:launch(none), :launch_displacing(3), :launch(none)]
+    for event in opening + events[..] {
+      match event {
+        :launch(max_queue) => {
+          limit = if max_queue is some(most) { "--max-queue {most}" } else { "" }
+          guards.push(launch_with("--if-busy wait {limit}", seconds: 9000))
+          model.launch(guards.size, max_queue, displaces: false)
+        }
+        :launch_displacing(most) => {
+          guards.push(launch_with(displacing(most), seconds: 9000))
+          model.launch(guards.size, most, displaces: true)
+        }
+        :end_run => guards[(model.running.take() else continue) - 1].signal(:term)
+        :kill(place) => if place <= model.waiting.size {
+          number = model.waiting.remove(place - 1).number
+          guards[number - 1].signal(:kill)
+          model.endings[number] = "its guard died before starting the job"
+        }
+        :suspend_or_resume(place) => if edit model.waiting.get(place - 1) is some(waiter) {
+          guard = guards[waiter.number - 1]
+          if waiter.is_suspended { resume(guard) } else { suspend(guard) }
+          waiter.is_suspended = not waiter.is_suspended
+        }
+      }
+
+      model.start_next()
+      wait(1s)
+      expect status()
+        .starts_with(if model.running is some(number) { "#{number} is going" } else { "idle" })
+      expect queued() == model.waiting.map(it => it.number)
+      expect Jobs.pids().size == model.started.size
+    }
+
+    for guard in guards { guard.signal(:kill) }
+    expect run_order() == model.started
+    expect saved_entries().map(entry => entry.number) == List.filled_by(guards.size, at => at + 1)
+    for number, ending in model.endings { expect story(number).last()?.starts_with(ending) == true }
   })
 }
 
