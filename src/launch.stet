@@ -180,6 +180,9 @@ fn Guard.attempt(edit self) -> Attempt {
   // A launch is skipped only if its policy has just said so.
   claim if succeeds and result is :turned_away(:skipped, _) { last Policy.decide returned :skip }
 
+  // One that has been closed, as by being displaced, neither starts its job nor replaces a run.
+  claim before Guard.look(_, shown) { shown.ledger.open.has(old @number) }
+
   var turn = @take_turn()
   if not turn.ledger.open.has(@number) {
     displacer = @presence.notice(@number) else fail error.other("the launch is no longer on record")
@@ -197,6 +200,12 @@ fn Guard.attempt(edit self) -> Attempt {
 }
 
 fn Guard.look(edit self, edit turn: Turn) -> Attempt {
+  // Only a replacer starts its job ahead of an earlier waiter that isn't suspended.
+  claim before Guard.start(_, shown, _) {
+    shown.latest_run?.replacer == old @number
+      or queue.may_pass_all_before(shown.ledger, old @number)
+  }
+
   loop {
     began = Clock.monotonic()
     found = match take holder.examine(@request.place, turn, @number) {
@@ -234,16 +243,27 @@ fn Guard.finish_replacing(edit self, condemned: Condemned) -> Bool {
 }
 
 fn Guard.wait_for(edit self, edit turn: Turn, found: Holder, began: MonotonicTime) -> Attempt {
+  // A launch that has a limit never makes the queue longer than that.
+  claim before Turn.commit(saved) {
+    if (old @request.limits.max_queue) is some(most) {
+      saved.ledger.queue_size() <= most
+        or saved.ledger.queue_size() <= (old turn).ledger.queue_size()
+    }
+  }
+
+  // It displaces only if it was told to, and only waiters that were told the same.
+  claim before Ledger.close(_, other, _, _) {
+    (old @request.limits.if_full) == :displace
+      and (old turn).ledger.open.get(other)?.waiter?.gives_way == true
+  }
+
+  Limits { max_wait, max_queue, if_full, .. } = @request.limits
   waited = @waited()
-  is_out_of_time = @request.limits.max_wait is some(limit) and waited >= limit
+  is_out_of_time = max_wait is some(limit) and waited >= limit
   is_joining = not turn.ledger.is_waiting(@number) and not turn.is_replacer(@number)
-  displaces = @request.limits.if_full == :displace
+  may_displace = if_full == :displace and not is_out_of_time
   room = if is_joining {
-    queue.find_room(
-      turn.ledger.queue(),
-      @request.limits.max_queue,
-      displaces and not is_out_of_time,
-    )
+    queue.find_room(turn.ledger.queue(), max_queue, may_displace)
   } else {
     []
   }
@@ -255,8 +275,11 @@ fn Guard.wait_for(edit self, edit turn: Turn, found: Holder, began: MonotonicTim
   }
 
   if is_joining and room is some(displaced) {
+    prove queue.is_rising(displaced)
+    prove every other in displaced { turn.ledger.is_waiting(other) }
+    prove if max_queue is some(most) { turn.ledger.queue_size() - displaced.size < most }
     for other in displaced { @presence.post_notice(other, @number) }
-    queue.join(edit turn.ledger, @number, displaces, displaced)
+    queue.join(edit turn.ledger, @number, gives_way: if_full == :displace, displaced: displaced)
   }
 
   if is_joining or not @waited_for.has(found.situation()) {

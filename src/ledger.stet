@@ -81,9 +81,24 @@ pub fn Ledger.note(edit self, number: Int, step: Str) {
   if edit @open.get(number) is some(launch) { launch.story.push(step) }
 }
 
+pub spec fn Ledger.queue_size(self) -> Int { @open.count((_, launch) => launch.waiter is not none) }
+
 // The launches that are waiting, in the order of their numbers.
 pub fn Ledger.queue(self) -> List<(Int, Waiter)> {
-  @open.filter_map((number, launch) => (number, try launch.waiter)).sorted_by(place => place.0)
+  claim result.size == @queue_size()
+  claim every place in result { @open.get(place.0)?.waiter == place.1 }
+  claim every number, launch in @open {
+    if launch.waiter is some(waiter) { result.has((number, waiter)) }
+  }
+
+  claim every i in 0..result.size, j in i + 1..result.size { result[i].0 < result[j].0 }
+
+  places = @open.filter_map((number, launch) => (number, try launch.waiter))
+  prove places.all_distinct(place => place.0)
+  spec unsorted = places
+  in_order = places.sorted_by(place => place.0)
+  proof permutation_distinct(unsorted, in_order, place => place.0)
+  in_order
 }
 
 pub fn Ledger.is_waiting(self, number: Int) -> Bool { @open.get(number)?.waiter is not none }
@@ -97,7 +112,7 @@ pub fn Ledger.join_queue(edit self, number: Int, waiter: Waiter) {
 
 pub fn Ledger.start(edit self, number: Int, now: Moment) {
   require @open.has(number)
-  claim @open.get(number) is some(launch) and launch.started == now
+  claim @open.get(number) is some(launch) and launch.started == now and launch.waiter is none
   claim every other: Int { @mentions(other) == (old self).mentions(other) }
 
   edit launch = @open.get(number) else panic("the launch is open")
@@ -107,6 +122,7 @@ pub fn Ledger.start(edit self, number: Int, now: Moment) {
 
 // The newcomer leaves the queue, since it goes first from now on.
 pub fn Ledger.mark_replaced(edit self, number: Int, newcomer: Int) {
+  claim not @is_waiting(newcomer)
   claim every other: Int { @mentions(other) == (old self).mentions(other) }
 
   if edit @open.get(number) is some(launch) { launch.replaced_by = newcomer }

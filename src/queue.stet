@@ -12,8 +12,25 @@ pub type IfFull = give_up | displace
 
 pub fn is_suspended(waiter: Waiter) -> Bool { processes.state_of(waiter.guard) == :paused }
 
+// Each earlier launch that's waiting was seen to be suspended.
+pub spec fn may_pass_all_before(ledger: Ledger, number: Int) -> Bool {
+  every earlier, launch in ledger.open {
+    if earlier < number and launch.waiter is some(waiter) {
+      processes.state_of(waiter.guard) returned some(:paused)
+    }
+  }
+}
+
 // Returns the first launch that this one has to let go before it.
 pub fn first_ahead(ledger: Ledger, number: Int) -> Int? {
+  claim if succeeds { may_pass_all_before(ledger, result else number) }
+  claim if succeeds and result is some(first) {
+    first < number
+      and ledger.open.get(first)?.waiter is some(waiter)
+      and last processes.state_of(waiter.guard) returned state
+      and state != :paused
+  }
+
   for (other, waiter) in ledger.queue() {
     if other < number and not is_suspended(waiter) { return other }
   }
@@ -23,6 +40,23 @@ pub fn first_ahead(ledger: Ledger, number: Int) -> Int? {
 
 // Returns the waiters that have to go before another can join, or none if it can't.
 pub fn find_room(queue: [(Int, Waiter)], capacity: Capacity?, may_displace: Bool) -> List<Int>? {
+  // A launch is refused just when those that it can't displace would fill the queue by themselves.
+  claim (result is none)
+    == (capacity is some(most)
+      and queue.count(place => not (may_displace and place.1.gives_way)) >= most)
+
+  // Just enough go, and they're the earliest of those that give way.
+  claim if result is some(displaced) {
+    displaced.size == (if capacity is some(most) { max(queue.size - most + 1, 0) } else { 0 })
+      and (may_displace or displaced.is_empty())
+      and displaced
+        == queue.filter(place => place.1.gives_way).map(place => place.0)[..displaced.size]
+  }
+
+  claim if result is some(displaced) and is_rising(queue.map(place => place.0)) {
+    is_rising(displaced)
+  }
+
   some(most) = capacity else return []
   if queue.size < most { return [] }
 
@@ -33,13 +67,30 @@ pub fn find_room(queue: [(Int, Waiter)], capacity: Capacity?, may_displace: Bool
 
 // Puts this guard's launch in the queue, in place of those that it displaces.
 pub fn join(edit ledger: Ledger, number: Int, gives_way: Bool, displaced: [Int]) {
-  for other in displaced { ledger.close(other, :cut_short, gave_place_to(number)) }
+  claim every other in displaced { not ledger.open.has(other) }
+  claim if (every other in displaced { (old ledger).is_waiting(other) }) and is_rising(displaced) {
+    ledger.queue_size() <= (old ledger).queue_size() - displaced.size + 1
+  }
+
+  for at, other in displaced {
+    invariant if (every it in displaced { (old ledger).is_waiting(it) }) and is_rising(displaced) {
+      ledger.queue_size() == (old ledger).queue_size() - at
+        and every it in displaced[at..] { ledger.is_waiting(it) }
+    }
+
+    ledger.close(other, :cut_short, gave_place_to(number))
+  }
+
   if not displaced.is_empty() {
     ledger.note(number, "displaced {displaced.map(other => "#{other}").join(", ")}")
   }
 
   guard = processes.identify(Process.pid())
   ledger.join_queue(number, Waiter { guard, since: timing.now().steady, gives_way })
+}
+
+pub spec fn is_rising(numbers: [Int]) -> Bool {
+  every i in 0..numbers.size, j in i + 1..numbers.size { numbers[i] < numbers[j] }
 }
 
 pub fn gave_place_to(displacer: Int) -> Text { "gave its place to #{displacer}" }
