@@ -612,6 +612,18 @@ test "a waiter starts within a second, whatever becomes of those ahead of it" wi
 
 type Fate = runs | is_killed | is_seen_suspended
 
+test "a displaced waiter holds up nobody, even if its suspension can't be seen" with scenarios {
+  with_machine(() => {
+    first = launch_with("", seconds: 120)
+    stop_between_turns(launch_with(displacing(2)))
+    third = launch_with("--if-busy wait")
+    expect first.wait_for_exit(2m) == 0
+    wait(1s * each(1, 3))
+    _ = start_command("run nightly {displacing(2)} -- work 0 0")
+    expect third.wait_for_exit(1s) == 0
+  })
+}
+
 // Starts a run of ten minutes, and launches that wait for it. Each look at the run takes a while.
 fn form_queue(size: Int, look: Duration) {
   _ = start_command("run nightly -- work 600 0")

@@ -104,8 +104,12 @@ pub fn Blockers.new(turn: Turn, number: Int, in_run: [Sighting]) -> Blockers {
   Blockers { ahead: ahead.reversed(), trail: turn.latest_run?.trail, in_run }
 }
 
-// A waiter that has since started its job is in the way too, for as long as its guard is there.
 pub fn Blockers.any_remains(self, presence: Presence) -> Bool {
-  @ahead.any(((number, waiter)) => presence.sees(number) and not is_suspended(waiter))
+  @ahead.any(((number, waiter)) => is_still_ahead(presence, number, waiter))
     or (@trail is some(trail) and @in_run.any(process => trail.still_has(process.id)))
+}
+
+// A waiter that has since started its job is in the way too, for as long as its guard is there.
+fn is_still_ahead(presence: Presence, number: Int, waiter: Waiter) -> Bool {
+  presence.sees(number) and presence.notice(number) is none and not is_suspended(waiter)
 }
