@@ -95,10 +95,7 @@ pub fn Ledger.queue(self) -> List<(Int, Waiter)> {
 
   places = @open.filter_map((number, launch) => (number, try launch.waiter))
   prove places.all_distinct(place => place.0)
-  spec unsorted = places
-  in_order = places.sorted_by(place => place.0)
-  proof permutation_distinct(unsorted, in_order, place => place.0)
-  in_order
+  places.sorted_by(place => place.0)
 }
 
 pub fn Ledger.is_waiting(self, number: Int) -> Bool { @open.get(number)?.waiter is not none }
