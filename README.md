@@ -40,10 +40,31 @@ A worker with its own session, no lock and no parent looks just like such a daem
     lock = int(os.environ["JOBGUARD_LOCK_FD"])
     subprocess.Popen(["worker"], start_new_session=True, pass_fds=[lock])
 
+## The queue
+A launch joins its job's queue when it first decides to wait. Waiters start in the order of their numbers, each within about a second of the job coming free.
+
+- A launch that finds the job free, but an earlier launch waiting, follows `--if-busy`. Its explanation says "#3 is ahead of it in the queue".
+- A waiter may skip, replace or reach its `--max-wait` from any place. One that begins a replacement leaves the queue and goes first. A full queue doesn't stop a replacement either.
+- A waiter whose guard is suspended, as by Ctrl-Z, is passed over until it resumes. It keeps its place.
+
+`--max-queue N` gives a launch a limit, which it goes by once, as it's about to join. The default is no limit. If N or more others are waiting, suspended or not, `--if-full` says what happens:
+
+- `give-up`, the default, abandons the launch with "the queue is full".
+- `displace` removes the earliest waiters that were themselves given `--if-full displace`, just enough to leave N − 1, and joins at the back. Each of those is abandoned with "gave its place to #9", and exits with 75. If there aren't enough of them, or the launch has `--max-wait 0s`, it removes none and gives up.
+
+For a sync that's launched each minute, where only the newest launch waits:
+
+    * * * * * jobguard run sync --if-busy wait --max-queue 1 --if-full displace -- ./sync
+
+`jobguard status NAME` says what's in the way, or "idle", and then lists the waiters with their guards' pids:
+
+    #4 is waiting: pid 812 has waited for 2m 5s (suspended)
+    #5 is waiting: pid 840 has waited for 1m 5s
+
 ## History and exit codes
 `jobguard history NAME` lists each launch as run, skipped or abandoned, with its reasons. `--last N` shortens it, and `--json` prints a line for each launch that's over. All of a job's files are in ~/.local/state/jobguard/NAME, or under `--dir DIR`, which has to be on a local disk.
 
-`run` exits with the job's code, or 128 plus its signal. Otherwise 75 means that the launch was skipped or gave up, 127 or 126 that the command is missing or can't be run, 125 that the guard failed, and 2 a bad command line.
+`run` exits with the job's code, or 128 plus its signal. Otherwise 75 means that the launch was skipped, gave up or was displaced, 127 or 126 that the command is missing or can't be run, 125 that the guard failed, and 2 a bad command line.
 
 ## What's proved, and what's tested
 A *survey* lists the machine's processes and picks out a run's. The proofs take what /proc, the clocks and the files say as given: reading and saving those is only tested. They also assume that picking from a list ends without a panic.
@@ -53,6 +74,10 @@ A *survey* lists the machine's processes and picks out a run's. The proofs take 
 **A run that reports is left alone.** It's proved that a replacement sends SIGTERM only if you asked for it, and the last look found the run silent for longer than it's allowed. That silence is worked out from the run's own start and the newest of the reports that were found, with the clock read first, and there's none if any of them is hidden. A report's time is its progress file's ctime. Finding the runs that a guard is inside, and finding and keeping their inner jobs' reports, are only tested. The allowance is the run's own `--silence`, or else at least 10 minutes and three times each past run on record. Setting the date or suspending the machine can't lengthen the measured silence, unless the date goes back before a report and forward after it. That assumes file times that are good to 10 ms. A run that a replacer pauses is proved to be sent SIGCONT, even if it's spared or the guard meets an error. That the pause stops every process before the last look is only tested, on fake processes. So are the grace period, the order of signals that lets a run clean up, giving up after SIGKILL, and what happens when the progress file is removed.
 
 **A launch that's told to wait does.** It's proved, for every policy and whatever is in the way, that a launch from outside the run decides to wait just when the table above says so, and that a look ends in a skip only if the policy has decided on one. The waiting itself is only tested.
+
+**Waiters start in order.** It's proved that a look starts the job only if the launch is the latest run's replacer, or it saw each earlier waiter on record suspended. That a launch which waits is on record before any later one decides, how soon the next one starts, and what `status` lists, are only tested.
+
+**The queue keeps to its limit.** It's proved that a launch with `--max-queue N` never saves a queue that it has lengthened beyond N by joining. The rule for making room is proved to refuse just when the waiters that can't be displaced fill the queue, and otherwise to pick just enough of the others, earliest first. A launch displaces only if it was told to, and only waiters that are on record as giving way. Starting a job or marking a run as replaced takes a launch out of the queue. Displacing closes a launch, and one that finds itself closed takes no further look, so it neither starts nor replaces. Recording who gives way, `--max-wait 0s`, telling a displaced guard, dropping a killed waiter, and launches that arrive together are only tested: against a plain model, under simulated faults or with real processes.
 
 **The job keeps its descriptors.** It's proved that the lock's number isn't among those that were found open, and is the highest free one from 8 down to 3 if there is one. Finding them, and passing them and the locks on, are only tested, with real processes.
 
@@ -69,6 +94,7 @@ A *survey* lists the machine's processes and picks out a run's. The proofs take 
 - A worker that has its own session and no lock counts as a daemon once its parent has gone, so the next run may overlap it.
 - A guard that's killed before its first write, or can't write at all, leaves no entry. It runs nothing.
 - Guards take brief turns at a job's files. One that's suspended during its turn holds up the others until it resumes or dies, whatever their `--max-wait`.
+- A waiter is passed over only if /proc shows its guard as stopped by a signal. A suspension can't be seen if the guard is in another PID namespace or is hidden by `hidepid`, or if it's held by a debugger or a frozen cgroup. Later launches then stay behind it until it resumes, dies or is displaced. The pid in `status` is the one that the guard has in its own namespace.
 - If a guard is killed in the moment for which it has paused a silent run, that run stays paused until it's replaced or sent SIGCONT.
 - If a run's session ID goes to a stranger whose first process then exits, the rest of that session keeps the job from starting until it has gone. It's never signaled.
-- Let running guards finish before you upgrade. One from before nested reports were counted can't read the state that this version saves, so it exits with 125, and its job's exit code is lost.
+- Let running guards finish before you upgrade. One from before the queue has no place in it, and can't read the state while a newer launch is waiting. One from before nested reports were counted can't read this version's state at all. Either then exits with 125, and its job's exit code is lost.
