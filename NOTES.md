@@ -1,16 +1,21 @@
 # Notes
 
+## Open questions
+- What should follow a failed try that leaves processes behind? The ticket starts the next try "at once", but that would break rule 1. For now the guard waits until they've gone, whatever its `--if-` options say, and never replaces them itself. Should its own `--if-leftover` apply?
+
 ## Rules that must always hold
-1. Two runs of a job never overlap, even after a guard is killed.
+1. Two runs of a job never overlap, even after a guard is killed. Each try is a run.
 2. A run that has reported progress within its allowed silence is never replaced, however many guards lie between it and the job.
 3. Every launch appears once in the history, as run, skipped or abandoned.
 4. Replacing a run never signals a process that isn't part of it.
-5. A crash never leaves a job locked: once a run's processes are gone, the next launch starts.
+5. A crash never leaves a job locked: once a run's processes are gone, the next launch starts, unless that run's guard is alive and may try again.
 6. A job holds the lock of every run that it's inside, whatever descriptors its caller has open.
 7. A launch that's told to wait isn't skipped, unless it's inside the run that it would wait for.
-8. A launch never starts its job ahead of an earlier one that's waiting, unless it has replaced a run or that waiter is suspended.
+8. A launch never starts its first try ahead of an earlier one that's waiting, unless it has replaced a run or that waiter is suspended.
 9. If every launch gives `--max-queue N`, no more than N are ever waiting, even when they arrive together.
 10. A waiter that's killed or displaced holds up nobody, takes up no place, never starts its job, and appears once in the history.
+11. A launch starts its job `--retries` + 1 times at the most, and never again once it has succeeded.
+12. No other launch starts its job between two tries of one launch.
 
 README.md gives the limits on these.
 
@@ -30,6 +35,11 @@ README.md gives the limits on these.
 - A launch whose `--max-wait` has run out by its first look never joins the queue, and displaces nobody.
 - A displaced launch is in the history as abandoned from that moment, even while its guard is suspended.
 - A waiter notices within about a second that it may start, or has been displaced. For a reason to skip or replace, it looks less often the longer it has waited, and at least every 5 seconds. In a crowd of waiters each may look less often than that, so that they don't hold up other launches.
+- A run that another launch has begun to replace gets no further try, however it exits. The same goes if a failed try's leftovers are replaced.
+- A next try also waits for an unknown holder of the lock. `--max-wait` limits each such wait, counted from the end of the failed try. If that runs out, or a signal comes, the failed try was the last, and `run` exits with its code.
+- A launch that's between tries isn't in the queue, so no limit counts it and it can't be displaced. It goes ahead of every waiter, even an earlier one that it passed over.
+- A try that only fails as it's loaded, with 126 or 127, is tried again like any other. If the guard itself fails, it makes no further try.
+- `--retries` has to fit in 63 bits.
 - A process that a run starts after its SIGTERM may use the rest of the grace period, and is then killed with the run.
 - A launch that can't kill a run within 10 seconds of SIGKILL is abandoned.
 - An unknown holder of the lock is never signaled, and follows `--if-busy`. So does a process in the run's session that has no lock and that no guard saw in the run, since the session's ID may have been reused. So do that process's descendants.
@@ -38,7 +48,7 @@ README.md gives the limits on these.
 - The job has a session of its own, with no controlling terminal. It goes on if its guard is killed, and its entry then has no exit code.
 - The guard passes SIGTERM, SIGINT, SIGHUP and SIGQUIT on to the job's process group. Before the job starts, they abandon the launch, though it first finishes any replacement that it has begun.
 - If 3 to 8 are all open, the lock takes the lowest free number above them. An outer run's lock that the caller has closed stays closed.
-- Once the job has started, the guard closes its own copies of the caller's pipes and sockets, apart from its three streams.
+- Once the last allowed try has started, or the guard has passed a signal on, it closes its own copies of the caller's pipes and sockets, apart from its three streams.
 - The job inherits the guard's variables, apart from those whose names begin with STET_.
 - A job's name has only ASCII letters, digits, - and _. Its folder is private to its user.
 - The history shows a launch that's still undecided as "waiting". Its times are in UTC, and it has each command's arguments.
