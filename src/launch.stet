@@ -14,6 +14,7 @@ import ./job { Job }
 import ./ledger { Closing, Ending, Ledger }
 import ./nesting { OuterRun }
 import ./policy { Policy }
+import ./processes { Sighting }
 import ./queue { Blockers, Capacity, IfFull }
 import ./replace { Condemned }
 import ./store { Presence, Run, Turn }
@@ -346,30 +347,50 @@ fn Guard.start(self, edit turn: Turn, take lock: JobLock) -> Job {
 }
 
 fn Guard.supervise(self, running: Job, signals: SignalQueue) -> u8 {
-  // A run is taken off the record only by its own guard, which has found nothing left of it.
-  claim before Turn.commit(saved) {
-    every store.take_turn returned taken {
-      if taken.latest_run is some(run) {
-        (saved.latest_run is some(kept) and kept.trail.is_same_run(run.trail))
-          or (run.launch == @number
-            and last Trail.survey(running.trail) returned found
-            and found.members.is_empty()
-            and found.suspects.is_empty())
-      }
-    }
-  }
+  // What goes on record is how the job that it last watched ended.
+  claim before Guard.finish(_, recorded) { last watch returned seen and recorded == seen }
 
-  // Only a run that succeeded and wasn't replaced counts among the past run times.
-  claim before PastRuns.add(_, _) {
-    last Job.wait returned :exited(0)
-      and any store.take_turn returned taken { taken.ledger.open.get(@number)?.replaced_by is none }
+  ended = watch(running, signals)
+  @finish(ended)
+  ended.exit.code()
+}
+
+// How a run's job ended.
+data Ended { exit: job.Exit, run_time: Duration, leftovers: List<Sighting> }
+
+fn watch(running: Job, signals: SignalQueue) -> Ended {
+  claim if succeeds {
+    last Job.wait returned exit
+      and result.exit == exit
+      and last Trail.survey(running.trail) returned found
+      and result.leftovers == found.members + found.suspects
   }
 
   exit = running.wait(signals)
   run_time = (Clock.monotonic() - running.began).round_down(1ms)
 
   // The session was the job's until a moment ago, so its suspects are no strangers.
-  leftovers = running.trail.survey().all()
+  Ended { exit, run_time, leftovers: running.trail.survey().all() }
+}
+
+fn Guard.finish(self, ended: Ended) {
+  // A run is taken off the record only by its own guard, which has found nothing left of it.
+  claim before Turn.commit(saved) {
+    every store.take_turn returned taken {
+      if taken.latest_run is some(run) {
+        (saved.latest_run is some(kept) and kept.trail.is_same_run(run.trail))
+          or (run.launch == @number and ended.leftovers.is_empty())
+      }
+    }
+  }
+
+  // Only a run that succeeded and wasn't replaced counts among the past run times.
+  claim before PastRuns.add(_, _) {
+    ended.exit is :exited(0)
+      and any store.take_turn returned taken { taken.ledger.open.get(@number)?.replaced_by is none }
+  }
+
+  Ended { exit, run_time, leftovers } = ended
   var step = "{exit} after {wording.duration(run_time)}"
   if not leftovers.is_empty() { step.add(", and left behind {wording.names(leftovers)}") }
 
@@ -383,7 +404,6 @@ fn Guard.supervise(self, running: Job, signals: SignalQueue) -> u8 {
   }
 
   turn.commit()
-  exit.code()
 }
 
 fn Guard.give_up(edit self, closing: Closing, step: Str) {
