@@ -11,7 +11,14 @@ import ./store { Turn }
 import ./timing { Stamp }
 
 // What's left of the latest run. `message` is from its last report.
-pub data Evidence { launch: Int, job_pid: Int, family: Family, facts: Facts, message: Text }
+pub data Evidence {
+  launch: Int,
+  job_pid: Int,
+  family: Family,
+  facts: Facts,
+  message: Text,
+  may_try_again: Bool,
+}
 
 // A stranger holds the lock, but is no process of the latest run that this guard can see. A waiter
 // is in the way only if nothing else is.
@@ -44,7 +51,7 @@ pub fn examine(place: JobFolder, turn: Turn, asker: Int?) -> Finding {
   if look_at_latest_run(place, turn, asker) is some(evidence) { return :busy(:run(evidence)) }
   lock = place.try_lock() else return :busy(:stranger)
   if asker is some(number)
-      and not turn.is_replacer(number)
+      and not turn.goes_first(number)
       and queue.first_ahead(turn.ledger, number) is some(first) {
     return :busy(:waiter(first))
   }
@@ -102,12 +109,14 @@ pub fn look_at_latest_run(place: JobFolder, turn: Turn, asker: Int?) -> Evidence
   family = run.trail.survey()
 
   // A guard that's still waiting for its job shows that it's there, even in another container.
-  may_be_hidden = turn.ledger.open.has(run.launch)
+  may_be_hidden = asker != run.launch
+    and turn.ledger.open.has(run.launch)
     and not family.job_is_zombie
     and not run.trail.condemned.has(run.trail.job)
   is_being_replaced =
     run.replacer is some(replacer) and replacer != asker and turn.ledger.open.has(replacer)
-  if family.is_empty() and not may_be_hidden and not is_being_replaced { return none }
+  may_try_again = asker != run.launch and turn.may_try_again()
+  if family.is_empty() and not (may_be_hidden or is_being_replaced or may_try_again) { return none }
 
   now = timing.now()
   report = progress.newest(nesting.reports(place, run.trail, family))
@@ -129,6 +138,7 @@ pub fn look_at_latest_run(place: JobFolder, turn: Turn, asker: Int?) -> Evidence
     family,
     facts,
     message: if report is :seen(_, message) { message } else { "" },
+    may_try_again,
   }
 }
 

@@ -31,8 +31,8 @@ fn three_launches() -> Turn {
 }
 
 // What a launch finds when none of the run's processes are in sight. It's none if the job is free.
-fn finding(turn: Turn, asker: Int) -> Diagnosis? {
-  ProcessTable.read.answer_next(:listed([]))
+fn finding(turn: Turn, asker: Int, zombies: List<Sighting> = []) -> Diagnosis? {
+  ProcessTable.read.answer_next(:listed(zombies))
   look_at_latest_run(nightly(), turn, asker)?.facts.diagnosis()
 }
 
@@ -55,6 +55,21 @@ test "a launch that has replaced a run goes first, unless it has gone too" {
   expect finding(turn, 2) is none and finding(turn, 3) == :being_replaced
   turn.ledger.close_orphan(2)
   expect finding(turn, 3) is none
+}
+
+test "a launch that may try again keeps out all but itself, until it's closed or replaced" {
+  var turn = three_launches()
+  if edit turn.latest_run is some(run) { run.next_try = :if_it_fails }
+  zombie = Sighting { id: job, name: "sh", parent: 90, session: job.pid, state: :exited }
+  expect finding(turn, 1, [zombie]) is none and finding(turn, 2, [zombie]) == :unknown
+
+  if each(true, false) {
+    turn.ledger.close_orphan(1)
+  } else if edit turn.latest_run is some(run) {
+    run.replacer = 2
+  }
+
+  expect finding(turn, 2, [zombie]) is none
 }
 
 fn sighting(pid: Int, parent: Int, session: Int) -> Sighting {

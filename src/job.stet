@@ -64,25 +64,33 @@ pub fn start(place: JobFolder, command: Words, take lock: JobLock) -> Job {
   gate: List<Text> = ["--dir={exec.path_argument(place.top)}", "gate", "--", place.name]
   began = Clock.monotonic()
   child = descriptors.start(gate + command, shared_lock, settings)
-  descriptors.let_go()
 
   id = processes.identify(Exec.pid(child))
   Job { child, began, trail: Trail { boot, job: id, mark, owns_session_until: id.start } }
 }
 
-// Waits for the job, and meanwhile passes the guard's signals on to its process group.
-pub fn Job.wait(self, signals: SignalQueue) -> Exit {
+// Waits for the job, and meanwhile passes the guard's signals on to its process group. Also returns
+// whether the guard got any, even too late to pass on.
+pub fn Job.wait(self, signals: SignalQueue) -> (Exit, Bool) {
+  var was_signaled = false
   loop {
     (end, received) = tasks.race(() => exec.wait_for_end(@child), () => signals.next())
+    if received is not none { was_signaled = true }
     match end {
-      :exited(code) => return :exited(code)
-      :killed(signal) => return :killed(signal)
+      :exited(code) => return (:exited(code), was_signaled)
+      :killed(signal) => return (:killed(signal), was_signaled)
       :gone => panic("the job is waited for only until it ends")
       :timed_out => {}
     }
 
-    if received is some(signal) and Exec.signal(@child, signal, true) is :failed(cause) {
+    some(signal) = received else continue
+    if Exec.signal(@child, signal, true) is :failed(cause) {
       io.print_error("jobguard: can't pass a signal on to the job: {cause}")
+    }
+
+    // No other try can follow now. A failure here mustn't leave the job without its guard.
+    descriptors.let_go() catch e {
+      io.print_error("jobguard: can't close its copies of the job's descriptors: {e}")
     }
   }
 }

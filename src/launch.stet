@@ -14,7 +14,7 @@ import ./job { Job }
 import ./ledger { Closing, Ending, Ledger }
 import ./nesting { OuterRun }
 import ./policy { Policy }
-import ./processes { Sighting }
+import ./processes { ProcessId, Sighting }
 import ./queue { Blockers, Capacity, IfFull }
 import ./replace { Condemned }
 import ./store { Presence, Run, Turn }
@@ -29,12 +29,15 @@ pub type Silence = Duration
 
 pub type Wait = Duration where it >= 0s, "can't be negative"
 
+pub type Retries = Int where it >= 0, "can't be negative"
+
 pub data Limits {
   silence: Silence?,     // how long this run may go without a report (default: from past runs)
   max_wait: Wait?,       // how long to wait before abandoning this launch (default: no limit)
   max_queue: Capacity?,  // the queue is full if N others are waiting (default: no limit)
   if_full: IfFull?,      // what to do if the queue is full (default: give-up)
   grace: Wait = 10s,     // how long a replaced run has between SIGTERM and SIGKILL
+  retries: Retries = 0,  // start the job up to N more times if it exits with an error
 } where if_full is none or max_queue is not none, "--if-full needs --max-queue"
 
 pub Limits is cli.Cli {
@@ -43,6 +46,7 @@ pub Limits is cli.Cli {
   max_queue as "--max-queue N"
   if_full as "--if-full ACTION"
   grace as "--grace TIME"
+  retries as "--retries N"
 }
 
 pub data Request { place: JobFolder, command: job.Words, policy: Policy, limits: Limits }
@@ -66,8 +70,8 @@ pub fn run(request: Request) -> u8 {
     Guard.arrive returned _ and last holder.look_at_latest_run returned none
   }
 
-  // It arrives once, and starts its job once at the most.
-  claim Ledger.arrive.calls.size <= 1 and job.start.calls.size <= 1
+  // It arrives once, and starts its job once more than its retries at the most.
+  claim Ledger.arrive.calls.size <= 1 and job.start.calls.size <= request.limits.retries + 1
 
   // The policy that decides on a replacement is the one that this launch was given.
   claim before replace.begin(_, _, _, policy) { policy == request.policy }
@@ -202,7 +206,7 @@ fn Guard.attempt(edit self) -> Attempt {
 
 fn Guard.look(edit self, edit turn: Turn) -> Attempt {
   // Only a replacer starts its job ahead of an earlier waiter that isn't suspended.
-  claim before Guard.start(_, shown, _) {
+  claim before Guard.start(_, shown, _, _) {
     shown.latest_run?.replacer == old @number
       or queue.may_pass_all_before(shown.ledger, old @number)
   }
@@ -210,7 +214,7 @@ fn Guard.look(edit self, edit turn: Turn) -> Attempt {
   loop {
     began = Clock.monotonic()
     found = match take holder.examine(@request.place, turn, @number) {
-      :free(lock) => return :started(@start(edit turn, lock))
+      :free(lock) => return :started(@start(edit turn, lock, failures: 0))
       :busy(busy) => busy
     }
 
@@ -299,7 +303,8 @@ fn Guard.wait_for(edit self, edit turn: Turn, found: Holder, began: MonotonicTim
   })
 }
 
-fn Guard.start(self, edit turn: Turn, take lock: JobLock) -> Job {
+// `failures` is how many tries have come before this one.
+fn Guard.start(self, edit turn: Turn, take lock: JobLock, failures: Int) -> Job {
   // A run goes on record as started, with its own processes and its own allowance.
   claim if succeeds { Turn.commit returned _ }
   claim before Turn.commit(saved) {
@@ -324,22 +329,29 @@ fn Guard.start(self, edit turn: Turn, take lock: JobLock) -> Job {
   earlier = nesting.keep_last_report(@request.place, turn.outer_runs)
   around = nesting.enter(@request.place)
   running = job.start(@request.place, @request.command, lock)
+  is_last_try = failures == @request.limits.retries
+  if is_last_try { descriptors.let_go() }
+
   turn.outer_runs = around.map(id => OuterRun { id, reports: :in_file(running.trail.mark) })
     + earlier.filter(outer => not around.has(outer.id))
-  turn.ledger.start(@number, Clock.now())
-  turn.ledger.note(
-    @number,
-    if turn.ledger.open.get(@number)?.story.is_empty() == true {
-      "started, as no other run was going"
-    } else {
-      "started after waiting {wording.duration(@waited())}"
-    },
-  )
+  if failures == 0 {
+    turn.ledger.start(@number, Clock.now())
+    turn.ledger.note(
+      @number,
+      if turn.ledger.open.get(@number)?.story.is_empty() == true {
+        "started, as no other run was going"
+      } else {
+        "started after waiting {wording.duration(@waited())}"
+      },
+    )
+  }
+
   turn.latest_run = Run {
     launch: @number,
     trail: running.trail,
     started: timing.now(),
     allowed_silence: @request.limits.silence,
+    next_try: if is_last_try { none } else { :if_it_fails },
   }
 
   turn.commit()
@@ -350,27 +362,60 @@ fn Guard.supervise(self, running: Job, signals: SignalQueue) -> u8 {
   // What goes on record is how the job that it last watched ended.
   claim before Guard.finish(_, recorded) { last watch returned seen and recorded == seen }
 
-  ended = watch(running, signals)
+  var ended = watch(running, signals)
+  for retried in 0..@request.limits.retries {
+    if not ended.calls_for_retry() { break }
+    next = @try_again(ended, retried + 1, signals) else break
+    @tell(@failure_step(ended, retried + 1))
+    ended = watch(next, signals)
+  }
+
   @finish(ended)
   ended.exit.code()
 }
 
-// How a run's job ended.
-data Ended { exit: job.Exit, run_time: Duration, leftovers: List<Sighting> }
+// How a run's job ended. `was_signaled` is about its guard.
+data Ended {
+  job: ProcessId,
+  exit: job.Exit,
+  was_signaled: Bool,
+  run_time: Duration,
+  leftovers: List<Sighting>,
+}
+
+fn Ended.calls_for_retry(self) -> Bool {
+  @exit is :exited(code) and code != 0 and not @was_signaled
+}
 
 fn watch(running: Job, signals: SignalQueue) -> Ended {
   claim if succeeds {
-    last Job.wait returned exit
-      and result.exit == exit
+    last Job.wait returned seen
+      and (result.exit, result.was_signaled) == seen
       and last Trail.survey(running.trail) returned found
       and result.leftovers == found.members + found.suspects
   }
 
-  exit = running.wait(signals)
+  (exit, was_signaled) = running.wait(signals)
   run_time = (Clock.monotonic() - running.began).round_down(1ms)
 
   // The session was the job's until a moment ago, so its suspects are no strangers.
-  Ended { exit, run_time, leftovers: running.trail.survey().all() }
+  leftovers = running.trail.survey().all()
+  Ended { job: running.trail.job, exit, was_signaled, run_time, leftovers }
+}
+
+// Starts the next try, or returns none if the one that failed has to be the last.
+fn Guard.try_again(self, failed: Ended, failures: Int, signals: SignalQueue) -> Job? {
+  var turn = store.take_turn(@request.place)
+  if turn.latest_run?.trail.job != failed.job or not turn.may_try_again() { return none }
+  :free(lock) = holder.examine(@request.place, turn, @number) else return none
+  if signals.next(wait: 0s) is not none { return none }
+
+  turn.ledger.note(@number, @failure_step(failed, failures))
+  @start(edit turn, lock, failures)
+}
+
+fn Guard.failure_step(self, failed: Ended, failures: Int) -> Text {
+  "try {failures} of {u64(@request.limits.retries) + 1} {failed.exit}"
 }
 
 fn Guard.finish(self, ended: Ended) {
@@ -390,7 +435,7 @@ fn Guard.finish(self, ended: Ended) {
       and any store.take_turn returned taken { taken.ledger.open.get(@number)?.replaced_by is none }
   }
 
-  Ended { exit, run_time, leftovers } = ended
+  Ended { exit, run_time, leftovers, .. } = ended
   var step = "{exit} after {wording.duration(run_time)}"
   if not leftovers.is_empty() { step.add(", and left behind {wording.names(leftovers)}") }
 

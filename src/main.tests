@@ -89,7 +89,7 @@ with Jobs = JobLog {}, ProcessTable = FakeTable {}
 
 // Stands in for a job's process, since a simulated one can't become another program. After the real
 // gate, it plays the command `work SECONDS EXIT_CODE`, or `tidy SECONDS EXIT_CODE`, which also
-// exits with that code at SIGTERM.
+// exits with that code at SIGTERM. With several codes, the job's runs take them in turn.
 fn play_job() -> u8 {
   options = cli.read<Options>("jobguard") catch _ { panic("the guard wrote these arguments") }
   :gate(name, command) = options.action else panic("the guard starts only the gate")
@@ -97,7 +97,9 @@ fn play_job() -> u8 {
   if not (gate.is_admitted(place) catch _ { false }) { return 125 }
 
   Jobs.enter(name, Process.pid(), not Jobs.pids_of(name).any(pid => Process.is_alive(pid)))
-  [seconds, exit_code] = command[1..].filter_map(word => word.to_int()) else panic("two numbers")
+  numbers = command[1..].filter_map(word => word.to_int())
+  (seconds, codes) = (numbers[0], numbers[1..])
+  exit_code = codes[(Jobs.pids_of(name).size - 1) % codes.size]
   if command[0] == "tidy" {
     sockets.receive_signals([:term], signals => { _ = signals.next(wait: 1s * seconds) })
   } else {
@@ -829,6 +831,110 @@ test "a command that can't be run replaces nothing" with scenarios {
     wait(6m)
     Exec.find.answer_next(:failed(:missing))
     expect run_command(replacing).exit_code == 127 and first.wait_for_exit(1m) == 0
+  })
+}
+
+test "a job that fails is tried again, until it succeeds or has no tries left" with scenarios {
+  with_machine(() => {
+    (retries, tries, code) = each((0, 1, 7), (1, 2, 8), (2, 3, 0), (3, 3, 0))
+    failures = List.filled_by(tries - 1, at => "try {at + 1} of {retries + 1} exited with {at + 7}")
+    arrived = main_host().run_function(() => Clock.now())
+    ran = run_command("run nightly --retries {retries} -- work 90 7 8 0")
+    expect ran.exit_code == code and Jobs.pids().size == tries
+    expect ran.stderr == failures.map(step => "jobguard: nightly #1: {step}\n").join("")
+    expect story(1)[0] == "started, as no other run was going"
+    expect story(1)[1..] == failures + ["exited with {code} after 1m 30s"]
+    expect outcomes() == "#1 run" and status() == "idle"
+
+    [entry] = saved_entries() else panic("one launch")
+    expect entry.started is some(started) and started - arrived < 1s
+    expect entry.ending is some(ending) and ending.exit_code == code and ending.run_time < 91s
+  })
+}
+
+test "--retries takes a whole number, 0 or more" with scenarios {
+  with_machine(() => {
+    for word in ["-1", "1.5", "", "two", "1e3"] {
+      refused = run_command("run nightly --retries={word} -- work 0 0")
+      expect refused.exit_code == 2 and refused.stderr.contains("--retries")
+    }
+
+    expect run_command("run nightly --retries {Int.max_value()} -- work 0 7 0").stderr
+      == "jobguard: nightly #1: try 1 of 9223372036854775808 exited with 7\n"
+  })
+}
+
+test "each try is a fresh run, and only one that succeeds sets the pace" with scenarios {
+  with_machine(() => {
+    guard = start_command("run nightly --silence 5m --retries 1 -- work 600 1 0")
+    wait(1m)
+    report("page 1")
+    wait(8m)
+    expect status().starts_with("#1 is stuck: ")
+    wait(2m + 500ms)
+    expect status()
+      == "#1 is going: pid {Jobs.pids()[1]} has run for 1m 0s, silent for 1m 0s (5m 0s allowed)"
+    expect read_file("{folder_path}/progress") == ""
+    expect guard.wait_for_exit(10m) == 0
+
+    expect run_command("run nightly --retries 1 -- work 900 1").exit_code == 1
+    _ = launch_with("", seconds: 60)
+    expect status().contains("(recent runs took up to 10m 0s)")
+  })
+}
+
+test "no try follows a signal to the job or its guard, the guard's death or a replacement"
+    with scenarios {
+  with_machine(() => {
+    guard = start_command("run nightly --silence 1m --retries 2 -- tidy 600 3")
+    wait(2m)
+    stop = each(Stop.all)
+    match stop {
+      :job_killed => scenarios.process_with_pid(Jobs.pids()[0]).signal(:kill)
+      :guard_signaled => guard.signal(:term)
+      :guard_killed => guard.signal(:kill)
+      :replaced => expect run_command(replacing).exit_code == 0
+    }
+
+    expect guard.wait_for_exit(1s) == stop.exit_code
+    wait(1h)
+    expect Jobs.pids().size == (if stop is :replaced { 2 } else { 1 }) and status() == "idle"
+    expect not story(1).any(step => step.starts_with("try ")) and guard.stderr() == ""
+  })
+}
+
+table Stop       | exit_code: Int {
+  job_killed     | 137
+  guard_signaled | 3
+  guard_killed   | 137
+  replaced       | 3
+}
+
+test "no try follows a signal that comes after the job has failed" with scenarios {
+  with_machine(() => {
+    guard = start_command("run nightly --retries 1 -- work 60 7")
+    wait(1s)
+    Jobs.set_listing_time(10s)  // The guard looks twice between tries.
+    wait(each(65s, 75s))
+    guard.signal(each(passed_on))
+    expect guard.wait_for_exit(1m) == 7 and Jobs.pids().size == 1
+    expect story(1)[1..] == ["exited with 7 after 1m 0s"]
+  })
+}
+
+test "a launch's tries come before every waiter, even one that it passed over" with scenarios {
+  with_machine(() => {
+    _ = launch_with("", seconds: 60)
+    second = launch_with("--if-busy wait")
+    suspend(second)
+    _ = start_command("run nightly --if-busy wait --retries 2 -- work 60 1")
+    wait(90s)
+    resume(second)
+    _ = launch_with("--if-busy wait")
+    wait(2m)
+    expect Jobs.pids().size == 4 and status().starts_with("#3 is going") and queued() == [2, 4]
+    wait(1m)
+    expect run_order() == [1, 3, 2, 4]
   })
 }
 

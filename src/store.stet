@@ -13,13 +13,18 @@ import ./ledger { Entry, LaunchId, Ledger }
 import ./nesting { OuterRun }
 import ./timing { PastRuns, Stamp }
 
-// A run that may still have processes. While its replacer is open, no other launch may start.
+// Whether a run's guard means to start the job again.
+pub type NextTry = if_it_fails
+
+// A run that may still have processes. While its replacer is open, no other launch may start. Nor
+// may one while its own launch may try again.
 pub data Run {
   launch: Int,
   trail: Trail,
   started: Stamp,
   allowed_silence: time.Milliseconds?,
   replacer: Int? = none,
+  next_try: NextTry? = none,
 }
 
 Run is Json { allowed_silence as "allowed_silence_ms" }
@@ -53,6 +58,19 @@ pub type Turn {
 }
 
 pub fn Turn.is_replacer(self, number: Int) -> Bool { @latest_run?.replacer == number }
+
+// A replacer goes ahead of the queue, and so does a launch's next try.
+pub fn Turn.goes_first(self, number: Int) -> Bool {
+  @is_replacer(number) or @latest_run?.launch == number
+}
+
+// Says if the latest run's launch may yet start its job again.
+pub fn Turn.may_try_again(self) -> Bool {
+  @latest_run is some(run)
+    and run.next_try is not none
+    and run.replacer is none
+    and @ledger.open.has(run.launch)
+}
 
 // Waits for a turn, and closes the launches whose guards have died.
 pub fn take_turn(place: JobFolder) -> Turn {

@@ -28,6 +28,8 @@ fn describe_run(evidence: Evidence) -> Text {
     :own_run if family.members.is_empty() =>
       "#{launch} may have left {names(family.suspects)}, and this was called from inside it"
     :own_run => "#{launch} is going, and this was called from inside it"
+    :unknown if family.suspects.is_empty() and evidence.may_try_again =>
+      "#{launch} has no process in sight, but its guard may try again"
     :unknown if family.suspects.is_empty() =>
       "#{launch} still has its guard, but no process in sight"
     :unknown => "#{launch} may have left {names(family.suspects)}"

@@ -1,0 +1,101 @@
+#!/bin/sh
+# A job that fails is tried again, and nothing comes between its tries.
+set -eu
+. "$(dirname "$0")/helpers.sh"
+exec 3>&- 4>&- 5>&- 6>&- 7>&- 8>&- 9>&-
+
+# ./flaky NAME exits with 7, then 8, and then 0.
+cat > flaky <<'END'
+#!/bin/sh
+echo >> "$1.tries"
+n=$(wc -l < "$1.tries")
+echo "try $n"
+[ "$n" -ge 3 ] || exit $((n + 6))
+END
+chmod +x flaky
+
+expect_lines() { file=$1; shift; printf '%s\n' "$@" | diff - "$file"; }
+
+echo "the tries end with a success, or with the last that's allowed"
+expect_exit 0 "$PROGRAM" run thrice --retries 3 -- ./flaky thrice
+expect_lines out "try 1" "try 2" "try 3"
+expect_lines err "jobguard: thrice #1: try 1 of 4 exited with 7" "jobguard: thrice #1: try 2 of 4 exited with 8"
+expect_outcomes thrice "1:run"
+expect_text history "try 2 of 4 exited with 8"
+expect_exit 8 "$PROGRAM" run twice --retries 1 -- ./flaky twice
+expect_lines out "try 1" "try 2"
+
+echo "a job that's killed isn't tried again, but one that only exits with such a code is"
+expect_exit 137 "$PROGRAM" run j --retries 1 -- sh -c 'echo killed; kill -KILL $$'
+expect_lines out killed
+expect_exit 137 "$PROGRAM" run j --retries 1 -- sh -c 'echo exited; exit 137'
+expect_lines out exited exited
+
+echo "each try has a new progress file, and the lock"
+expect_exit 1 "$PROGRAM" run j --retries 1 -- sh -c '
+  wc -c < "$JOBGUARD_PROGRESS"; echo page > "$JOBGUARD_PROGRESS"
+  grep -c FLOCK /proc/$$/fdinfo/$JOBGUARD_LOCK_FD; exit 1'
+expect_lines out 0 1 0 1
+
+echo "each try has the caller's descriptors, and goes on where the last stopped reading"
+for n in 3 9; do
+  printf 'a\nb\nc\n' |
+    eval '"$PROGRAM" run j --retries 1 -- sh -c "read line; echo \$line >&$n; exit 1"' "$n>&1 > /dev/null 2>&1" |
+    cat > out
+  expect_lines out a b
+done
+
+echo "a pipe ends when the last try closes it"
+mkfifo pipe
+"$PROGRAM" run j --retries 2 -- sh -c './flaky closer >&3 && exec ./hold closer 3>&-' 3> pipe 2> /dev/null &
+expect_exit 0 timeout 20 cat pipe
+expect_lines out "try 1" "try 2" "try 3"
+started closer
+release closer
+wait $!
+
+echo "a try is the last once the guard has passed a signal on"
+"$PROGRAM" run j --retries 1 -- sh -c '
+  echo began >&3; exec 3>&-
+  trap "./hold tidying; exit 3" TERM; ./hold told' 3> pipe 2> /dev/null &
+guard=$!
+timeout 20 cat pipe > out &
+started told
+kill -TERM $guard
+wait $!
+started tidying
+release tidying
+expect_lines out began
+expect_exit 3 wait $guard
+if "$PROGRAM" history j --last 1 | grep "try 1"; then fail "it was tried again"; fi
+
+echo "a waiter starts after the last try"
+"$PROGRAM" run batch --retries 2 -- sh -c './hold batch; sleep 0.3; ./flaky batch' >> order 2> /dev/null &
+started batch
+"$PROGRAM" run batch --if-busy wait -- echo "batch 2" >> order &
+eventually status_has batch "#2 is waiting"
+touch batch.end
+wait
+expect_lines order "try 1" "try 2" "try 3" "batch 2"
+expect_outcomes batch "1:run 2:run"
+
+echo "and does so even if the guard is suspended as a try fails"
+"$PROGRAM" run paused --retries 2 -- sh -c './hold paused; ./flaky paused' >> late 2> /dev/null &
+guard=$!
+started paused
+kill -STOP $guard
+release paused
+"$PROGRAM" run paused --if-busy wait -- echo "batch 2" >> late &
+(eventually status_has paused "#2 is waiting") || true  # The guard has to be resumed first.
+"$PROGRAM" status paused > said
+kill -CONT $guard
+wait
+expect_text said "#2 is waiting"
+expect_text said "#1 has no process in sight, but its guard may try again"
+expect_lines late "try 1" "try 2" "try 3" "batch 2"
+
+echo "a try that leaves a child isn't overlapped by the next"
+expect_exit 1 "$PROGRAM" run left --retries 1 -- sh -c 'echo began; ./hold left 8>&- & exit 1'
+expect_lines out began
+started left
+release left
