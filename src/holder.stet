@@ -111,6 +111,7 @@ pub fn look_at_latest_run(place: JobFolder, turn: Turn, asker: Int?) -> Evidence
   // A guard that's still waiting for its job shows that it's there, even in another container.
   may_be_hidden = asker != run.launch
     and turn.ledger.open.has(run.launch)
+    and run.next_try != :due
     and not family.job_is_zombie
     and not run.trail.condemned.has(run.trail.job)
   is_being_replaced =

@@ -55,7 +55,8 @@ type Guard {
   request: Request,
   number: Int,
   presence: Presence,
-  arrived: MonotonicTime,
+  // When it arrived, or when its latest try failed.
+  ready_since: MonotonicTime,
   // The turn in which it arrived, until its first decision. So no later launch decides before it.
   first_turn: Turn?,
   // What it has waited for so far. Each is in its story once.
@@ -104,7 +105,7 @@ fn Guard.arrive(request: Request) -> Guard {
   number = turn.ledger.arrive(Clock.now(), request.command)
   presence = turn.show_presence(number)
   turn.commit()
-  Guard { request, number, presence, arrived: Clock.monotonic(), first_turn: turn }
+  Guard { request, number, presence, ready_since: Clock.monotonic(), first_turn: turn }
 }
 
 fn Guard.take_turn(edit self) -> Turn { @first_turn.take() else store.take_turn(@request.place) }
@@ -145,7 +146,7 @@ fn Guard.carry_out(edit self, why_not_runnable: FsError?, signals: SignalQueue) 
   }
 }
 
-fn Guard.waited(self) -> Duration { Clock.monotonic() - @arrived }
+fn Guard.waited(self) -> Duration { Clock.monotonic() - @ready_since }
 
 // The time until the next look. It's `length`, or as little as `shortest` if the way seems clear.
 data Pause { length: Duration, shortest: Duration, blockers: Blockers }
@@ -293,14 +294,18 @@ fn Guard.wait_for(edit self, edit turn: Turn, found: Holder, began: MonotonicTim
     turn.commit()
   }
 
-  // Some holders, such as a stranger, can only be checked on by looking. The first waiter then
-  // looks as often as it can without keeping others from their turns.
+  :must_wait(@pause_for(turn, found, began))
+}
+
+// Some holders, such as a stranger, can only be checked on by looking. The first waiter then looks
+// as often as it can without keeping others from their turns.
+fn Guard.pause_for(self, turn: Turn, found: Holder, began: MonotonicTime) -> Pause {
   look = Clock.monotonic() - began
-  :must_wait(Pause {
+  Pause {
     length: @next_pause(fair_pause(turn.ledger, look)),
     shortest: min(look * 5, check_interval * 2),
     blockers: Blockers(turn, @number, found.processes()),
-  })
+  }
 }
 
 // `failures` is how many tries have come before this one.
@@ -358,7 +363,7 @@ fn Guard.start(self, edit turn: Turn, take lock: JobLock, failures: Int) -> Job 
   running
 }
 
-fn Guard.supervise(self, running: Job, signals: SignalQueue) -> u8 {
+fn Guard.supervise(edit self, running: Job, signals: SignalQueue) -> u8 {
   // What goes on record is how the job that it last watched ended.
   claim before Guard.finish(_, recorded) { last watch returned seen and recorded == seen }
 
@@ -366,7 +371,6 @@ fn Guard.supervise(self, running: Job, signals: SignalQueue) -> u8 {
   for retried in 0..@request.limits.retries {
     if not ended.calls_for_retry() { break }
     next = @try_again(ended, retried + 1, signals) else break
-    @tell(@failure_step(ended, retried + 1))
     ended = watch(next, signals)
   }
 
@@ -403,15 +407,64 @@ fn watch(running: Job, signals: SignalQueue) -> Ended {
   Ended { job: running.trail.job, exit, was_signaled, run_time, leftovers }
 }
 
-// Starts the next try, or returns none if the one that failed has to be the last.
-fn Guard.try_again(self, failed: Ended, failures: Int, signals: SignalQueue) -> Job? {
+// Starts the next try once nothing is left of the one that failed. Returns none if that one has to
+// be the last.
+fn Guard.try_again(edit self, failed: Ended, failures: Int, signals: SignalQueue) -> Job? {
+  @ready_since = Clock.monotonic()
+  loop {
+    match take try @attempt_retry(failed, failures, signals) {
+      :started(running) => {
+        @tell(@failure_step(failed, failures))
+        return running
+      }
+      :must_wait(pause) => if @rest(pause, signals) is not none { return none }
+      :gave_up(why) => {
+        @note(why)
+        @tell(why)
+        return none
+      }
+    }
+  }
+}
+
+// How one look at the job came out, between two tries.
+type Retry = started(Job) | must_wait(Pause) | gave_up(why: Text)
+
+// Returns none if the run has been replaced, or the guard has been sent a signal.
+fn Guard.attempt_retry(self, failed: Ended, failures: Int, signals: SignalQueue) -> Retry? {
   var turn = store.take_turn(@request.place)
   if turn.latest_run?.trail.job != failed.job or not turn.may_try_again() { return none }
-  :free(lock) = holder.examine(@request.place, turn, @number) else return none
+  if edit turn.latest_run is some(run) { run.trail.claim_session(failed.leftovers) }
+
+  began = Clock.monotonic()
+  finding = holder.examine(@request.place, turn, @number)
   if signals.next(wait: 0s) is not none { return none }
 
-  turn.ledger.note(@number, @failure_step(failed, failures))
-  @start(edit turn, lock, failures)
+  match take finding {
+    :free(lock) => {
+      turn.ledger.note(@number, @failure_step(failed, failures))
+      :started(@start(edit turn, lock, failures))
+    }
+    :busy(found) => @wait_to_retry(edit turn, found, began)
+  }
+}
+
+fn Guard.wait_to_retry(self, edit turn: Turn, found: Holder, began: MonotonicTime) -> Retry {
+  waited = @waited()
+  if @request.limits.max_wait is some(limit) and waited >= limit {
+    when = "after waiting {wording.duration(waited)}"
+    return :gave_up("gave up on another try {when}, as {wording.describe(found)}")
+  }
+
+  // Once it's on record that the job has ended, whoever replaces its leftovers needn't wait for
+  // this guard to notice.
+  if edit turn.latest_run is some(run) and run.next_try != :due {
+    run.next_try = :due
+    turn.ledger.note(@number, "waited to try again, as {wording.describe(found)}")
+    turn.commit()
+  }
+
+  :must_wait(@pause_for(turn, found, began))
 }
 
 fn Guard.failure_step(self, failed: Ended, failures: Int) -> Text {

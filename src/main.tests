@@ -938,6 +938,68 @@ test "a launch's tries come before every waiter, even one that it passed over" w
   })
 }
 
+// Starts a launch whose first try fails after a minute, and leaves a child.
+fn fail_with_leftover(options: Str) -> scenarios.HostProcess {
+  guard = start_command("run nightly --retries 1 {options} -- work 60 7 0")
+  wait(1s)
+  block_a_child()
+  wait(2m)
+  guard
+}
+
+test "a try waits for what the last one left behind, and still comes before other launches"
+    with scenarios {
+  with_machine(() => {
+    guard = fail_with_leftover("")
+    expect status().starts_with("#1 has ended but left cp (pid 77)")
+    expect run_command("run nightly -- work 0 0").exit_code == 75
+    _ = launch_with("--if-busy wait")
+    expect Jobs.pids().size == 1 and guard.stderr() == "" and queued() == [3]
+
+    Jobs.set_blocked(none)
+    wait(1s)
+    expect status().starts_with("#1 is going") and guard.wait_for_exit(1m) == 0
+    expect story(1)[1].starts_with("waited to try again, as #1 has ended but left cp (pid 77)")
+    expect story(1)[2..] == ["try 1 of 2 exited with 7", "exited with 0 after 1m 0s"]
+    wait(1s)
+    expect outcomes() == "#1 run, #2 skipped, #3 run"
+  })
+}
+
+test "a signal or --max-wait ends the wait for a next try, and the failed one is the last"
+    with scenarios {
+  with_machine(() => {
+    guard = fail_with_leftover("--max-wait 5m")
+    if each(true, false) {
+      guard.signal(each(passed_on))
+      expect guard.wait_for_exit(1s) == 7
+    } else {
+      expect guard.wait_for_exit(3m + 58s) is none and guard.wait_for_exit(2s) == 7
+      why = "gave up on another try after waiting 5m 0s, as #1 has ended but left cp (pid 77)"
+      expect story(1)[2].starts_with(why) and guard.stderr().contains(why)
+    }
+
+    expect story(1).last() == "exited with 7 after 1m 0s, and left behind cp (pid 77)"
+    expect not story(1).any(step => step.starts_with("try ")) and Jobs.pids().size == 1
+    expect run_command("run nightly -- work 0 0").exit_code == 75
+  })
+}
+
+test "a launch that replaces a failed try's leftovers goes next, and no try follows"
+    with scenarios {
+  with_machine(() => {
+    guard = fail_with_leftover("--silence 1m")
+    stop_between_turns(guard)
+    second = start_command("run nightly --if-leftover replace -- work 0 0")
+    wait(5s)
+    Jobs.set_blocked(none)
+    expect second.wait_for_exit(1s) == 0
+    guard.signal(:cont)
+    expect guard.wait_for_exit(1s) == 7 and Jobs.pids().size == 2
+    expect story(1)[2] == "was told to stop by #2" and status() == "idle"
+  })
+}
+
 // Lets every job end, and checks that the job is free again and that the history adds up.
 fn expect_all_accounted_for(codes: [Int]) {
   wait(3h)

@@ -100,7 +100,7 @@ pub fn gave_place_to(displacer: Int) -> Text { "gave its place to #{displacer}" 
 pub type Blockers { ahead: List<(Int, Waiter)>, trail: Trail?, in_run: List<Sighting> }
 
 pub fn Blockers.new(turn: Turn, number: Int, in_run: [Sighting]) -> Blockers {
-  ahead = turn.ledger.queue().filter(place => place.0 < number and not turn.is_replacer(number))
+  ahead = turn.ledger.queue().filter(place => place.0 < number and not turn.goes_first(number))
   Blockers { ahead: ahead.reversed(), trail: turn.latest_run?.trail, in_run }
 }
 

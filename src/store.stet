@@ -13,8 +13,8 @@ import ./ledger { Entry, LaunchId, Ledger }
 import ./nesting { OuterRun }
 import ./timing { PastRuns, Stamp }
 
-// Whether a run's guard means to start the job again.
-pub type NextTry = if_it_fails
+// A run's guard means to start the job again. That's due once it has seen the job fail.
+pub type NextTry = if_it_fails | due
 
 // A run that may still have processes. While its replacer is open, no other launch may start. Nor
 // may one while its own launch may try again.

@@ -94,8 +94,45 @@ expect_text said "#2 is waiting"
 expect_text said "#1 has no process in sight, but its guard may try again"
 expect_lines late "try 1" "try 2" "try 3" "batch 2"
 
-echo "a try that leaves a child isn't overlapped by the next"
-expect_exit 1 "$PROGRAM" run left --retries 1 -- sh -c 'echo began; ./hold left 8>&- & exit 1'
-expect_lines out began
-started left
-release left
+has_waited() { "$PROGRAM" history "$1" | grep -F "waited to try again, as $2"; }
+
+echo "a try waits for the last one's child, whether that's in its session or holds its lock"
+for way in session lock; do
+  "$PROGRAM" run $way --retries 1 -- sh -c '
+    if [ -e $0.pid ]; then exec test -e $0.end; fi
+    if [ $0 = lock ]; then setsid ./hold $0 & else ./hold $0 8>&- & fi
+    exit 1' $way 2> /dev/null &
+  started $way
+  eventually has_waited $way "#1 has ended but left"
+  release $way
+  expect_exit 0 wait $!
+done
+
+echo "but not for a daemon"
+expect_exit 1 "$PROGRAM" run daemon --retries 1 -- sh -c '
+  echo began
+  [ -e daemon.pid ] || setsid ./hold daemon 8>&- &
+  until [ -e daemon.pid ]; do sleep 0.05; done; exit 1'
+expect_lines out began began
+release daemon
+
+echo "it waits for someone else who has taken the lock"
+"$PROGRAM" run foreign --retries 1 -- sh -c '
+  if [ -e foreign.pid ]; then exec test -e foreign.end; fi
+  exec 8>&-; ./hold unlocked; exit 1' 2> /dev/null &
+guard=$!
+started unlocked
+flock --no-fork "$state/foreign/lock" ./hold foreign &
+started foreign
+release unlocked
+eventually has_waited foreign "an unknown process holds the lock"
+release foreign
+expect_exit 0 wait $guard
+
+echo "a launch may replace that child once it's too silent, and then no try follows"
+"$PROGRAM" run left --silence 1s --retries 1 -- sh -c 'echo began; ./hold left 8>&- & exit 7' > tries &
+eventually has_waited left "#1 has ended but left"
+sleep 1.1
+expect_exit 0 "$PROGRAM" run left --if-leftover replace -- true
+expect_exit 7 wait $!
+expect_lines tries began
