@@ -4,7 +4,7 @@ import ./diagnosis { Diagnosis, Facts, Silence }
 import ./family { Family, Trail }
 import ./folder { JobFolder, JobLock }
 import ./nesting
-import ./processes { Sighting }
+import ./processes { ProcessId, Sighting }
 import ./progress { Report }
 import ./queue
 import ./store { Turn }
@@ -116,7 +116,9 @@ pub fn look_at_latest_run(place: JobFolder, turn: Turn, asker: Int?) -> Evidence
     and not run.trail.condemned.has(run.trail.job)
   is_being_replaced =
     run.replacer is some(replacer) and replacer != asker and turn.ledger.open.has(replacer)
-  may_try_again = asker != run.launch and turn.may_try_again()
+  may_try_again = asker != run.launch
+    and turn.may_try_again()
+    and not (family.job_is_zombie and is_past_retrying(run.trail.job))
   if family.is_empty() and not (may_be_hidden or is_being_replaced or may_try_again) { return none }
 
   now = timing.now()
@@ -142,6 +144,14 @@ pub fn look_at_latest_run(place: JobFolder, turn: Turn, asker: Int?) -> Evidence
     may_try_again,
   }
 }
+
+// Says if a job is seen to have succeeded or been killed. Its guard then needn't be waited for,
+// though it may be suspended.
+fn is_past_retrying(job: ProcessId) -> Bool {
+  processes.wait_status(job) is some(status) and (status == 0 or status & signal_bits != 0)
+}
+
+const signal_bits = 0x7f
 
 fn measure(started: Stamp, report: Report, now: Stamp) -> Silence {
   // A silence is given only if it was worked out from a report that was seen.

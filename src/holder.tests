@@ -1,6 +1,6 @@
 import system { FakeDisk }
 import unix { FakeProcess }
-import ./processes { LockMark, ProcessId, ProcessTable, Sighting }
+import ./processes { LockMark, ProcessTable }
 import ./store { Run }
 
 with Fs, Disk, FileInfo, FileControl = FakeDisk.new(), Process = FakeProcess.new()
@@ -57,11 +57,14 @@ test "a launch that has replaced a run goes first, unless it has gone too" {
   expect finding(turn, 3) is none
 }
 
+fn zombie() -> Sighting {
+  Sighting { id: job, name: "sh", parent: 90, session: job.pid, state: :exited }
+}
+
 test "a launch that may try again keeps out all but itself, until it's closed or replaced" {
   var turn = three_launches()
   if edit turn.latest_run is some(run) { run.next_try = :if_it_fails }
-  zombie = Sighting { id: job, name: "sh", parent: 90, session: job.pid, state: :exited }
-  expect finding(turn, 1, [zombie]) is none and finding(turn, 2, [zombie]) == :unknown
+  expect finding(turn, 1, [zombie()]) is none and finding(turn, 2, [zombie()]) == :unknown
 
   if each(true, false) {
     turn.ledger.close_orphan(1)
@@ -69,7 +72,26 @@ test "a launch that may try again keeps out all but itself, until it's closed or
     run.replacer = 2
   }
 
-  expect finding(turn, 2, [zombie]) is none
+  expect finding(turn, 2, [zombie()]) is none
+}
+
+test "a guard that may try again isn't waited for if its job is seen to need no other try" {
+  var turn = three_launches()
+  if edit turn.latest_run is some(run) { run.next_try = :if_it_fails }
+  for (start, wchan, status, is_free) in [
+    (500, 1, 0, true),
+    (500, 1, 9, true),    // It was killed.
+    (500, 0, 134, true),  // It dumped core.
+    (500, 1, 7 << 8, false),
+    (500, 1, 137 << 8, false),
+    (500, 0, 0, false),  // The status is withheld.
+    (501, 1, 0, false),  // Its pid has been reused.
+  ] {
+    stat =
+      "100 (a) b) Z{" 1".repeat(18)} {start}{" 0".repeat(12)} {wchan}{" 0".repeat(16)} {status}"
+    Fs.files["/proc/100/stat"] = stat.into_bytes()
+    expect (finding(turn, 2, [zombie()]) is none) == is_free
+  }
 }
 
 fn sighting(pid: Int, parent: Int, session: Int) -> Sighting {

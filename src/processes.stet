@@ -50,6 +50,19 @@ pub fn state_of(id: ProcessId) -> State? {
   if sighting.id == id { sighting.state } else { none }
 }
 
+// How a process ended, as wait(2) would give it, if it's a zombie and /proc shows that.
+pub fn wait_status(id: ProcessId) -> Int? {
+  stat = try read_if_visible("/proc/{id.pid}/stat")
+  sighting = try parse_stat(stat)
+  if sighting.id != id or sighting.state is not :exited { return none }
+
+  // Where the status is withheld, as another user's is, it reads 0. So does the field wchan, which
+  // is otherwise 1 for a zombie since Linux 5.16.
+  fields = (try stat.cut_last(')').1).words().list()
+  status = try fields.get(49)?.to_int()
+  if status == 0 and fields[32] == "0" { none } else { status }
+}
+
 // The variables that a process was started with, each as NAME=VALUE.
 pub fn environment(pid: Int) -> List<Text> {
   io.read("/proc/{pid}/environ").split(0).map(entry => system.decode_file_name(entry))

@@ -94,6 +94,34 @@ expect_text said "#2 is waiting"
 expect_text said "#1 has no process in sight, but its guard may try again"
 expect_lines late "try 1" "try 2" "try 3" "batch 2"
 
+echo "a suspended guard holds up nobody if its job was killed, or is seen to have succeeded"
+endings='kill'
+if [ "$(printf '5.16\n%s\n' "$(uname -r)" | sort -V | head -n 1)" = 5.16 ]; then endings='kill true'; fi
+for ending in $endings; do
+  "$PROGRAM" run $ending --retries 1 -- sh -c 'echo $$ > $0.job; ./hold $0; $0 -KILL $$' $ending &
+  started $ending
+  kill -STOP $!
+  release $ending
+  eventually is_gone "$(cat $ending.job)"
+  code=0
+  "$PROGRAM" run $ending -- true || code=$?
+  kill -CONT $!
+  wait
+  test $code = 0
+  expect_outcomes $ending "1:run 2:run"
+done
+
+echo "a signal that a suspended guard was sent counts, though its job had already failed"
+"$PROGRAM" run j --retries 1 -- sh -c 'echo $$ >> jobs; ./hold asleep; exit 7' &
+started asleep
+kill -STOP $!
+release asleep
+eventually is_gone "$(cat jobs)"
+kill -TERM $!
+kill -CONT $!
+expect_exit 7 wait $!
+test "$(wc -l < jobs)" = 1
+
 has_waited() { "$PROGRAM" history "$1" | grep -F "waited to try again, as $2"; }
 
 echo "a try waits for the last one's child, whether that's in its session or holds its lock"
