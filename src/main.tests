@@ -47,6 +47,7 @@ shared port Jobs = JobLog {
   enter,
   pids,
   pids_of,
+  commands,
   overlaps,
   blocked,
   set_blocked,
@@ -58,6 +59,7 @@ shared port Jobs = JobLog {
 
 type JobLog {
   begun: List<(Text, Int)> = [],
+  commands_begun: List<Text> = [],
   overlap_count: Int = 0,
   // A process that's blocked in the kernel, where no signal reaches it.
   blocked_process: Sighting? = none,
@@ -66,8 +68,9 @@ type JobLog {
   insiders: List<(Int, LockMark)> = [],
 }
 
-fn JobLog.enter(edit self, name: Str, pid: Int, is_alone: Bool) {
+fn JobLog.enter(edit self, name: Str, pid: Int, command: Str, is_alone: Bool) {
   @begun.push((name, pid))
+  @commands_begun.push(command)
   if not is_alone { @overlap_count += 1 }
 }
 
@@ -77,6 +80,7 @@ fn JobLog.pids_of(self, name: Str) -> List<Int> {
   @begun.filter(it => it.0 == name).map(it => it.1)
 }
 
+fn JobLog.commands(self) -> List<Text> { @commands_begun }
 fn JobLog.overlaps(self) -> Int { @overlap_count }
 fn JobLog.blocked(self) -> Sighting? { @blocked_process }
 fn JobLog.set_blocked(edit self, process: Sighting?) { @blocked_process = process }
@@ -96,7 +100,8 @@ fn play_job() -> u8 {
   place = JobFolder(top_folder(options.dir) catch _ { panic("the guard passes --dir") }, name)
   if not (gate.is_admitted(place) catch _ { false }) { return 125 }
 
-  Jobs.enter(name, Process.pid(), not Jobs.pids_of(name).any(pid => Process.is_alive(pid)))
+  is_alone = not Jobs.pids_of(name).any(pid => Process.is_alive(pid))
+  Jobs.enter(name, Process.pid(), command.join(" "), is_alone)
   numbers = command[1..].filter_map(word => word.to_int())
   (seconds, codes) = (numbers[0], numbers[1..])
   exit_code = codes[(Jobs.pids_of(name).size - 1) % codes.size]
@@ -1062,6 +1067,33 @@ test "whatever fails while two launches displace a waiter, the limit holds and n
   })
 }
 
+test "whatever fails while a launch tries again, its tries stay together and within its limit"
+    with scenarios {
+  set_time_limit(300s)
+  with_machine(() => {
+    (retried, other) = ("work 1 7 {each(0, 7)}", "work 0 0")
+    first = start_command("run nightly --retries 2 -- {retried}")
+    wait(500ms)
+    code = simulate(() => run_command("run nightly --if-busy wait -- {other}").exit_code)
+    wait(1h)
+
+    starts = Jobs.commands()
+    tries = starts.count(command => command == retried)
+    most = if retried.ends_with("0") { 2 } else { 3 }
+    expect tries <= most and starts[..tries].all(command => command == retried)
+    if first.exit_code() is some(0 | 7) { expect tries >= 2 }
+
+    // A try that's on record may have been cut off before it could begin.
+    failures = story(1).filter(step => step.starts_with("try "))
+    expect tries - 1 <= failures.size <= 2
+
+    expect run_command("run nightly -- work 0 0").exit_code == 0
+    entries = saved_entries()
+    expect entries.map(entry => entry.number) == List.filled_by(entries.size, at => at + 1)
+    expect entries[0].outcome is :run and (if code == 0 { 3 } else { 2 }) <= entries.size <= 3
+  })
+}
+
 test "whatever fails, a run that has reported is left alone" with scenarios {
   set_time_limit(300s)
   with_machine(() => {
@@ -1095,7 +1127,9 @@ type Three = Int where 1 <= it <= 3
 type QueueEvent =
   | launch(max_queue: Three?)
   | launch_displacing(max_queue: Three)
+  | launch_retrying(retries: Three)
   | end_run
+  | end_try
   | kill(place: Three)
   | suspend_or_resume(place: Three)
 
@@ -1108,6 +1142,8 @@ type QueueModel {
   waiting: List<Waiting> = [],
   started: List<Int> = [],
   endings: Map<Int, Text> = Map(),
+  retries_left: Map<Int, Int> = Map(),
+  retries_made: Int = 0,
 }
 
 fn QueueModel.launch(edit self, number: Int, max_queue: Int?, displaces: Bool) {
@@ -1126,6 +1162,15 @@ fn QueueModel.launch(edit self, number: Int, max_queue: Int?, displaces: Bool) {
   @waiting.push(Waiting { number, gives_way: displaces })
 }
 
+fn QueueModel.end_try(edit self, number: Int) {
+  if edit @retries_left.get(number) is some(left) and left > 0 {
+    left -= 1
+    @retries_made += 1
+  } else {
+    @running = none
+  }
+}
+
 fn QueueModel.start_next(edit self) {
   if @running is none and @waiting.find_where(it => not it.is_suspended) is some(at) {
     number = @waiting.remove(at).number
@@ -1134,13 +1179,20 @@ fn QueueModel.start_next(edit self) {
   }
 }
 
-test "the queue follows a plain model, whatever is launched, killed or suspended" (
+test "the queue follows a plain model, whatever is launched, retried, killed or suspended" (
+  first_retries: Three?,
   events: [QueueEvent; 12],
 ) with scenarios {
   set_time_limit(300s)
   with_machine(() => {
     var model = QueueModel {}, guards = List<scenarios.HostProcess>()
-    opening: List<QueueEvent> = [:launch(none), :launch_displacing(3), :launch(none)]
+    first: QueueEvent = if first_retries is some(count) {
+      :launch_retrying(count)
+    } else {
+      :launch(none)
+    }
+
+    opening: List<QueueEvent> = [first, :launch_displacing(3), :launch(none)]
     for event in opening + events[..] {
       match event {
         :launch(max_queue) => {
@@ -1151,6 +1203,18 @@ test "the queue follows a plain model, whatever is launched, killed or suspended
         :launch_displacing(most) => {
           guards.push(launch_with(displacing(most), seconds: 9000))
           model.launch(guards.size, most, displaces: true)
+        }
+        :launch_retrying(retries) => {
+          guards.push(
+            start_command("run nightly --if-busy wait --retries {retries} -- tidy 9000 1")
+          )
+          wait(1s)
+          model.launch(guards.size, none, displaces: false)
+          model.retries_left[guards.size] = retries
+        }
+        :end_try => if model.running is some(number) {
+          scenarios.process_with_pid(Jobs.pids().last() else panic("it's running")).signal(:term)
+          model.end_try(number)
         }
         :end_run => guards[(model.running.take() else continue) - 1].signal(:term)
         :kill(place) => if place <= model.waiting.size {
@@ -1170,7 +1234,7 @@ test "the queue follows a plain model, whatever is launched, killed or suspended
       expect status()
         .starts_with(if model.running is some(number) { "#{number} is going" } else { "idle" })
       expect queued() == model.waiting.map(it => it.number)
-      expect Jobs.pids().size == model.started.size
+      expect Jobs.pids().size == model.started.size + model.retries_made
     }
 
     for guard in guards { guard.signal(:kill) }
@@ -1229,6 +1293,21 @@ type Deed = report | lose_guard | end
 
 // A job that's idle is launched instead, from inside `caller` if that's going.
 data Event { job: JobName, deed: Deed, caller: JobName }
+
+test "the start of an inner job's next try is a report for the run around it, and so are its own"
+    with scenarios {
+  with_machine(() => {
+    outer = start_run(:nightly)
+    guard = start_command("run db --retries 1 -- work 3600 1")
+    show_in_proc(pid_of(guard), outer.trail.job.pid, "")
+    Jobs.nest(pid_of(guard), outer.trail.mark)
+    wait(70m + 500ms)
+    expect Jobs.pids_of("db").size == 2 and status().contains("silent for 10m 0s")
+    write_file("{JobName.db.folder()}/progress", "page")
+    wait(5m + 500ms)
+    expect status().contains("silent for 5m 0s")
+  })
+}
 
 test "a run's silence counts from the last sign of any job inside it, and of no other" (
   events: [Event; 8],

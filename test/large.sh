@@ -33,3 +33,7 @@ for _ in $(seq 200); do
 done
 release churn
 wait $!
+
+echo "300 tries, with few descriptors to spare"
+(ulimit -n 64; expect_exit 1 "$PROGRAM" run tries --retries 299 -- false)
+test "$("$PROGRAM" history tries | grep -c 'try [0-9]* of 300 exited with 1')" = 299

@@ -164,3 +164,33 @@ sleep 1.1
 expect_exit 0 "$PROGRAM" run left --if-leftover replace -- true
 expect_exit 7 wait $!
 expect_lines tries began
+
+echo "in a crowd, while guards are killed at random, each launch's tries stay together"
+cat > failing <<'END'
+#!/bin/sh
+exec 8>&- 9> witness
+flock -n 9 || touch overlapped
+echo "$1" >> starts
+sleep 0.01 &
+exit 1
+END
+chmod +x failing
+launch_many() {
+  for round in $(seq 6); do
+    "$PROGRAM" run crowd --if-busy wait --retries 2 -- ./failing "$1.$round" 2> /dev/null &
+    if [ $(($1 % 2)) = 0 ]; then
+      sleep "$(shuf -i 0-2 -n 1).$(shuf -i 100-999 -n 1)"
+      kill -9 $! 2> /dev/null || true
+    fi
+    code=0
+    wait $! 2> /dev/null || code=$?
+    if [ $code != 137 ]; then echo "$code 3 $1.$round" >> finished; fi
+  done
+}
+for worker in 1 2 3 4; do launch_many $worker & done
+wait
+expect_exit 0 "$PROGRAM" run crowd --if-busy wait -- true
+test ! -e overlapped || fail "two runs overlapped"
+test -z "$(uniq starts | sort | uniq -d)" || fail "a launch came between another's tries"
+uniq -c starts | awk '$1 > 3 { exit 1 } { print 1, $1, $2 }' > counted || fail "too many tries"
+if grep -vxFf counted finished; then fail "those launches didn't exit with 1 after three tries"; fi
