@@ -76,6 +76,16 @@ pub fn look_at_latest_run(place: JobFolder, turn: Turn, asker: Int?) -> Evidence
         or (run.replacer is some(replacer) and turn.ledger.open.has(replacer)))
   }
 
+  // Between two tries, it's in the way of every other launch. That lasts until its own launch is
+  // closed or replaced, or its job is seen to have succeeded or been killed.
+  claim if succeeds and result is none and turn.latest_run is some(run) and asker != run.launch {
+    run.next_try is none
+      or not turn.ledger.open.has(run.launch)
+      or run.replacer is not none
+      or (last processes.wait_status(run.trail.job) returned some(status)
+        and (status == 0 or status % 128 != 0))
+  }
+
   // The silence is this run's, from its start and the newest report inside it. So is the allowance.
   claim if succeeds and result is some(evidence) {
     turn.latest_run is some(run)

@@ -63,6 +63,11 @@ type Guard {
   waited_for: List<Situation> = [],
 }
 
+// Each try so far exited with an error, and its guard had no signal to pass on.
+spec fn has_only_seen_errors() -> Bool {
+  every Job.wait returned seen { seen.0 is :exited(code) and code != 0 and not seen.1 }
+}
+
 // Returns the guard's exit code.
 pub fn run(request: Request) -> u8 {
   // A launch starts its job only once it's on record, and has found nothing left of the latest run.
@@ -73,6 +78,9 @@ pub fn run(request: Request) -> u8 {
 
   // It arrives once, and starts its job once more than its retries at the most.
   claim Ledger.arrive.calls.size <= 1 and job.start.calls.size <= request.limits.retries + 1
+
+  // It never starts it again after a success or a signal.
+  claim before job.start(_, _, _) { has_only_seen_errors() }
 
   // The policy that decides on a replacement is the one that this launch was given.
   claim before replace.begin(_, _, _, policy) { policy == request.policy }
@@ -118,6 +126,8 @@ type Attempt =
   | turned_away(Closing, why: Text)
 
 fn Guard.carry_out(edit self, why_not_runnable: FsError?, signals: SignalQueue) -> u8 {
+  claim job.start.calls.size <= old @request.limits.retries + 1
+
   if why_not_runnable is some(cause) {
     @give_up(:cut_short, "can't run {@request.command[0]}: {cause}")
     return job.exit_code_for(cause)
@@ -125,6 +135,8 @@ fn Guard.carry_out(edit self, why_not_runnable: FsError?, signals: SignalQueue) 
 
   var received = signals.next(wait: 0s)
   loop {
+    invariant job.start never called and @request.limits.retries == old @request.limits.retries
+
     if received is some(signal) {
       @give_up(:cut_short, "was interrupted by signal {signal.number} before starting the job")
       Signals.exit_with_signal(signal)
@@ -206,9 +218,11 @@ fn Guard.attempt(edit self) -> Attempt {
 }
 
 fn Guard.look(edit self, edit turn: Turn) -> Attempt {
-  // Only a replacer starts its job ahead of an earlier waiter that isn't suspended.
+  // Only a replacer, or the latest run's own launch, starts its job ahead of an earlier waiter that
+  // isn't suspended.
   claim before Guard.start(_, shown, _, _) {
     shown.latest_run?.replacer == old @number
+      or shown.latest_run?.launch == old @number
       or queue.may_pass_all_before(shown.ledger, old @number)
   }
 
@@ -310,13 +324,16 @@ fn Guard.pause_for(self, turn: Turn, found: Holder, began: MonotonicTime) -> Pau
 
 // `failures` is how many tries have come before this one.
 fn Guard.start(self, edit turn: Turn, take lock: JobLock, failures: Int) -> Job {
-  // A run goes on record as started, with its own processes and its own allowance.
+  // A run goes on record as started, with its own processes and its own allowance. It says
+  // whether another try may follow.
   claim if succeeds { Turn.commit returned _ }
   claim before Turn.commit(saved) {
     saved.ledger.open.get(@number)?.started is not none
       and saved.latest_run is some(run)
       and run.launch == @number
       and run.allowed_silence == @request.limits.silence
+      and (run.next_try is none) == (failures == @request.limits.retries)
+      and run.replacer is none
       and last job.start returned started
       and run.trail == started.trail
       and last timing.now returned now
@@ -339,7 +356,7 @@ fn Guard.start(self, edit turn: Turn, take lock: JobLock, failures: Int) -> Job 
 
   turn.outer_runs = around.map(id => OuterRun { id, reports: :in_file(running.trail.mark) })
     + earlier.filter(outer => not around.has(outer.id))
-  if failures == 0 {
+  if turn.ledger.open.get(@number)?.started is none {
     turn.ledger.start(@number, Clock.now())
     turn.ledger.note(
       @number,
@@ -367,8 +384,27 @@ fn Guard.supervise(edit self, running: Job, signals: SignalQueue) -> u8 {
   // What goes on record is how the job that it last watched ended.
   claim before Guard.finish(_, recorded) { last watch returned seen and recorded == seen }
 
+  claim job.start.calls.size <= old @request.limits.retries
+
+  // A try follows only one that was watched to its end, failed, and has left nothing.
+  claim before job.start(_, _, _) {
+    Job.wait.calls.size == job.start.calls.size + 1
+      and has_only_seen_errors()
+      and last holder.look_at_latest_run returned none
+  }
+
+  // A try that exits with an error is the last only if none is left, or something rules it out.
+  claim before Guard.finish(_, last_try) {
+    if last_try.exit is :exited(code) and code != 0 and not last_try.was_signaled {
+      job.start.calls.size == old @request.limits.retries or last Guard.try_again returned none
+    }
+  }
+
   var ended = watch(running, signals)
   for retried in 0..@request.limits.retries {
+    invariant job.start.calls.size == retried and Job.wait.calls.size == retried + 1
+    invariant if ended.calls_for_retry() { has_only_seen_errors() }
+
     if not ended.calls_for_retry() { break }
     next = @try_again(ended, retried + 1, signals) else break
     ended = watch(next, signals)
@@ -395,6 +431,7 @@ fn watch(running: Job, signals: SignalQueue) -> Ended {
   claim if succeeds {
     last Job.wait returned seen
       and (result.exit, result.was_signaled) == seen
+      and result.job == running.trail.job
       and last Trail.survey(running.trail) returned found
       and result.leftovers == found.members + found.suspects
   }
@@ -410,6 +447,11 @@ fn watch(running: Job, signals: SignalQueue) -> Ended {
 // Starts the next try once nothing is left of the one that failed. Returns none if that one has to
 // be the last.
 fn Guard.try_again(edit self, failed: Ended, failures: Int, signals: SignalQueue) -> Job? {
+  claim job.start.calls.size <= 1
+  claim if succeeds {
+    job.start.calls.size == (if result is none { 0 } else { 1 })
+  }
+
   @ready_since = Clock.monotonic()
   loop {
     match take try @attempt_retry(failed, failures, signals) {
@@ -432,6 +474,14 @@ type Retry = started(Job) | must_wait(Pause) | gave_up(why: Text)
 
 // Returns none if the run has been replaced, or the guard has been sent a signal.
 fn Guard.attempt_retry(self, failed: Ended, failures: Int, signals: SignalQueue) -> Retry? {
+  // The next try starts only while the failed one is still the latest run, and isn't being
+  // replaced. So no other launch has put a run on record since.
+  claim before job.start(_, _, _) {
+    store.take_turn returned _ and every store.take_turn returned taken {
+      taken.latest_run is some(run) and run.trail.job == failed.job and run.replacer is none
+    }
+  }
+
   var turn = store.take_turn(@request.place)
   if turn.latest_run?.trail.job != failed.job or not turn.may_try_again() { return none }
   if edit turn.latest_run is some(run) { run.trail.claim_session(failed.leftovers) }
