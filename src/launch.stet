@@ -226,6 +226,10 @@ fn Guard.look(edit self, edit turn: Turn) -> Attempt {
       or queue.may_pass_all_before(shown.ledger, old @number)
   }
 
+  // It looks under its own number, and what it starts is its first try.
+  claim before holder.look_at_latest_run(_, _, asker) { asker == old @number }
+  claim before Guard.start(_, _, _, failures) { failures == 0 }
+
   loop {
     began = Clock.monotonic()
     found = match take holder.examine(@request.place, turn, @number) {
@@ -384,7 +388,9 @@ fn Guard.supervise(edit self, running: Job, signals: SignalQueue) -> u8 {
   // What goes on record is how the job that it last watched ended.
   claim before Guard.finish(_, recorded) { last watch returned seen and recorded == seen }
 
+  // It makes no more retries than it was given, and numbers them in order.
   claim job.start.calls.size <= old @request.limits.retries
+  claim before Guard.start(_, _, _, failures) { failures == job.start.calls.size + 1 }
 
   // A try follows only one that was watched to its end, failed, and has left nothing.
   claim before job.start(_, _, _) {
