@@ -61,10 +61,21 @@ For a sync that's launched each minute, where only the newest launch waits:
     #4 is waiting: pid 812 has waited for 2m 5s (suspended)
     #5 is waiting: pid 840 has waited for 1m 5s
 
+## Trying again
+`--retries N` starts the job again if it exits with a code other than 0, up to N more times. No other launch starts its job between two tries, so a batch that's waiting can't load before this one's next try:
+
+    */10 * * * * jobguard run load --if-busy wait --retries 2 -- ./load-batch
+
+- Each try is a fresh run under the same launch number, with a new, empty progress file. Its silence and run time count from its own start.
+- Each gets the same command and descriptors. Input that one try has read isn't given again, and a pipe that the job closes stays open while another try could follow.
+- The next try starts at once, unless the failed one has left processes behind. Two runs never overlap, so it then waits for those to go, for up to `--max-wait`.
+- There's no further try once the job is killed by a signal, the guard is sent a signal that it passes on, the guard dies, or another launch replaces the run or its leftovers.
+- The launch has one entry in the history. For each try that another follows, that entry and standard error say "try 1 of 3 exited with 7". In `--json`, `started` is the first try's and `ending` is the last's.
+
 ## History and exit codes
 `jobguard history NAME` lists each launch as run, skipped or abandoned, with its reasons. `--last N` shortens it, and `--json` prints a line for each launch that's over. All of a job's files are in ~/.local/state/jobguard/NAME, or under `--dir DIR`, which has to be on a local disk.
 
-`run` exits with the job's code, or 128 plus its signal. Otherwise 75 means that the launch was skipped, gave up or was displaced, 127 or 126 that the command is missing or can't be run, 125 that the guard failed, and 2 a bad command line.
+`run` exits with the code of the job's last try, or 128 plus its signal. Otherwise 75 means that the launch was skipped, gave up or was displaced, 127 or 126 that the command is missing or can't be run, 125 that the guard failed, and 2 a bad command line.
 
 ## What's proved, and what's tested
 A *survey* lists the machine's processes and picks out a run's. The proofs take what /proc, the clocks and the files say as given: reading and saving those is only tested. They also assume that picking from a list ends without a panic.
@@ -75,9 +86,11 @@ A *survey* lists the machine's processes and picks out a run's. The proofs take 
 
 **A launch that's told to wait does.** It's proved, for every policy and whatever is in the way, that a launch from outside the run decides to wait just when the table above says so, and that a look ends in a skip only if the policy has decided on one. The waiting itself is only tested.
 
-**Waiters start in order.** It's proved that a look starts the job only if the launch is the latest run's replacer, or it saw each earlier waiter on record suspended. That a launch which waits is on record before any later one decides, how soon the next one starts, and what `status` lists, are only tested.
+**Waiters start in order.** It's proved that a look starts the job only if the launch is the latest run's own or its replacer, or it saw each earlier waiter on record suspended. That a launch which waits is on record before any later one decides, how soon the next one starts, and what `status` lists, are only tested.
 
 **The queue keeps to its limit.** It's proved that a launch with `--max-queue N` never saves a queue that it has lengthened beyond N by joining. The rule for making room is proved to refuse just when the waiters that can't be displaced fill the queue, and otherwise to pick just enough of the others, earliest first. A launch displaces only if it was told to, and only waiters that are on record as giving way. Starting a job or marking a run as replaced takes a launch out of the queue. Displacing closes a launch, and one that finds itself closed takes no further look, so it neither starts nor replaces. Recording who gives way, `--max-wait 0s`, telling a displaced guard, dropping a killed waiter, and launches that arrive together are only tested: against a plain model, under simulated faults or with real processes.
+
+**Tries keep to their limit, and stay together.** It's proved that a launch starts its job N + 1 times at the most, and only while each try so far has exited with an error, and the wait for it reported no signal to the guard. A next try starts only if the failed one is still the latest run on record, and isn't being replaced. It's also proved that a run goes on record with whether a try may follow, and that such a run is in the way of every other launch until its own is closed or replaced, or /proc shows that its job succeeded or was killed. That the next try does start, noticing signals, the wait for leftovers, and what the history says of tries are only tested: by example, against a plain model, under simulated faults or with real processes.
 
 **The job keeps its descriptors.** It's proved that the lock's number isn't among those that were found open, and is the highest free one from 8 down to 3 if there is one. Finding them, and passing them and the locks on, are only tested, with real processes.
 
@@ -94,7 +107,8 @@ A *survey* lists the machine's processes and picks out a run's. The proofs take 
 - A worker that has its own session and no lock counts as a daemon once its parent has gone, so the next run may overlap it.
 - A guard that's killed before its first write, or can't write at all, leaves no entry. It runs nothing.
 - Guards take brief turns at a job's files. One that's suspended during its turn holds up the others until it resumes or dies, whatever their `--max-wait`.
+- A guard that's suspended when a try fails keeps other launches out until it resumes or dies, if it has tries left. So does one whose job succeeded, where /proc doesn't show that: before Linux 5.16, or if the job became another user's.
 - A waiter is passed over only if /proc shows its guard as stopped by a signal. A suspension can't be seen if the guard is in another PID namespace or is hidden by `hidepid`, or if it's held by a debugger or a frozen cgroup. Later launches then stay behind it until it resumes, dies or is displaced. The pid in `status` is the one that the guard has in its own namespace.
 - If a guard is killed in the moment for which it has paused a silent run, that run stays paused until it's replaced or sent SIGCONT.
 - If a run's session ID goes to a stranger whose first process then exits, the rest of that session keeps the job from starting until it has gone. It's never signaled.
-- Let running guards finish before you upgrade. One from before the queue has no place in it, and can't read the state while a newer launch is waiting. One from before nested reports were counted can't read this version's state at all. Either then exits with 125, and its job's exit code is lost.
+- Let running guards finish before you upgrade. One from before the queue has no place in it, and can't read the state while a newer launch is waiting. One from before `--retries` can't read it while the latest run has tries left. One from before nested reports were counted can't read this version's state at all. Each then exits with 125, and its job's exit code is lost.
