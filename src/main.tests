@@ -1081,7 +1081,10 @@ test "whatever fails while a launch tries again, its tries stay together and wit
     tries = starts.count(command => command == retried)
     most = if retried.ends_with("0") { 2 } else { 3 }
     expect tries <= most and starts[..tries].all(command => command == retried)
-    if first.exit_code() is some(0 | 7) { expect tries >= 2 }
+
+    // SIGTERM is among the faults, and rightly leaves the first try as the last.
+    was_signaled = Signals.received.calls.any(call => call.result is some(:ok(_)))
+    if first.exit_code() is some(0 | 7) and not was_signaled { expect tries >= 2 }
 
     // A try that's on record may have been cut off before it could begin.
     failures = story(1).filter(step => step.starts_with("try "))
