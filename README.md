@@ -94,7 +94,7 @@ A *survey* lists the machine's processes and picks out a run's. The proofs take 
 
 **The job keeps its descriptors.** It's proved that the lock's number isn't among those that were found open, and is the highest free one from 8 down to 3 if there is one. Finding them, and passing them and the locks on, are only tested, with real processes.
 
-**Each launch appears once.** It's proved that a launch arrives in the ledger once at the most, and has been saved there before it starts its job. The ledger gives each launch a new number, closing launches neither loses nor repeats one, and a launch is closed as run just when it's marked as started. Saving and printing the history are only tested, under simulated crashes, power cuts and disk failures, and with files that were restored or edited. The gate tries about 5% of those faults.
+**Each launch appears once.** It's proved that a launch arrives in the ledger once at the most, and has been saved there before it starts its job. The ledger gives each launch a new number, closing launches neither loses nor repeats one, and a launch is closed as run just when it's marked as started. Saving and printing the history are only tested, under simulated crashes, power cuts and disk failures, and with files that were restored or edited. The gate tries about 9% of those faults.
 
 **Bystanders are safe.** It's proved that every signal of a replacement goes, by process ID and start time, to a member that a survey of that run found. No member is older than the job. Each is the job, holds its lock, was marked by a replacer as a member, is a member's child, or is in the run's session while something there shows that the session is still the run's. That those signs can't fit a stranger rests on how Linux reuses IDs, and is only tested. So does taking a session to be still the run's if it was a moment ago, as a guard does when its job ends and while it replaces a run.
 
