@@ -78,36 +78,66 @@ For a sync that's launched each minute, where only the newest launch waits:
 `run` exits with the code of the job's last try, or 128 plus its signal. Otherwise 75 means that the launch was skipped, gave up or was displaced, 127 or 126 that the command is missing or can't be run, 125 that the guard failed, and 2 a bad command line.
 
 ## What's proved, and what's tested
-A *survey* lists the machine's processes and picks out a run's. The proofs take what /proc, the clocks and the files say as given: reading and saving those is only tested. They also assume that picking from a list ends without a panic.
+The proofs cover what a guard decides, given what it has read. Reading /proc, the clocks and the job's files, and saving those files, are only tested. The proofs also assume that picking out a run's processes ends without a panic. Tests use real processes, plain models, and simulated crashes, power cuts and disk failures. Each run of the tests tries about 9% of those faults. REVIEWS.md has the known bugs, which all lie in parts that are only tested.
 
-**No overlap.** It's proved that a job starts only after a survey of the latest run on record found none of its processes. Of the processes that were listed, a survey misses none that is the job, holds its lock, is in its session (unless that ID has been reused), or descends from one that it knows to be the run's. It's also proved that a job's process is let through only once it's the one on record, and that when the job ends, its guard takes the run off the record only if a survey finds nothing left. The lock, listing /proc while processes fork and exit, and keeping the record on disk are only tested, with simulated faults and with real processes whose guards are killed at random.
+**Two runs never overlap.**
+- Proved: a job starts only after a search has found no process of the last run on record, and only once it's on record itself. When it ends, its guard takes it off the record only if a search finds nothing left.
+- Proved: among the listed processes that are no older than the job, the search misses none of the run's, as "Policy" defines them. A session whose ID has been reused doesn't count.
+- Only tested: the lock, and listing processes while they fork and exit.
 
-**A run that reports is left alone.** It's proved that a replacement sends SIGTERM only if you asked for it, and the last look found the run silent for longer than it's allowed. That silence is worked out from the run's own start and the newest of the reports that were found, with the clock read first, and there's none if any of them is hidden. A report's time is its progress file's ctime. Finding the runs that a guard is inside, and finding and keeping their inner jobs' reports, are only tested. The allowance is the run's own `--silence`, or else at least 10 minutes and three times each past run on record. Setting the date or suspending the machine can't lengthen the measured silence, unless the date goes back before a report and forward after it. That assumes file times that are good to 10 ms. A run that a replacer pauses is proved to be sent SIGCONT, even if it's spared or the guard meets an error. That the pause stops every process before the last look is only tested, on fake processes. So are the grace period, the order of signals that lets a run clean up, giving up after SIGKILL, and what happens when the progress file is removed.
+**A run that reports is left alone.**
+- Proved: a run is told to stop only if you asked for that, and a last check found it silent for longer than it's allowed. That's its own `--silence`, or else at least 10 minutes and three times each past run on record.
+- Proved: its silence counts from its start or the newest report that was found. If a report is known to be hidden, the run isn't silent.
+- Proved: setting the date or suspending the machine can't lengthen a silence, unless the date goes back before a report and forward after it. That assumes file times that are good to 10 ms.
+- Proved: a run that's paused for the last check is sent SIGCONT, even if it's spared or the guard meets an error.
+- Only tested: finding the reports, including those of jobs inside the run. A report is seen by its file's ctime. Two kinds are known to be missed, so that a working run can be replaced (REVIEWS.md, bugs 1 and 3).
+- Only tested: that the pause stops every process, the grace period, the order of signals, and giving up after SIGKILL.
 
-**A launch that's told to wait does.** It's proved, for every policy and whatever is in the way, that a launch from outside the run decides to wait just when the table above says so, and that a look ends in a skip only if the policy has decided on one. The waiting itself is only tested.
+**Replacing a run harms no bystander.**
+- Proved: each signal goes, by process ID and start time, to a process that a search found to be the run's. None is older than the job. Each is the job, holds its lock, was found in the run earlier in a replacement, is in its session, or descends from one of those. The session counts only while something in it shows that it's still the run's.
+- Only tested: that those signs can't fit a stranger, which rests on how Linux reuses IDs. That includes taking a session to be still the run's if it was a moment ago.
 
-**Waiters start in order.** It's proved that a look starts the job only if the launch is the latest run's own or its replacer, or it saw each earlier waiter on record suspended. That a launch which waits is on record before any later one decides, how soon the next one starts, and what `status` lists, are only tested.
+**A launch that's told to wait does.**
+- Proved: given what was found about the earlier run, the policy says to wait just when the table above does. A launch from inside that run is told to skip.
+- Only tested: finding that a run is slow, asking the policy with the launch's own options, the waiting itself, and not giving up early.
 
-**The queue keeps to its limit.** It's proved that a launch with `--max-queue N` never saves a queue that it has lengthened beyond N by joining. The rule for making room is proved to refuse just when the waiters that can't be displaced fill the queue, and otherwise to pick just enough of the others, earliest first. A launch displaces only if it was told to, and only waiters that are on record as giving way. Starting a job or marking a run as replaced takes a launch out of the queue. Displacing closes a launch, and one that finds itself closed takes no further look, so it neither starts nor replaces. Recording who gives way, `--max-wait 0s`, telling a displaced guard, dropping a killed waiter, and launches that arrive together are only tested: against a plain model, under simulated faults or with real processes.
+**Waiters start in order.**
+- Proved: a launch starts ahead of an earlier waiter on record only if it saw that waiter suspended, has replaced the last run, or is trying again.
+- Only tested: that a waiter is on record before a later launch decides, how soon the next one starts, and what `status` lists.
 
-**Tries keep to their limit, and stay together.** It's proved that a launch starts its job N + 1 times at the most, and only while each try so far has exited with an error, and the wait for it reported no signal to the guard. A next try starts only if the failed one is still the latest run on record, and isn't being replaced. It's also proved that a run goes on record with whether a try may follow, and that such a run is in the way of every other launch until its own is closed or replaced, or /proc shows that its job succeeded or was killed. That the next try does start, noticing signals, the wait for leftovers, and what the history says of tries are only tested: by example, against a plain model, under simulated faults or with real processes.
+**The queue keeps to its limit.**
+- Proved: a launch with `--max-queue N` never makes the queue longer than N by joining. Starting the job or beginning a replacement takes it out of the queue.
+- Proved: the rule for making room refuses just when the waiters that can't be displaced fill the queue. Otherwise it picks just enough of the others, earliest first.
+- Proved: a launch displaces only if it was told to, and only waiters that are on record as giving way. Those then neither start the job nor replace a run.
+- Only tested: recording who gives way, `--max-wait 0s`, telling a displaced guard, dropping a killed waiter, and launches that arrive together.
 
-**The job keeps its descriptors.** It's proved that the lock's number isn't among those that were found open, and is the highest free one from 8 down to 3 if there is one. Finding them, and passing them and the locks on, are only tested, with real processes.
+**Tries keep to their limit, and stay together.**
+- Proved: a launch starts its job N + 1 times at the most, and never again after a success, a job killed by a signal, or a signal that the guard noticed while the job ran.
+- Proved: no try follows once another launch has put a run on record, or has begun to replace this one.
+- Proved: a run goes on record with whether a try may follow. While the record says so, other launches find it in their way. That ends when its launch is over or is replaced, or its job is seen to have succeeded or been killed.
+- Only tested: that the record keeps saying so until the next try, and that the next try does start. So are noticing signals, the wait for leftovers, and what the history says of tries.
 
-**Each launch appears once.** It's proved that a launch arrives in the ledger once at the most, and has been saved there before it starts its job. The ledger gives each launch a new number, closing launches neither loses nor repeats one, and a launch is closed as run just when it's marked as started. Saving and printing the history are only tested, under simulated crashes, power cuts and disk failures, and with files that were restored or edited. The gate tries about 9% of those faults.
+**The job keeps its descriptors.**
+- Proved: the number chosen for the lock isn't one that was found open, and is the highest free one from 8 down to 3 if there is one.
+- Only tested: finding the open descriptors, and passing them and the locks on.
 
-**Bystanders are safe.** It's proved that every signal of a replacement goes, by process ID and start time, to a member that a survey of that run found. No member is older than the job. Each is the job, holds its lock, was marked by a replacer as a member, is a member's child, or is in the run's session while something there shows that the session is still the run's. That those signs can't fit a stranger rests on how Linux reuses IDs, and is only tested. So does taking a session to be still the run's if it was a moment ago, as a guard does when its job ends and while it replaces a run.
+**Each launch appears once.**
+- Proved: a launch is put on record once at the most, under the next number, and before it starts its job. Ending a launch neither loses nor repeats an entry, and the entry says "run" just when the launch is on record as started.
+- Only tested: writing and printing the history, and coping with files that were restored or edited. Putting back an older state.json is known to rewrite or lose entries, and a remark added to history.jsonl can be erased (REVIEWS.md, bugs 2 and 4).
 
-**A crash leaves no job locked.** It's proved that a process that has exited is never counted as part of a run. Apart from a run's members, only what has its session's ID, or descends from that, is counted. It's also proved that a launch which is among those processes is told to skip, and that a run with no process left is in the way only while the ledger has its launch or its replacer's open. That a dead guard's launch is closed, and that the next launch then starts, whatever was left as the progress file, are only tested.
+**A crash leaves no job locked.**
+- Proved: a process that has exited never counts as part of a run. Nor does an outsider, unless it has the run's session ID or descends from one that has.
+- Proved: a run with no process left is in the way only while its launch, or one that's replacing it, is on record as unfinished.
+- Only tested: noticing that a guard has died, and that the next launch then starts, whatever was left as the progress file.
 
 ## Limits
-- Reports under another `--dir`, or from another user's guard, can't be seen. Once such a job has run inside a run, that run is never silent. The inner guard says so by making the file `$JOBGUARD_HIDDEN`, as does one that a daemon of the run starts with that variable.
+- Reports under another `--dir`, or from another user's guard, can't be seen. Once such a job has run inside a run, that run is never silent (but see REVIEWS.md, bug 1). The inner guard says so by making the file `$JOBGUARD_HIDDEN`, as does one that a daemon of the run starts with that variable.
 - If such a guard has lost that variable or can't make that file, as under sudo or `env -i`, its job is noticed only if a launch or `status` looks while it's running. Otherwise its reports count for nothing, so have the outer job report when it returns.
 - If the caller has a descriptor open below the lock's, the guard needs /bin/sh. If at most one of 3 to 9 is free as well, it needs /bin/bash. Without that shell, the launch is abandoned.
 - A worker that has its own session and no lock counts as a daemon once its parent has gone, so the next run may overlap it.
 - A guard that's killed before its first write, or can't write at all, leaves no entry. It runs nothing.
 - Guards take brief turns at a job's files. One that's suspended during its turn holds up the others until it resumes or dies, whatever their `--max-wait`.
-- A guard that's suspended when a try fails keeps other launches out until it resumes or dies, if it has tries left. So does one whose job succeeded, where /proc doesn't show that: before Linux 5.16, or if the job became another user's.
+- A guard that's suspended when a try fails keeps other launches out until it resumes or dies, if it has tries left. So does one whose job succeeded, where /proc doesn't show that: before Linux 5.16, or if the job became another user's. So does one that's suspended while it replaces a run.
 - A waiter is passed over only if /proc shows its guard as stopped by a signal. A suspension can't be seen if the guard is in another PID namespace or is hidden by `hidepid`, or if it's held by a debugger or a frozen cgroup. Later launches then stay behind it until it resumes, dies or is displaced. The pid in `status` is the one that the guard has in its own namespace.
 - If a guard is killed in the moment for which it has paused a silent run, that run stays paused until it's replaced or sent SIGCONT.
 - If a run's session ID goes to a stranger whose first process then exits, the rest of that session keeps the job from starting until it has gone. It's never signaled.
