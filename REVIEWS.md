@@ -78,3 +78,97 @@ Each was tried, and could hurt a user. README.md or NOTES.md names the first six
 - The edges of `--retries` and the times, and a `--dir` that's a link. A job's own folder can't be a link out of `--dir`, and the launch says so.
 
 Not tried: other users, PID namespaces, setting the date, a full disk and older kernels.
+
+## 2027-01-07, at 2a59a5a
+A second look at the same code, where the review above didn't look. Six more bugs, all seen in the built program, and numbered on from those. Bugs 5 and 6 come up in ordinary use. Below, `$S` is the folder that holds the jobs' folders.
+
+### Bugs, worst first
+**5. A launch that waits under `--if-slow wait` or `--if-stuck wait` is often skipped just as the run ends.** Its job never runs. The more processes the machine has, the likelier it is.
+
+    for i in $(seq 1000); do sleep 60 & done     # idle bystanders
+    for i in $(seq 30); do
+      jobguard run w$i -- true
+      jobguard run w$i -- sleep 0.5 &
+      sleep 0.2; jobguard run w$i --if-slow wait -- echo ran; wait $!
+    done
+
+- Right: "ran" 30 times. Only a slow run was ever in the way, and it ended cleanly. Rule 7 of NOTES.md says that a launch that's told to wait isn't skipped.
+- Seen: 12 of the 30 exit with 75. Their entries say "waited, as #2 is slow", and then "skipped, as #2 still has its guard, but no process in sight".
+- It was 10 of 60 behind runs of a minute, 10 of 20 with `--if-stuck wait`, and 2 of 190 with no bystanders. With `--if-busy wait`, it was 0 of 20.
+
+**6. Replacing a run cuts short the cleanup of a job inside it.** The inner job gets SIGTERM twice, moments apart.
+
+    echo 'trap "sleep 0.5 && echo cleaned up" EXIT; sleep 30' > job
+    jobguard run outer --silence 1s -- jobguard run inner -- bash job &
+    sleep 1.5; jobguard run outer --if-stuck replace -- true
+
+- Right: "cleaned up", since the job has 10 s of grace. NOTES.md says that a process that a run starts after its SIGTERM "may use the rest of the grace period".
+- Seen, 10 times of 10: the job dies in its trap, and the history says "stopped at SIGTERM". Without the inner guard, it cleans up 10 times of 10. If the job catches the second SIGTERM too, the child that it started to clean up is still killed (6 of 6).
+
+**7. A job's first launch deletes the user's files, if a folder of that name is already in `--dir`.**
+
+    mkdir -m 700 site; mkdir site/progress
+    echo keep > site/progress/week1.md; echo keep > site/inner.html
+    jobguard --dir . run site -- true
+
+- Right: the files stay, or the launch is refused. NOTES.md only allows removing what "the last run left" as its progress file, and there was no last run.
+- Seen: it exits with 0 and prints nothing. inner.html is gone, and so is the folder `progress` with all that was in it. If `site` has mode 755, the same files go, and the only warning is about the mode.
+
+**8. A launch in a copy of a job's folder kills the original's run, though that's reporting.** An owner might copy it to give a new job the past run times, or to try a policy out.
+
+    jobguard run nightly --silence 2s -- sh -c \
+      'for i in $(seq 30); do echo page $i > "$JOBGUARD_PROGRESS"; sleep 0.2; done; echo finished' &
+    sleep 0.5; cp -a $S/nightly $S/weekly
+    sleep 2.5; jobguard run weekly --if-stuck replace -- echo second
+
+- Right: nightly prints "finished". It reported 0.2 s before, and is another job (SPEC.md, and rules 2 and 4).
+- Seen, 3 times of 3: `weekly #2: replaced #1 … silent for 2.5s (2s allowed) after "page 3"`. nightly's history says only "was killed by signal 15". A copy of the whole `--dir` does the same.
+
+**9. If a job's files are removed while it runs, the history says false things, and retries are lost.** (a) and (b) are kin to bug 2.
+
+(a) The job's folder is removed, as to reset it.
+
+    jobguard run l -- sleep 1 &
+    sleep 0.3; rm -r $S/l; jobguard run l -- sh -c 'sleep 2; exit 9'; jobguard history l
+
+- Right: the second launch's entry says that it exited with 9.
+- Seen: it says "exited with 0 after 1s", which is how the first ended. Neither guard warns. The two runs also overlap, and README.md's Limits don't say that they can.
+
+(b) state.json is removed during a job's first run.
+
+    jobguard run k -- sleep 1 &
+    sleep 0.3; rm $S/k/state.json; jobguard run k --if-busy wait -- echo loaded
+
+- Right: the second launch runs once the first has ended. At the least, its entry has no exit code if it never started.
+- Seen: it exits with 125 and runs nothing. Its entry is "abandoned", yet says "exited with 0 after 1s", and has `"exit_code":0` in `--json`.
+
+(c) The file `guards` is removed. It's empty, and launches don't renew its mtime, so a cleaner of old or empty files would pick it.
+
+    jobguard run r --retries 2 -- sh -c 'echo try; sleep 1; exit 7' &
+    sleep 0.3; rm $S/r/guards; wait; jobguard history r
+
+- Right: three tries, and an entry that ends "exited with 7". Or else an error from the guard.
+- Seen: one try, and no warning. The entry says "its guard died, so how the job ended is unknown", though that guard lived to exit with 7. A launch that was waiting exits with 125, and is said to have died too.
+
+**10. Time for which the guard was suspended after its job ended counts as the job's run time.**
+
+    jobguard run s -- sleep 0.3 &
+    sleep 0.2; kill -STOP $!; sleep 3; kill -CONT $!; wait; jobguard history s
+
+- Right: about 0.3 s, or no time if it can't be known.
+- Seen: "exited with 0 after 3.2s", and 3.2 s goes among the past run times. Those decide what's slow, and the default `--silence`, for the next ten successful runs.
+
+### Gaps for the owner to decide
+- **Ctrl-C doesn't stop a bash script that calls the guard.** `bash -c 'jobguard run a -- sleep 3; echo next step'` goes on to the next step. With plain `sleep`, or under `flock`, it stops.
+- **README.md's way to leave a daemon doesn't work under two guards.** With `$JOBGUARD_LOCK_FD` closed, the daemon still has the outer lock (rule 6). It keeps the outer job from running, and `--if-leftover replace` kills it.
+- **Some leftovers in their own session can't be replaced, though they hold the lock.** They count as "an unknown process", so a hung one keeps the job out until it's killed by hand. That was so after a Python job called `open(lock, "a")` on the descriptor, and for a worker whose main thread had exited.
+- **A job that succeeded gives 125 if its guard can't write at the end** (tried with a limit on file size). The history then says that the guard died. A caller that repeats failures would do the work twice.
+
+### Tried, and found right
+- A leftover with no lock that forks and exits every half millisecond: no overlap in 133 launches. With 5,000 to 12,000 other processes and about 1,000 forks a second, a launch took about 0.6 s.
+- 15 guards inside one another: input and locks reach the job, and its reports spared the runs at depths 1, 8 and 15. A launch piped into another of the same job, and `history` from inside a run.
+- A caller that ignores SIGCHLD or blocks signals. Listening and datagram sockets, an eventfd and a memfd as descriptors. Exported shell functions, and arguments that look like the guard's own options.
+- A history of 2,000,000 entries (printed in 2 s), an entry of 9 MB, a history that's cut short or joined out of order, and control characters in a report.
+- Odd names and `--dir`s, a link as ~/.local/state or its jobguard folder, `lock` removed during a run, and `--grace 292y`. A history.jsonl that links out of `--dir` stops launches with 125, and they say so. So does a looping link in an inner guard's `--dir`.
+
+Still not tried: other users, PID namespaces, setting the date, a disk that's really full, and older kernels.
