@@ -693,6 +693,16 @@ test "a launch waits for a healthy run, and is skipped once that is stuck" with 
   })
 }
 
+test "a launch that waits for a slow run isn't skipped as that run ends" with scenarios {
+  with_machine(() => {
+    _ = launch_with("")
+    _ = launch_with("", seconds: 60)
+    waiter = launch_with("--if-slow wait")
+    Jobs.set_listing_time(10s)  // The run's guard takes this long to see that nothing is left.
+    expect waiter.wait_for_exit(5m) == 0
+  })
+}
+
 test "a launch that waits too long, or is interrupted or killed, is abandoned" with scenarios {
   with_machine(() => {
     _ = start_command("run nightly -- work 9000 0")

@@ -22,6 +22,23 @@ expect_exit 0 "$PROGRAM" run many --if-busy wait --if-stuck replace -- true
 expect_exit 143 wait $!
 while read -r pid; do is_gone "$pid" || fail "$pid is still there"; done < pids
 
+echo "launches that wait for a slow run, among 1,000 idle processes"
+for n in $(seq 9); do "$PROGRAM" run slow$n -- true; done
+"$PROGRAM" run idle -- sh -c 'for _ in $(seq 1000); do sleep 60 & done; exec ./hold idle' &
+idle=$!
+started idle
+for n in $(seq 9); do
+  "$PROGRAM" run slow$n -- ./hold slow$n &
+  eventually status_has slow$n "#2 is slow"
+  "$PROGRAM" run slow$n --if-slow wait -- true &
+  eventually status_has slow$n "#3 is waiting"
+  sleep 0.0$n
+  release slow$n
+  expect_exit 0 wait $!
+done
+kill $idle
+expect_exit 143 wait $idle
+
 echo "a run whose processes exit while they're being looked at"
 "$PROGRAM" run churn -- sh -c '
   ./hold churn &
