@@ -230,6 +230,17 @@ fn Guard.look(edit self, edit turn: Turn) -> Attempt {
   claim before holder.look_at_latest_run(_, _, asker) { asker == old @number }
   claim before Guard.start(_, _, _, failures) { failures == 0 }
 
+  // The reason for skipping a waiter is always a process that's in its way, or a replacement.
+  claim if succeeds and result is :turned_away(:skipped, _) {
+    not (old turn).ledger.is_waiting(old @number)
+      or (last wording.describe(found) returned _ and match found {
+        :stranger => true
+        :run(seen) =>
+          seen.family.members.size + seen.family.suspects.size > 0 or seen.facts.is_being_replaced
+        :waiter(_) => false
+      })
+  }
+
   loop {
     began = Clock.monotonic()
     found = match take holder.examine(@request.place, turn, @number) {

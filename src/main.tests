@@ -23,6 +23,9 @@ type FakeTable {}
 FakeTable is ProcessTable {
   fn read(self, since: Int, mark: LockMark) -> ProcessTable.read {
     if sim.should_fail("process table") { return :unreadable("too many open files") }
+
+    // A listing takes time, so it may show a child that ended before its parent did.
+    child = Jobs.blocked()
     if Jobs.listing_time() > 0s { _ = tasks.sleep(Jobs.listing_time()) }
     var found = List<Sighting>()
     for pid in Jobs.pids() {
@@ -38,7 +41,7 @@ FakeTable is ProcessTable {
       found.push(Sighting { id, name: "nested", parent: 1, session: pid, holds_lock: true })
     }
 
-    if Jobs.blocked() is some(process) { found.push(process) }
+    if child is some(process) { found.push(process) }
     :listed(found)
   }
 }
@@ -703,6 +706,41 @@ test "a launch that waits for a slow run isn't skipped as that run ends" with sc
   })
 }
 
+type WaitOption = busy | slow | stuck | leftover
+type Lull = Int where 0 <= it <= 20
+
+test "a waiter runs after a clean end, whatever it waited under and whenever that end comes" (
+  seconds: Lull,
+  may_retry: Bool,
+  is_behind_another: Bool,
+) with scenarios {
+  set_time_limit(300s)
+  with_machine(() => {
+    option = each(WaitOption.all)
+    _ = launch_with("")
+    silence = if option is :stuck { "1s" } else { "1h" }
+    _ = start_command(
+      "run nightly --silence {silence} --retries {if may_retry { 1 } else { 0 }} -- tidy 600 0"
+    )
+
+    wait(2s)
+    running = scenarios.process_with_pid(Jobs.pids()[1])
+    block_a_child(of: 1)
+    if option is :leftover { running.signal(:term) }
+    ahead = if is_behind_another { launch_with("--if-busy wait") } else { none }
+    if ahead is some(other) { stop_between_turns(other) }
+    waiter = launch_with("--if-{option.name} wait")
+
+    Jobs.set_listing_time(2s)
+    wait(1s * seconds)
+    Jobs.set_blocked(none)
+    if option is not :leftover { running.signal(:term) }
+    wait(1m)
+    if ahead is some(other) { other.signal(:kill) }
+    expect waiter.wait_for_exit(1m) == 0
+  })
+}
+
 test "a launch that waits too long, or is interrupted or killed, is abandoned" with scenarios {
   with_machine(() => {
     _ = start_command("run nightly -- work 9000 0")
@@ -757,15 +795,15 @@ test "a stuck run is replaced, and both stories say so" with scenarios {
   })
 }
 
-// Gives the first job a child that no signal reaches.
-fn block_a_child() {
-  first =
-    main_host().run_function(() => processes.identify(Jobs.pids()[0]) catch e { panic("{e}") })
+// Gives a job a child that no signal reaches. `of` is how many began before that job.
+fn block_a_child(of: Int = 0) {
+  parent =
+    main_host().run_function(() => processes.identify(Jobs.pids()[of]) catch e { panic("{e}") })
   Jobs.set_blocked(Sighting {
-    id: ProcessId { pid: 77, start: first.start },
+    id: ProcessId { pid: 77, start: parent.start },
     name: "cp",
-    parent: first.pid,
-    session: first.pid,
+    parent: parent.pid,
+    session: parent.pid,
   })
 }
 
