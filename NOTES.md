@@ -1,6 +1,7 @@
 # Notes
 
 ## Open questions
+- Should a waiter go on waiting through the next run? Say that two launches wait under `--if-slow wait` alone. When the slow run ends, the first starts. The second then finds a run that's going on time, and for now follows its `--if-busy`, so it's skipped.
 - What should follow a failed try that leaves processes behind? The ticket starts the next try "at once", but that would break rule 1. For now the guard waits until they've gone, whatever its `--if-` options say, and never replaces them itself. Should its own `--if-leftover` apply?
 
 ## Rules that must always hold
@@ -10,7 +11,7 @@
 4. Replacing a run never signals a process that isn't part of it.
 5. A crash never leaves a job locked: once a run's processes are gone, the next launch starts, unless that run's guard is alive and may try again.
 6. A job holds the lock of every run that it's inside, whatever descriptors its caller has open.
-7. A launch that's told to wait isn't skipped, unless it's inside the run that it would wait for.
+7. A launch that's told to wait isn't skipped, unless it's inside the run that it would wait for. A waiter is never skipped just because the run ahead of it ended cleanly, whichever option it waited under.
 8. A launch never starts its first try ahead of an earlier one that's waiting, unless it has replaced a run or that waiter is suspended.
 9. If every launch gives `--max-queue N`, no more than N are ever waiting, even when they arrive together.
 10. A waiter that's killed or displaced holds up nobody, takes up no place, never starts its job, and appears once in the history.
@@ -30,7 +31,8 @@ README.md gives the limits on these.
 - After the date is set, either way, or the machine sleeps, a run's silence may be given as too short, and a stuck run noticed late, by up to that long. While its last report seems still to come, its silence can't be measured.
 - A run that was replaced or exited with an error doesn't count among the past run times.
 - A launch gets its number and makes its first decision in one step, so launches that arrive together are treated just as if they had come one by one, in the order of their numbers.
-- "#3 is ahead of it in the queue" names the first waiter that isn't passed over. A launch that's already waiting follows `--if-busy` there too, even if it joined under another option.
+- "#3 is ahead of it in the queue" names the first waiter that isn't passed over. A launch that's already waiting goes on waiting there, whatever its `--if-busy`.
+- A run has ended cleanly if its job has left no process behind, whatever its exit code. A waiter then waits on, even if that run's guard has yet to record the end or to try again.
 - A launch that has begun a replacement never joins the queue afterward, even if it then has to wait, as for an unknown holder of the lock. It still goes first, `status` doesn't list it, and no limit counts it. One whose run was spared at the last look hasn't begun one, and keeps any place that it had.
 - A launch whose `--max-wait` has run out by its first look never joins the queue, and displaces nobody.
 - A displaced launch is in the history as abandoned from that moment, even while its guard is suspended.

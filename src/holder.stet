@@ -32,6 +32,15 @@ pub fn Holder.processes(self) -> List<Sighting> {
   if self is :run(evidence) { evidence.family.all() } else { [] }
 }
 
+// The last run has gone, and all that's left is for its guard, or an earlier waiter, to move on.
+pub fn Holder.is_handover(self) -> Bool {
+  match self {
+    :stranger => false
+    :run(evidence) => evidence.family.is_empty() and not evidence.facts.is_being_replaced
+    :waiter(_) => true
+  }
+}
+
 // Stays the same for as long as the same launch is in the way for the same reason.
 pub type Situation = stranger | run(launch: Int, Diagnosis) | waiter(launch: Int)
 

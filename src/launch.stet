@@ -241,6 +241,8 @@ fn Guard.look(edit self, edit turn: Turn) -> Attempt {
       })
   }
 
+  is_waiter = turn.ledger.is_waiting(@number)
+  var needs_second_look = is_waiter
   loop {
     began = Clock.monotonic()
     found = match take holder.examine(@request.place, turn, @number) {
@@ -248,7 +250,11 @@ fn Guard.look(edit self, edit turn: Turn) -> Attempt {
       :busy(busy) => busy
     }
 
+    if is_waiter and found.is_handover() { return @wait_for(edit turn, found, began) }
+
     match @request.policy.decide(found.facts()) {
+      // A look takes time, so it may see a child alive, and then miss the job that outlived it.
+      :skip if needs_second_look => needs_second_look = false
       :skip => return :turned_away(:skipped, "skipped, as {wording.describe(found)}")
       :wait => return @wait_for(edit turn, found, began)
       // If the run is spared, the launch has yet to decide, and so looks again.

@@ -706,6 +706,20 @@ test "a launch that waits for a slow run isn't skipped as that run ends" with sc
   })
 }
 
+test "nor is it skipped for a child that ended, before its job, during a look" with scenarios {
+  with_machine(() => {
+    _ = launch_with("")
+    _ = launch_with("", seconds: 600)
+    block_a_child(of: 1)
+    waiter = launch_with("--if-slow wait")
+    Jobs.set_listing_time(10s)
+    wait(5s)
+    Jobs.set_blocked(none)
+    scenarios.process_with_pid(Jobs.pids()[1]).signal(:term)
+    expect waiter.wait_for_exit(5m) == 0
+  })
+}
+
 type WaitOption = busy | slow | stuck | leftover
 type Lull = Int where 0 <= it <= 20
 
