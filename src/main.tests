@@ -199,6 +199,80 @@ test "a job that was never launched has no history" with scenarios {
   })
 }
 
+// The user's files may have the guard's names, or ones like them.
+table FileName | text: Str {
+  notes        | "notes"
+  progress     | "progress"
+  guards       | "guards"
+  lock         | "lock"
+  state        | "state.json"
+  history      | "history.jsonl"
+  page         | "inner.html"
+  numbered     | "inner.7"
+  padded       | "inner.007"
+  prefix       | "inner."
+}
+
+type Shape = text | json | folder
+
+fn put_in_folder(name: FileName, shape: Shape) {
+  match shape {
+    :text => write_file("{folder_path}/{name.text}", "keep me\n")
+    :json => write_file("{folder_path}/{name.text}", "\{\"number\":1}\n")
+    :folder => write_file("{folder_path}/{name.text}/week1", "keep me\n")
+  }
+}
+
+// All that's in the job's folder, with each size and time.
+fn folder_contents() -> List<(Text, io.Stat)> {
+  main_host().run_function(() => {
+    entries = io.walk("/home/ann/.local/state/jobguard/nightly", _ => true) catch e { panic("{e}") }
+    entries.map(entry => (entry.name, entry.stat))
+  })
+}
+
+fn expect_refused_untouched() {
+  contents = folder_contents()
+  wait(1s)
+  for action in ["status nightly", "history nightly", "run nightly -- work 0 0"] {
+    refused = run_command(action)
+    expect refused.exit_code == 125 and refused.stderr.contains("isn't a job's folder")
+    expect folder_contents() == contents and Jobs.pids().is_empty()
+  }
+}
+
+test "no command changes a folder that has one of the user's files, whatever its name"
+    with scenarios {
+  with_machine(() => {
+    put_in_folder(each(FileName.all), each(Shape.all))
+    expect_refused_untouched()
+  })
+}
+
+test "nor one that has several" (shapes: [Shape?; 9], first: Shape) with scenarios {
+  with_machine(() => {
+    put_in_folder(:notes, first)
+    for at, shape in shapes { put_in_folder(FileName.all[at + 1], shape else continue) }
+    expect_refused_untouched()
+  })
+}
+
+test "the user's files stay in a job's folder, which serves whichever of its own have gone"
+    with scenarios {
+  with_machine(() => {
+    expect run_command("run nightly -- work 0 0").exit_code == 0
+    (names, shape) = ([FileName.notes, :page, :numbered, :padded, :prefix], each(Shape.all))
+    before = folder_contents()
+    for name in names { put_in_folder(name, shape) }
+    added = folder_contents().filter(it => not before.has(it))
+
+    for gone in each("", "state.json history.jsonl").words() { remove_file("{folder_path}/{gone}") }
+    for gone in each("", "guards", "lock").words() { remove_file("{folder_path}/{gone}") }
+    expect run_command("run nightly -- work 0 0").exit_code == 0
+    expect added.all(it => folder_contents().has(it))
+  })
+}
+
 test "a job that outlives its guard keeps the next launch out until it ends" with scenarios {
   with_machine(() => {
     guard = start_command("run nightly -- work 60 0")

@@ -198,3 +198,20 @@ test "whatever is done to the files, each launch that was over stays in the hist
   skip_one()
   expect archived() == List.filled_by(launches + 1, at => at + 1)
 }
+
+test "a job's folder serves after a power cut at any point in its first use" {
+  place = nightly()
+  is_launch = each(true, false)
+  Disk.power_loss_after = each(0..12)
+  {
+    if is_launch {
+      arrive_and_die()
+    } else {
+      _turn = take_turn(place)
+      _ = place.try_lock()
+    }
+  } catch _ {}
+
+  Disk.restart(each(0..10))
+  skip_one()
+}
