@@ -17,6 +17,7 @@
 10. A waiter that's killed or displaced holds up nobody, takes up no place, never starts its job, and appears once in the history.
 11. A launch starts its job `--retries` + 1 times at the most, and never again once it has succeeded.
 12. No other launch starts its job between two tries of one launch.
+13. The guard changes nothing in a folder that isn't a job's.
 
 README.md gives the limits on these.
 
@@ -53,5 +54,7 @@ README.md gives the limits on these.
 - Once the last allowed try has started, or the guard has passed a signal on, it closes its own copies of the caller's pipes and sockets, apart from its three streams.
 - The job inherits the guard's variables, apart from those whose names begin with STET_.
 - A job's name has only ASCII letters, digits, - and _. Its folder is private to its user.
+- A folder is a job's if it's empty, or has one of these as a guard would have left it: `guards`, state.json, history.jsonl, or `lock` beside a folder inner.NUMBER. `status` and `history` make an empty folder a job's too.
+- In a job's folder, the guard removes only `progress`, and each folder inner.NUMBER that has nothing but empty files.
 - The history shows a launch that's still undecided as "waiting". Its times are in UTC, and it has each command's arguments.
 - history.jsonl is never trimmed, but may be edited, emptied, moved away or put back. If state.json is damaged, or is missing beside a history, launches fail until that's mended. An older copy of it will do: the history keeps its newer entries, and numbering goes on from the highest that's in either file.

@@ -1,4 +1,5 @@
 // The folder that holds all that's known about one job, and the job's lock.
+import file_details
 import io
 import unix
 import ./processes { LockMark }
@@ -45,9 +46,22 @@ pub fn jobs_with_runs(top: Path, offsets: [Int]) -> List<Name> {
   }))
 }
 
+// Says if a name in the job's folder is some run's inner folder, and not something of the user's.
+// Guards put only empty files there.
+pub fn JobFolder.is_inner_folder(self, name: Str) -> Bool {
+  offset = name.strip_prefix("inner.")?.parse_digits(10) else return false
+  path: Path = "{@path()}/{name}"
+  if name != "inner.{offset}" or file_details.metadata(path, follow: false)?.kind != :folder {
+    return false
+  }
+
+  entries = io.list(path) catch io.Error { reason: :denied | :missing, .. } { return false }
+  entries.all(entry => entry.stat.kind is :file and entry.stat.size == 0)
+}
+
 // An earlier run's folder is never read again, so one that resists removal may stay.
 pub fn JobFolder.renew_inner_folder(self, run: LockMark) {
-  for name in io.list_names(@path()).filter(entry => entry.starts_with("inner.")) {
+  for name in io.list_names(@path()).filter(entry => @is_inner_folder(entry)) {
     io.remove_tree("{@path()}/{name}", durable: false) catch io.Error {
       reason: :denied | :busy | :not_empty,
       ..,

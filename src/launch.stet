@@ -107,6 +107,8 @@ fn Guard.arrive(request: Request) -> Guard {
   claim Ledger.arrive.calls.size <= 1
   claim if succeeds { Ledger.arrive.calls.size == 1 and Turn.commit returned _ }
 
+  // `create` would tell the user to change the mode of a folder that's about to be refused.
+  if io.exists(request.place.path()) { store.check_folder(request.place) }
   request.place.create()
   var turn = store.take_turn(request.place)
   if turn.ledger.arrivals == 0 { request.place.sync_folders_above() }

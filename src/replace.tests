@@ -109,8 +109,8 @@ fn start_stuck_run(actors: [Actor]) {
   Fs.files["/proc/sys/kernel/random/boot_id"] = copy "first\n".bytes
   for it in actors { add(it) }
   nightly().create()
-  _ = progress.reset(nightly())
   var turn = store.take_turn(nightly())
+  _ = progress.reset(nightly())
   turn.latest_run = Run {
     launch: 1,
     trail: Trail {

@@ -214,4 +214,5 @@ test "a job's folder serves after a power cut at any point in its first use" {
 
   Disk.restart(each(0..10))
   skip_one()
+  expect not archived().is_empty()
 }
