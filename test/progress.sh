@@ -65,4 +65,29 @@ for file in said err history; do
 done
 for job in touched copied linked; do release $job; done
 wait
+
+# ./mapper NAME ACCESS is like ./hold NAME, but has its progress file mapped, and writes there if it may.
+cat > mapper <<'END'
+#!/usr/bin/env python3
+import mmap, os, subprocess, sys, time
+name, access = sys.argv[1:]
+with open(os.environ["JOBGUARD_PROGRESS"], "r+b") as file:
+    file.write(b"page 0000")
+    file.flush()
+    pages = mmap.mmap(file.fileno(), 9, access=getattr(mmap, "ACCESS_" + access))
+hold = subprocess.Popen(["./hold", name])
+while hold.poll() is None:
+    if access != "READ": pages[5:] = b"%04d" % (time.monotonic() * 10 % 10000)
+    time.sleep(0.2)
+END
+chmod +x mapper
+
+echo "a run that reports through a mapping isn't said to be silent"
+"$PROGRAM" run mapped --silence 1s -- ./mapper mapped WRITE &
+started mapped
+sleep 1.6
+status_has mapped "its silence can't be measured, as the progress file of mapped is mapped for writing"
+expect_exit 75 "$PROGRAM" run mapped --if-stuck replace -- true
+release mapped
+wait $!
 chmod -R u+rwX "$state"
