@@ -1448,6 +1448,35 @@ test "the start of an inner job's next try is a report for the run around it, an
   })
 }
 
+test "a run is silent just when none of its processes could be reporting through a mapping"
+    with scenarios {
+  set_time_limit(120s)
+  with_machine(() => {
+    outer = start_run(:nightly)
+    inner = start_run(:db, outer.trail.job.pid, outer.inside)
+    apart = start_run(:disk)
+    (mapper, mapped) = (each(0..3), each("nightly/progress", "db/progress", "nightly/lock"))
+    access = each("rw-s", "-w-s", "r--s", "rw-p")
+    inode = main_host().run_function(() => {
+      top = io.Folder.open_to_read("/home/ann/.local/state/jobguard") catch e { panic("{e}") }
+      (top.stat(mapped) catch e { panic("{e}") })?.inode else panic("the job has started")
+    })
+
+    maps = "/proc/{[outer, inner, apart][mapper].trail.job.pid}/maps"
+    write_file(
+      maps,
+      "5000-6000 rw-p 00000000 00:00 0 \n7000-8000 {access} 00000000 fe:00 {inode}    /a b/c\n",
+    )
+
+    wait(2h)
+    may_report = mapper < 2 and mapped.ends_with("progress") and access is "rw-s" | "-w-s"
+    expect status().contains("its silence can't be measured") == may_report
+    expect status().starts_with("#1 is stuck") == not may_report
+    remove_file(maps)
+    expect status().starts_with("#1 is stuck")
+  })
+}
+
 test "a run's silence counts from the last sign of any job inside it, and of no other" (
   events: [Event; 8],
 ) with scenarios {

@@ -90,4 +90,18 @@ status_has mapped "its silence can't be measured, as the progress file of mapped
 expect_exit 75 "$PROGRAM" run mapped --if-stuck replace -- true
 release mapped
 wait $!
+
+echo "nor is one in which a child or an inner job does, but a mapping that can't report is no excuse"
+"$PROGRAM" run child --silence 1s -- sh -c './mapper child WRITE 8>&- &'
+"$PROGRAM" run outer --silence 1s -- "$PROGRAM" run inner -- ./mapper outer WRITE &
+for access in READ COPY; do "$PROGRAM" run $access --silence 1s -- ./mapper $access $access & done
+for job in child outer READ COPY; do started $job; done
+sleep 1.1
+for job in child outer; do
+  expect_exit 75 "$PROGRAM" run $job --if-stuck replace --if-leftover replace -- true
+  expect_text err "is mapped for writing"
+  release $job
+done
+for job in READ COPY; do expect_exit 0 "$PROGRAM" run $job --if-stuck replace -- true; done
+wait
 chmod -R u+rwX "$state"
