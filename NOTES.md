@@ -26,6 +26,7 @@ README.md gives the limits on these.
 - A run is judged by its own `--silence`, and never by the newcomer's. Until its first report, its silence counts from its start.
 - A run is replaced at the moment that it's sent SIGTERM. A report during the grace period doesn't save it.
 - Any change to the progress file is a report, and so is finding it removed. The guard never follows it as a symbolic link.
+- While a process of a run has that run's progress file, or an inner job's, mapped for writing, the run's silence can't be measured. A private or read-only mapping doesn't count.
 - Each run gets a new, empty progress file. Whatever the last run left under that name is removed, without following links, or else renamed to progress.NUMBER.
 - An inner run is inside the runs that its guard was part of as the job started, for as long as it lasts. Its start is a report for them, but its end isn't, nor is waiting to start.
 - If an inner run ends with a link as its progress file, the outer run's silence can't be measured until that job's next run. Nor can it while the inner job's state.json can't be read.

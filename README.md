@@ -29,7 +29,7 @@ The job gets each of its caller's descriptors, at the same number. The lock take
 
 - A case with no option of its own follows `--if-busy`. So do leftovers that can't be replaced because their run isn't too silent yet.
 - `--silence TIME` is how long this run may go without a report. The default is three times the longest of the last ten successful runs, and at least 10 minutes. With no such run, there's no limit.
-- Where a run's silence can't be known, as while its progress file is a symbolic link, it's never stuck. Explanations say "its silence can't be measured", and why.
+- Where a run's silence can't be known, as while its progress file is a symbolic link or is mapped for writing, it's never stuck. Explanations say "its silence can't be measured", and why.
 - A waiting launch keeps looking, so it may later skip or replace. `--max-wait TIME` abandons it after that long.
 - Replacing sends SIGTERM to all of the run's processes, and SIGKILL after `--grace TIME` (10s). The new run starts once they've all gone.
 
@@ -131,6 +131,7 @@ The proofs cover what a guard decides, given what it has read. Reading /proc, th
 - Only tested: noticing that a guard has died, and that the next launch then starts, whatever was left as the progress file.
 
 ## Limits
+- A write through a memory mapping may not change a file's times, so it's the mapping that protects a run, and only while it lasts. Such writes may still be missed once the file has been unmapped or made read-only, or its writer has exited, so touch the file before that. So may writes by a process that's outside the run, is another user's or has lost its first thread. Writes of any kind to a progress file that has been removed or renamed are missed.
 - Reports under another `--dir`, or from another user's guard, can't be seen. Once such a job has run inside a run, that run is never silent (but see REVIEWS.md, bug 1). The inner guard says so by making the file `$JOBGUARD_HIDDEN`, as does one that a daemon of the run starts with that variable.
 - If such a guard has lost that variable or can't make that file, as under sudo or `env -i`, its job is noticed only if a launch or `status` looks while it's running. Otherwise its reports count for nothing, so have the outer job report when it returns.
 - If the caller has a descriptor open below the lock's, the guard needs /bin/sh. If at most one of 3 to 9 is free as well, it needs /bin/bash. Without that shell, the launch is abandoned.

@@ -1,7 +1,12 @@
 // Tells a slow run from a stuck one, and from one that has only left children behind.
 
 // Why a run's silence can't be measured.
-pub type Obstacle = link(job: Text) | unreadable(job: Text) | out_of_sight | dated_ahead
+pub type Obstacle =
+  | link(job: Text)
+  | mapped(job: Text)
+  | unreadable(job: Text)
+  | out_of_sight
+  | dated_ahead
 
 pub type Silence = measured(Duration) | unmeasured(Obstacle)
 

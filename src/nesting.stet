@@ -122,7 +122,7 @@ fn is_over(place: JobFolder, id: RunId) -> Bool {
 // The latest report of a run's own job, and of each that has run inside it.
 pub fn reports(place: JobFolder, trail: Trail, family: Family) -> List<Report> {
   claim if succeeds {
-    last progress.latest(place) returned own and result.first() == own
+    last progress.latest(place, _) returned own and result.first() == own
   }
 
   entries = io.list_names(place.inner_folder(trail.mark)) catch io.Error { reason: :missing, .. } {
@@ -131,7 +131,8 @@ pub fn reports(place: JobFolder, trail: Trail, family: Family) -> List<Report> {
 
   jobs = entries.filter_map(entry => Name.of(entry))
   id = RunId { job: place.name, mark: trail.mark }
-  var inner = jobs.map(job => inner_report(JobFolder(place.top, job), id))
+  mapped = family.all().flat_map(process => processes.inodes_mapped_for_writing(process.id.pid))
+  var inner = jobs.map(job => inner_report(JobFolder(place.top, job), id, mapped))
 
   // The flag outlasts the unknown job, which may report just before it ends.
   if has_unknown_job(place, trail, family, jobs) {
@@ -140,16 +141,16 @@ pub fn reports(place: JobFolder, trail: Trail, family: Family) -> List<Report> {
   }
 
   if io.exists(place.hidden_flag(trail.mark)) { inner.push(:hidden(:out_of_sight)) }
-  [progress.latest(place)] + inner
+  [progress.latest(place, mapped)] + inner
 }
 
-fn inner_report(inner: JobFolder, id: RunId) -> Report {
+fn inner_report(inner: JobFolder, id: RunId, mapped: [Int]) -> Report {
   glance = store.glance(inner) else return :hidden(:unreadable(inner.name))
   match glance.outer_runs.first_where(outer => outer.id == id)?.reports {
     some(:ended(last)) => :seen(last, "")
     some(:in_file(mark)) if io.exists(inner.hidden_flag(mark)) => :hidden(:out_of_sight)
     // With no entry, its run is about to go on record, or its state has been restored.
-    some(:in_file(_)) | none => progress.latest(inner)
+    some(:in_file(_)) | none => progress.latest(inner, mapped)
   }
 }
 

@@ -46,8 +46,11 @@ test "a job that reports to an unknown file hides the run's silence, even once i
 test "so does the job of another user's guard, but not just any process of another user" {
   place = nightly()
   is_guard = each(true, false)
-  Fs.read.answer_next(:failed(:denied))
-  if is_guard { Fs.read.answer_next(:failed(:denied)) }
+  for file in ["110/environ", "110/maps", "120/environ", "120/maps"] {
+    Fs.files["/proc/{file}"] = []
+    Fs.denied.push("/proc/{file}")
+  }
+
   expect is_hidden(place, with_leader_under(if is_guard { "jobguard" } else { "sudo" })) == is_guard
 }
 

@@ -68,6 +68,16 @@ pub fn environment(pid: Int) -> List<Text> {
   io.read("/proc/{pid}/environ").split(0).map(entry => system.decode_file_name(entry))
 }
 
+// The inodes of the files that a process can change through its memory. Their devices are left out,
+// since on btrfs or an overlay, /proc gives another than stat does.
+pub fn inodes_mapped_for_writing(pid: Int) -> List<Int> {
+  maps = read_if_visible("/proc/{pid}/maps") else return []
+  maps.lines().filter_map(line => {
+    access = try line.words().get(1)
+    if access.has('w') and access.has('s') { line.words().get(4)?.to_int() } else { none }
+  })
+}
+
 // This process, its visible ancestors, and the leaders of their sessions.
 pub fn lineage() -> Set<Int> {
   var ancestors = Set<Int>(), leaders = Set<Int>(), pid = Process.pid()

@@ -22,12 +22,14 @@ pub fn reset(place: JobFolder) -> Text {
   io.real_path(path(place))
 }
 
-// The time is the file's ctime, which `cp -p` and `touch -d` can't put back.
-pub fn latest(place: JobFolder) -> Report {
+// The time is the file's ctime, which `cp -p` and `touch -d` can't put back. `mapped` has the
+// inodes that the run can write through its memory, which may leave that time as it was.
+pub fn latest(place: JobFolder, mapped: [Int] = []) -> Report {
   claim if succeeds and last file_details.metadata returned some(found) {
     match result {
-      :seen(at, _) => found.kind is not :link and at == found.changed.moment()
-      :hidden(_) => found.kind is :link
+      :seen(at, _) =>
+        found.kind is not :link and not mapped.has(found.inode) and at == found.changed.moment()
+      :hidden(_) => found.kind is :link or mapped.has(found.inode)
     }
   }
 
@@ -37,6 +39,7 @@ pub fn latest(place: JobFolder) -> Report {
 
   // A link may lead where the guard can't look, and the job may be writing there right now.
   if details.kind is :link { return :hidden(:link(place.name)) }
+  if mapped.has(details.inode) { return :hidden(:mapped(place.name)) }
   :seen(details.changed.moment(), last_line(place))
 }
 

@@ -54,6 +54,7 @@ fn silence(evidence: Evidence) -> Text {
 fn reason(obstacle: Obstacle) -> Text {
   match obstacle {
     :link(job) => "the progress file of {job} is a symbolic link"
+    :mapped(job) => "the progress file of {job} is mapped for writing"
     :unreadable(job) => "the state of {job}, which ran inside it, can't be read"
     :out_of_sight => "a job has run inside it under another --dir, or as another user"
     :dated_ahead => "the date has been set or the machine has slept"
