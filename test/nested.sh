@@ -101,6 +101,17 @@ expect_spared link "its silence can't be measured, as the progress file of linke
 for way in in-bare far deep bare link; do release $way; done
 wait
 
+echo "that lasts when the job between them is launched again"
+"$PROGRAM" run around --silence 1s -- sh -c '
+  "$PROGRAM" run between -- "$PROGRAM" --dir other run deep -- true
+  exec ./hold around' &
+started around
+expect_exit 0 "$PROGRAM" run between -- true
+sleep 1.1
+expect_spared around "its silence can't be measured, as a job has run inside it under another --dir"
+release around
+wait
+
 echo "the next run can be, whatever still has the last one's variables"
 stale=$("$PROGRAM" run far -- printenv JOBGUARD_HIDDEN)
 "$PROGRAM" run far --silence 1s -- ./hold next &
