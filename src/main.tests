@@ -1477,6 +1477,71 @@ test "a run is silent just when none of its processes could be reporting through
   })
 }
 
+// Does as a guard under another --dir would, from inside this run of the job.
+fn raise_hidden_flag(name: JobName, run: Going) {
+  write_file("{name.folder().display()}/inner.{run.trail.mark.offset}/.hidden", "")
+}
+
+fn end_job(run: Going) {
+  scenarios.process_with_pid(run.trail.job.pid).signal(:kill)
+  wait(1s)
+}
+
+const hidden_job = "its silence can't be measured, as a job has run inside it under another --dir"
+
+type Relaunch = outside | inside | afresh
+
+test "a run that a hidden job has been inside is never silent, whatever is launched later"
+    with scenarios {
+  set_time_limit(300s)
+  with_machine(() => {
+    outer = start_run(:nightly)
+    middle = start_run(:db, outer.trail.job.pid, outer.inside)
+    inner = start_run(:disk, middle.trail.job.pid, middle.inside)
+    if each(true, false) { raise_hidden_flag(:db, middle) } else { raise_hidden_flag(:disk, inner) }
+
+    // Only a guard that's alive can make up for a state that's taken away.
+    relaunch = each(Relaunch.all)
+    for run in [inner, middle] {
+      if relaunch is not :afresh and each(true, false) { run.guard.signal(:kill) }
+      end_job(run)
+    }
+
+    for name in [JobName.disk, :db, :disk] {
+      if relaunch is :afresh {
+        for file in ["state.json", "history.jsonl"] { remove_file("{name.folder()}/{file}") }
+      }
+
+      end_job(
+        if relaunch is :inside {
+          start_run(name, outer.trail.job.pid, outer.inside)
+        } else {
+          start_run(name)
+        }
+      )
+    }
+
+    wait(2h)
+    expect status().ends_with(hidden_job)
+  })
+}
+
+test "whatever fails in such a launch, that run isn't silent" with scenarios {
+  set_time_limit(300s)
+  with_machine(() => {
+    outer = start_run(:nightly)
+    middle = start_run(:db, outer.trail.job.pid, outer.inside)
+    raise_hidden_flag(:db, middle)
+    middle.guard.signal(:kill)
+    end_job(middle)
+
+    // A crash or a power cut would end the outer run by itself.
+    simulate(except: [:crash, :power_loss], () => { _ = run_command("run db -- work 0 0") })
+    wait(2h)
+    expect status().ends_with(hidden_job)
+  })
+}
+
 test "a run's silence counts from the last sign of any job inside it, and of no other" (
   events: [Event; 8],
 ) with scenarios {
