@@ -371,6 +371,7 @@ fn Guard.start(self, edit turn: Turn, take lock: JobLock, failures: Int) -> Job 
     }
   }
 
+  nesting.pass_on_hidden_flag(@request.place, turn.outer_runs)
   earlier = nesting.keep_last_report(@request.place, turn.outer_runs)
   around = nesting.enter(@request.place)
   running = job.start(@request.place, @request.command, lock)
@@ -576,6 +577,8 @@ fn Guard.finish(self, ended: Ended) {
     if leftovers.is_empty() and not was_replaced { turn.latest_run = none }
   }
 
+  // The next launch does this too, but not if the job's state has been taken away by then.
+  nesting.pass_on_hidden_flag(@request.place, turn.outer_runs)
   turn.commit()
 }
 

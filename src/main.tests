@@ -1522,7 +1522,7 @@ test "a run that a hidden job has been inside is never silent, whatever is launc
     }
 
     wait(2h)
-    expect status().ends_with(hidden_job)
+    expect status().contains(hidden_job)
   })
 }
 
@@ -1538,7 +1538,7 @@ test "whatever fails in such a launch, that run isn't silent" with scenarios {
     // A crash or a power cut would end the outer run by itself.
     simulate(except: [:crash, :power_loss], () => { _ = run_command("run db -- work 0 0") })
     wait(2h)
-    expect status().ends_with(hidden_job)
+    expect status().contains(hidden_job)
   })
 }
 

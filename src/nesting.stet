@@ -43,8 +43,19 @@ pub fn enter(place: JobFolder) -> List<RunId> {
 // Only the nearest run is flagged. Those around it read its flag, or have been flagged themselves.
 fn flag_run_elsewhere(place: JobFolder) {
   flag = settings.path("JOBGUARD_HIDDEN") else return
-  if folder_of(folder_of(folder_of(flag.display()))) == io.real_path(place.top) { return }
+  if folder_of(folder_of(folder_of(flag.display()))) != io.real_path(place.top) { raise(flag) }
+}
 
+// A job's next run removes the last one's hidden flag, so the runs around that need their own.
+pub fn pass_on_hidden_flag(place: JobFolder, outer_runs: [OuterRun]) {
+  for outer in outer_runs {
+    if outer.reports is :in_file(mark) and io.exists(place.hidden_flag(mark)) {
+      raise(JobFolder(place.top, outer.id.job).hidden_flag(outer.id.mark))
+    }
+  }
+}
+
+fn raise(flag: Path) {
   // The run may be over, or out of this guard's reach. Then it's left to `has_unknown_job`.
   _ = io.open_to_write(flag, durable: false) catch io.Error {
     reason: :missing | :denied | :read_only,
