@@ -96,7 +96,8 @@ with Jobs = JobLog {}, ProcessTable = FakeTable {}
 
 // Stands in for a job's process, since a simulated one can't become another program. After the real
 // gate, it plays the command `work SECONDS EXIT_CODE`, or `tidy SECONDS EXIT_CODE`, which also
-// exits with that code at SIGTERM. With several codes, the job's runs take them in turn.
+// exits with that code at SIGTERM. With several codes, the job's runs take them in turn. `count` is
+// like `tidy`, but cleans up for 5 seconds, and adds the number of SIGTERMs to its code.
 fn play_job() -> u8 {
   options = cli.read<Options>("jobguard") catch _ { panic("the guard wrote these arguments") }
   :gate(name, command) = options.action else panic("the guard starts only the gate")
@@ -108,6 +109,17 @@ fn play_job() -> u8 {
   numbers = command[1..].filter_map(word => word.to_int())
   (seconds, codes) = (numbers[0], numbers[1..])
   exit_code = codes[(Jobs.pids_of(name).size - 1) % codes.size]
+  if command[0] == "count" {
+    return sockets.receive_signals([:term], signals => {
+      var count = 0
+      while signals.next(wait: if count == 0 { 1s * seconds } else { 5s }) is not none {
+        count += 1
+      }
+
+      u8(exit_code + count)
+    })
+  }
+
   if command[0] == "tidy" {
     sockets.receive_signals([:term], signals => { _ = signals.next(wait: 1s * seconds) })
   } else {
@@ -1407,16 +1419,21 @@ fn show_in_proc(pid: Int, parent: Int, environment: Str) {
   write_file("/proc/{pid}/environ", environment)
 }
 
-fn start_guard(name: JobName, caller: Int, locks: [LockMark]) -> scenarios.HostProcess {
-  guard = start_command("run {name.name} --silence 90m -- work 900000 0")
+fn start_guard(name: JobName, caller: Int, locks: [LockMark], rest: Str) -> scenarios.HostProcess {
+  guard = start_command("run {name.name} --silence 90m {rest}")
   show_in_proc(pid_of(guard), caller, "")
   for held in locks { Jobs.nest(pid_of(guard), held) }
   guard
 }
 
 // Starts a long run, from the process `caller`, which holds these runs' locks.
-fn start_run(name: JobName, caller: Int = 1, locks: List<LockMark> = []) -> Going {
-  guard = start_guard(name, caller, locks)
+fn start_run(
+  name: JobName,
+  caller: Int = 1,
+  locks: List<LockMark> = [],
+  rest: Str = "-- work 900000 0",
+) -> Going {
+  guard = start_guard(name, caller, locks, rest)
   wait(1s)
   pid = Jobs.pids().last() else panic("the job has started")
   show_in_proc(pid, pid_of(guard), "JOBGUARD_PROGRESS={name.folder().display()}/progress\0")
@@ -1539,6 +1556,29 @@ test "whatever fails in such a launch, that run isn't silent" with scenarios {
     simulate(except: [:crash, :power_loss], () => { _ = run_command("run db -- work 0 0") })
     wait(2h)
     expect status().contains(hidden_job)
+  })
+}
+
+test "a replacement gives each job of a run one SIGTERM, and time to clean up, at any depth"
+    with scenarios {
+  set_time_limit(120s)
+  with_machine(() => {
+    rest = "--retries {each(0, 1)} -- count 900000 10"
+    var runs: List<Going> = [start_run(:nightly, rest: rest)]
+    for name in JobName.all[1..each(1..=3)] {
+      around = runs.last() else panic("there's the outermost")
+      runs.push(start_run(name, around.trail.job.pid, around.inside, rest))
+    }
+
+    wait(2h)
+    replaced = each(0..runs.size)
+    expect run_command("run {JobName.all[replaced].name} --if-stuck replace -- work 0 0").exit_code
+      == 0
+    for at, run in runs {
+      expect run.guard.wait_for_exit(1s) == if at < replaced { none } else { 11 }
+    }
+
+    expect Jobs.pids().size == runs.size + 1
   })
 }
 
