@@ -50,7 +50,7 @@ README.md gives the limits on these.
 - A launch from inside a run of the same job is always skipped.
 - A command that's missing or not executable is abandoned before anything is replaced. One that only fails as it's loaded, such as a script with no #! line, counts as run.
 - The job has a session of its own, with no controlling terminal. It goes on if its guard is killed, and its entry then has no exit code.
-- The guard passes SIGTERM, SIGINT, SIGHUP and SIGQUIT on to the job's process group. Before the job starts, they abandon the launch, though it first finishes any replacement that it has begun.
+- The guard passes SIGTERM, SIGINT, SIGHUP and SIGQUIT on to the job's process group. The exception is the SIGTERM that it gets when a run around it is replaced, since the job has had its own. That still rules out another try. Before the job starts, they abandon the launch, though it first finishes any replacement that it has begun.
 - If 3 to 8 are all open, the lock takes the lowest free number above them. An outer run's lock that the caller has closed stays closed.
 - Once the last allowed try has started, or the guard has passed a signal on, it closes its own copies of the caller's pipes and sockets, apart from its three streams.
 - The job inherits the guard's variables, apart from those whose names begin with STET_.

@@ -31,7 +31,7 @@ The job gets each of its caller's descriptors, at the same number. The lock take
 - `--silence TIME` is how long this run may go without a report. The default is three times the longest of the last ten successful runs, and at least 10 minutes. With no such run, there's no limit.
 - Where a run's silence can't be known, as while its progress file is a symbolic link or is mapped for writing, it's never stuck. Explanations say "its silence can't be measured", and why.
 - A waiting launch keeps looking, so it may later skip or replace. `--max-wait TIME` abandons it after that long.
-- Replacing sends SIGTERM to all of the run's processes, and SIGKILL after `--grace TIME` (10s). The new run starts once they've all gone.
+- Replacing sends SIGTERM to all of the run's processes, and SIGKILL after `--grace TIME` (10s). The new run starts once they've all gone. A job under inner guards gets just the one SIGTERM too, and isn't tried again.
 
 A run's processes are the job, whatever holds the lock that it was given, whatever is in its session, and their descendants. To leave a daemon behind on purpose, give it a new session and close the lock, as in `setsid daemon 8>&- &`. `$JOBGUARD_LOCK_FD` has that number.
 

@@ -8,6 +8,7 @@ import tasks
 import ./descriptors
 import ./family { Trail }
 import ./folder { JobFolder, JobLock }
+import ./nesting { Replacement }
 import ./processes { LockMark }
 import ./progress
 
@@ -45,12 +46,23 @@ pub fn why_not_runnable(words: Words) -> system.FsError? {
   none
 }
 
-pub type Job { child: exec.ChildId, pub readonly began: MonotonicTime, pub readonly trail: Trail }
+// `around` has the jobs whose runs it's inside.
+pub type Job {
+  child: exec.ChildId,
+  around: List<JobFolder>,
+  pub readonly began: MonotonicTime,
+  pub readonly trail: Trail,
+}
 
 // Starts the job's process, which waits at the gate until its trail is on record. It gets a session
 // of its own and outlives the guard, so killing a guard loses no work. The guard keeps no copy of
 // the lock, so whoever holds it afterward is the job's.
-pub fn start(place: JobFolder, command: Words, take lock: JobLock) -> Job {
+pub fn start(
+  place: JobFolder,
+  command: Words,
+  take lock: JobLock,
+  take around: List<JobFolder>,
+) -> Job {
   boot = processes.boot_id()
   mark = LockMark { inode: lock.file.stat().inode, offset: 1 + Random.below(1 << 30) }
   :ok(shared_lock) = Exec.from_file(lock.file.handle, mark.offset)
@@ -66,13 +78,13 @@ pub fn start(place: JobFolder, command: Words, take lock: JobLock) -> Job {
   child = descriptors.start(gate + command, shared_lock, settings)
 
   id = processes.identify(Exec.pid(child))
-  Job { child, began, trail: Trail { boot, job: id, mark, owns_session_until: id.start } }
+  Job { child, around, began, trail: Trail { boot, job: id, mark, owns_session_until: id.start } }
 }
 
 // Waits for the job, and meanwhile passes the guard's signals on to its process group. Also returns
 // whether the guard got any, even too late to pass on.
 pub fn Job.wait(self, signals: SignalQueue) -> (Exit, Bool) {
-  var was_signaled = false
+  var was_signaled = false, heard_from = Set<Replacement>()
   loop {
     (end, received) = tasks.race(() => exec.wait_for_end(@child), () => signals.next())
     if received is not none { was_signaled = true }
@@ -84,7 +96,8 @@ pub fn Job.wait(self, signals: SignalQueue) -> (Exit, Bool) {
     }
 
     some(signal) = received else continue
-    if Exec.signal(@child, signal, true) is :failed(cause) {
+    is_shared = signal is :term and @shares_sigterm(edit heard_from)
+    if not is_shared and Exec.signal(@child, signal, true) is :failed(cause) {
       io.print_error("jobguard: can't pass a signal on to the job: {cause}")
     }
 
@@ -93,4 +106,15 @@ pub fn Job.wait(self, signals: SignalQueue) -> (Exit, Bool) {
       io.print_error("jobguard: can't close its copies of the job's descriptors: {e}")
     }
   }
+}
+
+// Replacing a run sends one SIGTERM to a guard inside it, and one to that guard's job. A second
+// would cut the job's cleanup short. Any further one that the guard gets is someone else's.
+fn Job.shares_sigterm(self, edit heard_from: Set<Replacement>) -> Bool {
+  replacements = nesting.replacements_of(@trail.job, @around) catch e {
+    io.print_error("jobguard: can't tell whether the job is being replaced: {e}")
+    return false
+  }
+
+  heard_from.add(replacements.first_where(it => not heard_from.has(it)) else return false)
 }

@@ -72,7 +72,7 @@ spec fn has_only_seen_errors() -> Bool {
 pub fn run(request: Request) -> u8 {
   // A launch starts its job only once it's on record, and has found nothing left of the latest run.
   // `job.start` needs a JobLock too.
-  claim before job.start(_, _, _) {
+  claim before job.start(_, _, _, _) {
     Guard.arrive returned _ and last holder.look_at_latest_run returned none
   }
 
@@ -80,7 +80,7 @@ pub fn run(request: Request) -> u8 {
   claim Ledger.arrive.calls.size <= 1 and job.start.calls.size <= request.limits.retries + 1
 
   // It never starts it again after a success or a signal.
-  claim before job.start(_, _, _) { has_only_seen_errors() }
+  claim before job.start(_, _, _, _) { has_only_seen_errors() }
 
   // The policy that decides on a replacement is the one that this launch was given.
   claim before replace.begin(_, _, _, policy) { policy == request.policy }
@@ -374,7 +374,8 @@ fn Guard.start(self, edit turn: Turn, take lock: JobLock, failures: Int) -> Job 
   nesting.pass_on_hidden_flag(@request.place, turn.outer_runs)
   earlier = nesting.keep_last_report(@request.place, turn.outer_runs)
   around = nesting.enter(@request.place)
-  running = job.start(@request.place, @request.command, lock)
+  outer_jobs = around.map(id => JobFolder(@request.place.top, id.job))
+  running = job.start(@request.place, @request.command, lock, outer_jobs)
   is_last_try = failures == @request.limits.retries
   if is_last_try { descriptors.let_go() }
 
@@ -413,7 +414,7 @@ fn Guard.supervise(edit self, running: Job, signals: SignalQueue) -> u8 {
   claim before Guard.start(_, _, _, failures) { failures == job.start.calls.size + 1 }
 
   // A try follows only one that was watched to its end, failed, and has left nothing.
-  claim before job.start(_, _, _) {
+  claim before job.start(_, _, _, _) {
     Job.wait.calls.size == job.start.calls.size + 1
       and has_only_seen_errors()
       and last holder.look_at_latest_run returned none
@@ -502,7 +503,7 @@ type Retry = started(Job) | must_wait(Pause) | gave_up(why: Text)
 fn Guard.attempt_retry(self, failed: Ended, failures: Int, signals: SignalQueue) -> Retry? {
   // The next try starts only while the failed one is still the latest run, and isn't being
   // replaced. So no other launch has put a run on record since.
-  claim before job.start(_, _, _) {
+  claim before job.start(_, _, _, _) {
     store.take_turn returned _ and every store.take_turn returned taken {
       taken.latest_run is some(run) and run.trail.job == failed.job and run.replacer is none
     }

@@ -1582,6 +1582,19 @@ test "a replacement gives each job of a run one SIGTERM, and time to clean up, a
   })
 }
 
+test "a SIGTERM for an inner guard alone is passed on, even during a replacement" with scenarios {
+  with_machine(() => {
+    outer = start_run(:nightly)
+    inner = start_run(:db, outer.trail.job.pid, outer.inside, "-- count 900000 10")
+    wait(2h)
+    is_replaced = each(true, false)
+    if is_replaced { _ = start_command(replacing) }
+    wait(2s)
+    inner.guard.signal(:term)
+    expect inner.guard.wait_for_exit(1m) == if is_replaced { 12 } else { 11 }
+  })
+}
+
 test "a run's silence counts from the last sign of any job inside it, and of no other" (
   events: [Event; 8],
 ) with scenarios {

@@ -13,7 +13,7 @@ import unix
 import ./descriptors
 import ./family { Family, Trail }
 import ./folder { JobFolder, Name }
-import ./processes { LockMark, Sighting }
+import ./processes { LockMark, ProcessId, Sighting }
 import ./progress { Report }
 import ./store
 
@@ -128,6 +128,18 @@ pub fn keep_last_report(place: JobFolder, outer_runs: [OuterRun]) -> List<OuterR
 fn is_over(place: JobFolder, id: RunId) -> Bool {
   store.glance(JobFolder(place.top, id.job)) is some(glance)
     and glance.latest_run?.trail.mark != id.mark
+}
+
+pub data Replacement { job: Name, replacer: Int }
+
+// The replacements of these jobs' runs that have told a process to stop. Each goes on record before
+// it sends any SIGTERM.
+pub fn replacements_of(process: ProcessId, around: [JobFolder]) -> List<Replacement> {
+  around.filter_map(outer => {
+    run = try store.glance(outer)?.latest_run
+    if not run.trail.condemned.has(process) { return none }
+    Replacement { job: outer.name, replacer: try run.replacer }
+  })
 }
 
 // The latest report of a run's own job, and of each that has run inside it.
