@@ -34,3 +34,29 @@ mv empty/history.jsonl empty/old.jsonl
 expect_exit 0 "$PROGRAM" --dir . run empty -- true
 expect_text empty/inner.html keep
 test "$(ls -d empty/inner.[0-9]* | wc -l)" = 1
+
+echo "a guard whose folder was removed leaves the next launch's entry alone"
+"$PROGRAM" run reset --retries 1 -- sh -c 'echo try; ./hold old; exit 3' > tries 2> warning &
+first=$!
+started old
+rm -r "$state/reset"
+"$PROGRAM" run reset -- sh -c './hold new; exit 9' &
+started new
+release old
+expect_exit 3 wait $first
+release new
+expect_exit 9 wait $!
+"$PROGRAM" history reset --json > history
+expect_text history '"exit_code":9'
+expect_text warning "no longer on record"
+echo try | diff - tries
+
+echo "and doesn't bring the folder back"
+"$PROGRAM" run gone -- ./hold gone 2> warning &
+started gone
+rm -r "$state/gone"
+release gone
+expect_exit 0 wait $!
+expect_text warning "no longer on record"
+test ! -e "$state/gone"
+expect_exit 0 "$PROGRAM" run gone -- true
