@@ -11,7 +11,7 @@ import ./family { Trail }
 import ./folder { JobFolder, JobLock }
 import ./holder { Holder, Situation }
 import ./job { Job }
-import ./ledger { Closing, Ending, Ledger }
+import ./ledger { Closing, Ending, LaunchId, Ledger }
 import ./nesting { OuterRun }
 import ./policy { Policy }
 import ./processes { ProcessId, Sighting }
@@ -53,7 +53,8 @@ pub data Request { place: JobFolder, command: job.Words, policy: Policy, limits:
 
 type Guard {
   request: Request,
-  number: Int,
+  number: Size,
+  arrived: Moment,
   presence: Presence,
   // When it arrived, or when its latest try failed.
   ready_since: MonotonicTime,
@@ -106,17 +107,21 @@ pub fn run(request: Request) -> u8 {
 fn Guard.arrive(request: Request) -> Guard {
   claim Ledger.arrive.calls.size <= 1
   claim if succeeds { Ledger.arrive.calls.size == 1 and Turn.commit returned _ }
+  claim if succeeds { Ledger.arrive(_, result.arrived, _) returned result.number }
 
   // `create` would tell the user to change the mode of a folder that's about to be refused.
   if io.exists(request.place.path()) { store.check_folder(request.place) }
   request.place.create()
   var turn = store.take_turn(request.place)
   if turn.ledger.arrivals == 0 { request.place.sync_folders_above() }
-  number = turn.ledger.arrive(Clock.now(), request.command)
+  arrived = Clock.now()
+  number = turn.ledger.arrive(arrived, request.command)
   presence = turn.show_presence(number)
   turn.commit()
-  Guard { request, number, presence, ready_since: Clock.monotonic(), first_turn: turn }
+  Guard { request, number, arrived, presence, ready_since: Clock.monotonic(), first_turn: turn }
 }
+
+fn Guard.id(self) -> LaunchId { LaunchId { number: @number, arrived: @arrived } }
 
 fn Guard.take_turn(edit self) -> Turn { @first_turn.take() else store.take_turn(@request.place) }
 
@@ -131,7 +136,7 @@ fn Guard.carry_out(edit self, why_not_runnable: FsError?, signals: SignalQueue) 
   claim job.start.calls.size <= old @request.limits.retries + 1
 
   if why_not_runnable is some(cause) {
-    @give_up(:cut_short, "can't run {@request.command[0]}: {cause}")
+    @give_up("can't run {@request.command[0]}: {cause}")
     return job.exit_code_for(cause)
   }
 
@@ -140,7 +145,7 @@ fn Guard.carry_out(edit self, why_not_runnable: FsError?, signals: SignalQueue) 
     invariant job.start never called and @request.limits.retries == old @request.limits.retries
 
     if received is some(signal) {
-      @give_up(:cut_short, "was interrupted by signal {signal.number} before starting the job")
+      @give_up("was interrupted by signal {signal.number} before starting the job")
       Signals.exit_with_signal(signal)
       return signal.exit_code()
     }
@@ -275,7 +280,7 @@ fn Guard.finish_replacing(edit self, condemned: Condemned) -> Bool {
     :stopped => "{old_run} stopped at SIGTERM"
     :killed => "{old_run} had to be killed after {wording.duration(@request.limits.grace)}"
     :survived(survivors) => {
-      @give_up(:cut_short, "gave up, as {wording.names(survivors)} of {old_run} can't be killed")
+      @give_up("gave up, as {wording.names(survivors)} of {old_run} can't be killed")
       return false
     }
   }
@@ -571,7 +576,7 @@ fn Guard.finish(self, ended: Ended) {
 
   var turn = store.take_turn(@request.place)
   was_replaced = turn.ledger.open.get(@number)?.replaced_by is not none
-  turn.ledger.close(@number, :ended(Ending { exit_code: exit.code(), run_time }), step)
+  turn.ledger.close(@number, :ended(@id(), Ending { exit_code: exit.code(), run_time }), step)
   if exit is :exited(0) and not was_replaced { turn.past_runs.add(run_time) }
   if edit turn.latest_run is some(latest) and latest.launch == @number {
     latest.trail.claim_session(leftovers)
@@ -583,14 +588,14 @@ fn Guard.finish(self, ended: Ended) {
   turn.commit()
 }
 
-fn Guard.give_up(edit self, closing: Closing, step: Str) {
-  @close(closing, step)
+fn Guard.give_up(edit self, step: Str) {
+  @close(step)
   @tell(step)
 }
 
 // If this can't be saved either, the next turn finds that the guard is gone, and closes the launch.
 fn Guard.record_failure(edit self, problem: Str) {
-  @close(:cut_short, "its guard failed: {problem}") catch _ {}
+  @close("its guard failed: {problem}") catch _ {}
 }
 
 fn Guard.note(self, step: Str) {
@@ -599,9 +604,9 @@ fn Guard.note(self, step: Str) {
   turn.commit()
 }
 
-fn Guard.close(edit self, closing: Closing, step: Str) {
+fn Guard.close(edit self, step: Str) {
   var turn = @take_turn()
-  turn.ledger.close(@number, closing, step)
+  turn.ledger.close(@number, :cut_short, step)
   turn.commit()
 }
 

@@ -40,8 +40,8 @@ pub data Entry {
 
 pub Entry is Json { is_saved = true }
 
-// Why a launch is being closed.
-pub type Closing = skipped | cut_short | ended(Ending)
+// Why a launch is being closed. An ending comes with the launch whose job it was.
+pub type Closing = skipped | cut_short | ended(LaunchId, Ending)
 
 pub type Ledger {
   pub readonly arrivals: Size = 0,
@@ -129,6 +129,11 @@ pub fn Ledger.mark_replaced(edit self, number: Int, newcomer: Int) {
 
 // Closes a launch with a last step. It does nothing if the launch is closed already.
 pub fn Ledger.close(edit self, number: Int, closing: Closing, step: Str) {
+  // An entry never gets another launch's ending, even if the two have the same number.
+  proved require if closing is :ended(whose, _) {
+    whose.number == number and @open.get(number)?.arrived == whose.arrived
+  }
+
   claim not @open.has(number)
   claim every other: Int { @mentions(other) == (old self).mentions(other) }
 
@@ -148,7 +153,7 @@ pub fn Ledger.close(edit self, number: Int, closing: Closing, step: Str) {
     :abandoned
   }
 
-  ending: Ending? = if closing is :ended(seen) { seen } else { none }
+  ending: Ending? = if closing is :ended(_, seen) { seen } else { none }
   @closed.push(Entry {
     number,
     outcome,

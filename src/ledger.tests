@@ -9,7 +9,11 @@ test "each way of closing a launch has its outcome" {
   for number in 1..=5 { expect ledger.arrive(noon, ["report"]) == number }
   for number in [1, 2] { ledger.start(number, noon) }
 
-  ledger.close(1, :ended(Ending { exit_code: 3, run_time: 1s }), "exited")
+  ledger.close(
+    1,
+    :ended(LaunchId { number: 1, arrived: noon }, Ending { exit_code: 3, run_time: 1s }),
+    "exited",
+  )
   ledger.close_orphan(2)
   ledger.close(3, :skipped, "busy")
   ledger.close(4, :cut_short, "gave up")

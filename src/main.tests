@@ -129,7 +129,8 @@ fn play_job() -> u8 {
   u8(exit_code)
 }
 
-fn with_machine(scene: fn()) {
+// README.md warns that the next run may overlap one whose folder was removed.
+fn with_machine_allowing_overlaps(scene: fn()) {
   scenarios.run(
     main,
     autostart: false,
@@ -138,7 +139,10 @@ fn with_machine(scene: fn()) {
     other_programs: _ => play_job(),
     scene,
   )
+}
 
+fn with_machine(scene: fn()) {
+  with_machine_allowing_overlaps(scene)
   expect Jobs.overlaps() == 0
 }
 
@@ -1150,6 +1154,79 @@ test "a launch that replaces a failed try's leftovers goes next, and no try foll
     guard.signal(:cont)
     expect guard.wait_for_exit(1s) == 7 and Jobs.pids().size == 2
     expect story(1)[2] == "was told to stop by #2" and status() == "idle"
+  })
+}
+
+type Loss = folder | contents | state | state_and_history | older_state
+
+fn lose_record(loss: Loss, older_state: Str) {
+  match loss {
+    :folder | :contents => main_host().run_function(() => {
+      path: Path = "/home/ann/.local/state/jobguard/nightly"
+      {
+        io.remove_tree(path)
+        if loss is :contents { io.make_private_folders(path) }
+      } catch e {
+        panic("{e}")
+      }
+    })
+    :state => remove_file("{folder_path}/state.json")
+    :state_and_history => for file in ["state.json", "history.jsonl"] {
+      remove_file("{folder_path}/{file}")
+    }
+    :older_state => write_file("{folder_path}/state.json", older_state)
+  }
+}
+
+test "a guard whose record has gone says so, and exits with its job's code" with scenarios {
+  set_time_limit(120s)
+  with_machine(() => {
+    _ = launch_with("")
+    older_state = read_file("{folder_path}/state.json") else panic("a launch is over")
+    (retries, code, is_between_tries) =
+      each((0, 0, false), (0, 7, false), (1, 7, false), (1, 7, true))
+    guard = start_command("run nightly --retries {retries} -- work 60 {code}")
+    wait(1s)
+    if is_between_tries {
+      block_a_child(of: 1)
+      wait(1m)
+    }
+
+    lose_record(each(Loss.all), older_state)
+    expect guard.wait_for_exit(2m) == code and Jobs.pids().size == 2
+    expect guard.stderr().starts_with("jobguard: nightly #2: is no longer on record")
+  })
+}
+
+test "a guard whose record has gone changes no entry of a later launch that has its number"
+    with scenarios {
+  set_time_limit(120s)
+  with_machine_allowing_overlaps(() => {
+    running = start_command("run nightly --retries {each(0, 1)} -- work 60 3")
+    wait(1s)
+    waiting = start_command("run nightly --if-busy wait --max-wait 30s -- work 0 4")
+    wait(1s)
+    stop_between_turns(waiting)
+    lose_record(each(Loss.folder, :contents, :state), "")
+
+    for code in [8, 9] {
+      _ = start_command("run nightly --if-busy wait -- work 90 {code}")
+      wait(1s)
+    }
+
+    if each(true, false) { waiting.signal(:term) }
+    waiting.signal(:cont)
+    wait(10m)
+    expect running.exit_code() == 3 and not Jobs.commands().has("work 0 4")
+    expect saved_entries().map(entry => (entry.number, entry.outcome, entry.ending?.exit_code))
+      == [(1, :run, 8), (2, :run, 9)]
+    for number in [1, 2] {
+      expect story(number).all(
+        step => step.starts_with("waited, ")
+          or step.starts_with("started")
+          or step == "exited with {number + 7} after 1m 30s"
+      )
+    }
   })
 }
 
