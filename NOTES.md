@@ -18,6 +18,7 @@
 11. A launch starts its job `--retries` + 1 times at the most, and never again once it has succeeded.
 12. No other launch starts its job between two tries of one launch.
 13. The guard changes nothing in a folder that isn't a job's.
+14. A launch's entry never has another launch's ending.
 
 README.md gives the limits on these.
 
@@ -58,4 +59,5 @@ README.md gives the limits on these.
 - A folder is a job's if it's empty, or has one of these as a guard would have left it: `guards`, state.json, history.jsonl, or `lock` beside a folder inner.NUMBER. `status` and `history` make an empty folder a job's too.
 - In a job's folder, the guard removes only `progress`, and each folder inner.NUMBER that has nothing but empty files.
 - The history shows a launch that's still undecided as "waiting". Its times are in UTC, and it has each command's arguments.
+- A launch is no longer on record if its folder or state.json has been removed, the state is from before it arrived, or `guards` has been removed, which makes its guard seem dead. If it has yet to start its job, it then exits with 125. A damaged state.json is a failure of the guard, whenever it's found.
 - history.jsonl is never trimmed, but may be edited, emptied, moved away or put back. If state.json is damaged, or is missing beside a history, launches fail until that's mended. An older copy of it will do: the history keeps its newer entries, and numbering goes on from the highest that's in either file.

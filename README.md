@@ -131,6 +131,7 @@ The proofs cover what a guard decides, given what it has read. Reading /proc, th
 - Only tested: noticing that a guard has died, and that the next launch then starts, whatever was left as the progress file.
 
 ## Limits
+- Don't remove a job's folder during a run. That loses the launch, and lets the next one overlap it. A guard whose job has started then says "no longer on record", makes no further try, and exits with its job's code.
 - A write through a memory mapping may not change a file's times, so it's the mapping that protects a run, and only while it lasts. Such writes may still be missed once the file has been unmapped or made read-only, or its writer has exited, so touch the file before that. So may writes by a process that's outside the run, is another user's or has lost its first thread. Writes of any kind to a progress file that has been removed or renamed are missed.
 - Reports under another `--dir`, or from another user's guard, can't be seen. Once such a job has run inside a run, that run is never silent, whatever is launched later. The inner guard says so by making the file `$JOBGUARD_HIDDEN`, as does one that a daemon of the run starts with that variable.
 - If such a guard has lost that variable or can't make that file, as under sudo or `env -i`, its job is noticed only if a launch or `status` looks while it's running. Otherwise its reports count for nothing, so have the outer job report when it returns.

@@ -1,6 +1,5 @@
 // One launch, from its arrival to its end.
 import cli
-import error
 import io
 import printf
 import sockets { SignalQueue }
@@ -17,7 +16,7 @@ import ./policy { Policy }
 import ./processes { ProcessId, Sighting }
 import ./queue { Blockers, Capacity, IfFull }
 import ./replace { Condemned }
-import ./store { Presence, Run, Turn }
+import ./store { NotJobFolder, NotOnRecord, Presence, Run, Turn }
 import ./timing { PastRuns }
 import ./wording
 
@@ -63,6 +62,7 @@ type Guard {
   // What it has waited for so far. Each is in its story once.
   waited_for: List<Situation> = [],
 }
+  claim if @first_turn is some(turn) { turn.ledger.open.has(@number) }
 
 // Each try so far exited with an error, and its guard had no signal to pass on.
 spec fn has_only_seen_errors() -> Bool {
@@ -123,7 +123,9 @@ fn Guard.arrive(request: Request) -> Guard {
 
 fn Guard.id(self) -> LaunchId { LaunchId { number: @number, arrived: @arrived } }
 
-fn Guard.take_turn(edit self) -> Turn { @first_turn.take() else store.take_turn(@request.place) }
+fn Guard.take_turn(edit self) -> Turn {
+  @first_turn.take() else store.take_turn_for(@request.place, @id())
+}
 
 // How one look at the job came out.
 type Attempt =
@@ -208,9 +210,13 @@ fn Guard.attempt(edit self) -> Attempt {
   // One that has been closed, as by being displaced, neither starts its job nor replaces a run.
   claim before Guard.look(_, shown) { shown.ledger.open.has(old @number) }
 
-  var turn = @take_turn()
-  if not turn.ledger.open.has(@number) {
-    displacer = @presence.notice(@number) else fail error.other("the launch is no longer on record")
+  // It starts the job only if it says so, and then once.
+  claim job.start.calls.size <= 1
+  claim if succeeds and result is not :started(_) { job.start never called }
+  claim @request.limits.retries == old @request.limits.retries
+
+  var turn = @take_turn() catch NotOnRecord(gone) {
+    displacer = @presence.notice(@number) else fail gone
     return :turned_away(:cut_short, queue.gave_place_to(displacer))
   }
 
@@ -433,16 +439,23 @@ fn Guard.supervise(edit self, running: Job, signals: SignalQueue) -> u8 {
   }
 
   var ended = watch(running, signals)
-  for retried in 0..@request.limits.retries {
-    invariant job.start.calls.size == retried and Job.wait.calls.size == retried + 1
-    invariant if ended.calls_for_retry() { has_only_seen_errors() }
+  {
+    for retried in 0..@request.limits.retries {
+      invariant job.start.calls.size == retried and Job.wait.calls.size == retried + 1
+      invariant if ended.calls_for_retry() { has_only_seen_errors() }
 
-    if not ended.calls_for_retry() { break }
-    next = @try_again(ended, retried + 1, signals) else break
-    ended = watch(next, signals)
+      if not ended.calls_for_retry() { break }
+      next = @try_again(ended, retried + 1, signals) else break
+      ended = watch(next, signals)
+    }
+
+    @finish(ended)
+  } catch e {
+    // The job's files may go at any point in a turn, so any failure can be the first sign of that.
+    if e is not NotOnRecord(_) | NotJobFolder(_) and store.has_state(@request.place) { fail e }
+    @tell("is no longer on record, so the history won't say that its job {ended.exit}")
   }
 
-  @finish(ended)
   ended.exit.code()
 }
 
@@ -514,7 +527,7 @@ fn Guard.attempt_retry(self, failed: Ended, failures: Int, signals: SignalQueue)
     }
   }
 
-  var turn = store.take_turn(@request.place)
+  var turn = store.take_turn_for(@request.place, @id())
   if turn.latest_run?.trail.job != failed.job or not turn.may_try_again() { return none }
   if edit turn.latest_run is some(run) { run.trail.claim_session(failed.leftovers) }
 
@@ -574,7 +587,7 @@ fn Guard.finish(self, ended: Ended) {
   var step = "{exit} after {wording.duration(run_time)}"
   if not leftovers.is_empty() { step.add(", and left behind {wording.names(leftovers)}") }
 
-  var turn = store.take_turn(@request.place)
+  var turn = store.take_turn_for(@request.place, @id())
   was_replaced = turn.ledger.open.get(@number)?.replaced_by is not none
   turn.ledger.close(@number, :ended(@id(), Ending { exit_code: exit.code(), run_time }), step)
   if exit is :exited(0) and not was_replaced { turn.past_runs.add(run_time) }
@@ -599,13 +612,13 @@ fn Guard.record_failure(edit self, problem: Str) {
 }
 
 fn Guard.note(self, step: Str) {
-  var turn = store.take_turn(@request.place)
+  var turn = store.take_turn_for(@request.place, @id())
   turn.ledger.note(@number, step)
   turn.commit()
 }
 
 fn Guard.close(edit self, step: Str) {
-  var turn = @take_turn()
+  var turn = @take_turn() catch NotOnRecord(_) { return }
   turn.ledger.close(@number, :cut_short, step)
   turn.commit()
 }

@@ -131,6 +131,24 @@ pub fn take_turn(place: JobFolder) -> Turn {
   turn
 }
 
+pub data NotOnRecord {}
+
+pub NotOnRecord is Shown {
+  fn text(self) -> LogLine { "the launch is no longer on record" }
+}
+
+// A turn for a launch that has arrived. If the job's files have been removed since, its number may
+// be another launch's.
+pub fn take_turn_for(place: JobFolder, launch: LaunchId) -> Turn {
+  claim if succeeds { result.ledger.is_open(launch) }
+
+  turn = take_turn(place)
+  if not turn.ledger.is_open(launch) { fail NotOnRecord {} }
+  turn
+}
+
+pub fn has_state(place: JobFolder) -> Bool { io.exists(state_path(place)) }
+
 fn load(place: JobFolder) -> State {
   path = state_path(place)
   size_on_disk = io.stat(history_path(place))?.size else 0
