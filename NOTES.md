@@ -2,7 +2,6 @@
 
 ## Open questions
 - Should a waiter go on waiting through the next run? Say that two launches wait under `--if-slow wait` alone. When the slow run ends, the first starts. The second then finds a run that's going on time, and for now follows its `--if-busy`, so it's skipped.
-- What should follow a failed try that leaves processes behind? The ticket starts the next try "at once", but that would break rule 1. For now the guard waits until they've gone, whatever its `--if-` options say, and never replaces them itself. Should its own `--if-leftover` apply?
 
 ## Rules that must always hold
 1. Two runs of a job never overlap, even after a guard is killed. Each try is a run.
@@ -40,7 +39,9 @@ README.md gives the limits on these.
 - A launch whose `--max-wait` has run out by its first look never joins the queue, and displaces nobody.
 - A displaced launch is in the history as abandoned from that moment, even while its guard is suspended.
 - A waiter notices within about a second that it may start, or has been displaced. For a reason to skip or replace, it looks less often the longer it has waited, and at least every 5 seconds. In a crowd of waiters each may look less often than that, so that they don't hold up other launches.
-- A run that another launch has begun to replace gets no further try, however it exits. The same goes if a failed try's leftovers are replaced.
+- A run that another launch has begun to replace gets no further try, however it exits. The same goes if another launch replaces a failed try's leftovers.
+- If a try is to follow, the launch's own `--if-leftover replace` applies to the failed try's leftovers once they're too silent, with its `--grace`. Its other `--if-` options don't apply, so it otherwise waits. Once it has begun, no other launch may replace them, and the launch doesn't count as replaced itself. If they can't be killed, the failed try was the last.
+- A launch's entry gives a failed try's code as soon as the next try has to wait, as in "exited with 7, and waited to try again".
 - A next try also waits for an unknown holder of the lock. `--max-wait` limits each such wait, counted from the end of the failed try. If that runs out, or a signal comes, the failed try was the last, and `run` exits with its code.
 - A launch that's between tries isn't in the queue, so no limit counts it and it can't be displaced. It goes ahead of every waiter, even an earlier one that it passed over.
 - A try that only fails as it's loaded, with 126 or 127, is tried again like any other. If the guard itself fails, it makes no further try.
