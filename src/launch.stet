@@ -540,11 +540,17 @@ fn Guard.attempt_retry(self, failed: Ended, failures: Int, signals: SignalQueue)
       turn.ledger.note(@number, @failure_step(failed, failures))
       :started(@start(edit turn, lock, failures))
     }
-    :busy(found) => @wait_to_retry(edit turn, found, began)
+    :busy(found) => @wait_to_retry(edit turn, failed, found, began)
   }
 }
 
-fn Guard.wait_to_retry(self, edit turn: Turn, found: Holder, began: MonotonicTime) -> Retry {
+fn Guard.wait_to_retry(
+  self,
+  edit turn: Turn,
+  failed: Ended,
+  found: Holder,
+  began: MonotonicTime,
+) -> Retry {
   waited = @waited()
   if @request.limits.max_wait is some(limit) and waited >= limit {
     when = "after waiting {wording.duration(waited)}"
@@ -555,7 +561,10 @@ fn Guard.wait_to_retry(self, edit turn: Turn, found: Holder, began: MonotonicTim
   // this guard to notice.
   if edit turn.latest_run is some(run) and run.next_try != :due {
     run.next_try = :due
-    turn.ledger.note(@number, "waited to try again, as {wording.describe(found)}")
+    turn.ledger.note(
+      @number,
+      "{failed.exit}, and waited to try again, as {wording.describe(found)}",
+    )
     turn.commit()
   }
 

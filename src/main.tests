@@ -1112,11 +1112,13 @@ test "a try waits for what the last one left behind, and still comes before othe
     expect run_command("run nightly -- work 0 0").exit_code == 75
     _ = launch_with("--if-busy wait")
     expect Jobs.pids().size == 1 and guard.stderr() == "" and queued() == [3]
+    waited = "exited with 7, and waited to try again, as #1 has ended but left cp (pid 77)"
+    expect story(1)[1].starts_with(waited)
 
     Jobs.set_blocked(none)
     wait(1s)
     expect status().starts_with("#1 is going") and guard.wait_for_exit(1m) == 0
-    expect story(1)[1].starts_with("waited to try again, as #1 has ended but left cp (pid 77)")
+    expect story(1)[1].starts_with(waited)
     expect story(1)[2..] == ["try 1 of 2 exited with 7", "exited with 0 after 1m 0s"]
     wait(1s)
     expect outcomes() == "#1 run, #2 skipped, #3 run"

@@ -132,6 +132,8 @@ for way in session lock; do
     exit 1' $way 2> /dev/null &
   started $way
   eventually has_waited $way "#1 has ended but left"
+  "$PROGRAM" history $way > history
+  expect_text history "exited with 1"
   release $way
   expect_exit 0 wait $!
 done
