@@ -86,11 +86,11 @@ pub fn look_at_latest_run(place: JobFolder, turn: Turn, asker: Int?) -> Evidence
   }
 
   // Between two tries, it's in the way of every other launch. That lasts until its own launch is
-  // closed or replaced, or its job is seen to have succeeded or been killed.
+  // closed or another replaces it, or its job is seen to have succeeded or been killed.
   claim if succeeds and result is none and turn.latest_run is some(run) and asker != run.launch {
     run.next_try is none
       or not turn.ledger.open.has(run.launch)
-      or run.replacer is not none
+      or (run.replacer is not none and run.replacer != run.launch)
       or (last processes.wait_status(run.trail.job) returned some(status)
         and (status == 0 or status % 128 != 0))
   }

@@ -108,6 +108,7 @@ fn Guard.arrive(request: Request) -> Guard {
   claim Ledger.arrive.calls.size <= 1
   claim if succeeds { Ledger.arrive.calls.size == 1 and Turn.commit returned _ }
   claim if succeeds { Ledger.arrive(_, result.arrived, _) returned result.number }
+  claim if succeeds { result.request.policy == request.policy }
 
   // `create` would tell the user to change the mode of a folder that's about to be refused.
   if io.exists(request.place.path()) { store.check_folder(request.place) }
@@ -136,6 +137,7 @@ type Attempt =
 
 fn Guard.carry_out(edit self, why_not_runnable: FsError?, signals: SignalQueue) -> u8 {
   claim job.start.calls.size <= old @request.limits.retries + 1
+  claim before replace.begin(_, _, _, policy) { policy == old @request.policy }
 
   if why_not_runnable is some(cause) {
     @give_up("can't run {@request.command[0]}: {cause}")
@@ -145,6 +147,7 @@ fn Guard.carry_out(edit self, why_not_runnable: FsError?, signals: SignalQueue) 
   var received = signals.next(wait: 0s)
   loop {
     invariant job.start never called and @request.limits.retries == old @request.limits.retries
+    invariant @request.policy == old @request.policy
 
     if received is some(signal) {
       @give_up("was interrupted by signal {signal.number} before starting the job")
@@ -156,7 +159,11 @@ fn Guard.carry_out(edit self, why_not_runnable: FsError?, signals: SignalQueue) 
       :started(running) => return @supervise(running, signals)
       :must_wait(pause) => received = @rest(pause, signals)
       :replacing(condemned) => {
-        if not @finish_replacing(condemned) { return not_run_code }
+        if @finish_replacing(condemned) is some(problem) {
+          @give_up("gave up, as {problem}")
+          return not_run_code
+        }
+
         received = signals.next(wait: 0s)
       }
       :turned_away(_, why) => {
@@ -213,7 +220,10 @@ fn Guard.attempt(edit self) -> Attempt {
   // It starts the job only if it says so, and then once.
   claim job.start.calls.size <= 1
   claim if succeeds and result is not :started(_) { job.start never called }
+
+  // It keeps to the options that it was given.
   claim @request.limits.retries == old @request.limits.retries
+    and @request.policy == old @request.policy
 
   var turn = @take_turn() catch NotOnRecord(gone) {
     displacer = @presence.notice(@number) else fail gone
@@ -279,21 +289,19 @@ fn Guard.look(edit self, edit turn: Turn) -> Attempt {
   }
 }
 
-// Returns whether the run has gone. This takes no turn while it waits, so others can still arrive.
-fn Guard.finish_replacing(edit self, condemned: Condemned) -> Bool {
-  old_run = "#{condemned.evidence.launch}"
+// Returns why the run hasn't gone, if it hasn't. This takes no turn while it waits, so others can
+// still arrive.
+fn Guard.finish_replacing(self, condemned: Condemned) -> Text? {
+  old_run = wording.replaced(condemned.evidence.launch, @number)
   step = match condemned.finish(@request.limits.grace) {
     :stopped => "{old_run} stopped at SIGTERM"
     :killed => "{old_run} had to be killed after {wording.duration(@request.limits.grace)}"
-    :survived(survivors) => {
-      @give_up("gave up, as {wording.names(survivors)} of {old_run} can't be killed")
-      return false
-    }
+    :survived(survivors) => return "{wording.names(survivors)} of {old_run} can't be killed"
   }
 
   @note(step)
   @tell("replaced {old_run}, as {wording.describe(:run(condemned.evidence))}")
-  true
+  none
 }
 
 fn Guard.wait_for(edit self, edit turn: Turn, found: Holder, began: MonotonicTime) -> Attempt {
@@ -431,6 +439,11 @@ fn Guard.supervise(edit self, running: Job, signals: SignalQueue) -> u8 {
       and last holder.look_at_latest_run returned none
   }
 
+  // It replaces a try's leftovers only if another try is to follow.
+  claim before replace.begin(_, _, _, _) {
+    has_only_seen_errors() and job.start.calls.size < old @request.limits.retries
+  }
+
   // A try that exits with an error is the last only if none is left, or something rules it out.
   claim before Guard.finish(_, last_try) {
     if last_try.exit is :exited(code) and code != 0 and not last_try.was_signaled {
@@ -505,9 +518,12 @@ fn Guard.try_again(edit self, failed: Ended, failures: Int, signals: SignalQueue
         return running
       }
       :must_wait(pause) => if @rest(pause, signals) is not none { return none }
+      :replacing(condemned) => if @finish_replacing(condemned) is some(problem) {
+        @explain("gave up on another try, as {problem}")
+        return none
+      }
       :gave_up(why) => {
-        @note(why)
-        @tell(why)
+        @explain(why)
         return none
       }
     }
@@ -515,16 +531,25 @@ fn Guard.try_again(edit self, failed: Ended, failures: Int, signals: SignalQueue
 }
 
 // How one look at the job came out, between two tries.
-type Retry = started(Job) | must_wait(Pause) | gave_up(why: Text)
+type Retry = started(Job) | must_wait(Pause) | replacing(Condemned) | gave_up(why: Text)
 
-// Returns none if the run has been replaced, or the guard has been sent a signal.
+// Returns none if another launch has replaced the run, or the guard has been sent a signal.
 fn Guard.attempt_retry(self, failed: Ended, failures: Int, signals: SignalQueue) -> Retry? {
-  // The next try starts only while the failed one is still the latest run, and isn't being
-  // replaced. So no other launch has put a run on record since.
+  // The next try starts only while the failed one is still the latest run, and no other launch
+  // is replacing it. So none has put a run on record since.
   claim before job.start(_, _, _, _) {
     store.take_turn returned _ and every store.take_turn returned taken {
-      taken.latest_run is some(run) and run.trail.job == failed.job and run.replacer is none
+      taken.latest_run is some(run)
+        and run.trail.job == failed.job
+        and (run.replacer is none or run.replacer == run.launch)
     }
+  }
+
+  // All that it may replace is what that try left, and only if no other launch has begun to.
+  claim before replace.begin(_, shown, _, _) {
+    shown.latest_run is some(run)
+      and run.trail.job == failed.job
+      and (run.replacer is none or run.replacer == run.launch)
   }
 
   var turn = store.take_turn_for(@request.place, @id())
@@ -540,7 +565,16 @@ fn Guard.attempt_retry(self, failed: Ended, failures: Int, signals: SignalQueue)
       turn.ledger.note(@number, @failure_step(failed, failures))
       :started(@start(edit turn, lock, failures))
     }
-    :busy(found) => @wait_to_retry(edit turn, failed, found, began)
+    :busy(found) => {
+      if @request.policy.decide(found.facts()) is :replace {
+        @mark_retry_due(edit turn, failed, found)
+        if replace.begin(@request.place, edit turn, @number, @request.policy) is some(condemned) {
+          return :replacing(condemned)
+        }
+      }
+
+      @wait_to_retry(edit turn, failed, found, began)
+    }
   }
 }
 
@@ -557,8 +591,13 @@ fn Guard.wait_to_retry(
     return :gave_up("gave up on another try {when}, as {wording.describe(found)}")
   }
 
-  // Once it's on record that the job has ended, whoever replaces its leftovers needn't wait for
-  // this guard to notice.
+  @mark_retry_due(edit turn, failed, found)
+  :must_wait(@pause_for(turn, found, began))
+}
+
+// Once it's on record that the job has ended, whoever replaces its leftovers needn't wait for this
+// guard to notice.
+fn Guard.mark_retry_due(self, edit turn: Turn, failed: Ended, found: Holder) {
   if edit turn.latest_run is some(run) and run.next_try != :due {
     run.next_try = :due
     turn.ledger.note(
@@ -567,8 +606,6 @@ fn Guard.wait_to_retry(
     )
     turn.commit()
   }
-
-  :must_wait(@pause_for(turn, found, began))
 }
 
 fn Guard.failure_step(self, failed: Ended, failures: Int) -> Text {
@@ -624,6 +661,11 @@ fn Guard.note(self, step: Str) {
   var turn = store.take_turn_for(@request.place, @id())
   turn.ledger.note(@number, step)
   turn.commit()
+}
+
+fn Guard.explain(self, step: Str) {
+  @note(step)
+  @tell(step)
 }
 
 fn Guard.close(edit self, step: Str) {

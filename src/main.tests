@@ -1159,6 +1159,78 @@ test "a launch that replaces a failed try's leftovers goes next, and no try foll
   })
 }
 
+test "a launch replaces its failed try's leftovers once they're too silent, and then tries again"
+    with scenarios {
+  with_machine(() => {
+    guard = fail_with_leftover("--silence 5m --if-leftover replace --grace 1m")
+    report("helper")
+    wait(4m + 59s)
+    expect status().starts_with("#1 has ended but left cp (pid 77)")
+
+    wait(10s)
+    expect status() == "#1 is replacing its leftovers, to try again"
+    expect run_command("run nightly --if-leftover replace -- work 0 0").exit_code == 75
+    _ = launch_with("--if-busy wait --if-leftover replace", seconds: 600)
+    expect Jobs.pids().size == 1
+
+    Jobs.set_blocked(none)
+    expect guard.wait_for_exit(61s) == 0
+    why = "replaced its leftovers, as #1 has ended but left cp (pid 77), silent for 5m"
+    expect story(1)[2].starts_with(why) and guard.stderr().contains(why)
+    expect story(1)[3..] == [
+      "its leftovers stopped at SIGTERM",
+      "try 1 of 2 exited with 7",
+      "exited with 0 after 1m 0s",
+    ]
+    expect saved_entries().all(entry => entry.replaced_by is none)
+
+    wait(1s)
+    expect status().starts_with("#3 is going") and status().contains("recent runs took up to 1m 0s")
+  })
+}
+
+test "it leaves them alone without that option, or if no try is to follow" with scenarios {
+  with_machine(() => {
+    options = each(
+      "--retries 1 --if-stuck replace",
+      "--retries 1 --if-leftover skip",
+      "--retries 1 --if-leftover wait",
+      "--if-leftover replace",
+    )
+
+    guard = start_command("run nightly --silence 1s {options} -- work 60 7")
+    wait(1s)
+    block_a_child()
+    wait(5m)
+    expect ProcessControl.signal_exact never called
+    Jobs.set_blocked(none)
+    expect guard.wait_for_exit(2m) == 7
+    expect Jobs.pids().size == if options.contains("--retries") { 2 } else { 1 }
+  })
+}
+
+test "the failed try is the last if they can't be killed, or a signal comes meanwhile"
+    with scenarios {
+  with_machine(() => {
+    guard = fail_with_leftover("--silence 1s --if-leftover replace --grace 2m")
+    if each(true, false) {
+      guard.signal(each(passed_on))
+      wait(1s)
+      Jobs.set_blocked(none)
+      expect guard.wait_for_exit(1s) == 7
+    } else {
+      expect guard.wait_for_exit(2m) == 7
+      expect story(1)[3]
+        == "gave up on another try, as cp (pid 77) of its leftovers can't be killed"
+      expect run_command("run nightly -- work 0 0").exit_code == 75
+      Jobs.set_blocked(none)
+    }
+
+    expect Jobs.pids().size == 1 and status() == "idle"
+    expect saved_entries().any(entry => entry.number == 1 and entry.ending?.exit_code == 7)
+  })
+}
+
 type Loss = folder | contents | state | state_and_history | older_state
 
 fn lose_record(loss: Loss, older_state: Str) {
@@ -1321,6 +1393,32 @@ test "whatever fails while a launch tries again, its tries stay together and wit
     entries = saved_entries()
     expect entries.map(entry => entry.number) == List.filled_by(entries.size, at => at + 1)
     expect entries[0].outcome is :run and (if code == 0 { 3 } else { 2 }) <= entries.size <= 3
+  })
+}
+
+test "whatever fails while a launch replaces its leftovers, no other comes between its tries"
+    with scenarios {
+  set_time_limit(300s)
+  with_machine(() => {
+    first =
+      start_command("run nightly --retries 1 --silence 1s --if-leftover replace -- work 2 7 0")
+    wait(500ms)
+    block_a_child()
+    simulate(() => {
+      _ = start_command("run nightly --if-busy wait -- work 0 0")
+      wait(3s)
+      expect Jobs.pids().size == 1
+      Jobs.set_blocked(none)
+      wait(1s)
+    })
+
+    wait(3h)  // One of the faults holds a job up for over an hour.
+    tries = Jobs.commands().count(command => command == "work 2 7 0")
+    expect tries <= 2 and Jobs.commands()[..tries].all(command => command == "work 2 7 0")
+    if first.exit_code() == 0 { expect tries == 2 }
+    expect run_command("run nightly -- work 0 0").exit_code == 0
+    entries = saved_entries()
+    expect entries.map(entry => entry.number) == List.filled_by(entries.size, at => at + 1)
   })
 }
 

@@ -140,8 +140,9 @@ fn condemn(place: JobFolder, edit turn: Turn, newcomer: Int, policy: Policy) -> 
   run.replacer = newcomer
   run.trail.condemn(evidence.family.members)
   trail = copy run.trail
-  turn.ledger.mark_replaced(evidence.launch, newcomer)
-  turn.ledger.note(newcomer, "replaced #{evidence.launch}, as {wording.describe(:run(evidence))}")
+  if newcomer != evidence.launch { turn.ledger.mark_replaced(evidence.launch, newcomer) }
+  old_run = wording.replaced(evidence.launch, newcomer)
+  turn.ledger.note(newcomer, "replaced {old_run}, as {wording.describe(:run(evidence))}")
   turn.commit()
   Condemned { evidence, trail, looked }
 }

@@ -18,7 +18,8 @@ import ./timing { PastRuns, Stamp }
 pub type NextTry = if_it_fails | due
 
 // A run that may still have processes. While its replacer is open, no other launch may start. Nor
-// may one while its own launch may try again.
+// may one while its own launch may try again. A launch is its own replacer if it's stopping what a
+// failed try left.
 pub data Run {
   launch: Int,
   trail: Trail,
@@ -109,7 +110,7 @@ pub fn Turn.goes_first(self, number: Int) -> Bool {
 pub fn Turn.may_try_again(self) -> Bool {
   @latest_run is some(run)
     and run.next_try is not none
-    and run.replacer is none
+    and (run.replacer is none or run.replacer == run.launch)
     and @ledger.open.has(run.launch)
 }
 

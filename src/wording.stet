@@ -24,6 +24,8 @@ fn describe_run(evidence: Evidence) -> Text {
     :slow => "#{launch} is slow: {pace}, {silence(evidence)}"
     :stuck => "#{launch} is stuck: {pace}, {silence(evidence)}"
     :leftover => "#{launch} has ended but left {names(family.members)}, {silence(evidence)}"
+    :being_replaced if evidence.may_try_again =>
+      "#{launch} is replacing its leftovers, to try again"
     :being_replaced => "another launch is replacing #{launch}"
     :own_run if family.members.is_empty() =>
       "#{launch} may have left {names(family.suspects)}, and this was called from inside it"
@@ -34,6 +36,11 @@ fn describe_run(evidence: Evidence) -> Text {
       "#{launch} still has its guard, but no process in sight"
     :unknown => "#{launch} may have left {names(family.suspects)}"
   }
+}
+
+// What a launch calls the run that it replaces.
+pub fn replaced(launch: Int, replacer: Int) -> Text {
+  if launch == replacer { "its leftovers" } else { "#{launch}" }
 }
 
 fn silence(evidence: Evidence) -> Text {

@@ -167,6 +167,32 @@ expect_exit 0 "$PROGRAM" run left --if-leftover replace -- true
 expect_exit 7 wait $!
 expect_lines tries began
 
+echo "a launch replaces that child itself if it's told to, but not while the child reports"
+cat > helper <<'END'
+trap 'echo "helper stopped"; exit' TERM
+for page in $(seq 25); do echo "page $page" > "$JOBGUARD_PROGRESS"; sleep 0.2; done
+echo "helper reported"
+./hold helper & wait
+END
+expect_exit 0 "$PROGRAM" run own --retries 1 --silence 4s --if-leftover replace -- sh -c '
+  if [ -e own.tried ]; then exec echo "try 2"; fi
+  touch own.tried; echo "try 1"; sh helper & exit 4'
+expect_lines out "try 1" "helper reported" "helper stopped" "try 2"
+expect_outcomes own "1:run"
+expect_text history "replaced its leftovers"
+status_has own idle
+
+echo "it kills one that outlasts its --grace, and leaves the last try's alone"
+expect_exit 4 "$PROGRAM" run tough --retries 1 --silence 1s --if-leftover replace --grace 1s -- sh -c '
+  name=tough1; [ ! -e $name.pid ] || name=tough2
+  trap "" TERM; ./hold $name 8>&- &
+  until [ -e $name.pid ]; do sleep 0.05; done; sleep 1.1; exit 4'
+expect_outcomes tough "1:run"
+expect_text history "its leftovers had to be killed after 1s"
+is_gone "$(cat tough1.pid)" || fail "the first try's child is still there"
+! is_gone "$(cat tough2.pid)" || fail "the last try's child has gone"
+release tough2
+
 echo "in a crowd, while guards are killed at random, each launch's tries stay together"
 cat > failing <<'END'
 #!/bin/sh
