@@ -30,7 +30,7 @@ The job gets each of its caller's descriptors, at the same number. The lock take
 - A case with no option of its own follows `--if-busy`. So do leftovers that can't be replaced because their run isn't too silent yet.
 - `--silence TIME` is how long this run may go without a report. The default is three times the longest of the last ten successful runs, and at least 10 minutes. With no such run, there's no limit.
 - Where a run's silence can't be known, as while its progress file is a symbolic link or is mapped for writing, it's never stuck. Explanations say "its silence can't be measured", and why.
-- A waiting launch keeps looking, so it may later skip or replace. `--max-wait TIME` abandons it after that long.
+- A waiting launch keeps looking, so it may later skip or replace, but a run that ends and leaves nothing behind never makes it skip. `--max-wait TIME` abandons it after that long.
 - Replacing sends SIGTERM to all of the run's processes, and SIGKILL after `--grace TIME` (10s). The new run starts once they've all gone. A job under inner guards gets just the one SIGTERM too, and isn't tried again.
 
 A run's processes are the job, whatever holds the lock that it was given, whatever is in its session, and their descendants. To leave a daemon behind on purpose, give it a new session and close the lock, as in `setsid daemon 8>&- &`. `$JOBGUARD_LOCK_FD` has that number.
@@ -43,7 +43,7 @@ A worker with its own session, no lock and no parent looks just like such a daem
 ## The queue
 A launch joins its job's queue when it first decides to wait. Waiters start in the order of their numbers, each within about a second of the job coming free.
 
-- A launch that finds the job free, but an earlier launch waiting, follows `--if-busy`. Its explanation says "#3 is ahead of it in the queue".
+- A newcomer that finds the job free, but an earlier launch waiting, follows `--if-busy`. Its explanation says "#3 is ahead of it in the queue".
 - A waiter may skip, replace or reach its `--max-wait` from any place. One that begins a replacement leaves the queue and goes first. A full queue doesn't stop a replacement either.
 - A waiter whose guard is suspended, as by Ctrl-Z, is passed over until it resumes. It keeps its place.
 
@@ -68,12 +68,13 @@ For a sync that's launched each minute, where only the newest launch waits:
 
 - Each try is a fresh run under the same launch number, with a new, empty progress file. Its silence and run time count from its own start.
 - Each gets the same command and descriptors. Input that one try has read isn't given again, and a pipe that the job closes stays open while another try could follow.
-- The next try starts at once, unless the failed one has left processes behind. Two runs never overlap, so it then waits for those to go, for up to `--max-wait`.
+- The next try starts at once, unless the failed one has left processes behind. Two runs never overlap, so it then waits for those to go, for up to `--max-wait`. Its entry meanwhile says "exited with 7, and waited to try again".
+- With `--if-leftover replace`, the launch replaces those processes itself once they're too silent, with its `--grace`, and then tries again. Its entry says "replaced its leftovers". What the last try leaves is left alone.
 - There's no further try once the job is killed by a signal, the guard is sent a signal that it passes on, the guard dies, or another launch replaces the run or its leftovers.
 - The launch has one entry in the history. For each try that another follows, that entry and standard error say "try 1 of 3 exited with 7". In `--json`, `started` is the first try's and `ending` is the last's.
 
 ## History and exit codes
-`jobguard history NAME` lists each launch as run, skipped or abandoned, with its reasons. `--last N` shortens it, and `--json` prints a line for each launch that's over. All of a job's files are in ~/.local/state/jobguard/NAME, or under `--dir DIR`, which has to be on a local disk.
+`jobguard history NAME` lists each launch as run, skipped or abandoned, with its reasons. `--last N` shortens it, and `--json` prints a line for each launch that's over. All of a job's files are in ~/.local/state/jobguard/NAME, or under `--dir DIR`, which has to be on a local disk. If that folder isn't empty and no guard has used it, each command says that it "isn't a job's folder", changes nothing, and exits with 125. Your own files may stay in a job's folder, under names that the guard doesn't use.
 
 `run` exits with the code of the job's last try, or 128 plus its signal. Otherwise 75 means that the launch was skipped, gave up or was displaced, 127 or 126 that the command is missing or can't be run, 125 that the guard failed, and 2 a bad command line.
 
@@ -90,8 +91,8 @@ The proofs cover what a guard decides, given what it has read. Reading /proc, th
 - Proved: its silence counts from its start or the newest report that was found. If a report is known to be hidden, the run isn't silent.
 - Proved: setting the date or suspending the machine can't lengthen a silence, unless the date goes back before a report and forward after it. That assumes file times that are good to 10 ms.
 - Proved: a run that's paused for the last check is sent SIGCONT, even if it's spared or the guard meets an error.
-- Only tested: finding the reports, including those of jobs inside the run. A report is seen by its file's ctime. Two kinds are known to be missed, so that a working run can be replaced (REVIEWS.md, bugs 1 and 3).
-- Only tested: that the pause stops every process, the grace period, the order of signals, and giving up after SIGKILL.
+- Only tested: finding the reports, including those of jobs inside the run. A report is seen by its file's ctime. Finding mappings, and remembering a job under another `--dir`, are only tested too. "Limits" has the reports that can be missed.
+- Only tested: that the pause stops every process, the grace period, the order of signals, that a job under inner guards gets one SIGTERM, and giving up after SIGKILL.
 
 **Replacing a run harms no bystander.**
 - Proved: each signal goes, by process ID and start time, to a process that a search found to be the run's. None is older than the job. Each is the job, holds its lock, was found in the run earlier in a replacement, is in its session, or descends from one of those. The session counts only while something in it shows that it's still the run's.
@@ -99,7 +100,8 @@ The proofs cover what a guard decides, given what it has read. Reading /proc, th
 
 **A launch that's told to wait does.**
 - Proved: given what was found about the earlier run, the policy says to wait just when the table above does. A launch from inside that run is told to skip.
-- Only tested: finding that a run is slow, asking the policy with the launch's own options, the waiting itself, and not giving up early.
+- Proved: the reason given for skipping a waiter is never an earlier waiter, nor a run in which no process was found, unless that run is being replaced.
+- Only tested: that a run which ended cleanly isn't taken for one that left children, finding that a run is slow, asking the policy with the launch's own options, the waiting itself, and not giving up early.
 
 **Waiters start in order.**
 - Proved: a launch starts ahead of an earlier waiter on record only if it saw that waiter suspended, has replaced the last run, or is trying again.
@@ -114,8 +116,9 @@ The proofs cover what a guard decides, given what it has read. Reading /proc, th
 **Tries keep to their limit, and stay together.**
 - Proved: a launch starts its job N + 1 times at the most, and never again after a success, a job killed by a signal, or a signal that the guard noticed while the job ran.
 - Proved: no try follows once another launch has put a run on record, or has begun to replace this one.
-- Proved: a run goes on record with whether a try may follow. While the record says so, other launches find it in their way. That ends when its launch is over or is replaced, or its job is seen to have succeeded or been killed.
-- Only tested: that the record keeps saying so until the next try, and that the next try does start. So are noticing signals, the wait for leftovers, and what the history says of tries.
+- Proved: a run goes on record with whether a try may follow. While the record says so, other launches find it in their way. That ends when its launch is over or another replaces it, or its job is seen to have succeeded or been killed.
+- Proved: between tries, a launch replaces only what its failed try left, only if it has a try to come, and only if no other launch has begun to.
+- Only tested: that the record keeps saying so until the next try, and that the next try does start. So are noticing signals, waiting for leftovers or getting to replace them, and what the history says of tries.
 
 **The job keeps its descriptors.**
 - Proved: the number chosen for the lock isn't one that was found open, and is the highest free one from 8 down to 3 if there is one.
@@ -123,7 +126,12 @@ The proofs cover what a guard decides, given what it has read. Reading /proc, th
 
 **Each launch appears once.**
 - Proved: a launch is put on record once at the most, under the next number, and before it starts its job. Ending a launch neither loses nor repeats an entry, and the entry says "run" just when the launch is on record as started.
-- Only tested: writing and printing the history, and coping with files that were restored or edited. Putting back an older state.json is known to rewrite or lose entries, and a remark added to history.jsonl can be erased (REVIEWS.md, bugs 2 and 4).
+- Proved: a job's ending goes only into the entry with the number and time of arrival that its guard gives.
+- Only tested: that a guard gives its own, what it does once its record has gone, writing and printing the history, and coping with files that were restored or edited. Putting back an older state.json is known to rewrite or lose entries, and a remark added to history.jsonl can be erased (REVIEWS.md, bugs 2 and 4).
+
+**A folder that isn't a job's is left alone.**
+- Proved: a guard gets its turn at a job's files only if the folder has passed a check.
+- Only tested: that check, that nothing is changed before it, and that your files stay in a job's folder.
 
 **A crash leaves no job locked.**
 - Proved: a process that has exited never counts as part of a run. Nor does an outsider, unless it has the run's session ID or descends from one that has.
@@ -131,10 +139,11 @@ The proofs cover what a guard decides, given what it has read. Reading /proc, th
 - Only tested: noticing that a guard has died, and that the next launch then starts, whatever was left as the progress file.
 
 ## Limits
-- Don't remove a job's folder during a run. That loses the launch, and lets the next one overlap it. A guard whose job has started then says "no longer on record", makes no further try, and exits with its job's code.
+- Don't remove a job's folder during a run. That loses the launch, and lets the next one overlap it. A guard whose job has started then says "no longer on record", makes no further try, and exits with its job's code. If you only empty the folder, the job's next report may leave a `progress` there that you have to remove too.
+- A folder of yours is taken for a job's if it has an empty file named `guards`, as a guard's first file is. In a job's folder, each run removes whatever is named `progress`.
 - A write through a memory mapping may not change a file's times, so it's the mapping that protects a run, and only while it lasts. Such writes may still be missed once the file has been unmapped or made read-only, or its writer has exited, so touch the file before that. So may writes by a process that's outside the run, is another user's or has lost its first thread. Writes of any kind to a progress file that has been removed or renamed are missed.
-- Reports under another `--dir`, or from another user's guard, can't be seen. Once such a job has run inside a run, that run is never silent, whatever is launched later. The inner guard says so by making the file `$JOBGUARD_HIDDEN`, as does one that a daemon of the run starts with that variable.
-- If such a guard has lost that variable or can't make that file, as under sudo or `env -i`, its job is noticed only if a launch or `status` looks while it's running. Otherwise its reports count for nothing, so have the outer job report when it returns.
+- Reports under another `--dir`, or from another user's guard, can't be seen. Once such a job has run inside a run, that run is never silent, whatever is launched later, unless a guard between them dies and its job's files are then removed. The inner guard says so by making the file `$JOBGUARD_HIDDEN`, as does one that a daemon of the run starts with that variable.
+- If such a guard has lost that variable or can't make that file, as under sudo or `env -i`, its job is noticed only if a launch or `status` looks while it's running. Otherwise its reports count for nothing, so have the outer job report when it returns. If the outer run is replaced with such a job unnoticed inside it, that job gets SIGTERM twice. So does any job under a program that passes SIGTERM on, as `timeout` does.
 - If the caller has a descriptor open below the lock's, the guard needs /bin/sh. If at most one of 3 to 9 is free as well, it needs /bin/bash. Without that shell, the launch is abandoned.
 - A worker that has its own session and no lock counts as a daemon once its parent has gone, so the next run may overlap it.
 - A guard that's killed before its first write, or can't write at all, leaves no entry. It runs nothing.

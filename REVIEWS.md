@@ -1,4 +1,5 @@
 # Reviews
+Bugs 1, 3, 5, 6, 7 and 9 (a) and (b) have since been fixed, and so has the first gap of the first review. In 9 (c) the guard now says that it's no longer on record, but the retries are still lost. The others remain.
 
 ## 2027-01-07, at f935a73
 Four bugs, all seen in the built program. None is in `--retries` or the queue.
