@@ -1342,13 +1342,12 @@ test "whatever fails while two launches replace a run, none overlap and each is 
   })
 }
 
-test "whatever fails while two launches displace a waiter, the limit holds and none is lost"
-    with scenarios {
-  set_time_limit(300s)
+// With no `faults` to replay, it tries all kinds.
+fn displace_under_faults(faults: Str) {
   with_machine(() => {
     _ = launch_with("", seconds: 5)
     second = launch_with(displacing(1))
-    simulate(() => {
+    simulate(replay: faults, () => {
       for _ in 0..2 { _ = start_command("run nightly {displacing(1)} -- work 0 0") }
       wait(1s)
     })
@@ -1364,6 +1363,18 @@ test "whatever fails while two launches displace a waiter, the limit holds and n
       expect (code == 75) == displaced.any(entry => entry.number == 2)
     }
   })
+}
+
+test "whatever fails while two launches displace a waiter, the limit holds and none is lost"
+    with scenarios {
+  set_time_limit(300s)
+  displace_under_faults("")
+}
+
+test "a waiter doesn't say that it was displaced while a power cut could undo that" with scenarios {
+  displace_under_faults(
+    [8, 9, 1].map(call => "error(Disk.sync_yielding, {call}, failed(other))").join(", ")
+  )
 }
 
 test "whatever fails while a launch tries again, its tries stay together and within its limit"
