@@ -217,6 +217,11 @@ fn Guard.attempt(edit self) -> Attempt {
   // One that has been closed, as by being displaced, neither starts its job nor replaces a run.
   claim before Guard.look(_, shown) { shown.ledger.open.has(old @number) }
 
+  // It's turned away only once that's on the disk, whichever guard wrote it.
+  claim if succeeds and result is :turned_away(_, _) {
+    Turn.commit returned _ or io.sync(@request.place.path()) returned _
+  }
+
   // It starts the job only if it says so, and then once.
   claim job.start.calls.size <= 1
   claim if succeeds and result is not :started(_) { job.start never called }
