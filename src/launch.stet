@@ -232,6 +232,9 @@ fn Guard.attempt(edit self) -> Attempt {
 
   var turn = @take_turn() catch NotOnRecord(gone) {
     displacer = @presence.notice(@number) else fail gone
+
+    // A displacer that failed in its commit may have left a record that a power cut would undo.
+    io.sync(@request.place.path())
     return :turned_away(:cut_short, queue.gave_place_to(displacer))
   }
 
