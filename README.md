@@ -79,7 +79,7 @@ For a sync that's launched each minute, where only the newest launch waits:
 `run` exits with the code of the job's last try, or 128 plus its signal. Otherwise 75 means that the launch was skipped, gave up or was displaced, 127 or 126 that the command is missing or can't be run, 125 that the guard failed, and 2 a bad command line.
 
 ## What's proved, and what's tested
-The proofs cover what a guard decides, given what it has read. Reading /proc, the clocks and the job's files, and saving those files, are only tested. The proofs also assume that picking out a run's processes ends without a panic. Tests use real processes, plain models, and simulated crashes, power cuts and disk failures. Each run of the tests tries about 9% of those faults. REVIEWS.md has the known bugs, which all lie in parts that are only tested.
+The proofs cover what a guard decides, given what it has read. Reading /proc, the clocks and the job's files, and saving those files, are only tested. The proofs also assume that picking out a run's processes ends without a panic. Tests use real processes (one of them needs python3), plain models, and simulated crashes, power cuts and disk failures. Each run of the tests tries about 7% of those faults. REVIEWS.md has the known bugs, which all lie in parts that are only tested.
 
 **Two runs never overlap.**
 - Proved: a job starts only after a search has found no process of the last run on record, and only once it's on record itself. When it ends, its guard takes it off the record only if a search finds nothing left.

@@ -29,6 +29,7 @@ idle=$!
 started idle
 for n in $(seq 9); do
   "$PROGRAM" run slow$n -- ./hold slow$n &
+  started slow$n
   eventually status_has slow$n "#2 is slow"
   "$PROGRAM" run slow$n --if-slow wait -- true &
   eventually status_has slow$n "#3 is waiting"
