@@ -1653,6 +1653,40 @@ test "the start of an inner job's next try is a report for the run around it, an
   })
 }
 
+table Asker | command: Str                                 | exit_code: Int {
+  status    | "status nightly"                             | 0
+  newcomer  | "run nightly --if-stuck replace -- work 0 0" | 75
+  waiter    | "run nightly --if-busy wait --max-wait 80ms -- work 0 0" | 75
+}
+
+test "each command gives its usual answer, whenever a job in the run empties its progress file"
+    with scenarios {
+  set_time_limit(120s)
+  with_machine(() => {
+    outer = start_run(:nightly)
+    _ = start_run(:db, outer.trail.job.pid, outer.inside)
+    (asker, file) = (each(Asker.all), "{each(JobName.nightly, :db).folder().display()}/progress")
+    var operation = 1
+    loop {
+      write_file(file, "row 1\n")
+      (answer, change) = sim.pause_at_file_operation(
+        operation,
+        1m,
+        () => run_command(asker.command),
+        _ => write_file(file, ""),
+      )
+
+      said = answer.stdout + answer.stderr
+      expect answer.exit_code == asker.exit_code
+      expect said.contains("#1 is going: ") and said.contains("silent for ")
+      if change is none { break }
+      operation += 1
+    }
+
+    expect operation > 1 and Jobs.pids().size == 2
+  })
+}
+
 test "a run is silent just when none of its processes could be reporting through a mapping"
     with scenarios {
   set_time_limit(120s)

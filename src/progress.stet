@@ -33,6 +33,14 @@ pub fn latest(place: JobFolder, mapped: [Int] = []) -> Report {
     }
   }
 
+  // Nothing that a job does to the file makes this fail. Only a folder or a disk that won't give a
+  // name's details, or take a new file, can.
+  claim if fails {
+    file_details.metadata failed _
+      or file_details.metadata_of failed _
+      or any io.create_new failed problem { problem.reason is not :exists }
+  }
+
   // A job that removes the file may be about to write a new one, so that counts as a report.
   details = file_details.metadata(path(place), follow: false)
     else file_details.metadata_of(io.open_to_write(path(place), durable: false))

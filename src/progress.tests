@@ -1,7 +1,7 @@
+import sim
 import system { FakeDisk, FileTime }
 import tasks
-
-with Fs, Disk, FileInfo, FileControl = FakeDisk.new()
+import server/scenarios { CommandResult, main_host, run_command, wait }
 
 fn nightly() -> JobFolder {
   place = JobFolder("jobs", "nightly")
@@ -24,7 +24,7 @@ type Substitute =
 const precious: Text = "the job's own data"
 
 fn Substitute.put_at(self, file: Path) {
-  io.save("data", precious)
+  io.save("notes", precious)
   io.remove(file)
   match self {
     :read_only_file | :unreadable_file => {
@@ -36,14 +36,15 @@ fn Substitute.put_at(self, file: Path) {
       if self is :sealed_folder { file_details.chmod("{file}/pages", 0o500) }
     }
     :pipe => file_details.make_pipe(file, 0o600)
-    :hard_link => file_details.make_hard_link("data", file)
-    :link => file_details.make_symlink("../../data", file)
+    :hard_link => file_details.make_hard_link("notes", file)
+    :link => file_details.make_symlink("../../notes", file)
     :broken_link => file_details.make_symlink("no/such/file", file)
     :looping_link => file_details.make_symlink("progress", file)
   }
 }
 
-test "a run gets a new, empty file, whatever the last ones left there" {
+test "a run gets a new, empty file, whatever the last ones left there"
+    with Fs, Disk, FileInfo, FileControl = FakeDisk.new() {
   place = nightly()
   substitute = each(Substitute.all)
   for _ in 0..2 {
@@ -51,7 +52,7 @@ test "a run gets a new, empty file, whatever the last ones left there" {
     expect reset(place) == "/here/jobs/nightly/progress"
     expect io.read(path(place)).is_empty()
     io.open_to_write(path(place)).add("page 2")
-    expect io.read_text("data") == precious
+    expect io.read_text("notes") == precious
   }
 
   expect io.list_names(place.path()).size == if substitute is :sealed_folder { 3 } else { 1 }
@@ -69,7 +70,8 @@ fn is_at(report: Report, moment: Moment) -> Bool {
 
 type Change = write | backdate | postdate | move_old_file_in | remove
 
-test "any change is a report, whatever time the job puts on the file" {
+test "any change is a report, whatever time the job puts on the file"
+    with Fs, Disk, FileInfo, FileControl = FakeDisk.new() {
   place = nightly()
   io.save("old", "page 1\n")
   _ = reset(place)
@@ -91,7 +93,8 @@ fn set_time(file: Path, to: Moment) {
   file_details.set_times(file, FileTime.of(to), FileTime.of(to))
 }
 
-test "putting something else there is a report, and a link keeps the run from falling silent" {
+test "putting something else there is a report, and a link keeps the run from falling silent"
+    with Fs, Disk, FileInfo, FileControl = FakeDisk.new() {
   place = nightly()
   _ = reset(place)
   changed = pass_an_hour()
@@ -105,8 +108,127 @@ test "putting something else there is a report, and a link keeps the run from fa
   }
 }
 
-test "the message is the last line that has something on it" {
+test "the message is the last line that has something on it"
+    with Fs, Disk, FileInfo, FileControl = FakeDisk.new() {
   place = nightly()
   io.save(path(place), "page 1\n".repeat(each(0, 1000)) + "page 2\n\n")
   expect latest(place) is :seen(_, "page 2")
+}
+
+// What a job may have made of its progress file, at any moment.
+type Form = absent | text(Text) | other(Substitute)
+
+// The texts differ in length, and the longer ones aren't read whole.
+fn all_forms() -> List<Form> {
+  texts: List<Text> = [
+    "",
+    "row 9\n",
+    "row 10000\n",
+    "row 1\n".repeat(40) + "row 2\n",
+    "row 3\n".repeat(45) + "row 45\n",
+  ]
+  [Form.absent] + texts.map(text => Form.text(text)) + Substitute.all.map(it => Form.other(it))
+}
+
+fn Form.last_line(self) -> Text {
+  match self {
+    :text(text) => text.lines().last() else ""
+    :other(:read_only_file) => "page 1"
+    :other(:hard_link) => precious
+    else => ""
+  }
+}
+
+fn on_machine(action: fn() fails io.Error) {
+  main_host().run_function(() => action() catch e { panic("{e}") })
+}
+
+// A text is written over the last one in place, as by `>`.
+fn Form.put_in_place_of(self, earlier: Form) {
+  on_machine(() => {
+    file = path(nightly())
+    if earlier is :other(:sealed_folder) and io.exists("{file}/pages") {
+      file_details.chmod("{file}/pages", 0o700)
+    }
+
+    if self is not :text(_) or earlier is not :text(_) { io.remove_tree(file) }
+    match self {
+      :absent => {}
+      :text(text) => {
+        opened = io.open_to_write(file)
+        opened.resize(0)
+        opened.add(text)
+      }
+      :other(substitute) => substitute.put_at(file)
+    }
+  })
+}
+
+// Runs a program once for each of its file operations, and makes a change just before that one.
+fn at_each_operation(program: fn() -> u8, prepare: fn(), change: fn(), check: fn(CommandResult)) {
+  scenarios.run(program, autostart: false, () => {
+    var operation = 1
+    loop {
+      prepare()
+      wait(1h)
+      (found, changed) =
+        sim.pause_at_file_operation(operation, 1m, () => run_command(""), _ => change())
+      if changed is none { break }
+      check(found)
+      operation += 1
+    }
+
+    expect operation > 1
+  })
+}
+
+// Stands in for a guard, and prints whether the last report is new, and what it says.
+fn look() -> u8 {
+  report = latest(JobFolder("jobs", "nightly")) catch e { return io.report(125, "{e}") }
+  match report {
+    :seen(at, message) =>
+      Console.print("{if Clock.now() - at < 1m { "new" } else { "old" }}: {message}")
+    :hidden(_) => Console.print("hidden")
+  }
+
+  0
+}
+
+// What `look` prints of a file that's still.
+fn Form.as_seen(self, age: Str) -> CommandResult {
+  is_link = self is :other(:link | :broken_link | :looping_link)
+  CommandResult { stdout: if is_link { "hidden\n" } else { "{age}: {@last_line()}\n" } }
+}
+
+test "a look finds the old report or the new, however and whenever the file changes"
+    with scenarios {
+  set_time_limit(120s)
+  (earlier, later) = (each(all_forms()), each(all_forms()))
+  at_each_operation(
+    look,
+    prepare: () => earlier.put_in_place_of(later),
+    change: () => later.put_in_place_of(earlier),
+    check: found => {
+      // A change that has been seen is a report, whichever line is quoted.
+      expect [
+        earlier.as_seen(if earlier is :absent { "new" } else { "old" }),
+        earlier.as_seen("new"),
+        later.as_seen("new"),
+        Form.absent.as_seen("new"),
+      ].has(found)
+      expect run_command("") == later.as_seen("new")
+    },
+  )
+}
+
+test "a line that's added during a look never leaves it with nothing to quote" with scenarios {
+  earlier = Form.text("row 1\n".repeat(each(1, 1000)))
+  at_each_operation(
+    look,
+    prepare: () => earlier.put_in_place_of(:absent),
+    change: () => on_machine(() => io.append_lines(path(nightly()), "row 2\n")),
+    check: found => {
+      expect found.stdout is "old: row 1\n" | "new: row 1\n" | "new: row 2\n"
+    },
+  )
 }
