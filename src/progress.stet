@@ -22,6 +22,11 @@ pub fn reset(place: JobFolder) -> Text {
   io.real_path(path(place))
 }
 
+// Returns none if a job has just put something there, which this neither opens nor follows.
+fn create_if_missing(place: JobFolder) -> io.File? {
+  io.create_new(path(place), replacing: none) catch io.Error { reason: :exists, .. } { none }
+}
+
 // The time is the file's ctime, which `cp -p` and `touch -d` can't put back. `mapped` has the
 // inodes that the run can write through its memory, which may leave that time as it was.
 pub fn latest(place: JobFolder, mapped: [Int] = []) -> Report {
@@ -41,14 +46,19 @@ pub fn latest(place: JobFolder, mapped: [Int] = []) -> Report {
       or any io.create_new failed problem { problem.reason is not :exists }
   }
 
+  // The time is read last, so whatever is quoted has counted as a report.
+  message = last_line(place)
+
   // A job that removes the file may be about to write a new one, so that counts as a report.
-  details = file_details.metadata(path(place), follow: false)
-    else file_details.metadata_of(io.open_to_write(path(place), durable: false))
+  details = file_details.metadata(path(place), follow: false) else {
+    created = create_if_missing(place) else return :seen(Clock.now(), "")
+    return :seen(file_details.metadata_of(created).changed.moment(), "")
+  }
 
   // A link may lead where the guard can't look, and the job may be writing there right now.
   if details.kind is :link { return :hidden(:link(place.name)) }
   if mapped.has(details.inode) { return :hidden(:mapped(place.name)) }
-  :seen(details.changed.moment(), last_line(place))
+  :seen(details.changed.moment(), message)
 }
 
 // One that's hidden may be the newest of all.
@@ -68,17 +78,22 @@ pub fn newest(reports: [Report]) -> Report {
   reports[best]
 }
 
-// This is only quoted, so a run is judged without it if the job has made it unreadable.
+// This is only quoted, so a run is judged without it if it can't be read. A job can cause almost
+// any failure here, by putting something else in the file's place.
 fn last_line(place: JobFolder) -> Text {
-  file = file_details.open_regular_file(path(place)) catch e {
-    if e.reason is :missing | :denied | :is_folder | :not_file { return "" } else { fail e }
-  }
+  tail = read_tail(io.Folder.open_to_read(place.path()).open("progress")) catch _ { none }
+  tail?.utf8_lossy().trim().lines().last() else ""
+}
 
-  var tail = List<u8>()
-  file.read_with(
-    at: max(file.size() - message_bytes, 0),
-    max_bytes: message_bytes,
-    piece => tail.extend(piece),
-  )
-  tail.utf8_lossy().trim().lines().last() else ""
+// Returns none if the job rewrites the file meanwhile, so that no scrap of a line is quoted. The
+// buffer has room for lines that it adds.
+fn read_tail(file: io.File) -> List<u8>? {
+  start = max(file.size() - message_bytes, 0)
+  var buffer = [u8(0); 8192]
+  rest = buffer[..file.read_at(start, edit buffer)]
+  has_whole_tail = rest.size < buffer.size and (start == 0 or rest.size >= message_bytes)
+
+  // One read may take several system calls, and so join the parts of two texts.
+  if not has_whole_tail or file.read_exact(start, rest.size) != rest { return none }
+  copy rest.last_items(message_bytes)
 }
