@@ -66,3 +66,39 @@ eventually status_has quiet "#1 is stuck"
 status_has quiet 'after "row 500"' > /dev/null
 expect_exit 0 "$PROGRAM" run quiet --if-stuck replace -- true
 expect_exit 143 wait $!
+
+# ./swapper NAME is like ./rows NAME, but keeps putting something else in its progress file's place.
+cat > swapper <<'END'
+#!/usr/bin/env python3
+import os, random, shutil, subprocess, sys
+path = os.environ["JOBGUARD_PROGRESS"]
+makers = [
+    lambda: open(path, "x").write("row 1\n"),
+    lambda: os.makedirs(path + "/rows/1"),
+    lambda: os.mkfifo(path),
+    lambda: os.symlink(random.choice(["progress", "state.json", "lock/1", "/dev/null"]), path),
+]
+hold = subprocess.Popen(["./hold", sys.argv[1]])
+while hold.poll() is None:
+    try:
+        if os.path.isdir(path): shutil.rmtree(path)
+        if os.path.lexists(path): os.remove(path)
+        random.choice(makers)()
+    except OSError:
+        pass  # A guard got there first.
+END
+chmod +x swapper
+
+echo "no look or launch fails, whatever a job or its daemon keeps putting there"
+"$PROGRAM" run swapped -- sh -c 'setsid ./swapper daemon 8>&- & exec ./hold swapped' &
+started swapped
+started daemon
+for _ in $(seq 200); do
+  expect_exit 0 "$PROGRAM" status swapped
+  grep -qE '^#1 is going: .*( \(no limit yet\)| after "row 1"| is a symbolic link)$' out ||
+    fail "$(cat out)"
+done
+release swapped
+wait $!
+for _ in $(seq 100); do expect_exit 0 "$PROGRAM" run swapped -- true; done
+release daemon
