@@ -14,6 +14,14 @@ fn path(place: JobFolder) -> Path { "{place.path()}/progress" }
 // may have left anything under that name, such as a link or a folder, and none of it may lock the
 // job.
 pub fn reset(place: JobFolder) -> Text {
+  // Nothing that a daemon does to the file meanwhile makes this fail. Only a folder that can't be
+  // found, or won't let a name be changed or added, can.
+  claim if fails {
+    io.real_path(place.path()) failed _
+      or any io.rename failed problem { problem.reason is not :missing }
+      or any io.create_new failed problem { problem.reason is not :exists }
+  }
+
   io.remove_tree(path(place), durable: false) catch io.Error { reason: :denied | :busy, .. } {
     io.rename(path(place), "{place.path()}/progress.{Random.below(1 << 30)}", durable: false)
   }

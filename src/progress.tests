@@ -232,3 +232,22 @@ test "a line that's added during a look never leaves it with nothing to quote" w
     },
   )
 }
+
+// Stands in for a guard that's starting a run.
+fn renew() -> u8 {
+  Console.print(reset(JobFolder("jobs", "nightly")) catch e { return io.report(125, "{e}") })
+  0
+}
+
+test "a run gets its file, however and whenever a daemon changes the last one" with scenarios {
+  set_time_limit(120s)
+  (earlier, later) = (each(all_forms()), each(all_forms()))
+  at_each_operation(
+    renew,
+    prepare: () => earlier.put_in_place_of(later),
+    change: () => later.put_in_place_of(earlier),
+    check: found => {
+      expect found == CommandResult { stdout: "/here/jobs/nightly/progress\n" }
+    },
+  )
+}
