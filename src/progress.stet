@@ -22,12 +22,14 @@ pub fn reset(place: JobFolder) -> Text {
       or any io.create_new failed problem { problem.reason is not :exists }
   }
 
-  io.remove_tree(path(place), durable: false) catch io.Error { reason: :denied | :busy, .. } {
-    io.rename(path(place), "{place.path()}/progress.{Random.below(1 << 30)}", durable: false)
+  io.remove_tree(path(place), durable: false) catch _ {
+    aside: Path = "{place.path()}/progress.{Random.below(1 << 30)}"
+    io.rename(path(place), aside, durable: false) catch io.Error { reason: :missing, .. } {}
   }
 
-  io.save(path(place), "", durable: false)
-  io.real_path(path(place))
+  // If a daemon gets there first, that's just as if it had changed the new file.
+  _ = create_if_missing(place)
+  "{io.real_path(place.path())}/progress"
 }
 
 // Returns none if a job has just put something there, which this neither opens nor follows.
