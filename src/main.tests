@@ -1666,6 +1666,7 @@ test "each command gives its usual answer, whenever a job in the run empties its
     outer = start_run(:nightly)
     _ = start_run(:db, outer.trail.job.pid, outer.inside)
     (asker, file) = (each(Asker.all), "{each(JobName.nightly, :db).folder().display()}/progress")
+    delay = each(0s, 5s)  // A guard may be held up in the middle of a look.
     var operation = 1
     loop {
       write_file(file, "row 1\n")
@@ -1673,12 +1674,16 @@ test "each command gives its usual answer, whenever a job in the run empties its
         operation,
         1m,
         () => run_command(asker.command),
-        _ => write_file(file, ""),
+        _ => {
+          wait(delay)
+          write_file(file, "")
+        },
       )
 
       said = answer.stdout + answer.stderr
       expect answer.exit_code == asker.exit_code
-      expect said.contains("#1 is going: ") and said.contains("silent for ")
+      expect said.contains("#1 is going: ")
+      expect said.contains("silent for ")
       if change is none { break }
       operation += 1
     }
