@@ -102,7 +102,7 @@ pub fn look_at_latest_run(place: JobFolder, turn: Turn, asker: Int?) -> Evidence
       and last timing.now returned now
       and last nesting.reports(place, run.trail, evidence.family) returned reports
       and last progress.newest(reports) returned report
-      and evidence.facts.silence == measure(run.started, report, now)
+      and last measure(run.started, report, now, _) returned evidence.facts.silence
       and evidence.facts.allowed_silence
         == (run.allowed_silence else turn.past_runs.allowed_silence())
   }
@@ -140,6 +140,7 @@ pub fn look_at_latest_run(place: JobFolder, turn: Turn, asker: Int?) -> Evidence
     and not (family.job_is_zombie and is_past_retrying(run.trail.job))
   if family.is_empty() and not (may_be_hidden or is_being_replaced or may_try_again) { return none }
 
+  began = Clock.monotonic()
   now = timing.now()
   report = progress.newest(nesting.reports(place, run.trail, family))
   own_pid = Process.pid()
@@ -149,7 +150,7 @@ pub fn look_at_latest_run(place: JobFolder, turn: Turn, asker: Int?) -> Evidence
     includes_this_guard: family.all().any(process => process.id.pid == own_pid),
     is_being_replaced,
     elapsed: now.steady - run.started.steady,
-    silence: measure(run.started, report, now),
+    silence: measure(run.started, report, now, look_time: Clock.monotonic() - began),
     allowed_silence: run.allowed_silence else turn.past_runs.allowed_silence(),
     longest_past_run: turn.past_runs.longest(),
   }
@@ -172,15 +173,15 @@ fn is_past_retrying(job: ProcessId) -> Bool {
 
 const signal_bits = 0x7f
 
-fn measure(started: Stamp, report: Report, now: Stamp) -> Silence {
+fn measure(started: Stamp, report: Report, now: Stamp, look_time: Duration) -> Silence {
   // A silence is given only if it was worked out from a report that was seen.
   claim if result is :measured(length) {
-    report is :seen(at, _) and timing.silence(started, at, now) == length
+    report is :seen(at, _) and timing.silence(started, at, now, look_time) == length
   }
 
   match report {
     :seen(at, _) =>
-      :measured(timing.silence(started, at, now) else return :unmeasured(:dated_ahead))
+      :measured(timing.silence(started, at, now, look_time) else return :unmeasured(:dated_ahead))
     :hidden(obstacle) => :unmeasured(obstacle)
   }
 }

@@ -16,19 +16,19 @@ pub fn now() -> Stamp {
 // also covers the rounding of a Stamp.
 const slack = 20ms
 
-// The clock is read before the file, so a report may come a little after that reading.
+// How far past the end of a look a report may be dated, and still be taken for a fresh one.
 const longest_lead = 1s
 
 // How long a run has been silent, if its progress file last changed at `reported`. A file only has
 // a wall-clock time, and the date may have been set either before the report or after it. So this
 // works out the silence both ways, and takes the shorter. It returns none if, either way, the
-// report is still to come.
-pub fn silence(started: Stamp, reported: Moment, at: Stamp) -> Duration? {
+// report is still to come. The file was read up to `look_time` after `at`.
+pub fn silence(started: Stamp, reported: Moment, at: Stamp, look_time: Duration) -> Duration? {
   elapsed = at.steady - started.steady
   if_set_before = at.wall - reported
   if_set_after = elapsed - (reported - started.wall)
   shortest = min(elapsed, min(if_set_before, if_set_after))
-  if shortest < -longest_lead { none } else { max(shortest - slack, 0s) }
+  if shortest + look_time < -longest_lead { none } else { max(shortest - slack, 0s) }
 }
 
 type Uptime = Duration where 0s <= it <= 1_000_000h
@@ -44,6 +44,7 @@ pub proof fn silence_is_never_overstated(
   boot_at_report: Uptime,
   boot_at_look: Uptime,
   lag: Duration,
+  look_time: Uptime,
 ) {
   require start <= report <= look and 0s <= lag <= 10ms
   require boot_at_start <= boot_at_report or boot_at_look <= boot_at_report
@@ -51,17 +52,26 @@ pub proof fn silence_is_never_overstated(
     stamp(boot_at_start, start),
     Moment.epoch() + boot_at_report + report - lag,
     stamp(boot_at_look, look),
+    look_time,
   ) is some(length) {
     length <= look - report
   }
 }
 
-// While the date is left alone, a silence is never missed either.
-pub proof fn silence_is_noticed(start: Uptime, report: Uptime, look: Uptime, boot: Uptime) {
-  require start <= report <= look
-  claim silence(stamp(boot, start), Moment.epoch() + boot + report, stamp(boot, look))
+// While the date is left alone, a silence is never missed either. A report that comes during the
+// look leaves a silence of zero, however long that look takes.
+pub proof fn silence_is_noticed(
+  start: Uptime,
+  report: Uptime,
+  look: Uptime,
+  look_time: Uptime,
+  boot: Uptime,
+) {
+  require start <= look and start <= report <= look + look_time
+  claim silence(stamp(boot, start), Moment.epoch() + boot + report, stamp(boot, look), look_time)
       is some(length)
     and length >= look - report - 25ms
+    and (report < look or length == 0s)
 }
 
 spec fn stamp(boot: Uptime, uptime: Uptime) -> Stamp {

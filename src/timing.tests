@@ -1,8 +1,8 @@
 fn at(wall: Duration, steady: Duration) -> Stamp { Stamp { wall: Moment.epoch() + wall, steady } }
 
 // The run started at 100h by the wall clock, and is looked at an hour later.
-fn silence_of(reported: Duration, looked: Duration) -> Duration? {
-  silence(at(100h, 5h), Moment.epoch() + reported, at(looked, 6h))
+fn silence_of(reported: Duration, looked: Duration, look_time: Duration = 0s) -> Duration? {
+  silence(at(100h, 5h), Moment.epoch() + reported, at(looked, 6h), look_time)
 }
 
 test "silence counts from the last report, or else from the start" {
@@ -19,6 +19,8 @@ test "a date that's set forward or back adds no silence" {
 
 test "a report that comes just after the clock is read leaves no silence" {
   expect silence_of(101h + 100ms, 101h) == 0s
+  expect silence_of(101h + 1m, 101h, look_time: 1m) == 0s
+  expect silence_of(101h + 2m, 101h, look_time: 1m) is none
 }
 
 test "the allowed silence follows the longest of the last ten runs" {
