@@ -1,7 +1,7 @@
 # Notes
 
 ## Open questions
-- Should a waiter go on waiting through the next run? Say that two launches wait under `--if-slow wait` alone. When the slow run ends, the first starts. The second then finds a run that's going on time, and for now follows its `--if-busy`, so it's skipped.
+None.
 
 ## Rules that must always hold
 1. Two runs of a job never overlap, even after a guard is killed. Each try is a run.
@@ -10,7 +10,7 @@
 4. Replacing a run never signals a process that isn't part of it.
 5. A crash never leaves a job locked: once a run's processes are gone, the next launch starts, unless that run's guard is alive and may try again.
 6. A job holds the lock of every run that it's inside, whatever descriptors its caller has open.
-7. A launch that's told to wait isn't skipped, unless it's inside the run that it would wait for. A waiter is never skipped just because the run ahead of it ended cleanly, whichever option it waited under.
+7. A launch isn't skipped for a run that its own options say to wait for, unless it's inside that run. A run's clean end never makes a waiter skip, whichever option it waited under, but it judges the next run afresh.
 8. A launch never starts its first try ahead of an earlier one that's waiting, unless it has replaced a run or that waiter is suspended.
 9. If every launch gives `--max-queue N`, no more than N are ever waiting, even when they arrive together.
 10. A waiter that's killed or displaced holds up nobody, takes up no place, never starts its job, and appears once in the history.

@@ -31,6 +31,7 @@ The job gets each of its caller's descriptors, at the same number. The lock take
 - `--silence TIME` is how long this run may go without a report. The default is three times the longest of the last ten successful runs, and at least 10 minutes. With no such run, there's no limit.
 - Where a run's silence can't be known, as while its progress file is a symbolic link or is mapped for writing, it's never stuck. Explanations say "its silence can't be measured", and why.
 - A waiting launch keeps looking, so it may later skip or replace, but a run that ends and leaves nothing behind never makes it skip. `--max-wait TIME` abandons it after that long.
+- A waiter judges each run by its own options. If it waited under `--if-slow wait` alone, and then finds the next run going on time, it follows `--if-busy`, and so is skipped. `--if-busy wait` is the way to wait through such a run.
 - Replacing sends SIGTERM to all of the run's processes, and SIGKILL after `--grace TIME` (10s). The new run starts once they've all gone. A job under inner guards gets just the one SIGTERM too, and isn't tried again.
 
 A run's processes are the job, whatever holds the lock that it was given, whatever is in its session, and their descendants. To leave a daemon behind on purpose, give it a new session and close the lock, as in `setsid daemon 8>&- &`. `$JOBGUARD_LOCK_FD` has that number.
@@ -101,7 +102,7 @@ The proofs cover what a guard decides, given what it has read. Reading /proc, th
 **A launch that's told to wait does.**
 - Proved: given what was found about the earlier run, the policy says to wait just when the table above does. A launch from inside that run is told to skip.
 - Proved: the reason given for skipping a waiter is never an earlier waiter, nor a run in which no process was found, unless that run is being replaced.
-- Only tested: that a run which ended cleanly isn't taken for one that left children, finding that a run is slow, asking the policy with the launch's own options, the waiting itself, and not giving up early.
+- Only tested: that a run which ended cleanly isn't taken for one that left children, finding that a run is slow, asking the policy with the launch's own options, the waiting itself, judging the next run afresh, and not giving up early.
 
 **Waiters start in order.**
 - Proved: a launch starts ahead of an earlier waiter on record only if it saw that waiter suspended, has replaced the last run, or is trying again.

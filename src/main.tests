@@ -810,6 +810,21 @@ test "nor is it skipped for a child that ended, before its job, during a look" w
   })
 }
 
+test "a waiter that then finds the next run going on time follows --if-busy" with scenarios {
+  with_machine(() => {
+    _ = launch_with("")
+    _ = launch_with("", seconds: 60)
+    _ = launch_with("--if-slow wait", seconds: 30)
+    second = launch_with("--if-slow wait")
+    _ = launch_with("--if-busy wait")
+    expect queued() == [3, 4, 5]
+    expect second.wait_for_exit(5m) == 75
+    expect story(4).last()?.starts_with("skipped, as #3 is going") == true
+    wait(1m)
+    expect outcomes() == "#1 run, #2 run, #3 run, #4 skipped, #5 run"
+  })
+}
+
 type WaitOption = busy | slow | stuck | leftover
 type Lull = Int where 0 <= it <= 20
 
