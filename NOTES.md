@@ -18,6 +18,7 @@ None.
 12. No other launch starts its job between two tries of one launch.
 13. The guard changes nothing in a folder that isn't a job's.
 14. A launch's entry never has another launch's ending.
+15. A job's report never makes a launch or `status` fail, and never costs a waiter its run or a launch its next try.
 
 README.md gives the limits on these.
 
@@ -26,8 +27,9 @@ README.md gives the limits on these.
 - A run is judged by its own `--silence`, and never by the newcomer's. Until its first report, its silence counts from its start.
 - A run is replaced at the moment that it's sent SIGTERM. A report during the grace period doesn't save it.
 - Any change to the progress file is a report, and so is finding it removed. The guard never follows it as a symbolic link.
+- A progress file that can't be read, for any reason, isn't quoted. Its run is still judged by the file's time.
 - While a process of a run has that run's progress file, or an inner job's, mapped for writing, the run's silence can't be measured. A private or read-only mapping doesn't count.
-- Each run gets a new, empty progress file. Whatever the last run left under that name is removed, without following links, or else renamed to progress.NUMBER.
+- Each run gets a new, empty progress file. Whatever the last run left under that name is removed, without following links, or else renamed to progress.NUMBER. What a daemon puts there meanwhile may stay, as if it had come just afterward.
 - An inner run is inside the runs that its guard was part of as the job started, for as long as it lasts. Its start is a report for them, but its end isn't, nor is waiting to start.
 - If an inner run ends with a link as its progress file, the outer run's silence can't be measured until that job's next run. Nor can it while the inner job's state.json can't be read.
 - After the date is set, either way, or the machine sleeps, a run's silence may be given as too short, and a stuck run noticed late, by up to that long. While its last report seems still to come, its silence can't be measured.

@@ -15,7 +15,7 @@ In a crontab:
 
     0 2 * * * jobguard run nightly --silence 15m --if-busy wait --max-wait 1h --if-stuck replace -- ./report
 
-A job reports progress by touching or writing the file `$JOBGUARD_PROGRESS`. Its last line is quoted in explanations. When one guard runs another, a report counts for every run that the job is inside, at any depth, even after a guard is killed.
+A job reports progress by touching or writing the file `$JOBGUARD_PROGRESS`. Its last line is quoted in explanations. If the file is being rewritten just then, they quote its old last line, its new one, or nothing. When one guard runs another, a report counts for every run that the job is inside, at any depth, even after a guard is killed.
 
 The job gets each of its caller's descriptors, at the same number. The lock takes the highest number from 8 down to 3 that the caller left closed, or else a higher one, and `$JOBGUARD_LOCK_FD` gives it.
 
@@ -80,7 +80,7 @@ For a sync that's launched each minute, where only the newest launch waits:
 `run` exits with the code of the job's last try, or 128 plus its signal. Otherwise 75 means that the launch was skipped, gave up or was displaced, 127 or 126 that the command is missing or can't be run, 125 that the guard failed, and 2 a bad command line.
 
 ## What's proved, and what's tested
-The proofs cover what a guard decides, given what it has read. Reading /proc, the clocks and the job's files, and saving those files, are only tested. The proofs also assume that picking out a run's processes ends without a panic. Tests use real processes (one of them needs python3), plain models, and simulated crashes, power cuts and disk failures. Each run of the tests tries about 7% of those faults. REVIEWS.md has the known bugs, which all lie in parts that are only tested.
+The proofs cover what a guard decides, given what it has read. Reading /proc, the clocks and the job's files, and saving those files, are only tested. The proofs also assume that picking out a run's processes ends without a panic. Tests use real processes (some need python3), plain models, and simulated crashes, power cuts and disk failures. Each run of the tests tries about 7% of those faults. REVIEWS.md has the known bugs, which all lie in parts that are only tested.
 
 **Two runs never overlap.**
 - Proved: a job starts only after a search has found no process of the last run on record, and only once it's on record itself. When it ends, its guard takes it off the record only if a search finds nothing left.
@@ -94,6 +94,12 @@ The proofs cover what a guard decides, given what it has read. Reading /proc, th
 - Proved: a run that's paused for the last check is sent SIGCONT, even if it's spared or the guard meets an error.
 - Only tested: finding the reports, including those of jobs inside the run. A report is seen by its file's ctime. Finding mappings, and remembering a job under another `--dir`, are only tested too. "Limits" has the reports that can be missed.
 - Only tested: that the pause stops every process, the grace period, the order of signals, that a job under inner guards gets one SIGTERM, and giving up after SIGKILL.
+
+**A job's reports make no command fail.**
+- Proved: a look at a progress file fails only if the system won't give its details, or won't make a missing one. Failing to read it is never a failure of the guard.
+- Proved: making a new run's file fails only if the job's folder can't be found, what's there can't be moved aside, or a free name can't be given a file.
+- Proved: while the date is left alone, a report that comes during a look gives a silence of zero, given how long that look took.
+- Only tested: that no change by a job or a daemon causes one of those failures, what's quoted while the file changes, timing the look, and each command's answer.
 
 **Replacing a run harms no bystander.**
 - Proved: each signal goes, by process ID and start time, to a process that a search found to be the run's. None is older than the job. Each is the job, holds its lock, was found in the run earlier in a replacement, is in its session, or descends from one of those. The session counts only while something in it shows that it's still the run's.
@@ -143,6 +149,8 @@ The proofs cover what a guard decides, given what it has read. Reading /proc, th
 - Don't remove a job's folder during a run. That loses the launch, and lets the next one overlap it. A guard whose job has started then says "no longer on record", makes no further try, and exits with its job's code. If you only empty the folder, the job's next report may leave a `progress` there that you have to remove too.
 - A folder of yours is taken for a job's if it has an empty file named `guards`, as a guard's first file is. In a job's folder, each run removes whatever is named `progress`.
 - A write through a memory mapping may not change a file's times, so it's the mapping that protects a run, and only while it lasts. Such writes may still be missed once the file has been unmapped or made read-only, or its writer has exited, so touch the file before that. So may writes by a process that's outside the run, is another user's or has lost its first thread. Writes of any kind to a progress file that has been removed or renamed are missed.
+- A line may be quoted in part if the job's write of it is still under way.
+- If a look finds the progress file removed, the guard makes an empty one. A job's `mkdir` or plain `ln` of that name may then fail.
 - Reports under another `--dir`, or from another user's guard, can't be seen. Once such a job has run inside a run, that run is never silent, whatever is launched later, unless a guard between them dies and its job's files are then removed. The inner guard says so by making the file `$JOBGUARD_HIDDEN`, as does one that a daemon of the run starts with that variable.
 - If such a guard has lost that variable or can't make that file, as under sudo or `env -i`, its job is noticed only if a launch or `status` looks while it's running. Otherwise its reports count for nothing, so have the outer job report when it returns. If the outer run is replaced with such a job unnoticed inside it, that job gets SIGTERM twice. So does any job under a program that passes SIGTERM on, as `timeout` does.
 - If the caller has a descriptor open below the lock's, the guard needs /bin/sh. If at most one of 3 to 9 is free as well, it needs /bin/bash. Without that shell, the launch is abandoned.
