@@ -80,7 +80,7 @@ For a sync that's launched each minute, where only the newest launch waits:
 `run` exits with the code of the job's last try, or 128 plus its signal. Otherwise 75 means that the launch was skipped, gave up or was displaced, 127 or 126 that the command is missing or can't be run, 125 that the guard failed, and 2 a bad command line.
 
 ## What's proved, and what's tested
-The proofs cover what a guard decides, given what it has read. Reading /proc, the clocks and the job's files, and saving those files, are only tested. The proofs also assume that picking out a run's processes ends without a panic. Tests use real processes (some need python3), plain models, and simulated crashes, power cuts and disk failures. Each run of the tests tries about 7% of those faults. REVIEWS.md has the known bugs, which all lie in parts that are only tested.
+The proofs cover what a guard decides, given what it has read. Reading /proc, the clocks and the job's files, and saving those files, are only tested. The proofs also assume that picking out a run's processes ends without a panic. Tests use real processes (some need python3), plain models, and simulated crashes, power cuts and disk failures. Each run of the tests tries about 7% of those faults. The faults under "Limits" all lie in parts that are only tested.
 
 **Two runs never overlap.**
 - Proved: a job starts only after a search has found no process of the last run on record, and only once it's on record itself. When it ends, its guard takes it off the record only if a search finds nothing left.
@@ -134,7 +134,7 @@ The proofs cover what a guard decides, given what it has read. Reading /proc, th
 **Each launch appears once.**
 - Proved: a launch is put on record once at the most, under the next number, and before it starts its job. Ending a launch neither loses nor repeats an entry, and the entry says "run" just when the launch is on record as started.
 - Proved: a job's ending goes only into the entry with the number and time of arrival that its guard gives.
-- Only tested: that a guard gives its own, what it does once its record has gone, writing and printing the history, and coping with files that were restored or edited. Putting back an older state.json is known to rewrite or lose entries, and a remark added to history.jsonl can be erased (REVIEWS.md, bugs 2 and 4).
+- Only tested: that a guard gives its own, what it does once its record has gone, writing and printing the history, and coping with files that were restored or edited.
 
 **A folder that isn't a job's is left alone.**
 - Proved: a guard gets its turn at a job's files only if the folder has passed a check.
@@ -146,19 +146,41 @@ The proofs cover what a guard decides, given what it has read. Reading /proc, th
 - Only tested: noticing that a guard has died, and that the next launch then starts, whatever was left as the progress file.
 
 ## Limits
+
+### The job's files
 - Don't remove a job's folder during a run. That loses the launch, and lets the next one overlap it. A guard whose job has started then says "no longer on record", makes no further try, and exits with its job's code. If you only empty the folder, the job's next report may leave a `progress` there that you have to remove too.
+- Removing the file `guards` during a run loses that launch's retries and its ending. The file is often empty and old, so keep cleaners of such files away from the job's folder.
+- Putting back an older state.json can rewrite or lose entries of the history. Make that copy and put it back only while no launch is running or waiting, and save history.jsonl first.
+- A remark added to history.jsonl can be erased, or cut an entry short. Keep your remarks in another file.
+- A launch in a copy of a job's folder, made during a run, can replace the original's run. Copy the folder only while `status` says "idle".
+- A guard that can't write at the end, as on a full disk, exits with 125 though its job succeeded, and the history says that the guard died. Check the job's own results before you repeat a launch that gave 125.
+- A guard that's killed before its first write, or can't write at all, leaves no entry. It runs nothing.
 - A folder of yours is taken for a job's if it has an empty file named `guards`, as a guard's first file is. In a job's folder, each run removes whatever is named `progress`.
+- Let running guards finish before you upgrade. One from before the queue has no place in it, and can't read the state while a newer launch is waiting. One from before `--retries` can't read it while the latest run has tries left. One from before nested reports were counted can't read this version's state at all. Each then exits with 125, and its job's exit code is lost.
+
+### Reports
 - A write through a memory mapping may not change a file's times, so it's the mapping that protects a run, and only while it lasts. Such writes may still be missed once the file has been unmapped or made read-only, or its writer has exited, so touch the file before that. So may writes by a process that's outside the run, is another user's or has lost its first thread. Writes of any kind to a progress file that has been removed or renamed are missed.
 - A line may be quoted in part if the job's write of it is still under way.
-- If a look finds the progress file removed, the guard makes an empty one. A job's `mkdir` or plain `ln` of that name may then fail.
+- If a guard finds the progress file removed, it makes an empty one. A job's `mkdir` or plain `ln` of that name may then fail.
 - Reports under another `--dir`, or from another user's guard, can't be seen. Once such a job has run inside a run, that run is never silent, whatever is launched later, unless a guard between them dies and its job's files are then removed. The inner guard says so by making the file `$JOBGUARD_HIDDEN`, as does one that a daemon of the run starts with that variable.
 - If such a guard has lost that variable or can't make that file, as under sudo or `env -i`, its job is noticed only if a launch or `status` looks while it's running. Otherwise its reports count for nothing, so have the outer job report when it returns. If the outer run is replaced with such a job unnoticed inside it, that job gets SIGTERM twice. So does any job under a program that passes SIGTERM on, as `timeout` does.
+
+### Leftovers and daemons
+- A worker that has its own session and no lock counts as a daemon once its parent has gone, so the next run may overlap it. Hand it the lock.
+- A daemon under two guards keeps the outer lock, and so stays part of the outer run, unless it closes that too. The two are usually 7 and 8, so write `setsid daemon 7>&- 8>&- &`.
+- A leftover in its own session that has moved the lock's offset, or lost its main thread, is "an unknown process", and can't be replaced. Kill it by hand if it hangs, and don't have a job read, write or seek on the lock.
+- Another launch that replaces a failed try's leftovers costs the failed launch its retries. If those matter, leave `--if-leftover replace` off the launches that may come meanwhile.
+- If a run's session ID goes to a stranger whose first process then exits, the rest of that session keeps the job from starting until it has gone. It's never signaled.
+
+### Signals and descriptors
+- Ctrl-C doesn't stop a bash script that calls the guard, which goes on to its next line. Write `|| exit` after the call.
+- The job doesn't inherit ignored signals, such as the SIGHUP that `nohup` ignores. Ignore them inside the job, as in `jobguard run nightly -- nohup ./report`.
+- The history doesn't say why no try followed a signal between tries. If a launch failed with tries to spare and gives no reason, look in your scheduler's log for a signal to its guard.
+- If a guard is killed in the moment for which it has paused a silent run, that run stays paused until it's replaced or sent SIGCONT.
 - If the caller has a descriptor open below the lock's, the guard needs /bin/sh. If at most one of 3 to 9 is free as well, it needs /bin/bash. Without that shell, the launch is abandoned.
-- A worker that has its own session and no lock counts as a daemon once its parent has gone, so the next run may overlap it.
-- A guard that's killed before its first write, or can't write at all, leaves no entry. It runs nothing.
-- Guards take brief turns at a job's files. One that's suspended during its turn holds up the others until it resumes or dies, whatever their `--max-wait`.
+
+### Suspended guards
+- Time for which a guard was suspended after its job ended counts as run time. Later runs are then called slow, or by default stuck, too late. Resume a guard before its job ends, or give `--silence`.
+- Guards use a job's files one at a time, each for a moment. One that's suspended in that moment holds up the others until it resumes or dies, whatever their `--max-wait`.
 - A guard that's suspended when a try fails keeps other launches out until it resumes or dies, if it has tries left. So does one whose job succeeded, where /proc doesn't show that: before Linux 5.16, or if the job became another user's. So does one that's suspended while it replaces a run.
 - A waiter is passed over only if /proc shows its guard as stopped by a signal. A suspension can't be seen if the guard is in another PID namespace or is hidden by `hidepid`, or if it's held by a debugger or a frozen cgroup. Later launches then stay behind it until it resumes, dies or is displaced. The pid in `status` is the one that the guard has in its own namespace.
-- If a guard is killed in the moment for which it has paused a silent run, that run stays paused until it's replaced or sent SIGCONT.
-- If a run's session ID goes to a stranger whose first process then exits, the rest of that session keeps the job from starting until it has gone. It's never signaled.
-- Let running guards finish before you upgrade. One from before the queue has no place in it, and can't read the state while a newer launch is waiting. One from before `--retries` can't read it while the latest run has tries left. One from before nested reports were counted can't read this version's state at all. Each then exits with 125, and its job's exit code is lost.
