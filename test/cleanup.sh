@@ -12,17 +12,12 @@ echo began >> "$1.log"
 END
 chmod +x tidy
 
-expect_cleaned_up() { printf 'began\ncleaned up\n' | diff - "$1.log" || fail "$1 didn't clean up once"; }
-expect_replaced() {
-  started "$1"
-  eventually status_has "$1" "is stuck"
-  expect_exit 0 "$PROGRAM" run "$1" --if-stuck replace -- true
-  expect_cleaned_up "$1"
-}
+expect_cleaned_up() { expect_lines "$1.log" began "cleaned up" || fail "$1 didn't clean up once"; }
+expect_cleanup_when_replaced() { started "$1"; replace_once_stuck "$1"; expect_cleaned_up "$1"; }
 
 echo "a job cleans up under an inner guard"
 "$PROGRAM" run one --silence 1s -- "$PROGRAM" run one-in -- ./tidy one &
-expect_replaced one
+expect_cleanup_when_replaced one
 expect_exit 3 wait $!
 
 echo "and under any chain of them, after which no inner launch tries again"
@@ -39,13 +34,13 @@ esac
 END
 chains="deep script bare shell orphan"
 for way in $chains; do "$PROGRAM" run $way --silence 1s -- sh chain $way & done
-for way in $chains; do expect_replaced $way; done
+for way in $chains; do expect_cleanup_when_replaced $way; done
 wait
 
 echo "and as a next try"
 "$PROGRAM" run again --silence 1s -- "$PROGRAM" run again-in --retries 2 -- \
   sh -c '[ -e tried ] && exec ./tidy again; touch tried; exit 1' &
-expect_replaced again
+expect_cleanup_when_replaced again
 expect_exit 3 wait $!
 
 echo "an inner launch that's still waiting is abandoned"
@@ -53,8 +48,7 @@ echo "an inner launch that's still waiting is abandoned"
 started busy
 "$PROGRAM" run waiting --silence 1s -- "$PROGRAM" run busy --if-busy wait -- true &
 eventually status_has busy "#2 is waiting"
-eventually status_has waiting "is stuck"
-expect_exit 0 "$PROGRAM" run waiting --if-stuck replace -- true
+replace_once_stuck waiting
 expect_exit 143 wait $!
 release busy
 expect_outcomes busy "1:run 2:abandoned"

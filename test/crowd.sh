@@ -13,23 +13,13 @@ sleep 0.02
 END
 chmod +x job
 
-launch_many() {
-  for round in $(seq 25); do
-    policy=wait
-    [ $((round % 3)) != 0 ] || policy=skip
-    "$PROGRAM" run crowd --if-busy $policy -- ./job "$1.$round" 2>> errors &
-    if [ $(($1 % 2)) = 0 ]; then
-      sleep "0.$(printf %03d "$(shuf -i 0-120 -n 1)")"
-      kill -9 $! 2> /dev/null || true
-    fi
-    code=0
-    wait $! 2> /dev/null || code=$?
-    echo "$1.$round $code" >> codes
-  done
+wait_or_skip() {
+  policy=wait
+  [ $(($2 % 3)) != 0 ] || policy=skip
+  exec "$PROGRAM" run crowd --if-busy $policy -- ./job "$1" 2>> errors
 }
 
-for worker in 1 2 3 4 5 6 7 8; do launch_many $worker & done
-wait
+launch_crowd 8 25 0-120 wait_or_skip
 expect_exit 0 "$PROGRAM" run crowd --if-busy wait -- ./job last
 echo "last 0" >> codes
 test ! -e overlapped || fail "two runs overlapped"

@@ -11,8 +11,8 @@ echo old > log
   "$PROGRAM" run f -- sh -c 'read row <&5; echo "got $row" >&3; echo "lock $JOBGUARD_LOCK_FD"' 3>> log
   cat <&5
 } 5< rows > out
-printf 'lock 8\nb\n' | diff - out
-printf 'old\ngot a\n' | diff - log
+expect_lines out "lock 8" b
+expect_lines log old "got a"
 
 echo "the lock makes way"
 expect_exit 0 "$PROGRAM" run f -- sh -c 'echo total >&8; echo "lock $JOBGUARD_LOCK_FD"' 8> log
@@ -63,7 +63,7 @@ expect_unchanged() {
 expect_lock_at() {
   expect_exit 0 "$PROGRAM" run f -- sh -c '
     n=$JOBGUARD_LOCK_FD; echo "$n $(readlink /proc/$$/fd/$n) $(grep -c FLOCK /proc/$$/fdinfo/$n)"'
-  echo "$1 $(realpath "$state/f/lock") 1" | diff - out
+  expect_lines out "$1 $(realpath "$state/f/lock") 1"
 }
 
 echo "whichever of 3 to 9 are open, and to whatever, the job sees them as it would with no guard"
@@ -119,5 +119,5 @@ for given in "" 3 "7 9" "3 4 5 6 7 8"; do (
   guards=()
   for depth in $(seq 10); do guards+=("$PROGRAM" run "level$depth" --); done
   expect_exit 0 "${guards[@]}" sh -c 'cat /proc/$$/fdinfo/* | grep -c FLOCK'
-  echo 10 | diff - out
+  expect_lines out 10
 ) done

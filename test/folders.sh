@@ -49,7 +49,7 @@ expect_exit 9 wait $!
 "$PROGRAM" history reset --json > history
 expect_text history '"exit_code":9'
 expect_text warning "no longer on record"
-echo try | diff - tries
+expect_lines tries try
 
 echo "and doesn't bring the folder back"
 "$PROGRAM" run gone -- ./hold gone 2> warning &

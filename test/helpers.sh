@@ -17,6 +17,9 @@ expect_exit() {
 
 expect_text() { grep -qF -- "$2" "$1" || fail "expected '$2' in $1, but got: $(cat "$1")"; }
 
+# Checks all of a file, given as one argument for each line.
+expect_lines() { file=$1; shift; printf '%s\n' "$@" | diff - "$file"; }
+
 # Repeats a command until it succeeds.
 eventually() {
   for _ in $(seq 600); do
@@ -43,12 +46,44 @@ chmod +x hold
 trap 'rm -f hold' EXIT
 
 started() { eventually test -e "$1.pid"; }
-status_has() { "$PROGRAM" status "$1" | grep -F "$2"; }
 release() { touch "$1.end"; eventually is_gone "$(cat "$1.pid")"; }
+expect_gone() { for name; do is_gone "$(cat "$name.pid")" || fail "$name is still there"; done; }
+expect_alive() { for name; do ! is_gone "$(cat "$name.pid")" || fail "$name has gone"; done; }
+
+status_has() { "$PROGRAM" status "$1" | grep -F "$2"; }
+history_has() { "$PROGRAM" history "$1" | grep -F "$2"; }
 
 # Checks a job's whole history, given as in "1:run 2:skipped".
 expect_outcomes() {
   "$PROGRAM" history "$1" > history
   found=$(awk '/^#/ { printf "%s%s:%s", gap, substr($1, 2), $3; gap = " " }' history)
   [ "$found" = "$2" ] || fail "expected $2 in the history, but got: $(cat history)"
+}
+
+# Waits until a job's run is stuck, and then replaces it.
+replace_once_stuck() {
+  eventually status_has "$1" "is stuck"
+  expect_exit 0 "$PROGRAM" run "$1" --if-stuck replace -- true
+}
+
+kill_guard() { kill -9 "$1"; wait "$1" 2> /dev/null || true; }
+
+# launch_crowd CALLERS ROUNDS LOW-HIGH LAUNCH
+# The callers work side by side. In each round, one calls the function `LAUNCH LABEL ROUND`, which
+# has to exec a guard. Every other caller kills that guard after LOW to HIGH milliseconds. The file
+# codes gets a line for each launch, with its label and its exit code.
+launch_crowd() {
+  for caller in $(seq "$1"); do
+    for round in $(seq "$2"); do
+      "$4" "$caller.$round" "$round" &
+      if [ $((caller % 2)) = 0 ]; then
+        sleep "$(shuf -i "$3" -n 1)e-3"
+        kill -9 $! 2> /dev/null || true
+      fi
+      code=0
+      wait $! 2> /dev/null || code=$?
+      echo "$caller.$round $code" >> codes
+    done &
+  done
+  wait
 }

@@ -12,9 +12,10 @@ while kill -0 $! 2> /dev/null; do echo "page of $1" >> "$JOBGUARD_PROGRESS"; sle
 END
 chmod +x report
 
-replace() { "$PROGRAM" run "$1" --if-stuck replace --if-leftover replace -- true; }
-expect_spared() { expect_exit 75 replace "$1"; expect_text err "$2"; }
-expect_replaced() { eventually status_has "$1" "is stuck"; expect_exit 0 replace "$1"; }
+expect_spared() {
+  expect_exit 75 "$PROGRAM" run "$1" --if-stuck replace --if-leftover replace -- true
+  expect_text err "$2"
+}
 
 echo "a nested job that reports keeps the outer run alive, even once its guard is killed"
 "$PROGRAM" run two --silence 4s -- "$PROGRAM" run db -- ./report two &
@@ -33,7 +34,7 @@ echo "one that falls silent is replaced"
 "$PROGRAM" run hung --silence 1s -- \
   "$PROGRAM" run db -- sh -c 'echo page > "$JOBGUARD_PROGRESS"; exec ./hold hung' &
 started hung
-expect_replaced hung
+replace_once_stuck hung
 wait
 status_has db idle
 
@@ -63,7 +64,7 @@ done
 echo "reports from a later run of the inner job, outside the run, don't"
 "$PROGRAM" run in-parent -- ./report outside &
 started outside
-for tie in $ties; do expect_replaced $tie; done
+for tie in $ties; do replace_once_stuck $tie; done
 release outside
 wait
 
@@ -76,7 +77,7 @@ started detached
 release detached
 started daemon
 sleep 1.1
-expect_replaced spawner
+replace_once_stuck spawner
 status_has db "after \"page of daemon\""
 release daemon
 wait
@@ -117,5 +118,5 @@ stale=$("$PROGRAM" run far -- printenv JOBGUARD_HIDDEN)
 "$PROGRAM" run far --silence 1s -- ./hold next &
 started next
 for flag in "$stale" ""; do expect_exit 0 env JOBGUARD_HIDDEN="$flag" "$PROGRAM" --dir other run far -- true; done
-expect_replaced far
+replace_once_stuck far
 wait

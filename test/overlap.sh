@@ -12,8 +12,6 @@ expect_kept_out() {
   test ! -e overlapped
 }
 
-kill_guard() { kill -9 "$1"; wait "$1" 2> /dev/null || true; }
-
 echo "a job that closed its lock and lost its guard"
 "$PROGRAM" run closed -- sh -c 'exec ./hold closed 8>&-' &
 started closed

@@ -3,9 +3,6 @@
 set -eu
 . "$(dirname "$0")/helpers.sh"
 
-expect_gone() { for name; do is_gone "$(cat "$name.pid")" || fail "$name is still there"; done; }
-expect_alive() { for name; do ! is_gone "$(cat "$name.pid")" || fail "$name has gone"; done; }
-
 # It outlasts SIGTERM, has left the session, and has no lock. Only its parent ties it to the run.
 cat > stubborn <<'END'
 #!/bin/sh
@@ -79,13 +76,11 @@ expect_text err "#3 has ended but left"
 expect_exit 0 "$PROGRAM" run left --if-leftover replace -- true
 expect_gone silent
 
-has_waited() { "$PROGRAM" history "$1" | grep -F "waited, as $2"; }
-
 echo "a launch that's told to wait does so for a leftover that it may not replace yet"
 "$PROGRAM" run patient --silence 1h -- sh -c './hold reporting &'
 started reporting
 "$PROGRAM" run patient --if-busy wait --if-leftover replace -- test -e reporting.end &
-eventually has_waited patient "#1 has ended but left"
+eventually history_has patient "waited, as #1 has ended but left"
 release reporting
 expect_exit 0 wait $!
 
@@ -95,10 +90,10 @@ eventually status_has queue "#1 is stuck"
 "$PROGRAM" run queue --if-stuck replace --grace 1m -- echo second >> order &
 eventually status_has queue "another launch is replacing #1"
 "$PROGRAM" run queue --if-busy wait -- echo third >> order &
-eventually has_waited queue "another launch is replacing #1"
+eventually history_has queue "waited, as another launch is replacing #1"
 release first
 expect_exit 0 wait $!
-printf 'second\nthird\n' | diff - order
+expect_lines order second third
 
 echo "a slow run is left to finish"
 "$PROGRAM" run slow -- true

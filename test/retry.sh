@@ -14,8 +14,6 @@ echo "try $n"
 END
 chmod +x flaky
 
-expect_lines() { file=$1; shift; printf '%s\n' "$@" | diff - "$file"; }
-
 echo "the tries end with a success, or with the last that's allowed"
 expect_exit 0 "$PROGRAM" run thrice --retries 3 -- ./flaky thrice
 expect_lines out "try 1" "try 2" "try 3"
@@ -122,8 +120,6 @@ kill -CONT $!
 expect_exit 7 wait $!
 test "$(wc -l < jobs)" = 1
 
-has_waited() { "$PROGRAM" history "$1" | grep -F "waited to try again, as $2"; }
-
 echo "a try waits for the last one's child, whether that's in its session or holds its lock"
 for way in session lock; do
   "$PROGRAM" run $way --retries 1 -- sh -c '
@@ -131,7 +127,7 @@ for way in session lock; do
     if [ $0 = lock ]; then setsid ./hold $0 & else ./hold $0 8>&- & fi
     exit 1' $way 2> /dev/null &
   started $way
-  eventually has_waited $way "#1 has ended but left"
+  eventually history_has $way "waited to try again, as #1 has ended but left"
   "$PROGRAM" history $way > history
   expect_text history "exited with 1"
   release $way
@@ -155,13 +151,13 @@ started unlocked
 flock --no-fork "$state/foreign/lock" ./hold foreign &
 started foreign
 release unlocked
-eventually has_waited foreign "an unknown process holds the lock"
+eventually history_has foreign "waited to try again, as an unknown process holds the lock"
 release foreign
 expect_exit 0 wait $guard
 
 echo "a launch may replace that child once it's too silent, and then no try follows"
 "$PROGRAM" run left --silence 1s --retries 1 -- sh -c 'echo began; ./hold left 8>&- & exit 7' > tries &
-eventually has_waited left "#1 has ended but left"
+eventually history_has left "waited to try again, as #1 has ended but left"
 sleep 1.1
 expect_exit 0 "$PROGRAM" run left --if-leftover replace -- true
 expect_exit 7 wait $!
@@ -189,8 +185,8 @@ expect_exit 4 "$PROGRAM" run tough --retries 1 --silence 1s --if-leftover replac
   until [ -e $name.pid ]; do sleep 0.05; done; sleep 1.1; exit 4'
 expect_outcomes tough "1:run"
 expect_text history "its leftovers had to be killed after 1s"
-is_gone "$(cat tough1.pid)" || fail "the first try's child is still there"
-! is_gone "$(cat tough2.pid)" || fail "the last try's child has gone"
+expect_gone tough1
+expect_alive tough2
 release tough2
 
 echo "in a crowd, while guards are killed at random, each launch's tries stay together"
@@ -203,22 +199,11 @@ sleep 0.01 &
 exit 1
 END
 chmod +x failing
-launch_many() {
-  for round in $(seq 6); do
-    "$PROGRAM" run crowd --if-busy wait --retries 2 -- ./failing "$1.$round" 2> /dev/null &
-    if [ $(($1 % 2)) = 0 ]; then
-      sleep "$(shuf -i 0-2 -n 1).$(shuf -i 100-999 -n 1)"
-      kill -9 $! 2> /dev/null || true
-    fi
-    code=0
-    wait $! 2> /dev/null || code=$?
-    if [ $code != 137 ]; then echo "$code 3 $1.$round" >> finished; fi
-  done
-}
-for worker in 1 2 3 4; do launch_many $worker & done
-wait
+try_thrice() { exec "$PROGRAM" run crowd --if-busy wait --retries 2 -- ./failing "$1" 2> /dev/null; }
+launch_crowd 4 6 100-2999 try_thrice
 expect_exit 0 "$PROGRAM" run crowd --if-busy wait -- true
 test ! -e overlapped || fail "two runs overlapped"
 test -z "$(uniq starts | sort | uniq -d)" || fail "a launch came between another's tries"
 uniq -c starts | awk '$1 > 3 { exit 1 } { print 1, $1, $2 }' > counted || fail "too many tries"
+awk '$2 != 137 { print $2, 3, $1 }' codes > finished
 if grep -vxFf counted finished; then fail "those launches didn't exit with 1 after three tries"; fi

@@ -16,8 +16,7 @@ guard=$!
 started first
 expect_exit 75 "$PROGRAM" run held -- touch overlapped
 expect_exit 0 "$PROGRAM" run other -- true
-kill -9 $guard
-wait $guard || true
+kill_guard $guard
 expect_exit 1 flock -n "$state/held/lock" true
 expect_exit 75 "$PROGRAM" run held -- touch overlapped
 release first
