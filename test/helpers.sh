@@ -43,7 +43,10 @@ done
 exit 1
 END
 chmod +x hold
-trap 'rm -f hold' EXIT
+
+# A guard that a failure left suspended would never end.
+suspended_guard=
+trap 'rm -f hold; [ -z "$suspended_guard" ] || kill -CONT $suspended_guard' EXIT
 
 started() { eventually test -e "$1.pid"; }
 release() { touch "$1.end"; eventually is_gone "$(cat "$1.pid")"; }
@@ -67,6 +70,18 @@ replace_once_stuck() {
 }
 
 kill_guard() { kill -9 "$1"; wait "$1" 2> /dev/null || true; }
+
+# suspend_guard JOB PID
+# A guard that's suspended during its turn at the job's files holds up all the others. So this tries
+# again until it has caught the guard between turns.
+suspend_guard() {
+  suspended_guard=$2
+  kill -STOP "$2"
+  eventually grep -q '^State:.T' "/proc/$2/status"
+  flock -w 1 "$state/$1" true || { kill -CONT "$2"; sleep 0.03; suspend_guard "$@"; }
+}
+
+resume_guard() { kill -CONT $suspended_guard; suspended_guard=; }
 
 # launch_crowd CALLERS ROUNDS LOW-HIGH LAUNCH
 # The callers work side by side. In each round, one calls the function `LAUNCH LABEL ROUND`, which

@@ -63,11 +63,9 @@ release daemon
 echo "nor does a suspended guard whose job has ended"
 "$PROGRAM" run suspended -- ./hold suspended &
 started suspended
-kill -STOP $!
+suspend_guard suspended $!
 release suspended
-code=0
-"$PROGRAM" run suspended -- true || code=$?
-kill -CONT $!
+expect_exit 0 "$PROGRAM" run suspended -- true
+resume_guard
 wait $!
-test $code = 0
 expect_outcomes suspended "1:run 2:run"

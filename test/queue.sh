@@ -3,10 +3,6 @@
 set -eu
 . "$(dirname "$0")/helpers.sh"
 
-# A guard that a failure left suspended would never end.
-frozen=
-trap 'rm -f hold; [ -z "$frozen" ] || kill -CONT $frozen' EXIT
-
 # Launches #1 of a new job, which runs until `release $job`. Its guard is $first.
 begin() {
   job=$1
@@ -24,16 +20,6 @@ join() {
   "$PROGRAM" run "$job" --if-busy wait "$@" -- sh -c "echo $number >> ran" 2> "said$number" &
   eventually status_has "$job" "#$number is waiting"
 }
-
-# Suspends a guard at a moment when it isn't taking its turn.
-freeze() {
-  frozen=$1
-  kill -STOP "$1"
-  eventually grep -q '^State:.T' "/proc/$1/status"
-  flock -w 1 "$state/$job" true || { kill -CONT "$1"; sleep 0.03; freeze "$1"; }
-}
-
-thaw() { kill -CONT $frozen; frozen=; }
 
 expect_ran() { [ "$(paste -sd" " ran)" = "$1" ] || fail "expected $1 to run, but got: $(cat ran)"; }
 
@@ -68,13 +54,13 @@ begin suspended
 join 2
 second=$!
 join 3
-freeze $second
+suspend_guard suspended $second
 release suspended
 wait $!
 expect_status "idle #2"
 grep -q "^#2 is waiting: pid $second .* (suspended)$" out
 expect_exit 0 "$PROGRAM" run suspended -- sh -c 'echo 4 >> ran'
-thaw
+resume_guard
 wait
 expect_ran "3 4 2"
 

@@ -79,14 +79,13 @@ expect_outcomes batch "1:run 2:run"
 
 echo "and does so even if the guard is suspended as a try fails"
 "$PROGRAM" run paused --retries 2 -- sh -c './hold paused; ./flaky paused' >> late 2> /dev/null &
-guard=$!
 started paused
-kill -STOP $guard
+suspend_guard paused $!
 release paused
 "$PROGRAM" run paused --if-busy wait -- echo "batch 2" >> late &
-(eventually status_has paused "#2 is waiting") || true  # The guard has to be resumed first.
+eventually status_has paused "#2 is waiting"
 "$PROGRAM" status paused > said
-kill -CONT $guard
+resume_guard
 wait
 expect_text said "#2 is waiting"
 expect_text said "#1 has no process in sight, but its guard may try again"
@@ -98,25 +97,23 @@ if [ "$(printf '5.16\n%s\n' "$(uname -r)" | sort -V | head -n 1)" = 5.16 ]; then
 for ending in $endings; do
   "$PROGRAM" run $ending --retries 1 -- sh -c 'echo $$ > $0.job; ./hold $0; $0 -KILL $$' $ending &
   started $ending
-  kill -STOP $!
+  suspend_guard $ending $!
   release $ending
   eventually is_gone "$(cat $ending.job)"
-  code=0
-  "$PROGRAM" run $ending -- true || code=$?
-  kill -CONT $!
+  expect_exit 0 "$PROGRAM" run $ending -- true
+  resume_guard
   wait
-  test $code = 0
   expect_outcomes $ending "1:run 2:run"
 done
 
 echo "a signal that a suspended guard was sent counts, though its job had already failed"
 "$PROGRAM" run j --retries 1 -- sh -c 'echo $$ >> jobs; ./hold asleep; exit 7' &
 started asleep
-kill -STOP $!
+suspend_guard j $!
 release asleep
 eventually is_gone "$(cat jobs)"
 kill -TERM $!
-kill -CONT $!
+resume_guard
 expect_exit 7 wait $!
 test "$(wc -l < jobs)" = 1
 
