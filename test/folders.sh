@@ -1,9 +1,13 @@
 #!/bin/sh
-# The guard changes nothing that isn't its own.
+# A job's folder is private, and the guard changes nothing that isn't its own.
 set -eu
 . "$(dirname "$0")/helpers.sh"
 
 describe() { find "$1" -printf '%p %y %m %s %T@ %C@\n' | sort; }
+
+echo "a job's folder is private, whatever the umask"
+(umask 0; "$PROGRAM" run private -- true)
+test "$(stat -c %a "$state/private")" = 700
 
 echo "a folder that no guard has used is refused, and left as it was"
 for mode in 700 755; do

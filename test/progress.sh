@@ -1,5 +1,5 @@
 #!/bin/sh
-# A job may do anything to its progress file.
+# A job reports through its progress file, and may do anything to it.
 set -eu
 . "$(dirname "$0")/helpers.sh"
 
@@ -7,6 +7,18 @@ set -eu
 as_usual=
 [ "$(id -u)" != 0 ] || as_usual="setpriv --bounding-set -dac_override,-dac_read_search"
 $as_usual true 2> /dev/null || as_usual=
+
+echo "status follows the job's reports, from whatever folder it makes them"
+"$PROGRAM" run --dir relative slow --silence 1s -- \
+  sh -c './hold quiet; (cd / && echo page 2 > "$JOBGUARD_PROGRESS"); ./hold reported' &
+slow_status_has() { "$PROGRAM" status --dir relative slow | grep -F "$1"; }
+eventually slow_status_has "#1 is stuck"
+release quiet
+eventually slow_status_has 'after "page 2"'
+started reported
+release reported
+wait $!
+slow_status_has idle
 
 echo "nothing that a run leaves in its place locks the job"
 echo precious > data

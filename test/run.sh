@@ -33,18 +33,6 @@ chmod +x in
 expect_exit 126 "$PROGRAM" run broken -- ./in
 expect_text err "has no #! line"
 
-echo "status follows the job's reports, from whatever folder it makes them"
-"$PROGRAM" run --dir relative slow --silence 1s -- \
-  sh -c './hold quiet; (cd / && echo page 2 > "$JOBGUARD_PROGRESS"); ./hold reported' &
-slow_status_has() { "$PROGRAM" status --dir relative slow | grep -F "$1"; }
-eventually slow_status_has "#1 is stuck"
-release quiet
-eventually slow_status_has 'after "page 2"'
-started reported
-release reported
-wait $!
-slow_status_has idle
-
 echo "a signal to the guard goes to the job's whole group"
 for signal in TERM INT HUP QUIT; do
   # A shell ignores INT and QUIT in what it runs with &, so env puts their defaults back.
@@ -54,10 +42,6 @@ for signal in TERM INT HUP QUIT; do
   eventually is_gone "$(cat $signal.pid)"
   expect_exit 7 wait $!
 done
-
-echo "a job's folder is private, whatever the umask"
-(umask 0; "$PROGRAM" run private -- true)
-test "$(stat -c %a "$state/private")" = 700
 
 echo "a job that launches itself isn't left waiting"
 expect_exit 75 "$PROGRAM" run self -- "$PROGRAM" run self --if-busy wait -- true
