@@ -47,6 +47,19 @@ flock --no-fork "$state/foreign/lock" ./hold foreign &
 started foreign
 expect_kept_out foreign "an unknown process holds the lock"
 
+echo "which status calls unknown, and a launch can wait for but not replace"
+"$PROGRAM" run unknown -- true
+flock "$state/unknown/lock" ./hold unknown &
+started unknown
+expect_exit 0 "$PROGRAM" status unknown
+expect_lines out "an unknown process holds the lock"
+expect_exit 75 "$PROGRAM" run unknown --if-stuck replace --if-leftover replace -- true
+"$PROGRAM" run unknown --if-busy wait -- test -e unknown.end &
+eventually status_has unknown "#3 is waiting"
+release unknown
+expect_exit 0 wait $!
+expect_outcomes unknown "1:run 2:skipped 3:run"
+
 echo "a job inside another holds both locks"
 "$PROGRAM" run nested -- "$PROGRAM" run inner -- sh -c 'echo $PPID > guard; exec ./hold nested' &
 started nested
@@ -57,10 +70,24 @@ expect_kept_out nested
 echo "a daemon that left the session and closed the lock keeps nothing out"
 "$PROGRAM" run daemon -- sh -c 'setsid ./hold daemon 8>&- &'
 started daemon
+expect_exit 0 "$PROGRAM" status daemon
+expect_lines out idle
 expect_exit 0 "$PROGRAM" run daemon -- true
-release daemon
 
-echo "nor does a suspended guard whose job has ended"
+echo "it isn't taken for a later run's worker, which has the lock and is waited for"
+"$PROGRAM" run daemon -- sh -c 'setsid ./hold worker &'
+started worker
+status_has daemon "#3 has ended but left"
+expect_exit 75 "$PROGRAM" run daemon -- true
+"$PROGRAM" run daemon --if-busy wait -- test -e worker.end &
+eventually status_has daemon "#5 is waiting"
+release worker
+expect_exit 0 wait $!
+expect_alive daemon
+release daemon
+expect_outcomes daemon "1:run 2:run 3:run 4:skipped 5:run"
+
+echo "a suspended guard whose job has ended keeps nothing out"
 "$PROGRAM" run suspended -- ./hold suspended &
 started suspended
 suspend_guard suspended $!

@@ -88,6 +88,19 @@ wait
 expect_ran "3 4"
 expect_outcomes killed "1:run 2:abandoned 3:run 4:run 5:abandoned"
 
+echo "a waiter that runs out of time, or is interrupted, is abandoned and says why"
+begin impatient
+expect_exit 75 "$PROGRAM" run impatient --if-busy wait --max-wait 1s -- sh -c 'echo 2 >> ran'
+join 3
+kill $!
+expect_exit 143 wait $!
+release impatient
+wait
+expect_ran ""
+expect_outcomes impatient "1:run 2:abandoned 3:abandoned"
+grep -o -e "gave up after waiting" -e "was interrupted by signal 15" history > reasons
+expect_lines reasons "gave up after waiting" "was interrupted by signal 15"
+
 echo "a full queue turns away only a launch that would wait, and that has a limit"
 begin full
 join 2 --max-queue 2

@@ -31,6 +31,28 @@ expect_outcomes stuck "1:run 2:run"
 expect_text history "#1 had to be killed after 2s"
 "$PROGRAM" history stuck --json | grep -q '"number":1,.*"replaced_by":2'
 
+echo "a job that ignores SIGTERM is killed after the grace period, and its guard exits with 137"
+"$PROGRAM" run deaf --silence 1s -- sh -c 'trap "" TERM; exec ./hold deaf' &
+started deaf
+eventually status_has deaf "#1 is stuck"
+expect_exit 0 "$PROGRAM" run deaf --if-stuck replace --grace 1s -- echo second
+expect_lines out second
+expect_exit 137 wait $!
+expect_outcomes deaf "1:run 2:run"
+expect_text history "#1 had to be killed after 1s"
+
+echo "a command that can't be run replaces nothing"
+"$PROGRAM" run spared --silence 1s -- ./hold spared &
+started spared
+eventually status_has spared "#1 is stuck"
+cp hold plain-file
+chmod 644 plain-file
+expect_exit 127 "$PROGRAM" run spared --if-stuck replace -- ./missing
+expect_exit 126 "$PROGRAM" run spared --if-stuck replace -- ./plain-file
+release spared
+expect_exit 0 wait $!
+expect_outcomes spared "1:run 2:abandoned 3:abandoned"
+
 echo "workers in process groups of their own may clean up too"
 cat > worker <<'END'
 #!/bin/sh

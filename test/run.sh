@@ -25,6 +25,18 @@ test ! -e overlapped
 expect_outcomes held "1:run 2:skipped 3:skipped 4:run"
 expect_text history "its guard died, so how the job ended is unknown"
 
+echo "a launch can wait for a job whose guard was killed"
+"$PROGRAM" run unguarded -- ./hold unguarded &
+started unguarded
+kill_guard $!
+expect_exit 75 "$PROGRAM" run unguarded -- touch overlapped
+"$PROGRAM" run unguarded --if-busy wait -- test -e unguarded.end &
+eventually status_has unguarded "#3 is waiting"
+release unguarded
+expect_exit 0 wait $!
+expect_outcomes unguarded "1:run 2:skipped 3:run"
+test "$(grep -c "its guard died, so how the job ended is unknown" history)" = 1
+
 echo "a command that can't be run is abandoned"
 expect_exit 127 "$PROGRAM" run broken -- ./missing
 expect_exit 126 "$PROGRAM" run broken -- ./in
@@ -44,5 +56,7 @@ for signal in TERM INT HUP QUIT; do
 done
 
 echo "a job that launches itself isn't left waiting"
-expect_exit 75 "$PROGRAM" run self -- "$PROGRAM" run self --if-busy wait -- true
+expect_exit 75 "$PROGRAM" run self -- "$PROGRAM" run self --if-busy wait -- touch ran
 expect_text err "called from inside it"
+test ! -e ran
+expect_outcomes self "1:run 2:skipped"
