@@ -1,4 +1,5 @@
 import system { FakeDisk }
+import ./fixtures { ProcStat }
 import ./processes { ProcessTable }
 
 const trail = Trail {
@@ -35,16 +36,16 @@ test "a run has the job, its session, the lock's holders and all their descendan
   expect trail.pick(sightings).pids() == ([99, 100, 101, 102, 103, 104], [])
 }
 
-test "a daemon that left the session and closed the lock is no part of it" {
+test "a daemon that left the session and closed the lock is no part of a run" {
   expect trail.pick([job(), process(101, 101), process(102, 101, parent: 101)]).pids()
     == ([100], [])
 }
 
-test "nor is a zombie" {
+test "a zombie is no part of a run" {
   expect trail.pick([Sighting { ..job(), state: :exited }]).is_empty()
 }
 
-test "nor a stranger that has reused the job's pid, or a member's" {
+test "a stranger that has reused the job's pid, or a member's, is no part of a run" {
   expect trail.pick([process(100, 100), process(101, 100, parent: 100)]).is_empty()
   expect trail.pick([holder(103, 103), process(104, 104, parent: 103, start: 550)]).pids()
     == ([103], [])
@@ -108,8 +109,8 @@ test "a process is no longer counted on once it has exited, left as a daemon or 
     (103, "S", 103, 600, false),
     (104, "S", 100, 700, false),
   ] {
-    stat = "{pid} (sh) {state} 1 {pid} {session}{" 1".repeat(15)} {start}"
-    Fs.files["/proc/{pid}/stat"] = stat.into_bytes()
+    stat = ProcStat { pid, state, session, start }
+    Fs.files[stat.path()] = stat.line().into_bytes()
     expect trail.still_has(ProcessId { pid, start: min(start, 600) }) == is_still_there
   }
 

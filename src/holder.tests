@@ -1,5 +1,6 @@
 import system { FakeDisk }
 import unix { FakeProcess }
+import ./fixtures { ProcStat, nightly }
 import ./processes { LockMark, ProcessTable }
 import ./store { Run }
 
@@ -7,12 +8,9 @@ with Fs, Disk, FileInfo, FileControl = FakeDisk.new(), Process = FakeProcess.new
 
 const job = ProcessId { pid: 100, start: 500 }
 
-fn nightly() -> JobFolder { JobFolder("jobs", "nightly") }
-
 // Launches 1 to 3 are open, and the first has started its job.
 fn three_launches() -> Turn {
   Fs.files["/proc/sys/kernel/random/boot_id"] = copy "first\n".bytes
-  nightly().create()
   var turn = store.take_turn(nightly())
   for _ in 0..3 { _ = turn.ledger.arrive(Clock.now(), ["report"]) }
   turn.latest_run = Run {
@@ -87,9 +85,8 @@ test "a guard that may try again isn't waited for if its job is seen to need no 
     (500, 0, 0, false),  // The status is withheld.
     (501, 1, 0, false),  // Its pid has been reused.
   ] {
-    stat =
-      "100 (a) b) Z{" 1".repeat(18)} {start}{" 0".repeat(12)} {wchan}{" 0".repeat(16)} {status}"
-    Fs.files["/proc/100/stat"] = stat.into_bytes()
+    stat = ProcStat { pid: job.pid, name: "a) b", state: "Z", start, wchan, wait_status: status }
+    Fs.files[stat.path()] = stat.line().into_bytes()
     expect (finding(turn, 2, [zombie()]) is none) == is_free
   }
 }

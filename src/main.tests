@@ -11,6 +11,7 @@ import server/scenarios {
   start_command, wait, write_file,
 }
 import ./family { Trail }
+import ./fixtures { ProcStat }
 import ./ledger { Entry }
 import ./processes { LockMark, ProcessId, ProcessTable, Sighting }
 
@@ -510,7 +511,8 @@ test "a launch that finds the job free, but others waiting, follows --if-busy" w
 // Shows a process in /proc, in a state such as S or T.
 fn show_state(pid: Int, state: Str) {
   id = main_host().run_function(() => processes.identify(pid) catch e { panic("{e}") })
-  write_file("/proc/{pid}/stat", "{pid} (sh) {state} 1 {pid} {pid}{" 1".repeat(15)} {id.start}\n")
+  stat = ProcStat { pid, state, start: id.start }
+  write_file(stat.path(), stat.line())
 }
 
 fn suspend(guard: scenarios.HostProcess) {
@@ -1618,7 +1620,8 @@ fn pid_of(process: scenarios.HostProcess) -> Int {
 }
 
 fn show_in_proc(pid: Int, parent: Int, environment: Str) {
-  write_file("/proc/{pid}/stat", "{pid} (sh) S {parent} {pid} {pid}{" 1".repeat(20)}\n")
+  stat = ProcStat { pid, parent, start: 1 }
+  write_file(stat.path(), stat.line())
   write_file("/proc/{pid}/environ", environment)
 }
 

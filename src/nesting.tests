@@ -1,4 +1,5 @@
 import system { FakeDisk }
+import ./fixtures { nightly }
 import ./processes { ProcessId }
 
 with Fs, Disk, FileInfo, FileControl = FakeDisk.new()
@@ -10,9 +11,8 @@ const trail = Trail {
   owns_session_until: 500,
 }
 
-fn nightly() -> JobFolder {
-  place = JobFolder("jobs", "nightly")
-  place.create()
+fn folder_with_run() -> JobFolder {
+  place = nightly()
   place.renew_inner_folder(trail.mark)
   place
 }
@@ -35,7 +35,7 @@ fn is_hidden(place: JobFolder, family: Family) -> Bool {
 }
 
 test "a job that reports to an unknown file hides the run's silence, even once it has gone" {
-  place = nightly()
+  place = folder_with_run()
   folder_path = each("/here/jobs/nightly", "/here/jobs/db", "/here/other/nightly")
   Fs.files["/proc/120/environ"] = "A=1\0JOBGUARD_PROGRESS={folder_path}/progress\0".into_bytes()
   for family in [with_leader_under("sh"), Family {}] {
@@ -43,8 +43,8 @@ test "a job that reports to an unknown file hides the run's silence, even once i
   }
 }
 
-test "so does the job of another user's guard, but not just any process of another user" {
-  place = nightly()
+test "the job of another user's guard hides the run's silence, but that user's other processes don't" {
+  place = folder_with_run()
   is_guard = each(true, false)
   for file in ["110/environ", "110/maps", "120/environ", "120/maps"] {
     Fs.files["/proc/{file}"] = []
@@ -54,8 +54,8 @@ test "so does the job of another user's guard, but not just any process of anoth
   expect is_hidden(place, with_leader_under(if is_guard { "jobguard" } else { "sudo" })) == is_guard
 }
 
-test "and so does an inner job whose state is missing or damaged" {
-  place = nightly()
+test "an inner job whose state is missing or damaged hides the run's silence" {
+  place = folder_with_run()
   io.save("{place.inner_folder(trail.mark)}/db", "")
   if each(true, false) { Fs.files["jobs/db/state.json"] = copy "?".bytes }
   expect progress.newest(reports(place, trail, Family {})) == :hidden(:unreadable("db"))

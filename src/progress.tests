@@ -2,12 +2,7 @@ import sim
 import system { FakeDisk, FileTime }
 import tasks
 import server/scenarios { CommandResult, main_host, run_command, wait }
-
-fn nightly() -> JobFolder {
-  place = JobFolder("jobs", "nightly")
-  place.create()
-  place
-}
+import ./fixtures { nightly }
 
 // What a job may put in place of its progress file.
 type Substitute =
@@ -93,7 +88,7 @@ fn set_time(file: Path, to: Moment) {
   file_details.set_times(file, FileTime.of(to), FileTime.of(to))
 }
 
-test "putting something else there is a report, and a link keeps the run from falling silent"
+test "putting something else in the file's place is a report, and a link hides the run's silence"
     with Fs, Disk, FileInfo, FileControl = FakeDisk.new() {
   place = nightly()
   _ = reset(place)

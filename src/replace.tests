@@ -2,6 +2,7 @@
 import io
 import system { FakeDisk }
 import unix { FakeProcess }
+import ./fixtures { nightly }
 import ./processes { LockMark, ProcessTable, State }
 import ./progress
 import ./store { Run }
@@ -100,7 +101,6 @@ with ProcessTable, ProcessControl = FakeProcesses {}
 const job = Actor { pid: 100, start: 500, parent: 1 }
 const ruthless = Policy { if_slow: none, if_stuck: :replace, if_leftover: :replace }
 
-fn nightly() -> JobFolder { JobFolder("jobs", "nightly") }
 fn actor(pid: Int) -> Actor { ProcessTable.actors.get(pid) else panic("it was added") }
 fn add(added: Actor) { ProcessTable.actors[added.pid] = added }
 
@@ -108,7 +108,6 @@ fn add(added: Actor) { ProcessTable.actors[added.pid] = added }
 fn start_stuck_run(actors: [Actor]) {
   Fs.files["/proc/sys/kernel/random/boot_id"] = copy "first\n".bytes
   for it in actors { add(it) }
-  nightly().create()
   var turn = store.take_turn(nightly())
   _ = progress.reset(nightly())
   turn.latest_run = Run {

@@ -1,13 +1,8 @@
 import system { FakeDisk }
 import tasks
+import ./fixtures { nightly }
 
 with Fs, Disk, FileInfo, FileControl = FakeDisk.new()
-
-fn nightly() -> JobFolder {
-  place = JobFolder("jobs", "nightly")
-  place.create()
-  place
-}
 
 fn skip_one() {
   var turn = take_turn(nightly())
