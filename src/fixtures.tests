@@ -1,4 +1,5 @@
 // What the tests of several modules share.
+import server/scenarios { main_host }
 import ./folder { JobFolder }
 
 // A job's folder, which this makes if it isn't there yet.
@@ -6,6 +7,11 @@ pub fn nightly() -> JobFolder {
   place = JobFolder("jobs", "nightly")
   place.create()
   place
+}
+
+// Does something on a scenario's simulated machine, where it mustn't fail.
+pub fn on_machine<R: Owned, E: Shown>(action: fn() -> R fails E) -> R {
+  main_host().run_function(() => action() catch e { panic("{e}") })
 }
 
 // What /proc/PID/stat says of a process. With no `session`, it leads one of its own. `wchan` and

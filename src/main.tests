@@ -11,11 +11,12 @@ import server/scenarios {
   start_command, wait, write_file,
 }
 import ./family { Trail }
-import ./fixtures { ProcStat }
+import ./fixtures { ProcStat, on_machine }
 import ./ledger { Entry }
 import ./processes { LockMark, ProcessId, ProcessTable, Sighting }
 
-const folder_path = "/home/ann/.local/state/jobguard/nightly"
+const top_path: Path = "/home/ann/.local/state/jobguard"
+const folder_path: Path = "{top_path}/nightly"
 
 // The machine's jobs, each alone in its session. Only a nested one, or its guard, shows that it
 // holds a run's lock.
@@ -242,10 +243,7 @@ fn put_in_folder(name: FileName, shape: Shape) {
 
 // All that's in the job's folder, with each size and time.
 fn folder_contents() -> List<(Text, io.Stat)> {
-  main_host().run_function(() => {
-    entries = io.walk("/home/ann/.local/state/jobguard/nightly", _ => true) catch e { panic("{e}") }
-    entries.map(entry => (entry.name, entry.stat))
-  })
+  on_machine(() => io.walk(folder_path, _ => true).map(entry => (entry.name, entry.stat)))
 }
 
 fn expect_refused_untouched() {
@@ -266,7 +264,10 @@ test "no command changes a folder that has one of the user's files, whatever its
   })
 }
 
-test "nor one that has several" (shapes: [Shape?; 9], first: Shape) with scenarios {
+test "no command changes a folder that has several of the user's files" (
+  shapes: [Shape?; 9],
+  first: Shape,
+) with scenarios {
   with_machine(() => {
     put_in_folder(:notes, first)
     for at, shape in shapes { put_in_folder(FileName.all[at + 1], shape else continue) }
@@ -337,7 +338,7 @@ test "a run is going, then slow, then stuck, and then slow again when it reports
   })
 }
 
-test "without --silence, the limit comes from past runs" with scenarios {
+test "without --silence, the allowed silence comes from past runs" with scenarios {
   with_machine(() => {
     _ = start_command("run nightly -- work 3600 0")
     wait(59m)
@@ -362,14 +363,10 @@ test "neither a new date nor a missing progress file makes a run stuck" with sce
   })
 }
 
-fn link_progress(folder: Path) {
-  main_host().run_function(() => {
-    {
-      io.remove("{folder}/progress")
-      file_details.make_symlink("log", "{folder}/progress")
-    } catch e {
-      panic("{e}")
-    }
+fn link_progress() {
+  on_machine(() => {
+    io.remove("{folder_path}/progress")
+    file_details.make_symlink("log", "{folder_path}/progress")
   })
 }
 
@@ -394,7 +391,7 @@ test "a hung run is given its true silence, or else is said to have none that ca
     report("page 1")
     if upset is :date_goes_back_after { move_clock(-24h) }
     if upset is :date_goes_forward_after { move_clock(24h) }
-    if upset is :file_becomes_link { link_progress(folder_path) }
+    if upset is :file_becomes_link { link_progress() }
     wait(1m * minutes + 500ms)
 
     for said in [status(), run_command("run nightly -- work 0 0").stderr, story(2)[0]] {
@@ -510,7 +507,7 @@ test "a launch that finds the job free, but others waiting, follows --if-busy" w
 
 // Shows a process in /proc, in a state such as S or T.
 fn show_state(pid: Int, state: Str) {
-  id = main_host().run_function(() => processes.identify(pid) catch e { panic("{e}") })
+  id = on_machine(() => processes.identify(pid))
   stat = ProcStat { pid, state, start: id.start }
   write_file(stat.path(), stat.line())
 }
@@ -662,11 +659,9 @@ test "a notice from a launch that died before its commit displaces nobody" with 
     _ = launch_with("", seconds: 60)
     show_state(Jobs.pids()[0], "S")
     second = launch_with(displacing(1))
-    main_host().run_function(() => {
-      place = JobFolder("/home/ann/.local/state/jobguard", "nightly")
-      store.take_turn(place).show_presence(3).post_notice(2, 3) catch e { panic("{e}") }
-    })
-
+    on_machine(
+      () => store.take_turn(JobFolder(top_path, "nightly")).show_presence(3).post_notice(2, 3)
+    )
     wait(1s)
     expect read_file("{folder_path}/guards") == "\0".repeat(24)
     expect second.wait_for_exit(2m) == 0
@@ -798,7 +793,7 @@ test "a launch that waits for a slow run isn't skipped as that run ends" with sc
   })
 }
 
-test "nor is it skipped for a child that ended, before its job, during a look" with scenarios {
+test "a waiter isn't skipped for a child that ended, before its job, during a look" with scenarios {
   with_machine(() => {
     _ = launch_with("")
     _ = launch_with("", seconds: 600)
@@ -812,7 +807,8 @@ test "nor is it skipped for a child that ended, before its job, during a look" w
   })
 }
 
-test "a waiter that then finds the next run going on time follows --if-busy" with scenarios {
+test "a launch that has waited for a slow run follows --if-busy if the next is on time"
+    with scenarios {
   with_machine(() => {
     _ = launch_with("")
     _ = launch_with("", seconds: 60)
@@ -918,8 +914,7 @@ test "a stuck run is replaced, and both stories say so" with scenarios {
 
 // Gives a job a child that no signal reaches. `of` is how many began before that job.
 fn block_a_child(of: Int = 0) {
-  parent =
-    main_host().run_function(() => processes.identify(Jobs.pids()[of]) catch e { panic("{e}") })
+  parent = on_machine(() => processes.identify(Jobs.pids()[of]))
   Jobs.set_blocked(Sighting {
     id: ProcessId { pid: 77, start: parent.start },
     name: "cp",
@@ -1206,7 +1201,8 @@ test "a launch replaces its failed try's leftovers once they're too silent, and 
   })
 }
 
-test "it leaves them alone without that option, or if no try is to follow" with scenarios {
+test "a launch leaves its own leftovers alone without --if-leftover replace, or with no try to come"
+    with scenarios {
   with_machine(() => {
     options = each(
       "--retries 1 --if-stuck replace",
@@ -1226,7 +1222,7 @@ test "it leaves them alone without that option, or if no try is to follow" with 
   })
 }
 
-test "the failed try is the last if they can't be killed, or a signal comes meanwhile"
+test "a failed try is the last if its leftovers can't be killed, or a signal comes as they're replaced"
     with scenarios {
   with_machine(() => {
     guard = fail_with_leftover("--silence 1s --if-leftover replace --grace 2m")
@@ -1252,14 +1248,9 @@ type Loss = folder | contents | state | state_and_history | older_state
 
 fn lose_record(loss: Loss, older_state: Str) {
   match loss {
-    :folder | :contents => main_host().run_function(() => {
-      path: Path = "/home/ann/.local/state/jobguard/nightly"
-      {
-        io.remove_tree(path)
-        if loss is :contents { io.make_private_folders(path) }
-      } catch e {
-        panic("{e}")
-      }
+    :folder | :contents => on_machine(() => {
+      io.remove_tree(folder_path)
+      if loss is :contents { io.make_private_folders(folder_path) }
     })
     :state => remove_file("{folder_path}/state.json")
     :state_and_history => for file in ["state.json", "history.jsonl"] {
@@ -1465,12 +1456,7 @@ test "whatever fails, a run that has reported is left alone" with scenarios {
 
 test "folders that a killed guard left unsynced don't cost a later one its history" with scenarios {
   with_machine(() => {
-    main_host().run_function(() => {
-      io.make_private_folders("/home/ann/.local/state/jobguard/nightly", durable: false) catch e {
-        panic("{e}")
-      }
-    })
-
+    on_machine(() => io.make_private_folders(folder_path, durable: false))
     expect run_command("run nightly -- work 0 0").exit_code == 0
     power_loss()
     expect outcomes() == "#1 run"
@@ -1602,7 +1588,7 @@ test "the queue follows a plain model, whatever is launched, retried, killed or 
 
 type JobName = nightly | db | disk
 
-fn JobName.folder(self) -> Path { "/home/ann/.local/state/jobguard/{@name}" }
+fn JobName.folder(self) -> Path { "{top_path}/{@name}" }
 
 // A run as the tests see it. `inside` has the locks of the runs that it's inside, and its own.
 type Going {
@@ -1644,9 +1630,8 @@ fn start_run(
   pid = Jobs.pids().last() else panic("the job has started")
   show_in_proc(pid, pid_of(guard), "JOBGUARD_PROGRESS={name.folder().display()}/progress\0")
   for held in locks { Jobs.nest(pid, held) }
-  place = JobFolder("/home/ann/.local/state/jobguard", name.name)
-  run = main_host().run_function(() => store.take_turn(place).latest_run catch e { panic("{e}") })
-    else panic("the run is on record")
+  place = JobFolder(top_path, name.name)
+  run = on_machine(() => store.take_turn(place).latest_run) else panic("the run is on record")
   expect run.trail.job.pid == pid
   Going { guard, trail: run.trail, inside: locks + [run.trail.mark] }
 }
@@ -1719,10 +1704,8 @@ test "a run is silent just when none of its processes could be reporting through
     apart = start_run(:disk)
     (mapper, mapped) = (each(0..3), each("nightly/progress", "db/progress", "nightly/lock"))
     access = each("rw-s", "-w-s", "r--s", "rw-p")
-    inode = main_host().run_function(() => {
-      top = io.Folder.open_to_read("/home/ann/.local/state/jobguard") catch e { panic("{e}") }
-      (top.stat(mapped) catch e { panic("{e}") })?.inode else panic("the job has started")
-    })
+    inode = on_machine(() => io.Folder.open_to_read(top_path).stat(mapped)?.inode)
+      else panic("the job has started")
 
     maps = "/proc/{[outer, inner, apart][mapper].trail.job.pid}/maps"
     write_file(
@@ -1788,7 +1771,8 @@ test "a run that a hidden job has been inside is never silent, whatever is launc
   })
 }
 
-test "whatever fails in such a launch, that run isn't silent" with scenarios {
+test "whatever fails as an inner job is launched again, a job that was hidden in it stays so"
+    with scenarios {
   set_time_limit(300s)
   with_machine(() => {
     outer = start_run(:nightly)

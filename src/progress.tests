@@ -1,8 +1,8 @@
 import sim
 import system { FakeDisk, FileTime }
 import tasks
-import server/scenarios { CommandResult, main_host, run_command, wait }
-import ./fixtures { nightly }
+import server/scenarios { CommandResult, run_command, wait }
+import ./fixtures { nightly, on_machine }
 
 // What a job may put in place of its progress file.
 type Substitute =
@@ -132,10 +132,6 @@ fn Form.last_line(self) -> Text {
     :other(:hard_link) => precious
     else => ""
   }
-}
-
-fn on_machine(action: fn() fails io.Error) {
-  main_host().run_function(() => action() catch e { panic("{e}") })
 }
 
 // A text is written over the last one in place, as by `>`.
