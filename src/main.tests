@@ -1,98 +1,23 @@
-// These tests run the real main on a simulated machine. The scripts in test/ use real processes.
+// These tests, and those in scenes/, run the real main on a simulated machine. The scripts in test/
+// use real processes.
 import exec
 import file_details
-import json
 import sim
 import sockets
 import tasks
-import unix
 import server/scenarios {
   CommandResult, main_host, move_clock, power_loss, read_file, remove_file, run_command,
   start_command, wait, write_file,
 }
 import ./family { Trail }
 import ./fixtures { ProcStat, on_machine }
-import ./ledger { Entry }
-import ./processes { LockMark, ProcessId, ProcessTable, Sighting }
-
-const top_path: Path = "/home/ann/.local/state/jobguard"
-const folder_path: Path = "{top_path}/nightly"
-
-// The machine's jobs, each alone in its session. Only a nested one, or its guard, shows that it
-// holds a run's lock.
-type FakeTable {}
-
-FakeTable is ProcessTable {
-  fn read(self, since: Int, mark: LockMark) -> ProcessTable.read {
-    if sim.should_fail("process table") { return :unreadable("too many open files") }
-
-    // A listing takes time, so it may show a child that ended before its parent did.
-    child = Jobs.blocked()
-    if Jobs.listing_time() > 0s { _ = tasks.sleep(Jobs.listing_time()) }
-    var found = List<Sighting>()
-    for pid in Jobs.pids() {
-      id = processes.identify(pid) catch _ { continue }
-      if id.start >= since {
-        found.push(Sighting { id, name: "job", parent: 1, session: pid })
-      }
-    }
-
-    for (pid, held) in Jobs.nested() {
-      if held != mark { continue }
-      id = processes.identify(pid) catch _ { continue }
-      found.push(Sighting { id, name: "nested", parent: 1, session: pid, holds_lock: true })
-    }
-
-    if child is some(process) { found.push(process) }
-    :listed(found)
-  }
+import ./processes { LockMark, ProcessTable }
+import ./scenes/helpers {
+  block_a_child, displacing, folder_path, launch_with, outcomes, passed_on, pid_of, queued,
+  replacing, report, resume, run_order, saved_entries, show_state, status, stop_between_turns,
+  story, suspend, top_path,
 }
-
-shared port Jobs = JobLog {
-  enter,
-  pids,
-  pids_of,
-  commands,
-  overlaps,
-  blocked,
-  set_blocked,
-  listing_time,
-  set_listing_time,
-  nested,
-  nest,
-}
-
-type JobLog {
-  begun: List<(Text, Int)> = [],
-  commands_begun: List<Text> = [],
-  overlap_count: Int = 0,
-  // A process that's blocked in the kernel, where no signal reaches it.
-  blocked_process: Sighting? = none,
-  time_to_list: Duration = 0s,
-  // Each process that's inside another job's run, with that run's lock.
-  insiders: List<(Int, LockMark)> = [],
-}
-
-fn JobLog.enter(edit self, name: Str, pid: Int, command: Str, is_alone: Bool) {
-  @begun.push((name, pid))
-  @commands_begun.push(command)
-  if not is_alone { @overlap_count += 1 }
-}
-
-fn JobLog.pids(self) -> List<Int> { @begun.map(it => it.1) }
-
-fn JobLog.pids_of(self, name: Str) -> List<Int> {
-  @begun.filter(it => it.0 == name).map(it => it.1)
-}
-
-fn JobLog.commands(self) -> List<Text> { @commands_begun }
-fn JobLog.overlaps(self) -> Int { @overlap_count }
-fn JobLog.blocked(self) -> Sighting? { @blocked_process }
-fn JobLog.set_blocked(edit self, process: Sighting?) { @blocked_process = process }
-fn JobLog.listing_time(self) -> Duration { @time_to_list }
-fn JobLog.set_listing_time(edit self, time: Duration) { @time_to_list = time }
-fn JobLog.nested(self) -> List<(Int, LockMark)> { @insiders }
-fn JobLog.nest(edit self, pid: Int, held: LockMark) { @insiders.push((pid, held)) }
+import ./scenes/jobs { FakeTable, JobLog, Jobs }
 
 with Jobs = JobLog {}, ProcessTable = FakeTable {}
 
@@ -132,7 +57,7 @@ fn play_job() -> u8 {
 }
 
 // README.md warns that the next run may overlap one whose folder was removed.
-fn with_machine_allowing_overlaps(scene: fn()) {
+pub fn with_machine_allowing_overlaps(scene: fn()) {
   scenarios.run(
     main,
     autostart: false,
@@ -143,78 +68,9 @@ fn with_machine_allowing_overlaps(scene: fn()) {
   )
 }
 
-fn with_machine(scene: fn()) {
+pub fn with_machine(scene: fn()) {
   with_machine_allowing_overlaps(scene)
   expect Jobs.overlaps() == 0
-}
-
-test "the guard exits with the job's code" with scenarios {
-  with_machine(() => {
-    expect run_command("run nightly -- work 0 3") == CommandResult { exit_code: 3 }
-  })
-}
-
-test "a bad command line is refused" with scenarios {
-  with_machine(() => {
-    expect run_command(each("run nightly", "run ../up -- report", "run '' -- report")).exit_code
-      == 2
-  })
-}
-
-// Returns each launch's number and outcome, as in "#1 run, #2 skipped".
-fn outcomes(options: Str = "") -> Text {
-  printed = run_command("history nightly {options}")
-  expect printed.exit_code == 0
-  headings = printed.stdout.lines().filter(line => line.starts_with("#"))
-  headings.map(line => line.words().list()).map(words => "{words[0]} {words[2]}").join(", ")
-}
-
-// Returns the steps of one launch's story.
-fn story(number: Int) -> List<Text> {
-  lines = run_command("history nightly").stdout.lines().map(line => copy line)
-  start = lines.find_where(line => line.starts_with("#{number} ")) else return []
-  rest = lines[start + 1..]
-  rest[..rest.find_where(line => line.starts_with("#")) else rest.size].map(
-    line => copy line.trim()
-  )
-}
-
-test "the history explains a run while it goes on, and afterward" with scenarios {
-  with_machine(() => {
-    guard = start_command("run nightly -- work 90 3")
-    wait(1s)
-    expect story(1) == ["started, as no other run was going", "is still running"]
-    expect guard.wait_for_exit(2m) == 3
-    expect story(1) == ["started, as no other run was going", "exited with 3 after 1m 30s"]
-    expect outcomes() == "#1 run"
-  })
-}
-
-test "the history can be cut to the latest launches, or printed as JSON" with scenarios {
-  with_machine(() => {
-    for _ in 0..3 { expect run_command("run nightly -- work 0 0").exit_code == 0 }
-    expect outcomes("--last 2") == "#2 run, #3 run"
-    expect outcomes("--last 9") == "#1 run, #2 run, #3 run"
-    expect run_command("history nightly --json").stdout == read_file("{folder_path}/history.jsonl")
-  })
-}
-
-test "a damaged line is reported, and the rest of the history is shown" with scenarios {
-  with_machine(() => {
-    for _ in 0..2 { expect run_command("run nightly -- work 0 0").exit_code == 0 }
-    saved = read_file("{folder_path}/history.jsonl") else panic("two launches are over")
-    write_file("{folder_path}/history.jsonl", "?{saved[1..]}")
-    printed = run_command("history nightly")
-    expect printed.stdout.starts_with("#2 ") and printed.exit_code == 125
-    expect printed.stderr == "jobguard: these lines of history.jsonl are damaged: [1]\n"
-  })
-}
-
-test "a job that was never launched has no history" with scenarios {
-  with_machine(() => {
-    expect run_command("history typo")
-      == CommandResult { exit_code: 125, stderr: "jobguard: no job named typo has been launched\n" }
-  })
 }
 
 // The user's files may have the guard's names, or ones like them.
@@ -254,6 +110,286 @@ fn expect_refused_untouched() {
     expect refused.exit_code == 125 and refused.stderr.contains("isn't a job's folder")
     expect folder_contents() == contents and Jobs.pids().is_empty()
   }
+}
+
+fn link_progress() {
+  on_machine(() => {
+    io.remove("{folder_path}/progress")
+    file_details.make_symlink("log", "{folder_path}/progress")
+  })
+}
+
+// What happens around a run's last report.
+table Upset                | hides_silence: Bool {
+  nothing                  | false
+  date_goes_back_before    | false
+  date_goes_forward_after  | false
+  date_goes_forward_before | true
+  date_goes_back_after     | true
+  file_becomes_link        | true
+}
+
+type Fate = runs | is_killed | is_seen_suspended
+
+// Starts a run of ten minutes, and launches that wait for it. Each look at the run takes a while.
+fn form_queue(size: Int, look: Duration) {
+  _ = start_command("run nightly -- work 600 0")
+  wait(1s)
+  show_state(Jobs.pids()[0], "S")
+  Jobs.set_listing_time(look)
+  for _ in 0..size {
+    _ = start_command("run nightly --if-busy wait -- work 0 0")
+    wait(look * 2)
+  }
+}
+
+type WaitOption = busy | slow | stuck | leftover
+type Lull = Int where 0 <= it <= 20
+
+table Stop       | exit_code: Int {
+  job_killed     | 137
+  guard_signaled | 3
+  guard_killed   | 137
+  replaced       | 3
+}
+
+// Starts a launch whose first try fails after a minute, and leaves a child.
+fn fail_with_leftover(options: Str) -> scenarios.HostProcess {
+  guard = start_command("run nightly --retries 1 {options} -- work 60 7 0")
+  wait(1s)
+  block_a_child()
+  wait(2m)
+  guard
+}
+
+type Loss = folder | contents | state | state_and_history | older_state
+
+fn lose_record(loss: Loss, older_state: Str) {
+  match loss {
+    :folder | :contents => on_machine(() => {
+      io.remove_tree(folder_path)
+      if loss is :contents { io.make_private_folders(folder_path) }
+    })
+    :state => remove_file("{folder_path}/state.json")
+    :state_and_history => for file in ["state.json", "history.jsonl"] {
+      remove_file("{folder_path}/{file}")
+    }
+    :older_state => write_file("{folder_path}/state.json", older_state)
+  }
+}
+
+// Lets every job end, and checks that the job is free again and that the history adds up.
+fn expect_all_accounted_for(codes: [Int]) {
+  wait(3h)
+  expect run_command("run nightly -- work 0 0").exit_code == 0
+  entries = saved_entries()
+  expect entries.map(entry => entry.number) == List.filled_by(entries.size, at => at + 1)
+
+  // Only a guard that failed or died may be missing, having never recorded its arrival.
+  expect codes.count(code => code is 0 | 75) + 1 <= entries.size <= codes.size + 1
+  expect entries.count(entry => entry.outcome is :skipped) >= codes.count(code => code == 75)
+  expect entries.count(entry => entry.outcome is :run) >= Jobs.pids().size
+  expect entries.count(entry => entry.ending?.exit_code == 0) <= Jobs.pids().size
+}
+
+// With no `faults` to replay, it tries all kinds.
+fn displace_under_faults(faults: Str) {
+  with_machine(() => {
+    _ = launch_with("", seconds: 5)
+    second = launch_with(displacing(1))
+    simulate(replay: faults, () => {
+      for _ in 0..2 { _ = start_command("run nightly {displacing(1)} -- work 0 0") }
+      wait(1s)
+    })
+
+    expect queued().size <= 1
+    code = second.wait_for_exit(1h) else panic("nothing holds it up")
+    expect_all_accounted_for([0, 0, 125, 125])
+    displaced =
+      saved_entries().filter(entry => entry.story.any(step => step.starts_with("gave its")))
+    expect displaced.all(entry => entry.outcome is :abandoned)
+    expect Jobs.pids().size <= saved_entries().size - displaced.size
+    if code is 0 | 75 {
+      expect (code == 75) == displaced.any(entry => entry.number == 2)
+    }
+  })
+}
+
+type Three = Int where 1 <= it <= 3
+
+// `place` counts from the front of the queue.
+type QueueEvent =
+  | launch(max_queue: Three?)
+  | launch_displacing(max_queue: Three)
+  | launch_retrying(retries: Three)
+  | end_run
+  | end_try
+  | kill(place: Three)
+  | suspend_or_resume(place: Three)
+
+data Waiting { number: Int, gives_way: Bool, is_suspended: Bool = false }
+
+// The queue's rules, written as plainly as possible. `endings` has how each launch's story ends, if
+// it never ran.
+type QueueModel {
+  running: Int? = none,
+  waiting: List<Waiting> = [],
+  started: List<Int> = [],
+  endings: Map<Int, Text> = Map(),
+  retries_left: Map<Int, Int> = Map(),
+  retries_made: Int = 0,
+}
+
+fn QueueModel.launch(edit self, number: Int, max_queue: Int?, displaces: Bool) {
+  if @running is not none and max_queue is some(most) {
+    if @waiting.count(it => not (displaces and it.gives_way)) >= most {
+      @endings[number] = "gave up, as the queue is full"
+      return
+    }
+
+    while @waiting.size >= most {
+      gone = @waiting.remove(@waiting.find_where(it => it.gives_way) else panic("there are enough"))
+      @endings[gone.number] = "gave its place to #{number}"
+    }
+  }
+
+  @waiting.push(Waiting { number, gives_way: displaces })
+}
+
+fn QueueModel.end_try(edit self, number: Int) {
+  if edit @retries_left.get(number) is some(left) and left > 0 {
+    left -= 1
+    @retries_made += 1
+  } else {
+    @running = none
+  }
+}
+
+fn QueueModel.start_next(edit self) {
+  if @running is none and @waiting.find_where(it => not it.is_suspended) is some(at) {
+    number = @waiting.remove(at).number
+    @running = number
+    @started.push(number)
+  }
+}
+
+type JobName = nightly | db | disk
+
+fn JobName.folder(self) -> Path { "{top_path}/{@name}" }
+
+// A run as the tests see it. `inside` has the locks of the runs that it's inside, and its own.
+type Going {
+  guard: scenarios.HostProcess,
+  trail: Trail,
+  inside: List<LockMark>,
+  hours_silent: Int = 0,
+}
+
+fn show_in_proc(pid: Int, parent: Int, environment: Str) {
+  stat = ProcStat { pid, parent, start: 1 }
+  write_file(stat.path(), stat.line())
+  write_file("/proc/{pid}/environ", environment)
+}
+
+fn start_guard(name: JobName, caller: Int, locks: [LockMark], rest: Str) -> scenarios.HostProcess {
+  guard = start_command("run {name.name} --silence 90m {rest}")
+  show_in_proc(pid_of(guard), caller, "")
+  for held in locks { Jobs.nest(pid_of(guard), held) }
+  guard
+}
+
+// Starts a long run, from the process `caller`, which holds these runs' locks.
+fn start_run(
+  name: JobName,
+  caller: Int = 1,
+  locks: List<LockMark> = [],
+  rest: Str = "-- work 900000 0",
+) -> Going {
+  guard = start_guard(name, caller, locks, rest)
+  wait(1s)
+  pid = Jobs.pids().last() else panic("the job has started")
+  show_in_proc(pid, pid_of(guard), "JOBGUARD_PROGRESS={name.folder().display()}/progress\0")
+  for held in locks { Jobs.nest(pid, held) }
+  place = JobFolder(top_path, name.name)
+  run = on_machine(() => store.take_turn(place).latest_run) else panic("the run is on record")
+  expect run.trail.job.pid == pid
+  Going { guard, trail: run.trail, inside: locks + [run.trail.mark] }
+}
+
+type Deed = report | lose_guard | end
+
+// A job that's idle is launched instead, from inside `caller` if that's going.
+data Event { job: JobName, deed: Deed, caller: JobName }
+
+table Asker | command: Str                                 | exit_code: Int {
+  status    | "status nightly"                             | 0
+  newcomer  | "run nightly --if-stuck replace -- work 0 0" | 75
+  waiter    | "run nightly --if-busy wait --max-wait 80ms -- work 0 0" | 75
+}
+
+// Does as a guard under another --dir would, from inside this run of the job.
+fn raise_hidden_flag(name: JobName, run: Going) {
+  write_file("{name.folder().display()}/inner.{run.trail.mark.offset}/.hidden", "")
+}
+
+fn end_job(run: Going) {
+  scenarios.process_with_pid(run.trail.job.pid).signal(:kill)
+  wait(1s)
+}
+
+const hidden_job = "its silence can't be measured, as a job has run inside it under another --dir"
+
+type Relaunch = outside | inside | afresh
+
+test "the guard exits with the job's code" with scenarios {
+  with_machine(() => {
+    expect run_command("run nightly -- work 0 3") == CommandResult { exit_code: 3 }
+  })
+}
+
+test "a bad command line is refused" with scenarios {
+  with_machine(() => {
+    expect run_command(each("run nightly", "run ../up -- report", "run '' -- report")).exit_code
+      == 2
+  })
+}
+
+test "the history explains a run while it goes on, and afterward" with scenarios {
+  with_machine(() => {
+    guard = start_command("run nightly -- work 90 3")
+    wait(1s)
+    expect story(1) == ["started, as no other run was going", "is still running"]
+    expect guard.wait_for_exit(2m) == 3
+    expect story(1) == ["started, as no other run was going", "exited with 3 after 1m 30s"]
+    expect outcomes() == "#1 run"
+  })
+}
+
+test "the history can be cut to the latest launches, or printed as JSON" with scenarios {
+  with_machine(() => {
+    for _ in 0..3 { expect run_command("run nightly -- work 0 0").exit_code == 0 }
+    expect outcomes("--last 2") == "#2 run, #3 run"
+    expect outcomes("--last 9") == "#1 run, #2 run, #3 run"
+    expect run_command("history nightly --json").stdout == read_file("{folder_path}/history.jsonl")
+  })
+}
+
+test "a damaged line is reported, and the rest of the history is shown" with scenarios {
+  with_machine(() => {
+    for _ in 0..2 { expect run_command("run nightly -- work 0 0").exit_code == 0 }
+    saved = read_file("{folder_path}/history.jsonl") else panic("two launches are over")
+    write_file("{folder_path}/history.jsonl", "?{saved[1..]}")
+    printed = run_command("history nightly")
+    expect printed.stdout.starts_with("#2 ") and printed.exit_code == 125
+    expect printed.stderr == "jobguard: these lines of history.jsonl are damaged: [1]\n"
+  })
+}
+
+test "a job that was never launched has no history" with scenarios {
+  with_machine(() => {
+    expect run_command("history typo")
+      == CommandResult { exit_code: 125, stderr: "jobguard: no job named typo has been launched\n" }
+  })
 }
 
 test "no command changes a folder that has one of the user's files, whatever its name"
@@ -312,9 +448,6 @@ test "the gate lets no process through that isn't on record" with scenarios {
   })
 }
 
-fn status() -> Text { run_command("status nightly").stdout.trim() }
-fn report(message: Str) { write_file("{folder_path}/progress", message) }
-
 test "a run is going, then slow, then stuck, and then slow again when it reports" with scenarios {
   with_machine(() => {
     expect run_command("run nightly -- work 1200 0").exit_code == 0
@@ -363,23 +496,6 @@ test "neither a new date nor a missing progress file makes a run stuck" with sce
   })
 }
 
-fn link_progress() {
-  on_machine(() => {
-    io.remove("{folder_path}/progress")
-    file_details.make_symlink("log", "{folder_path}/progress")
-  })
-}
-
-// What happens around a run's last report.
-table Upset                | hides_silence: Bool {
-  nothing                  | false
-  date_goes_back_before    | false
-  date_goes_forward_after  | false
-  date_goes_forward_before | true
-  date_goes_back_after     | true
-  file_becomes_link        | true
-}
-
 test "a hung run is given its true silence, or else is said to have none that can be measured"
     with scenarios {
   with_machine(() => {
@@ -426,28 +542,6 @@ test "of launches that arrive together, the one with the first number runs" with
   })
 }
 
-// Starts a launch, and lets it make its first decision.
-fn launch_with(options: Str, seconds: Int = 0) -> scenarios.HostProcess {
-  guard = start_command("run nightly {options} -- work {seconds} 0")
-  wait(1s)
-  guard
-}
-
-fn saved_entries() -> List<Entry> {
-  printed = run_command("history nightly --json").stdout
-  printed.lines().map(line => json.decode<Entry>(line) catch e { panic("{e}") })
-}
-
-// The numbers of the launches that have run, in the order that they started.
-fn run_order() -> List<Int> {
-  saved_entries().filter_map(entry => (try entry.started, entry.number)).sorted().map(it => it.1)
-}
-
-// The numbers of the waiters that `status` lists.
-fn queued() -> List<Int> {
-  status().lines()[1..].map(line => line[1..].cut(' ').0.to_int() else panic("it has a number"))
-}
-
 test "waiters start in the order of their numbers" with scenarios {
   with_machine(() => {
     _ = launch_with("", seconds: 60)
@@ -472,16 +566,6 @@ test "status says how long each waiter has waited, whatever the date does" with 
   })
 }
 
-// Suspends a guard between its turns. README.md gives the limit on one that's suspended during one.
-fn stop_between_turns(guard: scenarios.HostProcess) {
-  loop {
-    guard.signal(:stop)
-    if start_command("history nightly").wait_for_exit(500ms) == 0 { return }
-    guard.signal(:cont)
-    wait(30ms)
-  }
-}
-
 test "a launch that finds the job free, but others waiting, follows --if-busy" with scenarios {
   with_machine(() => {
     first = launch_with("", seconds: 60)
@@ -503,23 +587,6 @@ test "a launch that finds the job free, but others waiting, follows --if-busy" w
     wait(1m)
     expect run_order() == [1, 2, 3, 5]
   })
-}
-
-// Shows a process in /proc, in a state such as S or T.
-fn show_state(pid: Int, state: Str) {
-  id = on_machine(() => processes.identify(pid))
-  stat = ProcStat { pid, state, start: id.start }
-  write_file(stat.path(), stat.line())
-}
-
-fn suspend(guard: scenarios.HostProcess) {
-  stop_between_turns(guard)
-  show_state(pid_of(guard), "T")
-}
-
-fn resume(guard: scenarios.HostProcess) {
-  remove_file("/proc/{pid_of(guard)}/stat")
-  guard.signal(:cont)
 }
 
 test "a suspended waiter is passed over until it resumes, and keeps its place" with scenarios {
@@ -605,8 +672,6 @@ test "a limit on the queue has to be a whole number, 1 or more, and --if-full ne
       == 2
   })
 }
-
-fn displacing(capacity: Int) -> Text { "--if-busy wait --max-queue {capacity} --if-full displace" }
 
 test "a launch displaces the earliest waiters that give way, and just enough of them"
     with scenarios {
@@ -707,8 +772,6 @@ test "a waiter starts within a second, whatever becomes of those ahead of it" wi
   })
 }
 
-type Fate = runs | is_killed | is_seen_suspended
-
 test "a displaced waiter holds up nobody, even if its suspension can't be seen" with scenarios {
   with_machine(() => {
     first = launch_with("", seconds: 120)
@@ -719,18 +782,6 @@ test "a displaced waiter holds up nobody, even if its suspension can't be seen" 
     _ = start_command("run nightly {displacing(2)} -- work 0 0")
     expect third.wait_for_exit(1s) == 0
   })
-}
-
-// Starts a run of ten minutes, and launches that wait for it. Each look at the run takes a while.
-fn form_queue(size: Int, look: Duration) {
-  _ = start_command("run nightly -- work 600 0")
-  wait(1s)
-  show_state(Jobs.pids()[0], "S")
-  Jobs.set_listing_time(look)
-  for _ in 0..size {
-    _ = start_command("run nightly --if-busy wait -- work 0 0")
-    wait(look * 2)
-  }
 }
 
 test "a crowd of waiting launches doesn't hold up a newcomer" with scenarios {
@@ -823,9 +874,6 @@ test "a launch that has waited for a slow run follows --if-busy if the next is o
   })
 }
 
-type WaitOption = busy | slow | stuck | leftover
-type Lull = Int where 0 <= it <= 20
-
 test "a waiter runs after a clean end, whatever it waited under and whenever that end comes" (
   seconds: Lull,
   may_retry: Bool,
@@ -877,8 +925,6 @@ test "a launch that waits too long, or is interrupted or killed, is abandoned" w
   })
 }
 
-const passed_on: List<unix.SignalKind> = [:term, :int, :hup, :quit]
-
 test "each signal that stops a guard goes to its job, or abandons a launch that's waiting"
     with scenarios {
   with_machine(() => {
@@ -898,8 +944,6 @@ test "each signal that stops a guard goes to its job, or abandons a launch that'
   })
 }
 
-const replacing = "run nightly --if-stuck replace -- work 0 0"
-
 test "a stuck run is replaced, and both stories say so" with scenarios {
   with_machine(() => {
     first = start_command("run nightly --silence 5m -- work 9000 0")
@@ -909,17 +953,6 @@ test "a stuck run is replaced, and both stories say so" with scenarios {
     expect second.stderr.starts_with("jobguard: nightly #2: replaced #1, as #1 is stuck")
     expect outcomes() == "#1 run, #2 run"
     expect story(1)[1] == "was told to stop by #2" and story(2)[1] == "#1 stopped at SIGTERM"
-  })
-}
-
-// Gives a job a child that no signal reaches. `of` is how many began before that job.
-fn block_a_child(of: Int = 0) {
-  parent = on_machine(() => processes.identify(Jobs.pids()[of]))
-  Jobs.set_blocked(Sighting {
-    id: ProcessId { pid: 77, start: parent.start },
-    name: "cp",
-    parent: parent.pid,
-    session: parent.pid,
   })
 }
 
@@ -1072,13 +1105,6 @@ test "no try follows a signal to the job or its guard, the guard's death or a re
   })
 }
 
-table Stop       | exit_code: Int {
-  job_killed     | 137
-  guard_signaled | 3
-  guard_killed   | 137
-  replaced       | 3
-}
-
 test "no try follows a signal that comes after the job has failed" with scenarios {
   with_machine(() => {
     guard = start_command("run nightly --retries 1 -- work 60 7")
@@ -1105,15 +1131,6 @@ test "a launch's tries come before every waiter, even one that it passed over" w
     wait(1m)
     expect run_order() == [1, 3, 2, 4]
   })
-}
-
-// Starts a launch whose first try fails after a minute, and leaves a child.
-fn fail_with_leftover(options: Str) -> scenarios.HostProcess {
-  guard = start_command("run nightly --retries 1 {options} -- work 60 7 0")
-  wait(1s)
-  block_a_child()
-  wait(2m)
-  guard
 }
 
 test "a try waits for what the last one left behind, and still comes before other launches"
@@ -1244,22 +1261,6 @@ test "a failed try is the last if its leftovers can't be killed, or a signal com
   })
 }
 
-type Loss = folder | contents | state | state_and_history | older_state
-
-fn lose_record(loss: Loss, older_state: Str) {
-  match loss {
-    :folder | :contents => on_machine(() => {
-      io.remove_tree(folder_path)
-      if loss is :contents { io.make_private_folders(folder_path) }
-    })
-    :state => remove_file("{folder_path}/state.json")
-    :state_and_history => for file in ["state.json", "history.jsonl"] {
-      remove_file("{folder_path}/{file}")
-    }
-    :older_state => write_file("{folder_path}/state.json", older_state)
-  }
-}
-
 test "a guard whose record has gone says so, and exits with its job's code" with scenarios {
   set_time_limit(120s)
   with_machine(() => {
@@ -1312,20 +1313,6 @@ test "a guard whose record has gone changes no entry of a later launch that has 
   })
 }
 
-// Lets every job end, and checks that the job is free again and that the history adds up.
-fn expect_all_accounted_for(codes: [Int]) {
-  wait(3h)
-  expect run_command("run nightly -- work 0 0").exit_code == 0
-  entries = saved_entries()
-  expect entries.map(entry => entry.number) == List.filled_by(entries.size, at => at + 1)
-
-  // Only a guard that failed or died may be missing, having never recorded its arrival.
-  expect codes.count(code => code is 0 | 75) + 1 <= entries.size <= codes.size + 1
-  expect entries.count(entry => entry.outcome is :skipped) >= codes.count(code => code == 75)
-  expect entries.count(entry => entry.outcome is :run) >= Jobs.pids().size
-  expect entries.count(entry => entry.ending?.exit_code == 0) <= Jobs.pids().size
-}
-
 test "whatever fails among three launches at once, none overlap and each is in the history once"
     with scenarios {
   set_time_limit(300s)
@@ -1347,29 +1334,6 @@ test "whatever fails while two launches replace a run, none overlap and each is 
     wait(6m)
     codes = simulate(() => tasks.map_index(2, _ => run_command(replacing).exit_code))
     expect_all_accounted_for(codes + [0])
-  })
-}
-
-// With no `faults` to replay, it tries all kinds.
-fn displace_under_faults(faults: Str) {
-  with_machine(() => {
-    _ = launch_with("", seconds: 5)
-    second = launch_with(displacing(1))
-    simulate(replay: faults, () => {
-      for _ in 0..2 { _ = start_command("run nightly {displacing(1)} -- work 0 0") }
-      wait(1s)
-    })
-
-    expect queued().size <= 1
-    code = second.wait_for_exit(1h) else panic("nothing holds it up")
-    expect_all_accounted_for([0, 0, 125, 125])
-    displaced =
-      saved_entries().filter(entry => entry.story.any(step => step.starts_with("gave its")))
-    expect displaced.all(entry => entry.outcome is :abandoned)
-    expect Jobs.pids().size <= saved_entries().size - displaced.size
-    if code is 0 | 75 {
-      expect (code == 75) == displaced.any(entry => entry.number == 2)
-    }
   })
 }
 
@@ -1463,64 +1427,6 @@ test "folders that a killed guard left unsynced don't cost a later one its histo
   })
 }
 
-type Three = Int where 1 <= it <= 3
-
-// `place` counts from the front of the queue.
-type QueueEvent =
-  | launch(max_queue: Three?)
-  | launch_displacing(max_queue: Three)
-  | launch_retrying(retries: Three)
-  | end_run
-  | end_try
-  | kill(place: Three)
-  | suspend_or_resume(place: Three)
-
-data Waiting { number: Int, gives_way: Bool, is_suspended: Bool = false }
-
-// The queue's rules, written as plainly as possible. `endings` has how each launch's story ends, if
-// it never ran.
-type QueueModel {
-  running: Int? = none,
-  waiting: List<Waiting> = [],
-  started: List<Int> = [],
-  endings: Map<Int, Text> = Map(),
-  retries_left: Map<Int, Int> = Map(),
-  retries_made: Int = 0,
-}
-
-fn QueueModel.launch(edit self, number: Int, max_queue: Int?, displaces: Bool) {
-  if @running is not none and max_queue is some(most) {
-    if @waiting.count(it => not (displaces and it.gives_way)) >= most {
-      @endings[number] = "gave up, as the queue is full"
-      return
-    }
-
-    while @waiting.size >= most {
-      gone = @waiting.remove(@waiting.find_where(it => it.gives_way) else panic("there are enough"))
-      @endings[gone.number] = "gave its place to #{number}"
-    }
-  }
-
-  @waiting.push(Waiting { number, gives_way: displaces })
-}
-
-fn QueueModel.end_try(edit self, number: Int) {
-  if edit @retries_left.get(number) is some(left) and left > 0 {
-    left -= 1
-    @retries_made += 1
-  } else {
-    @running = none
-  }
-}
-
-fn QueueModel.start_next(edit self) {
-  if @running is none and @waiting.find_where(it => not it.is_suspended) is some(at) {
-    number = @waiting.remove(at).number
-    @running = number
-    @started.push(number)
-  }
-}
-
 test "the queue follows a plain model, whatever is launched, retried, killed or suspended" (
   first_retries: Three?,
   events: [QueueEvent; 12],
@@ -1586,61 +1492,6 @@ test "the queue follows a plain model, whatever is launched, retried, killed or 
   })
 }
 
-type JobName = nightly | db | disk
-
-fn JobName.folder(self) -> Path { "{top_path}/{@name}" }
-
-// A run as the tests see it. `inside` has the locks of the runs that it's inside, and its own.
-type Going {
-  guard: scenarios.HostProcess,
-  trail: Trail,
-  inside: List<LockMark>,
-  hours_silent: Int = 0,
-}
-
-// The simulated machine numbers its processes in order.
-fn pid_of(process: scenarios.HostProcess) -> Int {
-  pid = 4_000_000 + process.n
-  expect scenarios.process_with_pid(pid).n == process.n
-  pid
-}
-
-fn show_in_proc(pid: Int, parent: Int, environment: Str) {
-  stat = ProcStat { pid, parent, start: 1 }
-  write_file(stat.path(), stat.line())
-  write_file("/proc/{pid}/environ", environment)
-}
-
-fn start_guard(name: JobName, caller: Int, locks: [LockMark], rest: Str) -> scenarios.HostProcess {
-  guard = start_command("run {name.name} --silence 90m {rest}")
-  show_in_proc(pid_of(guard), caller, "")
-  for held in locks { Jobs.nest(pid_of(guard), held) }
-  guard
-}
-
-// Starts a long run, from the process `caller`, which holds these runs' locks.
-fn start_run(
-  name: JobName,
-  caller: Int = 1,
-  locks: List<LockMark> = [],
-  rest: Str = "-- work 900000 0",
-) -> Going {
-  guard = start_guard(name, caller, locks, rest)
-  wait(1s)
-  pid = Jobs.pids().last() else panic("the job has started")
-  show_in_proc(pid, pid_of(guard), "JOBGUARD_PROGRESS={name.folder().display()}/progress\0")
-  for held in locks { Jobs.nest(pid, held) }
-  place = JobFolder(top_path, name.name)
-  run = on_machine(() => store.take_turn(place).latest_run) else panic("the run is on record")
-  expect run.trail.job.pid == pid
-  Going { guard, trail: run.trail, inside: locks + [run.trail.mark] }
-}
-
-type Deed = report | lose_guard | end
-
-// A job that's idle is launched instead, from inside `caller` if that's going.
-data Event { job: JobName, deed: Deed, caller: JobName }
-
 test "the start of an inner job's next try is a report for the run around it, and so are its own"
     with scenarios {
   with_machine(() => {
@@ -1654,12 +1505,6 @@ test "the start of an inner job's next try is a report for the run around it, an
     wait(5m + 500ms)
     expect status().contains("silent for 5m 0s")
   })
-}
-
-table Asker | command: Str                                 | exit_code: Int {
-  status    | "status nightly"                             | 0
-  newcomer  | "run nightly --if-stuck replace -- work 0 0" | 75
-  waiter    | "run nightly --if-busy wait --max-wait 80ms -- work 0 0" | 75
 }
 
 test "each command gives its usual answer, whenever a job in the run empties its progress file"
@@ -1721,20 +1566,6 @@ test "a run is silent just when none of its processes could be reporting through
     expect status().starts_with("#1 is stuck")
   })
 }
-
-// Does as a guard under another --dir would, from inside this run of the job.
-fn raise_hidden_flag(name: JobName, run: Going) {
-  write_file("{name.folder().display()}/inner.{run.trail.mark.offset}/.hidden", "")
-}
-
-fn end_job(run: Going) {
-  scenarios.process_with_pid(run.trail.job.pid).signal(:kill)
-  wait(1s)
-}
-
-const hidden_job = "its silence can't be measured, as a job has run inside it under another --dir"
-
-type Relaunch = outside | inside | afresh
 
 test "a run that a hidden job has been inside is never silent, whatever is launched later"
     with scenarios {
