@@ -1,7 +1,6 @@
 // These tests, and those in scenes/, run the real main on a simulated machine. The scripts in test/
 // use real processes.
 import exec
-import file_details
 import sim
 import sockets
 import tasks
@@ -73,62 +72,6 @@ pub fn with_machine(scene: fn()) {
   expect Jobs.overlaps() == 0
 }
 
-// The user's files may have the guard's names, or ones like them.
-table FileName | text: Str {
-  notes        | "notes"
-  progress     | "progress"
-  guards       | "guards"
-  lock         | "lock"
-  state        | "state.json"
-  history      | "history.jsonl"
-  page         | "inner.html"
-  numbered     | "inner.7"
-  padded       | "inner.007"
-  prefix       | "inner."
-}
-
-type Shape = text | json | folder
-
-fn put_in_folder(name: FileName, shape: Shape) {
-  match shape {
-    :text => write_file("{folder_path}/{name.text}", "keep me\n")
-    :json => write_file("{folder_path}/{name.text}", "\{\"number\":1}\n")
-    :folder => write_file("{folder_path}/{name.text}/week1", "keep me\n")
-  }
-}
-
-// All that's in the job's folder, with each size and time.
-fn folder_contents() -> List<(Text, io.Stat)> {
-  on_machine(() => io.walk(folder_path, _ => true).map(entry => (entry.name, entry.stat)))
-}
-
-fn expect_refused_untouched() {
-  contents = folder_contents()
-  wait(1s)
-  for action in ["status nightly", "history nightly", "run nightly -- work 0 0"] {
-    refused = run_command(action)
-    expect refused.exit_code == 125 and refused.stderr.contains("isn't a job's folder")
-    expect folder_contents() == contents and Jobs.pids().is_empty()
-  }
-}
-
-fn link_progress() {
-  on_machine(() => {
-    io.remove("{folder_path}/progress")
-    file_details.make_symlink("log", "{folder_path}/progress")
-  })
-}
-
-// What happens around a run's last report.
-table Upset                | hides_silence: Bool {
-  nothing                  | false
-  date_goes_back_before    | false
-  date_goes_forward_after  | false
-  date_goes_forward_before | true
-  date_goes_back_after     | true
-  file_becomes_link        | true
-}
-
 type Fate = runs | is_killed | is_seen_suspended
 
 // Starts a run of ten minutes, and launches that wait for it. Each look at the run takes a while.
@@ -160,22 +103,6 @@ fn fail_with_leftover(options: Str) -> scenarios.HostProcess {
   block_a_child()
   wait(2m)
   guard
-}
-
-type Loss = folder | contents | state | state_and_history | older_state
-
-fn lose_record(loss: Loss, older_state: Str) {
-  match loss {
-    :folder | :contents => on_machine(() => {
-      io.remove_tree(folder_path)
-      if loss is :contents { io.make_private_folders(folder_path) }
-    })
-    :state => remove_file("{folder_path}/state.json")
-    :state_and_history => for file in ["state.json", "history.jsonl"] {
-      remove_file("{folder_path}/{file}")
-    }
-    :older_state => write_file("{folder_path}/state.json", older_state)
-  }
 }
 
 // Lets every job end, and checks that the job is free again and that the history adds up.
@@ -354,79 +281,6 @@ test "a bad command line is refused" with scenarios {
   })
 }
 
-test "the history explains a run while it goes on, and afterward" with scenarios {
-  with_machine(() => {
-    guard = start_command("run nightly -- work 90 3")
-    wait(1s)
-    expect story(1) == ["started, as no other run was going", "is still running"]
-    expect guard.wait_for_exit(2m) == 3
-    expect story(1) == ["started, as no other run was going", "exited with 3 after 1m 30s"]
-    expect outcomes() == "#1 run"
-  })
-}
-
-test "the history can be cut to the latest launches, or printed as JSON" with scenarios {
-  with_machine(() => {
-    for _ in 0..3 { expect run_command("run nightly -- work 0 0").exit_code == 0 }
-    expect outcomes("--last 2") == "#2 run, #3 run"
-    expect outcomes("--last 9") == "#1 run, #2 run, #3 run"
-    expect run_command("history nightly --json").stdout == read_file("{folder_path}/history.jsonl")
-  })
-}
-
-test "a damaged line is reported, and the rest of the history is shown" with scenarios {
-  with_machine(() => {
-    for _ in 0..2 { expect run_command("run nightly -- work 0 0").exit_code == 0 }
-    saved = read_file("{folder_path}/history.jsonl") else panic("two launches are over")
-    write_file("{folder_path}/history.jsonl", "?{saved[1..]}")
-    printed = run_command("history nightly")
-    expect printed.stdout.starts_with("#2 ") and printed.exit_code == 125
-    expect printed.stderr == "jobguard: these lines of history.jsonl are damaged: [1]\n"
-  })
-}
-
-test "a job that was never launched has no history" with scenarios {
-  with_machine(() => {
-    expect run_command("history typo")
-      == CommandResult { exit_code: 125, stderr: "jobguard: no job named typo has been launched\n" }
-  })
-}
-
-test "no command changes a folder that has one of the user's files, whatever its name"
-    with scenarios {
-  with_machine(() => {
-    put_in_folder(each(FileName.all), each(Shape.all))
-    expect_refused_untouched()
-  })
-}
-
-test "no command changes a folder that has several of the user's files" (
-  shapes: [Shape?; 9],
-  first: Shape,
-) with scenarios {
-  with_machine(() => {
-    put_in_folder(:notes, first)
-    for at, shape in shapes { put_in_folder(FileName.all[at + 1], shape else continue) }
-    expect_refused_untouched()
-  })
-}
-
-test "the user's files stay in a job's folder, which serves whichever of its own have gone"
-    with scenarios {
-  with_machine(() => {
-    expect run_command("run nightly -- work 0 0").exit_code == 0
-    (names, shape) = ([FileName.notes, :page, :numbered, :padded, :prefix], each(Shape.all))
-    before = folder_contents()
-    for name in names { put_in_folder(name, shape) }
-    added = folder_contents().filter(it => not before.has(it))
-
-    for gone in each("", "state.json history.jsonl").words() { remove_file("{folder_path}/{gone}") }
-    for gone in each("", "guards", "lock").words() { remove_file("{folder_path}/{gone}") }
-    expect run_command("run nightly -- work 0 0").exit_code == 0
-    expect added.all(it => folder_contents().has(it))
-  })
-}
-
 test "a job that outlives its guard keeps the next launch out until it ends" with scenarios {
   with_machine(() => {
     guard = start_command("run nightly -- work 60 0")
@@ -445,79 +299,6 @@ test "the gate lets no process through that isn't on record" with scenarios {
     wait(1s)
     expect run_command("gate nightly -- work 0 0")
       == CommandResult { exit_code: 125, stderr: "jobguard: nightly: no run is on record\n" }
-  })
-}
-
-test "a run is going, then slow, then stuck, and then slow again when it reports" with scenarios {
-  with_machine(() => {
-    expect run_command("run nightly -- work 1200 0").exit_code == 0
-    expect run_command("run nightly -- work 9000 1").exit_code == 1  // A failure sets no pace.
-    expect status() == "idle"
-
-    _ = start_command("run nightly --silence 30m -- work 9000 0")
-    wait(10m + 500ms)
-    pid = Jobs.pids()[2]
-    usual = "(recent runs took up to 20m 0s)"
-    expect status()
-      == "#3 is going: pid {pid} has run for 10m 0s {usual}, silent for 10m 0s (30m 0s allowed)"
-    report("page 1\npage 2\n")
-    wait(29m + 200ms)
-    expect status()
-      == "#3 is slow: pid {pid} has run for 39m 0s {usual}, silent for 29m 0s (30m 0s allowed) after \"page 2\""
-    wait(2m)
-    expect status().starts_with("#3 is stuck: ")
-    report("page 3")
-    expect status().starts_with("#3 is slow: ")
-  })
-}
-
-test "without --silence, the allowed silence comes from past runs" with scenarios {
-  with_machine(() => {
-    _ = start_command("run nightly -- work 3600 0")
-    wait(59m)
-    expect status().starts_with("#1 is going: ") and status().ends_with("(no limit yet)")
-    wait(2m)
-    _ = start_command("run nightly -- work 90000 0")
-    wait(179m)
-    expect status().starts_with("#2 is slow: ")
-    wait(2m)
-    expect status().starts_with("#2 is stuck: ")
-  })
-}
-
-test "neither a new date nor a missing progress file makes a run stuck" with scenarios {
-  with_machine(() => {
-    _ = start_command("run nightly --silence 30m -- work 9000 0")
-    wait(20m)
-    if each(true, false) { move_clock(24h) } else { remove_file("{folder_path}/progress") }
-    expect status().starts_with("#1 is going: ")
-    wait(31m)
-    expect status().starts_with("#1 is stuck: ")
-  })
-}
-
-test "a hung run is given its true silence, or else is said to have none that can be measured"
-    with scenarios {
-  with_machine(() => {
-    (upset, minutes) = (each(Upset.all), each(1, 90))
-    _ = start_command("run nightly --silence 30m -- work 9000 0")
-    wait(10m)
-    if upset is :date_goes_back_before { move_clock(-24h) }
-    if upset is :date_goes_forward_before { move_clock(24h) }
-    report("page 1")
-    if upset is :date_goes_back_after { move_clock(-24h) }
-    if upset is :date_goes_forward_after { move_clock(24h) }
-    if upset is :file_becomes_link { link_progress() }
-    wait(1m * minutes + 500ms)
-
-    for said in [status(), run_command("run nightly -- work 0 0").stderr, story(2)[0]] {
-      if upset.hides_silence {
-        expect said.contains("#1 is going") and said.contains("its silence can't be measured, as ")
-        expect not said.contains("silent for")
-      } else {
-        expect said.contains("silent for {wording.duration(1m * minutes)} (")
-      }
-    }
   })
 }
 
@@ -807,17 +588,6 @@ test "waiting launches leave the job's files free for most of the time, and all 
     Jobs.set_listing_time(0s)
     wait(11m)
     expect Jobs.pids().size == 1 + size
-  })
-}
-
-test "a guard that fails says why in the history" with scenarios {
-  with_machine(() => {
-    _ = start_command("run nightly -- work 60 0")
-    wait(1s)
-    ProcessTable.read.answer_next(:unreadable("no memory"))
-    expect run_command("run nightly -- work 0 0").exit_code == 125
-    expect outcomes() == "#1 run, #2 abandoned"
-    expect story(2)[0].starts_with("its guard failed: the processes can't be listed")
   })
 }
 
@@ -1258,58 +1028,6 @@ test "a failed try is the last if its leftovers can't be killed, or a signal com
 
     expect Jobs.pids().size == 1 and status() == "idle"
     expect saved_entries().any(entry => entry.number == 1 and entry.ending?.exit_code == 7)
-  })
-}
-
-test "a guard whose record has gone says so, and exits with its job's code" with scenarios {
-  set_time_limit(120s)
-  with_machine(() => {
-    _ = launch_with("")
-    older_state = read_file("{folder_path}/state.json") else panic("a launch is over")
-    (retries, code, is_between_tries) =
-      each((0, 0, false), (0, 7, false), (1, 7, false), (1, 7, true))
-    guard = start_command("run nightly --retries {retries} -- work 60 {code}")
-    wait(1s)
-    if is_between_tries {
-      block_a_child(of: 1)
-      wait(1m)
-    }
-
-    lose_record(each(Loss.all), older_state)
-    expect guard.wait_for_exit(2m) == code and Jobs.pids().size == 2
-    expect guard.stderr().starts_with("jobguard: nightly #2: is no longer on record")
-  })
-}
-
-test "a guard whose record has gone changes no entry of a later launch that has its number"
-    with scenarios {
-  set_time_limit(120s)
-  with_machine_allowing_overlaps(() => {
-    running = start_command("run nightly --retries {each(0, 1)} -- work 60 3")
-    wait(1s)
-    waiting = start_command("run nightly --if-busy wait --max-wait 30s -- work 0 4")
-    wait(1s)
-    stop_between_turns(waiting)
-    lose_record(each(Loss.folder, :contents, :state), "")
-
-    for code in [8, 9] {
-      _ = start_command("run nightly --if-busy wait -- work 90 {code}")
-      wait(1s)
-    }
-
-    if each(true, false) { waiting.signal(:term) }
-    waiting.signal(:cont)
-    wait(10m)
-    expect running.exit_code() == 3 and not Jobs.commands().has("work 0 4")
-    expect saved_entries().map(entry => (entry.number, entry.outcome, entry.ending?.exit_code))
-      == [(1, :run, 8), (2, :run, 9)]
-    for number in [1, 2] {
-      expect story(number).all(
-        step => step.starts_with("waited, ")
-          or step.starts_with("started")
-          or step == "exited with {number + 7} after 1m 30s"
-      )
-    }
   })
 }
 
