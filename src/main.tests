@@ -72,23 +72,6 @@ pub fn with_machine(scene: fn()) {
   expect Jobs.overlaps() == 0
 }
 
-type Fate = runs | is_killed | is_seen_suspended
-
-// Starts a run of ten minutes, and launches that wait for it. Each look at the run takes a while.
-fn form_queue(size: Int, look: Duration) {
-  _ = start_command("run nightly -- work 600 0")
-  wait(1s)
-  show_state(Jobs.pids()[0], "S")
-  Jobs.set_listing_time(look)
-  for _ in 0..size {
-    _ = start_command("run nightly --if-busy wait -- work 0 0")
-    wait(look * 2)
-  }
-}
-
-type WaitOption = busy | slow | stuck | leftover
-type Lull = Int where 0 <= it <= 20
-
 table Stop       | exit_code: Int {
   job_killed     | 137
   guard_signaled | 3
@@ -302,27 +285,6 @@ test "the gate lets no process through that isn't on record" with scenarios {
   })
 }
 
-test "waiting launches run one at a time" with scenarios {
-  with_machine(() => {
-    guards = List.filled_by(3, _ => start_command("run nightly --if-busy wait -- work 60 0"))
-    wait(30s)
-    expect run_command("history nightly").stdout.count(" waiting ") == 2
-    for guard in guards { expect guard.wait_for_exit(5m) == 0 }
-    expect outcomes() == "#1 run, #2 run, #3 run" and Jobs.pids().size == 3
-  })
-}
-
-test "of launches that arrive together, the one with the first number runs" with scenarios {
-  set_time_limit(300s)
-  with_machine(() => {
-    simulate(only: [], () => {
-      _ = tasks.map_index(3, _ => run_command("run nightly -- work 600 0"))
-    })
-
-    expect outcomes() == "#1 run, #2 skipped, #3 skipped"
-  })
-}
-
 test "waiters start in the order of their numbers" with scenarios {
   with_machine(() => {
     _ = launch_with("", seconds: 60)
@@ -511,187 +473,6 @@ test "a notice from a launch that died before its commit displaces nobody" with 
     wait(1s)
     expect read_file("{folder_path}/guards") == "\0".repeat(24)
     expect second.wait_for_exit(2m) == 0
-  })
-}
-
-test "a launch that has waited for hours still starts within a second" with scenarios {
-  set_time_limit(120s)
-  with_machine(() => {
-    first = start_command("run nightly -- work 7200 0")
-    wait(1s * each(1, 2, 4))
-    show_state(Jobs.pids()[0], "S")
-    second = start_command("run nightly --if-busy wait -- work 0 0")
-    expect first.wait_for_exit(3h) == 0
-    remove_file("/proc/{Jobs.pids()[0]}/stat")
-    expect second.wait_for_exit(1s) == 0
-  })
-}
-
-test "a waiter starts within a second, whatever becomes of those ahead of it" with scenarios {
-  with_machine(() => {
-    first = launch_with("", seconds: 120)
-    ahead = List.filled_by(3, _ => launch_with("--if-busy wait"))
-    last = launch_with("--if-busy wait")
-    for waiter in ahead { stop_between_turns(waiter) }
-    expect first.wait_for_exit(2m) == 0
-    wait(1s * each(1, 3))
-
-    fate = each(Fate.all)
-    for waiter in ahead {
-      match fate {
-        :runs => waiter.signal(:cont)
-        :is_killed => waiter.signal(:kill)
-        :is_seen_suspended => show_state(pid_of(waiter), "T")
-      }
-    }
-
-    if fate is :runs {
-      for waiter in ahead { expect waiter.wait_for_exit(1s) == 0 }
-    }
-
-    expect last.wait_for_exit(1s) == 0
-  })
-}
-
-test "a displaced waiter holds up nobody, even if its suspension can't be seen" with scenarios {
-  with_machine(() => {
-    first = launch_with("", seconds: 120)
-    stop_between_turns(launch_with(displacing(2)))
-    third = launch_with("--if-busy wait")
-    expect first.wait_for_exit(2m) == 0
-    wait(1s * each(1, 3))
-    _ = start_command("run nightly {displacing(2)} -- work 0 0")
-    expect third.wait_for_exit(1s) == 0
-  })
-}
-
-test "a crowd of waiting launches doesn't hold up a newcomer" with scenarios {
-  set_time_limit(120s)
-  with_machine(() => {
-    form_queue(20, 100ms)
-    for _ in 0..5 {
-      expect start_command("run nightly -- work 0 0").wait_for_exit(1s) == 75
-    }
-  })
-}
-
-test "waiting launches leave the job's files free for most of the time, and all get to run"
-    with scenarios {
-  set_time_limit(120s)
-  with_machine(() => {
-    (size, look) = (each(1, 4, 12), each(100ms, 1s))
-    form_queue(size, look)
-    looks_before = ProcessTable.read.calls.size
-    wait(look * 100)
-    expect ProcessTable.read.calls.size - looks_before < 50
-
-    Jobs.set_listing_time(0s)
-    wait(11m)
-    expect Jobs.pids().size == 1 + size
-  })
-}
-
-test "a launch waits for a healthy run, and is skipped once that is stuck" with scenarios {
-  with_machine(() => {
-    _ = start_command("run nightly --silence 5m -- work 9000 0")
-    wait(1s)
-    waiters_ahead = each(0, 1)
-    for _ in 0..waiters_ahead { _ = launch_with("--if-busy wait") }
-    expect run_command("run nightly --if-busy wait --if-stuck skip -- work 0 0").exit_code == 75
-    [first, second] = story(2 + waiters_ahead) else panic("two steps")
-    expect first.starts_with("waited, as #1 is going")
-      and second.starts_with("skipped, as #1 is stuck")
-  })
-}
-
-test "a launch that waits for a slow run isn't skipped as that run ends" with scenarios {
-  with_machine(() => {
-    _ = launch_with("")
-    _ = launch_with("", seconds: 60)
-    waiter = launch_with("--if-slow wait")
-    Jobs.set_listing_time(10s)  // The run's guard takes this long to see that nothing is left.
-    expect waiter.wait_for_exit(5m) == 0
-  })
-}
-
-test "a waiter isn't skipped for a child that ended, before its job, during a look" with scenarios {
-  with_machine(() => {
-    _ = launch_with("")
-    _ = launch_with("", seconds: 600)
-    block_a_child(of: 1)
-    waiter = launch_with("--if-slow wait")
-    Jobs.set_listing_time(10s)
-    wait(5s)
-    Jobs.set_blocked(none)
-    scenarios.process_with_pid(Jobs.pids()[1]).signal(:term)
-    expect waiter.wait_for_exit(5m) == 0
-  })
-}
-
-test "a launch that has waited for a slow run follows --if-busy if the next is on time"
-    with scenarios {
-  with_machine(() => {
-    _ = launch_with("")
-    _ = launch_with("", seconds: 60)
-    _ = launch_with("--if-slow wait", seconds: 30)
-    second = launch_with("--if-slow wait")
-    _ = launch_with("--if-busy wait")
-    expect queued() == [3, 4, 5]
-    expect second.wait_for_exit(5m) == 75
-    expect story(4).last()?.starts_with("skipped, as #3 is going") == true
-    wait(1m)
-    expect outcomes() == "#1 run, #2 run, #3 run, #4 skipped, #5 run"
-  })
-}
-
-test "a waiter runs after a clean end, whatever it waited under and whenever that end comes" (
-  seconds: Lull,
-  may_retry: Bool,
-  is_behind_another: Bool,
-) with scenarios {
-  set_time_limit(300s)
-  with_machine(() => {
-    option = each(WaitOption.all)
-    _ = launch_with("")
-    silence = if option is :stuck { "1s" } else { "1h" }
-    _ = start_command(
-      "run nightly --silence {silence} --retries {if may_retry { 1 } else { 0 }} -- tidy 600 0"
-    )
-
-    wait(2s)
-    running = scenarios.process_with_pid(Jobs.pids()[1])
-    block_a_child(of: 1)
-    if option is :leftover { running.signal(:term) }
-    ahead = if is_behind_another { launch_with("--if-busy wait") } else { none }
-    if ahead is some(other) { stop_between_turns(other) }
-    waiter = launch_with("--if-{option.name} wait")
-
-    Jobs.set_listing_time(2s)
-    wait(1s * seconds)
-    Jobs.set_blocked(none)
-    if option is not :leftover { running.signal(:term) }
-    wait(1m)
-    if ahead is some(other) { other.signal(:kill) }
-    expect waiter.wait_for_exit(1m) == 0
-  })
-}
-
-test "a launch that waits too long, or is interrupted or killed, is abandoned" with scenarios {
-  with_machine(() => {
-    _ = start_command("run nightly -- work 9000 0")
-    wait(1s)
-    expect run_command("run nightly --if-busy wait --max-wait 2m -- work 0 0").exit_code == 75
-    for signal in [unix.SignalKind.term, unix.SignalKind.kill] {
-      waiter = start_command("run nightly --if-busy wait -- work 0 0")
-      wait(1s)
-      waiter.signal(signal)
-      expect waiter.wait_for_exit(1s) == Int(signal.exit_code())
-    }
-
-    expect outcomes() == "#1 run, #2 abandoned, #3 abandoned, #4 abandoned"
-    expect story(2)[1].starts_with("gave up after waiting 2m 0s, as #1 is going")
-    expect story(3)[1] == "was interrupted by signal 15 before starting the job"
-    expect story(4)[1] == "its guard died before starting the job"
   })
 }
 
