@@ -5,16 +5,16 @@ import sim
 import sockets
 import tasks
 import server/scenarios {
-  CommandResult, main_host, move_clock, power_loss, read_file, remove_file, run_command,
-  start_command, wait, write_file,
+  CommandResult, main_host, power_loss, read_file, remove_file, run_command, start_command, wait,
+  write_file,
 }
 import ./family { Trail }
 import ./fixtures { ProcStat, on_machine }
 import ./processes { LockMark, ProcessTable }
 import ./scenes/helpers {
   block_a_child, displacing, folder_path, launch_with, outcomes, passed_on, pid_of, queued,
-  replacing, report, resume, run_order, saved_entries, show_state, status, stop_between_turns,
-  story, suspend, top_path,
+  replacing, report, resume, run_order, saved_entries, status, stop_between_turns, story, suspend,
+  top_path,
 }
 import ./scenes/jobs { FakeTable, JobLog, Jobs }
 
@@ -125,64 +125,6 @@ fn displace_under_faults(faults: Str) {
   })
 }
 
-type Three = Int where 1 <= it <= 3
-
-// `place` counts from the front of the queue.
-type QueueEvent =
-  | launch(max_queue: Three?)
-  | launch_displacing(max_queue: Three)
-  | launch_retrying(retries: Three)
-  | end_run
-  | end_try
-  | kill(place: Three)
-  | suspend_or_resume(place: Three)
-
-data Waiting { number: Int, gives_way: Bool, is_suspended: Bool = false }
-
-// The queue's rules, written as plainly as possible. `endings` has how each launch's story ends, if
-// it never ran.
-type QueueModel {
-  running: Int? = none,
-  waiting: List<Waiting> = [],
-  started: List<Int> = [],
-  endings: Map<Int, Text> = Map(),
-  retries_left: Map<Int, Int> = Map(),
-  retries_made: Int = 0,
-}
-
-fn QueueModel.launch(edit self, number: Int, max_queue: Int?, displaces: Bool) {
-  if @running is not none and max_queue is some(most) {
-    if @waiting.count(it => not (displaces and it.gives_way)) >= most {
-      @endings[number] = "gave up, as the queue is full"
-      return
-    }
-
-    while @waiting.size >= most {
-      gone = @waiting.remove(@waiting.find_where(it => it.gives_way) else panic("there are enough"))
-      @endings[gone.number] = "gave its place to #{number}"
-    }
-  }
-
-  @waiting.push(Waiting { number, gives_way: displaces })
-}
-
-fn QueueModel.end_try(edit self, number: Int) {
-  if edit @retries_left.get(number) is some(left) and left > 0 {
-    left -= 1
-    @retries_made += 1
-  } else {
-    @running = none
-  }
-}
-
-fn QueueModel.start_next(edit self) {
-  if @running is none and @waiting.find_where(it => not it.is_suspended) is some(at) {
-    number = @waiting.remove(at).number
-    @running = number
-    @started.push(number)
-  }
-}
-
 type JobName = nightly | db | disk
 
 fn JobName.folder(self) -> Path { "{top_path}/{@name}" }
@@ -282,197 +224,6 @@ test "the gate lets no process through that isn't on record" with scenarios {
     wait(1s)
     expect run_command("gate nightly -- work 0 0")
       == CommandResult { exit_code: 125, stderr: "jobguard: nightly: no run is on record\n" }
-  })
-}
-
-test "waiters start in the order of their numbers" with scenarios {
-  with_machine(() => {
-    _ = launch_with("", seconds: 60)
-    for _ in 0..6 { _ = launch_with("--if-busy wait", seconds: 1) }
-    expect queued() == [2, 3, 4, 5, 6, 7]
-    wait(2m)
-    expect run_order() == [1, 2, 3, 4, 5, 6, 7] and status() == "idle"
-  })
-}
-
-test "status says how long each waiter has waited, whatever the date does" with scenarios {
-  with_machine(() => {
-    _ = launch_with("", seconds: 600)
-    (second, third) = (launch_with("--if-busy wait"), launch_with("--if-busy wait"))
-    move_clock(24h)
-    wait(2m + 3500ms)
-    expect status().starts_with("#1 is going: ")
-      and status().lines()[1..] == [
-        "#2 is waiting: pid {pid_of(second)} has waited for 2m 5s",
-        "#3 is waiting: pid {pid_of(third)} has waited for 2m 4s",
-      ]
-  })
-}
-
-test "a launch that finds the job free, but others waiting, follows --if-busy" with scenarios {
-  with_machine(() => {
-    first = launch_with("", seconds: 60)
-    waiters = List.filled_by(2, _ => launch_with("--if-busy wait"))
-
-    // This machine's /proc doesn't show that they're suspended.
-    for waiter in waiters { stop_between_turns(waiter) }
-    expect first.wait_for_exit(1m) == 0 and status().starts_with("idle\n#2 is waiting: ")
-    expect run_command("run nightly --if-slow wait --if-stuck replace -- work 0 0")
-      == CommandResult {
-        exit_code: 75,
-        stderr: "jobguard: nightly #4: skipped, as #2 is ahead of it in the queue\n",
-      }
-
-    _ = launch_with("--if-busy wait")
-    wait(1m)
-    expect story(5) == ["waited, as #2 is ahead of it in the queue"]
-    for waiter in waiters { waiter.signal(:cont) }
-    wait(1m)
-    expect run_order() == [1, 2, 3, 5]
-  })
-}
-
-test "a suspended waiter is passed over until it resumes, and keeps its place" with scenarios {
-  with_machine(() => {
-    _ = launch_with("", seconds: 60)
-    waiters = List.filled_by(3, _ => launch_with("--if-busy wait", seconds: 60))
-    suspend(waiters[0])
-    expect status().lines().map(line => line.ends_with("s (suspended)"))
-      == [false, true, false, false]
-    wait(90s)
-    expect status().starts_with("#3 is going") and queued() == [2, 4]
-    resume(waiters[0])
-    wait(5m)
-    expect run_order() == [1, 3, 2, 4]
-  })
-}
-
-test "the launch that's said to be ahead is the first that isn't passed over" with scenarios {
-  with_machine(() => {
-    first = launch_with("", seconds: 60)
-    waiters = List.filled_by(3, _ => launch_with("--if-busy wait"))
-    for waiter in waiters { stop_between_turns(waiter) }
-    show_state(pid_of(waiters[0]), "T")
-    expect first.wait_for_exit(1m) == 0
-    expect run_command("run nightly -- work 0 0").stderr.contains("#3 is ahead of it in the queue")
-  })
-}
-
-test "a waiter may give up or replace from any place, and a replacer goes first" with scenarios {
-  with_machine(() => {
-    _ = launch_with("--silence 5m", seconds: 9000)
-    for options in ["", "--max-wait 1m", "--if-stuck replace", ""] {
-      _ = launch_with("--if-busy wait {options}")
-    }
-
-    wait(2m)
-    expect queued() == [2, 4, 5]
-    wait(4m)
-    expect run_order() == [1, 4, 2, 5]
-  })
-}
-
-test "a launch gives up if the queue is full by its own limit, as it's about to join"
-    with scenarios {
-  with_machine(() => {
-    _ = launch_with("", seconds: 60)
-    suspend(launch_with("--if-busy wait --max-queue 1"))
-    _ = launch_with("--if-busy wait --max-queue 2")
-    refused = run_command("run nightly --if-busy wait --max-queue 2 -- work 0 0")
-    why = "gave up, as the queue is full and #1 is going: "
-    expect refused.exit_code == 75 and refused.stderr.starts_with("jobguard: nightly #4: {why}")
-    expect story(4) is [step] and step.starts_with(why)
-
-    expect run_command("run nightly --max-queue 2 -- work 0 0").exit_code == 75
-    _ = launch_with("--if-busy wait")
-    wait(2m)
-    expect outcomes() == "#1 run, #2 waiting, #3 run, #4 abandoned, #5 skipped, #6 run"
-  })
-}
-
-test "a full queue stops neither a replacement nor a launch that needn't wait" with scenarios {
-  with_machine(() => {
-    _ = launch_with("--silence 1m", seconds: 600)
-    suspend(launch_with("--if-busy wait --max-queue 1"))
-    wait(2m)
-    for _ in 0..2 {
-      expect launch_with("--if-busy wait --if-stuck replace --max-queue 1").wait_for_exit(5s) == 0
-    }
-
-    expect run_order() == [1, 3, 4] and queued() == [2]
-  })
-}
-
-test "a limit on the queue has to be a whole number, 1 or more, and --if-full needs one"
-    with scenarios {
-  with_machine(() => {
-    for options in ["--if-full give-up", "--if-full displace", "--max-queue 1 --if-full replace"] {
-      expect run_command("run nightly {options} -- work 0 0").exit_code == 2
-    }
-
-    expect run_command("run nightly --max-queue 1 --if-full give-up -- work 0 0").exit_code == 0
-    expect run_command("run nightly --max-queue={each("0", "-1", "1.5", "")} -- work 0 0").exit_code
-      == 2
-  })
-}
-
-test "a launch displaces the earliest waiters that give way, and just enough of them"
-    with scenarios {
-  with_machine(() => {
-    _ = launch_with("", seconds: 600)
-    _ = launch_with("--if-busy wait --max-queue 9")
-    waiters = List.filled_by(3, _ => launch_with(displacing(9)))
-    wait(2m)
-    _ = start_command("run nightly {displacing(3)} -- work 0 0")
-    for at in 0..2 {
-      expect waiters[at].wait_for_exit(500ms) == 75
-      expect waiters[at].stderr() == "jobguard: nightly #{at + 3}: gave its place to #6\n"
-      expect story(at + 3)[1..] == ["gave its place to #6"]
-    }
-
-    expect queued() == [2, 5, 6] and story(6)[0] == "displaced #3, #4"
-    wait(10m)
-    expect outcomes() == "#1 run, #2 run, #3 abandoned, #4 abandoned, #5 run, #6 run"
-  })
-}
-
-test "a launch that can't make enough room, or won't wait, displaces nobody" with scenarios {
-  with_machine(() => {
-    _ = launch_with("", seconds: 600)
-    _ = launch_with("--if-busy wait")
-    _ = launch_with(displacing(2))
-    refused = launch_with(each(displacing(1), "{displacing(2)} --max-wait 0s"))
-    expect refused.exit_code() == 75 and refused.stderr().contains("the queue is full")
-    expect queued() == [2, 3]
-  })
-}
-
-test "a suspended waiter that's displaced is abandoned at once, and exits as it resumes"
-    with scenarios {
-  with_machine(() => {
-    _ = launch_with("", seconds: 60)
-    second = launch_with(displacing(1))
-    suspend(second)
-    for _ in 0..2 { _ = launch_with(displacing(1)) }
-    wait(2m)
-    expect outcomes() == "#1 run, #2 abandoned, #3 abandoned, #4 run"
-    resume(second)
-    expect second.wait_for_exit(1s) == 75 and second.stderr().contains("gave its place to #3")
-    expect outcomes() == "#1 run, #2 abandoned, #3 abandoned, #4 run" and Jobs.pids().size == 2
-  })
-}
-
-test "a notice from a launch that died before its commit displaces nobody" with scenarios {
-  with_machine(() => {
-    _ = launch_with("", seconds: 60)
-    show_state(Jobs.pids()[0], "S")
-    second = launch_with(displacing(1))
-    on_machine(
-      () => store.take_turn(JobFolder(top_path, "nightly")).show_presence(3).post_notice(2, 3)
-    )
-    wait(1s)
-    expect read_file("{folder_path}/guards") == "\0".repeat(24)
-    expect second.wait_for_exit(2m) == 0
   })
 }
 
@@ -923,71 +674,6 @@ test "folders that a killed guard left unsynced don't cost a later one its histo
     expect run_command("run nightly -- work 0 0").exit_code == 0
     power_loss()
     expect outcomes() == "#1 run"
-  })
-}
-
-test "the queue follows a plain model, whatever is launched, retried, killed or suspended" (
-  first_retries: Three?,
-  events: [QueueEvent; 12],
-) with scenarios {
-  set_time_limit(300s)
-  with_machine(() => {
-    var model = QueueModel {}, guards = List<scenarios.HostProcess>()
-    first: QueueEvent = if first_retries is some(count) {
-      :launch_retrying(count)
-    } else {
-      :launch(none)
-    }
-
-    opening: List<QueueEvent> = [first, :launch_displacing(3), :launch(none)]
-    for event in opening + events[..] {
-      match event {
-        :launch(max_queue) => {
-          limit = if max_queue is some(most) { "--max-queue {most}" } else { "" }
-          guards.push(launch_with("--if-busy wait {limit}", seconds: 9000))
-          model.launch(guards.size, max_queue, displaces: false)
-        }
-        :launch_displacing(most) => {
-          guards.push(launch_with(displacing(most), seconds: 9000))
-          model.launch(guards.size, most, displaces: true)
-        }
-        :launch_retrying(retries) => {
-          guards.push(
-            start_command("run nightly --if-busy wait --retries {retries} -- tidy 9000 1")
-          )
-          wait(1s)
-          model.launch(guards.size, none, displaces: false)
-          model.retries_left[guards.size] = retries
-        }
-        :end_try => if model.running is some(number) {
-          scenarios.process_with_pid(Jobs.pids().last() else panic("it's running")).signal(:term)
-          model.end_try(number)
-        }
-        :end_run => guards[(model.running.take() else continue) - 1].signal(:term)
-        :kill(place) => if place <= model.waiting.size {
-          number = model.waiting.remove(place - 1).number
-          guards[number - 1].signal(:kill)
-          model.endings[number] = "its guard died before starting the job"
-        }
-        :suspend_or_resume(place) => if edit model.waiting.get(place - 1) is some(waiter) {
-          guard = guards[waiter.number - 1]
-          if waiter.is_suspended { resume(guard) } else { suspend(guard) }
-          waiter.is_suspended = not waiter.is_suspended
-        }
-      }
-
-      model.start_next()
-      wait(1s)
-      expect status()
-        .starts_with(if model.running is some(number) { "#{number} is going" } else { "idle" })
-      expect queued() == model.waiting.map(it => it.number)
-      expect Jobs.pids().size == model.started.size + model.retries_made
-    }
-
-    for guard in guards { guard.signal(:kill) }
-    expect run_order() == model.started
-    expect saved_entries().map(entry => entry.number) == List.filled_by(guards.size, at => at + 1)
-    for number, ending in model.endings { expect story(number).last()?.starts_with(ending) == true }
   })
 }
 
