@@ -13,10 +13,11 @@ import ./job { Job }
 import ./ledger { Closing, Ending, LaunchId, Ledger }
 import ./nesting { OuterRun }
 import ./policy { Policy }
+import ./presence { Presence }
 import ./processes { ProcessId, Sighting }
 import ./queue { Blockers, Capacity, IfFull }
 import ./replace { Condemned }
-import ./store { NotJobFolder, NotOnRecord, Presence, Run, Turn }
+import ./store { NotJobFolder, NotOnRecord, Run, Turn }
 import ./timing { PastRuns }
 import ./wording
 
@@ -117,9 +118,16 @@ fn Guard.arrive(request: Request) -> Guard {
   if turn.ledger.arrivals == 0 { request.place.sync_folders_above() }
   arrived = Clock.now()
   number = turn.ledger.arrive(arrived, request.command)
-  presence = turn.show_presence(number)
+  shown = presence.show(turn, number)
   turn.commit()
-  Guard { request, number, arrived, presence, ready_since: Clock.monotonic(), first_turn: turn }
+  Guard {
+    request,
+    number,
+    arrived,
+    presence: shown,
+    ready_since: Clock.monotonic(),
+    first_turn: turn,
+  }
 }
 
 fn Guard.id(self) -> LaunchId { LaunchId { number: @number, arrived: @arrived } }

@@ -2,8 +2,9 @@
 import unix
 import ./family { Trail }
 import ./ledger { Ledger, Waiter }
+import ./presence { Presence }
 import ./processes { Sighting }
-import ./store { Presence, Turn }
+import ./store { Turn }
 import ./timing
 
 pub type Capacity = Int where it >= 1, "has to be 1 or more"

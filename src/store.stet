@@ -12,6 +12,7 @@ import ./family { Trail }
 import ./folder { JobFolder }
 import ./ledger { Entry, LaunchId, Ledger }
 import ./nesting { OuterRun }
+import ./presence
 import ./timing { PastRuns, Stamp }
 
 // A run's guard means to start the job again. That's due once it has seen the job fail.
@@ -44,13 +45,6 @@ State is Json { is_saved = true }
 fn state_path(place: JobFolder) -> Path { "{place.path()}/state.json" }
 fn history_path(place: JobFolder) -> Path { "{place.path()}/history.jsonl" }
 
-// This is the first file that a job's folder gets, and no power cut may keep a later one without
-// it.
-fn open_guards(place: JobFolder) -> io.File {
-  path: Path = "{place.path()}/guards"
-  io.open_to_write(path, durable: not io.exists(path))
-}
-
 pub data NotJobFolder { path: Text }
 
 pub NotJobFolder is Shown {
@@ -77,8 +71,7 @@ fn is_guards_work(place: JobFolder, name: Str) -> Bool {
   if file_details.metadata(path, follow: false)?.kind != :file { return false }
   file = io.open(path) catch io.Error { reason: :denied | :missing, .. } { return false }
   match name {
-    // No launch has the number 0, so its notice is blank.
-    "guards" => file.size() == 0 or file.read_exact(0, notice_bytes)?.le64(0) == 0
+    "guards" => presence.is_guards_file(file)
     "state.json" => glance(place) is not none
     else => {
       line = file.reader().read_until('\n') else return false
@@ -90,7 +83,7 @@ fn is_guards_work(place: JobFolder, name: Str) -> Bool {
 
 // Sole use of a job's ledger, until it's dropped. Changes are lost unless they're committed.
 pub type Turn {
-  place: JobFolder,
+  pub readonly place: JobFolder,
   lock: io.Lock,
   history_size: Size,
   pub ledger: Ledger,
@@ -123,12 +116,7 @@ pub fn take_turn(place: JobFolder) -> Turn {
   check_folder(place)
   State { history_size, ledger, latest_run, past_runs, outer_runs } = load(place)
   var turn = Turn { place, lock, history_size, ledger, latest_run, past_runs, outer_runs }
-
-  guards = open_guards(place)
-  for number in turn.ledger.open.keys() {
-    if not is_present(guards, number) { turn.ledger.close_orphan(number) }
-  }
-
+  for number in presence.orphans(turn) { turn.ledger.close_orphan(number) }
   turn
 }
 
@@ -242,52 +230,6 @@ fn Turn.write_entries(self) -> Size {
   history.write_at(end, lines)
   history.sync()
   end + lines.size
-}
-
-// Shows that a launch's guard is alive, until it's dropped. It's a lock on the byte of the file
-// `guards` that has the launch's number. Unlike a process ID, that can't outlast the guard.
-pub type Presence { guards: io.File }
-
-pub fn Turn.show_presence(self, number: Int) -> Presence {
-  guards = open_guards(@place)
-  if Disk.lock(guards.handle, number, 1, :shared) is :failed(cause) { fail guards.error(cause) }
-  Presence { guards }
-}
-
-// Says if another launch's guard is alive. Unlike `is_present`, it takes no lock, which a guard in
-// its turn could mistake for a presence.
-pub fn Presence.sees(self, number: Int) -> Bool {
-  match Disk.is_locked(@guards.handle, number, 1) {
-    :locked => true
-    :unlocked => false
-    :failed(cause) => fail @guards.error(cause)
-  }
-}
-
-// A guard that's displaced learns of it from a notice in the file `guards`, where each launch has 8
-// bytes for its displacer's number. A notice is written before the commit, so it's only true if the
-// launch is no longer open. It needs no sync, since it's no use once that guard has gone.
-const notice_bytes = 8
-
-pub fn Presence.post_notice(self, number: Int, displacer: Int) {
-  @guards.write_at(number * notice_bytes, u64(displacer).le_bytes())
-}
-
-pub fn Presence.notice(self, number: Int) -> Int? {
-  displacer = try @guards.read_exact(number * notice_bytes, notice_bytes)?.le64(0)
-  if displacer == 0 { none } else { Int.of(displacer) }
-}
-
-pub fn Presence.clear_notice(self, number: Int) {
-  if @notice(number) is not none { @post_notice(number, 0) }
-}
-
-fn is_present(guards: io.File, number: Int) -> Bool {
-  match Disk.lock(guards.handle, number, 1, :exclusive) {
-    :done => false
-    :failed(:busy) => true
-    :failed(cause) => fail guards.error(cause)
-  }
 }
 
 // The committed part of the history, which no later turn changes.

@@ -19,12 +19,13 @@ fn archived() -> List<Int> {
 
 test "a launch stays open for as long as its guard is present" {
   var turn = take_turn(nightly())
-  presence = turn.show_presence(turn.ledger.arrive(Clock.now(), ["report"]))
+  number = turn.ledger.arrive(Clock.now(), ["report"])
+  shown = presence.show(turn, number)
   turn.commit()
   _ = take turn
   expect take_turn(nightly()).ledger.open.has(1)
 
-  _ = take presence
+  _ = take shown
   expect take_turn(nightly()).ledger.closed.map(entry => entry.outcome) == [:abandoned]
 }
 

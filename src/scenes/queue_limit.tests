@@ -3,6 +3,7 @@ import server/scenarios { read_file, run_command, start_command, wait }
 import ../fixtures { on_machine }
 import ../folder { JobFolder }
 import ../main { with_machine }
+import ../presence
 import ../processes { ProcessTable }
 import ../store
 import ./helpers {
@@ -108,9 +109,8 @@ test "a notice from a launch that died before its commit displaces nobody" with 
     _ = launch_with("", seconds: 60)
     show_state(Jobs.pids()[0], "S")
     second = launch_with(displacing(1))
-    on_machine(
-      () => store.take_turn(JobFolder(top_path, "nightly")).show_presence(3).post_notice(2, 3)
-    )
+    place = JobFolder(top_path, "nightly")
+    on_machine(() => presence.show(store.take_turn(place), 3).post_notice(2, 3))
     wait(1s)
     expect read_file("{folder_path}/guards") == "\0".repeat(24)
     expect second.wait_for_exit(2m) == 0
