@@ -5,9 +5,10 @@ import json
 import printf
 import shlex
 import time
+import ./archive { Archive }
 import ./folder { JobFolder }
 import ./ledger { Entry, Launch }
-import ./store { Archive }
+import ./store
 
 pub type Count = Int where it >= 1
 
@@ -27,11 +28,11 @@ Damaged is Shown {
 
 // Prints the launches in the order that they arrived.
 pub fn print(place: JobFolder, view: View) {
-  (launches, archive) = snapshot(place)
+  (launches, archived) = snapshot(place)
   first = if view.last is some(count) { launches.arrivals - count + 1 } else { 1 }
 
   var blocks = List<(Int, Text)>()
-  damaged = archive.each_entry(entry => {
+  damaged = archived.each_entry(entry => {
     if entry.number >= first { blocks.push((entry.number, view.show(entry))) }
   })
 

@@ -8,9 +8,10 @@ import file_details
 import io
 import json { Json }
 import time
+import ./archive { Archive }
 import ./family { Trail }
 import ./folder { JobFolder }
-import ./ledger { Entry, LaunchId, Ledger }
+import ./ledger { LaunchId, Ledger }
 import ./nesting { OuterRun }
 import ./presence
 import ./timing { PastRuns, Stamp }
@@ -43,7 +44,6 @@ data State {
 State is Json { is_saved = true }
 
 fn state_path(place: JobFolder) -> Path { "{place.path()}/state.json" }
-fn history_path(place: JobFolder) -> Path { "{place.path()}/history.jsonl" }
 
 pub data NotJobFolder { path: Text }
 
@@ -73,11 +73,7 @@ fn is_guards_work(place: JobFolder, name: Str) -> Bool {
   match name {
     "guards" => presence.is_guards_file(file)
     "state.json" => glance(place) is not none
-    else => {
-      line = file.reader().read_until('\n') else return false
-      _ = json.decode<Entry>(line) catch _ { return false }
-      true
-    }
+    else => archive.starts_with_entry(file)
   }
 }
 
@@ -140,7 +136,7 @@ pub fn has_state(place: JobFolder) -> Bool { io.exists(state_path(place)) }
 
 fn load(place: JobFolder) -> State {
   path = state_path(place)
-  size_on_disk = io.stat(history_path(place))?.size else 0
+  size_on_disk = archive.size_on_disk(place)
   saved = io.read(path) catch io.Error { reason: :missing, .. } {
     // Starting afresh would write over the history.
     if size_on_disk > 0 {
@@ -159,7 +155,7 @@ fn load(place: JobFolder) -> State {
   if size_on_disk != state.history_size {
     saved_size = state.history_size
     state.history_size = min(saved_size, size_on_disk)
-    if size_on_disk > 0 { state.catch_up(io.open(history_path(place))) }
+    if size_on_disk > 0 { state.catch_up(archive.entry_ends(place)) }
     if state.history_size != saved_size { io.save(path, json.encode(state)) }
   }
 
@@ -185,14 +181,7 @@ pub fn glance(place: JobFolder) -> Glance? {
 // Makes the state agree with a history of another size. All that a crash can leave uncommitted is
 // entries of launches that are still open. An entry of any other launch means that one of the files
 // was restored or edited, so the history counts at least up to the last such entry.
-fn State.catch_up(edit self, history: io.File) {
-  var ends = Map<LaunchId, Size>(), reader = history.reader()
-  while reader.read_until('\n') is some(line) {
-    entry = json.decode<Entry>(line) catch _ { continue }
-    id = LaunchId { number: Size.of(entry.number) else continue, arrived: entry.arrived }
-    if not ends.has(id) { ends[id] = reader.position() }
-  }
-
+fn State.catch_up(edit self, ends: Map<LaunchId, Size>) {
   for id, end in ends {
     if not @ledger.is_open(id) { @history_size = max(@history_size, end) }
   }
@@ -218,37 +207,7 @@ pub fn Turn.commit(edit self) {
   @ledger.forget_closed()
 }
 
-// Writes the closed entries over any uncommitted ones, and returns where they end.
-fn Turn.write_entries(self) -> Size {
-  var lines = @ledger.closed.map(entry => json.encode(entry) + "\n").join("")
-  history = io.open_to_write(history_path(@place))
-  end = min(@history_size, history.size())
+// Returns where the closed entries end. They don't count until the state says so.
+fn Turn.write_entries(self) -> Size { archive.append(@place, @history_size, @ledger.closed) }
 
-  // An edit may have left the last line unfinished.
-  if end > 0 and history.read_exact(end - 1, 1) is not some(['\n']) { lines.insert(0, "\n") }
-  history.resize(end)
-  history.write_at(end, lines)
-  history.sync()
-  end + lines.size
-}
-
-// The committed part of the history, which no later turn changes.
-pub type Archive { file: io.File?, size: Size }
-
-pub fn Turn.archive(self) -> Archive {
-  if @history_size == 0 { return Archive { file: none, size: 0 } }
-  Archive { file: io.open(history_path(@place)), size: @history_size }
-}
-
-// Passes on each entry, and returns the numbers of the lines that are damaged.
-pub fn Archive.each_entry(self, visit: fn(Entry)) -> List<Int> {
-  some(file) = @file else return []
-  var damaged = List<Int>(), line_number = 0
-  file.reader(max_bytes: @size).each_line(line => {
-    line_number += 1
-    entry = json.decode<Entry>(line) catch _ { return damaged.push(line_number) }
-    visit(entry)
-  })
-
-  damaged
-}
+pub fn Turn.archive(self) -> Archive { archive.open(@place, @history_size) }
