@@ -8,6 +8,7 @@ import unix { SignalKind }
 import ./descriptors
 import ./family { Trail }
 import ./folder { JobFolder, JobLock }
+import ./folder_check { NotJobFolder }
 import ./holder { Holder, Situation }
 import ./job { Job }
 import ./ledger { Closing, Ending, LaunchId, Ledger }
@@ -17,7 +18,7 @@ import ./presence { Presence }
 import ./processes { ProcessId, Sighting }
 import ./queue { Blockers, Capacity, IfFull }
 import ./replace { Condemned }
-import ./store { NotJobFolder, NotOnRecord, Run, Turn }
+import ./store { NotOnRecord, Run, Turn }
 import ./timing { PastRuns }
 import ./wording
 
@@ -112,7 +113,7 @@ fn Guard.arrive(request: Request) -> Guard {
   claim if succeeds { result.request.policy == request.policy }
 
   // `create` would tell the user to change the mode of a folder that's about to be refused.
-  if io.exists(request.place.path()) { store.check_folder(request.place) }
+  if io.exists(request.place.path()) { folder_check.require_job_folder(request.place) }
   request.place.create()
   var turn = store.take_turn(request.place)
   if turn.ledger.arrivals == 0 { request.place.sync_folders_above() }

@@ -4,13 +4,13 @@
 // written past that point first, so saving state.json is the one step that both takes a launch out
 // of the ledger and puts it in the history.
 import error
-import file_details
 import io
 import json { Json }
 import time
 import ./archive { Archive }
 import ./family { Trail }
 import ./folder { JobFolder }
+import ./folder_check
 import ./ledger { LaunchId, Ledger }
 import ./nesting { OuterRun }
 import ./presence
@@ -45,38 +45,6 @@ State is Json { is_saved = true }
 
 fn state_path(place: JobFolder) -> Path { "{place.path()}/state.json" }
 
-pub data NotJobFolder { path: Text }
-
-pub NotJobFolder is Shown {
-  fn text(self) -> LogLine {
-    "{@path} isn't a job's folder: it has files, but none of a guard's"
-  }
-}
-
-// Fails unless the folder is empty, or a guard has used it.
-pub fn check_folder(place: JobFolder) {
-  names = io.list_names(place.path())
-  if not names.is_empty() and not names.any(name => is_guards_work(place, name)) {
-    fail NotJobFolder { path: place.path().display() }
-  }
-}
-
-// The user's files may have the same names, so this goes by what's in them too.
-fn is_guards_work(place: JobFolder, name: Str) -> Bool {
-  if name is not "guards" | "state.json" | "history.jsonl" {
-    return place.is_inner_folder(name) and io.exists("{place.path()}/lock")
-  }
-
-  path: Path = "{place.path()}/{name}"
-  if file_details.metadata(path, follow: false)?.kind != :file { return false }
-  file = io.open(path) catch io.Error { reason: :denied | :missing, .. } { return false }
-  match name {
-    "guards" => presence.is_guards_file(file)
-    "state.json" => glance(place) is not none
-    else => archive.starts_with_entry(file)
-  }
-}
-
 // Sole use of a job's ledger, until it's dropped. Changes are lost unless they're committed.
 pub type Turn {
   pub readonly place: JobFolder,
@@ -106,10 +74,10 @@ pub fn Turn.may_try_again(self) -> Bool {
 // Waits for a turn, and closes the launches whose guards have died.
 pub fn take_turn(place: JobFolder) -> Turn {
   // Nobody gets a turn at a folder that isn't a job's.
-  claim if succeeds { check_folder(place) returned _ }
+  claim if succeeds { folder_check.require_job_folder(place) returned _ }
 
   lock = io.lock("{place.path()}/")
-  check_folder(place)
+  folder_check.require_job_folder(place)
   State { history_size, ledger, latest_run, past_runs, outer_runs } = load(place)
   var turn = Turn { place, lock, history_size, ledger, latest_run, past_runs, outer_runs }
   for number in presence.orphans(turn) { turn.ledger.close_orphan(number) }
