@@ -29,7 +29,7 @@ pub fn is_admitted(place: JobFolder) -> Bool {
   // Only the very process that's on record is admitted, and only once that record is on the disk.
   claim if succeeds and result {
     io.sync(place.path()) returned _ and any store.take_turn returned taken {
-      taken.latest_run is some(run)
+      taken.state.latest_run is some(run)
         and last Process.pid returned own
         and processes.identify(own) returned run.trail.job
         and processes.boot_id returned run.trail.boot
@@ -40,7 +40,7 @@ pub fn is_admitted(place: JobFolder) -> Bool {
 
   // A guard that died in its commit may have left a record that a power cut would undo.
   io.sync(place.path())
-  turn.latest_run is some(run)
+  turn.state.latest_run is some(run)
     and run.trail.job == processes.identify(Process.pid())
     and run.trail.boot == processes.boot_id()
 }

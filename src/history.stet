@@ -52,7 +52,7 @@ pub fn print(place: JobFolder, view: View) {
 // The turn ends here, so that a long history or a slow reader holds up no launch.
 fn snapshot(place: JobFolder) -> (ledger.Ledger, Archive) {
   turn = store.take_turn(place)
-  (turn.ledger, turn.archive())
+  (turn.state.ledger, turn.archive())
 }
 
 fn View.show(self, entry: Entry) -> Text {

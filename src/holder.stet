@@ -61,7 +61,7 @@ pub fn examine(place: JobFolder, turn: Turn, asker: Int?) -> Finding {
   lock = place.try_lock() else return :busy(:stranger)
   if asker is some(number)
       and not turn.goes_first(number)
-      and queue.first_ahead(turn.ledger, number) is some(first) {
+      and queue.first_ahead(turn.state.ledger, number) is some(first) {
     return :busy(:waiter(first))
   }
 
@@ -71,7 +71,7 @@ pub fn examine(place: JobFolder, turn: Turn, asker: Int?) -> Finding {
 // Returns none if nothing is left of it.
 pub fn look_at_latest_run(place: JobFolder, turn: Turn, asker: Int?) -> Evidence? {
   // The answer rests on a survey of the run on record.
-  claim if succeeds and turn.latest_run is some(run) {
+  claim if succeeds and turn.state.latest_run is some(run) {
     last Trail.survey(run.trail) returned found and match result {
       some(evidence) => evidence.family == found
       none => found.members.is_empty() and found.suspects.is_empty()
@@ -80,16 +80,19 @@ pub fn look_at_latest_run(place: JobFolder, turn: Turn, asker: Int?) -> Evidence
 
   // A run with no process left is in the way only while its guard or its replacer is still there.
   claim if succeeds and result is some(evidence) and evidence.family.is_empty() {
-    turn.latest_run is some(run)
-      and (turn.ledger.open.has(run.launch)
-        or (run.replacer is some(replacer) and turn.ledger.open.has(replacer)))
+    turn.state.latest_run is some(run)
+      and (turn.state.ledger.open.has(run.launch)
+        or (run.replacer is some(replacer) and turn.state.ledger.open.has(replacer)))
   }
 
   // Between two tries, it's in the way of every other launch. That lasts until its own launch is
   // closed or another replaces it, or its job is seen to have succeeded or been killed.
-  claim if succeeds and result is none and turn.latest_run is some(run) and asker != run.launch {
+  claim if succeeds
+      and result is none
+      and turn.state.latest_run is some(run)
+      and asker != run.launch {
     run.next_try is none
-      or not turn.ledger.open.has(run.launch)
+      or not turn.state.ledger.open.has(run.launch)
       or (run.replacer is not none and run.replacer != run.launch)
       or (last processes.wait_status(run.trail.job) returned some(status)
         and (status == 0 or status % 128 != 0))
@@ -97,18 +100,18 @@ pub fn look_at_latest_run(place: JobFolder, turn: Turn, asker: Int?) -> Evidence
 
   // The silence is this run's, from its start and the newest report inside it. So is the allowance.
   claim if succeeds and result is some(evidence) {
-    turn.latest_run is some(run)
+    turn.state.latest_run is some(run)
       and evidence.launch == run.launch
       and last timing.now returned now
       and last nesting.reports(place, run.trail, evidence.family) returned reports
       and last progress.newest(reports) returned report
       and last measure(run.started, report, now, _) returned evidence.facts.silence
       and evidence.facts.allowed_silence
-        == (run.allowed_silence else turn.past_runs.allowed_silence())
+        == (run.allowed_silence else turn.state.past_runs.allowed_silence())
   }
 
   // This decides between --if-stuck and --if-leftover.
-  claim if succeeds and result is some(evidence) and turn.latest_run is some(run) {
+  claim if succeeds and result is some(evidence) and turn.state.latest_run is some(run) {
     evidence.facts.is_job_running == evidence.family.members.any(it => it.id == run.trail.job)
   }
 
@@ -124,17 +127,17 @@ pub fn look_at_latest_run(place: JobFolder, turn: Turn, asker: Int?) -> Evidence
     nesting.reports never called and progress.latest never called
   }
 
-  run = try turn.latest_run
+  run = try turn.state.latest_run
   family = run.trail.survey()
 
   // A guard that's still waiting for its job shows that it's there, even in another container.
   may_be_hidden = asker != run.launch
-    and turn.ledger.open.has(run.launch)
+    and turn.state.ledger.open.has(run.launch)
     and run.next_try != :due
     and not family.job_is_zombie
     and not run.trail.condemned.has(run.trail.job)
   is_being_replaced =
-    run.replacer is some(replacer) and replacer != asker and turn.ledger.open.has(replacer)
+    run.replacer is some(replacer) and replacer != asker and turn.state.ledger.open.has(replacer)
   may_try_again = asker != run.launch
     and turn.may_try_again()
     and not (family.job_is_zombie and is_past_retrying(run.trail.job))
@@ -151,8 +154,8 @@ pub fn look_at_latest_run(place: JobFolder, turn: Turn, asker: Int?) -> Evidence
     is_being_replaced,
     elapsed: now.steady - run.started.steady,
     silence: measure(run.started, report, now, look_time: Clock.monotonic() - began),
-    allowed_silence: run.allowed_silence else turn.past_runs.allowed_silence(),
-    longest_past_run: turn.past_runs.longest(),
+    allowed_silence: run.allowed_silence else turn.state.past_runs.allowed_silence(),
+    longest_past_run: turn.state.past_runs.longest(),
   }
 
   Evidence {

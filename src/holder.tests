@@ -12,8 +12,8 @@ const job = ProcessId { pid: 100, start: 500 }
 fn three_launches() -> Turn {
   Fs.files["/proc/sys/kernel/random/boot_id"] = copy "first\n".bytes
   var turn = store.take_turn(nightly())
-  for _ in 0..3 { _ = turn.ledger.arrive(Clock.now(), ["report"]) }
-  turn.latest_run = Run {
+  for _ in 0..3 { _ = turn.state.ledger.arrive(Clock.now(), ["report"]) }
+  turn.state.latest_run = Run {
     launch: 1,
     trail: Trail {
       boot: "first",
@@ -37,21 +37,21 @@ fn finding(turn: Turn, asker: Int, zombies: List<Sighting> = []) -> Diagnosis? {
 test "a run that's out of sight is in the way for as long as its guard is there" {
   var turn = three_launches()
   expect finding(turn, 2) == :unknown
-  turn.ledger.close_orphan(1)
+  turn.state.ledger.close_orphan(1)
   expect finding(turn, 2) is none
 }
 
 test "a launch that has replaced a run goes first, unless it has gone too" {
   var turn = three_launches()
-  if edit turn.latest_run is some(run) {
+  if edit turn.state.latest_run is some(run) {
     run.replacer = 2
     run.trail.condemned.push(job)
   }
 
   // It needn't wait for the old guard, which may be suspended.
-  if each(true, false) { turn.ledger.close_orphan(1) }
+  if each(true, false) { turn.state.ledger.close_orphan(1) }
   expect finding(turn, 2) is none and finding(turn, 3) == :being_replaced
-  turn.ledger.close_orphan(2)
+  turn.state.ledger.close_orphan(2)
   expect finding(turn, 3) is none
 }
 
@@ -61,12 +61,12 @@ fn zombie() -> Sighting {
 
 test "a launch that may try again keeps out all but itself, until it's closed or replaced" {
   var turn = three_launches()
-  if edit turn.latest_run is some(run) { run.next_try = :if_it_fails }
+  if edit turn.state.latest_run is some(run) { run.next_try = :if_it_fails }
   expect finding(turn, 1, [zombie()]) is none and finding(turn, 2, [zombie()]) == :unknown
 
   if each(true, false) {
-    turn.ledger.close_orphan(1)
-  } else if edit turn.latest_run is some(run) {
+    turn.state.ledger.close_orphan(1)
+  } else if edit turn.state.latest_run is some(run) {
     run.replacer = 2
   }
 
@@ -75,7 +75,7 @@ test "a launch that may try again keeps out all but itself, until it's closed or
 
 test "a guard that may try again isn't waited for if its job is seen to need no other try" {
   var turn = three_launches()
-  if edit turn.latest_run is some(run) { run.next_try = :if_it_fails }
+  if edit turn.state.latest_run is some(run) { run.next_try = :if_it_fails }
   for (start, wchan, status, is_free) in [
     (500, 1, 0, true),
     (500, 1, 9, true),    // It was killed.
@@ -97,7 +97,7 @@ fn sighting(pid: Int, parent: Int, session: Int) -> Sighting {
 
 test "a launch doesn't wait for itself, even if nothing shows that its session is still the run's" {
   var turn = three_launches()
-  turn.ledger.close_orphan(1)
+  turn.state.ledger.close_orphan(1)
   own = Process.pid()
   ProcessTable.read.answer_next(
     :listed(

@@ -64,7 +64,7 @@ type Guard {
   // What it has waited for so far. Each is in its story once.
   waited_for: List<Situation> = [],
 }
-  claim if @first_turn is some(turn) { turn.ledger.open.has(@number) }
+  claim if @first_turn is some(turn) { turn.state.ledger.open.has(@number) }
 
 // Each try so far exited with an error, and its guard had no signal to pass on.
 spec fn has_only_seen_errors() -> Bool {
@@ -116,9 +116,9 @@ fn Guard.arrive(request: Request) -> Guard {
   if io.exists(request.place.path()) { folder_check.require_job_folder(request.place) }
   request.place.create()
   var turn = store.take_turn(request.place)
-  if turn.ledger.arrivals == 0 { request.place.sync_folders_above() }
+  if turn.state.ledger.arrivals == 0 { request.place.sync_folders_above() }
   arrived = Clock.now()
-  number = turn.ledger.arrive(arrived, request.command)
+  number = turn.state.ledger.arrive(arrived, request.command)
   shown = presence.show(turn, number)
   turn.commit()
   Guard {
@@ -224,7 +224,7 @@ fn Guard.attempt(edit self) -> Attempt {
   claim if succeeds and result is :turned_away(:skipped, _) { last Policy.decide returned :skip }
 
   // One that has been closed, as by being displaced, neither starts its job nor replaces a run.
-  claim before Guard.look(_, shown) { shown.ledger.open.has(old @number) }
+  claim before Guard.look(_, shown) { shown.state.ledger.open.has(old @number) }
 
   // It's turned away only once that's on the disk, whichever guard wrote it.
   claim if succeeds and result is :turned_away(_, _) {
@@ -250,7 +250,7 @@ fn Guard.attempt(edit self) -> Attempt {
   @presence.clear_notice(@number)  // Whoever left one didn't get as far as a commit.
   attempt = @look(edit turn)
   if attempt is :turned_away(closing, why) {
-    turn.ledger.close(@number, closing, why)
+    turn.state.ledger.close(@number, closing, why)
     turn.commit()
   }
 
@@ -261,9 +261,9 @@ fn Guard.look(edit self, edit turn: Turn) -> Attempt {
   // Only a replacer, or the latest run's own launch, starts its job ahead of an earlier waiter that
   // isn't suspended.
   claim before Guard.start(_, shown, _, _) {
-    shown.latest_run?.replacer == old @number
-      or shown.latest_run?.launch == old @number
-      or queue.may_pass_all_before(shown.ledger, old @number)
+    shown.state.latest_run?.replacer == old @number
+      or shown.state.latest_run?.launch == old @number
+      or queue.may_pass_all_before(shown.state.ledger, old @number)
   }
 
   // It looks under its own number, and what it starts is its first try.
@@ -272,7 +272,7 @@ fn Guard.look(edit self, edit turn: Turn) -> Attempt {
 
   // The reason for skipping a waiter is always a process that's in its way, or a replacement.
   claim if succeeds and result is :turned_away(:skipped, _) {
-    not (old turn).ledger.is_waiting(old @number)
+    not (old turn).state.ledger.is_waiting(old @number)
       or (last wording.describe(found) returned _ and match found {
         :stranger => true
         :run(seen) =>
@@ -281,7 +281,7 @@ fn Guard.look(edit self, edit turn: Turn) -> Attempt {
       })
   }
 
-  is_waiter = turn.ledger.is_waiting(@number)
+  is_waiter = turn.state.ledger.is_waiting(@number)
   var needs_second_look = is_waiter
   loop {
     began = Clock.monotonic()
@@ -325,24 +325,24 @@ fn Guard.wait_for(edit self, edit turn: Turn, found: Holder, began: MonotonicTim
   // A launch that has a limit never makes the queue longer than that.
   claim before Turn.commit(saved) {
     if (old @request.limits.max_queue) is some(most) {
-      saved.ledger.queue_size() <= most
-        or saved.ledger.queue_size() <= (old turn).ledger.queue_size()
+      saved.state.ledger.queue_size() <= most
+        or saved.state.ledger.queue_size() <= (old turn).state.ledger.queue_size()
     }
   }
 
   // It displaces only if it was told to, and only waiters that were told the same.
   claim before Ledger.close(_, other, _, _) {
     (old @request.limits.if_full) == :displace
-      and (old turn).ledger.open.get(other)?.waiter?.gives_way == true
+      and (old turn).state.ledger.open.get(other)?.waiter?.gives_way == true
   }
 
   Limits { max_wait, max_queue, if_full, .. } = @request.limits
   waited = @waited()
   is_out_of_time = max_wait is some(limit) and waited >= limit
-  is_joining = not turn.ledger.is_waiting(@number) and not turn.is_replacer(@number)
+  is_joining = not turn.state.ledger.is_waiting(@number) and not turn.is_replacer(@number)
   may_displace = if_full == :displace and not is_out_of_time
   room = if is_joining {
-    queue.find_room(turn.ledger.queue(), max_queue, may_displace)
+    queue.find_room(turn.state.ledger.queue(), max_queue, may_displace)
   } else {
     []
   }
@@ -355,15 +355,20 @@ fn Guard.wait_for(edit self, edit turn: Turn, found: Holder, began: MonotonicTim
 
   if is_joining and room is some(displaced) {
     prove queue.is_rising(displaced)
-    prove every other in displaced { turn.ledger.is_waiting(other) }
-    prove if max_queue is some(most) { turn.ledger.queue_size() - displaced.size < most }
+    prove every other in displaced { turn.state.ledger.is_waiting(other) }
+    prove if max_queue is some(most) { turn.state.ledger.queue_size() - displaced.size < most }
     for other in displaced { @presence.post_notice(other, @number) }
-    queue.join(edit turn.ledger, @number, gives_way: if_full == :displace, displaced: displaced)
+    queue.join(
+      edit turn.state.ledger,
+      @number,
+      gives_way: if_full == :displace,
+      displaced: displaced,
+    )
   }
 
   if is_joining or not @waited_for.has(found.situation()) {
     @waited_for.push(found.situation())
-    turn.ledger.note(@number, "waited, as {wording.describe(found)}")
+    turn.state.ledger.note(@number, "waited, as {wording.describe(found)}")
     turn.commit()
   }
 
@@ -375,7 +380,7 @@ fn Guard.wait_for(edit self, edit turn: Turn, found: Holder, began: MonotonicTim
 fn Guard.pause_for(self, turn: Turn, found: Holder, began: MonotonicTime) -> Pause {
   look = Clock.monotonic() - began
   Pause {
-    length: @next_pause(fair_pause(turn.ledger, look)),
+    length: @next_pause(fair_pause(turn.state.ledger, look)),
     shortest: min(look * 5, check_interval * 2),
     blockers: Blockers(turn, @number, found.processes()),
   }
@@ -387,8 +392,8 @@ fn Guard.start(self, edit turn: Turn, take lock: JobLock, failures: Int) -> Job 
   // whether another try may follow.
   claim if succeeds { Turn.commit returned _ }
   claim before Turn.commit(saved) {
-    saved.ledger.open.get(@number)?.started is not none
-      and saved.latest_run is some(run)
+    saved.state.ledger.open.get(@number)?.started is not none
+      and saved.state.latest_run is some(run)
       and run.launch == @number
       and run.allowed_silence == @request.limits.silence
       and (run.next_try is none) == (failures == @request.limits.retries)
@@ -402,26 +407,26 @@ fn Guard.start(self, edit turn: Turn, take lock: JobLock, failures: Int) -> Job 
   // Its reports go on record as counting for each run that the guard was found to be inside.
   claim before Turn.commit(saved) {
     last nesting.enter returned entered and every id in entered {
-      saved.outer_runs.any(outer => outer.id == id)
-        and every outer in saved.outer_runs { outer.id != id or outer.reports is :in_file(_) }
+      saved.state.outer_runs.any(outer => outer.id == id)
+        and every outer in saved.state.outer_runs { outer.id != id or outer.reports is :in_file(_) }
     }
   }
 
-  nesting.pass_on_hidden_flag(@request.place, turn.outer_runs)
-  earlier = nesting.keep_last_report(@request.place, turn.outer_runs)
+  nesting.pass_on_hidden_flag(@request.place, turn.state.outer_runs)
+  earlier = nesting.keep_last_report(@request.place, turn.state.outer_runs)
   around = nesting.enter(@request.place)
   outer_jobs = around.map(id => JobFolder(@request.place.top, id.job))
   running = job.start(@request.place, @request.command, lock, outer_jobs)
   is_last_try = failures == @request.limits.retries
   if is_last_try { descriptors.let_go() }
 
-  turn.outer_runs = around.map(id => OuterRun { id, reports: :in_file(running.trail.mark) })
+  turn.state.outer_runs = around.map(id => OuterRun { id, reports: :in_file(running.trail.mark) })
     + earlier.filter(outer => not around.has(outer.id))
-  if turn.ledger.open.get(@number)?.started is none {
-    turn.ledger.start(@number, Clock.now())
-    turn.ledger.note(
+  if turn.state.ledger.open.get(@number)?.started is none {
+    turn.state.ledger.start(@number, Clock.now())
+    turn.state.ledger.note(
       @number,
-      if turn.ledger.open.get(@number)?.story.is_empty() == true {
+      if turn.state.ledger.open.get(@number)?.story.is_empty() == true {
         "started, as no other run was going"
       } else {
         "started after waiting {wording.duration(@waited())}"
@@ -429,7 +434,7 @@ fn Guard.start(self, edit turn: Turn, take lock: JobLock, failures: Int) -> Job 
     )
   }
 
-  turn.latest_run = Run {
+  turn.state.latest_run = Run {
     launch: @number,
     trail: running.trail,
     started: timing.now(),
@@ -556,7 +561,7 @@ fn Guard.attempt_retry(self, failed: Ended, failures: Int, signals: SignalQueue)
   // is replacing it. So none has put a run on record since.
   claim before job.start(_, _, _, _) {
     store.take_turn returned _ and every store.take_turn returned taken {
-      taken.latest_run is some(run)
+      taken.state.latest_run is some(run)
         and run.trail.job == failed.job
         and (run.replacer is none or run.replacer == run.launch)
     }
@@ -564,14 +569,14 @@ fn Guard.attempt_retry(self, failed: Ended, failures: Int, signals: SignalQueue)
 
   // All that it may replace is what that try left, and only if no other launch has begun to.
   claim before replace.begin(_, shown, _, _) {
-    shown.latest_run is some(run)
+    shown.state.latest_run is some(run)
       and run.trail.job == failed.job
       and (run.replacer is none or run.replacer == run.launch)
   }
 
   var turn = store.take_turn_for(@request.place, @id())
-  if turn.latest_run?.trail.job != failed.job or not turn.may_try_again() { return none }
-  if edit turn.latest_run is some(run) { run.trail.claim_session(failed.leftovers) }
+  if turn.state.latest_run?.trail.job != failed.job or not turn.may_try_again() { return none }
+  if edit turn.state.latest_run is some(run) { run.trail.claim_session(failed.leftovers) }
 
   began = Clock.monotonic()
   finding = holder.examine(@request.place, turn, @number)
@@ -579,7 +584,7 @@ fn Guard.attempt_retry(self, failed: Ended, failures: Int, signals: SignalQueue)
 
   match take finding {
     :free(lock) => {
-      turn.ledger.note(@number, @failure_step(failed, failures))
+      turn.state.ledger.note(@number, @failure_step(failed, failures))
       :started(@start(edit turn, lock, failures))
     }
     :busy(found) => {
@@ -615,9 +620,9 @@ fn Guard.wait_to_retry(
 // Once it's on record that the job has ended, whoever replaces its leftovers needn't wait for this
 // guard to notice.
 fn Guard.mark_retry_due(self, edit turn: Turn, failed: Ended, found: Holder) {
-  if edit turn.latest_run is some(run) and run.next_try != :due {
+  if edit turn.state.latest_run is some(run) and run.next_try != :due {
     run.next_try = :due
-    turn.ledger.note(
+    turn.state.ledger.note(
       @number,
       "{failed.exit}, and waited to try again, as {wording.describe(found)}",
     )
@@ -633,8 +638,8 @@ fn Guard.finish(self, ended: Ended) {
   // A run is taken off the record only by its own guard, which has found nothing left of it.
   claim before Turn.commit(saved) {
     every store.take_turn returned taken {
-      if taken.latest_run is some(run) {
-        (saved.latest_run is some(kept) and kept.trail.is_same_run(run.trail))
+      if taken.state.latest_run is some(run) {
+        (saved.state.latest_run is some(kept) and kept.trail.is_same_run(run.trail))
           or (run.launch == @number and ended.leftovers.is_empty())
       }
     }
@@ -642,8 +647,9 @@ fn Guard.finish(self, ended: Ended) {
 
   // Only a run that succeeded and wasn't replaced counts among the past run times.
   claim before PastRuns.add(_, _) {
-    ended.exit is :exited(0)
-      and any store.take_turn returned taken { taken.ledger.open.get(@number)?.replaced_by is none }
+    ended.exit is :exited(0) and any store.take_turn returned taken {
+      taken.state.ledger.open.get(@number)?.replaced_by is none
+    }
   }
 
   Ended { exit, run_time, leftovers, .. } = ended
@@ -651,16 +657,16 @@ fn Guard.finish(self, ended: Ended) {
   if not leftovers.is_empty() { step.add(", and left behind {wording.names(leftovers)}") }
 
   var turn = store.take_turn_for(@request.place, @id())
-  was_replaced = turn.ledger.open.get(@number)?.replaced_by is not none
-  turn.ledger.close(@number, :ended(@id(), Ending { exit_code: exit.code(), run_time }), step)
-  if exit is :exited(0) and not was_replaced { turn.past_runs.add(run_time) }
-  if edit turn.latest_run is some(latest) and latest.launch == @number {
+  was_replaced = turn.state.ledger.open.get(@number)?.replaced_by is not none
+  turn.state.ledger.close(@number, :ended(@id(), Ending { exit_code: exit.code(), run_time }), step)
+  if exit is :exited(0) and not was_replaced { turn.state.past_runs.add(run_time) }
+  if edit turn.state.latest_run is some(latest) and latest.launch == @number {
     latest.trail.claim_session(leftovers)
-    if leftovers.is_empty() and not was_replaced { turn.latest_run = none }
+    if leftovers.is_empty() and not was_replaced { turn.state.latest_run = none }
   }
 
   // The next launch does this too, but not if the job's state has been taken away by then.
-  nesting.pass_on_hidden_flag(@request.place, turn.outer_runs)
+  nesting.pass_on_hidden_flag(@request.place, turn.state.outer_runs)
   turn.commit()
 }
 
@@ -676,7 +682,7 @@ fn Guard.record_failure(edit self, problem: Str) {
 
 fn Guard.note(self, step: Str) {
   var turn = store.take_turn_for(@request.place, @id())
-  turn.ledger.note(@number, step)
+  turn.state.ledger.note(@number, step)
   turn.commit()
 }
 
@@ -687,7 +693,7 @@ fn Guard.explain(self, step: Str) {
 
 fn Guard.close(edit self, step: Str) {
   var turn = @take_turn() catch NotOnRecord(_) { return }
-  turn.ledger.close(@number, :cut_short, step)
+  turn.state.ledger.close(@number, :cut_short, step)
   turn.commit()
 }
 

@@ -65,7 +65,7 @@ fn describe_now(place: JobFolder) -> Text {
   }
 
   now = timing.now().steady
-  for (number, waiter) in turn.ledger.queue() {
+  for (number, waiter) in turn.state.ledger.queue() {
     waited = wording.duration(now - waiter.since)
     text.add("\n#{number} is waiting: pid {waiter.guard.pid} has waited for {waited}")
     if queue.is_suspended(waiter) { text.add(" (suspended)") }

@@ -24,7 +24,7 @@ pub fn show(turn: Turn, number: Int) -> Presence {
 // The open launches whose guards have died.
 pub fn orphans(turn: Turn) -> List<Int> {
   guards = open_guards(turn.place)
-  turn.ledger.open.keys().filter(number => not is_present(guards, number))
+  turn.state.ledger.open.keys().filter(number => not is_present(guards, number))
 }
 
 fn is_present(guards: io.File, number: Int) -> Bool {

@@ -101,8 +101,9 @@ pub fn gave_place_to(displacer: Int) -> Text { "gave its place to #{displacer}" 
 pub type Blockers { ahead: List<(Int, Waiter)>, trail: Trail?, in_run: List<Sighting> }
 
 pub fn Blockers.new(turn: Turn, number: Int, in_run: [Sighting]) -> Blockers {
-  ahead = turn.ledger.queue().filter(place => place.0 < number and not turn.goes_first(number))
-  Blockers { ahead: ahead.reversed(), trail: turn.latest_run?.trail, in_run }
+  ahead =
+    turn.state.ledger.queue().filter(place => place.0 < number and not turn.goes_first(number))
+  Blockers { ahead: ahead.reversed(), trail: turn.state.latest_run?.trail, in_run }
 }
 
 pub fn Blockers.any_remains(self, presence: Presence) -> Bool {

@@ -51,7 +51,7 @@ pub fn begin(place: JobFolder, edit turn: Turn, newcomer: Int, policy: Policy) -
 
   // Every signal goes to a member that a survey of the run on record has found.
   claim before ProcessControl.signal_exact(pid, start, _) {
-    (old turn).latest_run is some(run) and was_found(run.trail, ProcessId { pid, start })
+    (old turn).state.latest_run is some(run) and was_found(run.trail, ProcessId { pid, start })
   }
 
   // Whatever is paused is sent SIGCONT afterward, whether it's spared or not, and even on a
@@ -66,7 +66,7 @@ pub fn begin(place: JobFolder, edit turn: Turn, newcomer: Int, policy: Policy) -
   }
 
   claim if succeeds and result is some(told) {
-    (old turn).latest_run is some(run) and told.trail.is_same_run(run.trail)
+    (old turn).state.latest_run is some(run) and told.trail.is_same_run(run.trail)
   }
 
   claim if succeeds and result is not none { last Policy.decide returned :replace }
@@ -74,7 +74,7 @@ pub fn begin(place: JobFolder, edit turn: Turn, newcomer: Int, policy: Policy) -
     pause returned _ and identical(shown, old turn) and identical(looked_in, place)
   }
 
-  trail = (try turn.latest_run).trail
+  trail = (try turn.state.latest_run).trail
   spec on_record = trail
   var paused = Set<ProcessId>()
   condemned = {
@@ -128,7 +128,7 @@ fn pause(trail: Trail, edit paused: Set<ProcessId>) {
 // Takes the last look, and puts the decision on record.
 fn condemn(place: JobFolder, edit turn: Turn, newcomer: Int, policy: Policy) -> Condemned? {
   claim if succeeds and result is some(told) {
-    (old turn).latest_run is some(run)
+    (old turn).state.latest_run is some(run)
       and every member in told.evidence.family.members { was_found(run.trail, member.id) }
   }
 
@@ -136,13 +136,13 @@ fn condemn(place: JobFolder, edit turn: Turn, newcomer: Int, policy: Policy) -> 
   evidence = try holder.look_at_latest_run(place, turn, newcomer)
   if policy.decide(evidence.facts) is not :replace { return none }
 
-  edit run = turn.latest_run else panic("the evidence is about the latest run")
+  edit run = turn.state.latest_run else panic("the evidence is about the latest run")
   run.replacer = newcomer
   run.trail.condemn(evidence.family.members)
   trail = copy run.trail
-  if newcomer != evidence.launch { turn.ledger.mark_replaced(evidence.launch, newcomer) }
+  if newcomer != evidence.launch { turn.state.ledger.mark_replaced(evidence.launch, newcomer) }
   old_run = wording.replaced(evidence.launch, newcomer)
-  turn.ledger.note(newcomer, "replaced {old_run}, as {wording.describe(:run(evidence))}")
+  turn.state.ledger.note(newcomer, "replaced {old_run}, as {wording.describe(:run(evidence))}")
   turn.commit()
   Condemned { evidence, trail, looked }
 }

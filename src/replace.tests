@@ -110,7 +110,7 @@ fn start_stuck_run(actors: [Actor]) {
   for it in actors { add(it) }
   var turn = store.take_turn(nightly())
   _ = progress.reset(nightly())
-  turn.latest_run = Run {
+  turn.state.latest_run = Run {
     launch: 1,
     trail: Trail {
       boot: "first",
@@ -149,7 +149,7 @@ test "a run that's spared goes on, apart from what someone else had paused" {
   io.save("jobs/nightly/progress", "just in time")
   expect try_replacing() is none
   expect actor(100).signals == [:stop, :cont] and actor(110).signals.is_empty()
-  expect store.take_turn(nightly()).latest_run?.replacer is none
+  expect store.take_turn(nightly()).state.latest_run?.replacer is none
 }
 
 test "a run goes on if the guard fails while it's paused" {

@@ -33,42 +33,35 @@ pub data Run {
 
 Run is Json { allowed_silence as "allowed_silence_ms" }
 
-data State {
+// All that's in state.json.
+pub type State {
   history_size: Size,
-  ledger: Ledger,
-  latest_run: Run? = none,
-  past_runs: PastRuns = PastRuns {},
-  outer_runs: List<OuterRun> = [],
+  pub ledger: Ledger,
+  pub latest_run: Run? = none,
+  pub past_runs: PastRuns = PastRuns {},
+  pub outer_runs: List<OuterRun> = [],
 }
 
 State is Json { is_saved = true }
 
 fn state_path(place: JobFolder) -> Path { "{place.path()}/state.json" }
 
-// Sole use of a job's ledger, until it's dropped. Changes are lost unless they're committed.
-pub type Turn {
-  pub readonly place: JobFolder,
-  lock: io.Lock,
-  history_size: Size,
-  pub ledger: Ledger,
-  pub latest_run: Run?,
-  pub past_runs: PastRuns,
-  pub outer_runs: List<OuterRun>,
-}
+// Sole use of a job's state, until it's dropped. Changes are lost unless they're committed.
+pub type Turn { pub readonly place: JobFolder, lock: io.Lock, pub state: State }
 
-pub fn Turn.is_replacer(self, number: Int) -> Bool { @latest_run?.replacer == number }
+pub fn Turn.is_replacer(self, number: Int) -> Bool { @state.latest_run?.replacer == number }
 
 // A replacer goes ahead of the queue, and so does a launch's next try.
 pub fn Turn.goes_first(self, number: Int) -> Bool {
-  @is_replacer(number) or @latest_run?.launch == number
+  @is_replacer(number) or @state.latest_run?.launch == number
 }
 
 // Says if the latest run's launch may yet start its job again.
 pub fn Turn.may_try_again(self) -> Bool {
-  @latest_run is some(run)
+  @state.latest_run is some(run)
     and run.next_try is not none
     and (run.replacer is none or run.replacer == run.launch)
-    and @ledger.open.has(run.launch)
+    and @state.ledger.open.has(run.launch)
 }
 
 // Waits for a turn, and closes the launches whose guards have died.
@@ -78,9 +71,8 @@ pub fn take_turn(place: JobFolder) -> Turn {
 
   lock = io.lock("{place.path()}/")
   folder_check.require_job_folder(place)
-  State { history_size, ledger, latest_run, past_runs, outer_runs } = load(place)
-  var turn = Turn { place, lock, history_size, ledger, latest_run, past_runs, outer_runs }
-  for number in presence.orphans(turn) { turn.ledger.close_orphan(number) }
+  var turn = Turn { place, lock, state: load(place) }
+  for number in presence.orphans(turn) { turn.state.ledger.close_orphan(number) }
   turn
 }
 
@@ -93,10 +85,10 @@ pub NotOnRecord is Shown {
 // A turn for a launch that has arrived. If the job's files have been removed since, its number may
 // be another launch's.
 pub fn take_turn_for(place: JobFolder, launch: LaunchId) -> Turn {
-  claim if succeeds { result.ledger.is_open(launch) }
+  claim if succeeds { result.state.ledger.is_open(launch) }
 
   turn = take_turn(place)
-  if not turn.ledger.is_open(launch) { fail NotOnRecord {} }
+  if not turn.state.ledger.is_open(launch) { fail NotOnRecord {} }
   turn
 }
 
@@ -130,11 +122,9 @@ fn load(place: JobFolder) -> State {
   state
 }
 
-pub data Glance { latest_run: Run?, outer_runs: List<OuterRun> }
-
 // Reads what a job last committed, with no turn. Returns none if that's missing, damaged or another
 // user's, which mustn't stop a launch of some other job.
-pub fn glance(place: JobFolder) -> Glance? {
+pub fn glance(place: JobFolder) -> State? {
   saved = io.read(state_path(place)) catch io.Error {
     reason: :missing | :not_folder | :denied,
     ..,
@@ -142,8 +132,7 @@ pub fn glance(place: JobFolder) -> Glance? {
     return none
   }
 
-  state = json.decode_saved<State>(saved) catch _ { return none }
-  Glance { latest_run: state.latest_run, outer_runs: state.outer_runs }
+  json.decode_saved<State>(saved) catch _ { none }
 }
 
 // Makes the state agree with a history of another size. All that a crash can leave uncommitted is
@@ -161,21 +150,16 @@ fn State.catch_up(edit self, ends: Map<LaunchId, Size>) {
 
 // Saves all of this turn's changes so far, or none of them.
 pub fn Turn.commit(edit self) {
-  history_size = if @ledger.closed.is_empty() { @history_size } else { @write_entries() }
-  state = State {
-    history_size,
-    ledger: @ledger,
-    latest_run: @latest_run,
-    past_runs: @past_runs,
-    outer_runs: @outer_runs,
-  }
-
-  io.save(state_path(@place), json.encode(state))
-  @history_size = history_size
-  @ledger.forget_closed()
+  var next = copy @state
+  if not next.ledger.closed.is_empty() { next.history_size = @write_entries() }
+  next.ledger.forget_closed()
+  io.save(state_path(@place), json.encode(next))
+  @state = next
 }
 
 // Returns where the closed entries end. They don't count until the state says so.
-fn Turn.write_entries(self) -> Size { archive.append(@place, @history_size, @ledger.closed) }
+fn Turn.write_entries(self) -> Size {
+  archive.append(@place, @state.history_size, @state.ledger.closed)
+}
 
-pub fn Turn.archive(self) -> Archive { archive.open(@place, @history_size) }
+pub fn Turn.archive(self) -> Archive { archive.open(@place, @state.history_size) }

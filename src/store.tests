@@ -6,8 +6,8 @@ with Fs, Disk, FileInfo, FileControl = FakeDisk.new()
 
 fn skip_one() {
   var turn = take_turn(nightly())
-  number = turn.ledger.arrive(Clock.now(), ["report"])
-  turn.ledger.close(number, :skipped, "busy")
+  number = turn.state.ledger.arrive(Clock.now(), ["report"])
+  turn.state.ledger.close(number, :skipped, "busy")
   turn.commit()
 }
 
@@ -19,14 +19,14 @@ fn archived() -> List<Int> {
 
 test "a launch stays open for as long as its guard is present" {
   var turn = take_turn(nightly())
-  number = turn.ledger.arrive(Clock.now(), ["report"])
+  number = turn.state.ledger.arrive(Clock.now(), ["report"])
   shown = presence.show(turn, number)
   turn.commit()
   _ = take turn
-  expect take_turn(nightly()).ledger.open.has(1)
+  expect take_turn(nightly()).state.ledger.open.has(1)
 
   _ = take shown
-  expect take_turn(nightly()).ledger.closed.map(entry => entry.outcome) == [:abandoned]
+  expect take_turn(nightly()).state.ledger.closed.map(entry => entry.outcome) == [:abandoned]
 }
 
 test "what a crash left past the committed history doesn't count, and is written over" {
@@ -50,7 +50,7 @@ test "the history can be rotated" {
 test "after a rotation, an entry that was never committed doesn't count" {
   skip_one()
   var turn = take_turn(nightly())
-  _ = turn.ledger.arrive(Clock.now(), ["report"])
+  _ = turn.state.ledger.arrive(Clock.now(), ["report"])
   turn.commit()
   _ = take turn
   io.rename("jobs/nightly/history.jsonl", "old")
@@ -139,7 +139,7 @@ type Mishap =
 // A launch arrives, and its guard dies.
 fn arrive_and_die() {
   var turn = take_turn(nightly())
-  _ = turn.ledger.arrive(Clock.now(), ["report"])
+  _ = turn.state.ledger.arrive(Clock.now(), ["report"])
   turn.commit()
 }
 

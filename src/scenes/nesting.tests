@@ -51,7 +51,7 @@ fn start_run(
   show_in_proc(pid, pid_of(guard), "JOBGUARD_PROGRESS={name.folder().display()}/progress\0")
   for held in locks { Jobs.nest(pid, held) }
   place = JobFolder(top_path, name.name)
-  run = on_machine(() => store.take_turn(place).latest_run) else panic("the run is on record")
+  run = on_machine(() => store.take_turn(place).state.latest_run) else panic("the run is on record")
   expect run.trail.job.pid == pid
   Going { guard, trail: run.trail, inside: locks + [run.trail.mark] }
 }
