@@ -7,8 +7,15 @@ import ./nesting
 import ./processes { ProcessId, Sighting }
 import ./progress { Report }
 import ./queue
-import ./store { Turn }
+import ./store { Run, Turn }
 import ./timing { Stamp }
+
+// Why the latest run is in a launch's way even if none of its processes is found.
+pub type Reservation =
+  | being_replaced           // Another launch is replacing it, and goes next.
+  | replacing_own_leftovers  // Its launch is stopping what a failed try left, and then tries again.
+  | may_try_again            // Its launch may yet start the job again.
+  | guard_awaits_job         // Its job may be out of sight, as in another container.
 
 // What's left of the latest run. `message` is from its last report.
 pub data Evidence {
@@ -17,7 +24,7 @@ pub data Evidence {
   family: Family,
   facts: Facts,
   message: Text,
-  may_try_again: Bool,
+  reservation: Reservation?,
 }
 
 // A stranger holds the lock, but is no process of the latest run that this guard can see. A waiter
@@ -129,19 +136,8 @@ pub fn look_at_latest_run(place: JobFolder, turn: Turn, asker: Int?) -> Evidence
 
   run = try turn.state.latest_run
   family = run.trail.survey()
-
-  // A guard that's still waiting for its job shows that it's there, even in another container.
-  may_be_hidden = asker != run.launch
-    and turn.state.ledger.open.has(run.launch)
-    and run.next_try != :due
-    and not family.job_is_zombie
-    and not run.trail.condemned.has(run.trail.job)
-  is_being_replaced =
-    run.replacer is some(replacer) and replacer != asker and turn.state.ledger.open.has(replacer)
-  may_try_again = asker != run.launch
-    and turn.may_try_again()
-    and not (family.job_is_zombie and is_past_retrying(run.trail.job))
-  if family.is_empty() and not (may_be_hidden or is_being_replaced or may_try_again) { return none }
+  reservation = reservation_against(asker, turn, run, family)
+  if family.is_empty() and reservation is none { return none }
 
   began = Clock.monotonic()
   now = timing.now()
@@ -151,7 +147,7 @@ pub fn look_at_latest_run(place: JobFolder, turn: Turn, asker: Int?) -> Evidence
     is_job_running: family.members.any(member => member.id == run.trail.job),
     has_members: not family.members.is_empty(),
     includes_this_guard: family.all().any(process => process.id.pid == own_pid),
-    is_being_replaced,
+    is_being_replaced: reservation is some(:being_replaced | :replacing_own_leftovers),
     elapsed: now.steady - run.started.steady,
     silence: measure(run.started, report, now, look_time: Clock.monotonic() - began),
     allowed_silence: run.allowed_silence else turn.state.past_runs.allowed_silence(),
@@ -164,8 +160,25 @@ pub fn look_at_latest_run(place: JobFolder, turn: Turn, asker: Int?) -> Evidence
     family,
     facts,
     message: if report is :seen(_, message) { message } else { "" },
-    may_try_again,
+    reservation,
   }
+}
+
+// No launch is kept out by a reservation of its own.
+fn reservation_against(asker: Int?, turn: Turn, run: Run, family: Family) -> Reservation? {
+  open = turn.state.ledger.open
+  if run.replacer is some(replacer) and replacer != asker and open.has(replacer) {
+    return if run.is_replacing_own_leftovers() { :replacing_own_leftovers } else { :being_replaced }
+  }
+
+  if asker == run.launch or not open.has(run.launch) { return none }
+  if turn.may_try_again() and not (family.job_is_zombie and is_past_retrying(run.trail.job)) {
+    return :may_try_again
+  }
+
+  is_job_accounted_for =
+    run.next_try == :due or family.job_is_zombie or run.trail.condemned.has(run.trail.job)
+  if is_job_accounted_for { none } else { :guard_awaits_job }
 }
 
 // Says if a job is seen to have succeeded or been killed. Its guard then needn't be waited for,

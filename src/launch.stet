@@ -309,7 +309,7 @@ fn Guard.look(edit self, edit turn: Turn) -> Attempt {
 // Returns why the run hasn't gone, if it hasn't. This takes no turn while it waits, so others can
 // still arrive.
 fn Guard.finish_replacing(self, condemned: Condemned) -> Text? {
-  old_run = wording.replaced(condemned.evidence.launch, @number)
+  old_run = condemned.name
   step = match condemned.finish(@request.limits.grace) {
     :stopped => "{old_run} stopped at SIGTERM"
     :killed => "{old_run} had to be killed after {wording.duration(@request.limits.grace)}"

@@ -20,7 +20,13 @@ const time_to_die = 10s
 const session_memory = 5s
 
 // A run that has been told to stop. Only `begin` makes one. The evidence is from `looked` or later.
-pub type Condemned { pub readonly evidence: Evidence, trail: Trail, looked: MonotonicTime }
+// `name` is what its replacer calls it.
+pub type Condemned {
+  pub readonly name: Text,
+  pub readonly evidence: Evidence,
+  trail: Trail,
+  looked: MonotonicTime,
+}
   claim @evidence.facts.has_outlasted_allowance()
 
 spec fn was_found(trail: Trail, id: ProcessId) -> Bool {
@@ -140,11 +146,14 @@ fn condemn(place: JobFolder, edit turn: Turn, newcomer: Int, policy: Policy) -> 
   run.replacer = newcomer
   run.trail.condemn(evidence.family.members)
   trail = copy run.trail
-  if newcomer != evidence.launch { turn.state.ledger.mark_replaced(evidence.launch, newcomer) }
-  old_run = wording.replaced(evidence.launch, newcomer)
-  turn.state.ledger.note(newcomer, "replaced {old_run}, as {wording.describe(:run(evidence))}")
+  name = wording.replaced(run)
+  if not run.is_replacing_own_leftovers() {
+    turn.state.ledger.mark_replaced(evidence.launch, newcomer)
+  }
+
+  turn.state.ledger.note(newcomer, "replaced {name}, as {wording.describe(:run(evidence))}")
   turn.commit()
-  Condemned { evidence, trail, looked }
+  Condemned { name, evidence, trail, looked }
 }
 
 pub type Result = stopped | killed | survived(List<Sighting>)

@@ -20,8 +20,7 @@ import ./timing { PastRuns, Stamp }
 pub type NextTry = if_it_fails | due
 
 // A run that may still have processes. While its replacer is open, no other launch may start. Nor
-// may one while its own launch may try again. A launch is its own replacer if it's stopping what a
-// failed try left.
+// may one while its own launch may try again.
 pub data Run {
   launch: Int,
   trail: Trail,
@@ -32,6 +31,9 @@ pub data Run {
 }
 
 Run is Json { allowed_silence as "allowed_silence_ms" }
+
+// A launch is its own run's replacer once it has begun to stop what its failed try left.
+pub fn Run.is_replacing_own_leftovers(self) -> Bool { @replacer == @launch }
 
 // All that's in state.json.
 pub type State {
@@ -60,7 +62,7 @@ pub fn Turn.goes_first(self, number: Int) -> Bool {
 pub fn Turn.may_try_again(self) -> Bool {
   @state.latest_run is some(run)
     and run.next_try is not none
-    and (run.replacer is none or run.replacer == run.launch)
+    and (run.replacer is none or run.is_replacing_own_leftovers())
     and @state.ledger.open.has(run.launch)
 }
 

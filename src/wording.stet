@@ -2,6 +2,7 @@
 import ./diagnosis { Obstacle }
 import ./holder { Evidence, Holder }
 import ./processes { Sighting }
+import ./store { Run }
 
 pub fn describe(found: Holder) -> Text {
   match found {
@@ -12,7 +13,7 @@ pub fn describe(found: Holder) -> Text {
 }
 
 fn describe_run(evidence: Evidence) -> Text {
-  Evidence { launch, family, facts, .. } = evidence
+  Evidence { launch, family, facts, reservation, .. } = evidence
   pace = "pid {evidence.job_pid} has run for {duration(facts.elapsed)}"
     + match facts.longest_past_run {
       some(longest) => " (recent runs took up to {duration(longest)})"
@@ -24,13 +25,13 @@ fn describe_run(evidence: Evidence) -> Text {
     :slow => "#{launch} is slow: {pace}, {silence(evidence)}"
     :stuck => "#{launch} is stuck: {pace}, {silence(evidence)}"
     :leftover => "#{launch} has ended but left {names(family.members)}, {silence(evidence)}"
-    :being_replaced if evidence.may_try_again =>
+    :being_replaced if reservation == :replacing_own_leftovers =>
       "#{launch} is replacing its leftovers, to try again"
     :being_replaced => "another launch is replacing #{launch}"
     :own_run if family.members.is_empty() =>
       "#{launch} may have left {names(family.suspects)}, and this was called from inside it"
     :own_run => "#{launch} is going, and this was called from inside it"
-    :unknown if family.suspects.is_empty() and evidence.may_try_again =>
+    :unknown if family.suspects.is_empty() and reservation == :may_try_again =>
       "#{launch} has no process in sight, but its guard may try again"
     :unknown if family.suspects.is_empty() =>
       "#{launch} still has its guard, but no process in sight"
@@ -38,9 +39,9 @@ fn describe_run(evidence: Evidence) -> Text {
   }
 }
 
-// What a launch calls the run that it replaces.
-pub fn replaced(launch: Int, replacer: Int) -> Text {
-  if launch == replacer { "its leftovers" } else { "#{launch}" }
+// What a run's replacer calls it.
+pub fn replaced(run: Run) -> Text {
+  if run.is_replacing_own_leftovers() { "its leftovers" } else { "#{run.launch}" }
 }
 
 fn silence(evidence: Evidence) -> Text {
