@@ -1,10 +1,8 @@
 // One launch, from its arrival to its end.
-import cli
 import io
 import printf
 import sockets { SignalQueue }
 import system { FsError }
-import unix { SignalKind }
 import ./descriptors
 import ./family { Trail }
 import ./folder { JobFolder, JobLock }
@@ -12,11 +10,13 @@ import ./folder_check { NotJobFolder }
 import ./holder { Holder, Situation }
 import ./job { Job }
 import ./ledger { Closing, Ending, LaunchId, Ledger }
+import ./limits { Limits }
 import ./nesting { OuterRun }
+import ./pacing { Pause, WaitTimer }
 import ./policy { Policy }
 import ./presence { Presence }
 import ./processes { ProcessId, Sighting }
-import ./queue { Blockers, Capacity, IfFull }
+import ./queue { Blockers }
 import ./replace { Condemned }
 import ./store { NotOnRecord, Run, Turn }
 import ./timing { PastRuns }
@@ -25,31 +25,6 @@ import ./wording
 // EX_TEMPFAIL: the job didn't run, and a later launch may.
 const not_run_code: u8 = 75
 
-pub type Silence = Duration
-  where it >= 1s and it == it.round_down(1ms), "has to be 1s or more, in whole milliseconds"
-
-pub type Wait = Duration where it >= 0s, "can't be negative"
-
-pub type Retries = Int where it >= 0, "can't be negative"
-
-pub data Limits {
-  silence: Silence?,     // how long this run may go without a report (default: from past runs)
-  max_wait: Wait?,       // how long to wait before abandoning this launch (default: no limit)
-  max_queue: Capacity?,  // the queue is full if N others are waiting (default: no limit)
-  if_full: IfFull?,      // what to do if the queue is full (default: give-up)
-  grace: Wait = 10s,     // how long a replaced run has between SIGTERM and SIGKILL
-  retries: Retries = 0,  // start the job up to N more times if it exits with an error
-} where if_full is none or max_queue is not none, "--if-full needs --max-queue"
-
-pub Limits is cli.Cli {
-  silence as "--silence TIME"
-  max_wait as "--max-wait TIME"
-  max_queue as "--max-queue N"
-  if_full as "--if-full ACTION"
-  grace as "--grace TIME"
-  retries as "--retries N"
-}
-
 pub data Request { place: JobFolder, command: job.Words, policy: Policy, limits: Limits }
 
 type Guard {
@@ -57,8 +32,8 @@ type Guard {
   number: Size,
   arrived: Moment,
   presence: Presence,
-  // When it arrived, or when its latest try failed.
-  ready_since: MonotonicTime,
+  // It counts from the launch's arrival, or from when its latest try failed.
+  timer: WaitTimer,
   // The turn in which it arrived, until its first decision. So no later launch decides before it.
   first_turn: Turn?,
   // What it has waited for so far. Each is in its story once.
@@ -126,7 +101,7 @@ fn Guard.arrive(request: Request) -> Guard {
     number,
     arrived,
     presence: shown,
-    ready_since: Clock.monotonic(),
+    timer: WaitTimer(request.limits.max_wait),
     first_turn: turn,
   }
 }
@@ -166,7 +141,7 @@ fn Guard.carry_out(edit self, why_not_runnable: FsError?, signals: SignalQueue) 
 
     match @attempt() {
       :started(running) => return @supervise(running, signals)
-      :must_wait(pause) => received = @rest(pause, signals)
+      :must_wait(pause) => received = pause.rest(@presence, @number, signals)
       :replacing(condemned) => {
         if @finish_replacing(condemned) is some(problem) {
           @give_up("gave up, as {problem}")
@@ -181,42 +156,6 @@ fn Guard.carry_out(edit self, why_not_runnable: FsError?, signals: SignalQueue) 
       }
     }
   }
-}
-
-fn Guard.waited(self) -> Duration { Clock.monotonic() - @ready_since }
-
-// The time until the next look. It's `length`, or as little as `shortest` if the way seems clear.
-data Pause { length: Duration, shortest: Duration, blockers: Blockers }
-
-const longest_pause = 5s
-const check_interval = 250ms
-
-// Returns a signal if one ends the pause.
-fn Guard.rest(self, pause: Pause, signals: SignalQueue) -> SignalKind? {
-  began = Clock.monotonic()
-  var rested = 0s
-  loop {
-    if signals.next(wait: min(pause.length - rested, check_interval)) is some(signal) {
-      return signal
-    }
-
-    rested = Clock.monotonic() - began
-    if rested >= pause.length or @presence.notice(@number) is not none { return none }
-    if rested >= pause.shortest and not pause.blockers.any_remains(@presence) { return none }
-  }
-}
-
-// Each look reads all of /proc, so a long wait looks less often.
-fn Guard.next_pause(self, at_least: Duration) -> Duration {
-  waited = @waited()
-  time_left = (@request.limits.max_wait else forever) - waited
-  min(max((waited / 10).clamp(50ms, longest_pause), at_least), max(time_left, 0s))
-}
-
-// A look takes a turn. If each waiting launch pauses for this long after one, they leave most of
-// the time for others, however many they are.
-fn fair_pause(ledger: Ledger, look: Duration) -> Duration {
-  min(look * 3, longest_pause) * ledger.open.count((_, launch) => launch.started is none)
 }
 
 fn Guard.attempt(edit self) -> Attempt {
@@ -336,19 +275,23 @@ fn Guard.wait_for(edit self, edit turn: Turn, found: Holder, began: MonotonicTim
       and (old turn).state.ledger.open.get(other)?.waiter?.gives_way == true
   }
 
-  Limits { max_wait, max_queue, if_full, .. } = @request.limits
-  waited = @waited()
-  is_out_of_time = max_wait is some(limit) and waited >= limit
+  Limits { max_queue, if_full, .. } = @request.limits
+  expired_after = @timer.expired_after()
   is_joining = not turn.state.ledger.is_waiting(@number) and not turn.is_replacer(@number)
-  may_displace = if_full == :displace and not is_out_of_time
+  may_displace = if_full == :displace and expired_after is none
   room = if is_joining {
     queue.find_room(turn.state.ledger.queue(), max_queue, may_displace)
   } else {
     []
   }
 
-  if is_out_of_time or room is none {
-    when = if is_out_of_time { " after waiting {wording.duration(waited)}" } else { "" }
+  if expired_after is not none or room is none {
+    when = if expired_after is some(waited) {
+      " after waiting {wording.duration(waited)}"
+    } else {
+      ""
+    }
+
     no_room = if room is none { "the queue is full and " } else { "" }
     return :turned_away(:cut_short, "gave up{when}, as {no_room}{wording.describe(found)}")
   }
@@ -375,15 +318,9 @@ fn Guard.wait_for(edit self, edit turn: Turn, found: Holder, began: MonotonicTim
   :must_wait(@pause_for(turn, found, began))
 }
 
-// Some holders, such as a stranger, can only be checked on by looking. The first waiter then looks
-// as often as it can without keeping others from their turns.
 fn Guard.pause_for(self, turn: Turn, found: Holder, began: MonotonicTime) -> Pause {
   look = Clock.monotonic() - began
-  Pause {
-    length: @next_pause(fair_pause(turn.state.ledger, look)),
-    shortest: min(look * 5, check_interval * 2),
-    blockers: Blockers(turn, @number, found.processes()),
-  }
+  @timer.pause(look, turn.state.ledger, Blockers(turn, @number, found.processes()))
 }
 
 // `failures` is how many tries have come before this one.
@@ -429,7 +366,7 @@ fn Guard.start(self, edit turn: Turn, take lock: JobLock, failures: Int) -> Job 
       if turn.state.ledger.open.get(@number)?.story.is_empty() == true {
         "started, as no other run was going"
       } else {
-        "started after waiting {wording.duration(@waited())}"
+        "started after waiting {wording.duration(@timer.waited())}"
       },
     )
   }
@@ -532,14 +469,14 @@ fn Guard.try_again(edit self, failed: Ended, failures: Int, signals: SignalQueue
     job.start.calls.size == (if result is none { 0 } else { 1 })
   }
 
-  @ready_since = Clock.monotonic()
+  @timer = WaitTimer(@request.limits.max_wait)
   loop {
     match take try @attempt_retry(failed, failures, signals) {
       :started(running) => {
         @tell(@failure_step(failed, failures))
         return running
       }
-      :must_wait(pause) => if @rest(pause, signals) is not none { return none }
+      :must_wait(pause) => if pause.rest(@presence, @number, signals) is not none { return none }
       :replacing(condemned) => if @finish_replacing(condemned) is some(problem) {
         @explain("gave up on another try, as {problem}")
         return none
@@ -607,8 +544,7 @@ fn Guard.wait_to_retry(
   found: Holder,
   began: MonotonicTime,
 ) -> Retry {
-  waited = @waited()
-  if @request.limits.max_wait is some(limit) and waited >= limit {
+  if @timer.expired_after() is some(waited) {
     when = "after waiting {wording.duration(waited)}"
     return :gave_up("gave up on another try {when}, as {wording.describe(found)}")
   }

@@ -13,6 +13,7 @@ import ./history
 import ./holder
 import ./job
 import ./launch
+import ./limits { Limits }
 import ./policy { Policy }
 import ./queue
 import ./replace
@@ -32,7 +33,7 @@ data Options {
 
 type Action =
   // launch a job, whose command follows --
-  | run(name: Name, command: job.Words, Policy, launch.Limits)
+  | run(name: Name, command: job.Words, Policy, Limits)
   | status(name: Name)                    // say what a launch would find now, and who is waiting
   | history(name: Name, history.View)     // explain each launch of a job
   | gate(name: Name, command: job.Words)  // only for jobguard's own use
