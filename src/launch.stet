@@ -65,7 +65,7 @@ pub fn run(request: Request) -> u8 {
 
   descriptors.make_room() catch e {
     var guard = Guard.arrive(request)
-    guard.record_failure("{e}")
+    guard.close_after_failure("{e}")
     fail e
   }
 
@@ -74,7 +74,7 @@ pub fn run(request: Request) -> u8 {
   sockets.receive_signals([:term, :int, :hup, :quit], signals => {
     var guard = Guard.arrive(request)
     guard.carry_out(why_not_runnable, signals) catch e {
-      guard.record_failure("{e}")
+      guard.close_after_failure("{e}")
       fail e
     }
   })
@@ -124,7 +124,7 @@ fn Guard.carry_out(edit self, why_not_runnable: FsError?, signals: SignalQueue) 
   claim before replace.begin(_, _, _, policy) { policy == old @request.policy }
 
   if why_not_runnable is some(cause) {
-    @give_up("can't run {@request.command[0]}: {cause}")
+    @close_and_print("can't run {@request.command[0]}: {cause}")
     return job.exit_code_for(cause)
   }
 
@@ -134,7 +134,7 @@ fn Guard.carry_out(edit self, why_not_runnable: FsError?, signals: SignalQueue) 
     invariant @request.policy == old @request.policy
 
     if received is some(signal) {
-      @give_up("was interrupted by signal {signal.number} before starting the job")
+      @close_and_print("was interrupted by signal {signal.number} before starting the job")
       Signals.exit_with_signal(signal)
       return signal.exit_code()
     }
@@ -144,14 +144,14 @@ fn Guard.carry_out(edit self, why_not_runnable: FsError?, signals: SignalQueue) 
       :must_wait(pause) => received = pause.rest(@presence, @number, signals)
       :replacing(condemned) => {
         if @finish_replacing(condemned) is some(problem) {
-          @give_up("gave up, as {problem}")
+          @close_and_print("gave up, as {problem}")
           return not_run_code
         }
 
         received = signals.next(wait: 0s)
       }
       :turned_away(_, why) => {
-        @tell(why)
+        @print(why)
         return not_run_code
       }
     }
@@ -255,8 +255,8 @@ fn Guard.finish_replacing(self, condemned: Condemned) -> Text? {
     :survived(survivors) => return "{wording.names(survivors)} of {old_run} can't be killed"
   }
 
-  @note(step)
-  @tell("replaced {old_run}, as {wording.describe(:run(condemned.evidence))}")
+  @record_step(step)
+  @print("replaced {old_run}, as {wording.describe(:run(condemned.evidence))}")
   none
 }
 
@@ -385,7 +385,9 @@ fn Guard.start(self, edit turn: Turn, take lock: JobLock, failures: Int) -> Job 
 
 fn Guard.supervise(edit self, running: Job, signals: SignalQueue) -> u8 {
   // What goes on record is how the job that it last watched ended.
-  claim before Guard.finish(_, recorded) { last watch returned seen and recorded == seen }
+  claim before Guard.close_with_ending(_, recorded) {
+    last watch returned seen and recorded == seen
+  }
 
   // It makes no more retries than it was given, and numbers them in order.
   claim job.start.calls.size <= old @request.limits.retries
@@ -404,7 +406,7 @@ fn Guard.supervise(edit self, running: Job, signals: SignalQueue) -> u8 {
   }
 
   // A try that exits with an error is the last only if none is left, or something rules it out.
-  claim before Guard.finish(_, last_try) {
+  claim before Guard.close_with_ending(_, last_try) {
     if last_try.exit is :exited(code) and code != 0 and not last_try.was_signaled {
       job.start.calls.size == old @request.limits.retries or last Guard.try_again returned none
     }
@@ -421,11 +423,11 @@ fn Guard.supervise(edit self, running: Job, signals: SignalQueue) -> u8 {
       ended = watch(next, signals)
     }
 
-    @finish(ended)
+    @close_with_ending(ended)
   } catch e {
     // The job's files may go at any point in a turn, so any failure can be the first sign of that.
     if e is not NotOnRecord(_) | NotJobFolder(_) and store.has_state(@request.place) { fail e }
-    @tell("is no longer on record, so the history won't say that its job {ended.exit}")
+    @print("is no longer on record, so the history won't say that its job {ended.exit}")
   }
 
   ended.exit.code()
@@ -473,16 +475,16 @@ fn Guard.try_again(edit self, failed: Ended, failures: Int, signals: SignalQueue
   loop {
     match take try @attempt_retry(failed, failures, signals) {
       :started(running) => {
-        @tell(@failure_step(failed, failures))
+        @print(@failure_step(failed, failures))
         return running
       }
       :must_wait(pause) => if pause.rest(@presence, @number, signals) is not none { return none }
       :replacing(condemned) => if @finish_replacing(condemned) is some(problem) {
-        @explain("gave up on another try, as {problem}")
+        @record_and_print("gave up on another try, as {problem}")
         return none
       }
       :gave_up(why) => {
-        @explain(why)
+        @record_and_print(why)
         return none
       }
     }
@@ -526,7 +528,7 @@ fn Guard.attempt_retry(self, failed: Ended, failures: Int, signals: SignalQueue)
     }
     :busy(found) => {
       if @request.policy.decide(found.facts()) is :replace {
-        @mark_retry_due(edit turn, failed, found)
+        @record_retry_due(edit turn, failed, found)
         if replace.begin(@request.place, edit turn, @number, @request.policy) is some(condemned) {
           return :replacing(condemned)
         }
@@ -549,13 +551,13 @@ fn Guard.wait_to_retry(
     return :gave_up("gave up on another try {when}, as {wording.describe(found)}")
   }
 
-  @mark_retry_due(edit turn, failed, found)
+  @record_retry_due(edit turn, failed, found)
   :must_wait(@pause_for(turn, found, began))
 }
 
 // Once it's on record that the job has ended, whoever replaces its leftovers needn't wait for this
 // guard to notice.
-fn Guard.mark_retry_due(self, edit turn: Turn, failed: Ended, found: Holder) {
+fn Guard.record_retry_due(self, edit turn: Turn, failed: Ended, found: Holder) {
   if edit turn.state.latest_run is some(run) and run.next_try != :due {
     run.next_try = :due
     turn.state.ledger.note(
@@ -570,7 +572,7 @@ fn Guard.failure_step(self, failed: Ended, failures: Int) -> Text {
   "try {failures} of {u64(@request.limits.retries) + 1} {failed.exit}"
 }
 
-fn Guard.finish(self, ended: Ended) {
+fn Guard.close_with_ending(self, ended: Ended) {
   // A run is taken off the record only by its own guard, which has found nothing left of it.
   claim before Turn.commit(saved) {
     every store.take_turn returned taken {
@@ -606,35 +608,36 @@ fn Guard.finish(self, ended: Ended) {
   turn.commit()
 }
 
-fn Guard.give_up(edit self, step: Str) {
-  @close(step)
-  @tell(step)
+fn Guard.print(self, message: Str) {
+  io.print_error(
+    "jobguard: {@request.place.name} #{@number}: {printf.replace_control_chars(message)}"
+  )
 }
 
-// If this can't be saved either, the next turn finds that the guard is gone, and closes the launch.
-fn Guard.record_failure(edit self, problem: Str) {
-  @close("its guard failed: {problem}") catch _ {}
-}
-
-fn Guard.note(self, step: Str) {
+fn Guard.record_step(self, step: Str) {
   var turn = store.take_turn_for(@request.place, @id())
   turn.state.ledger.note(@number, step)
   turn.commit()
 }
 
-fn Guard.explain(self, step: Str) {
-  @note(step)
-  @tell(step)
+fn Guard.record_and_print(self, step: Str) {
+  @record_step(step)
+  @print(step)
 }
 
-fn Guard.close(edit self, step: Str) {
+// Closes a launch that has no ending to give. It does nothing if the launch is no longer on record.
+fn Guard.close_early(edit self, step: Str) {
   var turn = @take_turn() catch NotOnRecord(_) { return }
   turn.state.ledger.close(@number, :cut_short, step)
   turn.commit()
 }
 
-fn Guard.tell(self, message: Str) {
-  io.print_error(
-    "jobguard: {@request.place.name} #{@number}: {printf.replace_control_chars(message)}"
-  )
+fn Guard.close_and_print(edit self, step: Str) {
+  @close_early(step)
+  @print(step)
+}
+
+// If this can't be saved either, the next turn finds that the guard is gone, and closes the launch.
+fn Guard.close_after_failure(edit self, problem: Str) {
+  @close_early("its guard failed: {problem}") catch _ {}
 }
