@@ -3,13 +3,14 @@ import io
 import printf
 import sockets { SignalQueue }
 import system { FsError }
+import unix { SignalKind }
 import ./descriptors
 import ./family { Trail }
 import ./folder { JobFolder, JobLock }
 import ./folder_check { NotJobFolder }
 import ./holder { Holder, Situation }
 import ./job { Job }
-import ./ledger { Closing, Ending, LaunchId, Ledger }
+import ./ledger { Ending, LaunchId, Ledger }
 import ./limits { Limits }
 import ./nesting { OuterRun }
 import ./pacing { Pause, WaitTimer }
@@ -112,13 +113,6 @@ fn Guard.take_turn(edit self) -> Turn {
   @first_turn.take() else store.take_turn_for(@request.place, @id())
 }
 
-// How one look at the job came out.
-type Attempt =
-  | started(Job)
-  | must_wait(Pause)
-  | replacing(Condemned)
-  | turned_away(Closing, why: Text)
-
 fn Guard.carry_out(edit self, why_not_runnable: FsError?, signals: SignalQueue) -> u8 {
   claim job.start.calls.size <= old @request.limits.retries + 1
   claim before replace.begin(_, _, _, policy) { policy == old @request.policy }
@@ -128,45 +122,93 @@ fn Guard.carry_out(edit self, why_not_runnable: FsError?, signals: SignalQueue) 
     return job.exit_code_for(cause)
   }
 
+  match take @start_when_free(:first, signals) {
+    :started(running) => @supervise(running, signals)
+    :interrupted(signal) => {
+      @close_and_print("was interrupted by signal {signal.number} before starting the job")
+      Signals.exit_with_signal(signal)
+      signal.exit_code()
+    }
+    :cannot_replace(problem) => {
+      @close_and_print(Try.first.gave_up(problem))
+      not_run_code
+    }
+    :refused => not_run_code
+  }
+}
+
+// The try that a launch means to start. `failures` is how many have come before it.
+type Try = first | retry(failed: Ended, failures: Int)
+
+fn Try.gave_up(self, reason: Str, waited: Duration? = none) -> Text {
+  what = if self is :first { "" } else { " on another try" }
+  when = if waited is some(length) { " after waiting {wording.duration(length)}" } else { "" }
+  "gave up{what}{when}, as {reason}"
+}
+
+// What comes of one turn at the job. By the end of that turn, any `why` is in the history.
+type Decision =
+  | started(Job)
+  | must_wait(Pause)
+  | replacing(Condemned)
+  | gave_up(why: Text)
+  | skipped(why: Text)  // This is only for a first try.
+  | ruled_out           // This is only for a retry, after a signal or another launch's replacement.
+
+// How the wait for a try ends. After a refusal, there's nothing left to record or print.
+type Start = started(Job) | interrupted(SignalKind) | cannot_replace(problem: Text) | refused
+
+// Waits or replaces for as long as the launch decides to. Only the deciding depends on the try.
+fn Guard.start_when_free(edit self, next: Try, signals: SignalQueue) -> Start {
+  // It starts the job only if it says so, and then once.
+  claim job.start.calls.size <= 1
+  claim if succeeds {
+    job.start.calls.size == (if result is :started(_) { 1 } else { 0 })
+  }
+
+  // It keeps to the options that it was given.
+  claim @request.limits.retries == old @request.limits.retries
+    and @request.policy == old @request.policy
+
   var received = signals.next(wait: 0s)
   loop {
     invariant job.start never called and @request.limits.retries == old @request.limits.retries
     invariant @request.policy == old @request.policy
 
-    if received is some(signal) {
-      @close_and_print("was interrupted by signal {signal.number} before starting the job")
-      Signals.exit_with_signal(signal)
-      return signal.exit_code()
+    if received is some(signal) { return :interrupted(signal) }
+
+    decision = match next {
+      :first => @decide_on_first_try()
+      :retry(failed, failures) => @decide_on_retry(failed, failures, signals)
     }
 
-    match @attempt() {
-      :started(running) => return @supervise(running, signals)
+    match take decision {
+      :started(running) => return :started(running)
       :must_wait(pause) => received = pause.rest(@presence, @number, signals)
       :replacing(condemned) => {
-        if @finish_replacing(condemned) is some(problem) {
-          @close_and_print("gave up, as {problem}")
-          return not_run_code
-        }
-
+        if @finish_replacing(condemned) is some(problem) { return :cannot_replace(problem) }
         received = signals.next(wait: 0s)
       }
-      :turned_away(_, why) => {
+      :gave_up(why) | :skipped(why) => {
         @print(why)
-        return not_run_code
+        return :refused
       }
+      :ruled_out => return :refused
     }
   }
 }
 
-fn Guard.attempt(edit self) -> Attempt {
+fn Guard.decide_on_first_try(edit self) -> Decision {
   // A launch is skipped only if its policy has just said so.
-  claim if succeeds and result is :turned_away(:skipped, _) { last Policy.decide returned :skip }
+  claim before Ledger.close(_, _, closing, _) {
+    closing is not :skipped or last Policy.decide returned :skip
+  }
 
   // One that has been closed, as by being displaced, neither starts its job nor replaces a run.
-  claim before Guard.look(_, shown) { shown.state.ledger.open.has(old @number) }
+  claim before Guard.follow_policy(_, shown) { shown.state.ledger.open.has(old @number) }
 
   // It's turned away only once that's on the disk, whichever guard wrote it.
-  claim if succeeds and result is :turned_away(_, _) {
+  claim if succeeds and result is :skipped(_) | :gave_up(_) {
     Turn.commit returned _ or io.sync(@request.place.path()) returned _
   }
 
@@ -183,20 +225,24 @@ fn Guard.attempt(edit self) -> Attempt {
 
     // A displacer that failed in its commit may have left a record that a power cut would undo.
     io.sync(@request.place.path())
-    return :turned_away(:cut_short, queue.gave_place_to(displacer))
+    return :gave_up(queue.gave_place_to(displacer))
   }
 
   @presence.clear_notice(@number)  // Whoever left one didn't get as far as a commit.
-  attempt = @look(edit turn)
-  if attempt is :turned_away(closing, why) {
-    turn.state.ledger.close(@number, closing, why)
+  decision = @follow_policy(edit turn)
+  if decision is :skipped(why) | :gave_up(why) {
+    turn.state.ledger.close(
+      @number,
+      if decision is :skipped(_) { :skipped } else { :cut_short },
+      why,
+    )
     turn.commit()
   }
 
-  attempt
+  decision
 }
 
-fn Guard.look(edit self, edit turn: Turn) -> Attempt {
+fn Guard.follow_policy(edit self, edit turn: Turn) -> Decision {
   // Only a replacer, or the latest run's own launch, starts its job ahead of an earlier waiter that
   // isn't suspended.
   claim before Guard.start(_, shown, _, _) {
@@ -210,7 +256,7 @@ fn Guard.look(edit self, edit turn: Turn) -> Attempt {
   claim before Guard.start(_, _, _, failures) { failures == 0 }
 
   // The reason for skipping a waiter is always a process that's in its way, or a replacement.
-  claim if succeeds and result is :turned_away(:skipped, _) {
+  claim if succeeds and result is :skipped(_) {
     not (old turn).state.ledger.is_waiting(old @number)
       or (last wording.describe(found) returned _ and match found {
         :stranger => true
@@ -229,13 +275,13 @@ fn Guard.look(edit self, edit turn: Turn) -> Attempt {
       :busy(busy) => busy
     }
 
-    if is_waiter and found.is_handover() { return @wait_for(edit turn, found, began) }
+    if is_waiter and found.is_handover() { return @wait_in_queue(edit turn, found, began) }
 
     match @request.policy.decide(found.facts()) {
       // A look takes time, so it may see a child alive, and then miss the job that outlived it.
       :skip if needs_second_look => needs_second_look = false
-      :skip => return :turned_away(:skipped, "skipped, as {wording.describe(found)}")
-      :wait => return @wait_for(edit turn, found, began)
+      :skip => return :skipped("skipped, as {wording.describe(found)}")
+      :wait => return @wait_in_queue(edit turn, found, began)
       // If the run is spared, the launch has yet to decide, and so looks again.
       :replace => if replace.begin(@request.place, edit turn, @number, @request.policy)
           is some(condemned) {
@@ -260,7 +306,12 @@ fn Guard.finish_replacing(self, condemned: Condemned) -> Text? {
   none
 }
 
-fn Guard.wait_for(edit self, edit turn: Turn, found: Holder, began: MonotonicTime) -> Attempt {
+fn Guard.wait_in_queue(
+  edit self,
+  edit turn: Turn,
+  found: Holder,
+  began: MonotonicTime,
+) -> Decision {
   // A launch that has a limit never makes the queue longer than that.
   claim before Turn.commit(saved) {
     if (old @request.limits.max_queue) is some(most) {
@@ -286,14 +337,8 @@ fn Guard.wait_for(edit self, edit turn: Turn, found: Holder, began: MonotonicTim
   }
 
   if expired_after is not none or room is none {
-    when = if expired_after is some(waited) {
-      " after waiting {wording.duration(waited)}"
-    } else {
-      ""
-    }
-
     no_room = if room is none { "the queue is full and " } else { "" }
-    return :turned_away(:cut_short, "gave up{when}, as {no_room}{wording.describe(found)}")
+    return :gave_up(Try.first.gave_up("{no_room}{wording.describe(found)}", expired_after))
   }
 
   if is_joining and room is some(displaced) {
@@ -472,30 +517,21 @@ fn Guard.try_again(edit self, failed: Ended, failures: Int, signals: SignalQueue
   }
 
   @timer = WaitTimer(@request.limits.max_wait)
-  loop {
-    match take try @attempt_retry(failed, failures, signals) {
-      :started(running) => {
-        @print(@failure_step(failed, failures))
-        return running
-      }
-      :must_wait(pause) => if pause.rest(@presence, @number, signals) is not none { return none }
-      :replacing(condemned) => if @finish_replacing(condemned) is some(problem) {
-        @record_and_print("gave up on another try, as {problem}")
-        return none
-      }
-      :gave_up(why) => {
-        @record_and_print(why)
-        return none
-      }
+  retry: Try = :retry(failed, failures)
+  match take @start_when_free(retry, signals) {
+    :started(running) => {
+      @print(@failure_step(failed, failures))
+      running
     }
+    :cannot_replace(problem) => {
+      @record_and_print(retry.gave_up(problem))
+      none
+    }
+    :interrupted(_) | :refused => none
   }
 }
 
-// How one look at the job came out, between two tries.
-type Retry = started(Job) | must_wait(Pause) | replacing(Condemned) | gave_up(why: Text)
-
-// Returns none if another launch has replaced the run, or the guard has been sent a signal.
-fn Guard.attempt_retry(self, failed: Ended, failures: Int, signals: SignalQueue) -> Retry? {
+fn Guard.decide_on_retry(self, failed: Ended, failures: Int, signals: SignalQueue) -> Decision {
   // The next try starts only while the failed one is still the latest run, and no other launch
   // is replacing it. So none has put a run on record since.
   claim before job.start(_, _, _, _) {
@@ -514,41 +550,38 @@ fn Guard.attempt_retry(self, failed: Ended, failures: Int, signals: SignalQueue)
   }
 
   var turn = store.take_turn_for(@request.place, @id())
-  if turn.state.latest_run?.trail.job != failed.job or not turn.may_try_again() { return none }
+  if turn.state.latest_run?.trail.job != failed.job or not turn.may_try_again() {
+    return :ruled_out
+  }
+
   if edit turn.state.latest_run is some(run) { run.trail.claim_session(failed.leftovers) }
 
   began = Clock.monotonic()
   finding = holder.examine(@request.place, turn, @number)
-  if signals.next(wait: 0s) is not none { return none }
 
-  match take finding {
+  // No try follows a signal, even one that came during the look.
+  if signals.next(wait: 0s) is not none { return :ruled_out }
+
+  found = match take finding {
     :free(lock) => {
       turn.state.ledger.note(@number, @failure_step(failed, failures))
-      :started(@start(edit turn, lock, failures))
+      return :started(@start(edit turn, lock, failures))
     }
-    :busy(found) => {
-      if @request.policy.decide(found.facts()) is :replace {
-        @record_retry_due(edit turn, failed, found)
-        if replace.begin(@request.place, edit turn, @number, @request.policy) is some(condemned) {
-          return :replacing(condemned)
-        }
-      }
+    :busy(busy) => busy
+  }
 
-      @wait_to_retry(edit turn, failed, found, began)
+  if @request.policy.decide(found.facts()) is :replace {
+    @record_retry_due(edit turn, failed, found)
+    if replace.begin(@request.place, edit turn, @number, @request.policy) is some(condemned) {
+      return :replacing(condemned)
     }
   }
-}
 
-fn Guard.wait_to_retry(
-  self,
-  edit turn: Turn,
-  failed: Ended,
-  found: Holder,
-  began: MonotonicTime,
-) -> Retry {
   if @timer.expired_after() is some(waited) {
-    when = "after waiting {wording.duration(waited)}"
-    return :gave_up("gave up on another try {when}, as {wording.describe(found)}")
+    why = Try.retry(failed, failures).gave_up(wording.describe(found), waited)
+    turn.state.ledger.note(@number, why)
+    turn.commit()
+    return :gave_up(why)
   }
 
   @record_retry_due(edit turn, failed, found)
