@@ -266,28 +266,43 @@ fn Guard.follow_policy(edit self, edit turn: Turn) -> Decision {
       })
   }
 
-  is_waiter = turn.state.ledger.is_waiting(@number)
-  var needs_second_look = is_waiter
   loop {
-    began = Clock.monotonic()
-    found = match take holder.examine(@request.place, turn, @number) {
-      :free(lock) => return :started(@start(edit turn, lock, failures: 0))
-      :busy(busy) => busy
-    }
-
-    if is_waiter and found.is_handover() { return @wait_in_queue(edit turn, found, began) }
-
-    match @request.policy.decide(found.facts()) {
-      // A look takes time, so it may see a child alive, and then miss the job that outlived it.
-      :skip if needs_second_look => needs_second_look = false
-      :skip => return :skipped("skipped, as {wording.describe(found)}")
-      :wait => return @wait_in_queue(edit turn, found, began)
+    match take @confirmed_verdict(turn) {
+      :start(lock) => return :started(@start(edit turn, lock, failures: 0))
+      :skip(found) => return :skipped("skipped, as {wording.describe(found)}")
+      :wait(found, began) => return @wait_in_queue(edit turn, found, began)
       // If the run is spared, the launch has yet to decide, and so looks again.
       :replace => if replace.begin(@request.place, edit turn, @number, @request.policy)
           is some(condemned) {
         return :replacing(condemned)
       }
     }
+  }
+}
+
+// What a launch's options say to do about what one look found. `began` is when that look did.
+type Verdict = start(JobLock) | skip(Holder) | wait(Holder, began: MonotonicTime) | replace
+
+// A look takes time, so it may see a child alive, and then miss the job that outlived it. A clean
+// end would then seem to have left that child, so a waiter is skipped only if a second look agrees.
+fn Guard.confirmed_verdict(self, turn: Turn) -> Verdict {
+  verdict = @verdict(turn)
+  if verdict is :skip(_) and turn.state.ledger.is_waiting(@number) { return @verdict(turn) }
+  verdict
+}
+
+fn Guard.verdict(self, turn: Turn) -> Verdict {
+  began = Clock.monotonic()
+  found = match take holder.examine(@request.place, turn, @number) {
+    :free(lock) => return :start(lock)
+    :busy(busy) => busy
+  }
+
+  if turn.state.ledger.is_waiting(@number) and found.is_handover() { return :wait(found, began) }
+  match @request.policy.decide(found.facts()) {
+    :skip => :skip(found)
+    :wait => :wait(found, began)
+    :replace => :replace
   }
 }
 
