@@ -39,6 +39,8 @@ type Guard {
   first_turn: Turn?,
   // What it has waited for so far. Each is in its story once.
   waited_for: List<Situation> = [],
+  // How the latest try that's over ended.
+  last_exit: job.Exit? = none,
 }
   claim if @first_turn is some(turn) { turn.state.ledger.open.has(@number) }
 
@@ -123,7 +125,7 @@ fn Guard.carry_out(edit self, why_not_runnable: FsError?, signals: SignalQueue) 
   }
 
   match take @start_when_free(:first, signals) {
-    :started(running) => @supervise(running, signals)
+    :started(running) => @see_through(running, signals)
     :interrupted(signal) => {
       @close_and_print("was interrupted by signal {signal.number} before starting the job")
       Signals.exit_with_signal(signal)
@@ -214,7 +216,9 @@ fn Guard.decide_on_first_try(edit self) -> Decision {
 
   // It starts the job only if it says so, and then once.
   claim job.start.calls.size <= 1
-  claim if succeeds and result is not :started(_) { job.start never called }
+  claim if succeeds {
+    job.start.calls.size == (if result is :started(_) { 1 } else { 0 })
+  }
 
   // It keeps to the options that it was given.
   claim @request.limits.retries == old @request.limits.retries
@@ -266,8 +270,9 @@ fn Guard.follow_policy(edit self, edit turn: Turn) -> Decision {
       })
   }
 
+  is_waiter = turn.state.ledger.is_waiting(@number)
   loop {
-    match take @confirmed_verdict(turn) {
+    match take @confirmed_verdict(turn, is_waiter) {
       :start(lock) => return :started(@start(edit turn, lock, failures: 0))
       :skip(found) => return :skipped("skipped, as {wording.describe(found)}")
       :wait(found, began) => return @wait_in_queue(edit turn, found, began)
@@ -285,20 +290,21 @@ type Verdict = start(JobLock) | skip(Holder) | wait(Holder, began: MonotonicTime
 
 // A look takes time, so it may see a child alive, and then miss the job that outlived it. A clean
 // end would then seem to have left that child, so a waiter is skipped only if a second look agrees.
-fn Guard.confirmed_verdict(self, turn: Turn) -> Verdict {
-  verdict = @verdict(turn)
-  if verdict is :skip(_) and turn.state.ledger.is_waiting(@number) { return @verdict(turn) }
-  verdict
+fn Guard.confirmed_verdict(self, turn: Turn, is_waiter: Bool) -> Verdict {
+  claim if succeeds and is_waiter and result is :skip(found) { not found.is_handover() }
+
+  verdict = @verdict(turn, is_waiter)
+  if is_waiter and verdict is :skip(_) { @verdict(turn, is_waiter) } else { verdict }
 }
 
-fn Guard.verdict(self, turn: Turn) -> Verdict {
+fn Guard.verdict(self, turn: Turn, is_waiter: Bool) -> Verdict {
   began = Clock.monotonic()
   found = match take holder.examine(@request.place, turn, @number) {
     :free(lock) => return :start(lock)
     :busy(busy) => busy
   }
 
-  if turn.state.ledger.is_waiting(@number) and found.is_handover() { return :wait(found, began) }
+  if is_waiter and found.is_handover() { return :wait(found, began) }
   match @request.policy.decide(found.facts()) {
     :skip => :skip(found)
     :wait => :wait(found, began)
@@ -443,6 +449,21 @@ fn Guard.start(self, edit turn: Turn, take lock: JobLock, failures: Int) -> Job 
   running
 }
 
+// Returns the job's exit code. Once the job has ended, the caller is owed that code even if the
+// launch's record has been removed, so that's no failure of the guard's.
+fn Guard.see_through(edit self, running: Job, signals: SignalQueue) -> u8 {
+  @supervise(running, signals) catch e {
+    exit = @last_exit else fail e
+
+    // The job's files may go at any point in a turn, so any failure can be the first sign of that.
+    is_record_lost = e is NotOnRecord(_) | NotJobFolder(_) or not store.has_state(@request.place)
+    if not is_record_lost { fail e }
+    @print("is no longer on record, so the history won't say that its job {exit}")
+    exit.code()
+  }
+}
+
+// Watches the first try, makes any others, and closes the launch with the last one's ending.
 fn Guard.supervise(edit self, running: Job, signals: SignalQueue) -> u8 {
   // What goes on record is how the job that it last watched ended.
   claim before Guard.close_with_ending(_, recorded) {
@@ -473,23 +494,18 @@ fn Guard.supervise(edit self, running: Job, signals: SignalQueue) -> u8 {
   }
 
   var ended = watch(running, signals)
-  {
-    for retried in 0..@request.limits.retries {
-      invariant job.start.calls.size == retried and Job.wait.calls.size == retried + 1
-      invariant if ended.calls_for_retry() { has_only_seen_errors() }
+  @last_exit = ended.exit
+  for retried in 0..@request.limits.retries {
+    invariant job.start.calls.size == retried and Job.wait.calls.size == retried + 1
+    invariant if ended.calls_for_retry() { has_only_seen_errors() }
 
-      if not ended.calls_for_retry() { break }
-      next = @try_again(ended, retried + 1, signals) else break
-      ended = watch(next, signals)
-    }
-
-    @close_with_ending(ended)
-  } catch e {
-    // The job's files may go at any point in a turn, so any failure can be the first sign of that.
-    if e is not NotOnRecord(_) | NotJobFolder(_) and store.has_state(@request.place) { fail e }
-    @print("is no longer on record, so the history won't say that its job {ended.exit}")
+    if not ended.calls_for_retry() { break }
+    next = @try_again(ended, retried + 1, signals) else break
+    ended = watch(next, signals)
+    @last_exit = ended.exit
   }
 
+  @close_with_ending(ended)
   ended.exit.code()
 }
 
@@ -547,6 +563,10 @@ fn Guard.try_again(edit self, failed: Ended, failures: Int, signals: SignalQueue
 }
 
 fn Guard.decide_on_retry(self, failed: Ended, failures: Int, signals: SignalQueue) -> Decision {
+  claim if succeeds {
+    job.start.calls.size == (if result is :started(_) { 1 } else { 0 })
+  }
+
   // The next try starts only while the failed one is still the latest run, and no other launch
   // is replacing it. So none has put a run on record since.
   claim before job.start(_, _, _, _) {

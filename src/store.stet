@@ -152,11 +152,9 @@ fn State.catch_up(edit self, ends: Map<LaunchId, Size>) {
 
 // Saves all of this turn's changes so far, or none of them.
 pub fn Turn.commit(edit self) {
-  var next = copy @state
-  if not next.ledger.closed.is_empty() { next.history_size = @write_entries() }
-  next.ledger.forget_closed()
-  io.save(state_path(@place), json.encode(next))
-  @state = next
+  if not @state.ledger.closed.is_empty() { @state.history_size = @write_entries() }
+  @state.ledger.forget_closed()
+  io.save(state_path(@place), json.encode(@state))
 }
 
 // Returns where the closed entries end. They don't count until the state says so.
