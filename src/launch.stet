@@ -12,7 +12,7 @@ import ./folder { JobFolder, JobLock }
 import ./folder_check { NotJobFolder }
 import ./holder { Holder, Situation }
 import ./job { Job }
-import ./ledger { Ending, LaunchId, Ledger }
+import ./ledger { Closing, Ending, LaunchId, Ledger }
 import ./limits { Limits }
 import ./nesting { OuterRun }
 import ./pacing { Pause, WaitTimer }

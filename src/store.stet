@@ -137,9 +137,10 @@ pub fn glance(place: JobFolder) -> State? {
   json.decode_saved<State>(saved) catch _ { none }
 }
 
-// Makes the state agree with a history of another size. All that a crash can leave uncommitted is
-// entries of launches that are still open. An entry of any other launch means that one of the files
-// was restored or edited, so the history counts at least up to the last such entry.
+// Makes the state agree with a history of another size, given where each of its entries ends. All
+// that a crash can leave uncommitted is entries of launches that are still open. An entry of any
+// other launch means that one of the files was restored or edited, so the history counts at least
+// up to the last such entry.
 fn State.catch_up(edit self, ends: Map<LaunchId, Size>) {
   for id, end in ends {
     if not @ledger.is_open(id) { @history_size = max(@history_size, end) }

@@ -37,11 +37,8 @@ fn Guard.decide_on_first_try(edit self) -> Decision {
   @presence.clear_notice(@number)  // Whoever left one didn't get as far as a commit.
   decision = @follow_policy(edit turn)
   if decision is :skipped(why) | :gave_up(why) {
-    turn.state.ledger.close(
-      @number,
-      if decision is :skipped(_) { :skipped } else { :cut_short },
-      why,
-    )
+    closing: Closing = if decision is :skipped(_) { :skipped } else { :cut_short }
+    turn.state.ledger.close(@number, closing, why)
     turn.commit()
   }
 
@@ -87,7 +84,7 @@ fn Guard.follow_policy(edit self, edit turn: Turn) -> Decision {
   }
 }
 
-// What a launch's options say to do about what one look found. `began` is when that look did.
+// What a launch's options say to do about what one look found. `began` is the look's start.
 type Verdict = start(JobLock) | skip(Holder) | wait(Holder, began: MonotonicTime) | replace
 
 // A look takes time, so it may see a child alive, and then miss the job that outlived it. A clean
