@@ -1,25 +1,34 @@
 # jobguard
 
-Keeps a scheduled job from running over itself, on Linux. Each launch takes a file lock and passes it down to the job. If an earlier run is in the way, the newcomer tells a slow run from a stuck one and from a leftover child, and then skips, waits or replaces it, as you choose. A history explains every launch.
+jobguard keeps a scheduled job from running over itself, on Linux. Say that a nightly report sometimes takes so long that the next one starts on top of it. If you launch it through jobguard, each launch first checks whether an earlier run is still there. It tells a slow run from a stuck one, and from one that has only left a child process behind. It then skips, waits or replaces that run, as you choose, and a history explains what became of every launch.
 
-Build it with `stet release -o out/jobguard`, and put out/jobguard on your PATH.
+In this page, a *launch* is one call of `jobguard run`, and its *guard* is that jobguard process. A *run* is one start of your command, with the processes that it starts. Each job's launches are numbered #1, #2 and so on.
 
 ## Try it
+Build the program with `stet release -o out/jobguard`, and put out/jobguard on your PATH. Then paste this into a shell. It starts a job named demo, which reports once and then hangs, and launches it twice more.
+
     jobguard run demo --silence 2s -- sh -c 'echo page 1 > "$JOBGUARD_PROGRESS"; sleep 60' &
-    sleep 1; jobguard run demo --if-stuck replace -- echo hello    # skipped: #1 has just reported
-    sleep 2; jobguard status demo                                  # #1 is stuck
-    jobguard run demo --if-stuck replace -- echo hello             # replaces #1
+    sleep 1
+    jobguard run demo --if-stuck replace -- echo hello
+    sleep 2
+    jobguard status demo
+    jobguard run demo --if-stuck replace -- echo hello
     jobguard history demo
 
-In a crontab:
+The second launch is skipped, because #1 has just reported. Two seconds later, `status` says that #1 is stuck, so the third launch stops it and prints "hello". The history then lists #1 as run, #2 as skipped and #3 as run, each with its reasons.
+
+To guard a real job, put `jobguard run NAME --` in front of its command. This crontab line waits for up to an hour for the last report to finish, and replaces it if it has been silent for 15 minutes:
 
     0 2 * * * jobguard run nightly --silence 15m --if-busy wait --max-wait 1h --if-stuck replace -- ./report
 
+## What the job sees
 A job reports progress by touching or writing the file `$JOBGUARD_PROGRESS`. Its last line is quoted in explanations. If the file is being rewritten just then, they quote its old last line, its new one, or nothing. When one guard runs another, a report counts for every run that the job is inside, at any depth, even after a guard is killed.
 
-The job gets each of its caller's descriptors, at the same number. The lock takes the highest number from 8 down to 3 that the caller left closed, or else a higher one, and `$JOBGUARD_LOCK_FD` gives it.
+The guard takes a file lock and passes it down to the job. The job also gets each of its caller's descriptors, at the same number. The lock takes the highest number from 8 down to 3 that the caller left closed, or else a higher one, and `$JOBGUARD_LOCK_FD` gives it.
 
 ## Policy
+Your options say what a launch does about each kind of earlier run.
+
 | The earlier run | Means | Option |
 |-|-|-|
 | is going | none of those below | `--if-busy skip` (the default) or `wait` |
@@ -32,9 +41,10 @@ The job gets each of its caller's descriptors, at the same number. The lock take
 - Where a run's silence can't be known, as while its progress file is a symbolic link or is mapped for writing, it's never stuck. Explanations say "its silence can't be measured", and why.
 - A waiting launch keeps looking, so it may later skip or replace, but a run that ends and leaves nothing behind never makes it skip. `--max-wait TIME` abandons it after that long.
 - A waiter judges each run by its own options. If it waited under `--if-slow wait` alone, and then finds the next run going on time, it follows `--if-busy`, and so is skipped. `--if-busy wait` is the way to wait through such a run.
+- A launch from inside a run of the same job is always skipped, since it would be waiting for itself.
 - Replacing sends SIGTERM to all of the run's processes, and SIGKILL after `--grace TIME` (10s). The new run starts once they've all gone. A job under inner guards gets just the one SIGTERM too, and isn't tried again.
 
-A run's processes are the job, whatever holds the lock that it was given, whatever is in its session, and their descendants. To leave a daemon behind on purpose, give it a new session and close the lock, as in `setsid daemon 8>&- &`. `$JOBGUARD_LOCK_FD` has that number.
+A run's processes are the job, whatever holds the lock that it was given, whatever is in its session, and their descendants. To leave a daemon behind on purpose, give it a new session and close the lock, as in `setsid daemon 8>&- &`. `$JOBGUARD_LOCK_FD` has that number. Under several guards, close each one's lock.
 
 A worker with its own session, no lock and no parent looks just like such a daemon. To keep it in the run, hand it the lock. A shell does that unasked, as in `setsid worker &`, but Python has to be told:
 
@@ -53,7 +63,7 @@ A launch joins its job's queue when it first decides to wait. Waiters start in t
 - `give-up`, the default, abandons the launch with "the queue is full".
 - `displace` removes the earliest waiters that were themselves given `--if-full displace`, just enough to leave N − 1, and joins at the back. Each of those is abandoned with "gave its place to #9", and exits with 75. If there aren't enough of them, or the launch has `--max-wait 0s`, it removes none and gives up.
 
-For a sync that's launched each minute, where only the newest launch waits:
+This line launches a sync each minute, and keeps only the newest launch waiting:
 
     * * * * * jobguard run sync --if-busy wait --max-queue 1 --if-full displace -- ./sync
 
@@ -77,73 +87,39 @@ For a sync that's launched each minute, where only the newest launch waits:
 ## History and exit codes
 `jobguard history NAME` lists each launch as run, skipped or abandoned, with its reasons. `--last N` shortens it, and `--json` prints a line for each launch that's over. All of a job's files are in ~/.local/state/jobguard/NAME, or under `--dir DIR`, which has to be on a local disk. If that folder isn't empty and no guard has used it, each command says that it "isn't a job's folder", changes nothing, and exits with 125. Your own files may stay in a job's folder, under names that the guard doesn't use.
 
-`run` exits with the code of the job's last try, or 128 plus its signal. Otherwise 75 means that the launch was skipped, gave up or was displaced, 127 or 126 that the command is missing or can't be run, 125 that the guard failed, and 2 a bad command line.
+`run` exits with the code of the job's last try, or 128 plus the signal that killed it. The guard has these codes of its own:
 
-## What's proved, and what's tested
-The proofs cover what a guard decides, given what it has read. Reading /proc, the clocks and the job's files, and saving those files, are only tested. The proofs also assume that picking out a run's processes ends without a panic. Tests use real processes (some need python3), plain models, and simulated crashes, power cuts and disk failures. Each run of the tests tries about 7% of those faults. The faults under "Limits" all lie in parts that are only tested.
+| Code | Means |
+|-|-|
+| 75 | The launch was skipped, gave up or was displaced. |
+| 127 or 126 | The command is missing, or can't be run. |
+| 125 | The guard failed, which it may do even after the job has succeeded. |
+| 2 | The command line is wrong. |
 
-**Two runs never overlap.**
-- Proved: a job starts only after a search has found no process of the last run on record, and only once it's on record itself. When it ends, its guard takes it off the record only if a search finds nothing left.
-- Proved: among the listed processes that are no older than the job, the search misses none of the run's, as "Policy" defines them. A session whose ID has been reused doesn't count.
-- Only tested: the lock, and listing processes while they fork and exit.
+## What's proved, and what's only tested
+What's proved holds for every input, but the proofs cover only what a guard decides from what it has read. Reading the list of processes, the clocks and the job's files, and saving those files, are only tested. The faults under "Limits" get past the proofs for that reason. The proofs also assume that the code which picks out a run's processes finishes without crashing.
 
-**A run that reports is left alone.**
-- Proved: a run is told to stop only if you asked for that, and a last check found it silent for longer than it's allowed. That's its own `--silence`, or else at least 10 minutes and three times each past run on record.
-- Proved: its silence counts from its start or the newest report that was found. If a report is known to be hidden, the run isn't silent.
-- Proved: setting the date or suspending the machine can't lengthen a silence, unless the date goes back before a report and forward after it. That assumes file times that are good to 10 ms.
-- Proved: a run that's paused for the last check is sent SIGCONT, even if it's spared or the guard meets an error.
-- Only tested: finding the reports, including those of jobs inside the run. A report is seen by its file's ctime. Finding mappings, and remembering a job under another `--dir`, are only tested too. "Limits" has the reports that can be missed.
-- Only tested: that the pause stops every process, the grace period, the order of signals, that a job under inner guards gets one SIGTERM, and giving up after SIGKILL.
+**Two runs never overlap.** It's proved that a job starts only after a search has found none of the last run's processes, and only once the new run has been saved for later launches to find. Of the processes that Linux lists, the search misses none that belongs to the run and is no older than its job. The lock itself, and listing processes while they come and go, are only tested.
 
-**A job's reports make no command fail.**
-- Proved: a look at a progress file fails only if the system won't give its details, or won't make a missing one. Failing to read it is never a failure of the guard.
-- Proved: making a new run's file fails only if the job's folder can't be found, what's there can't be moved aside, or a free name can't be given a file.
-- Proved: while the date is left alone, a report that comes during a look gives a silence of zero, given how long that look took.
-- Only tested: that no change by a job or a daemon causes one of those failures, what's quoted while the file changes, timing the look, and each command's answer.
+**A run that reports is left alone.** It's proved that a run is told to stop only if you asked for that, and a last check found it silent for longer than it's allowed. Silence counts from the newest report that was found. Setting the date or suspending the machine can't lengthen it, unless the date goes back before a report and forward after it, or file times are out by more than 10 ms. A run that's paused for that check is always told to go on. Finding the reports is only tested. So are the pause itself, the grace period, and the order and number of signals.
 
-**Replacing a run harms no bystander.**
-- Proved: each signal goes, by process ID and start time, to a process that a search found to be the run's. None is older than the job. Each is the job, holds its lock, was found in the run earlier in a replacement, is in its session, or descends from one of those. The session counts only while something in it shows that it's still the run's.
-- Only tested: that those signs can't fit a stranger, which rests on how Linux reuses IDs. That includes taking a session to be still the run's if it was a moment ago.
+**Replacing a run harms no bystander.** It's proved that signals go only to processes that show a sign of being the run's. Each is the job, holds its lock, is in its session, was found earlier in the replacement, or descends from one of those. That no stranger can show such a sign depends on how Linux reuses process IDs, and is only tested.
 
-**A launch that's told to wait does.**
-- Proved: given what was found about the earlier run, the policy says to wait just when the table above does. A launch from inside that run is told to skip.
-- Proved: the reason given for skipping a waiter is never an earlier waiter, nor a run in which no process was found, unless that run is being replaced.
-- Only tested: that a run which ended cleanly isn't taken for one that left children, finding that a run is slow, asking the policy with the launch's own options, the waiting itself, judging the next run afresh, and not giving up early.
+**A launch that's told to wait does.** It's proved that, given what was found about the earlier run, the options lead to waiting just when the table under "Policy" says so. A waiter is never skipped because of an earlier waiter, or because of a run with no process left, unless that run is being replaced. Finding out what the earlier run is doing is only tested, and so is the waiting itself.
 
-**Waiters start in order.**
-- Proved: a launch starts ahead of an earlier waiter on record only if it saw that waiter suspended, has replaced the last run, or is trying again.
-- Only tested: that a waiter is on record before a later launch decides, how soon the next one starts, and what `status` lists.
+**The queue keeps its order and its limit.** It's proved that a launch starts ahead of an earlier one in the queue only if it saw that one suspended, has replaced a run, or is trying again. A launch with `--max-queue N` never makes the queue longer than N by joining it. It displaces others only if you asked for that, and then just enough of those that are listed as giving way, earliest first. Those never start the job. Launches that arrive together, dropping a killed waiter, and how soon the next one starts are only tested.
 
-**The queue keeps to its limit.**
-- Proved: a launch with `--max-queue N` never makes the queue longer than N by joining. Starting the job or beginning a replacement takes it out of the queue.
-- Proved: the rule for making room refuses just when the waiters that can't be displaced fill the queue. Otherwise it picks just enough of the others, earliest first.
-- Proved: a launch displaces only if it was told to, and only waiters that are on record as giving way. Those then neither start the job nor replace a run.
-- Only tested: recording who gives way, `--max-wait 0s`, telling a displaced guard, dropping a killed waiter, and launches that arrive together.
+**Tries keep to their limit, and stay together.** It's proved that `--retries N` starts the job N + 1 times at the most, and never again after a success, a job killed by a signal, or a signal that the guard noticed while the job ran. No try follows once another launch has started the job or begun to replace the run. While the saved state says that a try may follow, other launches find the job busy. That it keeps saying so until the next try, and that this try does start, are only tested.
 
-**Tries keep to their limit, and stay together.**
-- Proved: a launch starts its job N + 1 times at the most, and never again after a success, a job killed by a signal, or a signal that the guard noticed while the job ran.
-- Proved: no try follows once another launch has put a run on record, or has begun to replace this one.
-- Proved: a run goes on record with whether a try may follow. While the record says so, other launches find it in their way. That ends when its launch is over or another replaces it, or its job is seen to have succeeded or been killed.
-- Proved: between tries, a launch replaces only what its failed try left, only if it has a try to come, and only if no other launch has begun to.
-- Only tested: that the record keeps saying so until the next try, and that the next try does start. So are noticing signals, waiting for leftovers or getting to replace them, and what the history says of tries.
+**Each launch appears once in the history.** It's proved that a launch gets one number before it starts its job, and that ending it neither loses nor repeats its entry. The entry says "run" just when the launch was noted as started, and takes only an ending that comes with its own number and time of arrival. Writing and printing the history are only tested, as is coping with files that were removed, restored or edited.
 
-**The job keeps its descriptors.**
-- Proved: the number chosen for the lock isn't one that was found open, and is the highest free one from 8 down to 3 if there is one.
-- Only tested: finding the open descriptors, and passing them and the locks on.
+**A crash leaves no job locked.** It's proved that a process that has exited never keeps a job from starting. A run with no process left does so only while its launch, or one that's replacing it, is listed as unfinished. Noticing that a guard has died is only tested.
 
-**Each launch appears once.**
-- Proved: a launch is put on record once at the most, under the next number, and before it starts its job. Ending a launch neither loses nor repeats an entry, and the entry says "run" just when the launch is on record as started.
-- Proved: a job's ending goes only into the entry with the number and time of arrival that its guard gives.
-- Only tested: that a guard gives its own, what it does once its record has gone, writing and printing the history, and coping with files that were restored or edited.
+**A job's reports make no command fail.** It's proved that checking or renewing the progress file fails only if the system refuses to describe, move or make that file, or to find its folder. It never fails because the contents can't be read. That a job can't cause such a refusal, and what gets quoted, are only tested.
 
-**A folder that isn't a job's is left alone.**
-- Proved: a guard gets its turn at a job's files only if the folder has passed a check.
-- Only tested: that check, that nothing is changed before it, and that your files stay in a job's folder.
+**Your descriptors and files are left alone.** It's proved that the lock never takes the number of a descriptor that was found open, and that a guard saves nothing about a job until its folder has passed a check. Finding and passing on the descriptors are only tested. So are that check, and that your files stay as they were.
 
-**A crash leaves no job locked.**
-- Proved: a process that has exited never counts as part of a run. Nor does an outsider, unless it has the run's session ID or descends from one that has.
-- Proved: a run with no process left is in the way only while its launch, or one that's replacing it, is on record as unfinished.
-- Only tested: noticing that a guard has died, and that the next launch then starts, whatever was left as the progress file.
+The tests use real processes, plain models of the rules, and a simulated machine with crashes, power cuts and failing disks. Each full run tries about 7% of the faults that it could simulate. To check everything, run `stet prove --thorough` and then `stet test --thorough --scripts`. Some of the scripts need python3.
 
 ## Limits
 
