@@ -97,27 +97,27 @@ This line launches a sync each minute, and keeps only the newest launch waiting:
 | 2 | The command line is wrong. |
 
 ## What's proved, and what's only tested
-What's proved holds for every input, but the proofs cover only what a guard decides from what it has read. Reading the list of processes, the clocks and the job's files, and saving those files, are only tested. The faults under "Limits" get past the proofs for that reason. The proofs also assume that the code which picks out a run's processes finishes without crashing.
+What's proved holds for every input, but the proofs cover only what a guard decides from what it has read. Reading the list of processes, the clocks and the job's files, and saving those files, are only tested. So the exceptions under "Limits" apply to the promises below. The proofs also assume that the code which picks out a run's processes finishes without crashing.
 
 **Two runs never overlap.** It's proved that a job starts only after a search has found none of the last run's processes, and only once the new run has been saved for later launches to find. Of the processes that Linux lists, the search misses none that belongs to the run and is no older than its job. The lock itself, and listing processes while they come and go, are only tested.
 
-**A run that reports is left alone.** It's proved that a run is told to stop only if you asked for that, and a last check found it silent for longer than it's allowed. Silence counts from the newest report that was found. Setting the date or suspending the machine can't lengthen it, unless the date goes back before a report and forward after it, or file times are out by more than 10 ms. A run that's paused for that check is always told to go on. Finding the reports is only tested. So are the pause itself, the grace period, and the order and number of signals.
+**A run that reports is left alone.** It's proved that a run is told to stop only if you asked for that, and a last check found it silent for longer than it's allowed. Silence counts from the newest report that was found. Setting the date or suspending the machine can't lengthen it, unless the date goes back before a report and forward after it, or file times are out by more than 10 ms. A run that's paused for that check is told to go on afterward, even if it's spared or the guard meets an error. Finding the reports is only tested. So are the pause itself, the grace period, and the order and number of signals.
 
 **Replacing a run harms no bystander.** It's proved that signals go only to processes that show a sign of being the run's. Each is the job, holds its lock, is in its session, was found earlier in the replacement, or descends from one of those. That no stranger can show such a sign depends on how Linux reuses process IDs, and is only tested.
 
-**A launch that's told to wait does.** It's proved that, given what was found about the earlier run, the options lead to waiting just when the table under "Policy" says so. A waiter is never skipped because of an earlier waiter, or because of a run with no process left, unless that run is being replaced. Finding out what the earlier run is doing is only tested, and so is the waiting itself.
+**A launch that's told to wait does.** It's proved that, given what was found about the earlier run, a launch from outside that run decides to wait just when the table under "Policy" says so. A waiter is never skipped because of an earlier waiter, or because of a run in which no process was found, unless that run is being replaced. Finding out what the earlier run is doing is only tested, and so is the waiting itself.
 
 **The queue keeps its order and its limit.** It's proved that a launch starts ahead of an earlier one in the queue only if it saw that one suspended, has replaced a run, or is trying again. A launch with `--max-queue N` never makes the queue longer than N by joining it. It displaces others only if you asked for that, and then just enough of those that are listed as giving way, earliest first. Those never start the job. Launches that arrive together, dropping a killed waiter, and how soon the next one starts are only tested.
 
-**Tries keep to their limit, and stay together.** It's proved that `--retries N` starts the job N + 1 times at the most, and never again after a success, a job killed by a signal, or a signal that the guard noticed while the job ran. No try follows once another launch has started the job or begun to replace the run. While the saved state says that a try may follow, other launches find the job busy. That it keeps saying so until the next try, and that this try does start, are only tested.
+**Tries keep to their limit, and stay together.** It's proved that `--retries N` starts the job N + 1 times at the most, and never again after a success, a job killed by a signal, or a signal that the guard noticed while the job ran. No try follows once another launch has started the job or begun to replace the run. While the saved state says that a try may follow, other launches find the job busy, until that launch ends or is replaced, or its job is seen to have succeeded or been killed. That the state keeps saying so until the next try, and that this try does start, are only tested.
 
 **Each launch appears once in the history.** It's proved that a launch gets one number before it starts its job, and that ending it neither loses nor repeats its entry. The entry says "run" just when the launch was noted as started, and takes only an ending that comes with its own number and time of arrival. Writing and printing the history are only tested, as is coping with files that were removed, restored or edited.
 
-**A crash leaves no job locked.** It's proved that a process that has exited never keeps a job from starting. A run with no process left does so only while its launch, or one that's replacing it, is listed as unfinished. Noticing that a guard has died is only tested.
+**A crash leaves no job locked.** It's proved that a process that has exited never counts as part of a run. A run with no process left keeps the job from starting only while its launch, or one that's replacing it, is listed as unfinished. Noticing that a guard has died is only tested.
 
 **A job's reports make no command fail.** It's proved that checking or renewing the progress file fails only if the system refuses to describe, move or make that file, or to find its folder. It never fails because the contents can't be read. That a job can't cause such a refusal, and what gets quoted, are only tested.
 
-**Your descriptors and files are left alone.** It's proved that the lock never takes the number of a descriptor that was found open, and that a guard saves nothing about a job until its folder has passed a check. Finding and passing on the descriptors are only tested. So are that check, and that your files stay as they were.
+**Your descriptors and files are left alone.** It's proved that the lock never takes the number of a descriptor that was found open, and that a guard gets to work on a job's state only if its folder has passed a check. Finding and passing on the descriptors are only tested. So are that check, that nothing is changed before it, and that your own files stay in a job's folder.
 
 The tests use real processes, plain models of the rules, and a simulated machine with crashes, power cuts and failing disks. Each full run tries about 7% of the faults that it could simulate. To check everything, run `stet prove --thorough` and then `stet test --thorough --scripts`. Some of the scripts need python3.
 
